@@ -1,0 +1,80 @@
+import random
+import cursor/low_bits
+
+fn written(errors: [u32], start: Level) -> List<u8> {
+  var out = Writer.new(), level: Level = start
+  write(edit out, errors, edit level)
+  out.finish()
+}
+
+fn read_back(bytes: [u8], count: Size, start: Level) -> (List<u32>, Int) {
+  var input = low_bits.reader(bytes), errors = List.filled(count, u32(7)), level: Level = start
+  read(edit input, edit errors, edit level)
+  (errors, input.position)
+}
+
+// Follows the format's description, a field at a time.
+fn plain_read(bytes: [u8], count: Size, start: Level) -> List<u32> {
+  var input = low_bits.reader(bytes), errors = List<u32>(), level: Int = start
+  while errors.size < count {
+    n = min(32, count - errors.size)
+    level += numbers.read_signed(edit input)
+    if level == 0 {
+      errors.grow_by(n, 0)
+      continue
+    }
+
+    var lows = List<Int>(), highs = List<Int>()
+    for _ in 0..n { lows.push(input.unsigned(level - 1)) }
+    for _ in 0..n { highs.push(input.unary()) }
+    for i, high in highs {
+      extra = if high == 16 { Int(numbers.read(edit input)) } else { 0 }
+      errors.push(u32(((high + extra) << (level - 1)) + lows[i]))
+    }
+  }
+
+  errors
+}
+
+fn check(errors: [u32], start: Level) {
+  bytes = written(errors, start)
+  expect read_back(bytes, errors.size, start) == (copy errors, size(errors, start))
+  expect plain_read(bytes, errors.size, start) == errors
+}
+
+test "the format, worked by hand" {
+  // The level stays at 2, so the low bits are 1, 0, 0 and the high parts are 1, 0, 2.
+  expect written([3, 0, 4], 2) == [0b0_1_10_001_1, 0b10]
+}
+
+test "errors read back, from as many bits as their size says" (errors: List<u32>, start: Level) {
+  check(errors, start)
+}
+
+test "every width, with a spike, at the edges of a group" {
+  var rng = random.new(1)
+  for width in 0..=32 {
+    for count in [1, 31, 32, 33, 100] {
+      var errors = List.filled_by(count, _ => u32(rng.below(1 << width)))
+      check(errors, rng.below(33))
+      errors[rng.below(count)] = 0xffff_ffff
+      check(errors, width)
+    }
+  }
+}
+
+test "silence takes a bit for each group, and a spike takes a few bytes" {
+  expect size([u32(0); 256], 0) == 8
+
+  var errors = [u32(3); 256]
+  quiet = size(errors, 2)
+  errors[100] = 60_000
+  expect size(errors, 2) <= quiet + 48
+}
+
+test "a level or a high part that's out of range is refused" {
+  expect read_back([0b110], 1, 32) fails Malformed {}
+  expect read_back([1, 0, 0, 0, 0b100], 1, 32) fails Malformed {}
+  expect read_back([1, 0, 0b100], 1, 1) fails Malformed {}
+  expect read_back([1], 1, 1) fails Malformed {}
+}
