@@ -1,0 +1,65 @@
+import math { tau }
+import ./cycle { Length }
+
+// A fundamental with a fifth harmonic, at a time that's measured in cycles.
+fn wave(time: F64) -> F64 {
+  4_000_000.0 * (tau * time).sin() + 200_000.0 * (5.0 * tau * time).cos()
+}
+
+fn sampled(cycle: Cycle, sample: Int, ahead: Int = 0) -> i32 {
+  time = F64(cycle.lead() + sample * ticks_per_sample) / F64(cycle.length) + F64(ahead) / 3.0
+  i32(wave(time).round().to_int() else panic("the wave is small"))
+}
+
+fn shape_of(cycle: Cycle) -> Shape {
+  var before = [i32(0); margin], shape = Shape.silence(cycle)
+  for i in 0..margin { before[i] = sampled(cycle, i - margin) }
+  shape.set(cycle, before, List.filled_by(cycle.sample_count(), i => sampled(cycle, i)))
+  shape
+}
+
+test "the weights match Lagrange's formula" (fraction: Fraction) {
+  position = 3.0 + F64(fraction) / 65536.0
+  for tap, weight in weights_at(fraction) {
+    var exact = F64(1 << 28)
+    for other in 0..8 {
+      if other != tap { exact *= (position - F64(other)) / F64(tap - other) }
+    }
+
+    expect (F64(weight) - exact).abs() < 16.0
+  }
+}
+
+test "a whole position gives the points themselves" (points: [i32; 12]) {
+  var out = [i32(0); 5]
+  interpolate(points, 3 * ticks_per_sample, edit out)
+  expect out[..] == points[3..8]
+}
+
+test "a steady 24-bit wave is predicted to a few steps, in any phase" (
+  start: u16,
+  fraction: u16,
+  ahead: Thirds,
+) {
+  first = Cycle { start, length: 255 * ticks_per_sample + fraction }
+  second = first.next(first.length)
+  var out = List.filled(second.sample_count() + 2, i32(0))
+  shape_of(first).replay(second, ahead, edit out)
+  for i, point in out { expect (point - sampled(second, i - 1, ahead)).abs() <= 5 }
+}
+
+test "a shape of any length fills a cycle of any other" (
+  start: u16,
+  stored: Length,
+  wanted: Length,
+  ahead: Thirds,
+) {
+  first = Cycle { start, length: stored }
+  var shape = Shape.silence(first)
+  shape.set(first, [1000; margin], List.filled(first.sample_count(), i32(1000)))
+
+  second = first.next(wanted)
+  var out = List.filled(second.sample_count() + 2, i32(0))
+  shape.replay(second, ahead, edit out)
+  expect out.all(point => point == 1000)
+}
