@@ -8,6 +8,9 @@ import ./shape { Shape, margin }
 
 pub const capacity = 8
 
+// A shape's place in the library.
+pub type Rank = Int where 0 <= it < capacity
+
 // A shape is the mean of the cycles that it has matched, so it has less noise than any one of them.
 // Past this many, it forgets the older ones gradually.
 const longest_mean = 16
@@ -35,20 +38,19 @@ pub fn Library.new() -> Library { Library {} }
 
 pub fn Library.size(self) -> Size { @entries.size }
 
-pub fn Library.shape(self, rank: Size) -> read Shape { @entries[rank].shape }
+pub fn Library.shape(self, rank: Rank) -> read Shape { @entries[rank].shape }
 
 // Folds the cycle into the shape that predicted it, if that was a match, and otherwise adds it as a
 // new shape. `used` is none if the prediction didn't come from the library.
-pub fn Library.learn(edit self, used: Size?, lesson: Lesson, edit scratch: List<i32>) {
+pub fn Library.learn(edit self, used: Rank?, lesson: Lesson) {
   (error, signal) = measure(lesson.actual, lesson.predicted)
   if used is some(rank) and is_match(error, signal, @entries[rank].error) {
     var entry = @entries.remove(rank)
     entry.matches = min(entry.matches + 1, longest_mean)
     entry.error = error
-    scratch.clear()
-    scratch.extend(lesson.predicted)
-    move_toward(edit scratch, lesson.actual, entry.matches)
-    entry.shape.set(lesson.cycle, lesson.before, scratch)
+    var mean = copy lesson.predicted
+    move_toward(edit mean, lesson.actual, entry.matches)
+    entry.shape.set(lesson.cycle, lesson.before, mean)
     @entries.insert(0, entry)
     return
   }

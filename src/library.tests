@@ -3,8 +3,7 @@ import ./cycle { ticks_per_sample }
 const flat_cycle = Cycle { start: 0, length: 16 * ticks_per_sample }
 
 // Teaches the library a cycle whose points all have one value.
-fn Library.teach(edit self, used: Size?, actual: i32, predicted: i32) {
-  var scratch = List<i32>()
+fn Library.teach(edit self, used: Rank?, actual: i32, predicted: i32) {
   actuals = [actual; 16]
   predictions = [predicted; 16]
   lesson = Lesson {
@@ -14,7 +13,7 @@ fn Library.teach(edit self, used: Size?, actual: i32, predicted: i32) {
     predicted: predictions,
   }
 
-  @learn(used, lesson, edit scratch)
+  @learn(used, lesson)
 }
 
 fn Library.establish(edit self, value: i32) {
