@@ -1,0 +1,159 @@
+// Codes a run of frames, with no reference to any other. The bits, lowest first, are:
+//
+//   2 bits   the bytes in a sample, less 2
+//   1 bit    whether the channels are paired
+//   1 bit    whether the phases are reversed
+//   5 bits   how many low bits are zero in every sample, and are left out
+//   3 bits   how many extra bits a point has
+//
+// Then come the cycles, until the frames are used up, and zeros to fill the last byte. Each has:
+//
+//   signed number   the change in length from the last cycle, in ticks. It starts at 0
+//   six plans       one for each channel, as in plan.stet
+import cursor/low_bits { Reader, Writer }
+import ./cycle { Cycle, Length }
+import ./layout { Bits, Layout, channel_count }
+import ./model { ExtraBits, Model, Source }
+import ./numbers { Malformed }
+import ./plan { Job }
+import ./rice { Level }
+import ./tracker
+
+// A 12-bit or 24-bit converter often fills the top of a wider sample.
+type UnusedBits = Int where 0 <= it < 32
+
+// Points are kept this narrow if they can be, which leaves room for overshoots and slopes.
+const widest_point = 29
+
+data Format { layout: Layout, is_reversed: Bool, unused_bits: UnusedBits, extra_bits: ExtraBits }
+
+fn Format.write(self, edit out: Writer) {
+  out.put(@layout.bits / 8 - 2, 2)
+  out.put(Int(@layout.order is :paired), 1)
+  out.put(Int(@is_reversed), 1)
+  out.put(@unused_bits, 5)
+  out.put(@extra_bits, 3)
+}
+
+fn read_format(edit input: Reader) -> Format {
+  bits = Bits.of(8 * (input.unsigned(2) + 2)) else fail Malformed {}
+  layout = Layout { bits, order: if input.unsigned(1) == 1 { :paired } else { :grouped } }
+  is_reversed = input.unsigned(1) == 1
+  unused_bits = input.unsigned(5)
+  extra_bits = ExtraBits.of(input.unsigned(3)) else fail Malformed {}
+  Format { layout, is_reversed, unused_bits, extra_bits }
+}
+
+fn format_for(layout: Layout, frames: [u8], is_reversed: Bool) -> Format {
+  var used = i32(0), magnitudes = i32(0)
+  for channel in 0..channel_count {
+    for sample in layout.samples(frames, channel) {
+      used |= sample
+      magnitudes |= sample ^ (sample >> 31)
+    }
+  }
+
+  unused_bits = if used == 0 { 0 } else { used.trailing_zeros() }
+  width = (magnitudes >> unused_bits).bit_width() + 1
+  extra_bits = (widest_point - width).clamp(0, model.most_extra_bits)
+  Format { layout, is_reversed, unused_bits, extra_bits }
+}
+
+// All that carries over from one cycle to the next. It's the same at both ends.
+type State {
+  format: Format,
+  model: Model,
+  levels: [Level; channel_count] = [0; channel_count],
+  last: Cycle? = none,
+}
+
+fn State.new(format: Format) -> State {
+  State { format, model: Model.new(format.extra_bits, format.is_reversed) }
+}
+
+fn State.last_length(self) -> Int { @last?.length else 0 }
+
+// Moves on to a cycle of this length, and returns it with how many of the frames it has.
+fn State.advance(edit self, length: Length, frames: [u8]) -> (Cycle, Size) {
+  cycle = if @last is some(last) { last.next(length) } else { Cycle { start: 0, length } }
+  @last = cycle
+  (
+    cycle,
+    min(cycle.sample_count(), frames.size / @format.layout.frame_size() - cycle.first_sample()),
+  )
+}
+
+fn State.frames_done(self) -> Size {
+  if @last is some(last) { last.first_sample() + last.sample_count() } else { 0 }
+}
+
+fn State.encode_cycle(edit self, length: Length, frames: [u8], edit out: Writer) {
+  numbers.write_signed(edit out, i32(length - @last_length()))
+  (cycle, count) = @advance(length, frames)
+  var samples = List.filled(count, i32(0))
+  for channel in 0..channel_count {
+    @format.layout.load(frames, channel, cycle.first_sample(), edit samples)
+    for edit sample in samples { sample >>= @format.unused_bits }
+    points = @model.points(samples)
+
+    chosen = plan.choose(@model, Job { channel, cycle, points, level: @levels[channel] })
+    chosen.write(edit out, edit @levels[channel])
+    @model.learn(channel, chosen.header.source, cycle, points, chosen.predicted)
+  }
+}
+
+fn State.decode_cycle(edit self, edit input: Reader, edit frames: [u8], edit tally: Tally) {
+  length = Length.of(@last_length() + numbers.read_signed(edit input)) else fail Malformed {}
+  (cycle, count) = @advance(length, frames)
+  var errors = List.filled(count, u32(0))
+  for channel in 0..channel_count {
+    header = plan.read_header(edit input, @model.shape_count(channel))
+    rice.read(edit input, edit errors, edit @levels[channel])
+    replayed = @model.replay(channel, header.source, cycle, count)
+    predicted = model.adjusted(replayed, header.adjustment)
+    var samples = plan.restore(errors, header.differences, predicted, @format.extra_bits)
+    @model.learn(channel, header.source, cycle, @model.points(samples), predicted)
+
+    for edit sample in samples { sample = sample <<% @format.unused_bits }
+    @format.layout.store(edit frames, channel, cycle.first_sample(), samples)
+    tally.count(header.source, count)
+  }
+}
+
+// How many samples were coded, and how many of the channels' cycles came from each kind of source.
+pub data Tally { samples: Int = 0, previous: Int = 0, shape: Int = 0, neighbor: Int = 0 }
+
+fn Tally.count(edit self, source: Source, samples: Size) {
+  @samples += samples
+  match source {
+    :previous => @previous += 1
+    :shape(_) => @shape += 1
+    :neighbor(_) => @neighbor += 1
+  }
+}
+
+pub fn encode(layout: Layout, frames: [u8]) -> List<u8> {
+  require frames.size % layout.frame_size() == 0
+
+  track = tracker.track(layout, frames)
+  var state = State.new(format_for(layout, frames, track.is_reversed)), out = Writer.new()
+  state.format.write(edit out)
+  for length in track.lengths { state.encode_cycle(length, frames, edit out) }
+  out.finish()
+}
+
+// Undoes `encode`, given how many bytes the frames had.
+pub fn decode(coded: [u8], size: Size) -> (List<u8>, Tally) {
+  var input = low_bits.reader(coded)
+  var state = State.new(read_format(edit input))
+  frame_size = state.format.layout.frame_size()
+  if size % frame_size != 0 { fail Malformed {} }
+
+  var frames = List.filled(size, u8(0)), tally = Tally {}
+  while state.frames_done() < size / frame_size {
+    state.decode_cycle(edit input, edit frames, edit tally)
+  }
+
+  if input.align() != 0 or input.remaining() != 0 { fail Malformed {} }
+  (frames, tally)
+}

@@ -1,0 +1,105 @@
+import random
+import ./demo { Demo }
+import ./library
+
+// Returns how many bits each sample took.
+fn round_trip(layout: Layout, frames: [u8]) -> F64 {
+  coded = encode(layout, frames)
+  (decoded, tally) = decode(coded, frames.size)
+  expect decoded == frames
+  F64(8 * coded.size) / F64(max(tally.samples, 1))
+}
+
+// When each of the demo's disturbances starts, in hundredths of a second.
+table Event | time: Int {
+  spike     | 300
+  dip       | 700
+  recovery  | 725
+  outage    | 1500
+  restored  | 1620
+}
+
+test "every sample is exact through spikes, dips and outages" {
+  demo = Demo { layout: Layout { bits: each(16, 24, 32) }, rate: 1_600 }
+  frames = demo.frames(16 * each(Event.all).time - 150, 300)
+  expect round_trip(demo.layout, frames) < F64(demo.layout.bits)
+}
+
+test "any frames are exact" (layout: Layout, pattern: List<u8>, repeats: u8) {
+  var frames = List<u8>()
+  for _ in 0..repeats { frames.extend(pattern) }
+  _ = round_trip(layout, frames[..frames.size - frames.size % layout.frame_size()])
+}
+
+test "a full-scale square wave, with noise that clips, is exact" {
+  layout = Layout { bits: each(16, 24, 32), order: :paired }
+  period = each(11, 12, 13, 40)
+  top = i32((1 << (layout.bits - 1)) - 1)
+  var rng = random.new(period), frames = List.filled(200 * layout.frame_size(), u8(0))
+  for channel in 0..6 {
+    samples = List.filled_by(200, i => {
+      if (i % period < period / 2) != rng.chance(0.01) { top } else { -top - 1 }
+    })
+
+    layout.store(edit frames, channel, 0, samples)
+  }
+
+  _ = round_trip(layout, frames)
+}
+
+// The demo's noise alone takes 2.8 bits.
+test "switching loads take little more than their noise, and silence takes almost nothing" {
+  expect round_trip(Layout {}, Demo { rate: 6_400 }.frames(0, 6_400)) < 3.7
+  expect round_trip(Layout {}, List.filled(12 * 2_000, 0)) < 0.06
+}
+
+test "low bits that the converter never sets cost nothing" {
+  narrow = Demo { rate: 1_600 }.frames(0, 200)
+  wide = narrow.chunks(2).list().flat_map(sample => [0, 0, sample[0], sample[1]])
+  expect round_trip(Layout { bits: 32 }, wide) == round_trip(Layout {}, narrow)
+}
+
+// At this rate, harmonics fold over and change from cycle to cycle, so shapes are often replaced.
+test "both ends have the same libraries after every cycle" {
+  frames = Demo { rate: 800 }.frames(11_600, 1_600)
+  lengths = tracker.track(Layout {}, frames).lengths
+  format = format_for(Layout {}, frames, false)
+  var packer = State.new(format), unpacker = State.new(format)
+  var rebuilt = List.filled(frames.size, u8(0)), tally = Tally {}, replacements = 0
+  for length in lengths {
+    was_full = packer.model.shape_count(3) == library.capacity
+    before = tally
+    var out = Writer.new()
+    packer.encode_cycle(length, frames, edit out)
+    bytes = out.finish()
+    var input = low_bits.reader(bytes)
+    unpacker.decode_cycle(edit input, edit rebuilt, edit tally)
+    expect unpacker == packer
+    if was_full and tally.shape == before.shape { replacements += 1 }
+  }
+
+  expect replacements > 0
+  expect tally.previous > 0 and tally.shape > 0 and tally.neighbor > 0
+}
+
+// A checksum would turn these away first, but whoever made a file can make its checksum too.
+test "damaged bits give a failure or wrong frames, and never a panic" (
+  position: u16,
+  junk: List<u8>,
+) {
+  var coded = copy sample_coded
+  for i, byte in junk { coded[(Int(position) + i) % coded.size] = byte }
+  _ = decode(coded, sample_frames.size) catch _ { return }
+}
+
+const sample_frames = Demo { rate: 800 }.frames(0, 60)
+const sample_coded = encode(Layout {}, sample_frames)
+
+test "bits that are missing or left over are refused" {
+  for size in 0..sample_coded.size {
+    expect decode(sample_coded[..size], sample_frames.size) fails _
+  }
+
+  expect decode(sample_coded + [0], sample_frames.size) fails Malformed {}
+  expect decode(sample_coded, sample_frames.size + 1) fails Malformed {}
+}
