@@ -1,0 +1,34 @@
+import random
+import ./demo { Demo }
+
+test "a stored block, worked by hand" {
+  bytes = pack(Layout {}, 0x102, "123456789")
+  expect bytes[..21] == [0, 2, 1, 0, 0, 0, 0, 0, 0, 9, 0, 0, 0, 9, 0, 0, 0, 0x83, 0x92, 0x06, 0xe3]
+  expect bytes[25..] == "123456789".bytes
+}
+
+test "a waveform is coded, and noise is stored" {
+  var rng = random.new(1)
+  expect read_header(pack(Layout {}, 0, Demo { rate: 1_600 }.frames(0, 100)))?.kind == :coded
+  expect read_header(pack(Layout {}, 0, rng.bytes(1_200)))?.kind == :stored
+}
+
+test "any bytes unpack as they were" (layout: Layout, offset: Size, contents: List<u8>) {
+  expect unpack(pack(layout, offset, contents))?.contents == contents
+}
+
+test "a change to any byte is noticed" {
+  bytes = pack(Layout {}, 0, Demo { rate: 1_600 }.frames(0, 70))
+  for at in 0..bytes.size {
+    var damaged = copy bytes
+    damaged[at] ^= u8(1) << (at % 8)
+    expect unpack(damaged) is none
+    expect unpack(bytes[..at]) is none
+  }
+}
+
+test "a body that decodes to other contents is refused, though its own checksum is right" {
+  frames = Demo { rate: 1_600 }.frames(0, 70)
+  other = coder.encode(Layout {}, Demo { rate: 1_600 }.frames(1, 70))
+  expect unpack(assemble(:coded, 0, frames, other)) is none
+}
