@@ -123,6 +123,13 @@ fn State.decode_cycle(edit self, edit input: Reader, edit frames: [u8], edit tal
 // How many samples were coded, and how many of the channels' cycles came from each kind of source.
 pub data Tally { samples: Int = 0, previous: Int = 0, shape: Int = 0, neighbor: Int = 0 }
 
+pub fn Tally.add(edit self, other: Tally) {
+  @samples += other.samples
+  @previous += other.previous
+  @shape += other.shape
+  @neighbor += other.neighbor
+}
+
 fn Tally.count(edit self, source: Source, samples: Size) {
   @samples += samples
   match source {

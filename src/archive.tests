@@ -1,0 +1,83 @@
+import ./demo { Demo }
+
+fn next_bytes(edit rest: List<u8>, count: Size) -> List<u8> {
+  later = rest.split_off(min(count, rest.size))
+  replace(edit rest, later)
+}
+
+fn packed(input: [u8], block_frames: BlockFrames, layout: Layout = Layout {}) -> List<u8> {
+  var rest = copy input, out = List<u8>()
+  pack(layout, 2, block_frames, count => next_bytes(edit rest, count), bytes => out.extend(bytes))
+  out
+}
+
+// What was written, and why it stopped if the file was damaged.
+fn unpacked(input: [u8]) -> (List<u8>, Damage?) {
+  var rest = copy input, out = List<u8>()
+  _ = unpack(3, count => next_bytes(edit rest, count), bytes => out.extend(bytes)) catch damage {
+    return (out, damage)
+  }
+
+  (out, none)
+}
+
+const recording = Demo { rate: 800 }.frames(0, 100)
+const file = packed(recording, 40)
+
+// Where the block with this index starts in `file`.
+fn block_start(index: Size) -> Size {
+  var start: Size = 4
+  for _ in 0..index { start += block.header_size + file.load_le32(start + 13) }
+  start
+}
+
+test "any bytes come back, however they're split into blocks" (
+  bytes: List<u8>,
+  block_frames: BlockFrames,
+  layout: Layout,
+) {
+  expect unpacked(packed(bytes, block_frames, layout)) == (bytes, none)
+}
+
+test "a recording may end at a block's edge, or in the middle of a frame" {
+  bytes = recording[..each(0, 1, 479, 480, 481, 960, 961, 1199)]
+  expect unpacked(packed(bytes, 40)) == (copy bytes, none)
+}
+
+test "a file that's cut short anywhere is refused" {
+  for size in 0..4 { expect unpacked(file[..size]) == ([], :not_packed) }
+  for size in 4..file.size {
+    (out, damage) = unpacked(file[..size])
+    expect damage is some(:cut_short(_)) and recording.starts_with(out)
+  }
+}
+
+test "a change to any byte is refused, and nothing wrong is written first" {
+  for at in 0..file.size {
+    var damaged = copy file
+    damaged[at] ^= u8(1) << (at % 8)
+    (out, damage) = unpacked(damaged)
+    expect damage is not none and recording.starts_with(out)
+  }
+}
+
+test "the blocks before a damaged one are written" {
+  var damaged = copy file
+  damaged[block_start(2) + 30] ^= 1
+  expect unpacked(damaged) == (copy recording[..960], :bad_block(block_start(2)))
+  expect unpacked(file[..block_start(2)]) == (copy recording[..960], :cut_short(block_start(2)))
+}
+
+test "blocks that are lost, repeated or swapped are refused" {
+  (a, b, c, last) = (block_start(0), block_start(1), block_start(2), block_start(3))
+  expect unpacked(file[..b] + file[c..]).1 == :bad_block(b)
+  expect unpacked(file[..c] + file[last..]).1 == :bad_block(c)
+  expect unpacked(file[..b] + file[a..]).1 == :bad_block(b)
+  expect unpacked(file[..a] + file[b..c] + file[a..b] + file[c..]).1 == :bad_block(a)
+}
+
+test "other files are refused" {
+  expect unpacked(recording).1 == :not_packed
+  expect unpacked(concat(["MWP", [2]])).1 == :unknown_version(2)
+  expect unpacked(file + file).1 == :extra_bytes
+}
