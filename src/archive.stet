@@ -71,6 +71,19 @@ pub fn pack<E>(
 
 pub data Summary { recording_size: Size = 0, packed_size: Size = 0, tally: Tally = Tally {} }
 
+pub fn Summary.report(self) -> Text {
+  var report =
+    "intact: {@recording_size.with_commas()} bytes packed into {@packed_size.with_commas()}\n"
+  if @tally.samples == 0 { return report }
+
+  bits = F64(8 * @packed_size) / F64(@tally.samples)
+  report.add("{@tally.samples.with_commas()} samples coded, at {bits.to_fixed(2)} bits each\n")
+  report.add("cycles from the previous cycle: {@tally.previous.with_commas()}\n")
+  report.add("cycles from a library shape: {@tally.shape.with_commas()}\n")
+  report.add("cycles from a neighboring phase: {@tally.neighbor.with_commas()}\n")
+  report
+}
+
 // If the file is damaged, everything up to the first bad block is written before this fails.
 pub fn unpack<E>(
   batch_size: BatchSize,
