@@ -33,8 +33,10 @@ pub type BlockFrames = Int where 1 <= it <= block.most_frames
 // A block and where it starts: in the recording for packing, and in the packed file for unpacking.
 data Piece { position: Size, bytes: List<u8> }
 
+// The recording's first `preamble` bytes aren't samples, so the frames are counted from there.
 pub fn pack<E>(
   layout: Layout,
+  preamble: Size,
   batch_size: BatchSize,
   block_frames: BlockFrames,
   read: fn(Size) -> List<u8> fails E,
@@ -48,10 +50,12 @@ pub fn pack<E>(
   while not has_ended {
     var batch = List<Piece>()
     while batch.size < batch_size and not has_ended {
-      var frames = read(block_size)
-      has_ended = frames.size < block_size
+      wanted = if offset < preamble { min(preamble - offset, block_size) } else { block_size }
+      var frames = read(wanted)
+      has_ended = frames.size < wanted
 
-      // A recorder that's stopped may leave part of a frame. That gets a block of its own.
+      // A recorder that's stopped may leave part of a frame, as may a preamble. That gets a block
+      // of its own.
       partial = frames.split_off(frames.size - frames.size % layout.frame_size())
       for bytes in take [frames, partial] {
         if bytes.is_empty() { continue }

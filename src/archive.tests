@@ -5,9 +5,21 @@ fn next_bytes(edit rest: List<u8>, count: Size) -> List<u8> {
   replace(edit rest, later)
 }
 
-fn packed(input: [u8], block_frames: BlockFrames, layout: Layout = Layout {}) -> List<u8> {
+fn packed(
+  input: [u8],
+  block_frames: BlockFrames,
+  layout: Layout = Layout {},
+  preamble: Size = 0,
+) -> List<u8> {
   var rest = copy input, out = List<u8>()
-  pack(layout, 2, block_frames, count => next_bytes(edit rest, count), bytes => out.extend(bytes))
+  pack(
+    layout,
+    preamble,
+    2,
+    block_frames,
+    count => next_bytes(edit rest, count),
+    bytes => out.extend(bytes),
+  )
   out
 }
 
@@ -35,13 +47,21 @@ test "any bytes come back, however they're split into blocks" (
   bytes: List<u8>,
   block_frames: BlockFrames,
   layout: Layout,
+  preamble: Size,
 ) {
-  expect unpacked(packed(bytes, block_frames, layout)) == (bytes, none)
+  expect unpacked(packed(bytes, block_frames, layout, preamble)) == (bytes, none)
 }
 
 test "a recording may end at a block's edge, or in the middle of a frame" {
   bytes = recording[..each(0, 1, 479, 480, 481, 960, 961, 1199)]
   expect unpacked(packed(bytes, 40)) == (copy bytes, none)
+}
+
+test "the frames after a preamble are coded as if it weren't there" {
+  preamble = List.filled(each(1, 44, 1_000), u8('h'))
+  whole = packed(preamble + recording, 40, preamble: preamble.size)
+  expect unpacked(whole) == (preamble + recording, none)
+  expect whole.contains(file[block_start(0) + block.header_size..block_start(1)])
 }
 
 test "a file that's cut short anywhere is refused" {

@@ -24,6 +24,8 @@ type Command =
 data Frames {
   bits: Bits = 16,          // the size of a sample: 16, 24 or 32
   order: Order = :grouped,  // grouped is Va Vb Vc Ia Ib Ic, and paired is Va Ia Vb Ib Vc Ic
+  // how many bytes come before the first frame, as in a WAV file. They're kept too
+  header: Size = 0,
 }
 
 data DemoOptions {
@@ -32,7 +34,11 @@ data DemoOptions {
 }
 
 Options is cli.Cli { force as "-f --force", command as "COMMAND" }
-Frames is cli.Cli { bits as "--bits N", order as "--order" }
+
+Frames is cli.Cli {
+  bits as "--bits N", order as "--order", header as "--header BYTES"
+}
+
 DemoOptions is cli.Cli { bits as "--bits N", seconds as "--seconds N" }
 
 table Refusal | message: LogLine {
@@ -73,11 +79,12 @@ fn save<E>(
   })
 }
 
-fn pack(input: Path?, output: Path?, force: Bool, layout: Layout) {
+fn pack(input: Path?, output: Path?, force: Bool, frames: Frames) {
   var reader = io.reader_or_stdin(input)
   save(input, output, force, write => {
     archive.pack(
-      layout,
+      Layout { bits: frames.bits, order: frames.order },
+      frames.header,
       batch_size(),
       block.most_frames,
       count => read_up_to(edit reader, count),
@@ -110,12 +117,7 @@ fn write_demo(output: Path?, force: Bool, options: DemoOptions) {
 
 fn run(options: Options) {
   match options.command {
-    :pack(input, output, frames) => {
-      pack(input.path(), output.path(), options.force, Layout {
-        bits: frames.bits,
-        order: frames.order,
-      })
-    }
+    :pack(input, output, frames) => pack(input.path(), output.path(), options.force, frames)
     :unpack(input, output) => unpack(input.path(), output.path(), options.force)
     :check(input) => check(input.path())
     :demo(output, demo_options) => write_demo(output.path(), options.force, demo_options)

@@ -34,6 +34,15 @@ test "the wrong layout only costs space" with scenarios {
   })
 }
 
+test "a header is kept, and isn't taken for samples" with scenarios {
+  with_tool(() => {
+    input = concat(["RIFF.", recording])
+    expect run_command("pack --header 5 - wav", input: input) == CommandResult {}
+    expect contents("wav").size == contents("packed").size + 5 + block.header_size
+    expect run_command("unpack wav out") == CommandResult {} and contents("out") == input
+  })
+}
+
 test "check reports on a file, and unpack can print one" with scenarios {
   with_tool(() => {
     expect run_command("check packed").stdout.contains("\n384 samples coded, at ")
