@@ -1,3 +1,4 @@
+import crc
 import ./demo { Demo }
 
 fn next_bytes(edit rest: List<u8>, count: Size) -> List<u8> {
@@ -100,4 +101,14 @@ test "other files are refused" {
   expect unpacked(recording).1 == :not_packed
   expect unpacked(concat(["MWP", [2]])).1 == :unknown_version(2)
   expect unpacked(file + file).1 == :extra_bytes
+}
+
+// A round trip can't notice a change that both ends share, but the files already packed would. This
+// one has five switching loads on a 60 Hz supply, and fills and replaces library shapes.
+const version1: [u8] = embed "../test/version1.mwp"
+
+test "a file from the first release still unpacks" {
+  (out, damage) = unpacked(version1)
+  expect damage is none
+  expect out.size == 36_000 and crc.crc32(0, out) == 0x93dd_48b2
 }

@@ -103,3 +103,39 @@ test "bits that are missing or left over are refused" {
   expect decode(sample_coded + [0], sample_frames.size) fails Malformed {}
   expect decode(sample_coded, sample_frames.size + 1) fails Malformed {}
 }
+
+// Flipped bits seldom get past the next header, so this writes well-formed cycles that the packer
+// would never choose: any lengths, sources, adjustments and errors.
+test "any well-formed cycles decode" (
+  format: Format,
+  steps: List<(u8, plan.Header, u32)>,
+  has_longest: Bool,
+) {
+  var out = Writer.new(), state = State.new(format), rng = random.new(1)
+  format.write(edit out)
+  for i, (extra, header, largest) in steps.first_items(12) {
+    samples = if has_longest and i == 1 {
+      cycle.longest - 1
+    } else {
+      cycle.shortest + Int(extra) / 8
+    }
+
+    length = samples * cycle.ticks_per_sample + 257 * Int(extra)
+    numbers.write_signed(edit out, i32(length - state.last_length()))
+    next = if state.last is some(last) { last.next(length) } else { Cycle { start: 0, length } }
+    state.last = next
+
+    // Only the first shape is sure to be there, and only after the first cycle.
+    source: Source = match header.source {
+      :shape(_) => if i == 0 { :previous } else { :shape(0) }
+      else => header.source
+    }
+
+    errors = List.filled_by(next.sample_count(), _ => u32(rng.below(Int(largest) + 1)))
+    crafted = plan.Plan { header: plan.Header { ..header, source }, predicted: [], errors, size: 0 }
+    for edit level in state.levels { crafted.write(edit out, edit level) }
+  }
+
+  (_, tally) = decode(out.finish(), state.frames_done() * format.layout.frame_size())
+  expect tally.samples == 6 * state.frames_done()
+}

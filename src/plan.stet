@@ -28,6 +28,7 @@ pub data Job { channel: Channel, cycle: Cycle, points: [i32], level: Level }
 
 // Codes the cycle from every source, and returns the plan that takes the fewest bits.
 pub fn choose(model: Model, job: Job) -> Plan {
+  claim result == with_source(model, job, result.header.source)
   claim result.size <= with_source(model, job, :previous).size
   claim result.size <= with_source(model, job, :neighbor(1)).size
   claim result.size <= with_source(model, job, :neighbor(2)).size

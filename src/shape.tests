@@ -30,6 +30,12 @@ test "the weights match Lagrange's formula" (fraction: Fraction) {
   }
 }
 
+test "every fraction's weights are in range, and add up to one" {
+  for fraction in 0..ticks_per_sample {
+    expect (weights_at(fraction).sum(weight => Int(weight)) - (1 << 28)).abs() < 32
+  }
+}
+
 test "a whole position gives the points themselves" (points: [i32; 12]) {
   var out = [i32(0); 5]
   interpolate(points, 3 * ticks_per_sample, edit out)
