@@ -47,6 +47,16 @@ test "a full-scale square wave, with noise that clips, is exact" {
   _ = round_trip(layout, frames)
 }
 
+test "the longest cycle's length can be written" {
+  frames =
+    List.filled_by(12 * 70_000, i => if i / (12 * 16_384) % 2 == 0 { u8(0x80) } else { 0x7f })
+  length = tracker.track(Layout {}, frames).lengths[0]
+  expect length == (1 << 31) - 1
+
+  var state = State.new(format_for(Layout {}, frames[..12], false)), out = Writer.new()
+  state.encode_cycle(length, frames[..12], edit out)
+}
+
 // The demo's noise alone takes 2.8 bits.
 test "switching loads take little more than their noise, and silence takes almost nothing" {
   expect round_trip(Layout {}, Demo { rate: 6_400 }.frames(0, 6_400)) < 3.7

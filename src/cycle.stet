@@ -7,7 +7,8 @@ pub const ticks_per_sample = 1 << tick_bits
 pub const shortest = 12
 pub const longest = 1 << 15
 
-pub type Length = Int where shortest * ticks_per_sample <= it <= longest * ticks_per_sample
+// It stops a tick short of the longest, so that it fits the i32 that the file has for it.
+pub type Length = Int where shortest * ticks_per_sample <= it < longest * ticks_per_sample
 
 // A cycle has the samples from its start up to, but not including, the next cycle's start.
 pub data Cycle { start: Size, length: Length }

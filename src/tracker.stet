@@ -142,7 +142,7 @@ fn cut(passed: [F64], spacing: Size, frame_count: Size) -> List<Length> {
     // Catching up with a jump in phase could take a cycle that the format doesn't allow. Then the
     // next ones make up the rest.
     length = (end * F64(ticks_per_sample) - F64(start)).round()
-      .to_int_clamped(cycle.shortest * ticks_per_sample, cycle.longest * ticks_per_sample)
+      .to_int_clamped(cycle.shortest * ticks_per_sample, cycle.longest * ticks_per_sample - 1)
     lengths.push(length)
     start += length
   }
