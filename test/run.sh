@@ -24,3 +24,7 @@ code=0
 [ "$code" = 1 ]
 grep -q 'cut short' err
 head -c $((2 * 262144 * 24)) recording | cmp - saved
+
+# Unpacking is at least 20 times as fast as recording, even on one busy core.
+"$PROGRAM" demo --seconds 200 - | "$PROGRAM" pack --force - packed
+STET_CORES=1 timeout 10 "$PROGRAM" unpack packed /dev/null
