@@ -2,7 +2,12 @@
 
 ## Open questions about the spec
 - **What does a recording look like?** The spec doesn't say. It's taken to be frames of six signed
-  little-endian samples, of 16, 24 or 32 bits: three voltages and three currents.
+  little-endian samples, of 16, 24 or 32 bits: three voltages and three currents. Floats, text or
+  COMTRADE's numbered records would come back exactly, but would pack poorly.
+- **Which phases are neighbors?** They're taken to be the other two voltages for a voltage, and the
+  other two currents for a current.
+- **Should unpacking go on past a damaged block?** It stops there. Blocks don't depend on each other,
+  so the format would allow it.
 
 ## Rules that must always hold
 1. I get back every sample that I packed, exactly, through dips, spikes and complete outages.
@@ -13,3 +18,21 @@
 5. A damaged or incomplete packed file is refused. It never passes for a good recording.
 6. A run that fails never costs me a file that I already had.
 7. Unpacking is much faster than recording, and days of data need no more memory than minutes do.
+
+## Other rules
+- Cycles from 12 to just under 32,768 samples long are followed. Others are still exact, but pack
+  less well.
+- A block has up to 262,144 frames, and starts with empty libraries.
+- A library shape is the running mean of the cycles that it has matched. The one unused longest is
+  replaced, but once two shapes have matched fewer than four cycles, the older of those goes first.
+- A partial frame at the end of a recording is kept.
+- A named output appears only once it's complete. To keep what's been packed of a live recording if
+  the run is killed, pack to standard output.
+- When a damaged file is unpacked to standard output, every block before the damage is written, and
+  the exit code is still 1.
+- A file that's still growing is packed up to the size that it had at the start.
+- The output can never be the file that's named as the input, even with `--force`.
+- Without `--force`, the output's name is checked before the work and again after it. A file that
+  appears after that, while the output is being synced to disk, is replaced.
+- The same recording may pack to different bytes on another kind of machine, since the packer's
+  search uses floats. Unpacking uses only integers.
