@@ -1,12 +1,14 @@
 import random
 import ./demo { Demo }
 import ./library
+import ./plain
 
 // Returns how many bits each sample took.
 fn round_trip(layout: Layout, frames: [u8]) -> F64 {
   coded = encode(layout, frames)
   (decoded, tally) = decode(coded, frames.size)
   expect decoded == frames
+  expect plain.decode(coded, frames.size) == decoded
   F64(8 * coded.size) / F64(max(tally.samples, 1))
 }
 
@@ -92,14 +94,19 @@ test "both ends have the same libraries after every cycle" {
   expect tally.previous > 0 and tally.shape > 0 and tally.neighbor > 0
 }
 
+fn frames_of(coded: [u8], size: Size) -> List<u8>? {
+  (frames, _) = decode(coded, size) catch _ { return none }
+  frames
+}
+
 // A checksum would turn these away first, but whoever made a file can make its checksum too.
-test "damaged bits give a failure or wrong frames, and never a panic" (
+test "damaged bits give the plain decoder's failure or frames, and never a panic" (
   position: u16,
   junk: List<u8>,
 ) {
   var coded = copy sample_coded
   for i, byte in junk { coded[(Int(position) + i) % coded.size] = byte }
-  _ = decode(coded, sample_frames.size) catch _ { return }
+  expect frames_of(coded, sample_frames.size) == plain.decode(coded, sample_frames.size)
 }
 
 const sample_frames = Demo { rate: 800 }.frames(0, 60)
@@ -116,7 +123,7 @@ test "bits that are missing or left over are refused" {
 
 // Flipped bits seldom get past the next header, so this writes well-formed cycles that the packer
 // would never choose: any lengths, sources, adjustments and errors.
-test "any well-formed cycles decode" (
+test "any well-formed cycles decode as they do in the plain decoder" (
   format: Format,
   steps: List<(u8, plan.Header, u32)>,
   has_longest: Bool,
@@ -146,6 +153,8 @@ test "any well-formed cycles decode" (
     for edit level in state.levels { crafted.write(edit out, edit level) }
   }
 
-  (_, tally) = decode(out.finish(), state.frames_done() * format.layout.frame_size())
+  coded = out.finish()
+  (frames, tally) = decode(coded, state.frames_done() * format.layout.frame_size())
+  expect plain.decode(coded, frames.size) == frames
   expect tally.samples == 6 * state.frames_done()
 }
