@@ -2,8 +2,8 @@
 //
 // The packer finds them by least squares, in floats. That's only a proposal: they're written to the
 // file as integers, and both ends apply them in integers.
-import cursor/low_bits { Reader, Writer }
-import ./numbers { Malformed }
+import ./bits { Malformed, Reader, Writer }
+import ./numbers
 
 // The terms, in order:
 //   gain     a multiple of the shape, for a dip or a change of load
@@ -36,9 +36,9 @@ pub fn Adjustment.size(self) -> Int {
 }
 
 pub fn Adjustment.write(self, edit out: Writer) {
-  out.put(Int(not @is_none()), 1)
+  out.put(u64(Int(not @is_none())), 1)
   if @is_none() { return }
-  out.put(@coarseness, coarseness_bits)
+  out.put(u64(@coarseness), coarseness_bits)
   for term in @terms { numbers.write_signed(edit out, term) }
 }
 

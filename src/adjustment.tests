@@ -1,5 +1,4 @@
 import math { tau }
-import cursor/low_bits
 
 fn wave(count: Size, value_at: fn(F64) -> F64) -> List<i32> {
   List.filled_by(
@@ -61,7 +60,7 @@ test "an adjustment reads back, from as many bits as its size says" (adjustment:
   var out = Writer.new()
   adjustment.write(edit out)
   bytes = out.finish()
-  var input = low_bits.reader(bytes)
+  var input = Reader { bytes }
   found = read(edit input)
   expect found == adjustment or (found.is_none() and adjustment.is_none())
   expect input.position == adjustment.size()

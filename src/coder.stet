@@ -10,13 +10,14 @@
 //
 //   signed number   the change in length from the last cycle, in ticks. It starts at 0
 //   six plans       one for each channel, as in plan.stet
-import cursor/low_bits { Reader, Writer }
+import ./bits { Malformed, Reader, Writer }
 import ./cycle { Cycle, Length }
 import ./layout { Bits, Layout, channel_count }
 import ./model { ExtraBits, Model, Source }
-import ./numbers { Malformed }
+import ./numbers
 import ./plan { Job }
 import ./rice { Level }
+import ./rows
 import ./tracker
 
 // A 12-bit or 24-bit converter often fills the top of a wider sample.
@@ -28,11 +29,11 @@ const widest_point = 29
 data Format { layout: Layout, is_reversed: Bool, unused_bits: UnusedBits, extra_bits: ExtraBits }
 
 fn Format.write(self, edit out: Writer) {
-  out.put(@layout.bits / 8 - 2, 2)
-  out.put(Int(@layout.order is :paired), 1)
-  out.put(Int(@is_reversed), 1)
-  out.put(@unused_bits, 5)
-  out.put(@extra_bits, 3)
+  out.put(u64(@layout.bits / 8 - 2), 2)
+  out.put(u64(Int(@layout.order is :paired)), 1)
+  out.put(u64(Int(@is_reversed)), 1)
+  out.put(u64(@unused_bits), 5)
+  out.put(u64(@extra_bits), 3)
 }
 
 fn read_format(edit input: Reader) -> Format {
@@ -105,13 +106,13 @@ fn State.encode_cycle(edit self, length: Length, frames: [u8], edit out: Writer)
 fn State.decode_cycle(edit self, edit input: Reader, edit frames: [u8], edit tally: Tally) {
   length = Length.of(@last_length() + numbers.read_signed(edit input)) else fail Malformed {}
   (cycle, count) = @advance(length, frames)
-  var errors = List.filled(count, u32(0))
+  var errors = List.filled(rows.room_for(count), u32(0)), found = rice.new_found()
   for channel in 0..channel_count {
     header = plan.read_header(edit input, @model.shape_count(channel))
-    rice.read(edit input, edit errors, edit @levels[channel])
+    rice.read(edit input, count, edit errors, edit @levels[channel], edit found)
     replayed = @model.replay(channel, header.source, cycle, count)
     predicted = model.adjusted(replayed, header.adjustment)
-    var samples = plan.restore(errors, header.differences, predicted, @format.extra_bits)
+    var samples = plan.restore(errors[..count], header.differences, predicted, @format.extra_bits)
     @model.learn(channel, header.source, cycle, @model.points(samples), predicted)
 
     for edit sample in samples { sample = sample <<% @format.unused_bits }
@@ -151,7 +152,7 @@ pub fn encode(layout: Layout, frames: [u8]) -> List<u8> {
 
 // Undoes `encode`, given how many bytes the frames had.
 pub fn decode(coded: [u8], size: Size) -> (List<u8>, Tally) {
-  var input = low_bits.reader(coded)
+  var input = Reader { bytes: coded }
   var state = State.new(read_format(edit input))
   frame_size = state.format.layout.frame_size()
   if size % frame_size != 0 { fail Malformed {} }
@@ -161,6 +162,6 @@ pub fn decode(coded: [u8], size: Size) -> (List<u8>, Tally) {
     state.decode_cycle(edit input, edit frames, edit tally)
   }
 
-  if input.align() != 0 or input.remaining() != 0 { fail Malformed {} }
+  input.finish()
   (frames, tally)
 }

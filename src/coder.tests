@@ -84,7 +84,7 @@ test "both ends have the same libraries after every cycle" {
     var out = Writer.new()
     packer.encode_cycle(length, frames, edit out)
     bytes = out.finish()
-    var input = low_bits.reader(bytes)
+    var input = Reader { bytes }
     unpacker.decode_cycle(edit input, edit rebuilt, edit tally)
     expect unpacker == packer
     if was_full and tally.shape == before.shape { replacements += 1 }

@@ -2,10 +2,8 @@
 //
 // A number n is written as an exponential Golomb code: if n + 1 has w + 1 bits, then w zeros, a
 // one, and the low w bits of n + 1. So 0 takes one bit, 1 and 2 take three, and 3 to 6 take five.
-import cursor/low_bits { Reader, Writer }
-
-// The bits hold something that the packer never writes.
-pub data Malformed {}
+import hint
+import ./bits { Malformed, Reader, Writer }
 
 // Maps 0, -1, 1, -2, 2… to 0, 1, 2, 3, 4…
 pub inline fn zigzag(n: i32) -> u32 {
@@ -18,22 +16,41 @@ pub inline fn zigzag(n: i32) -> u32 {
 pub inline fn unzigzag(code: u32) -> i32 { i32.wrap((code >> 1) ^ (u32(0) -% (code & 1))) }
 
 // How many bits `write` takes.
-pub fn size(n: u32) -> Int { 2 * (Int(n) + 1).bit_width() - 1 }
+pub inline fn size(n: u32) -> Int { 2 * (Int(n) + 1).bit_width() - 1 }
 
-pub fn write(edit out: Writer, n: u32) {
+// Passes the code to `put`, as two fields.
+pub inline fn code(n: u32, put: fn(u64, bits.Width)) {
   width = (Int(n) + 1).bit_width() - 1
-  out.unary(u32(width))
-  out.put(Int(n) + 1, width)
+  put(u64(1) << width, width + 1)
+  put((u64(n) + 1) ^ (u64(1) << width), width)
 }
 
-pub fn read(edit input: Reader) -> u32 {
-  width = input.unary()
+pub fn write(edit out: Writer, n: u32) { out.put_many(9, put => code(n, put)) }
+
+pub inline fn read(edit input: Reader) -> u32 {
+  word = input.peek()
+  width = word.trailing_zeros()
+  if 2 * width + 1 > bits.widest { return read_long(edit input, width) }
+  input.skip(2 * width + 1)
+  value_in(word, width)
+}
+
+// The number whose code is at the bottom of the word, and starts with `width` zeros.
+pub inline fn value_in(word: u64, width: Int) -> u32 {
+  require 0 <= width < 32
+
+  u32((((word >> (width + 1)) & ((u64(1) << width) - 1)) | (u64(1) << width)) - 1)
+}
+
+fn read_long(edit input: Reader, width: Size) -> u32 {
+  hint.no_inline()
   if width > 32 { fail Malformed {} }
+  input.skip(width + 1)
   u32.of((1 << width) + input.unsigned(width) - 1) else fail Malformed {}
 }
 
-pub fn signed_size(n: i32) -> Int { size(zigzag(n)) }
+pub inline fn signed_size(n: i32) -> Int { size(zigzag(n)) }
 
 pub fn write_signed(edit out: Writer, n: i32) { write(edit out, zigzag(n)) }
 
-pub fn read_signed(edit input: Reader) -> i32 { unzigzag(read(edit input)) }
+pub inline fn read_signed(edit input: Reader) -> i32 { unzigzag(read(edit input)) }

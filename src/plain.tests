@@ -14,7 +14,7 @@ fn Cycle.end(self) -> Int { (@start + @length).ceil_div(tick) }
 
 fn Cycle.lead(self) -> Int { @first() * tick - @start }
 
-fn number(edit input: Reader) -> Int {
+pub fn number(edit input: Reader) -> Int {
   width = input.unary()
   if width > 32 { fail Refused {} }
   n = (1 << width) + input.unsigned(width) - 1

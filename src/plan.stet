@@ -6,13 +6,13 @@
 //   number       how many times the errors are differenced, from 0 to 2
 //
 // The errors follow, as in rice.stet.
-import cursor/low_bits { Reader, Writer }
+import ./bits { Malformed, Reader, Writer }
 import ./adjustment { Adjustment }
 import ./cycle { Cycle }
 import ./layout { Channel }
 import ./library { Rank }
 import ./model { ExtraBits, Model, Source, adjusted, nearest_sample }
-import ./numbers { Malformed, unzigzag, zigzag }
+import ./numbers { unzigzag, zigzag }
 import ./rice { Level }
 
 // Differences shrink errors that change smoothly, as they do when a load switches in mid-cycle.

@@ -1,6 +1,5 @@
 import math { tau }
 import random
-import cursor/low_bits
 import ./cycle { ticks_per_sample }
 
 // A supply with 64.3 samples in each cycle, whose cycles are coded as they're made.
@@ -25,7 +24,7 @@ fn Bench.points(edit self, load: Int, lag: Int) -> List<i32> {
 fn written_size(plan: Plan, start: Level) -> Int {
   var out = Writer.new(), level: Level = start
   plan.write(edit out, edit level)
-  8 * out.out.size + out.pending
+  out.position()
 }
 
 // Also checks the choice against what every source really writes.
@@ -97,7 +96,7 @@ test "a header reads back, unless its shape is missing" (header: Header, shape_c
   var out = Writer.new(), level: Level = 0
   Plan { header, predicted: [], errors: [], size: 0 }.write(edit out, edit level)
   bytes = out.finish()
-  var input = low_bits.reader(bytes)
+  var input = Reader { bytes }
   if header.source is :shape(rank) and rank >= shape_count {
     expect read_header(edit input, shape_count) fails Malformed {}
   } else {

@@ -10,8 +10,11 @@
 //
 // The escapes keep a spike from costing thousands of bits. The parts are kept apart so that the
 // reader never has to wait for one code's length to find the next.
-import cursor/low_bits { Reader, Writer }
-import ./numbers { Malformed }
+import hint
+import masks
+import ./bits { Malformed, Reader, Width, Writer }
+import ./numbers
+import ./rows
 
 const group_size = 32
 const escape = 16
@@ -76,80 +79,236 @@ pub simd fn size(errors: [u32], start: Level) -> Int {
 pub simd fn write(edit out: Writer, errors: [u32], edit level: Level) {
   for group in errors.chunks(group_size) {
     (chosen, _) = choose_level(group, level)
-    numbers.write_signed(edit out, i32(chosen - level))
+    change = numbers.zigzag(i32(chosen - level))
     level = chosen
-    if chosen == 0 { continue }
+    out.put_many(most_group_bytes, put => {
+      numbers.code(change, put)
+      if chosen > 0 and not write_usual(group, chosen - 1, put) {
+        write_any(group, chosen - 1, put)
+      }
+    })
+  }
+}
 
-    low = chosen - 1
-    for error in group { out.put(error, low) }
-    for error in group {
-      zeros = min(Int(error >> low), escape)
-      out.put(1 << zeros, zeros + 1)
+// No error takes more than 12 bytes, and the level takes two.
+const most_group_bytes = 12 * group_size + 2
+
+inline fn write_any(group: [u32], low: LowBits, put: fn(u64, Width)) {
+  for error in group { put(u64(error) & ((u64(1) << low) - 1), low) }
+  for error in group {
+    zeros = min(Int(error >> low), escape)
+    put(u64(1) << zeros, zeros + 1)
+  }
+
+  for error in group {
+    if error >> low >= escape { numbers.code((error >> low) - escape, put) }
+  }
+}
+
+// Writes a whole group of short codes, four or eight to a field. If it's any other kind of group,
+// this writes nothing and returns false.
+inline fn write_usual(group: [u32], low: LowBits, put: fn(u64, Width)) -> Bool {
+  if group.size != group_size or 4 * low > bits.widest { return false }
+
+  // Lane k joins the four errors from 4 * k.
+  errors = rows.joined(rows.load(group, 0), rows.load(group, rows.width))
+  var lows = [u64(0); 8], highs = [u64(0); 8], sizes = [u64(0); 8], any_high = [u64(0); 8]
+  for j in 0..4 {
+    for k in 0..8 {
+      error = u64(errors[4 * k + j])
+      lows[k] |= (error & ((u64(1) << low) - 1)) <<% ((j * low) & 63)
+      any_high[k] |= error >> low
+      end = sizes[k] +% (error >> low)
+      highs[k] |= u64(1) <<% Int(end & 63)
+      sizes[k] = end +% 1
+    }
+  }
+
+  var unusual = u8(0)
+  for k in 0..8 {
+    unusual |= if (any_high[k] >= escape) | (sizes[k] > 28) { u8(1) << k } else { 0 }
+  }
+
+  if unusual != 0 { return false }
+
+  if 8 * low <= bits.widest {
+    for k in 0..4 { put(lows[2 * k] | (lows[2 * k + 1] <<% (4 * low)), 8 * low) }
+  } else {
+    for k in 0..8 { put(lows[k], 4 * low) }
+  }
+
+  // Each of the sizes is at most 28.
+  for k in 0..4 {
+    (first, second) = (Int(sizes[2 * k]), Int(sizes[2 * k + 1]))
+    put(highs[2 * k] | (highs[2 * k + 1] <<% first), first + second)
+  }
+
+  true
+}
+
+// Fills the first `count` errors with what `write` wrote.
+//
+// Usual groups are read in two passes. The first finds where several of them lie, and the second
+// unpacks those a row at a time. Done together, each would keep waiting for the other.
+pub simd fn read(
+  edit input: Reader,
+  count: Size,
+  edit errors: [u32],
+  edit level: Level,
+  edit found: Found,
+) {
+  var done: Size = 0
+  while done < count {
+    wanted = min(count - done, groups_at_once * group_size)
+    located = locate(input, wanted, level, edit found)
+    var unpacked: Size = 0
+    while unpacked < located {
+      edit group = errors[done..done + group_size]
+      size = min(count - done, group_size)
+      if not unpack(input.bytes, found[unpacked], size, edit group) { break }
+      (done, unpacked) = (done + size, unpacked + 1)
     }
 
-    for error in group {
-      if error >> low >= escape { numbers.write(edit out, (error >> low) - escape) }
+    if unpacked > 0 {
+      (input.position, level) = (found[unpacked - 1].end, found[unpacked - 1].level)
+    }
+
+    if unpacked * group_size < wanted {
+      size = min(count - done, group_size)
+      read_any(edit input, edit errors[done..done + size], edit level)
+      done += size
     }
   }
 }
 
-// Fills `errors` with what `write` wrote.
-pub simd fn read(edit input: Reader, edit errors: [u32], edit level: Level) {
-  var highs = [u32(0); group_size]
-  for start in 0..errors.size by group_size {
-    edit group = errors[start..min(start + group_size, errors.size)]
-    level = Level.of(level + numbers.read_signed(edit input)) else fail Malformed {}
-    if level == 0 {
-      group.fill(0)
-      continue
+// A usual group has no escapes, its high parts are within this many bytes, and it isn't among the
+// last `reach` bytes.
+const unary_bytes = 13
+const reach = 160
+
+// A group's low bits are at `start`. Each set bit after those ends a high part, so the high parts
+// are the gaps between `ends`.
+data Place { level: Level = 0, start: Size = 0, end: Size = 0, ends: [u8; 112] = [0; 112] }
+
+const groups_at_once = 9
+
+// Scratch space for `read`.
+pub type Found = [Place; groups_at_once]
+
+pub fn new_found() -> Found { [Place {}; groups_at_once] }
+
+// For each byte, the positions just after its set bits, one in each byte of a word.
+const ends_in: List<u64> = List.filled_by(256, byte => {
+  var ends = u64(0)
+  for bit in reverse 0..8 {
+    if (byte >> bit) & 1 == 1 { ends = (ends << 8) | u64(bit + 1) }
+  }
+
+  ends
+})
+
+// Finds the groups of the next `count` errors, and returns how many there are before one that's
+// plainly not usual. It doesn't notice an escape, and what it finds after one means nothing.
+inline fn locate(input: Reader, count: Size, last: Level, edit found: Found) -> Size {
+  require count <= groups_at_once * group_size
+
+  var position: Size = input.position, level: Level = last
+  for group in 0..count.ceil_div(group_size) {
+    first = position / 8
+    if first + reach + 2 > input.bytes.size { return group }
+    word = input.bytes.load_le64(first) >> (position % 8)
+
+    // Most groups have the last one's level, and a branch on that is quicker than reading a number.
+    if word & 1 == 1 {
+      position += 1
+    } else {
+      width = word.trailing_zeros()
+      if width > 6 { return group }
+      level = Level.of(level + numbers.unzigzag(numbers.value_in(word, width))) else return group
+      position += 2 * width + 1
     }
 
-    low = level - 1
-    read_low_bits(edit input, edit group, low)
-    read_high_parts(edit input, edit highs[..group.size], low)
-    for i in 0..group.size { group[i] |= highs[i] <<% low }
+    if level > 29 { return group }
+    edit place = found[group]
+    (place.level, place.start) = (level, position)
+    if level > 0 {
+      size = min(count - group * group_size, group_size)
+      highs = position + size * (level - 1)
+      unary = input.bytes[highs / 8..highs / 8 + unary_bytes]
+      place.ends[0] = u8(highs % 8)
+      var total = 0
+      for k in 0..unary_bytes {
+        byte = if k == 0 { unary[k] & (u8(255) <<% (highs % 8)) } else { unary[k] }
+        place.ends.store_le64(total + 1, ends_in[byte] +% u64(k) *% 0x0808_0808_0808_0808)
+        total += byte.count_ones()
+      }
+
+      if total < size { return group }
+      position = highs - highs % 8 + place.ends[size]
+    }
+
+    place.end = position
   }
+
+  count.ceil_div(group_size)
 }
 
-inline fn read_low_bits(edit input: Reader, edit group: [u32], low: LowBits) {
-  mask = (u64(1) << low) - 1
-  var word = u64(0), used = 0, available = 0
-  for edit error in group {
-    if used + low > available {
-      input.skip(used)
-      (word, used, available) = (input.peek(), 0, 57)
-    }
+// Returns false if the group has an escape.
+inline fn unpack(all_bytes: [u8], place: Place, size: Size, edit group: [u32]) -> Bool {
+  require size <= group_size, group.size == group_size
 
-    error = u32.wrap((word >> used) & mask)
-    used += low
+  if place.level == 0 {
+    group.fill(0)
+    return true
   }
 
-  input.skip(used)
+  var highs = [u8(0); group_size]
+  for k in 0..group_size { highs[k] = place.ends[k + 1] -% place.ends[k] -% 1 }
+  escapes = masks.bitmask_x32(k => highs[k] >= escape)
+  if escapes.trailing_zeros() < size { return false }
+
+  // A row's low bits fill whole bytes, so both rows have theirs at the same offsets.
+  low = place.level - 1
+  bytes = all_bytes[place.start / 8..place.start / 8 + reach]
+  offsets = rows.of(k => u32(place.start % 8) +% u32(k) *% u32(low))
+  for half in 0..2 {
+    words = rows.of(k => bytes.load_le32(2 * half * low + 4 * k))
+    next_words = rows.of(k => bytes.load_le32(2 * half * low + 4 * k + 4))
+    errors = rows.of(k => {
+      (word, bit) = (Int((offsets[k] / 32) % 16), offsets[k] % 32)
+      field = (words[word] >> Int(bit)) | ((next_words[word] <<% 1) <<% Int(31 - bit))
+      (u32(highs[half * rows.width + k]) <<% low) | (field & ((u32(1) << low) - 1))
+    })
+
+    rows.store(edit group, half * rows.width, errors)
+  }
+
+  true
 }
 
-inline fn read_high_parts(edit input: Reader, edit highs: [u32], low: LowBits) {
-  var count = 0
-  while count < highs.size {
-    // Each set bit ends a code.
-    var ends = input.peek() & ((1 << 57) - 1), used = 0
-    if ends == 0 { fail Malformed {} }
-    while ends != 0 and count < highs.size {
-      end = ends.trailing_zeros()
-      highs[count] = u32.wrap(end - used)
-      (count, used, ends) = (count + 1, end + 1, ends & (ends - 1))
-    }
+fn read_any(edit input: Reader, edit group: [u32], edit level: Level) {
+  require group.size <= group_size
 
-    input.skip(used)
+  hint.no_inline()
+  level = Level.of(level + numbers.read_signed(edit input)) else fail Malformed {}
+  if level == 0 {
+    group.fill(0)
+    return
   }
 
-  var any_bits = u32(0)
-  for high in highs { any_bits |= high }
-  if any_bits < escape and low <= 28 { return }
+  low = level - 1
+  for edit error in group { error = u32(input.unsigned(low)) }
 
-  for edit high in highs {
+  var highs = [0; group_size]
+  for edit high in highs[..group.size] {
+    high = input.peek().trailing_zeros()
     if high > escape { fail Malformed {} }
-    real = if high == escape { escape + Int(numbers.read(edit input)) } else { Int(high) }
-    if real >= 1 << (32 - low) { fail Malformed {} }
-    high = u32(real)
+    input.skip(high + 1)
+  }
+
+  for i, edit error in group {
+    high = if highs[i] == escape { escape + Int(numbers.read(edit input)) } else { highs[i] }
+    if high >= 1 << (32 - low) { fail Malformed {} }
+    error |= u32(high << low)
   }
 }

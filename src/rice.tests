@@ -1,5 +1,6 @@
 import random
 import cursor/low_bits
+import ./plain
 
 fn written(errors: [u32], start: Level) -> List<u8> {
   var out = Writer.new(), level: Level = start
@@ -8,9 +9,10 @@ fn written(errors: [u32], start: Level) -> List<u8> {
 }
 
 fn read_back(bytes: [u8], count: Size, start: Level) -> (List<u32>, Int) {
-  var input = low_bits.reader(bytes), errors = List.filled(count, u32(7)), level: Level = start
-  read(edit input, edit errors, edit level)
-  (errors, input.position)
+  var input = Reader { bytes }, level: Level = start
+  var errors = List.filled(rows.room_for(count), u32(7)), found = new_found()
+  read(edit input, count, edit errors, edit level, edit found)
+  (copy errors[..count], input.position)
 }
 
 // Follows the format's description, a field at a time.
@@ -18,7 +20,7 @@ fn plain_read(bytes: [u8], count: Size, start: Level) -> List<u32> {
   var input = low_bits.reader(bytes), errors = List<u32>(), level: Int = start
   while errors.size < count {
     n = min(32, count - errors.size)
-    level += numbers.read_signed(edit input)
+    level += numbers.unzigzag(u32(plain.number(edit input)))
     if level == 0 {
       errors.grow_by(n, 0)
       continue
@@ -28,7 +30,7 @@ fn plain_read(bytes: [u8], count: Size, start: Level) -> List<u32> {
     for _ in 0..n { lows.push(input.unsigned(level - 1)) }
     for _ in 0..n { highs.push(input.unary()) }
     for i, high in highs {
-      extra = if high == 16 { Int(numbers.read(edit input)) } else { 0 }
+      extra = if high == 16 { plain.number(edit input) } else { 0 }
       errors.push(u32(((high + extra) << (level - 1)) + lows[i]))
     }
   }
@@ -39,6 +41,13 @@ fn plain_read(bytes: [u8], count: Size, start: Level) -> List<u32> {
 fn check(errors: [u32], start: Level) {
   bytes = written(errors, start)
   expect read_back(bytes, errors.size, start) == (copy errors, size(errors, start))
+
+  // The reader takes its quick path only where more bytes follow, whatever they are.
+  for junk in [u8(0), 0x55, 0xff] {
+    followed = bytes + List.filled(200, junk)
+    expect read_back(followed, errors.size, start) == (copy errors, size(errors, start))
+  }
+
   expect plain_read(bytes, errors.size, start) == errors
 }
 

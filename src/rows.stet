@@ -1,0 +1,60 @@
+// Rows of 16 numbers, which the compiler keeps in vector registers.
+//
+// The hot loops work on whole rows, with no second loop for the last few items. So their lists have
+// room after the items that count, and what's left in that room means nothing.
+
+pub const width = 16
+
+pub type Lane = Int where 0 <= it < width
+
+// The size of a list that has room for a whole row at any of `count` items, or just after them.
+pub inline fn room_for(count: Size) -> Size { count + 2 * width }
+
+pub inline fn of<T: Plain>(item: fn(Lane) -> T) -> [T; width] {
+  var row = [item(0); width]
+  for k in 0..width { row[k] = item(k) }
+  row
+}
+
+pub inline fn load<T: Plain>(items: [T], at: Size) -> [T; width] {
+  window = items[at..at + width]
+  of(k => window[k])
+}
+
+pub inline fn store<T: Plain>(edit items: [T], at: Size, row: [T; width]) {
+  edit window = items[at..at + width]
+  for k in 0..width { window[k] = row[k] }
+}
+
+// The two rows end to end.
+pub inline fn joined<T: Plain>(first: [T; width], second: [T; width]) -> [T; 2 * width] {
+  var both = [first[0]; 2 * width]
+  for k in 0..width { both[k] = first[k] }
+  for k in 0..width { both[width + k] = second[k] }
+  both
+}
+
+// Adds up each two items that are side by side: the first row's, and then the second's.
+inline fn add_pairs<T: Plain>(
+  first: [T; width],
+  second: [T; width],
+  add: fn(T, T) -> T,
+) -> [T; width] {
+  both = joined(first, second)
+  of(k => add(both[2 * k], both[2 * k + 1]))
+}
+
+// Leaves two partial sums for each of eight rows.
+inline fn half_totals<T: Plain>(row: fn(Int) -> [T; width], add: fn(T, T) -> T) -> [T; width] {
+  first = add_pairs(add_pairs(row(0), row(1), add), add_pairs(row(2), row(3), add), add)
+  second = add_pairs(add_pairs(row(4), row(5), add), add_pairs(row(6), row(7), add), add)
+  add_pairs(first, second, add)
+}
+
+// The sum of each of eight rows, in much less time than adding them up one by one.
+pub inline fn totals_of_8<T: Plain>(row: fn(Int) -> [T; width], add: fn(T, T) -> T) -> [T; 8] {
+  halves = half_totals(row, add)
+  var totals = [halves[0]; 8]
+  for k in 0..8 { totals[k] = add(halves[2 * k], halves[2 * k + 1]) }
+  totals
+}
