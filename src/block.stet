@@ -97,9 +97,13 @@ pub fn unpack(bytes: [u8]) -> Unpacked? {
     return none
   }
 
-  (contents, tally) = match header.kind {
-    :coded => coder.decode(body, header.size) catch _ { return none }
-    :stored | :last => (copy body, Tally {})
+  var contents = List<u8>(), tally = Tally {}
+  contents.reserve(header.size)
+  match header.kind {
+    :coded => tally = coder.decode(body, header.size, piece => contents.extend(piece)) catch _ {
+      return none
+    }
+    :stored | :last => contents.extend(body)
   }
 
   if crc.crc32c(0, contents) != header.checksum { return none }

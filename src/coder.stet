@@ -12,16 +12,13 @@
 //   six plans       one for each channel, as in plan.stet
 import ./bits { Malformed, Reader, Writer }
 import ./cycle { Cycle, Length }
-import ./layout { Bits, Layout, channel_count }
+import ./layout { Bits, Columns, Layout, UnusedBits, channel_count }
 import ./model { ExtraBits, Model, Source }
 import ./numbers
 import ./plan { Job }
 import ./rice { Level }
 import ./rows
 import ./tracker
-
-// A 12-bit or 24-bit converter often fills the top of a wider sample.
-type UnusedBits = Int where 0 <= it < 32
 
 // Points are kept this narrow if they can be, which leaves room for overshoots and slopes.
 const widest_point = 29
@@ -45,13 +42,20 @@ fn read_format(edit input: Reader) -> Format {
   Format { layout, is_reversed, unused_bits, extra_bits }
 }
 
-fn format_for(layout: Layout, frames: [u8], is_reversed: Bool) -> Format {
-  var used = i32(0), magnitudes = i32(0)
-  for channel in 0..channel_count {
-    for sample in layout.samples(frames, channel) {
-      used |= sample
-      magnitudes |= sample ^ (sample >> 31)
+simd fn format_for(layout: Layout, frames: [u8], is_reversed: Bool) -> Format {
+  var used_in = [i32(0); rows.width], magnitudes_in = [i32(0); rows.width]
+  layout.each_tile(frames, frames.size / layout.frame_size(), (_, tile) => {
+    for slot in 0..channel_count {
+      for k in 0..rows.width {
+        used_in[k] |= tile[slot][k]
+        magnitudes_in[k] |= tile[slot][k] ^ (tile[slot][k] >> 31)
+      }
     }
+  })
+
+  var used = i32(0), magnitudes = i32(0)
+  for k in 0..rows.width {
+    (used, magnitudes) = (used | used_in[k], magnitudes | magnitudes_in[k])
   }
 
   unused_bits = if used == 0 { 0 } else { used.trailing_zeros() }
@@ -75,50 +79,68 @@ fn State.new(format: Format) -> State {
 fn State.last_length(self) -> Int { @last?.length else 0 }
 
 // Moves on to a cycle of this length, and returns it with how many of the frames it has.
-fn State.advance(edit self, length: Length, frames: [u8]) -> (Cycle, Size) {
+fn State.advance(edit self, length: Length, frame_count: Size) -> (Cycle, Size) {
   cycle = if @last is some(last) { last.next(length) } else { Cycle { start: 0, length } }
   @last = cycle
-  (
-    cycle,
-    min(cycle.sample_count(), frames.size / @format.layout.frame_size() - cycle.first_sample()),
-  )
+  (cycle, min(cycle.sample_count(), frame_count - cycle.first_sample()))
 }
 
 fn State.frames_done(self) -> Size {
   if @last is some(last) { last.first_sample() + last.sample_count() } else { 0 }
 }
 
-fn State.encode_cycle(edit self, length: Length, frames: [u8], edit out: Writer) {
-  numbers.write_signed(edit out, i32(length - @last_length()))
-  (cycle, count) = @advance(length, frames)
-  var samples = List.filled(count, i32(0))
-  for channel in 0..channel_count {
-    @format.layout.load(frames, channel, cycle.first_sample(), edit samples)
-    for edit sample in samples { sample >>= @format.unused_bits }
-    points = @model.points(samples)
+// Space that's used again for each cycle. Nothing in it carries over.
+type Scratch {
+  columns: Columns = Columns.new(),
+  errors: List<u32> = [],
+  found: rice.Found = rice.new_found(),
+}
 
+fn State.encode_cycle(
+  edit self,
+  length: Length,
+  frames: [u8],
+  edit scratch: Scratch,
+  edit out: Writer,
+) {
+  layout = @format.layout
+  numbers.write_signed(edit out, i32(length - @last_length()))
+  (cycle, count) = @advance(length, frames.size / layout.frame_size())
+  rest = frames[cycle.first_sample() * layout.frame_size()..]
+  scratch.columns.split(layout, rest, count, @format.unused_bits)
+  for channel in 0..channel_count {
+    points = @model.points(scratch.columns.column(layout.slot(channel))[..count])
     chosen = plan.choose(@model, Job { channel, cycle, points, level: @levels[channel] })
     chosen.write(edit out, edit @levels[channel])
     @model.learn(channel, chosen.header.source, cycle, points, chosen.predicted)
   }
 }
 
-fn State.decode_cycle(edit self, edit input: Reader, edit frames: [u8], edit tally: Tally) {
+// Leaves the cycle's samples in the scratch's columns, and returns how many frames they make.
+fn State.decode_cycle(
+  edit self,
+  edit input: Reader,
+  frame_count: Size,
+  edit scratch: Scratch,
+  edit tally: Tally,
+) -> Size {
   length = Length.of(@last_length() + numbers.read_signed(edit input)) else fail Malformed {}
-  (cycle, count) = @advance(length, frames)
-  var errors = List.filled(rows.room_for(count), u32(0)), found = rice.new_found()
+  (cycle, count) = @advance(length, frame_count)
+  scratch.columns.make_room(count)
+  scratch.errors.grow_to(rows.room_for(count), 0)
   for channel in 0..channel_count {
     header = plan.read_header(edit input, @model.shape_count(channel))
-    rice.read(edit input, count, edit errors, edit @levels[channel], edit found)
+    rice.read(edit input, count, edit scratch.errors, edit @levels[channel], edit scratch.found)
     replayed = @model.replay(channel, header.source, cycle, count)
     predicted = model.adjusted(replayed, header.adjustment)
-    var samples = plan.restore(errors[..count], header.differences, predicted, @format.extra_bits)
+    samples =
+      plan.restore(scratch.errors[..count], header.differences, predicted, @format.extra_bits)
     @model.learn(channel, header.source, cycle, @model.points(samples), predicted)
-
-    for edit sample in samples { sample = sample <<% @format.unused_bits }
-    @format.layout.store(edit frames, channel, cycle.first_sample(), samples)
+    scratch.columns.column(@format.layout.slot(channel))[..count].copy_from(samples)
     tally.count(header.source, count)
   }
+
+  count
 }
 
 // How many samples were coded, and how many of the channels' cycles came from each kind of source.
@@ -146,22 +168,35 @@ pub fn encode(layout: Layout, frames: [u8]) -> List<u8> {
   track = tracker.track(layout, frames)
   var state = State.new(format_for(layout, frames, track.is_reversed)), out = Writer.new()
   state.format.write(edit out)
-  for length in track.lengths { state.encode_cycle(length, frames, edit out) }
+  var scratch = Scratch {}
+  for length in track.lengths { state.encode_cycle(length, frames, edit scratch, edit out) }
   out.finish()
 }
 
-// Undoes `encode`, given how many bytes the frames had.
-pub fn decode(coded: [u8], size: Size) -> (List<u8>, Tally) {
+// Frames are passed on once there are this many bytes of them, while they're still in the cache.
+const piece_size = 8_192
+
+// Undoes `encode`, given how many bytes the frames had, and passes them to `add` a piece at a time.
+pub fn decode<E>(coded: [u8], size: Size, add: fn([u8]) fails E) -> Tally {
   var input = Reader { bytes: coded }
-  var state = State.new(read_format(edit input))
-  frame_size = state.format.layout.frame_size()
+  format = read_format(edit input)
+  frame_size = format.layout.frame_size()
   if size % frame_size != 0 { fail Malformed {} }
 
-  var frames = List.filled(size, u8(0)), tally = Tally {}
-  while state.frames_done() < size / frame_size {
-    state.decode_cycle(edit input, edit frames, edit tally)
+  frame_count = size / frame_size
+  var state = State.new(format), scratch = Scratch {}, tally = Tally {}
+  var piece = List<u8>(), filled: Size = 0
+  while state.frames_done() < frame_count {
+    count = state.decode_cycle(edit input, frame_count, edit scratch, edit tally)
+    piece.grow_to(filled + count * frame_size + layout.tile_reach, 0)
+    scratch.columns.join(format.layout, edit piece[filled..], count, format.unused_bits)
+    filled += count * frame_size
+    if filled >= piece_size or state.frames_done() >= frame_count {
+      add(piece[..filled])
+      filled = 0
+    }
   }
 
   input.finish()
-  (frames, tally)
+  tally
 }

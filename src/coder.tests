@@ -3,12 +3,18 @@ import ./demo { Demo }
 import ./library
 import ./plain
 
+fn decoded(coded: [u8], size: Size) -> (List<u8>, Tally) {
+  var frames = List<u8>()
+  tally = decode(coded, size, piece => frames.extend(piece))
+  (frames, tally)
+}
+
 // Returns how many bits each sample took.
 fn round_trip(layout: Layout, frames: [u8]) -> F64 {
   coded = encode(layout, frames)
-  (decoded, tally) = decode(coded, frames.size)
-  expect decoded == frames
-  expect plain.decode(coded, frames.size) == decoded
+  (found, tally) = decoded(coded, frames.size)
+  expect found == frames
+  expect plain.decode(coded, frames.size) == found
   F64(8 * coded.size) / F64(max(tally.samples, 1))
 }
 
@@ -56,7 +62,8 @@ test "the longest cycle's length can be written" {
   expect length == (1 << 31) - 1
 
   var state = State.new(format_for(Layout {}, frames[..12], false)), out = Writer.new()
-  state.encode_cycle(length, frames[..12], edit out)
+  var scratch = Scratch {}
+  state.encode_cycle(length, frames[..12], edit scratch, edit out)
 }
 
 // The demo's noise alone takes 2.8 bits.
@@ -77,15 +84,15 @@ test "both ends have the same libraries after every cycle" {
   lengths = tracker.track(Layout {}, frames).lengths
   format = format_for(Layout {}, frames, false)
   var packer = State.new(format), unpacker = State.new(format)
-  var rebuilt = List.filled(frames.size, u8(0)), tally = Tally {}, replacements = 0
+  var packing = Scratch {}, unpacking = Scratch {}, tally = Tally {}, replacements = 0
   for length in lengths {
     was_full = packer.model.shape_count(3) == library.capacity
     before = tally
     var out = Writer.new()
-    packer.encode_cycle(length, frames, edit out)
+    packer.encode_cycle(length, frames, edit packing, edit out)
     bytes = out.finish()
     var input = Reader { bytes }
-    unpacker.decode_cycle(edit input, edit rebuilt, edit tally)
+    _ = unpacker.decode_cycle(edit input, frames.size / 12, edit unpacking, edit tally)
     expect unpacker == packer
     if was_full and tally.shape == before.shape { replacements += 1 }
   }
@@ -95,7 +102,7 @@ test "both ends have the same libraries after every cycle" {
 }
 
 fn frames_of(coded: [u8], size: Size) -> List<u8>? {
-  (frames, _) = decode(coded, size) catch _ { return none }
+  (frames, _) = decoded(coded, size) catch _ { return none }
   frames
 }
 
@@ -114,11 +121,11 @@ const sample_coded = encode(Layout {}, sample_frames)
 
 test "bits that are missing or left over are refused" {
   for size in 0..sample_coded.size {
-    expect decode(sample_coded[..size], sample_frames.size) fails _
+    expect decoded(sample_coded[..size], sample_frames.size) fails _
   }
 
-  expect decode(sample_coded + [0], sample_frames.size) fails Malformed {}
-  expect decode(sample_coded, sample_frames.size + 1) fails Malformed {}
+  expect decoded(sample_coded + [0], sample_frames.size) fails Malformed {}
+  expect decoded(sample_coded, sample_frames.size + 1) fails Malformed {}
 }
 
 // Flipped bits seldom get past the next header, so this writes well-formed cycles that the packer
@@ -154,7 +161,7 @@ test "any well-formed cycles decode as they do in the plain decoder" (
   }
 
   coded = out.finish()
-  (frames, tally) = decode(coded, state.frames_done() * format.layout.frame_size())
+  (frames, tally) = decoded(coded, state.frames_done() * format.layout.frame_size())
   expect plain.decode(coded, frames.size) == frames
   expect tally.samples == 6 * state.frames_done()
 }

@@ -29,3 +29,19 @@ test "storing every channel rebuilds the frames" (seed: u8) {
 
   expect rebuilt == frames
 }
+
+test "columns have each channel's samples, and join up into the frames again" (seed: u8) {
+  layout = Layout { bits: each(16, 24, 32), order: each(Order.all) }
+  var rng = random.new(seed), columns = Columns.new()
+  count = rng.below(70)
+  frames = rng.bytes((count + rng.below(30)) * layout.frame_size())
+  columns.split(layout, frames, count, 0)
+  for channel in 0..6 {
+    expect columns.column(layout.slot(channel))[..count] == layout.samples(frames, channel)[..count]
+  }
+
+  size = count * layout.frame_size()
+  var rebuilt = List.filled(size + tile_reach, u8(0))
+  columns.join(layout, edit rebuilt, count, 0)
+  expect rebuilt[..size] == frames[..size]
+}
