@@ -4,6 +4,7 @@
 // file as integers, and both ends apply them in integers.
 import ./bits { Malformed, Reader, Writer }
 import ./numbers
+import ./rows
 
 // The terms, in order:
 //   gain     a multiple of the shape, for a dip or a change of load
@@ -24,7 +25,9 @@ const coarseness_bits = 5
 
 pub data Adjustment { terms: [i32; term_count] = [0; term_count], coarseness: Coarseness = 0 }
 
-fn Adjustment.is_none(self) -> Bool { @terms.all(term => term == 0) }
+inline fn Adjustment.is_none(self) -> Bool {
+  (@terms[0] | @terms[1] | @terms[2] | @terms[3] | @terms[4]) == 0
+}
 
 // How many bits `write` takes.
 pub fn Adjustment.size(self) -> Int {
@@ -51,43 +54,87 @@ pub fn read(edit input: Reader) -> Adjustment {
 
 // The size of each term's step, as a power of two. A long cycle has gentler slopes, so its steps in
 // time are larger.
-fn step_bits(coarseness: Coarseness, count: Size) -> [Int; term_count] {
+inline fn step_bits(coarseness: Coarseness, count: Size) -> [Int; term_count] {
   in_time = min(coarseness + (count / 32).bit_width(), 31)
   [coarseness, in_time, coarseness, in_time, offset_step_bits]
 }
 
 const offset_step_bits = 4
 
-// `replayed` has an extra point at each end, for the slopes. Any prediction is lossless as long as
-// both ends make the same one, so whatever overflows here wraps.
-pub simd fn Adjustment.apply(self, replayed: [i32], edit predicted: [i32]) {
-  require replayed.size == predicted.size + 2, predicted.size > 0
+// Passes `use` each row of the prediction for `count` samples, with the number of its first.
+// `replayed` has an extra point at each end, for the slopes, and room after those. Any prediction
+// is lossless as long as both ends make the same one, so whatever overflows here wraps.
+pub inline fn Adjustment.apply(
+  self,
+  replayed: [i32],
+  count: Size,
+  use: fn(Size, [i32; rows.width]),
+) {
+  require count > 0
 
-  if @is_none() {
-    predicted.copy_from(replayed[1..replayed.size - 1])
-    return
-  }
-
-  steps = step_bits(@coarseness, predicted.size)
+  steps = step_bits(@coarseness, count)
   gain = @terms[0] <<% steps[0]
   shift = @terms[1] <<% steps[1]
   swell = @terms[2] <<% steps[2]
   stretch = @terms[3] <<% steps[3]
   offset = @terms[4] <<% steps[4]
 
-  ramp_step = i32((2 << ramp_bits) / predicted.size)
-  for i in 0..predicted.size {
-    point = replayed[i + 1]
-    slope = replayed[i + 2] -% replayed[i]
-    ramp = i32.wrap(i) *% ramp_step -% (1 << ramp_bits)
-    changing = Int(blend(swell, point, stretch, slope)) * Int(ramp)
-    predicted[i] =
-      point +% blend(gain, point, shift, slope) +% offset +% i32.wrap(changing >> ramp_bits)
+  // Most cycles need only some of the terms, so those have quicker loops.
+  if (gain | shift | swell | stretch) == 0 {
+    for at in 0..count by rows.width {
+      points = rows.load(replayed, at + 1)
+      use(at, rows.of(k => points[k] +% offset))
+    }
+  } else if (swell | stretch) == 0 {
+    for at in 0..count by rows.width {
+      near = neighborhood(replayed, at)
+      (even, odd) = near.blend(gain, shift)
+      change = rows.woven(even, odd)
+      use(at, rows.of(k => near.points[k] +% offset +% change[k]))
+    }
+  } else {
+    ramp_step = i32((2 << ramp_bits) / count)
+    var ramp = rows.of(k => i32(k) *% ramp_step -% (1 << ramp_bits))
+    for at in 0..count by rows.width {
+      near = neighborhood(replayed, at)
+      var (even, odd) = near.blend(gain, shift)
+      (even_change, odd_change) = near.blend(swell, stretch)
+      for k in 0..8 {
+        even[k] += (Int(i32.wrap(even_change[k])) * Int(ramp[2 * k])) >> ramp_bits
+      }
+
+      for k in 0..8 {
+        odd[k] += (Int(i32.wrap(odd_change[k])) * Int(ramp[2 * k + 1])) >> ramp_bits
+      }
+
+      change = rows.woven(even, odd)
+      use(at, rows.of(k => near.points[k] +% offset +% change[k]))
+      for k in 0..rows.width { ramp[k] = ramp[k] +% rows.width *% ramp_step }
+    }
   }
 }
 
-inline fn blend(a: i32, point: i32, b: i32, slope: i32) -> i32 {
-  i32.wrap(((Int(a) * Int(point)) +% (Int(b) * Int(slope))) >> factor_bits)
+// A row of points, the point after each, and the slope at each.
+data Neighborhood { points: [i32; rows.width], later: [i32; rows.width], slopes: [i32; rows.width] }
+
+inline fn neighborhood(replayed: [i32], at: Size) -> Neighborhood {
+  window = replayed[at..at + rows.width + 2]
+  (earlier, later) = (rows.load(window, 0), rows.load(window, 2))
+  Neighborhood { points: rows.load(window, 1), later, slopes: rows.of(k => later[k] -% earlier[k]) }
+}
+
+// `a` times each point plus `b` times its slope, for the even lanes and for the odd ones.
+inline fn Neighborhood.blend(self, a: i32, b: i32) -> ([Int; 8], [Int; 8]) {
+  var even = [0; 8], odd = [0; 8]
+  for k in 0..8 {
+    even[k] = ((Int(a) * Int(@points[2 * k])) +% (Int(b) * Int(@slopes[2 * k]))) >> factor_bits
+  }
+
+  for k in 0..8 {
+    odd[k] = ((Int(a) * Int(@later[2 * k])) +% (Int(b) * Int(@slopes[2 * k + 1]))) >> factor_bits
+  }
+
+  (even, odd)
 }
 
 // The sums of the products of each pair of terms, with the error that they're to explain as a last

@@ -7,14 +7,21 @@ fn wave(count: Size, value_at: fn(F64) -> F64) -> List<i32> {
   )
 }
 
+fn applied(adjustment: Adjustment, replayed: [i32]) -> List<i32> {
+  count = replayed.size - 2
+  var predicted = List.filled(rows.room_for(count), i32(0))
+  padded = (copy replayed) + List.filled(rows.width, i32(77))
+  adjustment.apply(padded, count, (at, row) => rows.store(edit predicted, at, row))
+  copy predicted[..count]
+}
+
 fn mains(time: F64) -> F64 { 1_000_000.0 * (tau * time).sin() }
 
 // The largest error that's left once a plain cycle has been adjusted to fit this one.
 fn worst_error(value_at: fn(F64) -> F64) -> u32 {
   replayed = wave(258, time => mains(time - 1.0 / 256.0))
   actual = wave(256, value_at)
-  var predicted = List.filled(256, i32(0))
-  fit(replayed, actual, 16).apply(replayed, edit predicted)
+  predicted = applied(fit(replayed, actual, 16), replayed)
   List.filled_by(256, i => (actual[i] - predicted[i]).abs()).max() else panic("it has points")
 }
 
@@ -38,11 +45,12 @@ test "any points can be fitted" (points: List<i32>, actual: i32) {
   _ = fit(replayed, List.filled(points.size + 1, actual), 1)
 }
 
-test "applying matches a plain version" (adjustment: Adjustment, points: List<i32>) {
+test "applying matches a plain version" (given: Adjustment, points: List<i32>) {
+  var adjustment = given
+  for term in each(0, 2, 4)..4 { adjustment.terms[term] = 0 }
   replayed = points + [1, 2, 3]
   count = points.size + 1
-  var predicted = List.filled(count, i32(0))
-  adjustment.apply(replayed, edit predicted)
+  predicted = applied(adjustment, replayed)
 
   steps = step_bits(adjustment.coarseness, count)
   factors = List.filled_by(5, k => i128(i32.wrap(i128(adjustment.terms[k]) << steps[k])))

@@ -93,6 +93,8 @@ fn State.frames_done(self) -> Size {
 type Scratch {
   columns: Columns = Columns.new(),
   errors: List<u32> = [],
+  replayed: List<i32> = [],
+  predicted: List<i32> = [],
   found: rice.Found = rice.new_found(),
 }
 
@@ -109,10 +111,11 @@ fn State.encode_cycle(
   rest = frames[cycle.first_sample() * layout.frame_size()..]
   scratch.columns.split(layout, rest, count, @format.unused_bits)
   for channel in 0..channel_count {
-    points = @model.points(scratch.columns.column(layout.slot(channel))[..count])
+    samples = scratch.columns.column(layout.slot(channel))
+    points = samples[..count].map(sample => sample <<% @format.extra_bits)
     chosen = plan.choose(@model, Job { channel, cycle, points, level: @levels[channel] })
     chosen.write(edit out, edit @levels[channel])
-    @model.learn(channel, chosen.header.source, cycle, points, chosen.predicted)
+    @model.learn(channel, chosen.header.source, cycle, count, samples, chosen.predicted)
   }
 }
 
@@ -128,15 +131,22 @@ fn State.decode_cycle(
   (cycle, count) = @advance(length, frame_count)
   scratch.columns.make_room(count)
   scratch.errors.grow_to(rows.room_for(count), 0)
+  scratch.replayed.grow_to(rows.room_for(count), 0)
+  scratch.predicted.grow_to(rows.room_for(count), 0)
   for channel in 0..channel_count {
     header = plan.read_header(edit input, @model.shape_count(channel))
     rice.read(edit input, count, edit scratch.errors, edit @levels[channel], edit scratch.found)
-    replayed = @model.replay(channel, header.source, cycle, count)
-    predicted = model.adjusted(replayed, header.adjustment)
-    samples =
-      plan.restore(scratch.errors[..count], header.differences, predicted, @format.extra_bits)
-    @model.learn(channel, header.source, cycle, @model.points(samples), predicted)
-    scratch.columns.column(@format.layout.slot(channel))[..count].copy_from(samples)
+    @model.replay(channel, header.source, cycle, count, edit scratch.replayed)
+    edit samples = scratch.columns.column(@format.layout.slot(channel))
+    header.restore(
+      scratch.replayed,
+      count,
+      @format.extra_bits,
+      edit scratch.errors,
+      edit scratch.predicted,
+      edit samples,
+    )
+    @model.learn(channel, header.source, cycle, count, samples, scratch.predicted)
     tally.count(header.source, count)
   }
 

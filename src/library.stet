@@ -4,6 +4,7 @@
 // from the samples and their prediction, which both have. So this module must stay free of floats,
 // and a change to any of its rules is a change to the format.
 import ./cycle { Cycle }
+import ./rows
 import ./shape { Shape, margin }
 
 pub const capacity = 8
@@ -31,7 +32,8 @@ fn Entry.is_on_trial(self) -> Bool { @matches < trial_cycles }
 pub type Library { entries: List<Entry> = [] }
   claim @entries.size <= capacity
 
-// A cycle that has just been coded. `before` has the points just ahead of it.
+// A cycle that has just been coded. `before` has the points just ahead of it, and the lists have
+// room after its points.
 pub data Lesson { cycle: Cycle, before: [i32; margin], actual: [i32], predicted: [i32] }
 
 pub fn Library.new() -> Library { Library {} }
@@ -42,27 +44,34 @@ pub fn Library.shape(self, rank: Rank) -> read Shape { @entries[rank].shape }
 
 // Folds the cycle into the shape that predicted it, if that was a match, and otherwise adds it as a
 // new shape. `used` is none if the prediction didn't come from the library.
-pub fn Library.learn(edit self, used: Rank?, lesson: Lesson) {
-  (error, signal) = measure(lesson.actual, lesson.predicted)
+pub simd fn Library.learn(edit self, used: Rank?, lesson: Lesson) {
+  (error, signal) = measure(lesson.actual, lesson.predicted, lesson.cycle.sample_count())
   if used is some(rank) and is_match(error, signal, @entries[rank].error) {
-    var entry = @entries.remove(rank)
+    @move_to_front(rank)
+    edit entry = @entries[0]
     entry.matches = min(entry.matches + 1, longest_mean)
     entry.error = error
-    var mean = copy lesson.predicted
-    move_toward(edit mean, lesson.actual, entry.matches)
-    entry.shape.set(lesson.cycle, lesson.before, mean)
-    @entries.insert(0, entry)
+    share = i32(shares[entry.matches])
+    entry.shape.set(lesson.cycle, lesson.before, at => {
+      moved_toward(rows.load(lesson.predicted, at), rows.load(lesson.actual, at), share)
+    })
+
     return
   }
 
-  var shape = if @entries.size < capacity {
-    Shape.silence(lesson.cycle)
+  if @entries.size < capacity {
+    @entries.insert(0, Entry { shape: Shape.silence(lesson.cycle), matches: 1, error })
   } else {
-    @entries.remove(rank_to_replace(@entries)).shape
+    @move_to_front(rank_to_replace(@entries))
   }
 
-  shape.set(lesson.cycle, lesson.before, lesson.actual)
-  @entries.insert(0, Entry { shape, matches: 1, error })
+  edit entry = @entries[0]
+  (entry.matches, entry.error) = (1, error)
+  entry.shape.set(lesson.cycle, lesson.before, at => rows.load(lesson.actual, at))
+}
+
+fn Library.move_to_front(edit self, rank: Size) {
+  for at in reverse 0..rank { @entries.swap(at, at + 1) }
 }
 
 // The best shape may still be the wrong one. A match explains most of the signal, and is about as
@@ -86,25 +95,54 @@ fn rank_to_replace(entries: [Entry]) -> Size {
 }
 
 // The sums of the sizes of the errors, and of the points themselves.
-simd fn measure(actual: [i32], predicted: [i32]) -> (Int, Int) {
-  require actual.size == predicted.size, actual.size <= cycle.longest
+inline fn measure(actual: [i32], predicted: [i32], count: Size) -> (Int, Int) {
+  require count <= cycle.longest
 
-  var error = 0, signal = 0
-  for i in 0..actual.size {
-    error += (actual[i] -% predicted[i]).abs()
-    signal += actual[i].abs()
+  var error = WideSum {}, signal = WideSum {}
+  for at in 0..count by rows.width {
+    (points, guesses) = (rows.load(actual, at), rows.load(predicted, at))
+    error.add(rows.before_end(rows.of(k => (points[k] -% guesses[k]).abs()), at, count, 0))
+    signal.add(rows.before_end(rows.of(k => points[k].abs()), at, count, 0))
   }
 
-  (error, signal)
+  (error.total(), signal.total())
 }
 
-// Moves each point of a mean of `matches - 1` cycles, to take in one more.
-simd fn move_toward(edit mean: [i32], actual: [i32], matches: Matches) {
-  require mean.size == actual.size
+// A sum of at most 2^16 numbers, kept in 32-bit lanes. The sum of their upper halves fits, and the
+// wrapped sum of the whole numbers gives the rest.
+data WideSum {
+  wrapped: [u32; rows.width] = [0; rows.width],
+  upper: [u32; rows.width] = [0; rows.width],
+}
 
-  share = i32((1 << 16) / matches)
-  for i in 0..mean.size {
-    step = (Int(actual[i] -% mean[i]) * Int(share) + (1 << 15)) >> 16
-    mean[i] = mean[i] +% i32.wrap(step)
+inline fn WideSum.add(edit self, row: [u32; rows.width]) {
+  for k in 0..rows.width { @wrapped[k] = @wrapped[k] +% row[k] }
+  for k in 0..rows.width { @upper[k] = @upper[k] +% (row[k] >> 16) }
+}
+
+inline fn WideSum.total(self) -> Int {
+  var wrapped = u32(0), upper = u32(0)
+  for k in 0..rows.width {
+    (wrapped, upper) = (wrapped +% @wrapped[k], upper +% @upper[k])
   }
+
+  (Int(upper) << 16) + (wrapped -% (upper <<% 16))
+}
+
+// The share that a mean of this many cycles gives to the last, with 16 bits after the point.
+const shares: List<Int> = List.filled_by(longest_mean + 1, matches => (1 << 16) / max(matches, 1))
+
+// Moves each point of a mean by a share of the way to the actual one. The gap is multiplied in two
+// halves, each of which fits in 32 bits.
+inline fn moved_toward(
+  mean: [i32; rows.width],
+  actual: [i32; rows.width],
+  share: i32,
+) -> [i32; rows.width] {
+  rows.of(k => {
+    gap = actual[k] -% mean[k]
+    mean[k]
+      +% (gap >> 16) *% share
+      +% i32.wrap((u32.wrap((gap & 0xffff) *% share) +% (1 << 15)) >> 16)
+  })
 }

@@ -1,11 +1,12 @@
+import random
 import ./cycle { ticks_per_sample }
 
 const flat_cycle = Cycle { start: 0, length: 16 * ticks_per_sample }
 
 // Teaches the library a cycle whose points all have one value.
 fn Library.teach(edit self, used: Rank?, actual: i32, predicted: i32) {
-  actuals = [actual; 16]
-  predictions = [predicted; 16]
+  actuals = [actual; 32]
+  predictions = [predicted; 32]
   lesson = Lesson {
     cycle: flat_cycle,
     before: [actual; margin],
@@ -53,4 +54,17 @@ test "a long disturbance costs a full library only two of its shapes" {
   for load in 1..=8 { library.establish(i32(load * 100)) }
   for n in 1..=50 { library.teach(none, i32(n), 0) }
   expect library.values() == [50, 49, 800, 700, 600, 500, 400, 300]
+}
+
+test "sums are exact for the longest cycle of the largest points" {
+  var rng = random.new(1)
+  count = each(12, 17, cycle.longest)
+  actual = List.filled_by(rows.room_for(count), _ => i32.min_value() + i32(rng.below(1 << 17)))
+  signal = actual[..count].sum(point => -Int(point))
+  expect measure(actual, List.filled(actual.size, i32(-1)), count) == (signal - count, signal)
+}
+
+test "a mean moves by the rounded share of any gap" (mean: i32, actual: i32, matches: Matches) {
+  step = (Int(actual -% mean) * (65_536 / matches) + 32_768) >> 16
+  expect moved_toward([mean; 16], [actual; 16], i32(shares[matches]))[0] == mean +% i32.wrap(step)
 }

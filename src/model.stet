@@ -1,9 +1,9 @@
 // What both ends know of the cycles so far, and so can predict the next one from. The packer and
 // the unpacker each keep a Model, and give it the same cycles in the same order.
-import ./adjustment { Adjustment }
 import ./cycle { Cycle }
 import ./layout { Channel, channel_count, phase_count }
 import ./library { Lesson, Library, Rank }
+import ./rows
 import ./shape { Shape }
 
 // Shapes hold points, which are samples with this many extra low bits, so that a mean of several
@@ -29,58 +29,59 @@ pub fn Model.new(extra_bits: ExtraBits, is_reversed: Bool) -> Model {
 
 pub fn Model.shape_count(self, channel: Channel) -> Size { @memories[channel].library.size() }
 
-// The source's points for the first `count` samples of this cycle, and one more at each end.
+// Puts the source's points in `out`: those for the first `count` samples of this cycle, and one
+// more at each end.
 pub fn Model.replay(
   self,
   channel: Channel,
   source: Source,
   cycle: Cycle,
   count: Size,
-) -> List<i32> {
-  var replayed = List.filled(count + 2, i32(0))
+  edit out: [i32],
+) {
   match source {
-    :previous => @memories[channel].previous.replay(cycle, 0, edit replayed)
-    :shape(rank) => @memories[channel].library.shape(rank).replay(cycle, 0, edit replayed)
+    :previous => @memories[channel].previous.replay(cycle, 0, count + 2, edit out)
+    :shape(rank) => @memories[channel].library.shape(rank).replay(cycle, 0, count + 2, edit out)
     :neighbor(on) => {
       other = channel - channel % phase_count + (channel + on) % phase_count
       ahead = if @is_reversed { phase_count - on } else { on }
-      @memories[other].previous.replay(cycle, ahead, edit replayed)
+      @memories[other].previous.replay(cycle, ahead, count + 2, edit out)
     }
   }
-
-  replayed
 }
 
-pub fn adjusted(replayed: [i32], adjustment: Adjustment) -> List<i32> {
-  var predicted = List.filled(replayed.size - 2, i32(0))
-  adjustment.apply(replayed, edit predicted)
-  predicted
+// Rounds points to the nearest whole samples. `half` is kept so that loops needn't work it out.
+pub data Rounding { extra_bits: ExtraBits, half: i32 }
+
+pub fn Rounding.new(extra_bits: ExtraBits) -> Rounding {
+  Rounding { extra_bits, half: (i32(1) << extra_bits) >> 1 }
 }
 
-pub simd fn Model.points(self, samples: [i32]) -> List<i32> {
-  extra_bits = @extra_bits
-  samples.map(sample => sample <<% extra_bits)
-}
+pub inline fn Rounding.nearest(self, point: i32) -> i32 { (point +% @half) >> @extra_bits }
 
-pub inline fn nearest_sample(point: i32, extra_bits: ExtraBits) -> i32 {
-  (point +% ((i32(1) << extra_bits) >> 1)) >> extra_bits
-}
-
-// Takes in a channel's cycle, once it's been coded. One that's cut short by the end of the block
-// has nothing after it to predict, and is ignored.
-pub fn Model.learn(
+// Takes in the `count` samples of a channel's cycle, once it's been coded. One that's cut short by
+// the end of the block has nothing after it to predict, and is ignored.
+pub simd fn Model.learn(
   edit self,
   channel: Channel,
   source: Source,
   cycle: Cycle,
-  actual: [i32],
+  count: Size,
+  samples: [i32],
   predicted: [i32],
 ) {
-  if actual.size < cycle.sample_count() { return }
+  if count < cycle.sample_count() { return }
 
+  extra_bits = @extra_bits
   edit memory = @memories[channel]
   before = memory.previous.ending()
-  memory.previous.set(cycle, before, actual)
+  memory.previous.set(cycle, before, at => points_at(samples, at, extra_bits))
   used = if source is :shape(rank) { some(rank) } else { none }
-  memory.library.learn(used, Lesson { cycle, before, actual, predicted })
+  memory.library.learn(used, Lesson { cycle, before, actual: memory.previous.samples(), predicted })
+}
+
+// A row of samples, as points.
+pub inline fn points_at(samples: [i32], at: Size, extra_bits: ExtraBits) -> [i32; rows.width] {
+  row = rows.load(samples, at)
+  rows.of(k => row[k] <<% extra_bits)
 }

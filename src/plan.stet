@@ -11,9 +11,10 @@ import ./adjustment { Adjustment }
 import ./cycle { Cycle }
 import ./layout { Channel }
 import ./library { Rank }
-import ./model { ExtraBits, Model, Source, adjusted, nearest_sample }
+import ./model { ExtraBits, Model, Rounding, Source }
 import ./numbers { unzigzag, zigzag }
 import ./rice { Level }
+import ./rows
 
 // Differences shrink errors that change smoothly, as they do when a load switches in mid-cycle.
 type Differences = Int where 0 <= it <= 2
@@ -50,11 +51,13 @@ fn smaller(take first: Plan, take second: Plan) -> Plan {
   if second.size < first.size { second } else { first }
 }
 
-fn with_source(model: Model, job: Job, source: Source) -> Plan {
-  replayed = model.replay(job.channel, source, job.cycle, job.points.size)
-  fitted = adjustment.fit(replayed, job.points, 1 << model.extra_bits)
-  predicted = adjusted(replayed, fitted)
-  (differences, errors) = errors_of(job.points, predicted, model.extra_bits)
+simd fn with_source(model: Model, job: Job, source: Source) -> Plan {
+  count = job.points.size
+  var replayed = List.filled(rows.room_for(count), i32(0)), predicted = copy replayed
+  model.replay(job.channel, source, job.cycle, count, edit replayed)
+  fitted = adjustment.fit(replayed[..count + 2], job.points, 1 << model.extra_bits)
+  fitted.apply(replayed, count, (at, row) => rows.store(edit predicted, at, row))
+  (differences, errors) = errors_of(job.points, predicted[..count], model.extra_bits)
   header = Header { source, adjustment: fitted, differences }
   size = header.size() + rice.size(errors, job.level)
   Plan { header, predicted, errors, size }
@@ -73,7 +76,7 @@ simd fn errors_of(
   count = points.size
   var plain = List.filled(count + 2, i32(0))
   for i in 0..count {
-    plain[i + 2] = (points[i] >> extra_bits) -% nearest_sample(predicted[i], extra_bits)
+    plain[i + 2] = (points[i] >> extra_bits) -% Rounding(extra_bits).nearest(predicted[i])
   }
 
   var total = 0, once = 0, twice = 0
@@ -106,29 +109,32 @@ inline fn differenced(plain: [i32], at: Size, times: Differences) -> i32 {
   }
 }
 
-// Undoes `errors_of`.
-pub simd fn restore(
-  errors: [u32],
-  differences: Differences,
-  predicted: [i32],
+// Turns the errors back into `count` samples, and leaves their prediction in `predicted`.
+pub simd fn Header.restore(
+  self,
+  replayed: [i32],
+  count: Size,
   extra_bits: ExtraBits,
-) -> List<i32> {
-  require errors.size == predicted.size
-
-  var samples = errors.map(error => unzigzag(error))
-  for _ in 0..differences {
+  edit errors: [u32],
+  edit predicted: [i32],
+  edit samples: [i32],
+) {
+  for _ in 0..@differences {
     var total = i32(0)
-    for edit sample in samples {
-      total = total +% sample
-      sample = total
+    for at in 0..count by rows.width {
+      row = rows.load(errors, at)
+      sums = rows.running_sums(rows.of(k => unzigzag(row[k])))
+      rows.store(edit errors, at, rows.of(k => zigzag(total +% sums[k])))
+      total = total +% sums[rows.width - 1]
     }
   }
 
-  for i in 0..samples.size {
-    samples[i] = samples[i] +% nearest_sample(predicted[i], extra_bits)
-  }
-
-  samples
+  rounding = Rounding(extra_bits)
+  @adjustment.apply(replayed, count, (at, points) => {
+    rows.store(edit predicted, at, points)
+    row = rows.load(errors, at)
+    rows.store(edit samples, at, rows.of(k => unzigzag(row[k]) +% rounding.nearest(points[k])))
+  })
 }
 
 fn source_number(source: Source) -> u32 {

@@ -18,7 +18,16 @@ fn Bench.points(edit self, load: Int, lag: Int) -> List<i32> {
     i32(value.to_int() else panic("it's small"))
   })
 
-  @model.points(samples)
+  samples.map(sample => sample << 4)
+}
+
+fn padded<T: Plain>(items: [T], filler: T) -> List<T> {
+  (copy items) + List.filled(rows.room_for(0), filler)
+}
+
+fn Bench.learn(edit self, channel: Channel, points: [i32], plan: Plan) {
+  samples = padded(points.map(point => point >> 4), 77)
+  @model.learn(channel, plan.header.source, @cycle, points.size, samples, plan.predicted)
 }
 
 fn written_size(plan: Plan, start: Level) -> Int {
@@ -39,7 +48,7 @@ fn Bench.code(edit self, channel: Channel, load: Int, lag: Int = 0) -> Plan {
   }
 
   expect written_size(chosen, 3) == chosen.size
-  @model.learn(channel, chosen.header.source, @cycle, points, chosen.predicted)
+  @learn(channel, points, chosen)
   chosen
 }
 
@@ -75,7 +84,7 @@ test "the previous cycle is used when the mean of earlier ones is out of date" {
   for i, edit point in points { point += i32(16 * 4 * (i % 4)) }
   job = Job { channel: 3, cycle: bench.cycle, points, level: 3 }
   plan = choose(bench.model, job)
-  bench.model.learn(3, plan.header.source, bench.cycle, points, plan.predicted)
+  bench.learn(3, points, plan)
   expect choose(bench.model, job).header.source == :previous
 }
 
@@ -83,7 +92,19 @@ test "any samples are restored from any prediction" (pairs: List<(i32, i32)>, ex
   samples = pairs.map(pair => pair.0 >> extra)
   predicted = pairs.map(pair => pair.1)
   (differences, errors) = errors_of(samples.map(sample => sample << extra), predicted, extra)
-  expect restore(errors, differences, predicted, extra) == samples
+  if pairs.is_empty() { return }
+
+  var codes = padded(errors, 7), again = padded(predicted, 0), restored = padded(predicted, 0)
+  header = Header { source: :previous, adjustment: Adjustment {}, differences }
+  header.restore(
+    [0] + padded(predicted, 7),
+    pairs.size,
+    extra,
+    edit codes,
+    edit again,
+    edit restored,
+  )
+  expect restored[..pairs.size] == samples
 }
 
 test "smooth errors are differenced" {

@@ -58,3 +58,31 @@ pub inline fn totals_of_8<T: Plain>(row: fn(Int) -> [T; width], add: fn(T, T) ->
   for k in 0..8 { totals[k] = add(halves[2 * k], halves[2 * k + 1]) }
   totals
 }
+
+// Products of 32-bit numbers need 64 bits, so they're worked out for the even lanes and the odd
+// lanes apart. This keeps the low 32 bits of each, and puts the lanes back in order.
+pub inline fn woven(even: [Int; width / 2], odd: [Int; width / 2]) -> [i32; width] {
+  var row = [i32(0); width]
+  for k in 0..width / 2 {
+    row[2 * k] = i32.wrap(even[k])
+    row[2 * k + 1] = i32.wrap(odd[k])
+  }
+
+  row
+}
+
+// The row that starts at item `at`, with zeros for items from `count` on.
+pub inline fn before_end<T: Plain>(row: [T; width], at: Size, count: Size, zero: T) -> [T; width] {
+  left = i32.wrap(count - at)
+  of(k => if i32(k) < left { row[k] } else { zero })
+}
+
+// Each lane's sum with all the lanes before it.
+pub inline fn running_sums(row: [i32; width]) -> [i32; width] {
+  add_earlier(add_earlier(add_earlier(add_earlier(row, 1), 2), 4), 8)
+}
+
+inline fn add_earlier(row: [i32; width], distance: Lane) -> [i32; width] {
+  both = joined([i32(0); width], row)
+  of(k => row[k] +% both[width + k - distance])
+}

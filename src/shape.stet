@@ -1,6 +1,7 @@
 // One cycle of a waveform, which can be read again between its samples. It's all in integers, so
 // that every machine makes the same predictions.
 import ./cycle { Cycle, tick_bits, ticks_per_sample }
+import ./rows
 
 // A point is interpolated by the Lagrange polynomial through the four points on each side of it.
 const taps = 8
@@ -17,65 +18,100 @@ type Fraction = Int where 0 <= it < ticks_per_sample
 // How far into its cycle a shape is read from. The phases of a supply are a third of a cycle apart.
 pub type Thirds = Int where 0 <= it <= 2
 
-// `points` has the cycle's samples between two margins. The first margin is the samples that came
-// before, and the second is the cycle starting over.
+// `points` has the cycle's samples between two margins, and then zeros, for rows to run into. The
+// first margin is the samples that came before, and the second is the cycle starting over.
 pub type Shape { cycle: Cycle, points: List<i32> }
 
+const zeros_after = 2 * rows.width
+
 pub fn Shape.silence(cycle: Cycle) -> Shape {
-  Shape { cycle, points: List.filled(cycle.sample_count() + 2 * margin, 0) }
+  Shape { cycle, points: List.filled(cycle.sample_count() + 2 * margin + zeros_after, 0) }
 }
 
-// Becomes the shape of these samples, of which `before` came just ahead.
-pub fn Shape.set(edit self, cycle: Cycle, before: [i32; margin], samples: [i32]) {
-  require samples.size == cycle.sample_count()
-
+// Becomes the shape of a cycle whose samples `row` gives, and of which `before` came just ahead.
+pub inline fn Shape.set(
+  edit self,
+  cycle: Cycle,
+  before: [i32; margin],
+  row: fn(Size) -> [i32; rows.width],
+) {
+  count = cycle.sample_count()
   @cycle = cycle
-  @points.clear()
-  @points.extend(before)
-  @points.extend(samples)
+  @points.grow_to(count + 2 * margin + zeros_after, 0)
+  @points.truncate(count + 2 * margin + zeros_after)
 
-  var again = [i32(0); margin]
-  interpolate(@points, (margin + samples.size) * ticks_per_sample - cycle.length, edit again)
-  @points.extend(again)
+  edit points = @points[..]
+  points[..margin].copy_from(before)
+  for at in 0..count by rows.width { rows.store(edit points, margin + at, row(at)) }
+
+  again = (margin + count) * ticks_per_sample - cycle.length
+  weights = weights_at(again % ticks_per_sample)
+  rows.store(
+    edit points,
+    margin + count,
+    blend(points, (again >> tick_bits) - taps_before, weights),
+  )
+  points[count + 2 * margin..count + 2 * margin + zeros_after].fill(0)
 }
+
+// The cycle's samples, with room after them.
+pub inline fn Shape.samples(self) -> [i32] { @points[margin..] }
+
+inline fn Shape.end(self) -> Size { @points.size - zeros_after }
 
 // The samples that the cycle ends with.
-pub fn Shape.ending(self) -> [i32; margin] {
+pub inline fn Shape.ending(self) -> [i32; margin] {
   var ending = [i32(0); margin]
-  ending.copy_from(@points[@points.size - 2 * margin..@points.size - margin])
+  ending.copy_from(@points[@end() - 2 * margin..@end() - margin])
   ending
 }
 
-// Fills `out` with this shape as `cycle` would sample it, from the sample before that cycle's
-// first. The two cycles' middles are lined up, and the shape repeats as often as it has to.
-pub fn Shape.replay(self, cycle: Cycle, ahead: Thirds, edit out: [i32]) {
+// Puts `count` points in `out`: this shape as `cycle` would sample it, from the sample before that
+// cycle's first. The two cycles' middles are lined up, and the shape repeats as often as it has to.
+pub simd fn Shape.replay(self, cycle: Cycle, ahead: Thirds, count: Size, edit out: [i32]) {
   length = @cycle.length
   phase = cycle.lead() - ticks_per_sample + (length - cycle.length) / 2 + ahead * length / 3
-  first = margin * ticks_per_sample + phase - @cycle.lead()
   earliest = (taps_before + 1) * ticks_per_sample
 
-  var done: Size = 0
-  while done < out.size {
-    position = earliest + (first + done * ticks_per_sample - earliest).floor_mod(length)
-    available = @points.size - (taps - taps_before - 1) - (position >> tick_bits)
-    end = min(done + available, out.size)
-    interpolate(@points, position, edit out[done..end])
-    done = end
+  var done: Size = 0, offset = margin * ticks_per_sample + phase - @cycle.lead() - earliest
+  while done < count {
+    // A division is slow, and is only needed between cycles of very different lengths.
+    if offset >= length { offset -= length }
+    if not 0 <= offset < length { offset = offset.floor_mod(length) }
+
+    position = earliest + offset
+    run = min(@end() - (taps - taps_before - 1) - (position >> tick_bits), count - done)
+    interpolate(@points, position, run, edit out[done..])
+    (done, offset) = (done + run, offset + run * ticks_per_sample)
   }
 }
 
-// Fills `out` with the values at `position` ticks into `points`, and at each whole sample after it.
-simd fn interpolate(points: [i32], position: Size, edit out: [i32]) {
+// Puts `count` values in `out`: those at `position` ticks into `points`, and at each whole sample
+// after it.
+inline fn interpolate(points: [i32], position: Size, count: Size, edit out: [i32]) {
   weights = weights_at(position % ticks_per_sample)
   first = (position >> tick_bits) - taps_before
-  window = points[first..first + out.size + taps - 1]
-  for i in 0..out.size {
-    var sum = 1 << (weight_bits - 1)
-    for tap in 0..taps { sum += Int(weights[tap]) * Int(window[i + tap]) }
+  for at in 0..count by rows.width { rows.store(edit out, at, blend(points, first + at, weights)) }
+}
 
-    // An overshoot of a full-scale 32-bit signal wraps, which only makes for a poor prediction.
-    out[i] = i32.wrap(sum >> weight_bits)
+// A row of values, each from the eight points that start at its own place after `first`. An
+// overshoot of a full-scale 32-bit signal wraps, which only makes for a poor prediction.
+inline fn blend(points: [i32], first: Size, weights: [Weight; taps]) -> [i32; rows.width] {
+  window = points[first..first + rows.width + taps]
+
+  // The sizes of the weights add up to less than two, so these sums stay within 2^60.
+  var even = [1 << (weight_bits - 1); 8], odd = copy even
+  for tap in 0..taps {
+    (here, next) = (rows.load(window, tap), rows.load(window, tap + 1))
+    for k in 0..8 { even[k] = even[k] +% Int(weights[tap]) * Int(here[2 * k]) }
+    for k in 0..8 { odd[k] = odd[k] +% Int(weights[tap]) * Int(next[2 * k]) }
   }
+
+  for k in 0..8 {
+    (even[k], odd[k]) = (even[k] >> weight_bits, odd[k] >> weight_bits)
+  }
+
+  rows.woven(even, odd)
 }
 
 // A tap's weight is the product of the distances to all the other taps, over its denominator. The

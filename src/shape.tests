@@ -1,5 +1,19 @@
 import math { tau }
+import random
 import ./cycle { Length }
+import ./plain
+
+fn Shape.set_to(edit self, cycle: Cycle, before: [i32; margin], samples: [i32]) {
+  padded = (copy samples) + List.filled(rows.width, i32(77))
+  @set(cycle, before, at => rows.load(padded, at))
+}
+
+fn Shape.replayed(self, cycle: Cycle, ahead: Thirds) -> List<i32> {
+  count = cycle.sample_count() + 2
+  var out = List.filled(rows.room_for(count), i32(0))
+  @replay(cycle, ahead, count, edit out)
+  copy out[..count]
+}
 
 // A fundamental with a fifth harmonic, at a time that's measured in cycles.
 fn wave(time: F64) -> F64 {
@@ -14,7 +28,7 @@ fn sampled(cycle: Cycle, sample: Int, ahead: Int = 0) -> i32 {
 fn shape_of(cycle: Cycle) -> Shape {
   var before = [i32(0); margin], shape = Shape.silence(cycle)
   for i in 0..margin { before[i] = sampled(cycle, i - margin) }
-  shape.set(cycle, before, List.filled_by(cycle.sample_count(), i => sampled(cycle, i)))
+  shape.set_to(cycle, before, List.filled_by(cycle.sample_count(), i => sampled(cycle, i)))
   shape
 }
 
@@ -32,14 +46,25 @@ test "the weights match Lagrange's formula" (fraction: Fraction) {
 
 test "every fraction's weights are in range, and add up to one" {
   for fraction in 0..ticks_per_sample {
-    expect (weights_at(fraction).sum(weight => Int(weight)) - (1 << 28)).abs() < 32
+    weights = weights_at(fraction)
+    expect (weights.sum(weight => Int(weight)) - (1 << 28)).abs() < 32
+    expect weights.sum(weight => Int(weight).abs()) < 2 << 28
   }
 }
 
-test "a whole position gives the points themselves" (points: [i32; 12]) {
-  var out = [i32(0); 5]
-  interpolate(points, 3 * ticks_per_sample, edit out)
-  expect out[..] == points[3..8]
+test "a whole position gives the points themselves" (points: [i32; 24]) {
+  var out = [i32(0); 16]
+  interpolate(points, 3 * ticks_per_sample, 16, edit out)
+  expect out[..] == points[3..19]
+}
+
+test "any points are interpolated as the plain version does it" (seed: u16, fraction: Fraction) {
+  var rng = random.new(seed), out = [i32(0); 48]
+  points = List.filled_by(56, _ => i32.wrap(rng.below(1 << 32)))
+  position = 3 * ticks_per_sample + fraction
+  interpolate(points, position, 48, edit out)
+  expect out.map(value => Int(value))
+    == plain.interpolate(points.map(point => Int(point)), position, 48)
 }
 
 test "a steady 24-bit wave is predicted to a few steps, in any phase" (
@@ -49,8 +74,7 @@ test "a steady 24-bit wave is predicted to a few steps, in any phase" (
 ) {
   first = Cycle { start, length: 255 * ticks_per_sample + fraction }
   second = first.next(first.length)
-  var out = List.filled(second.sample_count() + 2, i32(0))
-  shape_of(first).replay(second, ahead, edit out)
+  out = shape_of(first).replayed(second, ahead)
   for i, point in out { expect (point - sampled(second, i - 1, ahead)).abs() <= 5 }
 }
 
@@ -62,10 +86,8 @@ test "a shape of any length fills a cycle of any other" (
 ) {
   first = Cycle { start, length: stored }
   var shape = Shape.silence(first)
-  shape.set(first, [1000; margin], List.filled(first.sample_count(), i32(1000)))
+  shape.set_to(first, [1000; margin], List.filled(first.sample_count(), i32(1000)))
 
   second = first.next(wanted)
-  var out = List.filled(second.sample_count() + 2, i32(0))
-  shape.replay(second, ahead, edit out)
-  expect out.all(point => point == 1000)
+  expect shape.replayed(second, ahead).all(point => point == 1000)
 }
