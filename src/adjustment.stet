@@ -1,7 +1,7 @@
 // Small corrections that bring a replayed shape into line with the cycle that it predicts.
 //
-// The packer finds them by least squares, in floats. That's only a proposal: they're written to the
-// file as integers, and both ends apply them in integers.
+// The packer finds them in fit.stet. They're written to the file as integers, and both ends apply
+// them in integers.
 import ./bits { Malformed, Reader, Writer }
 import ./numbers
 import ./rows
@@ -12,11 +12,11 @@ import ./rows
 //   swell    a gain that changes through the cycle, for flicker or a fading inrush
 //   stretch  a shift that changes through the cycle, for a shape from another frequency
 //   offset   a constant, in points
-const term_count = 5
+pub const term_count = 5
 
 // Factors have this many bits after the point, and the ramp, which runs from -1 to 1, has that
 // many.
-const factor_bits = 24
+pub const factor_bits = 24
 const ramp_bits = 20
 
 // Each term counts steps, which double with the coarseness. A noisy cycle can't use fine ones.
@@ -30,7 +30,7 @@ inline fn Adjustment.is_none(self) -> Bool {
 }
 
 // How many bits `write` takes.
-pub fn Adjustment.size(self) -> Int {
+pub inline fn Adjustment.size(self) -> Int {
   if @is_none() {
     1
   } else {
@@ -55,21 +55,18 @@ pub fn read(edit input: Reader) -> Adjustment {
 // The size of each term's step, as a power of two. A long cycle has gentler slopes, so its steps in
 // time are larger.
 inline fn step_bits(coarseness: Coarseness, count: Size) -> [Int; term_count] {
-  in_time = min(coarseness + (count / 32).bit_width(), 31)
+  in_time = min(coarseness + time_bits(count), 31)
   [coarseness, in_time, coarseness, in_time, offset_step_bits]
 }
 
-const offset_step_bits = 4
+pub inline fn time_bits(count: Size) -> Int { (count / 32).bit_width() }
 
-// Passes `use` each row of the prediction for `count` samples, with the number of its first.
-// `replayed` has an extra point at each end, for the slopes, and room after those. Any prediction
+pub const offset_step_bits = 4
+
+// Replaces a replayed shape with the prediction for `count` samples.
+// The shape has an extra point at each end, for the slopes, and room after those. Any prediction
 // is lossless as long as both ends make the same one, so whatever overflows here wraps.
-pub inline fn Adjustment.apply(
-  self,
-  replayed: [i32],
-  count: Size,
-  use: fn(Size, [i32; rows.width]),
-) {
+pub simd fn Adjustment.apply(self, edit replayed: [i32], count: Size) {
   require count > 0
 
   steps = step_bits(@coarseness, count)
@@ -83,14 +80,14 @@ pub inline fn Adjustment.apply(
   if (gain | shift | swell | stretch) == 0 {
     for at in 0..count by rows.width {
       points = rows.load(replayed, at + 1)
-      use(at, rows.of(k => points[k] +% offset))
+      rows.store(edit replayed, at, rows.of(k => points[k] +% offset))
     }
   } else if (swell | stretch) == 0 {
     for at in 0..count by rows.width {
       near = neighborhood(replayed, at)
       (even, odd) = near.blend(gain, shift)
       change = rows.woven(even, odd)
-      use(at, rows.of(k => near.points[k] +% offset +% change[k]))
+      rows.store(edit replayed, at, rows.of(k => near.points[k] +% offset +% change[k]))
     }
   } else {
     ramp_step = i32((2 << ramp_bits) / count)
@@ -108,7 +105,7 @@ pub inline fn Adjustment.apply(
       }
 
       change = rows.woven(even, odd)
-      use(at, rows.of(k => near.points[k] +% offset +% change[k]))
+      rows.store(edit replayed, at, rows.of(k => near.points[k] +% offset +% change[k]))
       for k in 0..rows.width { ramp[k] = ramp[k] +% rows.width *% ramp_step }
     }
   }
@@ -135,100 +132,4 @@ inline fn Neighborhood.blend(self, a: i32, b: i32) -> ([Int; 8], [Int; 8]) {
   }
 
   (even, odd)
-}
-
-// The sums of the products of each pair of terms, with the error that they're to explain as a last
-// term. Only the upper triangle is filled.
-type Products = [[F64; term_count + 1]; term_count + 1]
-
-// Proposes the adjustment that best turns `replayed` into `actual`, whose points are whole
-// multiples of `unit`.
-pub fn fit(replayed: [i32], actual: [i32], unit: Int) -> Adjustment {
-  require replayed.size == actual.size + 2, actual.size > 0
-
-  products = sum_products(replayed, actual)
-  (factors, unexplained) = solve(products)
-  noise = max(unexplained / F64(actual.size), F64(unit * unit) / 12.0)
-
-  // With this step, rounding a term adds about one sample's worth of noise to the whole cycle.
-  gain_step = (12.0 * noise / (products[0][0] + 1.0)).sqrt() * F64(1 << factor_bits)
-  coarseness = gain_step.to_int_clamped(1, 1 << (factor_bits - 2)).bit_width() - 1
-
-  var adjustment = Adjustment { coarseness }
-  for term, bits in step_bits(coarseness, actual.size) {
-    // A term that explains only a few samples' worth of noise saves less than it takes to write.
-    if factors[term] * factors[term] * products[term][term] < 6.0 * noise { continue }
-    one = if term == term_count - 1 { 1.0 } else { F64(1 << factor_bits) }
-    steps = (factors[term] * one / F64(1 << bits)).round()
-    adjustment.terms[term] = i32(steps.to_int_clamped(i32.min_value(), i32.max_value()))
-  }
-
-  adjustment
-}
-
-const lanes = 4
-
-// The last few samples, which don't fill a vector, are left out of the fit.
-simd fn sum_products(replayed: [i32], actual: [i32]) -> Products {
-  require replayed.size == actual.size + 2
-
-  ramp_step = 2.0 / F64(actual.size)
-  var sums = [[0.0; lanes]; 21], ramp = [0.0; lanes]
-  for k in 0..lanes { ramp[k] = F64(k) * ramp_step - 1.0 }
-  for row in 0..actual.size / lanes {
-    at = row * lanes
-    var values = [[1.0; lanes]; term_count + 1]
-    for k in 0..lanes {
-      values[0][k] = F64(replayed[at + k + 1])
-      values[1][k] = F64(replayed[at + k + 2] -% replayed[at + k])
-      values[2][k] = values[0][k] * ramp[k]
-      values[3][k] = values[1][k] * ramp[k]
-      values[5][k] = F64(actual[at + k] -% replayed[at + k + 1])
-      ramp[k] += F64(lanes) * ramp_step
-    }
-
-    for a in 0..term_count + 1 {
-      for b in 0..term_count + 1 {
-        if b > a { continue }
-        for k in 0..lanes {
-          sums[a * (a + 1) / 2 + b][k] =
-            values[a][k].mul_add(values[b][k], sums[a * (a + 1) / 2 + b][k])
-        }
-      }
-    }
-  }
-
-  var products: Products = [[0.0; term_count + 1]; term_count + 1]
-  for a in 0..term_count + 1 {
-    for b in 0..term_count + 1 {
-      if b > a { continue }
-      pair = sums[a * (a + 1) / 2 + b]
-      products[b][a] = (pair[0] + pair[1]) + (pair[2] + pair[3])
-    }
-  }
-
-  products
-}
-
-// Solves the normal equations by elimination, and also returns the squared error that's left. A
-// term that says nothing beyond the earlier ones, as in an outage, is left at zero.
-fn solve(products: Products) -> ([F64; term_count], F64) {
-  var rows = products, inverses = [0.0; term_count]
-  for pivot in 0..term_count {
-    if rows[pivot][pivot] <= 1e-6 * products[pivot][pivot] { continue }
-    inverses[pivot] = 1.0 / rows[pivot][pivot]
-    for a in pivot + 1..term_count + 1 {
-      share = rows[pivot][a] * inverses[pivot]
-      for b in a..term_count + 1 { rows[a][b] -= share * rows[pivot][b] }
-    }
-  }
-
-  var factors = [0.0; term_count]
-  for term in reverse 0..term_count {
-    var rest = rows[term][term_count]
-    for later in term + 1..term_count { rest -= rows[term][later] * factors[later] }
-    factors[term] = rest * inverses[term]
-  }
-
-  (factors, rows[term_count][term_count])
 }

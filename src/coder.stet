@@ -15,9 +15,10 @@ import ./cycle { Cycle, Length }
 import ./layout { Bits, Columns, Layout, UnusedBits, channel_count }
 import ./model { ExtraBits, Model, Source }
 import ./numbers
-import ./plan { Job }
+import ./plan
 import ./rice { Level }
 import ./rows
+import ./search { Job, Search }
 import ./tracker
 
 // Points are kept this narrow if they can be, which leaves room for overshoots and slopes.
@@ -93,8 +94,8 @@ fn State.frames_done(self) -> Size {
 type Scratch {
   columns: Columns = Columns.new(),
   errors: List<u32> = [],
-  replayed: List<i32> = [],
   predicted: List<i32> = [],
+  search: Search = Search.new(),
   found: rice.Found = rice.new_found(),
 }
 
@@ -112,10 +113,11 @@ fn State.encode_cycle(
   scratch.columns.split(layout, rest, count, @format.unused_bits)
   for channel in 0..channel_count {
     samples = scratch.columns.column(layout.slot(channel))
-    points = samples[..count].map(sample => sample <<% @format.extra_bits)
-    chosen = plan.choose(@model, Job { channel, cycle, points, level: @levels[channel] })
-    chosen.write(edit out, edit @levels[channel])
-    @model.learn(channel, chosen.header.source, cycle, count, samples, chosen.predicted)
+    job = Job { channel, cycle, samples, count, level: @levels[channel] }
+    choice = scratch.search.choose(@model, job)
+    scratch.search.write(choice, count, edit out, edit @levels[channel])
+    predicted = scratch.search.prediction(choice.candidate)
+    @model.learn(channel, choice.header.source, cycle, count, samples, predicted)
   }
 }
 
@@ -131,21 +133,14 @@ fn State.decode_cycle(
   (cycle, count) = @advance(length, frame_count)
   scratch.columns.make_room(count)
   scratch.errors.grow_to(rows.room_for(count), 0)
-  scratch.replayed.grow_to(rows.room_for(count), 0)
   scratch.predicted.grow_to(rows.room_for(count), 0)
   for channel in 0..channel_count {
     header = plan.read_header(edit input, @model.shape_count(channel))
     rice.read(edit input, count, edit scratch.errors, edit @levels[channel], edit scratch.found)
-    @model.replay(channel, header.source, cycle, count, edit scratch.replayed)
+    @model.replay(channel, header.source, cycle, count, edit scratch.predicted)
+    header.adjustment.apply(edit scratch.predicted, count)
     edit samples = scratch.columns.column(@format.layout.slot(channel))
-    header.restore(
-      scratch.replayed,
-      count,
-      @format.extra_bits,
-      edit scratch.errors,
-      edit scratch.predicted,
-      edit samples,
-    )
+    header.restore(scratch.predicted, count, @format.extra_bits, edit scratch.errors, edit samples)
     @model.learn(channel, header.source, cycle, count, samples, scratch.predicted)
     tally.count(header.source, count)
   }

@@ -156,8 +156,12 @@ test "any well-formed cycles decode as they do in the plain decoder" (
     }
 
     errors = List.filled_by(next.sample_count(), _ => u32(rng.below(Int(largest) + 1)))
-    crafted = plan.Plan { header: plan.Header { ..header, source }, predicted: [], errors, size: 0 }
-    for edit level in state.levels { crafted.write(edit out, edit level) }
+    levels =
+      errors.chunks(32).map(group => i32(max((group.sum(error => Int(error)) / 64).bit_width(), 1)))
+    for edit level in state.levels {
+      plan.Header { ..header, source }.write(edit out)
+      rice.write(edit out, errors, levels, edit level)
+    }
   }
 
   coded = out.finish()

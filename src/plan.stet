@@ -8,115 +8,39 @@
 // The errors follow, as in rice.stet.
 import ./bits { Malformed, Reader, Writer }
 import ./adjustment { Adjustment }
-import ./cycle { Cycle }
-import ./layout { Channel }
 import ./library { Rank }
-import ./model { ExtraBits, Model, Rounding, Source }
+import ./model { ExtraBits, Rounding, Source }
 import ./numbers { unzigzag, zigzag }
-import ./rice { Level }
 import ./rows
 
 // Differences shrink errors that change smoothly, as they do when a load switches in mid-cycle.
-type Differences = Int where 0 <= it <= 2
+pub type Differences = Int where 0 <= it <= 2
 
 pub data Header { source: Source, adjustment: Adjustment, differences: Differences }
 
-// `size` is how many bits the header and the errors take.
-pub data Plan { header: Header, predicted: List<i32>, errors: List<u32>, size: Int }
-
-// A channel's cycle that's waiting to be coded, with the level at which its last one ended.
-pub data Job { channel: Channel, cycle: Cycle, points: [i32], level: Level }
-
-// Codes the cycle from every source, and returns the plan that takes the fewest bits.
-pub fn choose(model: Model, job: Job) -> Plan {
-  claim result == with_source(model, job, result.header.source)
-  claim result.size <= with_source(model, job, :previous).size
-  claim result.size <= with_source(model, job, :neighbor(1)).size
-  claim result.size <= with_source(model, job, :neighbor(2)).size
-  claim every rank in 0..model.shape_count(job.channel) {
-    result.size <= with_source(model, job, :shape(rank)).size
-  }
-
-  var best = with_source(model, job, :previous)
-  best = smaller(best, with_source(model, job, :neighbor(1)))
-  best = smaller(best, with_source(model, job, :neighbor(2)))
-  for rank in 0..model.shape_count(job.channel) {
-    best = smaller(best, with_source(model, job, :shape(rank)))
-  }
-
-  best
+// Replaces each error with its change from the one before, `times` times over. `earlier` has the
+// row before.
+pub inline fn differenced(
+  earlier: [i32; rows.width],
+  errors: [i32; rows.width],
+  times: Differences,
+) -> [i32; rows.width] {
+  (back_one, back_two) = (rows.delayed(earlier, errors, 1), rows.delayed(earlier, errors, 2))
+  rows.of(k => match times {
+    0 => errors[k]
+    1 => errors[k] -% back_one[k]
+    else => (errors[k] -% back_one[k]) -% (back_one[k] -% back_two[k])
+  })
 }
 
-fn smaller(take first: Plan, take second: Plan) -> Plan {
-  if second.size < first.size { second } else { first }
-}
-
-simd fn with_source(model: Model, job: Job, source: Source) -> Plan {
-  count = job.points.size
-  var replayed = List.filled(rows.room_for(count), i32(0)), predicted = copy replayed
-  model.replay(job.channel, source, job.cycle, count, edit replayed)
-  fitted = adjustment.fit(replayed[..count + 2], job.points, 1 << model.extra_bits)
-  fitted.apply(replayed, count, (at, row) => rows.store(edit predicted, at, row))
-  (differences, errors) = errors_of(job.points, predicted[..count], model.extra_bits)
-  header = Header { source, adjustment: fitted, differences }
-  size = header.size() + rice.size(errors, job.level)
-  Plan { header, predicted, errors, size }
-}
-
-// Differences the errors as many times as makes them smallest. All the arithmetic wraps, so it can
-// be undone whatever the samples are.
-simd fn errors_of(
-  points: [i32],
-  predicted: [i32],
-  extra_bits: ExtraBits,
-) -> (Differences, List<u32>) {
-  require points.size == predicted.size
-
-  // Two zeros stand for the errors before the first.
-  count = points.size
-  var plain = List.filled(count + 2, i32(0))
-  for i in 0..count {
-    plain[i + 2] = (points[i] >> extra_bits) -% Rounding(extra_bits).nearest(predicted[i])
-  }
-
-  var total = 0, once = 0, twice = 0
-  for i in 0..count {
-    total = total +% Int(zigzag(differenced(plain, i, 0)))
-    once = once +% Int(zigzag(differenced(plain, i, 1)))
-    twice = twice +% Int(zigzag(differenced(plain, i, 2)))
-  }
-
-  var errors = List.filled(count, u32(0))
-  if total <= once and total <= twice {
-    for i in 0..count { errors[i] = zigzag(differenced(plain, i, 0)) }
-    (0, errors)
-  } else if once <= twice {
-    for i in 0..count { errors[i] = zigzag(differenced(plain, i, 1)) }
-    (1, errors)
-  } else {
-    for i in 0..count { errors[i] = zigzag(differenced(plain, i, 2)) }
-    (2, errors)
-  }
-}
-
-inline fn differenced(plain: [i32], at: Size, times: Differences) -> i32 {
-  require at + 2 < plain.size
-
-  match times {
-    0 => plain[at + 2]
-    1 => plain[at + 2] -% plain[at + 1]
-    else => (plain[at + 2] -% plain[at + 1]) -% (plain[at + 1] -% plain[at])
-  }
-}
-
-// Turns the errors back into `count` samples, and leaves their prediction in `predicted`.
+// Turns the errors of a prediction back into `count` samples. All the arithmetic wraps, so that
+// works whatever the samples are.
 pub simd fn Header.restore(
   self,
-  replayed: [i32],
+  predicted: [i32],
   count: Size,
   extra_bits: ExtraBits,
   edit errors: [u32],
-  edit predicted: [i32],
   edit samples: [i32],
 ) {
   for _ in 0..@differences {
@@ -130,14 +54,13 @@ pub simd fn Header.restore(
   }
 
   rounding = Rounding(extra_bits)
-  @adjustment.apply(replayed, count, (at, points) => {
-    rows.store(edit predicted, at, points)
-    row = rows.load(errors, at)
+  for at in 0..count by rows.width {
+    (row, points) = (rows.load(errors, at), rows.load(predicted, at))
     rows.store(edit samples, at, rows.of(k => unzigzag(row[k]) +% rounding.nearest(points[k])))
-  })
+  }
 }
 
-fn source_number(source: Source) -> u32 {
+inline fn source_number(source: Source) -> u32 {
   match source {
     :shape(0) => 0
     :previous => 1
@@ -157,15 +80,14 @@ fn numbered_source(number: u32) -> Source? {
   }
 }
 
-fn Header.size(self) -> Int {
+pub inline fn Header.size(self) -> Int {
   numbers.size(source_number(@source)) + @adjustment.size() + numbers.size(u32(@differences))
 }
 
-pub fn Plan.write(self, edit out: Writer, edit level: Level) {
-  numbers.write(edit out, source_number(@header.source))
-  @header.adjustment.write(edit out)
-  numbers.write(edit out, u32(@header.differences))
-  rice.write(edit out, @errors, edit level)
+pub fn Header.write(self, edit out: Writer) {
+  numbers.write(edit out, source_number(@source))
+  @adjustment.write(edit out)
+  numbers.write(edit out, u32(@differences))
 }
 
 pub fn read_header(edit input: Reader, shape_count: Size) -> Header {

@@ -44,6 +44,15 @@ inline fn add_pairs<T: Plain>(
   of(k => add(both[2 * k], both[2 * k + 1]))
 }
 
+// The sum of each of four rows.
+pub inline fn totals_of_4<T: Plain>(row: fn(Int) -> [T; width], add: fn(T, T) -> T) -> [T; 4] {
+  quarters = add_pairs(add_pairs(row(0), row(1), add), add_pairs(row(2), row(3), add), add)
+  halves = add_pairs(quarters, quarters, add)
+  var totals = [halves[0]; 4]
+  for k in 0..4 { totals[k] = add(halves[2 * k], halves[2 * k + 1]) }
+  totals
+}
+
 // Leaves two partial sums for each of eight rows.
 inline fn half_totals<T: Plain>(row: fn(Int) -> [T; width], add: fn(T, T) -> T) -> [T; width] {
   first = add_pairs(add_pairs(row(0), row(1), add), add_pairs(row(2), row(3), add), add)
@@ -57,6 +66,35 @@ pub inline fn totals_of_8<T: Plain>(row: fn(Int) -> [T; width], add: fn(T, T) ->
   var totals = [halves[0]; 8]
   for k in 0..8 { totals[k] = add(halves[2 * k], halves[2 * k + 1]) }
   totals
+}
+
+pub inline fn totals_of_16<T: Plain>(row: fn(Int) -> [T; width], add: fn(T, T) -> T) -> [T; width] {
+  add_pairs(half_totals(row, add), half_totals(r => row(8 + r), add), add)
+}
+
+// Swaps rows and lanes, by dealing the items out to two piles four times.
+pub inline fn transposed<T: Plain>(square: [[T; width]; width]) -> [[T; width]; width] {
+  dealt(dealt(dealt(dealt(square))))
+}
+
+inline fn dealt<T: Plain>(square: [[T; width]; width]) -> [[T; width]; width] {
+  var piles = copy square
+  for r in 0..width / 2 {
+    both = joined(square[2 * r], square[2 * r + 1])
+    for pile in 0..2 { piles[pile * width / 2 + r] = of(k => both[2 * k + pile]) }
+  }
+
+  piles
+}
+
+// Each lane gets the item `distance` before it, and the first ones get the last of `earlier`.
+pub inline fn delayed<T: Plain>(
+  earlier: [T; width],
+  row: [T; width],
+  distance: Lane,
+) -> [T; width] {
+  both = joined(earlier, row)
+  of(k => both[width + k - distance])
 }
 
 // Products of 32-bit numbers need 64 bits, so they're worked out for the even lanes and the odd
@@ -83,6 +121,6 @@ pub inline fn running_sums(row: [i32; width]) -> [i32; width] {
 }
 
 inline fn add_earlier(row: [i32; width], distance: Lane) -> [i32; width] {
-  both = joined([i32(0); width], row)
-  of(k => row[k] +% both[width + k - distance])
+  earlier = delayed([i32(0); width], row, distance)
+  of(k => row[k] +% earlier[k])
 }
