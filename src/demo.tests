@@ -1,6 +1,8 @@
+import ./plain
+
 fn peak(demo: Demo, second: F64, channel: layout.Channel) -> u32 {
   first = (second * F64(demo.rate)).to_int() else panic("it's small")
-  samples = demo.layout.samples(demo.frames(first, 256), channel)
+  samples = plain.channel_of(demo.layout, demo.frames(first, 256), channel)
   samples.map(sample => sample.abs()).max() else panic("there are samples")
 }
 

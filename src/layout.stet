@@ -209,14 +209,3 @@ inline fn Columns.join_as(
     }
   }
 }
-
-// All of a channel's samples.
-pub fn Layout.samples(self, frames: [u8], channel: Channel) -> List<i32> {
-  size = @bits / 8
-  List.filled_by(frames.size / @frame_size(), i => {
-    at = i * @frame_size() + @slot(channel) * size
-    var sample = i32(i8.wrap(frames[at + size - 1]))
-    for k in reverse 0..size - 1 { sample = (sample << 8) | i32(frames[at + k]) }
-    sample
-  })
-}

@@ -1,7 +1,8 @@
 import random
+import ./plain
 
 fn first_frame(layout: Layout, frames: [u8]) -> List<i32> {
-  List.filled_by(6, channel => layout.samples(frames, channel)[0])
+  List.filled_by(6, channel => plain.channel_of(layout, frames, channel)[0])
 }
 
 test "frames, worked by hand" {
@@ -22,7 +23,7 @@ test "storing every channel rebuilds the frames" (seed: u8) {
   frames = rng.bytes(5 * layout.frame_size())
   var rebuilt = List.filled(frames.size, u8(0))
   for channel in 0..6 {
-    samples = layout.samples(frames, channel)
+    samples = plain.channel_of(layout, frames, channel)
     layout.store(edit rebuilt, channel, 2, samples[2..])
     layout.store(edit rebuilt, channel, 0, samples[..2])
   }
@@ -37,7 +38,8 @@ test "columns have each channel's samples, and join up into the frames again" (s
   frames = rng.bytes((count + rng.below(30)) * layout.frame_size())
   columns.split(layout, frames, count, 0)
   for channel in 0..6 {
-    expect columns.column(layout.slot(channel))[..count] == layout.samples(frames, channel)[..count]
+    expect columns.column(layout.slot(channel))[..count]
+      == plain.channel_of(layout, frames, channel)[..count]
   }
 
   size = count * layout.frame_size()

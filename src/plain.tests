@@ -1,6 +1,7 @@
 // A plain decoder, which follows the format one sample at a time and shares no code with the
-// program's. It's slow, and is only here to be compared with.
+// program's decoder. It's slow, and is only here to be compared with.
 import cursor/low_bits { Reader }
+import ./layout { Layout }
 
 data Refused {}
 
@@ -199,4 +200,15 @@ fn read_frames(coded: [u8], size: Size) -> List<u8> {
 // Returns none if the bits are malformed.
 pub fn decode(coded: [u8], size: Size) -> List<u8>? {
   read_frames(coded, size) catch _ { return none }
+}
+
+// All of a channel's samples.
+pub fn channel_of(layout: Layout, frames: [u8], channel: Int) -> List<i32> {
+  size = layout.bits / 8
+  List.filled_by(frames.size / layout.frame_size(), i => {
+    at = i * layout.frame_size() + layout.slot(channel) * size
+    var sample = i32(i8.wrap(frames[at + size - 1]))
+    for k in reverse 0..size - 1 { sample = (sample << 8) | i32(frames[at + k]) }
+    sample
+  })
 }

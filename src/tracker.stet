@@ -6,9 +6,11 @@
 // Zero crossings give a rough length. Then the phase of the fundamental is measured about once a
 // cycle, and each cycle starts where that phase comes round again. Following the phase, and not the
 // frequency, keeps old library shapes lined up however long they've waited.
+import arrays
 import math { tau }
 import ./cycle { Length, ticks_per_sample }
-import ./layout { Layout, phase_count }
+import ./layout { Channel, Columns, Layout, channel_count, phase_count }
+import ./rows
 
 // For samples that have no cycles to find.
 const default_length = 256 * ticks_per_sample
@@ -24,33 +26,76 @@ pub data Track { lengths: List<Length>, is_reversed: Bool = false }
 pub fn track(layout: Layout, frames: [u8]) -> Track {
   frame_count = frames.size / layout.frame_size()
   for first in [0, phase_count] {
-    phases = List.filled_by(phase_count, phase => centered(layout.samples(frames, first + phase)))
-    if rough_length(phases) is some(length) { return follow(phases, length) }
+    phases = Phases { layout, frames, first }
+    if (phases.quick_length() else phases.rough_length()) is some(length) {
+      return follow(phases, length)
+    }
   }
 
   count = (frame_count * ticks_per_sample).ceil_div(default_length)
   Track { lengths: List.filled(count, default_length) }
 }
 
-fn centered(samples: [i32]) -> List<F64> {
-  mean = F64(samples.sum(sample => Int(sample))) / F64(max(samples.size, 1))
-  samples.map(sample => F64(sample) - mean)
+// The three voltages or the three currents, which start at the channel `first`.
+data Phases { layout: Layout, frames: [u8], first: Int } where 0 <= first <= phase_count
+
+fn Phases.frame_count(self) -> Size { @frames.size / @layout.frame_size() }
+
+fn Phases.slot(self, phase: Int) -> Channel { @layout.slot(@first + phase) }
+
+fn Phases.part(self, start: Size, count: Size) -> Phases {
+  size = @layout.frame_size()
+  Phases { ..self, frames: @frames[start * size..(start + count) * size] }
+}
+
+// Passes on the frames a few at a time, with the number of the first and how many there are.
+fn Phases.each_run(self, use: fn(Size, Size, Columns)) {
+  var columns = Columns.new()
+  for start in 0..@frame_count() by 512 {
+    count = min(@frame_count() - start, 512)
+    columns.split(@layout, @frames[start * @layout.frame_size()..], count, 0)
+    use(start, count, columns)
+  }
+}
+
+const glimpse_frames = 4_096
+
+// If two short stretches agree on a length, the rest needn't be searched.
+fn Phases.quick_length(self) -> F64? {
+  if @frame_count() < 4 * glimpse_frames { return none }
+  early = try @part(@frame_count() / 4, glimpse_frames).rough_length()
+  late = try @part(3 * @frame_count() / 4, glimpse_frames).rough_length()
+  if (early - late).abs() < early / 200.0 { (early + late) / 2.0 } else { none }
 }
 
 // The usual number of samples between the strongest phase's rises, if most of the gaps agree.
-fn rough_length(phases: [List<F64>]) -> F64? {
-  samples = try phases.max_by(phase => math.dot(phase, phase))
-  threshold = (math.dot(samples, samples) / F64(samples.size)).sqrt() / 2.0
+fn Phases.rough_length(self) -> F64? {
+  var sums = [0.0; phase_count], squares = [0.0; phase_count]
+  @each_run((_, count, columns) => {
+    for phase in 0..phase_count {
+      values = columns.column(@slot(phase))[..count].map(sample => F64(sample))
+      sums[phase] += math.sum(values)
+      squares[phase] += math.dot(values, values)
+    }
+  })
+
+  frames = F64(max(@frame_count(), 1))
+  powers =
+    List.filled_by(phase_count, phase => squares[phase] / frames - (sums[phase] / frames).powi(2))
+  strongest = try powers.find_max_by(power => power)
+  (mean, threshold) = (sums[strongest] / frames, max(powers[strongest], 0.0).sqrt() / 2.0)
 
   var rises = List<Int>(), was_low = false
-  for i, sample in samples {
-    if sample < -threshold {
-      was_low = true
-    } else if was_low and sample > threshold {
-      rises.push(i)
-      was_low = false
+  @each_run((start, count, columns) => {
+    for i, sample in columns.column(@slot(strongest))[..count] {
+      if F64(sample) - mean < -threshold {
+        was_low = true
+      } else if was_low and F64(sample) - mean > threshold {
+        rises.push(start + i)
+        was_low = false
+      }
     }
-  }
+  })
 
   if rises.size < 2 { return none }
   gaps = List.filled_by(rises.size - 1, i => rises[i + 1] - rises[i]).sorted()
@@ -64,38 +109,70 @@ data Phasor { real: F64, imaginary: F64 }
 
 fn Phasor.strength(self) -> F64 { (@real * @real + @imaginary * @imaginary).sqrt() }
 
-// Adds up the three phases, once each has been turned to line up with the first. `direction` is 1
-// if B lags A, and -1 if it leads. The sum stays steady when a phase dips or is lost.
-fn sequence(phases: [Phasor], direction: F64) -> Phasor {
-  sine = direction * (0.75).sqrt()
-  Phasor {
-    real: phases[0].real
-      - (phases[1].real + phases[2].real) / 2.0
-      - sine * (phases[1].imaginary - phases[2].imaginary),
-    imaginary: phases[0].imaginary
-      - (phases[1].imaginary + phases[2].imaginary) / 2.0
-      + sine * (phases[1].real - phases[2].real),
+// A Hann window of two cycles is blind to the harmonics, and to an offset. These are its two halves
+// times a cosine, and then times a sine. Each is followed by zeros, for rows to run into.
+type Window = [List<F32>; 4]
+
+fn window_for(rough: F64, spacing: Size) -> Window {
+  var window: Window = [[], [], [], []]
+  for half in 0..2 {
+    for i in 0..spacing {
+      angle = tau * F64(i + (half - 1) * spacing) / rough
+      weight = 1.0 + (angle / 2.0).cos()
+      window[half].push(F32(weight * angle.cos()))
+      window[2 + half].push(F32(-weight * angle.sin()))
+    }
   }
+
+  for edit part in window { part.grow_by(rows.width, 0.0) }
+  window
 }
 
-fn follow(phases: [List<F64>], rough: F64) -> Track {
-  frame_count = phases[0].size
+// What each slot adds to two mixes of the phases: A against the other two, and B against C.
+// Together they turn with the supply, and stay steady when a phase dips or is lost.
+fn Phases.mixes(self) -> [[F32; channel_count]; 2] {
+  var mixes = [[F32(0); channel_count]; 2]
+  for phase, share in [1.0, -0.5, -0.5] { mixes[0][@slot(phase)] = F32(share) }
+  for phase, sign in [0.0, 1.0, -1.0] { mixes[1][@slot(phase)] = F32(sign * (0.75).sqrt()) }
+  mixes
+}
+
+// Multiplies `spacing` frames of each mix by each part of the window.
+simd fn Phases.measure(self, start: Size, spacing: Size, window: Window) -> [F32; 8] {
+  mixes = @mixes()
+  var sums = [[F32(0); rows.width]; 8]
+  @layout.each_tile(@frames[start * @layout.frame_size()..], spacing, (at, tile) => {
+    for mix in 0..2 {
+      var mixed = [F32(0); rows.width]
+      for slot in 0..channel_count {
+        mixed = rows.of(k => F32(tile[slot][k]).mul_add(mixes[mix][slot], mixed[k]))
+      }
+
+      for part in 0..4 {
+        weights = rows.load(window[part], at)
+        sums[4 * mix + part] = rows.of(k => mixed[k].mul_add(weights[k], sums[4 * mix + part][k]))
+      }
+    }
+  })
+
+  rows.totals_of_8(r => sums[r], (a, b) => a + b)
+}
+
+fn follow(phases: Phases, rough: F64) -> Track {
+  frame_count = phases.frame_count()
   spacing = rough.round().to_int() else panic("a rough length is in range")
+  window = window_for(rough, spacing)
 
-  // A Hann window of two cycles is blind to the harmonics, and to an offset.
-  weight = List.filled_by(2 * spacing, i => 1.0 + (tau * F64(i - spacing) / rough / 2.0).cos())
-  cosines = List.filled_by(2 * spacing, i => weight[i] * (tau * F64(i - spacing) / rough).cos())
-  sines = List.filled_by(2 * spacing, i => -weight[i] * (tau * F64(i - spacing) / rough).sin())
-
-  var forward = List<Phasor>(), reversed = List<Phasor>()
-  for start in 0..=frame_count - 2 * spacing by spacing {
-    each_phase = phases.map(samples => {
-      window = samples[start..start + 2 * spacing]
-      Phasor { real: math.dot(window, cosines), imaginary: math.dot(window, sines) }
-    })
-
-    forward.push(sequence(each_phase, 1.0))
-    reversed.push(sequence(each_phase, -1.0))
+  // The forward sum lines the phases up if B lags A, and the reversed one if it leads.
+  var forward = List<Phasor>(), reversed = List<Phasor>(), earlier = [F32(0); 8]
+  for start in 0..=frame_count - spacing by spacing {
+    later = phases.measure(start, spacing, window)
+    [a_real, a_imaginary, b_real, b_imaginary] =
+      arrays.map([0, 2, 4, 6], part => F64(earlier[part]) + F64(later[part + 1]))
+    earlier = later
+    if start == 0 { continue }
+    forward.push(Phasor { real: a_real - b_imaginary, imaginary: a_imaginary + b_real })
+    reversed.push(Phasor { real: a_real + b_imaginary, imaginary: a_imaginary - b_real })
   }
 
   is_reversed = reversed.sum(phasor => phasor.strength()) > forward.sum(phasor => phasor.strength())

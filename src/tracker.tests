@@ -1,4 +1,5 @@
 import ./demo { Demo }
+import ./plain
 
 // How many samples each cycle's start is from where the demo's cycles really start, if the two are
 // lined up at the second cycle.
@@ -43,7 +44,7 @@ test "one live voltage is enough, and so are the currents" {
 
 test "phases in the other order are noticed" {
   var frames = Demo { rate: 4_000 }.frames(0, 800)
-  (b, c) = (Layout {}.samples(frames, 1), Layout {}.samples(frames, 2))
+  (b, c) = (plain.channel_of(Layout {}, frames, 1), plain.channel_of(Layout {}, frames, 2))
   Layout {}.store(edit frames, 1, 0, c)
   Layout {}.store(edit frames, 2, 0, b)
   expect track(Layout {}, frames).is_reversed
@@ -60,4 +61,15 @@ test "the cycles cover any frames, with none to spare" (pattern: List<u8>, repea
   }
 
   expect start.ceil_div(ticks_per_sample) >= frames.size / 12
+}
+
+test "a long run is followed even if a glimpse of it falls in an outage" {
+  demo = Demo { rate: 4_000 }
+  var frames = demo.frames(0, 17_000)
+  has_outage = each(false, true)
+  if has_outage { frames[12 * 4_000..12 * 8_500].fill(0) }
+  expect (Phases { layout: demo.layout, frames, first: 0 }.quick_length() is none) == has_outage
+
+  off = misses(demo, 0, track(demo.layout, frames))
+  expect off[1..40].all(miss => miss < 0.01) and off[170..200].all(miss => miss < 0.01)
 }
