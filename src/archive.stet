@@ -1,11 +1,12 @@
 // A packed file: the letters MWP, a version byte, the blocks in order, and a last block that's
 // empty.
 //
-// Both directions stream. They take a batch of blocks at a time, and work on it with all cores.
-// Their `read` returns as many bytes as it's asked for, and fewer only at the end of the input.
-import parallel
+// Both directions stream, with `width` blocks being worked on at once, and have to be called inside
+// `crew.with_threads`. Their `read` adds as many bytes to a list as it's asked for, and fewer only
+// at the end of the input.
 import ./block
 import ./coder { Tally }
+import ./crew { Line, Width }
 import ./layout { Layout }
 
 const magic = "MWP"
@@ -27,51 +28,45 @@ Damage is Shown {
   }
 }
 
-pub type BatchSize = Int where it > 0
 pub type BlockFrames = Int where 1 <= it <= block.most_frames
-
-// A block and where it starts: in the recording for packing, and in the packed file for unpacking.
-data Piece { position: Size, bytes: List<u8> }
 
 // The recording's first `preamble` bytes aren't samples, so the frames are counted from there.
 pub fn pack<E>(
   layout: Layout,
   preamble: Size,
-  batch_size: BatchSize,
+  width: Width,
   block_frames: BlockFrames,
-  read: fn(Size) -> List<u8> fails E,
+  read: fn(Size, edit List<u8>) fails E,
   write: fn([u8]) fails E,
 ) {
   write(magic)
   write([version])
 
   block_size = block_frames * layout.frame_size()
-  var offset: Size = 0, has_ended = false
+  var line = Line(:pack(layout), width), offset: Size = 0, has_ended = false
   while not has_ended {
-    var batch = List<Piece>()
-    while batch.size < batch_size and not has_ended {
-      wanted = if offset < preamble { min(preamble - offset, block_size) } else { block_size }
-      var frames = read(wanted)
-      has_ended = frames.size < wanted
+    wanted = if offset < preamble { min(preamble - offset, block_size) } else { block_size }
+    line.make_room((_, packed) => write(bytes_of(packed)))
+    var frames = line.spare()
+    read(wanted, edit frames)
+    has_ended = frames.size < wanted
 
-      // A recorder that's stopped may leave part of a frame, as may a preamble. That gets a block
-      // of its own.
-      partial = frames.split_off(frames.size - frames.size % layout.frame_size())
-      for bytes in take [frames, partial] {
-        if bytes.is_empty() { continue }
-        position = offset
-        offset += bytes.size
-        batch.push(Piece { position, bytes })
-      }
-    }
-
-    for bytes in parallel.map(batch, piece => block.pack(layout, piece.position, piece.bytes)) {
-      write(bytes)
+    // A recorder that's stopped may leave part of a frame, as may a preamble. That gets a block of
+    // its own.
+    partial = frames.split_off(frames.size - frames.size % layout.frame_size())
+    for bytes in take [frames, partial] {
+      if bytes.is_empty() { continue }
+      position = offset
+      offset += bytes.size
+      line.start(position, bytes)
     }
   }
 
+  line.finish((_, packed) => write(bytes_of(packed)))
   write(block.last(offset))
 }
+
+fn bytes_of(packed: block.Unpacked?) -> [u8] { packed?.contents else panic("packing can't fail") }
 
 pub data Summary { recording_size: Size = 0, packed_size: Size = 0, tally: Tally = Tally {} }
 
@@ -90,60 +85,62 @@ pub fn Summary.report(self) -> Text {
 
 // If the file is damaged, everything up to the first bad block is written before this fails.
 pub fn unpack<E>(
-  batch_size: BatchSize,
-  read: fn(Size) -> List<u8> fails E,
+  width: Width,
+  read: fn(Size, edit List<u8>) fails E,
   write: fn([u8]) fails E,
 ) -> Summary {
-  start = read(magic.size + 1)
+  var start = List<u8>()
+  read(magic.size + 1, edit start)
   some([found]) = start.strip_prefix(magic) else fail Damage.not_packed
   if found != version { fail Damage.unknown_version(found) }
 
-  var summary = Summary { packed_size: start.size }
+  var summary = Summary { packed_size: start.size }, line = Line(:unpack, width)
   loop {
-    var batch = List<Piece>(), stop: Stop? = none
-    while batch.size < batch_size and stop is none {
-      stop = read_block(edit summary, edit batch, read)
-    }
+    line.make_room((position, unpacked) => write_block(position, unpacked, edit summary, write))
+    stop = start_block(edit summary, edit line, read) else continue
+    line.finish((position, unpacked) => write_block(position, unpacked, edit summary, write))
+    if stop is :damaged(damage) { fail damage }
 
-    for i, result in parallel.map(batch, piece => block.unpack(piece.bytes)) {
-      unpacked = result else fail Damage.bad_block(batch[i].position)
-      write(unpacked.contents)
-      summary.tally.add(unpacked.tally)
-    }
-
-    match stop {
-      none => {}
-      some(:damaged(damage)) => fail damage
-      some(:end) => {
-        if not read(1).is_empty() { fail Damage.extra_bytes }
-        return summary
-      }
-    }
+    var extra = List<u8>()
+    read(1, edit extra)
+    if not extra.is_empty() { fail Damage.extra_bytes }
+    return summary
   }
+}
+
+fn write_block<E>(
+  position: Size,
+  unpacked: block.Unpacked?,
+  edit summary: Summary,
+  write: fn([u8]) fails E,
+) {
+  sound = unpacked else fail Damage.bad_block(position)
+  write(sound.contents)
+  summary.tally.add(sound.tally)
 }
 
 type Stop = end | damaged(Damage)
 
-// Adds the next block to the batch, and returns a reason if there are no more to read.
-fn read_block<E>(
+// Reads the next block and starts on it, and returns a reason if there are no more to read.
+fn start_block<E>(
   edit summary: Summary,
-  edit batch: List<Piece>,
-  read: fn(Size) -> List<u8> fails E,
+  edit line: Line,
+  read: fn(Size, edit List<u8>) fails E,
 ) -> Stop? {
   position = summary.packed_size
-  var bytes = read(block.header_size)
+  var bytes = line.spare()
+  read(block.header_size, edit bytes)
   if bytes.size < block.header_size { return :damaged(:cut_short(position)) }
   header = block.read_header(bytes) else return :damaged(:bad_block(position))
 
   // This catches a sound block in the wrong place.
   if header.offset != u64(summary.recording_size) { return :damaged(:bad_block(position)) }
 
-  body = read(header.body_size)
-  if body.size < header.body_size { return :damaged(:cut_short(position)) }
-  bytes.extend(body)
+  read(header.body_size, edit bytes)
+  if bytes.size < block.header_size + header.body_size { return :damaged(:cut_short(position)) }
 
   summary.packed_size += bytes.size
   summary.recording_size += header.size
-  batch.push(Piece { position, bytes })
+  line.start(position, bytes)
   if header.is_last() { :end } else { none }
 }

@@ -1,9 +1,10 @@
 import crc
 import ./demo { Demo }
 
-fn next_bytes(edit rest: List<u8>, count: Size) -> List<u8> {
-  later = rest.split_off(min(count, rest.size))
-  replace(edit rest, later)
+fn read_from(input: [u8], edit done: Size, count: Size, edit bytes: List<u8>) {
+  end = min(done + count, input.size)
+  bytes.extend(input[done..end])
+  done = end
 }
 
 fn packed(
@@ -12,30 +13,58 @@ fn packed(
   layout: Layout = Layout {},
   preamble: Size = 0,
 ) -> List<u8> {
-  var rest = copy input, out = List<u8>()
-  pack(
-    layout,
-    preamble,
-    2,
-    block_frames,
-    count => next_bytes(edit rest, count),
-    bytes => out.extend(bytes),
-  )
-  out
+  crew.with_threads(() => {
+    var done: Size = 0, out = List<u8>()
+    pack(
+      layout,
+      preamble,
+      2,
+      block_frames,
+      (count, edit bytes) => read_from(input, edit done, count, edit bytes),
+      bytes => out.extend(bytes),
+    )
+
+    out
+  })
 }
 
 // What was written, and why it stopped if the file was damaged.
 fn unpacked(input: [u8]) -> (List<u8>, Damage?) {
-  var rest = copy input, out = List<u8>()
-  _ = unpack(3, count => next_bytes(edit rest, count), bytes => out.extend(bytes)) catch damage {
-    return (out, damage)
-  }
+  crew.with_threads(() => {
+    var done: Size = 0, out = List<u8>(), found: Damage? = none
+    _ = unpack(
+      3,
+      (count, edit bytes) => read_from(input, edit done, count, edit bytes),
+      bytes => out.extend(bytes),
+    ) catch damage {
+      found = damage
+    }
 
-  (out, none)
+    (out, found)
+  })
 }
 
 const recording = Demo { rate: 800 }.frames(0, 100)
-const file = packed(recording, 40)
+
+const file = concat([
+  "MWP",
+  [1],
+  block_at(0, 480),
+  block_at(480, 960),
+  block_at(960, 1_200),
+  block.last(1_200),
+])
+
+fn block_at(start: Size, end: Size) -> List<u8> {
+  block.pack(Layout {}, start, recording[start..end])
+}
+
+test "a file is its blocks in order, however the threads take turns" {
+  simulate(() => {
+    expect packed(recording, 40) == file
+    expect unpacked(packed(recording, 7)) == (recording, none)
+  })
+}
 
 // Where the block with this index starts in `file`.
 fn block_start(index: Size) -> Size {

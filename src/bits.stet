@@ -48,7 +48,10 @@ pub fn Reader.finish(self) {
 pub type Writer { bytes: List<u8>, filled: Size = 0, word: u64 = 0, pending: Pending = 0 }
 type Pending = Int where 0 <= it < 8
 
-pub fn Writer.new() -> Writer { Writer { bytes: [] } }
+// The bits follow `before`.
+pub fn Writer.new(take before: List<u8> = []) -> Writer {
+  Writer { filled: before.size, bytes: before }
+}
 
 // How many bits have been written.
 pub fn Writer.position(self) -> Size { 8 * @filled + @pending }

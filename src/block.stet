@@ -22,7 +22,7 @@ pub const most_contents = most_frames * Layout { bits: 32 }.frame_size()
 
 type Kind = stored | coded | last
 
-pub data Header { kind: Kind, offset: u64, size: Size, body_size: Size, checksum: u32 }
+pub data Header { kind: Kind, offset: u64, size: Size, body_size: Size }
 
 pub fn Header.is_last(self) -> Bool { @kind is :last }
 
@@ -41,71 +41,104 @@ pub fn read_header(bytes: [u8]) -> Header? {
   }
 
   if not is_possible or size > most_contents { return none }
-  Header { kind, offset: bytes.load_le64(1), size, body_size, checksum: bytes.load_le32(17) }
+  Header { kind, offset: bytes.load_le64(1), size, body_size }
 }
 
-fn assemble(kind: Kind, offset: Size, contents: [u8], body: [u8]) -> List<u8> {
-  var bytes: List<u8> = [u8(Int(kind))]
-  bytes.put_le64(u64(offset))
-  bytes.put_le32(u32(contents.size))
-  bytes.put_le32(u32(body.size))
-  bytes.put_le32(crc.crc32c(0, contents))
-  bytes.put_le32(crc.crc32c(crc.crc32c(0, bytes), body))
-  bytes.extend(body)
-  bytes
+// Fills in the header that `bytes` has room for, in front of its body.
+fn seal(edit bytes: [u8], kind: Kind, offset: Size, contents: [u8]) {
+  require bytes.size >= header_size
+
+  bytes[0] = u8(Int(kind))
+  bytes.store_le64(1, u64(offset))
+  bytes.store_le32(9, u32(contents.size))
+  bytes.store_le32(13, u32(bytes.size - header_size))
+  bytes.store_le32(17, crc.crc32c(0, contents))
+  bytes.store_le32(checked_header_size, own_checksum(bytes))
+}
+
+fn own_checksum(bytes: [u8]) -> u32 {
+  require bytes.size >= header_size
+
+  crc.crc32c(crc.crc32c(0, bytes[..checked_header_size]), bytes[header_size..])
 }
 
 // Ends the file of a recording of this size, so that one that's cut short between blocks is
 // noticed.
-pub fn last(recording_size: Size) -> List<u8> { assemble(:last, recording_size, [], []) }
+pub fn last(recording_size: Size) -> List<u8> {
+  var bytes = List.filled(header_size, u8(0))
+  seal(edit bytes, :last, recording_size, [])
+  bytes
+}
 
 // Codes the contents if they're whole frames and that makes them smaller, and otherwise stores
-// them.
-pub fn pack(layout: Layout, offset: Size, contents: [u8]) -> List<u8> {
+// them. The block takes the memory of `spare`.
+pub fn pack(layout: Layout, offset: Size, contents: [u8], take spare: List<u8> = []) -> List<u8> {
   require contents.size <= most_contents
 
-  claim unpack(result) is some(unpacked) and unpacked.contents == contents
+  claim restores(result, contents)
+  tested claim unpack(result) is some(unpacked) and unpacked.contents == contents
   claim result.size <= contents.size + 25
 
-  var bytes = List<u8>()
+  var bytes = spare, kind: Kind = :stored
+  bytes.clear()
+  bytes.grow_to(header_size, 0)
   if contents.size % layout.frame_size() == 0 {
-    body = coder.encode(layout, contents)
-    if body.size < contents.size { bytes = assemble(:coded, offset, contents, body) }
+    bytes = coder.encode(layout, contents, bytes)
+    if bytes.size < header_size + contents.size { kind = :coded }
   }
 
-  if bytes.is_empty() { bytes = assemble(:stored, offset, contents, contents) }
-
-  // The recording may be deleted once it's packed, so a bug has to be found now. Unpacking takes a
-  // small share of the time that packing does.
-  if not (unpack(bytes) is some(unpacked) and unpacked.contents == contents) {
-    panic("a block didn't unpack to what was packed")
+  if kind is :stored {
+    bytes.truncate(header_size)
+    bytes.extend(contents)
   }
 
+  seal(edit bytes, kind, offset, contents)
+
+  // The recording may be deleted once it's packed, so a bug has to be found now.
+  if not restores(bytes, contents) { panic("a block didn't unpack to what was packed") }
   bytes
+}
+
+// Unpacks the block, and compares each piece with the contents as it comes.
+fn restores(bytes: [u8], contents: [u8]) -> Bool {
+  var done: Size = 0, is_same = true
+  opened = open(bytes, piece => {
+    is_same = is_same and contents.slice(done, done + piece.size) == piece
+    done += piece.size
+  })
+
+  opened is not none and is_same and done == contents.size
 }
 
 pub data Unpacked { contents: List<u8>, tally: Tally = Tally {} }
 
-// Takes a header and its body, and returns none if they're damaged.
-pub fn unpack(bytes: [u8]) -> Unpacked? {
+// Takes a header and its body, and returns none if they're damaged. The contents take the memory of
+// `spare`.
+pub fn unpack(bytes: [u8], take spare: List<u8> = []) -> Unpacked? {
   claim if result is some(unpacked) { crc.crc32c(0, unpacked.contents) == bytes.load_le32(17) }
 
   header = try read_header(bytes)
+  var contents = spare
+  contents.clear()
+  contents.reserve(header.size)
+  tally = try open(bytes, piece => contents.extend(piece))
+  if crc.crc32c(0, contents) != bytes.load_le32(17) { return none }
+  Unpacked { contents, tally }
+}
+
+// Passes a block's contents to `add`, a piece at a time. It returns none if the block is damaged,
+// and then those pieces mean nothing.
+fn open(bytes: [u8], add: fn([u8])) -> Tally? {
+  header = try read_header(bytes)
   body = bytes[header_size..]
-  checksum = crc.crc32c(crc.crc32c(0, bytes[..checked_header_size]), body)
-  if body.size != header.body_size or checksum != bytes.load_le32(checked_header_size) {
+  if body.size != header.body_size or own_checksum(bytes) != bytes.load_le32(checked_header_size) {
     return none
   }
 
-  var contents = List<u8>(), tally = Tally {}
-  contents.reserve(header.size)
-  match header.kind {
-    :coded => tally = coder.decode(body, header.size, piece => contents.extend(piece)) catch _ {
-      return none
-    }
-    :stored | :last => contents.extend(body)
+  if header.kind is :coded {
+    return coder.decode(body, header.size, add) catch _ { return none }
   }
 
-  if crc.crc32c(0, contents) != header.checksum { return none }
-  Unpacked { contents, tally }
+  add(body)
+  Tally {}
 }

@@ -29,6 +29,19 @@ test "a change to any byte is noticed" {
 
 test "a body that decodes to other contents is refused, though its own checksum is right" {
   frames = Demo { rate: 1_600 }.frames(0, 70)
-  other = coder.encode(Layout {}, Demo { rate: 1_600 }.frames(1, 70))
-  expect unpack(assemble(:coded, 0, frames, other)) is none
+  var other = coder.encode(Layout {}, Demo { rate: 1_600 }.frames(1, 70), List.filled(25, 0))
+  seal(edit other, :coded, 0, frames)
+  expect unpack(other) is none and not restores(other, frames)
+}
+
+test "the packer's check notices a change to any byte of the contents, or to their size" {
+  frames = Demo { rate: 1_600 }.frames(0, 800)
+  bytes = pack(Layout {}, 0, frames)
+  expect restores(bytes, frames)
+  expect not restores(bytes, frames[..frames.size - 12]) and not restores(bytes, frames + [0])
+  for at in [0, 5_000, frames.size - 1] {
+    var other = copy frames
+    other[at] ^= 1
+    expect not restores(bytes, other)
+  }
 }

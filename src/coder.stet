@@ -167,11 +167,12 @@ fn Tally.count(edit self, source: Source, samples: Size) {
   }
 }
 
-pub fn encode(layout: Layout, frames: [u8]) -> List<u8> {
+// Returns `before`, followed by the frames' bits.
+pub fn encode(layout: Layout, frames: [u8], take before: List<u8> = []) -> List<u8> {
   require frames.size % layout.frame_size() == 0
 
   track = tracker.track(layout, frames)
-  var state = State.new(format_for(layout, frames, track.is_reversed)), out = Writer.new()
+  var state = State.new(format_for(layout, frames, track.is_reversed)), out = Writer.new(before)
   state.format.write(edit out)
   var scratch = Scratch {}
   for length in track.lengths { state.encode_cycle(length, frames, edit scratch, edit out) }

@@ -4,6 +4,7 @@ import cores
 import io
 import ./archive
 import ./block
+import ./crew
 import ./demo { Demo }
 import ./layout { Bits, Layout, Order }
 
@@ -46,14 +47,14 @@ table Refusal | message: LogLine {
   exists      | "the output already exists. Use --force to replace it"
 }
 
-// Two blocks for each core even out the time that they take.
-fn batch_size() -> archive.BatchSize { 2 * cores.count() }
-
-fn read_up_to(edit reader: io.Reader, count: Size) -> List<u8> {
-  size = min(reader.fill(count), count)
-  bytes = copy reader.buffered()[..size]
-  reader.skip(size)
-  bytes
+// The reader's own buffer is kept small, so that it stays in the cache.
+fn read_up_to(edit reader: io.Reader, count: Size, edit bytes: List<u8>) {
+  end = bytes.size + count
+  while bytes.size < end and reader.fill(1) > 0 {
+    size = min(reader.buffered().size, end - bytes.size)
+    bytes.extend(reader.buffered()[..size])
+    reader.skip(size)
+  }
 }
 
 fn check_output(input: Path?, output: Path?, force: Bool) {
@@ -85,9 +86,9 @@ fn pack(input: Path?, output: Path?, force: Bool, frames: Frames) {
     archive.pack(
       Layout { bits: frames.bits, order: frames.order },
       frames.header,
-      batch_size(),
+      cores.count(),
       block.most_frames,
-      count => read_up_to(edit reader, count),
+      (count, edit bytes) => read_up_to(edit reader, count, edit bytes),
       write,
     )
   })
@@ -96,13 +97,21 @@ fn pack(input: Path?, output: Path?, force: Bool, frames: Frames) {
 fn unpack(input: Path?, output: Path?, force: Bool) {
   var reader = io.reader_or_stdin(input)
   save(input, output, force, write => {
-    _ = archive.unpack(batch_size(), count => read_up_to(edit reader, count), write)
+    _ = archive.unpack(
+      cores.count(),
+      (count, edit bytes) => read_up_to(edit reader, count, edit bytes),
+      write,
+    )
   })
 }
 
 fn check(input: Path?) {
   var reader = io.reader_or_stdin(input)
-  summary = archive.unpack(batch_size(), count => read_up_to(edit reader, count), _ => {})
+  summary = archive.unpack(
+    cores.count(),
+    (count, edit bytes) => read_up_to(edit reader, count, edit bytes),
+    _ => {},
+  )
   io.write_stdout(summary.report())
 }
 
@@ -126,7 +135,7 @@ fn run(options: Options) {
 
 fn main() -> u8 {
   options = cli.read<Options>("mwp") catch e { return cli.report(e) }
-  run(options) catch e {
+  crew.with_threads(() => run(options)) catch e {
     return match e {
       archive.Damage(damage) => io.report(1, "mwp: can't unpack the input: {damage}")
       Refusal(refusal) => io.report(2, "mwp: {refusal.message}")
