@@ -1,9 +1,10 @@
 // A packed file: the letters MWP, a version byte, the blocks in order, and a last block that's
 // empty.
 //
-// Both directions stream, with `width` blocks being worked on at once, and have to be called inside
-// `crew.with_threads`. Their `read` adds as many bytes to a list as it's asked for, and fewer only
-// at the end of the input.
+// Both directions stream, with `width` blocks being worked on at once. `pack` and `unpack` have to
+// be called inside `crew.with_threads`. Their `read` adds as many bytes to a list as it's asked
+// for, and fewer only at the end of the input.
+import parallel
 import ./block
 import ./coder { Tally }
 import ./crew { Line, Width }
@@ -90,57 +91,122 @@ pub fn unpack<E>(
   write: fn([u8]) fails E,
 ) -> Summary {
   var start = List<u8>()
-  read(magic.size + 1, edit start)
-  some([found]) = start.strip_prefix(magic) else fail Damage.not_packed
-  if found != version { fail Damage.unknown_version(found) }
+  read(start_size, edit start)
+  var scan = Scan(start), line = Line(:unpack, width), tally = Tally {}
+  while not scan.has_ended {
+    line.make_room((position, unpacked) => write_block(position, unpacked, edit tally, write))
+    var bytes = line.spare()
+    position = scan.position
+    read(block.header_size, edit bytes)
+    scan.take_block(copy bytes, size => {
+      read(size - bytes.size, edit bytes)
+      bytes.size
+    }) catch Damage(damage) {
+      line.finish((earlier, unpacked) => write_block(earlier, unpacked, edit tally, write))
+      fail damage
+    }
 
-  var summary = Summary { packed_size: start.size }, line = Line(:unpack, width)
-  loop {
-    line.make_room((position, unpacked) => write_block(position, unpacked, edit summary, write))
-    stop = start_block(edit summary, edit line, read) else continue
-    line.finish((position, unpacked) => write_block(position, unpacked, edit summary, write))
-    if stop is :damaged(damage) { fail damage }
+    line.start(position, bytes)
+  }
 
-    var extra = List<u8>()
-    read(1, edit extra)
-    if not extra.is_empty() { fail Damage.extra_bytes }
-    return summary
+  line.finish((position, unpacked) => write_block(position, unpacked, edit tally, write))
+  var extra = List<u8>()
+  read(1, edit extra)
+  if not extra.is_empty() { fail Damage.extra_bytes }
+  Summary { recording_size: scan.recording_size, packed_size: scan.position, tally }
+}
+
+// Does what `unpack` does, between files that never keep it waiting. `read_at` is given a position
+// and a count.
+//
+// It needs no crew, and that's why it's quicker: while a crew's threads are alive, the runtime
+// doesn't start the disk on a file until it has all been written.
+pub fn unpack_file<E>(
+  width: Width,
+  read_at: nonblocking fn(Size, Size) -> List<u8> fails E,
+  write: nonblocking fn([u8]) fails E,
+) {
+  var scan = Scan(read_at(0, start_size)), slots = List<List<(Size, block.Unpacked?)>>()
+  _ = parallel.run_ahead(
+    next: (_, _) => {
+      if scan.has_ended {
+        none
+      } else {
+        var position = scan.position, bytes = List<u8>()
+        scan.take_block(read_at(position, block.header_size), size => {
+          bytes = read_at(position, size)
+          bytes.size
+        })
+
+        some(Piece { position, bytes: Frozen.of(bytes) })
+      }
+    },
+    planner: (),
+    plan: (planner, piece) => (planner, [piece]),
+    edit slots,
+    parallel.Limits { items: width + 2 },
+    total: Tally {},
+    add: (take tally, (position, unpacked)) => {
+      write_block(position, unpacked, edit tally, write)
+      tally
+    },
+  )
+
+  if not read_at(scan.position, 1).is_empty() { fail Damage.extra_bytes }
+}
+
+// A block, and where it starts in the packed file.
+data Piece { position: Size, bytes: Frozen<List<u8>> }
+
+Piece is parallel.Step {
+  fn reads(self, _stage: Size, _slot: Size, _earlier: [(Size, block.Unpacked?)?]) -> Size? { none }
+
+  fn writes(self, _slot: Size) -> Bool { false }
+
+  fn run(
+    take self,
+    _stage: Size,
+    take _work: ()?,
+    take _inputs: List<(Size, block.Unpacked?)?>,
+  ) -> ((Size, block.Unpacked?), ()?) {
+    ((@position, block.unpack(@bytes)), none)
   }
 }
 
 fn write_block<E>(
   position: Size,
   unpacked: block.Unpacked?,
-  edit summary: Summary,
+  edit tally: Tally,
   write: fn([u8]) fails E,
 ) {
   sound = unpacked else fail Damage.bad_block(position)
   write(sound.contents)
-  summary.tally.add(sound.tally)
+  tally.add(sound.tally)
 }
 
-type Stop = end | damaged(Damage)
+const start_size = magic.size + 1
 
-// Reads the next block and starts on it, and returns a reason if there are no more to read.
-fn start_block<E>(
-  edit summary: Summary,
-  edit line: Line,
-  read: fn(Size, edit List<u8>) fails E,
-) -> Stop? {
-  position = summary.packed_size
-  var bytes = line.spare()
-  read(block.header_size, edit bytes)
-  if bytes.size < block.header_size { return :damaged(:cut_short(position)) }
-  header = block.read_header(bytes) else return :damaged(:bad_block(position))
+// How far a packed file has been read, and how much of the recording its blocks so far hold.
+type Scan { position: Size, recording_size: Size = 0, has_ended: Bool = false }
+
+fn Scan.new(start: [u8]) -> Scan {
+  some([found]) = start.strip_prefix(magic) else fail Damage.not_packed
+  if found != version { fail Damage.unknown_version(found) }
+  Scan { position: start.size }
+}
+
+// Moves past the block with this header. `fetch` is given its whole size, and returns how much of
+// that it could read.
+fn Scan.take_block<E>(edit self, header_bytes: [u8], fetch: fn(Size) -> Size fails E) {
+  if header_bytes.size < block.header_size { fail Damage.cut_short(@position) }
+  header = block.read_header(header_bytes) else fail Damage.bad_block(@position)
 
   // This catches a sound block in the wrong place.
-  if header.offset != u64(summary.recording_size) { return :damaged(:bad_block(position)) }
+  if header.offset != u64(@recording_size) { fail Damage.bad_block(@position) }
 
-  read(header.body_size, edit bytes)
-  if bytes.size < block.header_size + header.body_size { return :damaged(:cut_short(position)) }
-
-  summary.packed_size += bytes.size
-  summary.recording_size += header.size
-  line.start(position, bytes)
-  if header.is_last() { :end } else { none }
+  size = block.header_size + header.body_size
+  if fetch(size) < size { fail Damage.cut_short(@position) }
+  @position += size
+  @recording_size += header.size
+  @has_ended = header.is_last()
 }

@@ -28,8 +28,23 @@ fn packed(
   })
 }
 
-// What was written, and why it stopped if the file was damaged.
+// What was written, and why it stopped if the file was damaged. Both ways of unpacking have to
+// agree.
 fn unpacked(input: [u8]) -> (List<u8>, Damage?) {
+  var out = List<u8>(), found: Damage? = none
+  unpack_file(
+    3,
+    (at, count) => copy input[at..].first_items(count),
+    bytes => out.extend(bytes),
+  ) catch damage {
+    found = damage
+  }
+
+  expect (out, found) == streamed(input)
+  (out, found)
+}
+
+fn streamed(input: [u8]) -> (List<u8>, Damage?) {
   crew.with_threads(() => {
     var done: Size = 0, out = List<u8>(), found: Damage? = none
     _ = unpack(

@@ -1,6 +1,7 @@
 // mwp, the mains waveform packer. This is the only module that touches files.
 import cli
 import cores
+import file_changes
 import io
 import ./archive
 import ./block
@@ -47,13 +48,36 @@ table Refusal | message: LogLine {
   exists      | "the output already exists. Use --force to replace it"
 }
 
-// The reader's own buffer is kept small, so that it stays in the cache.
-fn read_up_to(edit reader: io.Reader, count: Size, edit bytes: List<u8>) {
+// A regular file is read straight into a block's memory, up to the size that it had at the start.
+// Anything else goes through the reader's buffer.
+unique type Input { reader: io.Reader, file: io.File?, size: Size, position: Size = 0 }
+
+fn Input.open(path: Path?) -> Input {
+  reader = io.reader_or_stdin(path)
+  size = reader.size() else 0
+  file: io.File? = if path is some(name) and size > largest_page { io.open(name) } else { none }
+  Input { reader, file, size }
+}
+
+// The system's own files, such as those in /sys, all claim to be a page long.
+const largest_page = 65_536
+
+// Adds `count` bytes to the list, or fewer at the end of the input.
+fn Input.read(edit self, count: Size, edit bytes: List<u8>) {
+  if @file is some(file) {
+    (start, size) = (bytes.size, min(count, @size - @position))
+    bytes.reserve(size)
+    bytes.grow_by(size, 0)
+    if file.read_at(@position, edit bytes[start..]) < size { fail file.error(:busy) }
+    @position += size
+    return
+  }
+
   end = bytes.size + count
-  while bytes.size < end and reader.fill(1) > 0 {
-    size = min(reader.buffered().size, end - bytes.size)
-    bytes.extend(reader.buffered()[..size])
-    reader.skip(size)
+  while bytes.size < end and @reader.fill(1) > 0 {
+    size = min(@reader.buffered().size, end - bytes.size)
+    bytes.extend(@reader.buffered()[..size])
+    @reader.skip(size)
   }
 }
 
@@ -80,38 +104,63 @@ fn save<E>(
   })
 }
 
-fn pack(input: Path?, output: Path?, force: Bool, frames: Frames) {
-  var reader = io.reader_or_stdin(input)
-  save(input, output, force, write => {
-    archive.pack(
-      Layout { bits: frames.bits, order: frames.order },
-      frames.header,
-      cores.count(),
-      block.most_frames,
-      (count, edit bytes) => read_up_to(edit reader, count, edit bytes),
-      write,
-    )
+fn pack(path: Path?, output: Path?, force: Bool, frames: Frames) {
+  crew.with_threads(() => {
+    var input = Input.open(path)
+    save(path, output, force, write => {
+      archive.pack(
+        Layout { bits: frames.bits, order: frames.order },
+        frames.header,
+        cores.count(),
+        block.most_frames,
+        (count, edit bytes) => input.read(count, edit bytes),
+        write,
+      )
+    })
   })
 }
 
-fn unpack(input: Path?, output: Path?, force: Bool) {
-  var reader = io.reader_or_stdin(input)
-  save(input, output, force, write => {
-    _ = archive.unpack(
-      cores.count(),
-      (count, edit bytes) => read_up_to(edit reader, count, edit bytes),
-      write,
-    )
+fn unpack(path: Path?, output: Path?, force: Bool) {
+  if path is some(from) and output is some(to) and unpack_file(from, to, force) { return }
+  crew.with_threads(() => {
+    var input = Input.open(path)
+    save(path, output, force, write => {
+      _ = archive.unpack(cores.count(), (count, edit bytes) => input.read(count, edit bytes), write)
+    })
   })
 }
 
-fn check(input: Path?) {
-  var reader = io.reader_or_stdin(input)
-  summary = archive.unpack(
-    cores.count(),
-    (count, edit bytes) => read_up_to(edit reader, count, edit bytes),
-    _ => {},
-  )
+// Returns false, having done nothing, unless both are regular files.
+fn unpack_file(from: Path, to: Path, force: Bool) -> Bool {
+  if io.stat(from)?.kind != :file or (io.stat(to)?.kind else :file) != :file { return false }
+  file = io.open(from)
+  size = file.size()
+  check_output(from, to, force)
+
+  var has_begun = false
+  file_changes.save_by_writer(to, out => {
+    has_begun = true
+    archive.unpack_file(
+      cores.count(),
+      (at, count) => file.read_exact(at, min(count, size - at)) else fail file.error(:busy),
+      bytes => out.add(bytes),
+    )
+
+    check_output(from, to, force)
+  }) catch io.Error(error) {
+    // It may be one that can only be written in place, such as /dev/stdout.
+    if has_begun { fail error }
+  }
+
+  has_begun
+}
+
+fn check(path: Path?) {
+  summary = crew.with_threads(() => {
+    var input = Input.open(path)
+    archive.unpack(cores.count(), (count, edit bytes) => input.read(count, edit bytes), _ => {})
+  })
+
   io.write_stdout(summary.report())
 }
 
@@ -135,7 +184,7 @@ fn run(options: Options) {
 
 fn main() -> u8 {
   options = cli.read<Options>("mwp") catch e { return cli.report(e) }
-  crew.with_threads(() => run(options)) catch e {
+  run(options) catch e {
     return match e {
       archive.Damage(damage) => io.report(1, "mwp: can't unpack the input: {damage}")
       Refusal(refusal) => io.report(2, "mwp: {refusal.message}")

@@ -17,6 +17,22 @@ done
 # The file doesn't depend on how the input arrives, or on the number of cores.
 cat recording | STET_CORES=1 "$PROGRAM" pack --bits 32 - - | cmp - packed
 
+# Each kind of output gets the same bytes: a new file, a link, a named pipe and a standard stream.
+"$PROGRAM" unpack packed restored
+cmp restored recording
+ln -s target link
+"$PROGRAM" unpack packed link
+[ -L link ]
+cmp target recording
+mkfifo pipe
+cmp pipe recording &
+"$PROGRAM" unpack packed pipe
+wait $!
+printf 'kept' > log
+"$PROGRAM" unpack --force packed /dev/stdout >> log
+{ printf 'kept'; cat recording; } | cmp - log
+rm restored link target pipe log
+
 # A file that has lost its end is refused, but its two whole blocks still reach standard output.
 head -c $(($(size packed) - 100)) packed > short
 code=0
