@@ -70,7 +70,7 @@ pub inline fn Writer.put_many(edit self, most_bytes: Size, fill: fn(fn(u64, Widt
     word |= value <<% pending
     room.store_le64(filled, word)
     total = pending + width
-    (filled, word, pending) = (filled + total / 8, word >> (total & 56), total % 8)
+    (filled, word, pending) = (filled + (total >> 3), word >> (total & 56), total & 7)
   })
 
   (@filled, @word, @pending) = (filled, word, pending)

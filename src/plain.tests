@@ -2,6 +2,8 @@
 // program's decoder. It's slow, and is only here to be compared with.
 import cursor/low_bits { Reader }
 import ./layout { Layout }
+import ./levels
+import ./rice
 
 data Refused {}
 
@@ -211,4 +213,21 @@ pub fn channel_of(layout: Layout, frames: [u8], channel: Int) -> List<i32> {
     for k in reverse 0..size - 1 { sample = (sample << 8) | i32(frames[at + k]) }
     sample
   })
+}
+
+// The levels that the packer picks for one list of errors, and how many bits it says they then
+// take.
+pub fn settled(errors: [u32], start: rice.Level) -> (List<i32>, Int) {
+  stride = levels.room_for(errors.size)
+  var padded = (copy errors) + List.filled(32, u32(0))
+  padded.grow_to(stride, 0xffff_ffff)
+
+  var chosen = List.filled(stride / 32, i32(0))
+  var workings = [levels.Progress.new()], guesses = [levels.Estimate {}]
+  levels.estimate(padded, stride, errors.size, start, edit workings, edit chosen, edit guesses)
+  first_chosen = copy chosen
+  bits = levels.settle(padded, errors.size, start, edit chosen)
+  expect guesses[0].bits <= bits
+  if guesses[0].is_exact { expect guesses[0].bits == bits and chosen == first_chosen }
+  (chosen, bits)
 }

@@ -17,13 +17,13 @@ import ./numbers
 import ./rows
 
 pub const group_size = 32
-const escape = 16
+pub const escape = 16
 
 pub type Level = Int where 0 <= it <= 32
 type LowBits = Int where 0 <= it < 32
 
 // How many bits one error takes.
-fn code_size(error: u32, low: LowBits) -> Int {
+pub fn code_size(error: u32, low: LowBits) -> Int {
   high = error >> low
   if high < escape { low + high + 1 } else { low + escape + 1 + numbers.size(high - escape) }
 }
@@ -32,144 +32,6 @@ pub proof fn smaller_errors_are_no_longer(small: u32, large: u32, low: LowBits) 
   require small <= large
 
   claim code_size(small, low) <= code_size(large, low)
-}
-
-// `estimate` looks at this many groups at once, so errors need room for a whole number of batches.
-const batch_groups = 8
-const batch_size = batch_groups * group_size
-
-pub fn room_for(count: Size) -> Size { count.round_up(batch_size) + group_size }
-
-// A group's errors are too large for `estimate` if they add up to this.
-const large_sum = 1 << 26
-
-// If it isn't exact, the errors take at least this many bits.
-pub data Estimate { bits: Int, is_exact: Bool }
-
-// Gives each group the level that suits its mean, and says how many bits the errors take after
-// `settle`. That's exact unless some group has an escape, or is large. The last group has to be
-// filled out with zeros.
-pub simd fn estimate(errors: [u32], count: Size, start: Level, edit levels: [i32]) -> Estimate {
-  var last = i32(start), usual_bits = 0, change_bits = 0, unusual = 0
-  for first in 0..count by batch_size {
-    batch = errors[first..first + batch_size]
-    left = i32(min(count - first, batch_size))
-    sizes = lanes(g => (left -% i32(g * group_size)).clamp(0, group_size))
-    totals = rows.totals_of_8(
-      g => {
-        (a, b) = (rows.load(batch, g * group_size), rows.load(batch, g * group_size + rows.width))
-        rows.of(k => min(a[k], large_sum) +% min(b[k], large_sum))
-      },
-      (a, b) => a +% b,
-    )
-
-    var chosen = lanes(g => suited_level(totals[g], sizes[g], last))
-
-    // A short group would keep almost any level, so it's offered the one just before it.
-    if left % group_size != 0 {
-      before = lanes(g => if g == 0 { last } else { chosen[(g + 7) % 8] })
-      chosen = lanes(g => suited_level(totals[g], sizes[g], before[g]))
-    }
-
-    edit saved = levels[first / group_size..first / group_size + batch_groups]
-    for g in 0..batch_groups { saved[g] = chosen[g] }
-
-    // An escape is counted as `spike`, which no sum of smaller high parts can reach.
-    lows = lanes(g => u32.wrap(chosen[g] -% 1) & 31)
-    highs = rows.totals_of_8(
-      g => {
-        (a, b) = (rows.load(batch, g * group_size), rows.load(batch, g * group_size + rows.width))
-        rows.of(k => {
-          (x, y) = (a[k] >> Int(lows[g] & 31), b[k] >> Int(lows[g] & 31))
-          if (x | y) < escape { x +% y } else { spike }
-        })
-      },
-      (a, b) => a +% b,
-    )
-
-    // Three sums share a word, as each is small: the bits of usual groups, the bits of the changes
-    // of level, and the number of other groups.
-    var sums = u32(0)
-    for g in 0..batch_groups {
-      change = numbers.zigzag(chosen[g] -% if g == 0 { last } else { chosen[(g + 7) % 8] })
-      bits = if highs[g] >= spike or totals[g] >= large_sum {
-        u32(1) << 24
-      } else {
-        u32.wrap(sizes[g] *% chosen[g]) +% highs[g]
-      }
-
-      change_size = u32.wrap(63 - 2 * (change +% 1).leading_zeros())
-      sums = sums +% if sizes[g] > 0 { bits +% (change_size <<% 16) } else { 0 }
-    }
-
-    usual_bits += sums & 0xffff
-    change_bits += (sums >> 16) & 0xff
-    unusual += sums >> 24
-    last = chosen[batch_groups - 1]
-  }
-
-  least_change_bits = if unusual == 0 { change_bits } else { count.ceil_div(group_size) }
-  Estimate { bits: usual_bits + least_change_bits, is_exact: unusual == 0 }
-}
-
-const spike = 1 << 16
-
-inline fn lanes<T: Plain>(item: fn(Int) -> T) -> [T; batch_groups] {
-  var row = [item(0); batch_groups]
-  for g in 0..batch_groups { row[g] = item(g) }
-  row
-}
-
-// The best level is about the width of the mean, once a half is added to that. The last level is
-// kept if it would lose no more than the four bits that it takes to leave it and come back.
-inline fn suited_level(total: u32, size: i32, last: i32) -> i32 {
-  (sum, count) = (F32(i32.wrap(min(total, large_sum << 4))), F32(max(size, 1)))
-  weight = 0.98 * (sum + count / 2.0)
-  best = i32(32 - u32((weight / count).to_int_clamped(1, 1 << 30)).leading_zeros())
-  step = F32.from_bits(u32.wrap(126 +% last) <<% 23)
-  is_near = (last > 0) & (weight >= (count - 4.0) * step) & (weight <= 2.0 * (count + 4.0) * step)
-  if total == 0 { 0 } else if is_near { last } else { best }
-}
-
-// Looks again at each group that has an escape or is large, and returns how many bits `write`
-// takes. A spike sways a group's mean, so it may do better at the level of the group before or
-// after it.
-pub simd fn settle(errors: [u32], count: Size, start: Level, edit levels: [i32]) -> Int {
-  var last: Level = start, total = 0
-  for g, group in errors[..count].chunks(group_size) {
-    var level: Level = levels[g], bits = size_at(group, level, last)
-    var sum = 0, any_bits = u32(0)
-    for error in group { (sum, any_bits) = (sum +% error, any_bits | error) }
-    if level > 0 and (any_bits >> (level - 1) >= escape or sum >= large_sum) {
-      next = if (g + 1) * group_size < count { Int(levels[g + 1]) } else { level - 1 }
-      for other in [last, next, (sum / group.size).bit_width()] {
-        if other == 0 or other == level { continue }
-        other_bits = size_at(group, other, last)
-        if other_bits < bits { (level, bits) = (other, other_bits) }
-      }
-    }
-
-    levels[g] = i32(level)
-    (last, total) = (level, total + bits)
-  }
-
-  total
-}
-
-// How many bits a group takes at a level.
-inline fn size_at(group: [u32], level: Level, last: Level) -> Int {
-  change_bits = numbers.signed_size(i32(level - last))
-  if level == 0 { return change_bits }
-
-  low = level - 1
-  var highs = u32(0), any_bits = u32(0)
-  for error in group {
-    (highs, any_bits) = (highs +% (error >> low), any_bits | (error >> low))
-  }
-
-  // The sum is only used if every high part is small, and then it hasn't wrapped.
-  if any_bits < escape { return change_bits + group.size * level + highs }
-  change_bits + group.sum(error => code_size(error, low))
 }
 
 // Writes each group at its own level.

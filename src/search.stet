@@ -6,11 +6,12 @@ import ./bits { Writer }
 import ./cycle { Cycle }
 import ./fit { Fitter }
 import ./layout { Channel }
+import ./levels { Estimate, Progress }
 import ./library
 import ./model { Model, Rounding, Source }
 import ./numbers { zigzag }
 import ./plan { Differences, Header }
-import ./rice { Estimate, Level }
+import ./rice { Level, group_size }
 import ./rows
 
 // A channel's cycle that's waiting to be coded, with the level at which its last one ended. There's
@@ -22,12 +23,11 @@ pub data Choice { header: Header, size: Int, candidate: Size }
 
 const most_sources = 3 + library.capacity
 
-// The likeliest comes last, so that its errors are usually still at hand when it's chosen.
-inline fn source_of(candidate: Size, source_count: Size) -> Source {
+inline fn source_of(candidate: Size) -> Source {
   match candidate {
     0 => :previous
     1 | 2 => :neighbor(candidate)
-    else => :shape(source_count - 1 - candidate)
+    else => :shape(candidate - 3)
   }
 }
 
@@ -35,55 +35,61 @@ inline fn source_of(candidate: Size, source_count: Size) -> Source {
 pub type Search {
   fitter: Fitter = Fitter.new(),
   points: List<i32> = [],
-  // One prediction for each source, `stride` apart.
+  // These have a part for each source. Those of the first two are `stride` long.
   predictions: List<i32> = [],
-  stride: Size = 0,
-  differences: [u8; most_sources] = [0; most_sources],
-  // These are for the source that was coded last.
   errors: List<u32> = [],
   levels: List<i32> = [],
+  stride: Size = 0,
+  differences: [i32; rows.width] = [0; rows.width],
+  workings: [Progress; most_sources] = [Progress.new(); most_sources],
 }
 
 pub fn Search.new() -> Search { Search {} }
 
 fn Search.make_room(edit self, count: Size) {
-  if @stride >= rows.room_for(count) { return }
-  @stride = rows.room_for(count).round_up(rows.width)
-  @points.grow_to(@stride, 0)
+  @stride = levels.room_for(count)
+  if @points.size >= 2 * @stride { return }
+  @points.grow_to(2 * @stride, 0)
   @predictions.grow_to(most_sources * @stride, 0)
-  @errors.grow_to(rice.room_for(@stride - rows.room_for(0)), 0)
-  @levels.grow_to(@errors.size / rice.group_size, 0)
+  @errors.grow_to(most_sources * @stride, 0)
+  @levels.grow_to(most_sources * @stride / group_size, 0)
 }
 
 pub inline fn Search.prediction(self, candidate: Size) -> edit [i32] {
-  @predictions[candidate * @stride..(candidate + 1) * @stride]
+  @predictions[candidate * @stride..][..@stride]
 }
 
-pub simd fn Search.choose(edit self, model: Model, job: Job) -> Choice {
+pub fn Search.choose(edit self, model: Model, job: Job) -> Choice {
   source_count = 3 + model.shape_count(job.channel)
-  rounding = Rounding(model.extra_bits)
+  @make_room(job.count)
   @predict(model, job, source_count)
+  @find_errors(job, source_count, Rounding(model.extra_bits))
 
-  var sizes = [0; most_sources], is_exact = false
+  var estimates = [Estimate {}; most_sources]
+  levels.estimate(
+    @errors,
+    @stride,
+    job.count,
+    job.level,
+    edit @workings[..source_count],
+    edit @levels,
+    edit estimates[..source_count],
+  )
+
+  var sizes = [0; most_sources]
   for candidate in 0..source_count {
-    estimate = @code(job, candidate, rounding)
-    sizes[candidate] = @header(candidate, source_count).size() + estimate.bits
-    is_exact = estimate.is_exact
+    sizes[candidate] = @header(candidate).size() + estimates[candidate].bits
   }
 
   // No source takes fewer bits than its size here says. So once the least of those is exact, no
   // other source can do better.
-  var coded: Size = source_count - 1
   loop {
     best = least(sizes[..source_count])
-    if best != coded {
-      (coded, is_exact) = (best, @code(job, best, rounding).is_exact)
-    }
-
-    header = @header(best, source_count)
-    if is_exact { return Choice { header, size: sizes[best], candidate: best } }
-    sizes[best] = header.size() + rice.settle(@errors, job.count, job.level, edit @levels)
-    is_exact = true
+    header = @header(best)
+    if estimates[best].is_exact { return Choice { header, size: sizes[best], candidate: best } }
+    start = best * @stride
+    bits = levels.settle(@errors[start..], job.count, job.level, edit @levels[start / group_size..])
+    (sizes[best], estimates[best].is_exact) = (header.size() + bits, true)
   }
 }
 
@@ -105,10 +111,9 @@ inline fn least(sizes: [Int]) -> Size {
   best
 }
 
-// Makes each source's prediction, and decides how often to difference its errors.
-inline fn Search.predict(edit self, model: Model, job: Job, source_count: Size) {
+// Replays each source, and adjusts it to fit.
+simd fn Search.predict(edit self, model: Model, job: Job, source_count: Size) {
   (count, extra_bits) = (job.count, model.extra_bits)
-  @make_room(count)
   edit points = @points[..]
   for at in 0..=count by rows.width {
     row = rows.load(job.samples, at)
@@ -116,8 +121,7 @@ inline fn Search.predict(edit self, model: Model, job: Job, source_count: Size) 
   }
 
   for candidate in 0..source_count {
-    source = source_of(candidate, source_count)
-    model.replay(job.channel, source, job.cycle, count, edit @prediction(candidate))
+    model.replay(job.channel, source_of(candidate), job.cycle, count, edit @prediction(candidate))
   }
 
   @fitter.start(@points, count)
@@ -126,16 +130,11 @@ inline fn Search.predict(edit self, model: Model, job: Job, source_count: Size) 
   for candidate in 0..source_count {
     @fitter.adjustment(candidate).apply(edit @prediction(candidate), count)
   }
-
-  for candidate in 0..source_count {
-    @differences[candidate] =
-      u8(best_differences(job, @prediction(candidate), Rounding(extra_bits)))
-  }
 }
 
-inline fn Search.header(self, candidate: Size, source_count: Size) -> Header {
+inline fn Search.header(self, candidate: Size) -> Header {
   Header {
-    source: source_of(candidate, source_count),
+    source: source_of(candidate),
     adjustment: @fitter.adjustment(candidate),
     differences: @differences[candidate],
   }
@@ -151,57 +150,71 @@ inline fn errors_at(
   rows.of(k => actual[k] -% rounding.nearest(points[k]))
 }
 
-// How many differences make the errors smallest. In a long cycle, every fourth row is enough to
-// tell.
-inline fn best_differences(job: Job, predicted: [i32], rounding: Rounding) -> Differences {
-  var at = 0, step = rows.width
-  if job.count >= 8 * rows.width { (at, step) = (2 * rows.width, 4 * rows.width) }
-
-  var totals = [[F32(0); rows.width]; 3]
-  while at < job.count {
-    errors = errors_at(job.samples, predicted, at, rounding)
-
-    // The row before isn't at hand, so two lanes are left out. The first row follows zeros.
-    (first, end) = (if at == 0 { i32(0) } else { 2 }, i32.wrap(job.count - at))
-    for times in 0..3 {
-      changes = plan.differenced([0; rows.width], errors, times)
-      for k in 0..rows.width {
-        totals[times][k] += if (first <= i32(k)) & (i32(k) < end) {
-          F32(changes[k]).abs()
-        } else {
-          0.0
-        }
-      }
-    }
-
-    at += step
+// Works out each source's errors, differenced as many times as makes them smallest.
+simd fn Search.find_errors(edit self, job: Job, source_count: Size, rounding: Rounding) {
+  var gains = [[[F32(0); rows.width]; 12]; 2]
+  for candidate in 0..source_count {
+    (gains[0][candidate], gains[1][candidate]) = sample_gains(job, @prediction(candidate), rounding)
   }
 
-  sums = rows.totals_of_4(r => totals[min(r, 2)], (a, b) => a + b)
-  Int((sums[0] > sums[1]) | (sums[0] > sums[2])) + Int((sums[0] > sums[2]) & (sums[1] > sums[2]))
+  once = rows.totals_of_16(r => gains[0][min(r, 11)], (a, b) => a + b)
+  twice = rows.totals_of_16(r => gains[1][min(r, 11)], (a, b) => a + b)
+  @differences =
+    rows.of(k => if twice[k] > max(once[k], 0.0) { i32(2) } else { i32(once[k] > 0.0) })
+
+  for candidate in 0..source_count {
+    predicted = @predictions[candidate * @stride..][..@stride]
+    edit errors = @errors[candidate * @stride..][..@stride]
+    match @differences[candidate] {
+      0 => find_errors_with(0, job.samples, job.count, predicted, rounding, edit errors)
+      1 => find_errors_with(1, job.samples, job.count, predicted, rounding, edit errors)
+      else => find_errors_with(2, job.samples, job.count, predicted, rounding, edit errors)
+    }
+  }
 }
 
-// Works out a source's errors, and their levels.
-inline fn Search.code(edit self, job: Job, candidate: Size, rounding: Rounding) -> Estimate {
-  find_errors(job, @prediction(candidate), @differences[candidate], rounding, edit @errors)
-  rice.estimate(@errors, job.count, job.level, edit @levels)
+// How much smaller the errors get if they're differenced once, and if twice, summed in each lane.
+// In a long cycle, every fourth row is enough to tell.
+inline fn sample_gains(
+  job: Job,
+  predicted: [i32],
+  rounding: Rounding,
+) -> ([F32; rows.width], [F32; rows.width]) {
+  var once = [F32(0); rows.width], twice = [F32(0); rows.width]
+  if job.count >= 8 * rows.width {
+    for at in 2 * rows.width..job.count - rows.width by 4 * rows.width {
+      // The row before isn't at hand, so two lanes are left out.
+      errors = errors_at(job.samples, predicted, at, rounding)
+      add_gains(errors, errors, k => k >= 2, edit once, edit twice)
+    }
+  } else {
+    var earlier = [i32(0); rows.width]
+    for at in 0..job.count by rows.width {
+      (errors, left) = (errors_at(job.samples, predicted, at, rounding), i32(job.count - at))
+      add_gains(earlier, errors, k => i32(k) < left, edit once, edit twice)
+      earlier = errors
+    }
+  }
+
+  (once, twice)
+}
+
+inline fn add_gains(
+  earlier: [i32; rows.width],
+  errors: [i32; rows.width],
+  counts: fn(Int) -> Bool,
+  edit once: [F32; rows.width],
+  edit twice: [F32; rows.width],
+) {
+  (first, second) = (plan.differenced(earlier, errors, 1), plan.differenced(earlier, errors, 2))
+  for k in 0..rows.width {
+    plain = F32(errors[k]).abs()
+    once[k] += if counts(k) { plain - F32(first[k]).abs() } else { 0.0 }
+    twice[k] += if counts(k) { plain - F32(second[k]).abs() } else { 0.0 }
+  }
 }
 
 // The last group is filled out with zeros.
-simd fn find_errors(
-  job: Job,
-  predicted: [i32],
-  differences: Differences,
-  rounding: Rounding,
-  edit errors: [u32],
-) {
-  match differences {
-    0 => find_errors_with(0, job.samples, job.count, predicted, rounding, edit errors)
-    1 => find_errors_with(1, job.samples, job.count, predicted, rounding, edit errors)
-    else => find_errors_with(2, job.samples, job.count, predicted, rounding, edit errors)
-  }
-}
-
 inline fn find_errors_with(
   differences: Differences,
   samples: [i32],
@@ -218,11 +231,12 @@ inline fn find_errors_with(
     earlier = row
   }
 
-  errors[count..count + rice.group_size].fill(0)
+  errors[count..count + group_size].fill(0)
 }
 
 // Writes the choice that was made last.
 pub fn Search.write(self, choice: Choice, count: Size, edit out: Writer, edit level: Level) {
   choice.header.write(edit out)
-  rice.write(edit out, @errors[..count], @levels, edit level)
+  start = choice.candidate * @stride
+  rice.write(edit out, @errors[start..start + count], @levels[start / group_size..], edit level)
 }

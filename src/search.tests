@@ -2,6 +2,7 @@ import math { tau }
 import random
 import ./adjustment { Adjustment }
 import ./cycle { ticks_per_sample }
+import ./plain
 
 // A supply with 64.3 samples in each cycle, whose cycles are coded as they're made.
 type Bench { model: Model, cycle: Cycle, noise: random.Rng, search: Search = Search.new() }
@@ -34,20 +35,17 @@ fn plain_size(model: Model, job: Job, source: Source) -> Int {
   fitter.fit(1 << model.extra_bits)
   fitter.adjustment(0).apply(edit predicted, job.count)
 
+  (differences, _) = errors_of(job.samples[..job.count], predicted[..job.count], model.extra_bits)
   rounding = Rounding(model.extra_bits)
-  differences = best_differences(job, predicted, rounding)
   var signed = List.filled_by(job.count, i => job.samples[i] -% rounding.nearest(predicted[i]))
   for _ in 0..differences {
     for i in reverse 1..job.count { signed[i] = signed[i] -% signed[i - 1] }
   }
 
-  var errors = signed.map(error => zigzag(error))
-  errors.grow_to(rice.room_for(job.count), 0)
-  var levels = List.filled(errors.size, i32(0)), level: Level = job.level, out = Writer.new()
-  _ = rice.estimate(errors, job.count, job.level, edit levels)
-  _ = rice.settle(errors, job.count, job.level, edit levels)
+  errors = signed.map(error => zigzag(error))
+  var level: Level = job.level, out = Writer.new()
   Header { source, adjustment: fitter.adjustment(0), differences }.write(edit out)
-  rice.write(edit out, errors[..job.count], levels, edit level)
+  rice.write(edit out, errors, plain.settled(errors, job.level).0, edit level)
   out.position()
 }
 
@@ -147,10 +145,11 @@ fn errors_of(samples: [i32], predicted: [i32], extra: model.ExtraBits) -> (Diffe
     level: 0,
   }
 
-  differences = best_differences(job, padded(predicted, 7), Rounding(extra))
-  var errors = List.filled(rice.room_for(samples.size), u32(7))
-  find_errors(job, padded(predicted, 7), differences, Rounding(extra), edit errors)
-  (differences, copy errors[..samples.size])
+  var search = Search.new()
+  search.make_room(job.count)
+  search.prediction(0)[..job.count].copy_from(predicted)
+  search.find_errors(job, 1, Rounding(extra))
+  (search.differences[0], copy search.errors[..job.count])
 }
 
 test "any samples are restored from any prediction" (
