@@ -2,8 +2,8 @@
 // empty.
 //
 // Both directions stream, with `width` blocks being worked on at once. `pack` and `unpack` have to
-// be called inside `crew.with_threads`. Their `read` adds as many bytes to a list as it's asked
-// for, and fewer only at the end of the input.
+// be called inside `crew.with_threads`. Their `read` is given a list, how many of its bytes to
+// keep, and how many to put after those. It puts fewer only at the end of the input.
 import parallel
 import ./block
 import ./coder { Tally }
@@ -37,7 +37,7 @@ pub fn pack<E>(
   preamble: Size,
   width: Width,
   block_frames: BlockFrames,
-  read: fn(Size, edit List<u8>) fails E,
+  read: fn(edit List<u8>, Size, Size) fails E,
   write: fn([u8]) fails E,
 ) {
   write(magic)
@@ -49,7 +49,7 @@ pub fn pack<E>(
     wanted = if offset < preamble { min(preamble - offset, block_size) } else { block_size }
     line.make_room((_, packed) => write(bytes_of(packed)))
     var frames = line.spare()
-    read(wanted, edit frames)
+    read(edit frames, 0, wanted)
     has_ended = frames.size < wanted
 
     // A recorder that's stopped may leave part of a frame, as may a preamble. That gets a block of
@@ -87,19 +87,19 @@ pub fn Summary.report(self) -> Text {
 // If the file is damaged, everything up to the first bad block is written before this fails.
 pub fn unpack<E>(
   width: Width,
-  read: fn(Size, edit List<u8>) fails E,
+  read: fn(edit List<u8>, Size, Size) fails E,
   write: fn([u8]) fails E,
 ) -> Summary {
   var start = List<u8>()
-  read(start_size, edit start)
+  read(edit start, 0, start_size)
   var scan = Scan(start), line = Line(:unpack, width), tally = Tally {}
   while not scan.has_ended {
     line.make_room((position, unpacked) => write_block(position, unpacked, edit tally, write))
     var bytes = line.spare()
     position = scan.position
-    read(block.header_size, edit bytes)
+    read(edit bytes, 0, block.header_size)
     scan.take_block(copy bytes, size => {
-      read(size - bytes.size, edit bytes)
+      read(edit bytes, block.header_size, size - block.header_size)
       bytes.size
     }) catch Damage(damage) {
       line.finish((earlier, unpacked) => write_block(earlier, unpacked, edit tally, write))
@@ -111,7 +111,7 @@ pub fn unpack<E>(
 
   line.finish((position, unpacked) => write_block(position, unpacked, edit tally, write))
   var extra = List<u8>()
-  read(1, edit extra)
+  read(edit extra, 0, 1)
   if not extra.is_empty() { fail Damage.extra_bytes }
   Summary { recording_size: scan.recording_size, packed_size: scan.position, tally }
 }

@@ -1,7 +1,8 @@
 import crc
 import ./demo { Demo }
 
-fn read_from(input: [u8], edit done: Size, count: Size, edit bytes: List<u8>) {
+fn read_from(input: [u8], edit done: Size, edit bytes: List<u8>, kept: Size, count: Size) {
+  bytes.truncate(kept)
   end = min(done + count, input.size)
   bytes.extend(input[done..end])
   done = end
@@ -20,7 +21,7 @@ fn packed(
       preamble,
       2,
       block_frames,
-      (count, edit bytes) => read_from(input, edit done, count, edit bytes),
+      (edit bytes, kept, count) => read_from(input, edit done, edit bytes, kept, count),
       bytes => out.extend(bytes),
     )
 
@@ -49,7 +50,7 @@ fn streamed(input: [u8]) -> (List<u8>, Damage?) {
     var done: Size = 0, out = List<u8>(), found: Damage? = none
     _ = unpack(
       3,
-      (count, edit bytes) => read_from(input, edit done, count, edit bytes),
+      (edit bytes, kept, count) => read_from(input, edit done, edit bytes, kept, count),
       bytes => out.extend(bytes),
     ) catch damage {
       found = damage

@@ -81,6 +81,9 @@ pub fn pack(layout: Layout, offset: Size, contents: [u8], take spare: List<u8> =
 
   var bytes = spare, kind: Kind = :stored
   bytes.clear()
+
+  // That's enough for most recordings. A list that keeps moving as it grows leaves memory behind.
+  bytes.reserve(contents.size * 2 / 5)
   bytes.grow_to(header_size, 0)
   if contents.size % layout.frame_size() == 0 {
     bytes = coder.encode(layout, contents, bytes)

@@ -86,12 +86,8 @@ pub fn Line.new(work: Work, width: Width) -> Line {
   }
 }
 
-// An empty list to read a block into.
-pub fn Line.spare(edit self) -> List<u8> {
-  var bytes = @spare_inputs.pop() else []
-  bytes.clear()
-  bytes
-}
+// A list to read a block into. What's in it means nothing, but saves filling it with zeros first.
+pub fn Line.spare(edit self) -> List<u8> { @spare_inputs.pop() else [] }
 
 pub fn Line.start(edit self, position: Size, take input: List<u8>) {
   spare = @spare_outputs.pop() else []

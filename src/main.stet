@@ -62,18 +62,20 @@ fn Input.open(path: Path?) -> Input {
 // The system's own files, such as those in /sys, all claim to be a page long.
 const largest_page = 65_536
 
-// Adds `count` bytes to the list, or fewer at the end of the input.
-fn Input.read(edit self, count: Size, edit bytes: List<u8>) {
+// Puts `count` bytes after the list's first `kept`, or fewer at the end of the input.
+fn Input.read(edit self, edit bytes: List<u8>, kept: Size, count: Size) {
   if @file is some(file) {
-    (start, size) = (bytes.size, min(count, @size - @position))
-    bytes.reserve(size)
-    bytes.grow_by(size, 0)
-    if file.read_at(@position, edit bytes[start..]) < size { fail file.error(:busy) }
+    size = min(count, @size - @position)
+    bytes.truncate(kept + size)
+    bytes.reserve(kept + size - bytes.size)
+    bytes.grow_to(kept + size, 0)
+    if file.read_at(@position, edit bytes[kept..]) < size { fail file.error(:busy) }
     @position += size
     return
   }
 
-  end = bytes.size + count
+  bytes.truncate(kept)
+  end = kept + count
   while bytes.size < end and @reader.fill(1) > 0 {
     size = min(@reader.buffered().size, end - bytes.size)
     bytes.extend(@reader.buffered()[..size])
@@ -113,7 +115,7 @@ fn pack(path: Path?, output: Path?, force: Bool, frames: Frames) {
         frames.header,
         cores.count(),
         block.most_frames,
-        (count, edit bytes) => input.read(count, edit bytes),
+        (edit bytes, kept, count) => input.read(edit bytes, kept, count),
         write,
       )
     })
@@ -125,7 +127,11 @@ fn unpack(path: Path?, output: Path?, force: Bool) {
   crew.with_threads(() => {
     var input = Input.open(path)
     save(path, output, force, write => {
-      _ = archive.unpack(cores.count(), (count, edit bytes) => input.read(count, edit bytes), write)
+      _ = archive.unpack(
+        cores.count(),
+        (edit bytes, kept, count) => input.read(edit bytes, kept, count),
+        write,
+      )
     })
   })
 }
@@ -158,7 +164,11 @@ fn unpack_file(from: Path, to: Path, force: Bool) -> Bool {
 fn check(path: Path?) {
   summary = crew.with_threads(() => {
     var input = Input.open(path)
-    archive.unpack(cores.count(), (count, edit bytes) => input.read(count, edit bytes), _ => {})
+    archive.unpack(
+      cores.count(),
+      (edit bytes, kept, count) => input.read(edit bytes, kept, count),
+      _ => {},
+    )
   })
 
   io.write_stdout(summary.report())

@@ -12,7 +12,6 @@ const denominators = [-5040, 720, -240, 144, -144, 240, -720, 5040]
 // How many extra points a shape has at each end.
 pub const margin = 8
 
-type Weight = i32 where -(1 << weight_bits) <= it <= 2 << weight_bits
 type Fraction = Int where 0 <= it < ticks_per_sample
 
 // How far into its cycle a shape is read from. The phases of a supply are a third of a cycle apart.
@@ -96,15 +95,21 @@ inline fn interpolate(points: [i32], position: Size, count: Size, edit out: [i32
 
 // A row of values, each from the eight points that start at its own place after `first`. An
 // overshoot of a full-scale 32-bit signal wraps, which only makes for a poor prediction.
-inline fn blend(points: [i32], first: Size, weights: [Weight; taps]) -> [i32; rows.width] {
+inline fn blend(points: [i32], first: Size, weights: [i32; taps]) -> [i32; rows.width] {
   window = points[first..first + rows.width + taps]
 
   // The sizes of the weights add up to less than two, so these sums stay within 2^60.
   var even = [1 << (weight_bits - 1); 8], odd = copy even
-  for tap in 0..taps {
-    (here, next) = (rows.load(window, tap), rows.load(window, tap + 1))
-    for k in 0..8 { even[k] = even[k] +% Int(weights[tap]) * Int(here[2 * k]) }
-    for k in 0..8 { odd[k] = odd[k] +% Int(weights[tap]) * Int(next[2 * k]) }
+  for pair in 0..taps / 2 {
+    (here, next) = (rows.load(window, 2 * pair), rows.load(window, 2 * pair + 2))
+    (a, b) = (Int(weights[2 * pair]), Int(weights[2 * pair + 1]))
+    for k in 0..8 {
+      even[k] = even[k] +% (a * Int(here[2 * k]) +% b * Int(here[2 * k + 1]))
+    }
+
+    for k in 0..8 {
+      odd[k] = odd[k] +% (a * Int(here[2 * k + 1]) +% b * Int(next[2 * k]))
+    }
   }
 
   for k in 0..8 {
@@ -116,7 +121,7 @@ inline fn blend(points: [i32], first: Size, weights: [Weight; taps]) -> [i32; ro
 
 // A tap's weight is the product of the distances to all the other taps, over its denominator. The
 // products are built up from both ends, with 24 bits after the point.
-inline fn weights_at(fraction: Fraction) -> [Weight; taps] {
+inline fn weights_at(fraction: Fraction) -> [i32; taps] {
   position = taps_before * ticks_per_sample + fraction
   var earlier = [1 << 24; taps], later = [1 << 24; taps]
   for tap in 1..taps {
@@ -125,7 +130,7 @@ inline fn weights_at(fraction: Fraction) -> [Weight; taps] {
     later[mirror - 1] = (later[mirror] * (position - mirror * ticks_per_sample)) >> tick_bits
   }
 
-  var weights: [Weight; taps] = [0; taps]
+  var weights = [i32(0); taps]
   for tap in 0..taps {
     weights[tap] = i32((earlier[tap] * later[tap] / denominators[tap]) >> (48 - weight_bits))
   }
