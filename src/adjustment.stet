@@ -31,11 +31,9 @@ inline fn Adjustment.is_none(self) -> Bool {
 
 // How many bits `write` takes.
 pub inline fn Adjustment.size(self) -> Int {
-  if @is_none() {
-    1
-  } else {
-    1 + coarseness_bits + @terms.sum(term => numbers.signed_size(term))
-  }
+  var size = 1 + coarseness_bits
+  for term in 0..term_count { size += numbers.signed_size(@terms[term]) }
+  if @is_none() { 1 } else { size }
 }
 
 pub fn Adjustment.write(self, edit out: Writer) {

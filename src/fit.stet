@@ -76,6 +76,8 @@ pub type Fitter {
   // The answers.
   terms: [[i32; rows.width]; term_count] = [[0; rows.width]; term_count],
   coarseness: [i32; rows.width] = [0; rows.width],
+  // How many bits each adjustment takes.
+  pub readonly sizes: [i32; rows.width] = [0; rows.width],
 }
 
 pub fn Fitter.new() -> Fitter { Fitter {} }
@@ -203,6 +205,13 @@ pub simd fn Fitter.fit(edit self, unit: Int) {
       i32(steps.round().to_int_clamped(-(1 << 30), 1 << 30))
     })
   }
+
+  terms = @terms
+  @sizes = rows.of(k => {
+    i32(
+      Adjustment { terms: [terms[0][k], terms[1][k], terms[2][k], terms[3][k], terms[4][k]] }.size()
+    )
+  })
 }
 
 inline fn power_of_two(exponent: i32) -> F32 { F32.from_bits(u32.wrap(127 +% exponent) <<% 23) }

@@ -80,9 +80,12 @@ fn numbered_source(number: u32) -> Source? {
   }
 }
 
-pub inline fn Header.size(self) -> Int {
-  numbers.size(source_number(@source)) + @adjustment.size() + numbers.size(u32(@differences))
+// How many bits `write` takes, given how many the adjustment does.
+pub inline fn header_size(source: Source, adjustment_size: Int, differences: Differences) -> Int {
+  numbers.size(source_number(source)) + adjustment_size + numbers.size(u32(differences))
 }
+
+pub inline fn Header.size(self) -> Int { header_size(@source, @adjustment.size(), @differences) }
 
 pub fn Header.write(self, edit out: Writer) {
   numbers.write(edit out, source_number(@source))

@@ -78,7 +78,11 @@ pub fn Search.choose(edit self, model: Model, job: Job) -> Choice {
 
   var sizes = [0; most_sources]
   for candidate in 0..source_count {
-    sizes[candidate] = @header(candidate).size() + estimates[candidate].bits
+    sizes[candidate] = plan.header_size(
+      source_of(candidate),
+      @fitter.sizes[candidate],
+      @differences[candidate],
+    ) + estimates[candidate].bits
   }
 
   // No source takes fewer bits than its size here says. So once the least of those is exact, no
@@ -100,12 +104,13 @@ inline fn least(sizes: [Int]) -> Size {
   claim result < sizes.size
   claim every other in 0..sizes.size { sizes[result] <= sizes[other] }
 
-  var best: Size = 0
+  var best: Size = 0, least_size = sizes[0]
   for at in 1..sizes.size {
-    invariant best < at
+    invariant best < at and least_size == sizes[best]
     invariant every other in 0..at { sizes[best] <= sizes[other] }
 
-    if sizes[at] < sizes[best] { best = at }
+    best = if sizes[at] < least_size { at } else { best }
+    least_size = min(least_size, sizes[at])
   }
 
   best
