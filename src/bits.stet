@@ -1,8 +1,6 @@
 // Reads and writes fields of a few bits, from the lowest bit of each byte. Both move a whole word
 // at a time, and leave their bytes in view so that rice.stet can move whole rows.
 
-import hint
-
 // The bits hold something that the packer never writes, or they end too soon.
 pub data Malformed {}
 
@@ -22,7 +20,6 @@ pub inline fn Reader.peek(self) -> u64 {
 }
 
 fn last_word(bytes: [u8]) -> u64 {
-  hint.no_inline()
   var word = u64(0)
   for byte in reverse bytes { word = (word << 8) | byte }
   word
@@ -77,7 +74,6 @@ pub inline fn Writer.put_many(edit self, most_bytes: Size, fill: fn(fn(u64, Widt
 }
 
 fn Writer.make_room(edit self, count: Size) {
-  hint.no_inline()
   @bytes.grow_to(@filled + max(count, min(@filled, 16_384)), 0)
 }
 

@@ -2,7 +2,6 @@
 //
 // A number n is written as an exponential Golomb code: if n + 1 has w + 1 bits, then w zeros, a
 // one, and the low w bits of n + 1. So 0 takes one bit, 1 and 2 take three, and 3 to 6 take five.
-import hint
 import ./bits { Malformed, Reader, Writer }
 
 // Maps 0, -1, 1, -2, 2… to 0, 1, 2, 3, 4…
@@ -43,7 +42,6 @@ pub inline fn value_in(word: u64, width: Int) -> u32 {
 }
 
 fn read_long(edit input: Reader, width: Size) -> u32 {
-  hint.no_inline()
   if width > 32 { fail Malformed {} }
   input.skip(width + 1)
   u32.of((1 << width) + input.unsigned(width) - 1) else fail Malformed {}

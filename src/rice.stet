@@ -10,7 +10,6 @@
 //
 // The escapes keep a spike from costing thousands of bits. The parts are kept apart so that the
 // reader never has to wait for one code's length to find the next.
-import hint
 import masks
 import ./bits { Malformed, Reader, Width, Writer }
 import ./numbers
@@ -248,7 +247,6 @@ inline fn unpack(all_bytes: [u8], place: Place, size: Size, edit group: [u32]) -
 fn read_any(edit input: Reader, edit group: [u32], edit level: Level) {
   require group.size <= group_size
 
-  hint.no_inline()
   level = Level.of(level + numbers.read_signed(edit input)) else fail Malformed {}
   if level == 0 {
     group.fill(0)

@@ -6,7 +6,6 @@
 // Zero crossings give a rough length. Then the phase of the fundamental is measured about once a
 // cycle, and each cycle starts where that phase comes round again. Following the phase, and not the
 // frequency, keeps old library shapes lined up however long they've waited.
-import arrays
 import math { tau }
 import ./cycle { Length, ticks_per_sample }
 import ./layout { Channel, Columns, Layout, channel_count, phase_count }
@@ -158,6 +157,11 @@ simd fn Phases.measure(self, start: Size, spacing: Size, window: Window) -> [F32
   rows.totals_of_8(r => sums[r], (a, b) => a + b)
 }
 
+// A window rises over the earlier stretch, and falls over the later.
+fn both_halves(earlier: [F32; 8], later: [F32; 8], part: Size) -> F64 {
+  F64(earlier[part]) + F64(later[part + 1])
+}
+
 fn follow(phases: Phases, rough: F64) -> Track {
   frame_count = phases.frame_count()
   spacing = rough.round().to_int() else panic("a rough length is in range")
@@ -167,8 +171,8 @@ fn follow(phases: Phases, rough: F64) -> Track {
   var forward = List<Phasor>(), reversed = List<Phasor>(), earlier = [F32(0); 8]
   for start in 0..=frame_count - spacing by spacing {
     later = phases.measure(start, spacing, window)
-    [a_real, a_imaginary, b_real, b_imaginary] =
-      arrays.map([0, 2, 4, 6], part => F64(earlier[part]) + F64(later[part + 1]))
+    (a_real, a_imaginary) = (both_halves(earlier, later, 0), both_halves(earlier, later, 2))
+    (b_real, b_imaginary) = (both_halves(earlier, later, 4), both_halves(earlier, later, 6))
     earlier = later
     if start == 0 { continue }
     forward.push(Phasor { real: a_real - b_imaginary, imaginary: a_imaginary + b_real })
