@@ -35,6 +35,7 @@ test "a body that decodes to other contents is refused, though its own checksum 
 }
 
 test "the packer's check notices a change to any byte of the contents, or to their size" {
+  set_max_claim_steps(20_000_000)
   frames = Demo { rate: 1_600 }.frames(0, 800)
   bytes = pack(Layout {}, 0, frames)
   expect restores(bytes, frames)

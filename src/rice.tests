@@ -80,3 +80,29 @@ test "a level or a high part that's out of range is refused" {
   expect read_back([1, 0, 0b100], 1, 1) fails Malformed {}
   expect read_back([1], 1, 1) fails Malformed {}
 }
+
+fn read_quickly(bytes: [u8], count: Size, start: Level) -> (List<u32>, Int)? {
+  read_back(bytes, count, start) catch _ { none }
+}
+
+fn read_slowly(bytes: [u8], count: Size, start: Level) -> (List<u32>, Int)? {
+  var input = Reader { bytes }, level: Level = start, errors = List.filled(count, u32(0))
+  for first in 0..count by group_size {
+    edit group = errors[first..min(first + group_size, count)]
+    read_any(edit input, edit group, edit level) catch _ { return none }
+  }
+
+  (errors, input.position)
+}
+
+test "damaged bits read the same by the quick path as by the slow one" (seed: u32, junk: List<u8>) {
+  var rng = random.new(seed)
+  (width, count) = (rng.below(33), 1 + rng.below(400))
+  errors = List.filled_by(count, _ => u32(rng.below(1 << width)))
+  var bytes = written(errors, width)
+  at = rng.below(bytes.size)
+  bytes.extend(rng.bytes(rng.below(400)))
+  bytes[at] ^= u8(1) << rng.below(8)
+  for i, byte in junk { bytes[(at + i) % bytes.size] = byte }
+  expect read_quickly(bytes, count, width) == read_slowly(bytes, count, width)
+}
