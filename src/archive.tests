@@ -82,6 +82,14 @@ test "a file is its blocks in order, however the threads take turns" {
   })
 }
 
+// These blocks take so little work that many more orders get tried.
+test "small blocks keep their order too" {
+  simulate(() => {
+    expect streamed(packed("abcdefghijklmnopqrstuvwxyz", 1))
+      == ("abcdefghijklmnopqrstuvwxyz".bytes, none)
+  })
+}
+
 // Where the block with this index starts in `file`.
 fn block_start(index: Size) -> Size {
   var start: Size = 4
