@@ -25,33 +25,50 @@ exit code is 1 for a damaged packed file, 2 for a wrong command line or a refusa
 and 3 if a file can't be read or written.
 
 The 16-bit demo packs to 3.3 bits a sample, of which its noise needs 2.8. That's under half of what
-xz leaves. On four cores, a day of it (13 GB) packed in 141 s and unpacked in 28 s, in 100 MB of
-memory.
+xz leaves.
+
+These times are for an hour of the demo, from file to file, on four cores with AVX-512. With only
+AVX2, packing takes about twice as long. A longer recording needs no more memory, but each further
+core needs room for another block.
+
+| Samples | Recording | `pack` | `unpack` |
+|-|-|-|-|
+| 16 bits | 553 MB | 1.0 s, in 24 MB | 0.2 s, in 27 MB |
+| 24 bits | 829 MB | 1.1 s, in 37 MB | 0.3 s, in 41 MB |
 
 ## How sure it is
 
-**Checked on every run.** `pack` unpacks each block and compares it with the input before writing
+**Checked on every run.** `pack` decodes each block and compares it with the input before writing
 it. `unpack` compares each block with the checksum of the original before writing it. It's proved
 that neither can return a block that fails its check, but not that coding always passes it.
 
 **Proved.**
-- The coding chosen for a cycle counts no more bits than the packer's coding from the previous
-  cycle, from either neighbor or from any shape in the library. That the count equals the bits
-  written is only tested.
-- Within a group of 32 errors, a smaller one never counts as more bits than a larger one. Here
-  too, that the count matches the bits written is only tested.
+- Within a group of 32 errors, a smaller one never counts as more bits than a larger one. That the
+  count matches the bits written is only tested.
 - A library never holds more than eight shapes.
 - A block grows by at most 25 bytes, and a block's header that asks for more than 6 MiB is refused.
 
-**Only tested.** Round trips through dips, spikes, outages and arbitrary bytes; that both ends hold
-the same libraries after every cycle; the tracking and interpolation; that blocks are split and joined
-in order; that damaged, shortened or reordered files are refused without a crash; that a kill or a
-power cut leaves the old output or the new one; and the speed. All of the test recordings are
-synthetic.
+**Only tested.**
+- The coding chosen for a cycle takes no more bits than the packer's coding from the previous cycle,
+  from either neighbor or from any shape in the library.
+- `unpack` gives back any block that passed `pack`'s check. They share the decoder, but `pack`
+  compares the bytes where `unpack` compares the checksum.
+- The decoder agrees with a plain, slow one, on sound bits and on damaged ones.
+- Round trips through dips, spikes, outages and arbitrary bytes; that both ends hold the same
+  libraries after every cycle; the tracking and interpolation; that blocks are split and joined in
+  order, however the threads take turns; that damaged, shortened or reordered files are refused
+  without a crash; that a kill or a power cut leaves the old output or the new one; and the speed.
+
+All of the test recordings are synthetic.
 
 ## The source
 
 The format is described at the top of each module that writes part of it. From the outside in, those
 are `archive`, `block`, `coder`, `plan` and `rice`. Predictions come from `model`, which uses `shape`,
-`library` and `adjustment`, and `tracker` finds the cycles. `slow/long.sh` is a run of many hours'
-data, which the ordinary tests leave out.
+`library` and `adjustment`. Only the packer runs `tracker`, which finds the cycles, and `search`,
+which tries every source with the help of `fit` and `levels`. The hot loops work on `rows` of 16
+numbers, and `crew` gives blocks to other threads. `src/plain.tests` has the plain decoder, which is
+the easiest way to read the format.
+
+The ordinary tests leave out `slow/long.sh`, which is a run of many hours' data, and `slow/time.sh`,
+which takes the times above.

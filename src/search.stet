@@ -107,6 +107,8 @@ inline fn least(sizes: [Int]) -> Size {
   var best: Size = 0, least_size = sizes[0]
   for at in 1..sizes.size {
     invariant best < at and least_size == sizes[best]
+
+    // It's the least so far.
     invariant every other in 0..at { sizes[best] <= sizes[other] }
 
     best = if sizes[at] < least_size { at } else { best }
