@@ -75,8 +75,11 @@ pub fn last(recording_size: Size) -> List<u8> {
 pub fn pack(layout: Layout, offset: Size, contents: [u8], take spare: List<u8> = []) -> List<u8> {
   require contents.size <= most_contents
 
-  claim restores(result, contents)
-  tested claim unpack(result) is some(unpacked) and unpacked.contents == contents
+  // It unpacks to the contents, whatever memory `unpack` is given to use again.
+  claim every room: List<u8> {
+    unpack(result, room) is some(unpacked) and unpacked.contents == contents
+  }
+
   claim result.size <= contents.size + 25
 
   var bytes = spare, kind: Kind = :stored
@@ -90,27 +93,18 @@ pub fn pack(layout: Layout, offset: Size, contents: [u8], take spare: List<u8> =
     if bytes.size < header_size + contents.size { kind = :coded }
   }
 
+  // The recording may be deleted once it's packed, so a bug has to be found now.
+  if kind is :coded and not coder.decodes_to(bytes[header_size..], contents) {
+    panic("a block didn't unpack to what was packed")
+  }
+
   if kind is :stored {
     bytes.truncate(header_size)
     bytes.extend(contents)
   }
 
   seal(edit bytes, kind, offset, contents)
-
-  // The recording may be deleted once it's packed, so a bug has to be found now.
-  if not restores(bytes, contents) { panic("a block didn't unpack to what was packed") }
   bytes
-}
-
-// Unpacks the block, and compares each piece with the contents as it comes.
-fn restores(bytes: [u8], contents: [u8]) -> Bool {
-  var done: Size = 0, is_same = true
-  opened = open(bytes, piece => {
-    is_same = is_same and contents.slice(done, done + piece.size) == piece
-    done += piece.size
-  })
-
-  opened is not none and is_same and done == contents.size
 }
 
 pub data Unpacked { contents: List<u8>, tally: Tally = Tally {} }
@@ -121,27 +115,20 @@ pub fn unpack(bytes: [u8], take spare: List<u8> = []) -> Unpacked? {
   claim if result is some(unpacked) { crc.crc32c(0, unpacked.contents) == bytes.load_le32(17) }
 
   header = try read_header(bytes)
-  var contents = spare
-  contents.clear()
-  contents.reserve(header.size)
-  tally = try open(bytes, piece => contents.extend(piece))
-  if crc.crc32c(0, contents) != bytes.load_le32(17) { return none }
-  Unpacked { contents, tally }
-}
-
-// Passes a block's contents to `add`, a piece at a time. It returns none if the block is damaged,
-// and then those pieces mean nothing.
-fn open(bytes: [u8], add: fn([u8])) -> Tally? {
-  header = try read_header(bytes)
   body = bytes[header_size..]
   if body.size != header.body_size or own_checksum(bytes) != bytes.load_le32(checked_header_size) {
     return none
   }
 
+  var contents = spare, tally = Tally {}
+  contents.clear()
+  contents.reserve(header.size)
   if header.kind is :coded {
-    return coder.decode(body, header.size, add) catch _ { return none }
+    tally = coder.decode(body, header.size, edit contents) catch _ { return none }
+  } else {
+    contents.extend(body)
   }
 
-  add(body)
-  Tally {}
+  if crc.crc32c(0, contents) != bytes.load_le32(17) { return none }
+  Unpacked { contents, tally }
 }

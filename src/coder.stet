@@ -182,27 +182,85 @@ pub fn encode(layout: Layout, frames: [u8], take before: List<u8> = []) -> List<
 // Frames are passed on once there are this many bytes of them, while they're still in the cache.
 const piece_size = 8_192
 
-// Undoes `encode`, given how many bytes the frames had, and passes them to `add` a piece at a time.
-pub fn decode<E>(coded: [u8], size: Size, add: fn([u8]) fails E) -> Tally {
+// Gives back the frames a piece at a time.
+type Decoder {
+  input: Reader,
+  frame_count: Size,
+  state: State,
+  scratch: Scratch = Scratch {},
+  tally: Tally = Tally {},
+  frames: List<u8> = [],
+  filled: Size = 0,
+}
+
+// `size` is how many bytes the frames had.
+fn Decoder.new(coded: [u8], size: Size) -> Decoder {
   var input = Reader { bytes: coded }
   format = read_format(edit input)
   frame_size = format.layout.frame_size()
   if size % frame_size != 0 { fail Malformed {} }
+  Decoder { input, frame_count: size / frame_size, state: State.new(format) }
+}
 
-  frame_count = size / frame_size
-  var state = State.new(format), scratch = Scratch {}, tally = Tally {}
-  var piece = List<u8>(), filled: Size = 0
-  while state.frames_done() < frame_count {
-    count = state.decode_cycle(edit input, frame_count, edit scratch, edit tally)
-    piece.grow_to(filled + count * frame_size + layout.tile_reach, 0)
-    scratch.columns.join(format.layout, edit piece[filled..], count, format.unused_bits)
-    filled += count * frame_size
-    if filled >= piece_size or state.frames_done() >= frame_count {
-      add(piece[..filled])
-      filled = 0
-    }
+fn Decoder.is_done(self) -> Bool { @state.frames_done() >= @frame_count }
+
+// Replaces the piece with the next one.
+fn Decoder.advance(edit self) {
+  format = @state.format
+  frame_size = format.layout.frame_size()
+  @filled = 0
+  while @filled < piece_size and not @is_done() {
+    count = @state.decode_cycle(edit @input, @frame_count, edit @scratch, edit @tally)
+    @frames.grow_to(@filled + count * frame_size + layout.tile_reach, 0)
+    @scratch.columns.join(format.layout, edit @frames[@filled..], count, format.unused_bits)
+    @filled += count * frame_size
+  }
+}
+
+fn Decoder.piece(self) -> [u8] { @frames[..@filled] }
+
+// Fails if any bits are left over.
+fn Decoder.finish(self) -> Tally {
+  @input.finish()
+  @tally
+}
+
+// Undoes `encode`, given how many bytes the frames had, and adds them to the list.
+pub fn decode(coded: [u8], size: Size, edit frames: List<u8>) -> Tally {
+  var decoder = Decoder(coded, size)
+  while not decoder.is_done() {
+    decoder.advance()
+    frames.extend(decoder.piece())
   }
 
-  input.finish()
-  tally
+  decoder.finish()
+}
+
+// Returns none if the bits are malformed.
+pub fn decoded(coded: [u8], size: Size) -> List<u8>? {
+  var frames = List<u8>()
+  _ = decode(coded, size, edit frames) catch _ { return none }
+  frames
+}
+
+// Compares each piece as it comes, so it needs no room for the frames.
+pub fn decodes_to(coded: [u8], frames: [u8]) -> Bool {
+  claim if result { decoded(coded, frames.size) == frames }
+
+  var decoder = Decoder(coded, frames.size) catch _ { return false }
+  var done: Size = 0
+  spec var pieces = 0
+  while not decoder.is_done() {
+    invariant done <= frames.size
+    invariant identical(decoder, decode.given(coded, frames.size, []).after(pieces).decoder)
+    invariant decode.given(coded, frames.size, []).after(pieces).frames == frames[..done]
+
+    decoder.advance() catch _ { return false }
+    if not frames[done..].starts_with(decoder.piece()) { return false }
+    done += decoder.piece().size
+    spec pieces += 1
+  }
+
+  _ = decoder.finish() catch _ { return false }
+  done == frames.size
 }

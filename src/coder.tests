@@ -3,16 +3,16 @@ import ./demo { Demo }
 import ./library
 import ./plain
 
-fn decoded(coded: [u8], size: Size) -> (List<u8>, Tally) {
+fn with_tally(coded: [u8], size: Size) -> (List<u8>, Tally) {
   var frames = List<u8>()
-  tally = decode(coded, size, piece => frames.extend(piece))
+  tally = decode(coded, size, edit frames)
   (frames, tally)
 }
 
 // Returns how many bits each sample took.
 fn round_trip(layout: Layout, frames: [u8]) -> F64 {
   coded = encode(layout, frames)
-  (found, tally) = decoded(coded, frames.size)
+  (found, tally) = with_tally(coded, frames.size)
   expect found == frames
   expect plain.decode(coded, frames.size) == found
   F64(8 * coded.size) / F64(max(tally.samples, 1))
@@ -101,11 +101,6 @@ test "both ends have the same libraries after every cycle" {
   expect tally.previous > 0 and tally.shape > 0 and tally.neighbor > 0
 }
 
-fn frames_of(coded: [u8], size: Size) -> List<u8>? {
-  (frames, _) = decoded(coded, size) catch _ { return none }
-  frames
-}
-
 // A checksum would turn these away first, but whoever made a file can make its checksum too.
 test "damaged bits give the plain decoder's failure or frames, and never a panic" (
   position: u16,
@@ -113,7 +108,7 @@ test "damaged bits give the plain decoder's failure or frames, and never a panic
 ) {
   var coded = copy sample_coded
   for i, byte in junk { coded[(Int(position) + i) % coded.size] = byte }
-  expect frames_of(coded, sample_frames.size) == plain.decode(coded, sample_frames.size)
+  expect decoded(coded, sample_frames.size) == plain.decode(coded, sample_frames.size)
 }
 
 const sample_frames = Demo { rate: 800 }.frames(0, 60)
@@ -121,11 +116,11 @@ const sample_coded = encode(Layout {}, sample_frames)
 
 test "bits that are missing or left over are refused" {
   for size in 0..sample_coded.size {
-    expect decoded(sample_coded[..size], sample_frames.size) fails _
+    expect with_tally(sample_coded[..size], sample_frames.size) fails _
   }
 
-  expect decoded(sample_coded + [0], sample_frames.size) fails Malformed {}
-  expect decoded(sample_coded, sample_frames.size + 1) fails Malformed {}
+  expect with_tally(sample_coded + [0], sample_frames.size) fails Malformed {}
+  expect with_tally(sample_coded, sample_frames.size + 1) fails Malformed {}
 }
 
 // Flipped bits seldom get past the next header, so this writes well-formed cycles that the packer
@@ -165,7 +160,7 @@ test "any well-formed cycles decode as they do in the plain decoder" (
   }
 
   coded = out.finish()
-  (frames, tally) = decoded(coded, state.frames_done() * format.layout.frame_size())
+  (frames, tally) = with_tally(coded, state.frames_done() * format.layout.frame_size())
   expect plain.decode(coded, frames.size) == frames
   expect tally.samples == 6 * state.frames_done()
 }
