@@ -25,6 +25,8 @@
 - A block has up to 262,144 frames, and starts with empty libraries.
 - A library shape is the running mean of the cycles that it has matched. The one unused longest is
   replaced, but once two shapes have matched fewer than four cycles, the older of those goes first.
+- If a block doesn't decode to what was packed, which would be a bug, it's stored as it was. `pack`
+  says so on standard error and goes on, and its exit code is still 0.
 - A partial frame at the end of a recording is kept.
 - A named output appears only once it's complete. To keep what's been packed of a live recording if
   the run is killed, pack to standard output.

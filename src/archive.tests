@@ -1,4 +1,5 @@
 import crc
+import system { FakeLog }
 import ./demo { Demo }
 
 fn read_from(input: [u8], edit done: Size, edit bytes: List<u8>, kept: Size, count: Size) {
@@ -72,7 +73,7 @@ const file = concat([
 ])
 
 fn block_at(start: Size, end: Size) -> List<u8> {
-  block.pack(Layout {}, start, recording[start..end])
+  with Log = FakeLog.new() { block.pack(Layout {}, start, recording[start..end]) }
 }
 
 test "a file is its blocks in order, however the threads take turns" {
@@ -104,6 +105,7 @@ test "any bytes come back, however they're split into blocks" (
   preamble: Size,
 ) {
   expect unpacked(packed(bytes, block_frames, layout, preamble)) == (bytes, none)
+  expect Log.line never called
 }
 
 test "a recording may end at a block's edge, or in the middle of a frame" {

@@ -48,6 +48,12 @@ pub fn read_header(bytes: [u8]) -> Header? {
 fn seal(edit bytes: [u8], kind: Kind, offset: Size, contents: [u8]) {
   require bytes.size >= header_size
 
+  claim bytes[header_size..] == (old bytes)[header_size..]
+  claim bytes[0] == Int(kind) and bytes.load_le32(9) == contents.size
+  claim bytes.load_le32(13) == bytes.size - header_size
+  claim bytes.load_le32(17) == crc.crc32c(0, contents)
+  claim bytes.load_le32(checked_header_size) == own_checksum(bytes)
+
   bytes[0] = u8(Int(kind))
   bytes.store_le64(1, u64(offset))
   bytes.store_le32(9, u32(contents.size))
@@ -82,28 +88,43 @@ pub fn pack(layout: Layout, offset: Size, contents: [u8], take spare: List<u8> =
 
   claim result.size <= contents.size + 25
 
-  var bytes = spare, kind: Kind = :stored
+  var bytes = spare
   bytes.clear()
 
   // That's enough for most recordings. A list that keeps moving as it grows leaves memory behind.
   bytes.reserve(contents.size * 2 / 5)
   bytes.grow_to(header_size, 0)
-  if contents.size % layout.frame_size() == 0 {
-    bytes = coder.encode(layout, contents, bytes)
-    if bytes.size < header_size + contents.size { kind = :coded }
+  if contents.size % layout.frame_size() == 0 { bytes = coder.encode(layout, contents, bytes) }
+  finish(bytes, offset, contents)
+}
+
+// Makes a block of the coded body that follows the header's room, if that's there, and is small
+// enough and right. Otherwise it stores the contents.
+fn finish(take proposed: List<u8>, offset: Size, contents: [u8]) -> List<u8> {
+  require proposed.size >= header_size, contents.size <= most_contents
+
+  claim every room: List<u8> {
+    unpack(result, room) is some(unpacked) and unpacked.contents == contents
   }
 
-  // The recording may be deleted once it's packed, so a bug has to be found now.
-  if kind is :coded and not coder.decodes_to(bytes[header_size..], contents) {
-    panic("a block didn't unpack to what was packed")
+  claim result.size <= contents.size + 25
+
+  var bytes = proposed
+  var is_coded = header_size < bytes.size < header_size + contents.size
+
+  // The recording may be deleted once it's packed, so a bug has to be found now. It mustn't end the
+  // run, as a live recording can't be made again.
+  if is_coded and not coder.decodes_to(bytes[header_size..], contents) {
+    Log.line("mwp: the block at byte {offset} was coded wrongly, so it's stored as it was")
+    is_coded = false
   }
 
-  if kind is :stored {
+  if not is_coded {
     bytes.truncate(header_size)
     bytes.extend(contents)
   }
 
-  seal(edit bytes, kind, offset, contents)
+  seal(edit bytes, if is_coded { :coded } else { :stored }, offset, contents)
   bytes
 }
 

@@ -1,4 +1,5 @@
 import random
+import system { FakeLog }
 import ./demo { Demo }
 
 test "a stored block, worked by hand" {
@@ -15,6 +16,7 @@ test "a waveform is coded, and noise is stored" {
 
 test "any bytes unpack as they were" (layout: Layout, offset: Size, contents: List<u8>) {
   expect unpack(pack(layout, offset, contents))?.contents == contents
+  expect Log.line never called
 }
 
 test "a change to any byte is noticed" {
@@ -45,4 +47,21 @@ test "the packer's check notices a change to any byte of the contents, or to the
     other[at] ^= 1
     expect not coder.decodes_to(bytes, other)
   }
+}
+
+test "a block that was coded wrongly is stored, with a warning" with Log = FakeLog.new() {
+  frames = Demo { rate: 1_600 }.frames(0, 70)
+  right = coder.encode(Layout {}, frames, List.filled(25, 0))
+  expect read_header(finish(right, 840, frames))?.kind == :coded
+  expect Log.line never called
+
+  wrong = match each(0, 1, 2) {
+    0 => coder.encode(Layout {}, Demo { rate: 1_600 }.frames(1, 70), List.filled(25, 0))
+    1 => copy right[..right.size - 1]
+    else => right + [0]
+  }
+
+  bytes = finish(wrong, 840, frames)
+  expect read_header(bytes)?.kind == :stored and unpack(bytes)?.contents == frames
+  expect Log.line.calls.size == 1
 }

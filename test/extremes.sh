@@ -4,7 +4,9 @@ set -eu
 
 round_trip() {
   for bits in 16 24 32; do
-    "$PROGRAM" pack --force --bits "$bits" "$1" packed
+    # A block that's coded wrongly still comes back, so only the warning shows it.
+    "$PROGRAM" pack --force --bits "$bits" "$1" packed 2> warnings
+    [ ! -s warnings ] || { cat warnings; exit 1; }
     "$PROGRAM" unpack packed - | cmp - "$1"
     [ "$(wc -c < packed)" -le $(($(wc -c < "$1") + 200)) ]
   done

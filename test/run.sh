@@ -8,7 +8,8 @@ size() { wc -c < "$1"; }
 for case in 16:22 24:39 32:55; do
   bits=${case%:*}
   "$PROGRAM" demo --force --bits "$bits" --seconds 45 recording
-  "$PROGRAM" pack --force --bits "$bits" recording packed
+  "$PROGRAM" pack --force --bits "$bits" recording packed 2> warnings
+  [ ! -s warnings ] || { cat warnings; exit 1; }
   "$PROGRAM" unpack packed - | cmp - recording
   [ $((100 * $(size packed))) -le $((${case#*:} * $(size recording))) ] ||
     { echo "$bits bits: $(size recording) bytes only packed to $(size packed)"; exit 1; }
