@@ -17,6 +17,9 @@ pub inline fn of<T: Plain>(item: fn(Lane) -> T) -> [T; width] {
 }
 
 pub inline fn load<T: Plain>(items: [T], at: Size) -> [T; width] {
+  claim at + width <= items.size
+  claim every k in 0..width { identical(result[k], items[at + k]) }
+
   window = items[at..at + width]
   of(k => window[k])
 }
@@ -100,6 +103,10 @@ pub inline fn delayed<T: Plain>(
 // Products of 32-bit numbers need 64 bits, so they're worked out for the even lanes and the odd
 // lanes apart. This keeps the low 32 bits of each, and puts the lanes back in order.
 pub inline fn woven(even: [Int; width / 2], odd: [Int; width / 2]) -> [i32; width] {
+  claim every k in 0..width / 2 {
+    result[2 * k] == i32.wrap(even[k]) and result[2 * k + 1] == i32.wrap(odd[k])
+  }
+
   var row = [i32(0); width]
   for k in 0..width / 2 {
     row[2 * k] = i32.wrap(even[k])

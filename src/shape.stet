@@ -12,6 +12,9 @@ const denominators = [-5040, 720, -240, 144, -144, 240, -720, 5040]
 // How many extra points a shape has at each end.
 pub const margin = 8
 
+// This isn't a type's `where`, since testing it would slow packing by 7%.
+spec fn is_weight(n: Int) -> Bool { -(1 << weight_bits) <= n <= 2 << weight_bits }
+
 type Fraction = Int where 0 <= it < ticks_per_sample
 
 // How far into its cycle a shape is read from. The phases of a supply are a third of a cycle apart.
@@ -93,14 +96,37 @@ inline fn interpolate(points: [i32], position: Size, count: Size, edit out: [i32
   for at in 0..count by rows.width { rows.store(edit out, at, blend(points, first + at, weights)) }
 }
 
+// Half a step, for rounding, plus the first `count` points from `first` times their weights. Its
+// numbers have no limit.
+spec fn exact_sum(points: [i32], first: Int, weights: [i32; taps], count: Int) -> Int {
+  require 0 <= count <= taps, 0 <= first <= points.size - taps
+  require every weight in weights { is_weight(weight) }
+
+  claim -count * (1 << 60) <= result <= (1 << 27) + count * ((1 << 60) - (1 << 29))
+
+  if count == 0 { return 1 << (weight_bits - 1) }
+  exact_sum(points, first, weights, count - 1) + Int(weights[count - 1]) * points[first + count - 1]
+}
+
 // A row of values, each from the eight points that start at its own place after `first`. An
 // overshoot of a full-scale 32-bit signal wraps, which only makes for a poor prediction.
 inline fn blend(points: [i32], first: Size, weights: [i32; taps]) -> [i32; rows.width] {
-  window = points[first..first + rows.width + taps]
+  require first + rows.width + taps <= points.size
+  proved require every weight in weights { is_weight(weight) }
 
-  // The sizes of the weights add up to less than two, so these sums stay within 2^60.
+  // No sum wraps, so every machine gets the formula's own integers.
+  claim every k in 0..rows.width {
+    result[k] == i32.wrap(exact_sum(points, first + k, weights, taps) >> weight_bits)
+  }
+
+  window = points[first..first + rows.width + taps]
   var even = [1 << (weight_bits - 1); 8], odd = copy even
   for pair in 0..taps / 2 {
+    invariant every k in 0..8 {
+      even[k] == exact_sum(points, first + 2 * k, weights, 2 * pair)
+        and odd[k] == exact_sum(points, first + 2 * k + 1, weights, 2 * pair)
+    }
+
     (here, next) = (rows.load(window, 2 * pair), rows.load(window, 2 * pair + 2))
     (a, b) = (Int(weights[2 * pair]), Int(weights[2 * pair + 1]))
     for k in 0..8 {
@@ -122,6 +148,9 @@ inline fn blend(points: [i32], first: Size, weights: [i32; taps]) -> [i32; rows.
 // A tap's weight is the product of the distances to all the other taps, over its denominator. The
 // products are built up from both ends, with 24 bits after the point.
 inline fn weights_at(fraction: Fraction) -> [i32; taps] {
+  claim every weight in result { is_weight(weight) }
+  claim never panics
+
   position = taps_before * ticks_per_sample + fraction
   var earlier = [1 << 24; taps], later = [1 << 24; taps]
   for tap in 1..taps {
@@ -130,6 +159,15 @@ inline fn weights_at(fraction: Fraction) -> [i32; taps] {
     later[mirror - 1] = (later[mirror] * (position - mirror * ticks_per_sample)) >> tick_bits
   }
 
+  // The middle taps' products are only small enough when they're bounded an eighth at a time.
+  prove -(240 << 48) <= earlier[2] * later[2] <= 240 << 48 by { cases fraction / 8192 }
+  prove 0 <= earlier[3] * later[3] <= 288 << 48 by { cases fraction / 8192 }
+  prove -(288 << 48) <= earlier[4] * later[4] <= 0 by { cases fraction / 8192 }
+  prove -(240 << 48) <= earlier[5] * later[5] <= 240 << 48 by { cases fraction / 8192 }
+  prove -(720 << 48) <= earlier[1] * later[1] <= 720 << 48
+  prove -(720 << 48) <= earlier[6] * later[6] <= 720 << 48
+  prove -(720 << 48) <= earlier[0] * later[0] <= 720 << 48
+  prove -(720 << 48) <= earlier[7] * later[7] <= 720 << 48
   var weights = [i32(0); taps]
   for tap in 0..taps {
     weights[tap] = i32((earlier[tap] * later[tap] / denominators[tap]) >> (48 - weight_bits))
