@@ -1,3 +1,4 @@
+import math { tau }
 import random
 import ./demo { Demo }
 import ./library
@@ -78,25 +79,102 @@ test "low bits that the converter never sets cost nothing" {
   expect round_trip(Layout { bits: 32 }, wide) == round_trip(Layout {}, narrow)
 }
 
-// At this rate, harmonics fold over and change from cycle to cycle, so shapes are often replaced.
-test "both ends have the same libraries after every cycle" {
-  frames = Demo { rate: 800 }.frames(11_600, 1_600)
-  lengths = tracker.track(Layout {}, frames).lengths
-  format = format_for(Layout {}, frames, false)
+// Codes and decodes each cycle in turn, and compares all that the two ends then hold. Returns how
+// the cycles were coded, and how many shapes were replaced, at the least.
+fn keep_in_step(format: Format, frames: [u8], lengths: [Length]) -> (Tally, Int) {
   var packer = State.new(format), unpacker = State.new(format)
   var packing = Scratch {}, unpacking = Scratch {}, tally = Tally {}, replacements = 0
   for length in lengths {
-    was_full = packer.model.shape_count(3) == library.capacity
+    full = List
+      .filled_by(channel_count, channel => packer.model.shape_count(channel))
+      .count(shapes => shapes == library.capacity)
     before = tally
     var out = Writer.new()
     packer.encode_cycle(length, frames, edit packing, edit out)
     bytes = out.finish()
     var input = Reader { bytes }
-    _ = unpacker.decode_cycle(edit input, frames.size / 12, edit unpacking, edit tally)
+    frame_count = frames.size / format.layout.frame_size()
+    _ = unpacker.decode_cycle(edit input, frame_count, edit unpacking, edit tally)
     expect unpacker == packer
-    if was_full and tally.shape == before.shape { replacements += 1 }
+    replacements += max(full - (tally.shape - before.shape), 0)
+
+    // What's left in the room after a cycle mustn't matter, so each cycle finds junk there.
+    unpacking.errors.fill(0xdead_beef)
+    unpacking.predicted.fill(i32.max_value())
+    for slot in 0..channel_count { unpacking.columns.column(slot).fill(i32.min_value()) }
   }
 
+  (tally, replacements)
+}
+
+// At this rate, harmonics fold over and change from cycle to cycle, so shapes are often replaced.
+test "both ends have the same libraries after every cycle" {
+  frames = Demo { rate: 800 }.frames(11_600, 1_600)
+  lengths = tracker.track(Layout {}, frames).lengths
+  (tally, replacements) = keep_in_step(format_for(Layout {}, frames, false), frames, lengths)
+  expect replacements > 0
+  expect tally.previous > 0 and tally.shape > 0 and tally.neighbor > 0
+}
+
+// Each channel switches among more loads than its library holds, with spikes, outages and junk.
+// Cycles mostly keep their length, but may jump, and the last one may be cut short.
+fn any_recording(layout: Layout, seed: u32) -> (List<u8>, List<Length>) {
+  var rng = random.new(seed), frames = List<u8>(), lengths = List<Length>()
+  var next = Cycle { start: 0, length: (12 + rng.below(40)) << 16 }, loads = [0; channel_count]
+  unused = if rng.chance(0.3) { rng.below(layout.bits - 4) } else { 0 }
+  peak = F64(1 << (layout.bits - unused - 2))
+  for _ in 0..40 {
+    count = next.sample_count()
+    frames.grow_by(count * layout.frame_size(), 0)
+    for channel, edit load in loads {
+      if rng.chance(0.3) { load = rng.below(12) }
+      var samples = List.filled_by(count, i => {
+        angle = tau * F64(next.lead() + (i << 16)) / F64(next.length)
+        wave = (angle * F64(1 + load % 4) + F64(load)).sin() + 0.001 * rng.normal()
+        i32((peak * wave).to_int() else panic("it's within full scale"))
+      })
+
+      at = rng.below(count)
+      match rng.below(20) {
+        0 => samples[at] = i32.max_value()
+        1 => samples[at..].fill(0)
+        2 => samples.fill(0)
+        3 => for edit sample in samples[at..] { sample = i32.wrap(rng.below(1 << 32)) }
+        else => {}
+      }
+
+      layout.store(
+        edit frames,
+        channel,
+        next.first_sample(),
+        samples.map(sample => sample <<% unused),
+      )
+    }
+
+    lengths.push(next.length)
+    next = next.next(
+      if rng.chance(0.05) { (12 << 16) + rng.below(70 << 16) } else { next.length + rng.below(999) }
+    )
+  }
+
+  frames.truncate(frames.size - rng.below(12) * layout.frame_size())
+  (frames, lengths)
+}
+
+test "both ends stay in step on any loads, disturbances, cycle lengths and layouts" (
+  layout: Layout,
+  is_reversed: Bool,
+  seed: u32,
+) {
+  (frames, lengths) = any_recording(layout, seed)
+  _ = keep_in_step(format_for(layout, frames, is_reversed), frames, lengths)
+  _ = round_trip(layout, frames)
+}
+
+test "those recordings fill the libraries, and use every kind of source, at each sample size" {
+  layout = Layout { bits: each(16, 24, 32) }
+  (frames, lengths) = any_recording(layout, 1)
+  (tally, replacements) = keep_in_step(format_for(layout, frames, false), frames, lengths)
   expect replacements > 0
   expect tally.previous > 0 and tally.shape > 0 and tally.neighbor > 0
 }
