@@ -2,14 +2,15 @@ import math { tau }
 import random
 import ./adjustment { Adjustment }
 import ./cycle { ticks_per_sample }
+import ./layout
 import ./plain
 
 // A supply with 64.3 samples in each cycle, whose cycles are coded as they're made.
 type Bench { model: Model, cycle: Cycle, noise: random.Rng, search: Search = Search.new() }
 
-fn Bench.new(is_reversed: Bool = false) -> Bench {
+fn Bench.new(is_reversed: Bool = false, extra_bits: model.ExtraBits = 4) -> Bench {
   cycle = Cycle { start: 0, length: 643 * ticks_per_sample / 10 }
-  Bench { model: Model.new(4, is_reversed), cycle, noise: random.new(1) }
+  Bench { model: Model.new(extra_bits, is_reversed), cycle, noise: random.new(1) }
 }
 
 // Each load has a different harmonic.
@@ -130,6 +131,54 @@ test "no source writes fewer bits than the choice, through switches, spikes, out
       _ = bench.code_samples(channel, samples, rng.below(33))
     }
 
+    bench.cycle = bench.cycle.next(bench.cycle.length)
+  }
+}
+
+// Makes a 16-bit sample into a wider one, with noise in the new bits.
+fn widened(sample: i32, bits: Int, edit rng: random.Rng) -> i32 {
+  (sample <<% (bits - 16)) +% i32(rng.below(1 << (bits - 16)))
+}
+
+test "no source writes fewer bits than the choice, on every channel and at every sample size" (
+  seed: u32,
+  is_reversed: Bool,
+  extra_bits: model.ExtraBits,
+  bits: layout.Bits,
+) {
+  var rng = random.new(seed), bench = Bench.new(is_reversed, extra_bits)
+  bench.cycle.length = (12 << 16) + rng.below(90 << 16)
+  for _ in 0..4 {
+    for channel in 0..6 {
+      var samples = bench.samples(rng.below(3), channel % 3)
+      for edit sample in samples { sample = widened(sample, bits, edit rng) }
+      if rng.chance(0.3) {
+        samples[rng.below(samples.size)] = i32((1 << (bits - 1)) - 1)
+      }
+
+      _ = bench.code_samples(
+        channel,
+        samples[..if rng.chance(0.1) { 1 + rng.below(12) } else { samples.size }],
+        rng.below(33),
+      )
+    }
+
+    bench.cycle = bench.cycle.next(bench.cycle.length)
+  }
+}
+
+test "no source writes fewer bits than the choice, in cycles of many batches" {
+  (length, bits) = each((513, 16), (1_280, 24), (4_097, 32), (cycle.longest - 1, 16))
+  var rng = random.new(length), bench = Bench.new()
+  bench.cycle.length = length * ticks_per_sample + 40_000
+  for load in [3, 5, 3] {
+    var samples = bench.samples(load, 0)
+    for edit sample in samples { sample = widened(sample, bits, edit rng) }
+    for _ in 0..load - 3 {
+      samples[rng.below(samples.size)] = i32((1 << (bits - 1)) - 1)
+    }
+
+    _ = bench.code_samples(0, samples, rng.below(33))
     bench.cycle = bench.cycle.next(bench.cycle.length)
   }
 }
