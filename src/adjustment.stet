@@ -2,7 +2,7 @@
 //
 // The packer finds them in fit.stet. They're written to the file as integers, and both ends apply
 // them in integers.
-import ./bits { Malformed, Reader, Writer }
+import ./bits { Malformed, Reader, Writer, field }
 import ./numbers
 import ./rows
 
@@ -36,11 +36,38 @@ pub inline fn Adjustment.size(self) -> Int {
   if @is_none() { 1 } else { size }
 }
 
+// The bits of the first `count` terms.
+spec fn Adjustment.terms_code(self, count: Int) -> [Int] {
+  require 0 <= count <= term_count
+
+  if count == 0 {
+    []
+  } else {
+    @terms_code(count - 1) + numbers.code(numbers.zigzag(@terms[count - 1]))
+  }
+}
+
+pub spec fn Adjustment.code(self) -> [Int] {
+  opaque
+
+  claim result.size == @size() by { unfold @terms_code(term_count) 6 }
+
+  if @is_none() { return field(0, 1) }
+  field(1, 1) + field(u64(@coarseness), coarseness_bits) + @terms_code(term_count)
+}
+
 pub fn Adjustment.write(self, edit out: Writer) {
+  claim out.written() == (old out).written() + @code()
+
   out.put(u64(Int(not @is_none())), 1)
   if @is_none() { return }
   out.put(u64(@coarseness), coarseness_bits)
-  for term in @terms { numbers.write_signed(edit out, term) }
+  spec before = out.written()
+  for i, term in @terms {
+    invariant out.written() == before + @terms_code(i)
+
+    numbers.write_signed(edit out, term)
+  }
 }
 
 pub fn read(edit input: Reader) -> Adjustment {

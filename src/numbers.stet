@@ -2,7 +2,7 @@
 //
 // A number n is written as an exponential Golomb code: if n + 1 has w + 1 bits, then w zeros, a
 // one, and the low w bits of n + 1. So 0 takes one bit, 1 and 2 take three, and 3 to 6 take five.
-import ./bits { Malformed, Reader, Writer }
+import ./bits { Malformed, Reader, Writer, field }
 
 // Maps 0, -1, 1, -2, 2… to 0, 1, 2, 3, 4…
 pub inline fn zigzag(n: i32) -> u32 {
@@ -17,14 +17,39 @@ pub inline fn unzigzag(code: u32) -> i32 { i32.wrap((code >> 1) ^ (u32(0) -% (co
 // How many bits `write` takes.
 pub inline fn size(n: u32) -> Int { 2 * (Int(n) + 1).bit_width() - 1 }
 
-// Passes the code to `put`, as two fields.
-pub inline fn code(n: u32, put: fn(u64, bits.Width)) {
-  width = (Int(n) + 1).bit_width() - 1
-  put(u64(1) << width, width + 1)
-  put((u64(n) + 1) ^ (u64(1) << width), width)
+// That many zeros, and a one.
+pub spec fn unary(zeros: Int) -> [Int] {
+  require 0 <= zeros < 64
+
+  field(u64(1) << zeros, zeros + 1)
 }
 
-pub fn write(edit out: Writer, n: u32) { out.put_many(9, put => code(n, put)) }
+pub spec fn code(n: u32) -> [Int] {
+  opaque
+
+  claim result.size == size(n)
+
+  width = (Int(n) + 1).bit_width() - 1
+  unary(width) + field(u64(Int(n) + 1 - (1 << width)), width)
+}
+
+// Writes a number that there's room for.
+pub inline fn add(edit out: Writer, n: u32) {
+  claim out.written() == (old out).written() + code(n)
+
+  width = (Int(n) + 1).bit_width() - 1
+  prove (u64(n) + 1) ^ (u64(1) << width) == Int(n) + 1 - (1 << width)
+  proof unfold code(n)
+  out.add(u64(1) << width, width + 1)
+  out.add((u64(n) + 1) ^ (u64(1) << width), width)
+}
+
+pub fn write(edit out: Writer, n: u32) {
+  claim out.written() == (old out).written() + code(n)
+
+  out.reserve(9)
+  add(edit out, n)
+}
 
 pub inline fn read(edit input: Reader) -> u32 {
   word = input.peek()
@@ -49,6 +74,10 @@ fn read_long(edit input: Reader, width: Size) -> u32 {
 
 pub inline fn signed_size(n: i32) -> Int { size(zigzag(n)) }
 
-pub fn write_signed(edit out: Writer, n: i32) { write(edit out, zigzag(n)) }
+pub fn write_signed(edit out: Writer, n: i32) {
+  claim out.written() == (old out).written() + code(zigzag(n))
+
+  write(edit out, zigzag(n))
+}
 
 pub inline fn read_signed(edit input: Reader) -> i32 { unzigzag(read(edit input)) }

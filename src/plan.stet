@@ -87,7 +87,15 @@ pub inline fn header_size(source: Source, adjustment_size: Int, differences: Dif
 
 pub inline fn Header.size(self) -> Int { header_size(@source, @adjustment.size(), @differences) }
 
+pub spec fn Header.code(self) -> [Int] {
+  claim result.size == @size()
+
+  numbers.code(source_number(@source)) + @adjustment.code() + numbers.code(u32(@differences))
+}
+
 pub fn Header.write(self, edit out: Writer) {
+  claim out.written() == (old out).written() + @code()
+
   numbers.write(edit out, source_number(@source))
   @adjustment.write(edit out)
   numbers.write(edit out, u32(@differences))

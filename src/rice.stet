@@ -11,15 +11,17 @@
 // The escapes keep a spike from costing thousands of bits. The parts are kept apart so that the
 // reader never has to wait for one code's length to find the next.
 import masks
-import ./bits { Malformed, Reader, Width, Writer }
+import ./bits { Malformed, Reader, Writer, field }
 import ./numbers
 import ./rows
+
+part proofs/rice_writing
 
 pub const group_size = 32
 pub const escape = 16
 
 pub type Level = Int where 0 <= it <= 32
-type LowBits = Int where 0 <= it < 32
+pub type LowBits = Int where 0 <= it < 32
 
 // How many bits one error takes.
 pub fn code_size(error: u32, low: LowBits) -> Int {
@@ -27,51 +29,173 @@ pub fn code_size(error: u32, low: LowBits) -> Int {
   if high < escape { low + high + 1 } else { low + escape + 1 + numbers.size(high - escape) }
 }
 
+// Each error has its bits in three parts of its group.
+pub type Part = low_bits | high_part | escape_part
+
+pub spec fn part_of(kind: Part, error: u32, low: LowBits) -> [Int] {
+  match kind {
+    :low_bits => field(u64(error) & ((u64(1) << low) - 1), low)
+    :high_part => numbers.unary(min(Int(error >> low), escape))
+    :escape_part => if error >> low >= escape { numbers.code((error >> low) - escape) } else { [] }
+  }
+}
+
+// All the bits that are written for an error.
+spec fn error_code(error: u32, low: LowBits) -> [Int] {
+  part_of(:low_bits, error, low)
+    + part_of(:high_part, error, low)
+    + part_of(:escape_part, error, low)
+}
+
 pub proof fn smaller_errors_are_no_longer(small: u32, large: u32, low: LowBits) {
   require small <= large
 
   claim code_size(small, low) <= code_size(large, low)
+  claim error_code(small, low).size <= error_code(large, low).size
+}
+
+// One part of each of the first `count` errors.
+pub spec fn parts(kind: Part, group: [u32], low: LowBits, count: Int) -> [Int] {
+  require 0 <= count <= group.size
+
+  if count == 0 { return [] }
+  parts(kind, group, low, count - 1) + part_of(kind, group[count - 1], low)
+}
+
+pub spec fn errors_code(group: [u32], low: LowBits) -> [Int] {
+  parts(:low_bits, group, low, group.size)
+    + parts(:high_part, group, low, group.size)
+    + parts(:escape_part, group, low, group.size)
+}
+
+pub spec fn group_code(group: [u32], level: Level, last: Level) -> [Int] {
+  opaque
+  numbers.code(numbers.zigzag(i32(level - last)))
+    + if level == 0 { [] } else { errors_code(group, level - 1) }
+}
+
+pub spec fn group_bits(group: [u32], level: Level, last: Level) -> Int {
+  numbers.signed_size(i32(level - last))
+    + if level == 0 { 0 } else { group.sum(error => code_size(error, level - 1)) }
+}
+
+pub spec fn groups_in(count: Int) -> Int { (count + group_size - 1) / group_size }
+
+pub spec fn group_at(errors: [u32], g: Int) -> [u32] {
+  require 0 <= g < groups_in(errors.size)
+
+  errors[g * group_size..min((g + 1) * group_size, errors.size)]
+}
+
+// The level once `g` groups have been coded.
+pub spec fn level_after(levels: [i32], start: Level, g: Int) -> Level {
+  if 0 < g <= levels.size and 0 <= levels[g - 1] <= 32 { Int(levels[g - 1]) } else { start }
+}
+
+// The bits of the first `count` groups.
+pub spec fn code(errors: [u32], levels: [i32], start: Level, count: Int) -> [Int] {
+  require 0 <= count <= groups_in(errors.size)
+
+  if count == 0 { return [] }
+  (last, level) = (level_after(levels, start, count - 1), level_after(levels, start, count))
+  code(errors, levels, start, count - 1) + group_code(group_at(errors, count - 1), level, last)
+}
+
+// How many bits those take. Every error counts as its `code_size`.
+pub spec fn size(errors: [u32], levels: [i32], start: Level, count: Int) -> Int {
+  require 0 <= count <= groups_in(errors.size)
+
+  if count == 0 { return 0 }
+  (last, level) = (level_after(levels, start, count - 1), level_after(levels, start, count))
+  size(errors, levels, start, count - 1) + group_bits(group_at(errors, count - 1), level, last)
 }
 
 // Writes each group at its own level.
 pub simd fn write(edit out: Writer, errors: [u32], levels: [i32], edit level: Level) {
-  for g, group in errors.chunks(group_size) {
+  claim out.written()
+    == (old out).written() + code(errors, levels, old level, groups_in(errors.size))
+  claim out.written().size
+    == (old out).written().size + size(errors, levels, old level, groups_in(errors.size))
+  claim level == level_after(levels, old level, groups_in(errors.size))
+
+  proof size_is_written(errors, levels, level, groups_in(errors.size))
+  for g in 0..errors.size.ceil_div(group_size) {
+    invariant out.written() == (old out).written() + code(errors, levels, old level, g)
+    invariant level == level_after(levels, old level, g)
+
     chosen: Level = levels[g]
-    change = numbers.zigzag(i32(chosen - level))
+    write_group(
+      edit out,
+      errors[g * group_size..min((g + 1) * group_size, errors.size)],
+      chosen,
+      level,
+    )
     level = chosen
-    out.put_many(most_group_bytes, put => {
-      if change == 0 { put(1, 1) } else { numbers.code(change, put) }
-      if chosen > 0 and not write_usual(group, chosen - 1, put) {
-        write_any(group, chosen - 1, put)
-      }
-    })
+  }
+}
+
+inline fn write_group(edit out: Writer, group: [u32], level: Level, last: Level) {
+  claim out.written() == (old out).written() + group_code(group, level, last)
+
+  out.reserve(most_group_bytes)
+  change = numbers.zigzag(i32(level - last))
+  prove numbers.code(0) == field(1, 1) by { unfold numbers.code(0) }
+  if change == 0 { out.add(1, 1) } else { numbers.add(edit out, change) }
+  if level > 0 and not write_usual(edit out, group, level - 1) {
+    write_any(edit out, group, level - 1)
   }
 }
 
 // No error takes more than 12 bytes, and the level takes two.
 const most_group_bytes = 12 * group_size + 2
 
-inline fn write_any(group: [u32], low: LowBits, put: fn(u64, Width)) {
-  for error in group { put(u64(error) & ((u64(1) << low) - 1), low) }
-  for error in group {
-    zeros = min(Int(error >> low), escape)
-    put(u64(1) << zeros, zeros + 1)
+inline fn write_any(edit out: Writer, group: [u32], low: LowBits) {
+  claim out.written() == (old out).written() + errors_code(group, low)
+
+  for i, error in group {
+    invariant out.written() == (old out).written() + parts(:low_bits, group, low, i)
+
+    out.add(u64(error) & ((u64(1) << low) - 1), low)
   }
 
-  for error in group {
-    if error >> low >= escape { numbers.code((error >> low) - escape, put) }
+  spec with_lows = out.written()
+  for i, error in group {
+    invariant out.written() == with_lows + parts(:high_part, group, low, i)
+
+    zeros = min(Int(error >> low), escape)
+    out.add(u64(1) << zeros, zeros + 1)
+  }
+
+  spec with_highs = out.written()
+  for i, error in group {
+    invariant out.written() == with_highs + parts(:escape_part, group, low, i)
+
+    if error >> low >= escape { numbers.add(edit out, (error >> low) - escape) }
   }
 }
 
-// Writes a whole group of short codes, four or eight to a field. If it's any other kind of group,
-// this writes nothing and returns false.
-inline fn write_usual(group: [u32], low: LowBits, put: fn(u64, Width)) -> Bool {
-  if group.size != group_size or 4 * low > bits.widest { return false }
+// Lane k joins the four errors from 4 * k. Their high parts take `sizes` bits.
+data Fours { lows: [u64; 8], highs: [u64; 8], sizes: [u64; 8], any_high: [u64; 8] }
 
-  // Lane k joins the four errors from 4 * k.
+inline fn fours(group: [u32], low: LowBits) -> Fours {
+  proved require group.size == group_size
+
+  claim every k in 0..8 {
+    result.lows[k] == joined(group, low, 4 * k, 4).lows
+      and result.highs[k] == joined(group, low, 4 * k, 4).highs
+      and result.sizes[k] == joined(group, low, 4 * k, 4).size
+      and result.any_high[k] == joined(group, low, 4 * k, 4).any_high
+  }
+
   errors = rows.joined(rows.load(group, 0), rows.load(group, rows.width))
+  prove every i in 0..group_size { errors[i] == group[i] }
   var lows = [u64(0); 8], highs = [u64(0); 8], sizes = [u64(0); 8], any_high = [u64(0); 8]
   for j in 0..4 {
+    invariant every k in 0..8 { lows[k] == joined(group, low, 4 * k, j).lows }
+    invariant every k in 0..8 { highs[k] == joined(group, low, 4 * k, j).highs }
+    invariant every k in 0..8 { sizes[k] == joined(group, low, 4 * k, j).size }
+    invariant every k in 0..8 { any_high[k] == joined(group, low, 4 * k, j).any_high }
+
     for k in 0..8 {
       error = u64(errors[4 * k + j])
       lows[k] |= (error & ((u64(1) << low) - 1)) <<% ((j * low) & 63)
@@ -82,23 +206,53 @@ inline fn write_usual(group: [u32], low: LowBits, put: fn(u64, Width)) -> Bool {
     }
   }
 
+  Fours { lows, highs, sizes, any_high }
+}
+
+// Writes a whole group of short codes, four or eight to a field. If it's any other kind of group,
+// this writes nothing and returns false.
+inline fn write_usual(edit out: Writer, group: [u32], low: LowBits) -> Bool {
+  claim out.written() == (old out).written() + if result { errors_code(group, low) } else { [] }
+
+  if group.size != group_size or 4 * low > bits.widest { return false }
+
+  Fours { lows, highs, sizes, any_high } = fours(group, low)
   var unusual = u8(0)
   for k in 0..8 {
+    invariant if unusual == 0 {
+      every lane in 0..k { any_high[lane] < escape and sizes[lane] <= 28 }
+    }
+
     unusual |= if (any_high[k] >= escape) | (sizes[k] > 28) { u8(1) << k } else { 0 }
   }
 
   if unusual != 0 { return false }
 
   if 8 * low <= bits.widest {
-    for k in 0..4 { put(lows[2 * k] | (lows[2 * k + 1] <<% (4 * low)), 8 * low) }
+    for k in 0..4 {
+      invariant out.written() == (old out).written() + parts(:low_bits, group, low, 8 * k)
+
+      proof eight_lows_join(group, low, 8 * k)
+      out.add(lows[2 * k] | (lows[2 * k + 1] <<% (4 * low)), 8 * low)
+    }
   } else {
-    for k in 0..8 { put(lows[k], 4 * low) }
+    for k in 0..8 {
+      invariant out.written() == (old out).written() + parts(:low_bits, group, low, 4 * k)
+
+      proof lows_join(group, low, 4 * k, 4)
+      out.add(lows[k], 4 * low)
+    }
   }
 
   // Each of the sizes is at most 28.
+  spec with_lows = out.written()
   for k in 0..4 {
+    invariant out.written() == with_lows + parts(:high_part, group, low, 8 * k)
+    invariant parts(:escape_part, group, low, 8 * k) == []
+
     (first, second) = (Int(sizes[2 * k]), Int(sizes[2 * k + 1]))
-    put(highs[2 * k] | (highs[2 * k + 1] <<% first), first + second)
+    proof eight_highs_join(group, low, 8 * k)
+    out.add(highs[2 * k] | (highs[2 * k + 1] <<% first), first + second)
   }
 
   true

@@ -2,7 +2,7 @@ import random
 import cursor/low_bits
 import ./plain
 
-fn size(errors: [u32], start: Level) -> Int { plain.settled(errors, start).1 }
+fn counted(errors: [u32], start: Level) -> Int { plain.settled(errors, start).1 }
 
 fn written(errors: [u32], start: Level) -> List<u8> {
   var out = Writer.new(), level: Level = start
@@ -42,12 +42,12 @@ fn plain_read(bytes: [u8], count: Size, start: Level) -> List<u32> {
 
 fn check(errors: [u32], start: Level) {
   bytes = written(errors, start)
-  expect read_back(bytes, errors.size, start) == (copy errors, size(errors, start))
+  expect read_back(bytes, errors.size, start) == (copy errors, counted(errors, start))
 
   // The reader takes its quick path only where more bytes follow, whatever they are.
   for junk in [u8(0), 0x55, 0xff] {
     followed = bytes + List.filled(200, junk)
-    expect read_back(followed, errors.size, start) == (copy errors, size(errors, start))
+    expect read_back(followed, errors.size, start) == (copy errors, counted(errors, start))
   }
 
   expect plain_read(bytes, errors.size, start) == errors

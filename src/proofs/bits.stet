@@ -1,0 +1,52 @@
+part of bits
+
+proof fn storing_adds_field(
+  before: [u8],
+  after: [u8],
+  filled: Int,
+  word: u64,
+  pending: Pending,
+  value: u64,
+  width: Width,
+) {
+  spec joined = word | (value <<% pending)
+  spec total = pending + width
+
+  require word >> pending == 0, value >> width == 0
+  require before.size == after.size, has_le64(after, filled, joined)
+  require after[..filled] == before[..filled], pending == 0 or before[filled] == word
+
+  claim first_bits(after, 8 * filled + total)
+    == first_bits(before, 8 * filled + pending) + field(value, width)
+  claim (joined >> (total & 56)) >> (total & 7) == 0
+  claim after[filled + (total >> 3)] == joined >> (total & 56)
+
+  low_bits.stored_word_matches(joined, after, filled)
+  prove every i in 0..8 * filled { bit_at(after, i) == bit_at(before, i) }
+  prove every i in 0..pending { has_bit(joined, i) == has_bit(word, i) }
+  prove every i in 0..width { has_bit(joined, pending + i) == has_bit(value, i) }
+  prove every i in 0..pending {
+    bit_at(after, 8 * filled + i) == bit_at(before, 8 * filled + i)
+  }
+
+  prove every i in 0..width {
+    bit_at(after, 8 * filled + pending + i) == Int(has_bit(value, i))
+  }
+
+  prove joined >> total == 0
+  prove after[filled + (total >> 3)] == joined >> (total & 56) by { cases total >> 3 }
+}
+
+pub proof fn fields_join(first: u64, first_width: Int, second: u64, second_width: Int) {
+  require 0 <= first_width, 0 <= second_width, first_width + second_width < 64
+  require first >> first_width == 0, second >> second_width == 0
+
+  spec both = first | (second <<% first_width)
+
+  claim both >> (first_width + second_width) == 0
+  claim field(both, first_width + second_width)
+    == field(first, first_width) + field(second, second_width)
+
+  prove every i in 0..first_width { has_bit(both, i) == has_bit(first, i) }
+  prove every i in 0..second_width { has_bit(both, first_width + i) == has_bit(second, i) }
+}
