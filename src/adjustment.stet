@@ -2,9 +2,12 @@
 //
 // The packer finds them in fit.stet. They're written to the file as integers, and both ends apply
 // them in integers.
-import ./bits { Malformed, Reader, Writer, field }
+import cursor/low_bits { number_at }
+import ./bits { Malformed, Reader, Writer, field, has }
 import ./numbers
 import ./rows
+
+part proofs/adjustment
 
 // The terms, in order:
 //   gain     a multiple of the shape, for a dip or a change of load
@@ -70,10 +73,41 @@ pub fn Adjustment.write(self, edit out: Writer) {
   }
 }
 
+// The coarseness isn't written if there are no terms, and then it makes no difference.
+pub spec fn Adjustment.is_like(self, other: Adjustment) -> Bool {
+  @terms == other.terms and (@coarseness == other.coarseness or @is_none())
+}
+
 pub fn read(edit input: Reader) -> Adjustment {
+  claim input.bytes == old input.bytes
+  claim every sent: Adjustment {
+    if has(input.bytes, old input.position, sent.code()) {
+      succeeds and result.is_like(sent) and input.position == old input.position + sent.size()
+    }
+  }
+
+  spec (bytes, start) = (input.bytes, input.position)
+  prove every sent: Adjustment {
+    if has(bytes, start, sent.code()) { sent.is_laid_out(bytes, start) }
+  } by {
+    code_is_laid_out(sent, bytes, start)
+  }
+
   if input.unsigned(1) == 0 { return Adjustment {} }
   var adjustment = Adjustment { coarseness: input.unsigned(coarseness_bits) }
-  for edit term in adjustment.terms { term = numbers.read_signed(edit input) }
+  for i in 0..term_count {
+    invariant input.bytes == bytes
+    invariant every sent: Adjustment {
+      if has(bytes, start, sent.code()) {
+        input.position == start + 6 + sent.terms_code(i).size
+          and adjustment.coarseness == sent.coarseness
+          and every done in 0..i { adjustment.terms[done] == sent.terms[done] }
+      }
+    }
+
+    adjustment.terms[i] = numbers.read_signed(edit input)
+  }
+
   adjustment
 }
 

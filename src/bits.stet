@@ -1,7 +1,7 @@
 // Reads and writes fields of a few bits, from the lowest bit of each byte. Both move a whole word
 // at a time, and leave their bytes in view so that rice.stet can move whole rows.
 
-import cursor/low_bits { bit_at, word_at, word_matches }
+import cursor/low_bits { bit_at, number_at, word_matches }
 
 part proofs/bits
 
@@ -30,6 +30,10 @@ pub spec fn first_bits(bytes: [u8], count: Int) -> [Int] {
 
 // Whether the bytes have these bits at `position`.
 pub spec fn has(bytes: [u8], position: Int, bits: [Int]) -> Bool {
+  opaque
+
+  claim if result { 0 <= position <= 8 * bytes.size - bits.size }
+
   0 <= position <= 8 * bytes.size - bits.size
     and every i in 0..bits.size { bit_at(bytes, position + i) == bits[i] }
 }
@@ -41,20 +45,34 @@ pub data Malformed {}
 pub const widest = 56
 pub type Width = Int where 0 <= it <= widest
 
-pub data Reader { bytes: [u8], position: Size = 0 }
+pub data Reader { bytes: [u8], position: Size = 0 } where position <= 8 * bytes.size
 
 pub inline fn Reader.remaining(self) -> Int { 8 * @bytes.size - @position }
 
 // At least the next `widest` bits, with zeros for any that are past the end.
 pub inline fn Reader.peek(self) -> u64 {
+  claim word_matches(result, @bytes, @position, 0, widest)
+
   at = @position / 8
-  word = if at + 8 <= @bytes.size { @bytes.load_le64(at) } else { last_word(@bytes[at..]) }
+  word = if at + 8 <= @bytes.size { @bytes.load_le64(at) } else { last_word(@bytes, at) }
+  proof if at + 8 <= @bytes.size { low_bits.load_matches(@bytes, at) }
+  proof low_bits.right_shift_matches(word, @bytes, 8 * at, 64, @position % 8)
   word >> (@position % 8)
 }
 
-fn last_word(bytes: [u8]) -> u64 {
+fn last_word(bytes: [u8], at: Size) -> u64 {
+  require at <= bytes.size < at + 8
+
+  claim word_matches(result, bytes, 8 * at, 0, 64)
+
   var word = u64(0)
-  for byte in reverse bytes { word = (word << 8) | byte }
+  for i in reverse at..bytes.size {
+    invariant every k in 0..8 { byte_of(word, k) == byte_or_zero(bytes, i + k) }
+
+    word = (word <<% 8) | bytes[i]
+  }
+
+  proof low_bits.same_bytes_match(word, bytes, at)
   word
 }
 
@@ -64,7 +82,16 @@ pub inline fn Reader.skip(edit self, count: Size) {
 }
 
 pub inline fn Reader.unsigned(edit self, width: Width) -> Int {
-  value = @peek() & ((u64(1) << width) - 1)
+  claim @bytes == old @bytes and fails == (old @position + width > 8 * @bytes.size)
+  claim if succeeds {
+    @position == old @position + width and 0 <= result < 1 << width
+  }
+
+  claim if succeeds { result == number_at(@bytes, old @position, width) }
+
+  word = @peek()
+  proof low_bits.field_is_number(word, @bytes, @position, 0, width)
+  value = word & ((u64(1) << width) - 1)
   @skip(width)
   Int(value)
 }

@@ -2,7 +2,10 @@
 //
 // A number n is written as an exponential Golomb code: if n + 1 has w + 1 bits, then w zeros, a
 // one, and the low w bits of n + 1. So 0 takes one bit, 1 and 2 take three, and 3 to 6 take five.
-import ./bits { Malformed, Reader, Writer, field }
+import cursor/low_bits { bit_at, number_at, word_matches }
+import ./bits { Malformed, Reader, Writer, field, has }
+
+part proofs/numbers
 
 // Maps 0, -1, 1, -2, 2… to 0, 1, 2, 3, 4…
 pub inline fn zigzag(n: i32) -> u32 {
@@ -52,8 +55,17 @@ pub fn write(edit out: Writer, n: u32) {
 }
 
 pub inline fn read(edit input: Reader) -> u32 {
+  claim input.bytes == old input.bytes
+  claim if succeeds { input.position > old input.position }
+  claim every n: u32 {
+    if has(input.bytes, old input.position, code(n)) {
+      succeeds and result == n and input.position == old input.position + size(n)
+    }
+  }
+
   word = input.peek()
   width = word.trailing_zeros()
+  proof word_has_number(word, input.bytes, input.position)
   if 2 * width + 1 > bits.widest { return read_long(edit input, width) }
   input.skip(2 * width + 1)
   value_in(word, width)
@@ -80,4 +92,13 @@ pub fn write_signed(edit out: Writer, n: i32) {
   write(edit out, zigzag(n))
 }
 
-pub inline fn read_signed(edit input: Reader) -> i32 { unzigzag(read(edit input)) }
+pub inline fn read_signed(edit input: Reader) -> i32 {
+  claim input.bytes == old input.bytes
+  claim every n: i32 {
+    if has(input.bytes, old input.position, code(zigzag(n))) {
+      succeeds and result == n and input.position == old input.position + signed_size(n)
+    }
+  }
+
+  unzigzag(read(edit input))
+}

@@ -6,7 +6,7 @@
 //   number       how many times the errors are differenced, from 0 to 2
 //
 // The errors follow, as in rice.stet.
-import ./bits { Malformed, Reader, Writer }
+import ./bits { Malformed, Reader, Writer, has }
 import ./adjustment { Adjustment }
 import ./library { Rank }
 import ./model { ExtraBits, Rounding, Source }
@@ -101,9 +101,40 @@ pub fn Header.write(self, edit out: Writer) {
   numbers.write(edit out, u32(@differences))
 }
 
+pub spec fn Header.is_like(self, other: Header) -> Bool {
+  @source == other.source
+    and @adjustment.is_like(other.adjustment)
+    and @differences == other.differences
+}
+
+spec fn Header.is_laid_out(self, bytes: [u8], start: Int) -> Bool {
+  after_source = start + numbers.size(source_number(@source))
+  has(bytes, start, numbers.code(source_number(@source)))
+    and has(bytes, after_source, @adjustment.code())
+    and has(bytes, after_source + @adjustment.size(), numbers.code(u32(@differences)))
+}
+
 pub fn read_header(edit input: Reader, shape_count: Size) -> Header {
   // A file can't name a shape that the library doesn't have.
   claim if succeeds and result.source is :shape(rank) { rank < shape_count }
+
+  // It reads back what `write` wrote.
+  claim input.bytes == old input.bytes
+  claim every sent: Header {
+    if has(input.bytes, old input.position, sent.code())
+        and not (sent.source is :shape(rank) and rank >= shape_count) {
+      succeeds and result.is_like(sent) and input.position == old input.position + sent.size()
+    }
+  }
+
+  spec (bytes, start) = (input.bytes, input.position)
+  prove every sent: Header {
+    if has(bytes, start, sent.code()) { sent.is_laid_out(bytes, start) }
+  } by {
+    (first, second) = (numbers.code(source_number(sent.source)), sent.adjustment.code())
+    bits.has_both(bytes, start, first + second, numbers.code(u32(sent.differences)))
+    bits.has_both(bytes, start, first, second)
+  }
 
   source = numbered_source(numbers.read(edit input)) else fail Malformed {}
   if source is :shape(rank) and rank >= shape_count { fail Malformed {} }

@@ -50,3 +50,28 @@ pub proof fn fields_join(first: u64, first_width: Int, second: u64, second_width
   prove every i in 0..first_width { has_bit(both, i) == has_bit(first, i) }
   prove every i in 0..second_width { has_bit(both, first_width + i) == has_bit(second, i) }
 }
+
+pub proof fn has_both(bytes: [u8], position: Int, first: [Int], second: [Int]) {
+  claim has(bytes, position, first + second)
+    == (has(bytes, position, first) and has(bytes, position + first.size, second))
+
+  prove every i in 0..first.size { (first + second)[i] == first[i] }
+  prove every i in 0..second.size { (first + second)[first.size + i] == second[i] }
+}
+
+pub proof fn field_is_number(bytes: [u8], position: Int, value: u64, width: Int) {
+  decreases width
+  require 0 <= width < 64, value >> width == 0, has(bytes, position, field(value, width))
+
+  claim number_at(bytes, position, width) == value
+
+  if width > 0 {
+    prove every i in 0..width - 1 { has_bit(value >> 1, i) == has_bit(value, i + 1) }
+    prove every i in 0..width - 1 {
+      bit_at(bytes, position + 1 + i) == field(value, width)[i + 1]
+    }
+
+    field_is_number(bytes, position + 1, value >> 1, width - 1)
+    prove bit_at(bytes, position) == field(value, width)[0]
+  }
+}
