@@ -11,11 +11,12 @@
 // The escapes keep a spike from costing thousands of bits. The parts are kept apart so that the
 // reader never has to wait for one code's length to find the next.
 import masks
-import ./bits { Malformed, Reader, Writer, field }
+import cursor/low_bits { bit_at, number_at }
+import ./bits { Malformed, Reader, Writer, field, has }
 import ./numbers
 import ./rows
 
-part proofs/rice_writing
+part proofs/rice_reading, proofs/rice_writing
 
 pub const group_size = 32
 pub const escape = 16
@@ -30,11 +31,11 @@ pub fn code_size(error: u32, low: LowBits) -> Int {
 }
 
 // Each error has its bits in three parts of its group.
-pub type Part = low_bits | high_part | escape_part
+pub type Part = low_part | high_part | escape_part
 
 pub spec fn part_of(kind: Part, error: u32, low: LowBits) -> [Int] {
   match kind {
-    :low_bits => field(u64(error) & ((u64(1) << low) - 1), low)
+    :low_part => field(u64(error) & ((u64(1) << low) - 1), low)
     :high_part => numbers.unary(min(Int(error >> low), escape))
     :escape_part => if error >> low >= escape { numbers.code((error >> low) - escape) } else { [] }
   }
@@ -42,7 +43,7 @@ pub spec fn part_of(kind: Part, error: u32, low: LowBits) -> [Int] {
 
 // All the bits that are written for an error.
 spec fn error_code(error: u32, low: LowBits) -> [Int] {
-  part_of(:low_bits, error, low)
+  part_of(:low_part, error, low)
     + part_of(:high_part, error, low)
     + part_of(:escape_part, error, low)
 }
@@ -63,7 +64,7 @@ pub spec fn parts(kind: Part, group: [u32], low: LowBits, count: Int) -> [Int] {
 }
 
 pub spec fn errors_code(group: [u32], low: LowBits) -> [Int] {
-  parts(:low_bits, group, low, group.size)
+  parts(:low_part, group, low, group.size)
     + parts(:high_part, group, low, group.size)
     + parts(:escape_part, group, low, group.size)
 }
@@ -77,6 +78,11 @@ pub spec fn group_code(group: [u32], level: Level, last: Level) -> [Int] {
 pub spec fn group_bits(group: [u32], level: Level, last: Level) -> Int {
   numbers.signed_size(i32(level - last))
     + if level == 0 { 0 } else { group.sum(error => code_size(error, level - 1)) }
+}
+
+// Level 0 has no room for an error.
+pub spec fn fits(group: [u32], level: Level) -> Bool {
+  level > 0 or every error in group { error == 0 }
 }
 
 pub spec fn groups_in(count: Int) -> Int { (count + group_size - 1) / group_size }
@@ -153,7 +159,7 @@ inline fn write_any(edit out: Writer, group: [u32], low: LowBits) {
   claim out.written() == (old out).written() + errors_code(group, low)
 
   for i, error in group {
-    invariant out.written() == (old out).written() + parts(:low_bits, group, low, i)
+    invariant out.written() == (old out).written() + parts(:low_part, group, low, i)
 
     out.add(u64(error) & ((u64(1) << low) - 1), low)
   }
@@ -230,14 +236,14 @@ inline fn write_usual(edit out: Writer, group: [u32], low: LowBits) -> Bool {
 
   if 8 * low <= bits.widest {
     for k in 0..4 {
-      invariant out.written() == (old out).written() + parts(:low_bits, group, low, 8 * k)
+      invariant out.written() == (old out).written() + parts(:low_part, group, low, 8 * k)
 
       proof eight_lows_join(group, low, 8 * k)
       out.add(lows[2 * k] | (lows[2 * k + 1] <<% (4 * low)), 8 * low)
     }
   } else {
     for k in 0..8 {
-      invariant out.written() == (old out).written() + parts(:low_bits, group, low, 4 * k)
+      invariant out.written() == (old out).written() + parts(:low_part, group, low, 4 * k)
 
       proof lows_join(group, low, 4 * k, 4)
       out.add(lows[k], 4 * low)
@@ -398,28 +404,102 @@ inline fn unpack(all_bytes: [u8], place: Place, size: Size, edit group: [u32]) -
   true
 }
 
+// A group as it was written.
+spec data SentGroup { errors: List<u32>, level: Level }
+
+// Whether it's the group of `count` errors at `position`, after one whose level was `last`.
+spec fn SentGroup.is_at(self, bytes: [u8], position: Int, count: Int, last: Level) -> Bool {
+  @errors.size == count
+    and fits(@errors, @level)
+    and has(bytes, position, group_code(@errors, @level, last))
+}
+
 fn read_any(edit input: Reader, edit group: [u32], edit level: Level) {
   require group.size <= group_size
 
-  level = Level.of(level + numbers.read_signed(edit input)) else fail Malformed {}
-  if level == 0 {
-    group.fill(0)
-    return
+  claim input.bytes == old input.bytes
+  claim every sent: SentGroup {
+    if sent.is_at(input.bytes, old input.position, group.size, old level) {
+      succeeds
+        and group == sent.errors
+        and level == sent.level
+        and input.position
+          == old input.position + group_code(sent.errors, sent.level, old level).size
+    }
   }
 
-  low = level - 1
-  for edit error in group { error = u32(input.unsigned(low)) }
+  proof groups_are_laid_out(input.bytes, input.position, group.size, level)
+  level = Level.of(level + numbers.read_signed(edit input)) else fail Malformed {}
+  if level == 0 { group.fill(0) } else { read_errors(edit input, edit group, level - 1) }
+}
 
+inline fn read_errors(edit input: Reader, edit group: [u32], low: LowBits) {
+  require group.size <= group_size
+
+  claim input.bytes == old input.bytes
+  claim every sent: List<u32> {
+    if sent.size == group.size and is_laid_out(input.bytes, old input.position, sent, low) {
+      succeeds
+        and group == sent
+        and input.position == old input.position + errors_code(sent, low).size
+    }
+  }
+
+  spec (bytes, start, count) = (input.bytes, input.position, group.size)
+  for i in 0..group.size {
+    invariant input.bytes == bytes and input.position == start + i * low
+    invariant every done in 0..i { group[done] == number_at(bytes, start + done * low, low) }
+
+    group[i] = u32(input.unsigned(low))
+  }
+
+  spec lows = group
   var highs = [0; group_size]
-  for edit high in highs[..group.size] {
-    high = input.peek().trailing_zeros()
+  for i in 0..group.size {
+    invariant input.bytes == bytes
+    invariant every high in highs { 0 <= high <= escape }
+    invariant every sent: List<u32> {
+      if sent.size == count and is_laid_out(bytes, start, sent, low) {
+        input.position == high_at(start, sent, low, i)
+          and every done in 0..i { highs[done] == min(Int(sent[done] >> low), escape) }
+      }
+    }
+
+    word = input.peek()
+    prove every sent: List<u32> {
+      if sent.size == count and is_laid_out(bytes, start, sent, low) {
+        word.trailing_zeros() == min(Int(sent[i] >> low), escape)
+      }
+    } by {
+      numbers.word_has_unary(word, bytes, input.position, high_at(start, sent, low, i + 1))
+    }
+
+    high = word.trailing_zeros()
     if high > escape { fail Malformed {} }
     input.skip(high + 1)
+    highs[i] = high
   }
 
-  for i, edit error in group {
+  for i in 0..group.size {
+    invariant input.bytes == bytes
+    invariant every later in i..count { group[later] == lows[later] }
+    invariant every sent: List<u32> {
+      if sent.size == count and is_laid_out(bytes, start, sent, low) {
+        input.position == escape_at(start, sent, low, i)
+          and every done in 0..i { group[done] == sent[done] }
+      }
+    }
+
     high = if highs[i] == escape { escape + Int(numbers.read(edit input)) } else { highs[i] }
+    prove every sent: List<u32> {
+      if sent.size == count and is_laid_out(bytes, start, sent, low) {
+        high == sent[i] >> low and high < 1 << (32 - low) and group[i] | u32(high << low) == sent[i]
+      }
+    } by {
+      parts_rejoin(sent[i], low)
+    }
+
     if high >= 1 << (32 - low) { fail Malformed {} }
-    error |= u32(high << low)
+    group[i] |= u32(high << low)
   }
 }

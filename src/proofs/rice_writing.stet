@@ -23,8 +23,8 @@ proof fn lows_join(group: [u32], low: LowBits, first: Int, count: Int) {
   spec lows = joined(group, low, first, count).lows
 
   claim lows >> (count * low) == 0
-  claim parts(:low_bits, group, low, first + count)
-    == parts(:low_bits, group, low, first) + field(lows, count * low)
+  claim parts(:low_part, group, low, first + count)
+    == parts(:low_part, group, low, first) + field(lows, count * low)
 
   if count > 0 {
     lows_join(group, low, first, count - 1)
@@ -45,8 +45,8 @@ proof fn eight_lows_join(group: [u32], low: LowBits, first: Int) {
     joined(group, low, first, 4).lows | (joined(group, low, first + 4, 4).lows <<% (4 * low))
 
   claim both >> (8 * low) == 0
-  claim parts(:low_bits, group, low, first + 8)
-    == parts(:low_bits, group, low, first) + field(both, 8 * low)
+  claim parts(:low_part, group, low, first + 8)
+    == parts(:low_part, group, low, first) + field(both, 8 * low)
 
   lows_join(group, low, first, 4)
   lows_join(group, low, first + 4, 4)
@@ -115,7 +115,7 @@ proof fn eight_highs_join(group: [u32], low: LowBits, first: Int) {
 proof fn parts_add_up(group: [u32], low: LowBits, count: Int) {
   require 0 <= count <= group.size
 
-  claim parts(:low_bits, group, low, count).size
+  claim parts(:low_part, group, low, count).size
       + parts(:high_part, group, low, count).size
       + parts(:escape_part, group, low, count).size
     == group[..count].sum(error => code_size(error, low))
