@@ -16,7 +16,7 @@ import ./bits { Malformed, Reader, Writer, field, has }
 import ./numbers
 import ./rows
 
-part proofs/rice_reading, proofs/rice_writing
+part proofs/rice_locating, proofs/rice_reading, proofs/rice_writing
 
 pub const group_size = 32
 pub const escape = 16
@@ -264,6 +264,25 @@ inline fn write_usual(edit out: Writer, group: [u32], low: LowBits) -> Bool {
   true
 }
 
+// Errors as they were written, with each group's level.
+pub spec data Sent { errors: List<u32>, levels: List<i32> }
+
+// Whether no group with an error has level 0.
+pub spec fn all_fit(errors: [u32], levels: [i32], start: Level) -> Bool {
+  every g in 0..groups_in(errors.size) {
+    fits(group_at(errors, g), level_after(levels, start, g + 1))
+  }
+}
+
+pub spec fn Sent.code(self, start: Level) -> [Int] {
+  code(@errors, @levels, start, groups_in(@errors.size))
+}
+
+// Whether they're the `count` errors at `position`, when the level before them was `start`.
+pub spec fn Sent.is_at(self, bytes: [u8], position: Int, count: Int, start: Level) -> Bool {
+  @errors.size == count and all_fit(@errors, @levels, start) and has(bytes, position, @code(start))
+}
+
 // Fills the first `count` errors with what `write` wrote.
 //
 // Usual groups are read in two passes. The first finds where several of them lie, and the second
@@ -275,16 +294,71 @@ pub simd fn read(
   edit level: Level,
   edit found: Found,
 ) {
+  require errors.size >= count + group_size
+
+  claim input.bytes == old input.bytes
+  claim every sent: Sent {
+    if sent.is_at(input.bytes, old input.position, count, old level) {
+      succeeds
+        and errors[..count] == sent.errors
+        and level == level_after(sent.levels, old level, groups_in(count))
+        and input.position == old input.position + sent.code(old level).size
+    }
+  }
+
+  spec run = Run { bytes: input.bytes, position: input.position, level, count }
   var done: Size = 0
+  spec var groups = 0
   while done < count {
+    invariant input.bytes == run.bytes
+      and done == min(groups * group_size, count)
+      and 0 <= groups <= groups_in(count)
+    invariant run.has_read(groups, errors, input.position, level)
+
     wanted = min(count - done, groups_at_once * group_size)
     located = locate(input, wanted, level, edit found)
+    spec first = groups
     var unpacked: Size = 0
     while unpacked < located {
-      edit group = errors[done..done + group_size]
+      invariant unpacked <= located
+        and groups == first + unpacked
+        and done == min(groups * group_size, count)
+      invariant run.has_read(
+        groups,
+        errors,
+        position_before(found, input.position, unpacked),
+        level_before(found, level, unpacked),
+      )
+
       size = min(count - done, group_size)
-      if not unpack(input.bytes, found[unpacked], size, edit group) { break }
+      spec before = errors
+      spec (position, last) =
+        (position_before(found, input.position, unpacked), level_before(found, level, unpacked))
+      prove is_located(input.bytes, found[unpacked], position, size, last)
+      is_usual = unpack(input.bytes, found[unpacked], size, edit errors[done..done + group_size])
+      if not is_usual { break }
+      proof {
+        located_group_is_read(
+          input.bytes,
+          found[unpacked],
+          position,
+          last,
+          errors[done..done + size],
+        )
+        run_goes_on(
+          run,
+          groups,
+          before,
+          errors,
+          position,
+          last,
+          found[unpacked].end,
+          found[unpacked].level,
+        )
+      }
+
       (done, unpacked) = (done + size, unpacked + 1)
+      spec groups += 1
     }
 
     if unpacked > 0 {
@@ -293,10 +367,41 @@ pub simd fn read(
 
     if unpacked * group_size < wanted {
       size = min(count - done, group_size)
+      spec (before, position, last) = (errors, input.position, level)
+      proof next_group_is_there(run, groups, errors, position, last)
       read_any(edit input, edit errors[done..done + size], edit level)
+      proof run_goes_on(run, groups, before, errors, position, last, input.position, level)
       done += size
+      spec groups += 1
     }
   }
+}
+
+// Whether `read` gives back what `write` wrote, between other bits. Nothing calls this: it's
+// here for its claim, which shows that theirs fit together.
+pub fn reads_back(before: [u8], errors: [u32], levels: [i32], start: Level, after: u32) -> Bool {
+  proved require all_fit(errors, levels, start)
+
+  claim succeeds and result
+
+  var out = Writer.new(copy before), written: Level = start
+  spec first = out.written()
+  write(edit out, errors, levels, edit written)
+  end = out.position()
+  numbers.write(edit out, after)
+  bytes = out.finish()
+
+  spec sent = Sent { errors, levels }
+  proof {
+    bits.has_both(bytes, 0, first + sent.code(start), numbers.code(after))
+    bits.has_both(bytes, 0, first, sent.code(start))
+    prove sent.is_at(bytes, 8 * before.size, errors.size, start)
+  }
+
+  var input = Reader { bytes, position: 8 * before.size }, level: Level = start
+  var back = List.filled(rows.room_for(errors.size), u32(0)), found = new_found()
+  read(edit input, errors.size, edit back, edit level, edit found)
+  back[..errors.size] == errors and level == written and input.position == end
 }
 
 // A usual group has no escapes, its high parts are within this many bytes, and it isn't among the
@@ -330,50 +435,88 @@ const ends_in: List<u64> = List.filled_by(256, byte => {
 inline fn locate(input: Reader, count: Size, last: Level, edit found: Found) -> Size {
   require count <= groups_at_once * group_size
 
+  claim result <= groups_in(count)
+  claim every g in 0..result { is_found(input.bytes, found, input.position, count, last, g) }
+
   var position: Size = input.position, level: Level = last
   for group in 0..count.ceil_div(group_size) {
-    first = position / 8
-    if first + reach + 2 > input.bytes.size { return group }
-    word = input.bytes.load_le64(first) >> (position % 8)
+    invariant position == position_before(found, input.position, group)
+      and level == level_before(found, last, group)
+    invariant every g in 0..group { is_found(input.bytes, found, input.position, count, last, g) }
 
-    // Most groups have the last one's level, and a branch on that is quicker than reading a number.
-    if word & 1 == 1 {
-      position += 1
-    } else {
-      width = word.trailing_zeros()
-      if width > 6 { return group }
-      level = Level.of(level + numbers.unzigzag(numbers.value_in(word, width))) else return group
-      position += 2 * width + 1
-    }
-
-    if level > 29 { return group }
     edit place = found[group]
-    (place.level, place.start) = (level, position)
-    if level > 0 {
-      size = min(count - group * group_size, group_size)
-      highs = position + size * (level - 1)
-      unary = input.bytes[highs / 8..highs / 8 + unary_bytes]
-      place.ends[0] = u8(highs % 8)
-      var total = 0
-      for k in 0..unary_bytes {
-        byte = if k == 0 { unary[k] & (u8(255) <<% (highs % 8)) } else { unary[k] }
-        place.ends.store_le64(total + 1, ends_in[byte] +% u64(k) *% 0x0808_0808_0808_0808)
-        total += byte.count_ones()
-      }
-
-      if total < size { return group }
-      position = highs - highs % 8 + place.ends[size]
+    if not place.locate(input.bytes, position, min(count - group * group_size, group_size), level) {
+      return group
     }
 
-    place.end = position
+    (position, level) = (place.end, place.level)
   }
 
   count.ceil_div(group_size)
 }
 
+// Becomes the place of the group of `size` errors at `position`, or returns false.
+inline fn Place.locate(edit self, bytes: [u8], position: Size, size: Size, last: Level) -> Bool {
+  proved require size <= group_size
+
+  claim if result { is_located(bytes, self, position, size, last) }
+
+  first = position / 8
+  if first + reach + 2 > bytes.size { return false }
+  word = bytes.load_le64(first) >> (position % 8)
+  proof {
+    low_bits.shifted_load_matches(bytes, position)
+    numbers.word_has_number(word, bytes, position)
+  }
+
+  // Most groups have the last one's level, and a branch on that is quicker than reading a number.
+  var start: Size = position + 1, level: Level = last
+  if word & 1 == 0 {
+    width = word.trailing_zeros()
+    if width > 6 { return false }
+    level = Level.of(last + numbers.unzigzag(numbers.value_in(word, width))) else return false
+    start += 2 * width
+  }
+
+  prove has_level(bytes, position, last, level, start)
+  if level > 29 { return false }
+  (@level, @start, @end) = (level, start, start)
+  if level > 0 {
+    highs = start + size * (level - 1)
+    if find_ends(bytes, highs, edit @ends) < size { return false }
+    @end = highs - highs % 8 + @ends[size]
+  }
+
+  true
+}
+
+// Notes where the high parts from `highs` on end, and returns how many of them there are.
+inline fn find_ends(bytes: [u8], highs: Size, edit ends: [u8; 112]) -> Size {
+  claim result <= 8 * unary_bytes and are_ends(bytes, highs, ends, result)
+  claim every j in 0..result + 1 { ends[j] <= 8 * unary_bytes }
+
+  unary = bytes[highs / 8..highs / 8 + unary_bytes]
+  ends[0] = u8(highs % 8)
+  var total: Size = 0
+  for k in 0..unary_bytes {
+    invariant total <= 8 * k and has_scanned(bytes, highs, ends, total, k)
+
+    byte = if k == 0 { unary[k] & (u8(255) <<% (highs % 8)) } else { unary[k] }
+    spec before = ends
+    ends.store_le64(total + 1, ends_in[byte] +% u64(k) *% 0x0808_0808_0808_0808)
+    proof byte_is_scanned(bytes, highs, before, ends, total, k, byte)
+    total += byte.count_ones()
+  }
+
+  total
+}
+
 // Returns false if the group has an escape.
 inline fn unpack(all_bytes: [u8], place: Place, size: Size, edit group: [u32]) -> Bool {
   require size <= group_size, group.size == group_size
+  proved require place.level <= 29
+
+  claim if result { is_unpacked(all_bytes, place, group[..size]) }
 
   if place.level == 0 {
     group.fill(0)
@@ -384,24 +527,45 @@ inline fn unpack(all_bytes: [u8], place: Place, size: Size, edit group: [u32]) -
   for k in 0..group_size { highs[k] = place.ends[k + 1] -% place.ends[k] -% 1 }
   escapes = masks.bitmask_x32(k => highs[k] >= escape)
   if escapes.trailing_zeros() < size { return false }
+  prove every k in 0..size { highs[k] < escape } by { prove (u64(escapes) >> k) & 1 == 0 }
 
-  // A row's low bits fill whole bytes, so both rows have theirs at the same offsets.
   low = place.level - 1
-  bytes = all_bytes[place.start / 8..place.start / 8 + reach]
-  offsets = rows.of(k => u32(place.start % 8) +% u32(k) *% u32(low))
   for half in 0..2 {
-    words = rows.of(k => bytes.load_le32(2 * half * low + 4 * k))
-    next_words = rows.of(k => bytes.load_le32(2 * half * low + 4 * k + 4))
-    errors = rows.of(k => {
-      (word, bit) = (Int((offsets[k] / 32) % 16), offsets[k] % 32)
-      field = (words[word] >> Int(bit)) | ((next_words[word] <<% 1) <<% Int(31 - bit))
-      (u32(highs[half * rows.width + k]) <<% low) | (field & ((u32(1) << low) - 1))
-    })
+    invariant every i in 0..half * rows.width {
+      group[i] == (u32(highs[i]) <<% low) | low_at(all_bytes, place.start, low, i)
+    }
 
+    lows = row_of_lows(all_bytes, place.start, low, half)
+    errors = rows.of(k => (u32(highs[half * rows.width + k]) <<% low) | lows[k])
     rows.store(edit group, half * rows.width, errors)
   }
 
   true
+}
+
+// The low bits of a group's first or second row. A row's low bits fill whole bytes, so both rows
+// have theirs at the same offsets.
+inline fn row_of_lows(all_bytes: [u8], start: Size, low: LowBits, half: Size) -> [u32; rows.width] {
+  proved require low <= 28, half < 2
+
+  claim every k in 0..rows.width {
+    result[k] == low_at(all_bytes, start, low, half * rows.width + k)
+  } by {
+    lane_has_low(all_bytes, start, low, half, k)
+  }
+
+  bytes = all_bytes[start / 8..start / 8 + reach]
+  words = rows.of(k => bytes.load_le32(2 * half * low + 4 * k))
+  next_words = rows.of(k => bytes.load_le32(2 * half * low + 4 * k + 4))
+  rows.of(k => {
+    offset = u32(start % 8) +% u32(k) *% u32(low)
+    (word, bit) = (Int((offset / 32) % 16), offset % 32)
+    low_in(words[word], next_words[word], bit, low)
+  })
+}
+
+inline fn low_in(word: u32, next_word: u32, bit: u32, low: LowBits) -> u32 {
+  ((word >> Int(bit)) | ((next_word <<% 1) <<% Int(31 - bit))) & ((u32(1) << low) - 1)
 }
 
 // A group as it was written.

@@ -25,6 +25,11 @@ pub inline fn load<T: Plain>(items: [T], at: Size) -> [T; width] {
 }
 
 pub inline fn store<T: Plain>(edit items: [T], at: Size, row: [T; width]) {
+  claim at + width <= items.size
+  claim every i in 0..items.size {
+    identical(items[i], if at <= i < at + width { row[i - at] } else { (old items)[i] })
+  }
+
   edit window = items[at..at + width]
   for k in 0..width { window[k] = row[k] }
 }

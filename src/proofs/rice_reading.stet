@@ -127,3 +127,117 @@ proof fn parts_rejoin(error: u32, low: LowBits) {
     cases low
   }
 }
+
+// Whether a reader has ended as it should, whatever group was written at `position`.
+spec fn is_read(
+  bytes: [u8],
+  position: Int,
+  last: Level,
+  group: [u32],
+  end: Int,
+  level: Level,
+) -> Bool {
+  every sent: SentGroup {
+    if sent.is_at(bytes, position, group.size, last) {
+      group == sent.errors
+        and level == sent.level
+        and end == position + group_code(sent.errors, sent.level, last).size
+    }
+  }
+}
+
+// What a call of `read` started with.
+spec data Run { bytes: List<u8>, position: Int, level: Level, count: Int }
+
+spec fn Run.has(self, sent: Sent) -> Bool { sent.is_at(@bytes, @position, @count, @level) }
+
+spec fn Run.has_read(self, groups: Int, errors: [u32], position: Int, level: Level) -> Bool {
+  0 <= groups <= groups_in(@count) and @count <= errors.size and every sent: Sent {
+    if @has(sent) {
+      position == @position + code(sent.errors, sent.levels, @level, groups).size
+        and level == level_after(sent.levels, @level, groups)
+        and every i in 0..min(groups * group_size, @count) { errors[i] == sent.errors[i] }
+    }
+  }
+}
+
+spec fn Sent.group(self, start: Level, g: Int) -> SentGroup {
+  require 0 <= g < groups_in(@errors.size)
+
+  SentGroup { errors: group_at(@errors, g), level: level_after(@levels, start, g + 1) }
+}
+
+proof fn has_each_group(bytes: [u8], position: Int, sent: Sent, start: Level, g: Int, count: Int) {
+  require 0 <= g < count <= groups_in(sent.errors.size)
+  require has(bytes, position, code(sent.errors, sent.levels, start, count))
+
+  claim has(
+    bytes,
+    position + code(sent.errors, sent.levels, start, g).size,
+    group_code(
+      group_at(sent.errors, g),
+      level_after(sent.levels, start, g + 1),
+      level_after(sent.levels, start, g),
+    ),
+  )
+
+  (last, level) =
+    (level_after(sent.levels, start, count - 1), level_after(sent.levels, start, count))
+  bits.has_both(
+    bytes,
+    position,
+    code(sent.errors, sent.levels, start, count - 1),
+    group_code(group_at(sent.errors, count - 1), level, last),
+  )
+  if g < count - 1 { has_each_group(bytes, position, sent, start, g, count - 1) }
+}
+
+proof fn next_group_is_there(run: Run, g: Int, errors: [u32], position: Int, last: Level) {
+  require run.has_read(g, errors, position, last), g < groups_in(run.count)
+
+  claim every sent: Sent {
+    if run.has(sent) {
+      sent.group(run.level, g)
+        .is_at(run.bytes, position, min(run.count - g * group_size, group_size), last)
+    }
+  } by {
+    has_each_group(run.bytes, run.position, sent, run.level, g, groups_in(run.count))
+  }
+}
+
+proof fn run_goes_on(
+  run: Run,
+  g: Int,
+  before: [u32],
+  after: [u32],
+  position: Int,
+  last: Level,
+  end: Int,
+  level: Level,
+) {
+  require run.has_read(g, before, position, last), g < groups_in(run.count)
+  require after.size == before.size, every i in 0..g * group_size { after[i] == before[i] }
+
+  spec group = after[g * group_size..min((g + 1) * group_size, run.count)]
+
+  require is_read(run.bytes, position, last, group, end, level)
+
+  claim run.has_read(g + 1, after, end, level)
+
+  next_group_is_there(run, g, before, position, last)
+  prove every sent: Sent {
+    if run.has(sent) {
+      end == run.position + code(sent.errors, sent.levels, run.level, g + 1).size
+        and level == level_after(sent.levels, run.level, g + 1)
+        and every i in 0..min((g + 1) * group_size, run.count) { after[i] == sent.errors[i] }
+    }
+  } by {
+    prove sent.group(run.level, g).is_at(run.bytes, position, group.size, last)
+    prove group == group_at(sent.errors, g)
+    prove every i in g * group_size..min((g + 1) * group_size, run.count) {
+      after[i] == sent.errors[i]
+    } by {
+      prove group[i - g * group_size] == group_at(sent.errors, g)[i - g * group_size]
+    }
+  }
+}
