@@ -51,7 +51,8 @@ pub fn Model.replay(
 }
 
 // Rounds points to the nearest whole samples. `half` is kept so that loops needn't work it out.
-pub data Rounding { extra_bits: ExtraBits, half: i32 }
+pub type Rounding { pub readonly extra_bits: ExtraBits, half: i32 }
+  claim @half == (i32(1) << @extra_bits) >> 1
 
 pub fn Rounding.new(extra_bits: ExtraBits) -> Rounding {
   Rounding { extra_bits, half: (i32(1) << extra_bits) >> 1 }

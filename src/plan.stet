@@ -18,6 +18,43 @@ pub type Differences = Int where 0 <= it <= 2
 
 pub data Header { source: Source, adjustment: Adjustment, differences: Differences }
 
+// How far off each point is, once that's been differenced `times` times. There's no error before
+// the first.
+pub spec fn change_at(
+  samples: [i32],
+  predicted: [i32],
+  extra_bits: ExtraBits,
+  times: Int,
+  i: Int,
+) -> i32 {
+  decreases times
+
+  if not 0 <= i < min(samples.size, predicted.size) { return 0 }
+  if times <= 0 {
+    return samples[i] -% Rounding(extra_bits).nearest(predicted[i])
+  }
+
+  change_at(samples, predicted, extra_bits, times - 1, i)
+    -% change_at(samples, predicted, extra_bits, times - 1, i - 1)
+}
+
+// What's written for these samples.
+pub spec fn errors_for(
+  samples: [i32],
+  predicted: [i32],
+  extra_bits: ExtraBits,
+  times: Int,
+) -> [u32] {
+  opaque
+
+  claim result.size == samples.size
+  claim every i in 0..samples.size {
+    result[i] == zigzag(change_at(samples, predicted, extra_bits, times, i))
+  }
+
+  range_list(0, samples.size).map(i => zigzag(change_at(samples, predicted, extra_bits, times, i)))
+}
+
 // Replaces each error with its change from the one before, `times` times over. `earlier` has the
 // row before.
 pub inline fn differenced(
@@ -43,20 +80,108 @@ pub simd fn Header.restore(
   edit errors: [u32],
   edit samples: [i32],
 ) {
-  for _ in 0..@differences {
-    var total = i32(0)
-    for at in 0..count by rows.width {
-      row = rows.load(errors, at)
-      sums = rows.running_sums(rows.of(k => unzigzag(row[k])))
-      rows.store(edit errors, at, rows.of(k => zigzag(total +% sums[k])))
-      total = total +% sums[rows.width - 1]
+  require count <= predicted.size, count <= errors.size, count <= samples.size
+
+  claim errors.size == old errors.size and samples.size == old samples.size
+  claim every sent: List<i32> {
+    if (old errors)[..count] == errors_for(sent, predicted[..count], extra_bits, @differences) {
+      samples[..count] == sent
+    }
+  }
+
+  spec points = predicted[..count]
+  for undone in 0..@differences {
+    invariant errors.size == old errors.size
+    invariant every sent: List<i32> {
+      if (old errors)[..count] == errors_for(sent, points, extra_bits, @differences) {
+        errors[..count] == errors_for(sent, points, extra_bits, @differences - undone)
+      }
+    }
+
+    spec before = errors
+    add_up(edit errors, count)
+    prove every sent: List<i32> {
+      if before[..count] == errors_for(sent, points, extra_bits, @differences - undone) {
+        errors[..count] == errors_for(sent, points, extra_bits, @differences - undone - 1)
+      }
+    } by {
+      sums_undo_changes(sent, points, extra_bits, @differences - undone, before, count)
     }
   }
 
   rounding = Rounding(extra_bits)
   for at in 0..count by rows.width {
-    (row, points) = (rows.load(errors, at), rows.load(predicted, at))
-    rows.store(edit samples, at, rows.of(k => unzigzag(row[k]) +% rounding.nearest(points[k])))
+    invariant samples.size == old samples.size
+    invariant every i in 0..min(at, count) {
+      samples[i] == unzigzag(errors[i]) +% rounding.nearest(predicted[i])
+    }
+
+    (row, guesses) = (rows.load(errors, at), rows.load(predicted, at))
+    rows.store(edit samples, at, rows.of(k => unzigzag(row[k]) +% rounding.nearest(guesses[k])))
+  }
+}
+
+// The sum of the first `count` errors.
+spec fn total_of(errors: [u32], count: Int) -> i32 {
+  if 0 < count <= errors.size {
+    total_of(errors, count - 1) +% unzigzag(errors[count - 1])
+  } else {
+    0
+  }
+}
+
+// Replaces each error with the sum of all those up to it.
+inline fn add_up(edit errors: [u32], count: Size) {
+  claim errors.size == old errors.size and count <= errors.size
+  claim every i in 0..count { errors[i] == zigzag(total_of(old errors, i + 1)) }
+
+  var total = i32(0)
+  for at in 0..count by rows.width {
+    invariant errors.size == old errors.size
+      and at <= errors.size
+      and total == total_of(old errors, at)
+    invariant every i in 0..at { errors[i] == zigzag(total_of(old errors, i + 1)) }
+    invariant every i in at..errors.size { errors[i] == (old errors)[i] }
+
+    row = rows.load(errors, at)
+    sums = rows.running_sums(rows.of(k => unzigzag(row[k])))
+    proof sums_are_totals(old errors, at, sums, rows.width)
+    rows.store(edit errors, at, rows.of(k => zigzag(total +% sums[k])))
+    total = total +% sums[rows.width - 1]
+  }
+}
+
+proof fn sums_are_totals(errors: [u32], at: Int, sums: [i32; rows.width], count: Int) {
+  require 0 <= at <= errors.size - rows.width,
+    0 <= count <= rows.width,
+    sums[0] == unzigzag(errors[at])
+  require every k in 1..rows.width { sums[k] == sums[k - 1] +% unzigzag(errors[at + k]) }
+
+  claim every k in 0..count {
+    total_of(errors, at) +% sums[k] == total_of(errors, at + k + 1)
+  }
+
+  if count > 0 { sums_are_totals(errors, at, sums, count - 1) }
+}
+
+proof fn sums_undo_changes(
+  sent: [i32],
+  predicted: [i32],
+  extra_bits: ExtraBits,
+  times: Int,
+  changes: [u32],
+  count: Int,
+) {
+  require times > 0, 0 <= count <= sent.size <= changes.size, predicted.size == sent.size
+  require changes[..sent.size] == errors_for(sent, predicted, extra_bits, times)
+
+  claim every i in -1..count {
+    total_of(changes, i + 1) == change_at(sent, predicted, extra_bits, times - 1, i)
+  }
+
+  if count > 0 {
+    sums_undo_changes(sent, predicted, extra_bits, times, changes, count - 1)
+    prove unzigzag(changes[count - 1]) == change_at(sent, predicted, extra_bits, times, count - 1)
   }
 }
 

@@ -101,6 +101,13 @@ pub inline fn delayed<T: Plain>(
   row: [T; width],
   distance: Lane,
 ) -> [T; width] {
+  claim every k in 0..width {
+    identical(
+      result[k],
+      if k < distance { earlier[width + k - distance] } else { row[k - distance] },
+    )
+  }
+
   both = joined(earlier, row)
   of(k => both[width + k - distance])
 }
@@ -129,6 +136,9 @@ pub inline fn before_end<T: Plain>(row: [T; width], at: Size, count: Size, zero:
 
 // Each lane's sum with all the lanes before it.
 pub inline fn running_sums(row: [i32; width]) -> [i32; width] {
+  claim result[0] == row[0]
+  claim every k in 1..width { result[k] == result[k - 1] +% row[k] } by { cases k }
+
   add_earlier(add_earlier(add_earlier(add_earlier(row, 1), 2), 4), 8)
 }
 

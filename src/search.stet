@@ -230,10 +230,37 @@ inline fn find_errors_with(
   rounding: Rounding,
   edit errors: [u32],
 ) {
+  require count <= samples.size, count <= predicted.size
+
+  claim errors.size == old errors.size and count + group_size <= errors.size
+  claim errors[..count]
+    == plan.errors_for(samples[..count], predicted[..count], rounding.extra_bits, differences)
+  claim every i in count..count + group_size { errors[i] == 0 }
+
+  spec (sent, points, extra_bits) = (samples[..count], predicted[..count], rounding.extra_bits)
   var earlier = [i32(0); rows.width]
   for at in 0..count by rows.width {
+    invariant errors.size == old errors.size
+    invariant at >= count
+      or (earlier[14] == plan.change_at(sent, points, extra_bits, 0, at - 2)
+        and earlier[15] == plan.change_at(sent, points, extra_bits, 0, at - 1))
+    invariant every i in 0..min(at, count) {
+      errors[i] == zigzag(plan.change_at(sent, points, extra_bits, differences, i))
+    }
+
     row = errors_at(samples, predicted, at, rounding)
+    prove every k in 0..min(rows.width, count - at) {
+      row[k] == plan.change_at(sent, points, extra_bits, 0, at + k)
+    }
+
     changes = plan.differenced(earlier, row, differences)
+    prove every k in 0..min(rows.width, count - at) {
+      changes[k] == plan.change_at(sent, points, extra_bits, differences, at + k)
+    } by {
+      unfold plan.change_at(sent, points, extra_bits, differences, at + k) 3
+      cases differences
+    }
+
     rows.store(edit errors, at, rows.of(k => zigzag(changes[k])))
     earlier = row
   }
