@@ -19,6 +19,7 @@ pub type PhasesOn = Int where 1 <= it < phase_count
 type Memory { previous: Shape, library: Library }
 
 pub type Model { pub readonly extra_bits: ExtraBits, is_reversed: Bool, memories: List<Memory> }
+  claim @memories.size == channel_count
 
 // Before the first cycle, every channel was silent.
 pub fn Model.new(extra_bits: ExtraBits, is_reversed: Bool) -> Model {
@@ -28,6 +29,39 @@ pub fn Model.new(extra_bits: ExtraBits, is_reversed: Bool) -> Model {
 }
 
 pub fn Model.shape_count(self, channel: Channel) -> Size { @memories[channel].library.size() }
+
+pub spec fn Model.has(self, channel: Channel, source: Source) -> Bool {
+  not (source is :shape(rank) and rank >= @shape_count(channel))
+}
+
+// Point `i` of what `replay` gives.
+pub spec fn Model.point_at(self, channel: Channel, source: Source, cycle: Cycle, i: Int) -> i32 {
+  opaque
+  if not @has(channel, source) { return 0 }
+  match source {
+    :previous => @memories[channel].previous.point_at(cycle, 0, i)
+    :shape(rank) => @memories[channel].library.shape(rank).point_at(cycle, 0, i)
+    :neighbor(on) => {
+      other = channel - channel % phase_count + (channel + on) % phase_count
+      @memories[other].previous.point_at(cycle, if @is_reversed { phase_count - on } else { on }, i)
+    }
+  }
+}
+
+pub spec fn Model.replayed(
+  self,
+  channel: Channel,
+  source: Source,
+  cycle: Cycle,
+  count: Size,
+) -> [i32] {
+  opaque
+
+  claim result.size == count + 2
+  claim every i in 0..count + 2 { result[i] == @point_at(channel, source, cycle, i) }
+
+  range_list(0, count + 2).map(i => @point_at(channel, source, cycle, i))
+}
 
 // Puts the source's points in `out`: those for the first `count` samples of this cycle, and one
 // more at each end.
@@ -39,6 +73,9 @@ pub fn Model.replay(
   count: Size,
   edit out: [i32],
 ) {
+  claim out.size == old out.size and count + 2 <= out.size
+  claim out[..count + 2] == @replayed(channel, source, cycle, count)
+
   match source {
     :previous => @memories[channel].previous.replay(cycle, 0, count + 2, edit out)
     :shape(rank) => @memories[channel].library.shape(rank).replay(cycle, 0, count + 2, edit out)

@@ -23,6 +23,7 @@ pub type Thirds = Int where 0 <= it <= 2
 // `points` has the cycle's samples between two margins, and then zeros, for rows to run into. The
 // first margin is the samples that came before, and the second is the cycle starting over.
 pub type Shape { cycle: Cycle, points: List<i32> }
+  claim @points.size == @cycle.sample_count() + 2 * margin + zeros_after
 
 const zeros_after = 2 * rows.width
 
@@ -68,32 +69,120 @@ pub inline fn Shape.ending(self) -> [i32; margin] {
   ending
 }
 
+// A shape is read from no earlier than this, so that there are points for every tap.
+const earliest = (taps_before + 1) * ticks_per_sample
+
+// Where point `i` of a replay is read from, in ticks after `earliest`. It goes back a whole cycle
+// when it runs out of points.
+spec fn Shape.offset_at(self, cycle: Cycle, ahead: Thirds, i: Int) -> Int {
+  decreases i
+  claim 0 <= result < (@points.size - zeros_after - taps) * ticks_per_sample
+
+  length = @cycle.length
+  if i <= 0 {
+    phase = cycle.lead() - ticks_per_sample + (length - cycle.length) / 2 + ahead * length / 3
+    return (margin * ticks_per_sample + phase - @cycle.lead() - earliest).floor_mod(length)
+  }
+
+  next = @offset_at(cycle, ahead, i - 1) + ticks_per_sample
+  if next < (@points.size - zeros_after - taps) * ticks_per_sample {
+    next
+  } else {
+    next.floor_mod(length)
+  }
+}
+
+pub spec fn Shape.point_at(self, cycle: Cycle, ahead: Thirds, i: Int) -> i32 {
+  opaque
+  value_at(@points, earliest + @offset_at(cycle, ahead, i))
+}
+
+// The value at `position` ticks into the points.
+spec fn value_at(points: [i32], position: Int) -> i32 {
+  opaque
+  first = position / ticks_per_sample - taps_before
+  if position < 0 or not 0 <= first <= points.size - taps { return 0 }
+  i32.wrap(exact_sum(points, first, weights_at(position % ticks_per_sample), taps) >> weight_bits)
+}
+
+proof fn Shape.offsets_run_on(self, cycle: Cycle, ahead: Thirds, from: Int, count: Int) {
+  spec first = @offset_at(cycle, ahead, from)
+
+  require from >= 0,
+    count >= 0,
+    first + (count - 1) * ticks_per_sample < (@points.size - zeros_after - taps) * ticks_per_sample
+
+  claim every i in from..from + count {
+    @offset_at(cycle, ahead, i) == first + (i - from) * ticks_per_sample
+  }
+
+  if count > 0 { @offsets_run_on(cycle, ahead, from, count - 1) }
+}
+
 // Puts `count` points in `out`: this shape as `cycle` would sample it, from the sample before that
 // cycle's first. The two cycles' middles are lined up, and the shape repeats as often as it has to.
 pub simd fn Shape.replay(self, cycle: Cycle, ahead: Thirds, count: Size, edit out: [i32]) {
+  require count <= out.size
+
+  claim out.size == old out.size
+  claim every i in 0..count { out[i] == @point_at(cycle, ahead, i) }
+
   length = @cycle.length
   phase = cycle.lead() - ticks_per_sample + (length - cycle.length) / 2 + ahead * length / 3
-  earliest = (taps_before + 1) * ticks_per_sample
-
   var done: Size = 0, offset = margin * ticks_per_sample + phase - @cycle.lead() - earliest
   while done < count {
+    invariant out.size == old out.size and done <= count
+    invariant done == count or offset.floor_mod(length) == @offset_at(cycle, ahead, done)
+    invariant every i in 0..done { out[i] == @point_at(cycle, ahead, i) }
+
     // A division is slow, and is only needed between cycles of very different lengths.
+    proof if offset >= length { same_a_cycle_back(offset, length) }
     if offset >= length { offset -= length }
     if not 0 <= offset < length { offset = offset.floor_mod(length) }
+    prove offset == @offset_at(cycle, ahead, done)
 
     position = earliest + offset
     run = min(@end() - (taps - taps_before - 1) - (position >> tick_bits), count - done)
+    proof @offsets_run_on(cycle, ahead, done, run)
     interpolate(@points, position, run, edit out[done..])
+    prove every i in done..done + run { out[i] == @point_at(cycle, ahead, i) } by {
+      unfold @point_at(cycle, ahead, i)
+      prove out[done..][i - done] == value_at(@points, position + (i - done) * ticks_per_sample)
+    }
+
     (done, offset) = (done + run, offset + run * ticks_per_sample)
   }
+}
+
+proof fn same_a_cycle_back(offset: Int, length: Int) {
+  require 0 < length <= offset
+
+  claim (offset - length).floor_mod(length) == offset.floor_mod(length)
 }
 
 // Puts `count` values in `out`: those at `position` ticks into `points`, and at each whole sample
 // after it.
 inline fn interpolate(points: [i32], position: Size, count: Size, edit out: [i32]) {
+  claim out.size == old out.size and count <= out.size
+  claim every i in 0..count { out[i] == value_at(points, position + i * ticks_per_sample) }
+
   weights = weights_at(position % ticks_per_sample)
   first = (position >> tick_bits) - taps_before
-  for at in 0..count by rows.width { rows.store(edit out, at, blend(points, first + at, weights)) }
+  for at in 0..count by rows.width {
+    invariant out.size == old out.size and at <= out.size
+    invariant every i in 0..at { out[i] == value_at(points, position + i * ticks_per_sample) }
+
+    row = blend(points, first + at, weights)
+    prove every i in at..at + rows.width {
+      row[i - at] == value_at(points, position + i * ticks_per_sample)
+    } by {
+      unfold value_at(points, position + i * ticks_per_sample)
+      prove (position + i * ticks_per_sample) % ticks_per_sample == position % ticks_per_sample
+      prove (position + i * ticks_per_sample) / ticks_per_sample - taps_before == first + i
+    }
+
+    rows.store(edit out, at, row)
+  }
 }
 
 // Half a step, for rounding, plus the first `count` points from `first` times their weights. Its

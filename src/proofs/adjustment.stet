@@ -51,3 +51,13 @@ proof fn code_is_laid_out(sent: Adjustment, bytes: [u8], start: Int) {
     terms_are_laid_out(sent, bytes, start + 6, term_count)
   }
 }
+
+proof fn blend_is_local(points: [i32], others: [i32], i: Int, a: i32, b: i32) {
+  require 0 <= i < min(points.size, others.size) - 2
+  require points[i] == others[i], points[i + 1] == others[i + 1], points[i + 2] == others[i + 2]
+
+  claim blended(points, i, a, b) == blended(others, i, a, b)
+
+  unfold blended(points, i, a, b)
+  unfold blended(others, i, a, b)
+}
