@@ -114,8 +114,7 @@ fn State.encode_cycle(
   for channel in 0..channel_count {
     samples = scratch.columns.column(layout.slot(channel))
     job = Job { channel, cycle, samples, count, level: @levels[channel] }
-    choice = scratch.search.choose(@model, job)
-    scratch.search.write(choice, count, edit out, edit @levels[channel])
+    choice = scratch.search.code(@model, job, edit out, edit @levels[channel])
     predicted = scratch.search.prediction(choice.candidate)
     @model.learn(channel, choice.header.source, cycle, count, samples, predicted)
   }

@@ -10,6 +10,7 @@ import ./rows { Lane }
 
 const segments = rows.width
 
+type Coarseness = i32 where 0 <= it < 32
 type Floats = [F32; rows.width]
 
 // All that depends only on how many samples a cycle has. Lanes are segments here.
@@ -75,7 +76,7 @@ pub type Fitter {
   edges: [[i32; rows.width]; segments + 1] = [[0; rows.width]; segments + 1],
   // The answers.
   terms: [[i32; rows.width]; term_count] = [[0; rows.width]; term_count],
-  coarseness: [i32; rows.width] = [0; rows.width],
+  coarseness: [Coarseness; rows.width] = [0; rows.width],
   // How many bits each adjustment takes.
   pub readonly sizes: [i32; rows.width] = [0; rows.width],
 }
@@ -177,6 +178,8 @@ inline fn solve(products: Products) -> ([Floats; term_count], Floats) {
 
 // Fits every source that has been added. The actual points are whole multiples of `unit`.
 pub simd fn Fitter.fit(edit self, unit: Int) {
+  claim @has_sizes()
+
   products = @products()
   (factors, unexplained) = solve(products)
 
@@ -191,7 +194,7 @@ pub simd fn Fitter.fit(edit self, unit: Int) {
     i32(31 - u32(step.to_int_clamped(1, 1 << (factor_bits - 2))).leading_zeros())
   })
 
-  @coarseness = coarseness
+  for k in 0..rows.width { @coarseness[k] = coarseness[k] }
   longer = i32(adjustment.time_bits(@cut.count))
   per_gain = rows.of(k => power_of_two(factor_bits -% coarseness[k]))
   per_time = rows.of(k => power_of_two(factor_bits -% min(coarseness[k] +% longer, 31)))
@@ -205,6 +208,16 @@ pub simd fn Fitter.fit(edit self, unit: Int) {
       i32(steps.round().to_int_clamped(-(1 << 30), 1 << 30))
     })
   }
+
+  @count_sizes()
+}
+
+pub spec fn Fitter.has_sizes(self) -> Bool {
+  every lane in 0..rows.width { @sizes[lane] == @adjustment(lane).size() }
+}
+
+inline fn Fitter.count_sizes(edit self) {
+  claim @has_sizes()
 
   terms = @terms
   @sizes = rows.of(k => {

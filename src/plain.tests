@@ -218,16 +218,19 @@ pub fn channel_of(layout: Layout, frames: [u8], channel: Int) -> List<i32> {
 // The levels that the packer picks for one list of errors, and how many bits it says they then
 // take.
 pub fn settled(errors: [u32], start: rice.Level) -> (List<i32>, Int) {
-  stride = levels.room_for(errors.size)
-  var padded = (copy errors) + List.filled(32, u32(0))
-  padded.grow_to(stride, 0xffff_ffff)
+  var trials = [levels.Trial.new()]
+  trials[0].make_room(errors.size)
+  trials[0].errors.fill(0xffff_ffff)
+  trials[0].errors[..errors.size + 32].copy_from((copy errors) + List.filled(32, u32(0)))
+  levels.estimate(edit trials, errors.size, start)
 
-  var chosen = List.filled(stride / 32, i32(0))
-  var workings = [levels.Progress.new()], guesses = [levels.Estimate {}]
-  levels.estimate(padded, stride, errors.size, start, edit workings, edit chosen, edit guesses)
-  first_chosen = copy chosen
-  bits = levels.settle(padded, errors.size, start, edit chosen)
-  expect guesses[0].bits <= bits
-  if guesses[0].is_exact { expect guesses[0].bits == bits and chosen == first_chosen }
-  (chosen, bits)
+  // The packer only settles what isn't exact, but here it shows that the rest would stay the same.
+  guess = copy trials[0]
+  trials[0].settle(errors.size, start)
+  expect guess.bits <= trials[0].bits
+  if guess.is_exact {
+    expect guess.bits == trials[0].bits and guess.levels == trials[0].levels
+  }
+
+  (copy trials[0].levels, trials[0].bits)
 }

@@ -6,7 +6,7 @@ import ./bits { Writer }
 import ./cycle { Cycle }
 import ./fit { Fitter }
 import ./layout { Channel }
-import ./levels { Estimate, Progress }
+import ./levels { Trial }
 import ./library
 import ./model { Model, Rounding, Source }
 import ./numbers { zigzag }
@@ -17,6 +17,7 @@ import ./rows
 // A channel's cycle that's waiting to be coded, with the level at which its last one ended. There's
 // room after its `count` samples.
 pub data Job { channel: Channel, cycle: Cycle, samples: [i32], count: Size, level: Level }
+  where count <= samples.size
 
 // `size` is how many bits the header and the errors take. The search that made it has the rest.
 pub data Choice { header: Header, size: Int, candidate: Size }
@@ -35,65 +36,194 @@ inline fn source_of(candidate: Size) -> Source {
 pub type Search {
   fitter: Fitter = Fitter.new(),
   points: List<i32> = [],
-  // These have a part for each source. Those of the first two are `stride` long.
-  predictions: List<i32> = [],
-  errors: List<u32> = [],
-  levels: List<i32> = [],
-  stride: Size = 0,
-  differences: [i32; rows.width] = [0; rows.width],
-  workings: [Progress; most_sources] = [Progress.new(); most_sources],
+  // These have an item for each source.
+  predictions: List<List<i32>> = List.filled(most_sources, []),
+  trials: List<Trial> = List.filled(most_sources, Trial.new()),
+  differences: [Times; rows.width] = [0; rows.width],
 }
+  claim @predictions.size == most_sources and @trials.size == most_sources
+
+type Times = i32 where 0 <= it <= 2
 
 pub fn Search.new() -> Search { Search {} }
 
 fn Search.make_room(edit self, count: Size) {
-  @stride = levels.room_for(count)
-  if @points.size >= 2 * @stride { return }
-  @points.grow_to(2 * @stride, 0)
-  @predictions.grow_to(most_sources * @stride, 0)
-  @errors.grow_to(most_sources * @stride, 0)
-  @levels.grow_to(most_sources * @stride / group_size, 0)
+  room = levels.room_for(count)
+  if @points.size >= room { return }
+  @points.grow_to(room, 0)
+  for edit prediction in @predictions { prediction.grow_to(room, 0) }
+  for edit trial in @trials { trial.make_room(count) }
 }
 
-pub inline fn Search.prediction(self, candidate: Size) -> edit [i32] {
-  @predictions[candidate * @stride..][..@stride]
+pub inline fn Search.prediction(self, candidate: Size) -> [i32] { @predictions[candidate] }
+
+// A cycle's coding follows from its header. These say how, for one source alone.
+pub spec fn Job.prediction(self, model: Model, header: Header) -> [i32] {
+  header.adjustment.applied(model.replayed(@channel, header.source, @cycle, @count), @count)
 }
 
-pub fn Search.choose(edit self, model: Model, job: Job) -> Choice {
-  source_count = 3 + model.shape_count(job.channel)
-  @make_room(job.count)
-  @predict(model, job, source_count)
-  @find_errors(job, source_count, Rounding(model.extra_bits))
-
-  var estimates = [Estimate {}; most_sources]
-  levels.estimate(
-    @errors,
-    @stride,
-    job.count,
-    job.level,
-    edit @workings[..source_count],
-    edit @levels,
-    edit estimates[..source_count],
+pub spec fn Job.errors(self, model: Model, header: Header) -> [u32] {
+  plan.errors_for(
+    @samples[..@count],
+    @prediction(model, header),
+    model.extra_bits,
+    header.differences,
   )
+}
+
+pub spec fn Job.code(self, model: Model, header: Header) -> [Int] {
+  opaque
+
+  claim result.size == header.size() + levels.bits_for(@errors(model, header), @level) by {
+    levels.bits_are_written(@errors(model, header), @level)
+  }
+
+  errors = @errors(model, header)
+  header.code()
+    + rice.code(errors, levels.levels_for(errors, @level), @level, rice.groups_in(@count))
+}
+
+// The header that the last search proposed for a source. Its adjustment and its differences are
+// worked out in floats, and nothing is proved of how good they are.
+pub spec fn Search.proposal(self, source: Source) -> Header {
+  claim result.source == source
+
+  @header(match source {
+    :previous => 0
+    :neighbor(on) => on
+    :shape(rank) => 3 + rank
+  })
+}
+
+// Writes the cycle's shortest coding, and returns which that was.
+pub fn Search.code(
+  edit self,
+  model: Model,
+  job: Job,
+  edit out: Writer,
+  edit level: Level,
+) -> Choice {
+  proved require level == job.level
+
+  // It writes the coding that was proposed for one of the sources.
+  claim model.has(job.channel, result.header.source)
+    and result.header == @proposal(result.header.source)
+  claim out.written() == (old out).written() + job.code(model, result.header)
+  claim result.size == job.code(model, result.header).size
+
+  // No source takes fewer bits.
+  claim every source: Source {
+    if model.has(job.channel, source) { result.size <= job.code(model, @proposal(source)).size }
+  }
+
+  claim @has_predicted(model, job, result.candidate) and result.header == @header(result.candidate)
+  claim level == rice.level_after(
+    levels.levels_for(job.errors(model, result.header), job.level),
+    job.level,
+    rice.groups_in(job.count),
+  )
+
+  choice = @choose(model, job)
+  trial = @trials[choice.candidate]
+  choice.header.write(edit out)
+  rice.write(
+    edit out,
+    trial.errors[..job.count],
+    trial.levels[..job.count.ceil_div(group_size)],
+    edit level,
+  )
+  proof unfold job.code(model, choice.header)
+  choice
+}
+
+pub spec fn Search.has_predicted(self, model: Model, job: Job, candidate: Int) -> Bool {
+  0 <= candidate < most_sources
+    and job.count <= @predictions[candidate].size
+    and @predictions[candidate][..job.count] == job.prediction(model, @header(candidate))
+}
+
+spec fn Search.has_errors(self, model: Model, job: Job, candidate: Int) -> Bool {
+  @has_predicted(model, job, candidate)
+    and levels.is_padded(@trials[candidate].errors, job.count)
+    and @trials[candidate].errors[..job.count] == job.errors(model, @header(candidate))
+}
+
+fn Search.choose(edit self, model: Model, job: Job) -> Choice {
+  spec source_count = 3 + model.shape_count(job.channel)
+
+  claim result.candidate < source_count and result.header == @header(result.candidate)
+  claim @has_errors(model, job, result.candidate)
+    and @trials[result.candidate].is_settled(job.count, job.level)
+  claim result.size == job.code(model, result.header).size
+  claim every candidate in 0..source_count {
+    result.size <= job.code(model, @header(candidate)).size
+  }
+
+  count = 3 + model.shape_count(job.channel)
+  @make_room(job.count)
+  @predict(model, job, count)
+  @find_errors(job, count, Rounding(model.extra_bits))
+  prove every candidate in 0..count { @has_errors(model, job, candidate) }
+  spec found = self
+  levels.estimate(edit @trials[..count], job.count, job.level)
+  best = @fewest_bits(job, count)
+  prove every candidate in 0..count {
+    @header(candidate) == found.header(candidate)
+      and @trials[candidate].errors == found.trials[candidate].errors
+  }
+
+  header = @header(best)
+  Choice { header, size: header.size() + @trials[best].bits, candidate: best }
+}
+
+spec fn Search.size(self, job: Job, candidate: Int) -> Int {
+  require 0 <= candidate < most_sources, job.count <= @trials[candidate].errors.size
+
+  @header(candidate).size() + levels.bits_for(@trials[candidate].errors[..job.count], job.level)
+}
+
+// Settles as few trials as it takes to be sure which is the shortest.
+inline fn Search.fewest_bits(edit self, job: Job, source_count: Size) -> Size {
+  proved require 0 < source_count <= most_sources, @fitter.has_sizes()
+  proved require every candidate in 0..source_count {
+    @trials[candidate].is_estimated(job.count, job.level)
+  }
+
+  claim identical(@fitter, old @fitter)
+    and @differences == old @differences
+    and @predictions == old @predictions
+  claim levels.have_same_errors(@trials, old @trials)
+  claim every candidate in 0..source_count { job.count <= @trials[candidate].errors.size }
+  claim result < source_count and @trials[result].is_settled(job.count, job.level)
+  claim every candidate in 0..source_count { @size(job, result) <= @size(job, candidate) }
 
   var sizes = [0; most_sources]
   for candidate in 0..source_count {
+    invariant every done in 0..candidate {
+      sizes[done] == @header(done).size() + @trials[done].bits
+    }
+
     sizes[candidate] = plan.header_size(
       source_of(candidate),
       @fitter.sizes[candidate],
       @differences[candidate],
-    ) + estimates[candidate].bits
+    ) + @trials[candidate].bits
   }
 
   // No source takes fewer bits than its size here says. So once the least of those is exact, no
   // other source can do better.
   loop {
+    invariant levels.have_same_errors(@trials, old @trials)
+    invariant every candidate in 0..source_count {
+      @trials[candidate].is_estimated(job.count, job.level)
+        and sizes[candidate] == (old self).header(candidate).size() + @trials[candidate].bits
+    }
+
     best = least(sizes[..source_count])
-    header = @header(best)
-    if estimates[best].is_exact { return Choice { header, size: sizes[best], candidate: best } }
-    start = best * @stride
-    bits = levels.settle(@errors[start..], job.count, job.level, edit @levels[start / group_size..])
-    (sizes[best], estimates[best].is_exact) = (header.size() + bits, true)
+    if @trials[best].is_exact { return best }
+    sizes[best] -= @trials[best].bits
+    @trials[best].settle(job.count, job.level)
+    sizes[best] += @trials[best].bits
   }
 }
 
@@ -120,6 +250,11 @@ inline fn least(sizes: [Int]) -> Size {
 
 // Replays each source, and adjusts it to fit.
 simd fn Search.predict(edit self, model: Model, job: Job, source_count: Size) {
+  proved require source_count <= most_sources
+
+  claim @fitter.has_sizes()
+  claim every candidate in 0..source_count { @has_predicted(model, job, candidate) }
+
   (count, extra_bits) = (job.count, model.extra_bits)
   edit points = @points[..]
   for at in 0..=count by rows.width {
@@ -128,15 +263,32 @@ simd fn Search.predict(edit self, model: Model, job: Job, source_count: Size) {
   }
 
   for candidate in 0..source_count {
-    model.replay(job.channel, source_of(candidate), job.cycle, count, edit @prediction(candidate))
+    invariant @predictions.size == most_sources
+    invariant every done in 0..candidate { is_replayed(@predictions[done], model, job, done) }
+
+    model.replay(job.channel, source_of(candidate), job.cycle, count, edit @predictions[candidate])
   }
 
   @fitter.start(@points, count)
-  for candidate in 0..source_count { @fitter.add(candidate, @prediction(candidate), @points) }
+  for candidate in 0..source_count { @fitter.add(candidate, @predictions[candidate], @points) }
   @fitter.fit(1 << extra_bits)
   for candidate in 0..source_count {
-    @fitter.adjustment(candidate).apply(edit @prediction(candidate), count)
+    invariant @predictions.size == most_sources
+    invariant every later in candidate..source_count {
+      is_replayed(@predictions[later], model, job, later)
+    }
+
+    invariant every done in 0..candidate { @has_predicted(model, job, done) }
+
+    @fitter.adjustment(candidate).apply(edit @predictions[candidate], count)
   }
+}
+
+spec fn is_replayed(points: [i32], model: Model, job: Job, candidate: Int) -> Bool {
+  0 <= candidate < most_sources
+    and job.count + 2 <= points.size
+    and points[..job.count + 2]
+      == model.replayed(job.channel, source_of(candidate), job.cycle, job.count)
 }
 
 inline fn Search.header(self, candidate: Size) -> Header {
@@ -159,25 +311,56 @@ inline fn errors_at(
 
 // Works out each source's errors, differenced as many times as makes them smallest.
 simd fn Search.find_errors(edit self, job: Job, source_count: Size, rounding: Rounding) {
-  var gains = [[[F32(0); rows.width]; 12]; 2]
-  for candidate in 0..source_count {
-    (gains[0][candidate], gains[1][candidate]) = sample_gains(job, @prediction(candidate), rounding)
-  }
+  proved require source_count <= most_sources
 
-  once = rows.totals_of_16(r => gains[0][min(r, 11)], (a, b) => a + b)
-  twice = rows.totals_of_16(r => gains[1][min(r, 11)], (a, b) => a + b)
-  @differences =
-    rows.of(k => if twice[k] > max(once[k], 0.0) { i32(2) } else { i32(once[k] > 0.0) })
+  claim identical(@fitter, old @fitter) and @predictions == old @predictions
+  claim every candidate in 0..source_count { @has_differenced(job, rounding.extra_bits, candidate) }
 
+  @differences = best_differences(job, @predictions[..source_count], rounding)
   for candidate in 0..source_count {
-    predicted = @predictions[candidate * @stride..][..@stride]
-    edit errors = @errors[candidate * @stride..][..@stride]
+    invariant @trials.size == most_sources
+    invariant every done in 0..candidate { @has_differenced(job, rounding.extra_bits, done) }
+
+    predicted = @predictions[candidate][..]
+    edit errors = @trials[candidate].errors[..]
     match @differences[candidate] {
       0 => find_errors_with(0, job.samples, job.count, predicted, rounding, edit errors)
       1 => find_errors_with(1, job.samples, job.count, predicted, rounding, edit errors)
       else => find_errors_with(2, job.samples, job.count, predicted, rounding, edit errors)
     }
   }
+}
+
+spec fn Search.has_differenced(
+  self,
+  job: Job,
+  extra_bits: model.ExtraBits,
+  candidate: Int,
+) -> Bool {
+  0 <= candidate < min(min(@predictions.size, @trials.size), most_sources)
+    and job.count <= @predictions[candidate].size
+    and levels.is_padded(@trials[candidate].errors, job.count)
+    and @trials[candidate].errors[..job.count] == plan.errors_for(
+      job.samples[..job.count],
+      @predictions[candidate][..job.count],
+      extra_bits,
+      @differences[candidate],
+    )
+}
+
+inline fn best_differences(
+  job: Job,
+  predictions: [List<i32>],
+  rounding: Rounding,
+) -> [Times; rows.width] {
+  var gains = [[[F32(0); rows.width]; 12]; 2]
+  for candidate, predicted in predictions {
+    (gains[0][candidate], gains[1][candidate]) = sample_gains(job, predicted, rounding)
+  }
+
+  once = rows.totals_of_16(r => gains[0][min(r, 11)], (a, b) => a + b)
+  twice = rows.totals_of_16(r => gains[1][min(r, 11)], (a, b) => a + b)
+  rows.of<Times>(k => if twice[k] > max(once[k], 0.0) { i32(2) } else { i32(once[k] > 0.0) })
 }
 
 // How much smaller the errors get if they're differenced once, and if twice, summed in each lane.
@@ -266,11 +449,4 @@ inline fn find_errors_with(
   }
 
   errors[count..count + group_size].fill(0)
-}
-
-// Writes the choice that was made last.
-pub fn Search.write(self, choice: Choice, count: Size, edit out: Writer, edit level: Level) {
-  choice.header.write(edit out)
-  start = choice.candidate * @stride
-  rice.write(edit out, @errors[start..start + count], @levels[start / group_size..], edit level)
 }

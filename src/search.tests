@@ -54,10 +54,8 @@ fn plain_size(model: Model, job: Job, source: Source) -> Int {
 fn Bench.code_samples(edit self, channel: Channel, samples: [i32], start: Level = 3) -> Choice {
   with_room = padded(samples, 77)
   job = Job { channel, cycle: @cycle, samples: with_room, count: samples.size, level: start }
-  choice = @search.choose(@model, job)
-
   var out = Writer.new(), level: Level = start
-  @search.write(choice, job.count, edit out, edit level)
+  choice = @search.code(@model, job, edit out, edit level)
   expect out.position() == choice.size
   expect plain_size(@model, job, choice.header.source) == choice.size
 
@@ -196,9 +194,9 @@ fn errors_of(samples: [i32], predicted: [i32], extra: model.ExtraBits) -> (Diffe
 
   var search = Search.new()
   search.make_room(job.count)
-  search.prediction(0)[..job.count].copy_from(predicted)
+  search.predictions[0][..job.count].copy_from(predicted)
   search.find_errors(job, 1, Rounding(extra))
-  (search.differences[0], copy search.errors[..job.count])
+  (search.differences[0], copy search.trials[0].errors[..job.count])
 }
 
 test "any samples are restored from any prediction" (

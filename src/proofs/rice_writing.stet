@@ -126,7 +126,7 @@ proof fn parts_add_up(group: [u32], low: LowBits, count: Int) {
   }
 }
 
-proof fn size_is_written(errors: [u32], levels: [i32], start: Level, count: Int) {
+pub proof fn size_is_written(errors: [u32], levels: [i32], start: Level, count: Int) {
   require 0 <= count <= groups_in(errors.size)
 
   claim code(errors, levels, start, count).size == size(errors, levels, start, count)
