@@ -169,8 +169,10 @@ pub spec fn Adjustment.applied(self, replayed: [i32], count: Size) -> [i32] {
 // The shape has an extra point at each end, for the slopes, and room after those. Any prediction
 // is lossless as long as both ends make the same one, so whatever overflows here wraps.
 pub simd fn Adjustment.apply(self, edit replayed: [i32], count: Size) {
-  require count > 0, count + 2 <= replayed.size
+  require count > 0, count + rows.width + 2 <= replayed.size
 
+  claim never panics
+  claim terminates
   claim replayed.size == old replayed.size
   claim replayed[..count] == @applied((old replayed)[..count + 2], count)
 

@@ -108,6 +108,7 @@ fn finish(take proposed: List<u8>, offset: Size, contents: [u8]) -> List<u8> {
   }
 
   claim result.size <= contents.size + 25
+  claim never panics
 
   var bytes = proposed
   var is_coded = header_size < bytes.size < header_size + contents.size
@@ -134,6 +135,10 @@ pub data Unpacked { contents: List<u8>, tally: Tally = Tally {} }
 // `spare`.
 pub fn unpack(bytes: [u8], take spare: List<u8> = []) -> Unpacked? {
   claim if result is some(unpacked) { crc.crc32c(0, unpacked.contents) == bytes.load_le32(17) }
+
+  // That's for any bytes at all, even with good checksums.
+  claim never panics
+  claim terminates
 
   header = try read_header(bytes)
   body = bytes[header_size..]

@@ -12,7 +12,7 @@
 //   six plans       one for each channel, as in plan.stet
 import ./bits { Malformed, Reader, Writer }
 import ./cycle { Cycle, Length }
-import ./layout { Bits, Columns, Layout, UnusedBits, channel_count }
+import ./layout { Bits, Channel, Columns, Layout, UnusedBits, channel_count }
 import ./model { ExtraBits, Model, Source }
 import ./numbers
 import ./plan
@@ -20,6 +20,9 @@ import ./rice { Level }
 import ./rows
 import ./search { Job, Search }
 import ./tracker
+
+// A run is far shorter than this, which keeps its ticks and its tally from overflowing.
+const most_bytes = 1 << 32
 
 // Points are kept this narrow if they can be, which leaves room for overshoots and slopes.
 const widest_point = 29
@@ -128,23 +131,62 @@ fn State.decode_cycle(
   edit scratch: Scratch,
   edit tally: Tally,
 ) -> Size {
+  proved require @frames_done() < frame_count <= most_bytes,
+    tally.is_at_most(channel_count * @frames_done())
+
+  claim never panics
+  claim terminates
+  claim @format == old @format
+  claim if succeeds {
+    0 < result <= cycle.longest
+      and result + rows.width <= scratch.columns.stride
+      and min(@frames_done(), frame_count) == old @frames_done() + result
+      and @frames_done() <= frame_count + cycle.longest
+      and tally.is_at_most(channel_count * @frames_done())
+  }
+
   length = Length.of(@last_length() + numbers.read_signed(edit input)) else fail Malformed {}
-  (cycle, count) = @advance(length, frame_count)
+  (next, count) = @advance(length, frame_count)
   scratch.columns.make_room(count)
   scratch.errors.grow_to(rows.room_for(count), 0)
   scratch.predicted.grow_to(rows.room_for(count), 0)
   for channel in 0..channel_count {
-    header = plan.read_header(edit input, @model.shape_count(channel))
-    rice.read(edit input, count, edit scratch.errors, edit @levels[channel], edit scratch.found)
-    @model.replay(channel, header.source, cycle, count, edit scratch.predicted)
-    header.adjustment.apply(edit scratch.predicted, count)
-    edit samples = scratch.columns.column(@format.layout.slot(channel))
-    header.restore(scratch.predicted, count, @format.extra_bits, edit scratch.errors, edit samples)
-    @model.learn(channel, header.source, cycle, count, samples, scratch.predicted)
-    tally.count(header.source, count)
+    invariant tally.is_at_most(channel_count * old @frames_done() + channel * count)
+    invariant scratch.has_room(count)
+
+    source = @decode_channel(edit input, channel, next, count, edit scratch)
+    tally.count(source, count)
   }
 
   count
+}
+
+spec fn Scratch.has_room(self, count: Int) -> Bool {
+  count + 2 * rows.width <= min(@columns.stride, min(@errors.size, @predicted.size))
+}
+
+inline fn State.decode_channel(
+  edit self,
+  edit input: Reader,
+  channel: Channel,
+  cycle: Cycle,
+  count: Size,
+  edit scratch: Scratch,
+) -> Source {
+  proved require count > 0, scratch.has_room(count)
+
+  claim never panics
+  claim terminates
+  claim @format == old @format and @last == old @last and scratch.has_room(count)
+
+  header = plan.read_header(edit input, @model.shape_count(channel))
+  rice.read(edit input, count, edit scratch.errors, edit @levels[channel], edit scratch.found)
+  @model.replay(channel, header.source, cycle, count, edit scratch.predicted)
+  header.adjustment.apply(edit scratch.predicted, count)
+  edit samples = scratch.columns.column(@format.layout.slot(channel))
+  header.restore(scratch.predicted, count, @format.extra_bits, edit scratch.errors, edit samples)
+  @model.learn(channel, header.source, cycle, count, samples, scratch.predicted)
+  header.source
 }
 
 // How many samples were coded, and how many of the channels' cycles came from each kind of source.
@@ -155,6 +197,13 @@ pub fn Tally.add(edit self, other: Tally) {
   @previous += other.previous
   @shape += other.shape
   @neighbor += other.neighbor
+}
+
+spec fn Tally.is_at_most(self, most: Int) -> Bool {
+  0 <= @samples <= most
+    and 0 <= @previous <= most
+    and 0 <= @shape <= most
+    and 0 <= @neighbor <= most
 }
 
 fn Tally.count(edit self, source: Source, samples: Size) {
@@ -194,6 +243,14 @@ type Decoder {
 
 // `size` is how many bytes the frames had.
 fn Decoder.new(coded: [u8], size: Size) -> Decoder {
+  require size <= most_bytes
+
+  claim never panics
+  claim terminates
+  claim if succeeds {
+    result.is_valid() and result.bytes_done() == 0 and result.size() == size
+  }
+
   var input = Reader { bytes: coded }
   format = read_format(edit input)
   frame_size = format.layout.frame_size()
@@ -201,14 +258,44 @@ fn Decoder.new(coded: [u8], size: Size) -> Decoder {
   Decoder { input, frame_count: size / frame_size, state: State.new(format) }
 }
 
+spec fn Decoder.size(self) -> Int { @frame_count * @state.format.layout.frame_size() }
+
+spec fn Decoder.bytes_done(self) -> Int {
+  min(@state.frames_done(), @frame_count) * @state.format.layout.frame_size()
+}
+
+spec fn Decoder.is_valid(self) -> Bool {
+  @frame_count <= most_bytes
+    and (if @state.last is some(last) { last.start < 1 << 50 } else { true })
+    and @tally.is_at_most(channel_count * @state.frames_done())
+    and @filled <= @frames.size
+}
+
 fn Decoder.is_done(self) -> Bool { @state.frames_done() >= @frame_count }
 
 // Replaces the piece with the next one.
 fn Decoder.advance(edit self) {
+  proved require @is_valid(), not @is_done()
+
+  claim never panics
+  claim terminates
+  claim if succeeds {
+    @is_valid()
+      and @size() == (old self).size()
+      and @filled > 0
+      and @bytes_done() == (old self).bytes_done() + @filled
+  }
+
   format = @state.format
   frame_size = format.layout.frame_size()
   @filled = 0
   while @filled < piece_size and not @is_done() {
+    invariant @is_valid()
+      and @state.format == format
+      and @bytes_done() == (old self).bytes_done() + @filled
+    invariant @filled > 0 or not @is_done()
+    decreases piece_size - @filled
+
     count = @state.decode_cycle(edit @input, @frame_count, edit @scratch, edit @tally)
     @frames.grow_to(@filled + count * frame_size + layout.tile_reach, 0)
     @scratch.columns.join(format.layout, edit @frames[@filled..], count, format.unused_bits)
@@ -224,10 +311,19 @@ fn Decoder.finish(self) -> Tally {
   @tally
 }
 
-// Undoes `encode`, given how many bytes the frames had, and adds them to the list.
+// Undoes `encode`, given how many bytes the frames had, and puts them in an empty list.
 pub fn decode(coded: [u8], size: Size, edit frames: List<u8>) -> Tally {
+  require size <= most_bytes, frames.is_empty()
+
+  claim never panics
+  claim terminates
+  claim if succeeds { frames.size == size }
+
   var decoder = Decoder(coded, size)
   while not decoder.is_done() {
+    invariant decoder.is_valid() and decoder.size() == size and frames.size == decoder.bytes_done()
+    decreases size - frames.size
+
     decoder.advance()
     frames.extend(decoder.piece())
   }
@@ -237,6 +333,8 @@ pub fn decode(coded: [u8], size: Size, edit frames: List<u8>) -> Tally {
 
 // Returns none if the bits are malformed.
 pub fn decoded(coded: [u8], size: Size) -> List<u8>? {
+  require size <= most_bytes
+
   var frames = List<u8>()
   _ = decode(coded, size, edit frames) catch _ { return none }
   frames
@@ -244,13 +342,18 @@ pub fn decoded(coded: [u8], size: Size) -> List<u8>? {
 
 // Compares each piece as it comes, so it needs no room for the frames.
 pub fn decodes_to(coded: [u8], frames: [u8]) -> Bool {
+  require frames.size <= most_bytes
+
   claim if result { decoded(coded, frames.size) == frames }
+  claim never panics
+  claim terminates
 
   var decoder = Decoder(coded, frames.size) catch _ { return false }
   var done: Size = 0
   spec var pieces = 0
   while not decoder.is_done() {
-    invariant done <= frames.size
+    invariant done <= frames.size and decoder.is_valid()
+    decreases frames.size - done
     invariant identical(decoder, decode.given(coded, frames.size, []).after(pieces).decoder)
     invariant decode.given(coded, frames.size, []).after(pieces).frames == frames[..done]
 

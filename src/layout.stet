@@ -148,11 +148,14 @@ inline fn narrow(sample_size: Size, samples: [i32; rows.width], edit bytes: [u8]
 }
 
 // A run of frames, taken apart into a list of samples for each slot.
-pub type Columns { items: List<i32> = [], stride: Size = 0 }
+pub type Columns { items: List<i32> = [], pub readonly stride: Size = 0 }
+  claim @items.size == channel_count * @stride
 
 pub fn Columns.new() -> Columns { Columns {} }
 
 pub fn Columns.make_room(edit self, count: Size) {
+  claim @stride >= count + 2 * rows.width
+
   if @stride >= rows.room_for(count) { return }
   @stride = rows.room_for(count).round_up(rows.width)
   @items.grow_to(channel_count * @stride, 0)
@@ -182,6 +185,11 @@ pub simd fn Columns.split(
 
 // Undoes `split`. The frames need `tile_reach` bytes of room after them.
 pub simd fn Columns.join(self, layout: Layout, edit frames: [u8], count: Size, unused: UnusedBits) {
+  require count + rows.width <= @stride, count * layout.frame_size() + tile_reach <= frames.size
+
+  claim never panics
+  claim terminates
+
   match layout.bits {
     16 => @join_as(2, edit frames, count, unused)
     24 => @join_as(3, edit frames, count, unused)

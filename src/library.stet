@@ -24,7 +24,7 @@ const most_on_trial = 2
 type Matches = Int where 1 <= it <= longest_mean
 
 // `error` is how far off the last cycle that it matched was, summed over that cycle.
-type Entry { shape: Shape, matches: Matches, error: Int }
+type Entry { shape: Shape, matches: Matches, error: Size }
 
 fn Entry.is_on_trial(self) -> Bool { @matches < trial_cycles }
 
@@ -40,11 +40,23 @@ pub fn Library.new() -> Library { Library {} }
 
 pub fn Library.size(self) -> Size { @entries.size }
 
-pub fn Library.shape(self, rank: Rank) -> read Shape { @entries[rank].shape }
+pub fn Library.shape(self, rank: Rank) -> read Shape {
+  require rank < @size()
+
+  claim never panics
+
+  @entries[rank].shape
+}
 
 // Folds the cycle into the shape that predicted it, if that was a match, and otherwise adds it as a
 // new shape. `used` is none if the prediction didn't come from the library.
 pub simd fn Library.learn(edit self, used: Rank?, lesson: Lesson) {
+  require lesson.cycle.sample_count() + rows.width <= min(lesson.actual.size, lesson.predicted.size)
+  require not (used is some(rank) and rank >= @size())
+
+  claim never panics
+  claim terminates
+
   (error, signal) = measure(lesson.actual, lesson.predicted, lesson.cycle.sample_count())
   if used is some(rank) and is_match(error, signal, @entries[rank].error) {
     @move_to_front(rank)
@@ -71,6 +83,10 @@ pub simd fn Library.learn(edit self, used: Rank?, lesson: Lesson) {
 }
 
 fn Library.move_to_front(edit self, rank: Size) {
+  require rank < @entries.size
+
+  claim @entries.size == old @entries.size
+
   for at in reverse 0..rank { @entries.swap(at, at + 1) }
 }
 
@@ -95,7 +111,7 @@ fn rank_to_replace(entries: [Entry]) -> Size {
 }
 
 // The sums of the sizes of the errors, and of the points themselves.
-inline fn measure(actual: [i32], predicted: [i32], count: Size) -> (Int, Int) {
+inline fn measure(actual: [i32], predicted: [i32], count: Size) -> (Size, Size) {
   require count <= cycle.longest
 
   var error = WideSum {}, signal = WideSum {}

@@ -73,7 +73,12 @@ pub fn Model.replay(
   count: Size,
   edit out: [i32],
 ) {
-  claim out.size == old out.size and count + 2 <= out.size
+  require count + rows.width + 2 <= out.size
+  require not (source is :shape(rank) and rank >= @shape_count(channel))
+
+  claim never panics
+  claim terminates
+  claim out.size == old out.size
   claim out[..count + 2] == @replayed(channel, source, cycle, count)
 
   match source {
@@ -108,6 +113,12 @@ pub simd fn Model.learn(
   samples: [i32],
   predicted: [i32],
 ) {
+  require count + rows.width <= min(samples.size, predicted.size)
+  require not (source is :shape(rank) and rank >= @shape_count(channel))
+
+  claim never panics
+  claim terminates
+
   if count < cycle.sample_count() { return }
 
   extra_bits = @extra_bits

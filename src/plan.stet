@@ -80,8 +80,10 @@ pub simd fn Header.restore(
   edit errors: [u32],
   edit samples: [i32],
 ) {
-  require count <= predicted.size, count <= errors.size, count <= samples.size
+  require count + rows.width <= min(predicted.size, min(errors.size, samples.size))
 
+  claim never panics
+  claim terminates
   claim errors.size == old errors.size and samples.size == old samples.size
   claim every sent: List<i32> {
     if (old errors)[..count] == errors_for(sent, predicted[..count], extra_bits, @differences) {
@@ -242,6 +244,8 @@ spec fn Header.is_laid_out(self, bytes: [u8], start: Int) -> Bool {
 pub fn read_header(edit input: Reader, shape_count: Size) -> Header {
   // A file can't name a shape that the library doesn't have.
   claim if succeeds and result.source is :shape(rank) { rank < shape_count }
+  claim never panics
+  claim terminates
 
   // It reads back what `write` wrote.
   claim input.bytes == old input.bytes

@@ -296,7 +296,9 @@ pub simd fn read(
 ) {
   require errors.size >= count + group_size
 
-  claim input.bytes == old input.bytes
+  claim never panics
+  claim terminates
+  claim input.bytes == old input.bytes and errors.size == old errors.size
   claim every sent: Sent {
     if sent.is_at(input.bytes, old input.position, count, old level) {
       succeeds
@@ -314,6 +316,7 @@ pub simd fn read(
       and done == min(groups * group_size, count)
       and 0 <= groups <= groups_in(count)
     invariant run.has_read(groups, errors, input.position, level)
+    decreases count - done
 
     wanted = min(count - done, groups_at_once * group_size)
     located = locate(input, wanted, level, edit found)

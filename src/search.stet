@@ -292,6 +292,10 @@ spec fn is_replayed(points: [i32], model: Model, job: Job, candidate: Int) -> Bo
 }
 
 inline fn Search.header(self, candidate: Size) -> Header {
+  require candidate < most_sources
+
+  claim never panics
+
   Header {
     source: source_of(candidate),
     adjustment: @fitter.adjustment(candidate),

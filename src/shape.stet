@@ -122,8 +122,10 @@ proof fn Shape.offsets_run_on(self, cycle: Cycle, ahead: Thirds, from: Int, coun
 // Puts `count` points in `out`: this shape as `cycle` would sample it, from the sample before that
 // cycle's first. The two cycles' middles are lined up, and the shape repeats as often as it has to.
 pub simd fn Shape.replay(self, cycle: Cycle, ahead: Thirds, count: Size, edit out: [i32]) {
-  require count <= out.size
+  require count + rows.width <= out.size
 
+  claim never panics
+  claim terminates
   claim out.size == old out.size
   claim every i in 0..count { out[i] == @point_at(cycle, ahead, i) }
 
