@@ -173,7 +173,7 @@ inline fn State.decode_channel(
   count: Size,
   edit scratch: Scratch,
 ) -> Source {
-  proved require count > 0, scratch.has_room(count)
+  proved require 0 < count <= cycle.sample_count(), scratch.has_room(count)
 
   claim never panics
   claim terminates

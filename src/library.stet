@@ -48,14 +48,49 @@ pub fn Library.shape(self, rank: Rank) -> read Shape {
   @entries[rank].shape
 }
 
+// The library after a lesson, which depends on nothing in the room after the cycle's points.
+pub spec fn Library.learned(
+  self,
+  used: Rank?,
+  cycle: Cycle,
+  before: [i32; margin],
+  actual: [i32],
+  predicted: [i32],
+) -> Library {
+  opaque
+
+  require actual.size == cycle.sample_count(), predicted.size == actual.size
+
+  (error, signal) = measured(actual, predicted)
+  if used is some(rank) and rank < @entries.size and is_match(error, signal, @entries[rank].error) {
+    matches = min(@entries[rank].matches + 1, longest_mean)
+    shape = Shape.of(cycle, before, new_mean(predicted, actual, i32(shares[matches])))
+    return Library { entries: [Entry { shape, matches, error }] + @entries.without(rank) }
+  }
+
+  kept = if @entries.size < capacity {
+    @entries
+  } else {
+    @entries.without(rank_to_replace(@entries))
+  }
+
+  Library { entries: [Entry { shape: Shape.of(cycle, before, actual), matches: 1, error }] + kept }
+}
+
 // Folds the cycle into the shape that predicted it, if that was a match, and otherwise adds it as a
 // new shape. `used` is none if the prediction didn't come from the library.
 pub simd fn Library.learn(edit self, used: Rank?, lesson: Lesson) {
   require lesson.cycle.sample_count() + rows.width <= min(lesson.actual.size, lesson.predicted.size)
   require not (used is some(rank) and rank >= @size())
 
+  spec actual = lesson.actual[..lesson.cycle.sample_count()]
+  spec predicted = lesson.predicted[..lesson.cycle.sample_count()]
+
   claim never panics
   claim terminates
+  claim self == (old self).learned(used, lesson.cycle, lesson.before, actual, predicted) by {
+    unfold (old self).learned(used, lesson.cycle, lesson.before, actual, predicted)
+  }
 
   (error, signal) = measure(lesson.actual, lesson.predicted, lesson.cycle.sample_count())
   if used is some(rank) and is_match(error, signal, @entries[rank].error) {
@@ -68,6 +103,7 @@ pub simd fn Library.learn(edit self, used: Rank?, lesson: Lesson) {
       moved_toward(rows.load(lesson.predicted, at), rows.load(lesson.actual, at), share)
     })
 
+    prove entry.shape.samples()[..actual.size] == new_mean(predicted, actual, share)
     return
   }
 
@@ -80,19 +116,27 @@ pub simd fn Library.learn(edit self, used: Rank?, lesson: Lesson) {
   edit entry = @entries[0]
   (entry.matches, entry.error) = (1, error)
   entry.shape.set(lesson.cycle, lesson.before, at => rows.load(lesson.actual, at))
+  prove entry.shape.samples()[..actual.size] == actual
 }
 
 fn Library.move_to_front(edit self, rank: Size) {
   require rank < @entries.size
 
-  claim @entries.size == old @entries.size
+  claim @entries == [(old @entries)[rank]] + (old @entries).without(rank)
 
-  for at in reverse 0..rank { @entries.swap(at, at + 1) }
+  for at in reverse 0..rank {
+    invariant @entries.size == old @entries.size and @entries[at] == (old @entries)[rank]
+    invariant every i in 0..@entries.size {
+      i == at or @entries[i] == (old @entries)[if at < i <= rank { i - 1 } else { i }]
+    }
+
+    @entries.swap(at, at + 1)
+  }
 }
 
 // The best shape may still be the wrong one. A match explains most of the signal, and is about as
 // close as it was the last time.
-fn is_match(error: Int, signal: Int, last_error: Int) -> Bool {
+fn is_match(error: Size, signal: Size, last_error: Size) -> Bool {
   error <= signal / 2 and error <= 2 * last_error + signal / 4096
 }
 
@@ -112,16 +156,52 @@ fn rank_to_replace(entries: [Entry]) -> Size {
 
 // The sums of the sizes of the errors, and of the points themselves.
 inline fn measure(actual: [i32], predicted: [i32], count: Size) -> (Size, Size) {
-  require count <= cycle.longest
+  require count <= cycle.longest, count <= min(actual.size, predicted.size)
+
+  claim result == measured(actual[..count], predicted[..count]) by {
+    unfold measured(actual[..count], predicted[..count])
+  }
 
   var error = WideSum {}, signal = WideSum {}
   for at in 0..count by rows.width {
+    invariant (error, signal) == wide_sums(actual[..count], predicted[..count], at / rows.width)
+
     (points, guesses) = (rows.load(actual, at), rows.load(predicted, at))
-    error.add(rows.before_end(rows.of(k => (points[k] -% guesses[k]).abs()), at, count, 0))
-    signal.add(rows.before_end(rows.of(k => points[k].abs()), at, count, 0))
+    misses = rows.before_end(rows.of(k => (points[k] -% guesses[k]).abs()), at, count, 0)
+    sizes = rows.before_end(rows.of(k => points[k].abs()), at, count, 0)
+    prove misses == gaps_at(actual[..count], predicted[..count], at)
+      and sizes == gaps_at(actual[..count], [], at)
+    (error, signal) = (error.plus(misses), signal.plus(sizes))
   }
 
   (error.total(), signal.total())
+}
+
+spec fn measured(actual: [i32], predicted: [i32]) -> (Size, Size) {
+  opaque
+  (error, signal) = wide_sums(actual, predicted, actual.size.ceil_div(rows.width))
+  (error.total(), signal.total())
+}
+
+spec fn wide_sums(actual: [i32], predicted: [i32], row_count: Int) -> (WideSum, WideSum) {
+  if row_count <= 0 { return (WideSum {}, WideSum {}) }
+  (error, signal) = wide_sums(actual, predicted, row_count - 1)
+  at = (row_count - 1) * rows.width
+  (error.plus(gaps_at(actual, predicted, at)), signal.plus(gaps_at(actual, [], at)))
+}
+
+spec fn gap_at(points: [i32], others: [i32], i: Int) -> u32 {
+  if 0 <= i < points.size { (points[i] -% (others.get(i) else 0)).abs() } else { 0 }
+}
+
+spec fn gaps_at(points: [i32], others: [i32], at: Int) -> [u32; rows.width] {
+  opaque
+
+  claim every k in 0..rows.width { result[k] == gap_at(points, others, at + k) }
+
+  var row = [u32(0); rows.width]
+  for k in 0..rows.width { row[k] = gap_at(points, others, at + k) }
+  row
 }
 
 // A sum of at most 2^16 numbers, kept in 32-bit lanes. The sum of their upper halves fits, and the
@@ -131,9 +211,11 @@ data WideSum {
   upper: [u32; rows.width] = [0; rows.width],
 }
 
-inline fn WideSum.add(edit self, row: [u32; rows.width]) {
-  for k in 0..rows.width { @wrapped[k] = @wrapped[k] +% row[k] }
-  for k in 0..rows.width { @upper[k] = @upper[k] +% (row[k] >> 16) }
+inline fn WideSum.plus(self, row: [u32; rows.width]) -> WideSum {
+  WideSum {
+    wrapped: rows.of(k => @wrapped[k] +% row[k]),
+    upper: rows.of(k => @upper[k] +% (row[k] >> 16)),
+  }
 }
 
 inline fn WideSum.total(self) -> Int {
@@ -155,10 +237,23 @@ inline fn moved_toward(
   actual: [i32; rows.width],
   share: i32,
 ) -> [i32; rows.width] {
-  rows.of(k => {
-    gap = actual[k] -% mean[k]
-    mean[k]
-      +% (gap >> 16) *% share
-      +% i32.wrap((u32.wrap((gap & 0xffff) *% share) +% (1 << 15)) >> 16)
-  })
+  claim every k in 0..rows.width { result[k] == moved(mean[k], actual[k], share) }
+
+  rows.of(k => moved(mean[k], actual[k], share))
+}
+
+inline fn moved(mean: i32, actual: i32, share: i32) -> i32 {
+  gap = actual -% mean
+  mean +% (gap >> 16) *% share +% i32.wrap((u32.wrap((gap & 0xffff) *% share) +% (1 << 15)) >> 16)
+}
+
+spec fn new_mean(mean: [i32], actual: [i32], share: i32) -> [i32] {
+  opaque
+
+  require mean.size == actual.size
+
+  claim result.size == mean.size
+  claim every i in 0..mean.size { result[i] == moved(mean[i], actual[i], share) }
+
+  range_list(0, mean.size).map(i => moved(mean[i], actual[i], share))
 }

@@ -102,6 +102,34 @@ pub fn Rounding.new(extra_bits: ExtraBits) -> Rounding {
 
 pub inline fn Rounding.nearest(self, point: i32) -> i32 { (point +% @half) >> @extra_bits }
 
+spec fn as_points(samples: [i32], extra_bits: ExtraBits) -> [i32] {
+  samples.map(sample => sample <<% extra_bits)
+}
+
+// The model after a channel's cycle. It depends only on what both ends have.
+pub spec fn Model.learned(
+  self,
+  channel: Channel,
+  source: Source,
+  cycle: Cycle,
+  samples: [i32],
+  predicted: [i32],
+) -> Model {
+  opaque
+  if samples.size != cycle.sample_count() or predicted.size != samples.size { return self }
+  (memory, actual) = (@memories[channel], as_points(samples, @extra_bits))
+  before = memory.previous.ending()
+  used = if source is :shape(rank) { some(rank) } else { none }
+  library = memory.library.learned(used, cycle, before, actual, predicted)
+  Model {
+    ..self,
+    memories: @memories.with_item_at(channel, Memory {
+      previous: Shape.of(cycle, before, actual),
+      library,
+    }),
+  }
+}
+
 // Takes in the `count` samples of a channel's cycle, once it's been coded. One that's cut short by
 // the end of the block has nothing after it to predict, and is ignored.
 pub simd fn Model.learn(
@@ -113,11 +141,15 @@ pub simd fn Model.learn(
   samples: [i32],
   predicted: [i32],
 ) {
-  require count + rows.width <= min(samples.size, predicted.size)
+  require count <= cycle.sample_count(), count + rows.width <= min(samples.size, predicted.size)
   require not (source is :shape(rank) and rank >= @shape_count(channel))
 
   claim never panics
   claim terminates
+  claim self
+      == (old self).learned(channel, source, cycle, samples[..count], predicted[..count]) by {
+    unfold (old self).learned(channel, source, cycle, samples[..count], predicted[..count])
+  }
 
   if count < cycle.sample_count() { return }
 
@@ -125,6 +157,7 @@ pub simd fn Model.learn(
   edit memory = @memories[channel]
   before = memory.previous.ending()
   memory.previous.set(cycle, before, at => points_at(samples, at, extra_bits))
+  prove memory.previous.samples()[..count] == as_points(samples[..count], extra_bits)
   used = if source is :shape(rank) { some(rank) } else { none }
   memory.library.learn(used, Lesson { cycle, before, actual: memory.previous.samples(), predicted })
 }

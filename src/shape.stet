@@ -31,6 +31,33 @@ pub fn Shape.silence(cycle: Cycle) -> Shape {
   Shape { cycle, points: List.filled(cycle.sample_count() + 2 * margin + zeros_after, 0) }
 }
 
+// The shape of a cycle with these samples.
+pub spec fn Shape.of(cycle: Cycle, before: [i32; margin], samples: [i32]) -> Shape {
+  opaque
+
+  require samples.size == cycle.sample_count()
+
+  Shape {
+    cycle,
+    points: before[..]
+      + samples
+      + starting_over(cycle, before[..] + samples)
+      + range_list(0, zeros_after).map(_ => i32(0)),
+  }
+}
+
+// The second margin, from the points before it.
+spec fn starting_over(cycle: Cycle, points: [i32]) -> [i32] {
+  opaque
+  spec again = points.size * ticks_per_sample - cycle.length
+
+  claim result.size == margin
+  claim every k in 0..margin { result[k] == value_at(points, again + k * ticks_per_sample) }
+
+  range_list(0, margin)
+    .map(k => value_at(points, (points.size + k) * ticks_per_sample - cycle.length))
+}
+
 // Becomes the shape of a cycle whose samples `row` gives, and of which `before` came just ahead.
 pub inline fn Shape.set(
   edit self,
@@ -38,6 +65,13 @@ pub inline fn Shape.set(
   before: [i32; margin],
   row: fn(Size) -> [i32; rows.width],
 ) {
+  claim @samples().size == cycle.sample_count() + margin + zeros_after
+  claim every i in 0..cycle.sample_count() {
+    @samples()[i] == row(i - i % rows.width)[i % rows.width]
+  }
+
+  claim self == Shape.of(cycle, before, @samples()[..cycle.sample_count()])
+
   count = cycle.sample_count()
   @cycle = cycle
   @points.grow_to(count + 2 * margin + zeros_after, 0)
@@ -45,16 +79,53 @@ pub inline fn Shape.set(
 
   edit points = @points[..]
   points[..margin].copy_from(before)
-  for at in 0..count by rows.width { rows.store(edit points, margin + at, row(at)) }
+  for at in 0..count by rows.width {
+    invariant every i in 0..margin { points[i] == before[i] }
+    invariant every i in 0..min(at, count) {
+      points[margin + i] == row(i - i % rows.width)[i % rows.width]
+    }
 
+    rows.store(edit points, margin + at, row(at))
+  }
+
+  start_over(cycle, edit points)
+  prove points[..margin + count] == before[..] + points[margin..][..count]
+  proof unfold Shape.of(cycle, before, @samples()[..count])
+}
+
+// Fills in all that follows a cycle's samples.
+inline fn start_over(cycle: Cycle, edit points: [i32]) {
+  spec known = (old points)[..margin + cycle.sample_count()]
+
+  require points.size == cycle.sample_count() + 2 * margin + zeros_after
+
+  claim points == known + starting_over(cycle, known) + range_list(0, zeros_after).map(_ => i32(0))
+
+  count = cycle.sample_count()
   again = (margin + count) * ticks_per_sample - cycle.length
   weights = weights_at(again % ticks_per_sample)
-  rows.store(
-    edit points,
-    margin + count,
-    blend(points, (again >> tick_bits) - taps_before, weights),
-  )
+  first = (again >> tick_bits) - taps_before
+  row = blend(points, first, weights)
+
+  // Even the shortest cycle has every point that the margin is made from.
+  prove 0 <= first <= margin + count - (margin + taps - 1)
+  prove every k in 0..margin { row[k] == value_at(known, again + k * ticks_per_sample) } by {
+    unfold value_at(known, again + k * ticks_per_sample)
+    prove (again + k * ticks_per_sample) % ticks_per_sample == again % ticks_per_sample
+    prove (again + k * ticks_per_sample) / ticks_per_sample - taps_before == first + k
+    sum_is_local(points, known, first + k, weights, taps)
+  }
+
+  rows.store(edit points, margin + count, row)
   points[count + 2 * margin..count + 2 * margin + zeros_after].fill(0)
+}
+
+proof fn sum_is_local(points: [i32], others: [i32], first: Int, weights: [i32; taps], count: Int) {
+  require 0 <= count <= taps, 0 <= first <= min(points.size, others.size) - taps
+  require every weight in weights { is_weight(weight) }
+  require every i in first..first + taps { points[i] == others[i] }
+
+  claim exact_sum(points, first, weights, count) == exact_sum(others, first, weights, count)
 }
 
 // The cycle's samples, with room after them.
