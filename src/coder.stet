@@ -10,12 +10,14 @@
 //
 //   signed number   the change in length from the last cycle, in ticks. It starts at 0
 //   six plans       one for each channel, as in plan.stet
-import ./bits { Malformed, Reader, Writer }
+import ./adjustment
+import ./bits { Malformed, Reader, Writer, has }
 import ./cycle { Cycle, Length }
 import ./layout { Bits, Channel, Columns, Layout, UnusedBits, channel_count }
+import ./levels
 import ./model { ExtraBits, Model, Source }
 import ./numbers
-import ./plan
+import ./plan { Header }
 import ./rice { Level }
 import ./rows
 import ./search { Job, Search }
@@ -116,11 +118,90 @@ fn State.encode_cycle(
   scratch.columns.split(layout, rest, count, @format.unused_bits)
   for channel in 0..channel_count {
     samples = scratch.columns.column(layout.slot(channel))
-    job = Job { channel, cycle, samples, count, level: @levels[channel] }
-    choice = scratch.search.code(@model, job, edit out, edit @levels[channel])
-    predicted = scratch.search.prediction(choice.candidate)
-    @model.learn(channel, choice.header.source, cycle, count, samples, predicted)
+    _ = @encode_channel(edit out, channel, cycle, count, samples, edit scratch.search)
   }
+}
+
+// One channel's cycle, and how it was coded.
+spec data Coded { header: Header, samples: List<i32> }
+
+spec fn State.prediction(
+  self,
+  channel: Channel,
+  cycle: Cycle,
+  count: Size,
+  header: Header,
+) -> [i32] {
+  header.adjustment.applied(@model.replayed(channel, header.source, cycle, count), count)
+}
+
+spec fn State.errors(self, channel: Channel, cycle: Cycle, count: Size, coded: Coded) -> rice.Sent {
+  predicted = @prediction(channel, cycle, count, coded.header)
+  errors = plan.errors_for(coded.samples, predicted, @model.extra_bits, coded.header.differences)
+  rice.Sent { errors, levels: levels.levels_for(errors, @levels[channel]) }
+}
+
+spec fn State.code(self, channel: Channel, cycle: Cycle, count: Size, coded: Coded) -> [Int] {
+  coded.header.code() + @errors(channel, cycle, count, coded).code(@levels[channel])
+}
+
+// Whether this is the one state that `before` leads to.
+spec fn State.follows(
+  self,
+  before: State,
+  channel: Channel,
+  cycle: Cycle,
+  count: Size,
+  coded: Coded,
+) -> Bool {
+  predicted = before.prediction(channel, cycle, count, coded.header)
+  level = rice.level_after(
+    before.errors(channel, cycle, count, coded).levels,
+    before.levels[channel],
+    rice.groups_in(count),
+  )
+  @format == before.format
+    and @last == before.last
+    and @model
+      == before.model.learned(channel, coded.header.source, cycle, coded.samples, predicted)
+    and every other in 0..channel_count {
+      @levels[other] == if other == channel { level } else { before.levels[other] }
+    }
+}
+
+// There's room after the `count` samples.
+inline fn State.encode_channel(
+  edit self,
+  edit out: Writer,
+  channel: Channel,
+  cycle: Cycle,
+  count: Size,
+  samples: [i32],
+  edit search: Search,
+) -> Header {
+  require count <= samples.size
+
+  claim (old self).model.has(channel, result.source)
+  claim out.written()
+    == (old out).written()
+      + (old self).code(channel, cycle, count, Coded { header: result, samples: samples[..count] })
+  claim @follows(old self, channel, cycle, count, Coded {
+    header: result,
+    samples: samples[..count],
+  })
+
+  job = Job { channel, cycle, samples, count, level: @levels[channel] }
+  choice = search.code(@model, job, edit out, edit @levels[channel])
+  proof unfold job.code(@model, choice.header)
+  @model.learn(
+    channel,
+    choice.header.source,
+    cycle,
+    count,
+    samples,
+    search.prediction(choice.candidate),
+  )
+  choice.header
 }
 
 // Leaves the cycle's samples in the scratch's columns, and returns how many frames they make.
@@ -161,6 +242,20 @@ fn State.decode_cycle(
   count
 }
 
+spec fn State.finds(
+  self,
+  bytes: [u8],
+  position: Int,
+  channel: Channel,
+  cycle: Cycle,
+  count: Size,
+  coded: Coded,
+) -> Bool {
+  coded.samples.size == count
+    and @model.has(channel, coded.header.source)
+    and has(bytes, position, @code(channel, cycle, count, coded))
+}
+
 spec fn Scratch.has_room(self, count: Int) -> Bool {
   count + 2 * rows.width <= min(@columns.stride, min(@errors.size, @predicted.size))
 }
@@ -179,14 +274,87 @@ inline fn State.decode_channel(
   claim terminates
   claim @format == old @format and @last == old @last and scratch.has_room(count)
 
+  // Whatever was coded here, it gets those samples, and learns what the packer did.
+  claim every coded: Coded {
+    if (old self).finds(input.bytes, old input.position, channel, cycle, count, coded) {
+      succeeds
+        and @follows(old self, channel, cycle, count, coded)
+        and scratch.columns.column(@format.layout.slot(channel))[..count] == coded.samples
+        and input.position
+          == old input.position + (old self).code(channel, cycle, count, coded).size
+    }
+  }
+
+  spec (before, bytes, start) = (self, input.bytes, input.position)
+  prove every coded: Coded {
+    if before.finds(bytes, start, channel, cycle, count, coded) {
+      errors = before.errors(channel, cycle, count, coded)
+      has(bytes, start, coded.header.code())
+        and errors.is_at(bytes, start + coded.header.size(), count, before.levels[channel])
+    }
+  } by {
+    errors = before.errors(channel, cycle, count, coded)
+    bits.has_both(bytes, start, coded.header.code(), errors.code(before.levels[channel]))
+    levels.levels_fit(errors.errors, before.levels[channel])
+  }
+
   header = plan.read_header(edit input, @model.shape_count(channel))
   rice.read(edit input, count, edit scratch.errors, edit @levels[channel], edit scratch.found)
   @model.replay(channel, header.source, cycle, count, edit scratch.predicted)
   header.adjustment.apply(edit scratch.predicted, count)
+  prove every coded: Coded {
+    if before.finds(bytes, start, channel, cycle, count, coded) {
+      scratch.predicted[..count] == before.prediction(channel, cycle, count, coded.header)
+        and scratch.errors[..count] == before.errors(channel, cycle, count, coded).errors
+    }
+  } by {
+    adjustment.like_ones_apply_alike(
+      header.adjustment,
+      coded.header.adjustment,
+      @model.replayed(channel, header.source, cycle, count),
+      count,
+    )
+  }
+
   edit samples = scratch.columns.column(@format.layout.slot(channel))
-  header.restore(scratch.predicted, count, @format.extra_bits, edit scratch.errors, edit samples)
+  header.restore(scratch.predicted, count, @model.extra_bits, edit scratch.errors, edit samples)
   @model.learn(channel, header.source, cycle, count, samples, scratch.predicted)
   header.source
+}
+
+// Whether two ends that agree still do after any channel's cycle, whatever each has in its scratch
+// space, and the unpacker has the exact samples. Nothing calls this: it's here for its claim, which
+// shows that those of `encode_channel` and `decode_channel` fit together.
+fn stay_in_step(
+  state: State,
+  channel: Channel,
+  cycle: Cycle,
+  count: Size,
+  samples: [i32],
+  take packing: Search,
+  take unpacking: Scratch,
+  before: [u8],
+) -> Bool {
+  require 0 < count <= min(cycle.sample_count(), samples.size)
+  proved require unpacking.has_room(count)
+
+  claim succeeds and result
+
+  var packer = copy state, search = packing, out = Writer.new(copy before)
+  spec first = out.written()
+  _header = packer.encode_channel(edit out, channel, cycle, count, samples, edit search)
+  bytes = out.finish()
+
+  spec coded = Coded { header: _header, samples: samples[..count] }
+  proof bits.has_both(bytes, 0, first, state.code(channel, cycle, count, coded))
+  prove state.finds(bytes, 8 * before.size, channel, cycle, count, coded)
+
+  var unpacker = copy state
+  var scratch = unpacking
+  var input = Reader { bytes, position: 8 * before.size }
+  _ = unpacker.decode_channel(edit input, channel, cycle, count, edit scratch)
+  unpacker == packer
+    and scratch.columns.column(state.format.layout.slot(channel))[..count] == samples[..count]
 }
 
 // How many samples were coded, and how many of the channels' cycles came from each kind of source.

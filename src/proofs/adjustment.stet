@@ -61,3 +61,16 @@ proof fn blend_is_local(points: [i32], others: [i32], i: Int, a: i32, b: i32) {
   unfold blended(points, i, a, b)
   unfold blended(others, i, a, b)
 }
+
+pub proof fn like_ones_apply_alike(
+  one: Adjustment,
+  other: Adjustment,
+  replayed: [i32],
+  count: Size,
+) {
+  require one.is_like(other)
+
+  claim one.applied(replayed, count) == other.applied(replayed, count)
+
+  prove one.factors(count) == other.factors(count)
+}
