@@ -243,8 +243,6 @@ inline fn Factors.steady_row(self, replayed: [i32], at: Size) -> [i32; rows.widt
   claim every k in 0..rows.width {
     result[k]
       == replayed[at + k + 1] +% @offset +% i32.wrap(blended(replayed, at + k, @gain, @shift))
-  } by {
-    cases k
   }
 
   (even, odd) = blend(replayed, at, @gain, @shift)
@@ -294,8 +292,6 @@ inline fn Factors.full_row(
       == replayed[at + k + 1]
         +% @offset
         +% i32.wrap(blended(replayed, at + k, @gain, @shift) + changing)
-  } by {
-    cases k
   }
 
   var (even, odd) = blend(replayed, at, @gain, @shift)

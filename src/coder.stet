@@ -192,7 +192,6 @@ inline fn State.encode_channel(
 
   job = Job { channel, cycle, samples, count, level: @levels[channel] }
   choice = search.code(@model, job, edit out, edit @levels[channel])
-  proof unfold job.code(@model, choice.header)
   @model.learn(
     channel,
     choice.header.source,
@@ -233,7 +232,6 @@ fn State.decode_cycle(
   scratch.predicted.grow_to(rows.room_for(count), 0)
   for channel in 0..channel_count {
     invariant tally.is_at_most(channel_count * old @frames_done() + channel * count)
-    invariant scratch.has_room(count)
 
     source = @decode_channel(edit input, channel, next, count, edit scratch)
     tally.count(source, count)
@@ -294,7 +292,6 @@ inline fn State.decode_channel(
     }
   } by {
     errors = before.errors(channel, cycle, count, coded)
-    bits.has_both(bytes, start, coded.header.code(), errors.code(before.levels[channel]))
     levels.levels_fit(errors.errors, before.levels[channel])
   }
 
@@ -347,7 +344,6 @@ fn stay_in_step(
 
   spec coded = Coded { header: _header, samples: samples[..count] }
   proof bits.has_both(bytes, 0, first, state.code(channel, cycle, count, coded))
-  prove state.finds(bytes, 8 * before.size, channel, cycle, count, coded)
 
   var unpacker = copy state
   var scratch = unpacking
@@ -461,7 +457,6 @@ fn Decoder.advance(edit self) {
     invariant @is_valid()
       and @state.format == format
       and @bytes_done() == (old self).bytes_done() + @filled
-    invariant @filled > 0 or not @is_done()
     decreases piece_size - @filled
 
     count = @state.decode_cycle(edit @input, @frame_count, edit @scratch, edit @tally)
@@ -520,7 +515,6 @@ pub fn decodes_to(coded: [u8], frames: [u8]) -> Bool {
   var done: Size = 0
   spec var pieces = 0
   while not decoder.is_done() {
-    invariant done <= frames.size and decoder.is_valid()
     decreases frames.size - done
     invariant identical(decoder, decode.given(coded, frames.size, []).after(pieces).decoder)
     invariant decode.given(coded, frames.size, []).after(pieces).frames == frames[..done]

@@ -167,12 +167,7 @@ pub simd fn estimate(edit trials: [Trial], count: Size, start: Level) {
   claim have_same_errors(trials, old trials)
   claim every trial in trials { trial.is_estimated(count, start) }
 
-  for t in 0..trials.size {
-    invariant have_same_errors(trials, old trials)
-    invariant every done in 0..t { trials[done].has_reached(:counted, count, start, 0) }
-
-    trials[t].begin(count, start)
-  }
+  for t in 0..trials.size { trials[t].begin(count, start) }
 
   spec var batches = 0
   for first in 0..count by batch_size {
@@ -184,11 +179,7 @@ pub simd fn estimate(edit trials: [Trial], count: Size, start: Level) {
   }
 
   for t in 0..trials.size {
-    invariant have_same_errors(trials, old trials)
     invariant every done in 0..t { trials[done].is_estimated(count, start) }
-    invariant every later in t..trials.size {
-      trials[later].has_reached(:counted, count, start, count.ceil_div(batch_size))
-    }
 
     trials[t].end(count, start)
   }
@@ -225,7 +216,6 @@ inline fn estimate_batch(edit trials: [Trial], batch: Batch) {
   }
 
   for t in 0..trials.size {
-    invariant have_same_errors(trials, old trials)
     invariant every i in 0..trials.size {
       trials[i].is_at(if i < t { :totaled } else { :counted }, batch)
     }
@@ -235,6 +225,8 @@ inline fn estimate_batch(edit trials: [Trial], batch: Batch) {
 
   for t in 0..trials.size {
     invariant have_same_errors(trials, old trials)
+
+    // Each loop moves the trials on by one stage.
     invariant every i in 0..trials.size {
       trials[i].is_at(if i < t { :suited } else { :totaled }, batch)
     }
@@ -243,7 +235,6 @@ inline fn estimate_batch(edit trials: [Trial], batch: Batch) {
   }
 
   for t in 0..trials.size {
-    invariant have_same_errors(trials, old trials)
     invariant every i in 0..trials.size {
       trials[i].is_at(if i < t { :split } else { :suited }, batch)
     }
@@ -252,12 +243,9 @@ inline fn estimate_batch(edit trials: [Trial], batch: Batch) {
   }
 
   for t in 0..trials.size {
-    invariant have_same_errors(trials, old trials)
     invariant every i in 0..t {
       trials[i].has_reached(:counted, batch.count, batch.start, batch.number + 1)
     }
-
-    invariant every i in t..trials.size { trials[i].is_at(:split, batch) }
 
     trials[t].count_bits(batch)
   }
@@ -317,12 +305,7 @@ const spike = 1 << 16
 // For each group, the sum of what `pair` makes of its errors, taken two at a time.
 inline fn group_sums(batch: [u32], pair: fn(InBatch, u32, u32) -> u32) -> Groups<u32> {
   claim batch_size <= batch.size
-  claim every g in 0..batch_groups {
-    result[g] == u32.wrap(pair_sum(batch, g, pair, rows.width))
-  } by {
-    unfold pair_sum(batch, g, pair, rows.width) 17
-    cases g
-  }
+  claim every g in 0..batch_groups { result[g] == u32.wrap(pair_sum(batch, g, pair, rows.width)) }
 
   rows.totals_of_8(
     g => {
@@ -432,7 +415,6 @@ inline fn Trial.count_bits(edit self, batch: Batch) {
     and @has_reached(:counted, batch.count, batch.start, batch.number + 1)
 
   spec errors = @errors[..batch.count]
-  proof batch_is_measured(self, batch)
   sums = @progress.sums(batch, proof_only(errors))
   @bits += sums & 0xffff
   @progress.change_bits += (sums >> 16) & 0xff
@@ -518,13 +500,11 @@ pub simd fn Trial.settle(edit self, count: Size, start: Level) {
   claim @errors == old @errors and @is_exact and @is_estimated(count, start)
 
   spec errors = @errors[..count]
-  proof unfold @is_estimated(count, start)
   var last: Level = start, total = 0
   for g in 0..count.ceil_div(group_size) {
     invariant @levels.size == old @levels.size and last == settled(errors, start, g - 1)
     invariant total == rice.size(errors, levels_for(errors, start), start, g)
     invariant every done in 0..g { @levels[done] == settled(errors, start, done) }
-    invariant every later in g..groups_in(count) { @levels[later] == suited(errors, start, later) }
 
     group = @errors[g * group_size..min((g + 1) * group_size, count)]
     next: Level = if (g + 1) * group_size < count {
@@ -533,7 +513,6 @@ pub simd fn Trial.settle(edit self, count: Size, start: Level) {
       max(Int(@levels[g]) - 1, 0)
     }
 
-    prove group == group_at(errors, g)
     (level, bits) = settle_group(group, @levels[g], last, next)
     prove level == settled(errors, start, g)
     @levels[g] = i32(level)
@@ -541,7 +520,6 @@ pub simd fn Trial.settle(edit self, count: Size, start: Level) {
   }
 
   (@bits, @is_exact) = (total, true)
-  proof unfold bits_for(errors, start)
 }
 
 inline fn settle_group(group: [u32], suited: Level, last: Level, next: Level) -> (Level, Int) {

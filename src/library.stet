@@ -126,9 +126,6 @@ fn Library.move_to_front(edit self, rank: Size) {
 
   for at in reverse 0..rank {
     invariant @entries.size == old @entries.size and @entries[at] == (old @entries)[rank]
-    invariant every i in 0..@entries.size {
-      i == at or @entries[i] == (old @entries)[if at < i <= rank { i - 1 } else { i }]
-    }
 
     @entries.swap(at, at + 1)
   }

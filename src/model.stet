@@ -146,10 +146,7 @@ pub simd fn Model.learn(
 
   claim never panics
   claim terminates
-  claim self
-      == (old self).learned(channel, source, cycle, samples[..count], predicted[..count]) by {
-    unfold (old self).learned(channel, source, cycle, samples[..count], predicted[..count])
-  }
+  claim self == (old self).learned(channel, source, cycle, samples[..count], predicted[..count])
 
   if count < cycle.sample_count() { return }
 

@@ -42,7 +42,6 @@ pub inline fn add(edit out: Writer, n: u32) {
 
   width = (Int(n) + 1).bit_width() - 1
   prove (u64(n) + 1) ^ (u64(1) << width) == Int(n) + 1 - (1 << width)
-  proof unfold code(n)
   out.add(u64(1) << width, width + 1)
   out.add((u64(n) + 1) ^ (u64(1) << width), width)
 }

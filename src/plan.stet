@@ -93,7 +93,6 @@ pub simd fn Header.restore(
 
   spec points = predicted[..count]
   for undone in 0..@differences {
-    invariant errors.size == old errors.size
     invariant every sent: List<i32> {
       if (old errors)[..count] == errors_for(sent, points, extra_bits, @differences) {
         errors[..count] == errors_for(sent, points, extra_bits, @differences - undone)
@@ -113,7 +112,6 @@ pub simd fn Header.restore(
 
   rounding = Rounding(extra_bits)
   for at in 0..count by rows.width {
-    invariant samples.size == old samples.size
     invariant every i in 0..min(at, count) {
       samples[i] == unzigzag(errors[i]) +% rounding.nearest(predicted[i])
     }
@@ -259,10 +257,6 @@ pub fn read_header(edit input: Reader, shape_count: Size) -> Header {
   spec (bytes, start) = (input.bytes, input.position)
   prove every sent: Header {
     if has(bytes, start, sent.code()) { sent.is_laid_out(bytes, start) }
-  } by {
-    (first, second) = (numbers.code(source_number(sent.source)), sent.adjustment.code())
-    bits.has_both(bytes, start, first + second, numbers.code(u32(sent.differences)))
-    bits.has_both(bytes, start, first, second)
   }
 
   source = numbered_source(numbers.read(edit input)) else fail Malformed {}

@@ -145,7 +145,6 @@ inline fn write_group(edit out: Writer, group: [u32], level: Level, last: Level)
 
   out.reserve(most_group_bytes)
   change = numbers.zigzag(i32(level - last))
-  prove numbers.code(0) == field(1, 1) by { unfold numbers.code(0) }
   if change == 0 { out.add(1, 1) } else { numbers.add(edit out, change) }
   if level > 0 and not write_usual(edit out, group, level - 1) {
     write_any(edit out, group, level - 1)
@@ -197,7 +196,6 @@ inline fn fours(group: [u32], low: LowBits) -> Fours {
   prove every i in 0..group_size { errors[i] == group[i] }
   var lows = [u64(0); 8], highs = [u64(0); 8], sizes = [u64(0); 8], any_high = [u64(0); 8]
   for j in 0..4 {
-    invariant every k in 0..8 { lows[k] == joined(group, low, 4 * k, j).lows }
     invariant every k in 0..8 { highs[k] == joined(group, low, 4 * k, j).highs }
     invariant every k in 0..8 { sizes[k] == joined(group, low, 4 * k, j).size }
     invariant every k in 0..8 { any_high[k] == joined(group, low, 4 * k, j).any_high }
@@ -315,29 +313,19 @@ pub simd fn read(
     invariant input.bytes == run.bytes
       and done == min(groups * group_size, count)
       and 0 <= groups <= groups_in(count)
+
+    // Whatever was sent, the groups so far are its groups, and the next one starts here.
     invariant run.has_read(groups, errors, input.position, level)
     decreases count - done
 
     wanted = min(count - done, groups_at_once * group_size)
     located = locate(input, wanted, level, edit found)
-    spec first = groups
     var unpacked: Size = 0
     while unpacked < located {
-      invariant unpacked <= located
-        and groups == first + unpacked
-        and done == min(groups * group_size, count)
-      invariant run.has_read(
-        groups,
-        errors,
-        position_before(found, input.position, unpacked),
-        level_before(found, level, unpacked),
-      )
-
       size = min(count - done, group_size)
       spec before = errors
       spec (position, last) =
         (position_before(found, input.position, unpacked), level_before(found, level, unpacked))
-      prove is_located(input.bytes, found[unpacked], position, size, last)
       is_usual = unpack(input.bytes, found[unpacked], size, edit errors[done..done + group_size])
       if not is_usual { break }
       proof {
@@ -395,11 +383,7 @@ pub fn reads_back(before: [u8], errors: [u32], levels: [i32], start: Level, afte
   bytes = out.finish()
 
   spec sent = Sent { errors, levels }
-  proof {
-    bits.has_both(bytes, 0, first + sent.code(start), numbers.code(after))
-    bits.has_both(bytes, 0, first, sent.code(start))
-    prove sent.is_at(bytes, 8 * before.size, errors.size, start)
-  }
+  proof { bits.has_both(bytes, 0, first, sent.code(start)) }
 
   var input = Reader { bytes, position: 8 * before.size }, level: Level = start
   var back = List.filled(rows.room_for(errors.size), u32(0)), found = new_found()
@@ -445,7 +429,6 @@ inline fn locate(input: Reader, count: Size, last: Level, edit found: Found) -> 
   for group in 0..count.ceil_div(group_size) {
     invariant position == position_before(found, input.position, group)
       and level == level_before(found, last, group)
-    invariant every g in 0..group { is_found(input.bytes, found, input.position, count, last, g) }
 
     edit place = found[group]
     if not place.locate(input.bytes, position, min(count - group * group_size, group_size), level) {
@@ -502,6 +485,7 @@ inline fn find_ends(bytes: [u8], highs: Size, edit ends: [u8; 112]) -> Size {
   ends[0] = u8(highs % 8)
   var total: Size = 0
   for k in 0..unary_bytes {
+    // Every one in the bytes so far has its end in `ends`, in order.
     invariant total <= 8 * k and has_scanned(bytes, highs, ends, total, k)
 
     byte = if k == 0 { unary[k] & (u8(255) <<% (highs % 8)) } else { unary[k] }

@@ -132,7 +132,6 @@ pub fn Search.code(
     trial.levels[..job.count.ceil_div(group_size)],
     edit level,
   )
-  proof unfold job.code(model, choice.header)
   choice
 }
 
@@ -213,7 +212,6 @@ inline fn Search.fewest_bits(edit self, job: Job, source_count: Size) -> Size {
   // No source takes fewer bits than its size here says. So once the least of those is exact, no
   // other source can do better.
   loop {
-    invariant levels.have_same_errors(@trials, old @trials)
     invariant every candidate in 0..source_count {
       @trials[candidate].is_estimated(job.count, job.level)
         and sizes[candidate] == (old self).header(candidate).size() + @trials[candidate].bits
@@ -263,7 +261,6 @@ simd fn Search.predict(edit self, model: Model, job: Job, source_count: Size) {
   }
 
   for candidate in 0..source_count {
-    invariant @predictions.size == most_sources
     invariant every done in 0..candidate { is_replayed(@predictions[done], model, job, done) }
 
     model.replay(job.channel, source_of(candidate), job.cycle, count, edit @predictions[candidate])
@@ -273,7 +270,6 @@ simd fn Search.predict(edit self, model: Model, job: Job, source_count: Size) {
   for candidate in 0..source_count { @fitter.add(candidate, @predictions[candidate], @points) }
   @fitter.fit(1 << extra_bits)
   for candidate in 0..source_count {
-    invariant @predictions.size == most_sources
     invariant every later in candidate..source_count {
       is_replayed(@predictions[later], model, job, later)
     }
@@ -427,7 +423,6 @@ inline fn find_errors_with(
   spec (sent, points, extra_bits) = (samples[..count], predicted[..count], rounding.extra_bits)
   var earlier = [i32(0); rows.width]
   for at in 0..count by rows.width {
-    invariant errors.size == old errors.size
     invariant at >= count
       or (earlier[14] == plan.change_at(sent, points, extra_bits, 0, at - 2)
         and earlier[15] == plan.change_at(sent, points, extra_bits, 0, at - 1))
@@ -445,7 +440,6 @@ inline fn find_errors_with(
       changes[k] == plan.change_at(sent, points, extra_bits, differences, at + k)
     } by {
       unfold plan.change_at(sent, points, extra_bits, differences, at + k) 3
-      cases differences
     }
 
     rows.store(edit errors, at, rows.of(k => zigzag(changes[k])))

@@ -111,8 +111,6 @@ inline fn start_over(cycle: Cycle, edit points: [i32]) {
   prove 0 <= first <= margin + count - (margin + taps - 1)
   prove every k in 0..margin { row[k] == value_at(known, again + k * ticks_per_sample) } by {
     unfold value_at(known, again + k * ticks_per_sample)
-    prove (again + k * ticks_per_sample) % ticks_per_sample == again % ticks_per_sample
-    prove (again + k * ticks_per_sample) / ticks_per_sample - taps_before == first + k
     sum_is_local(points, known, first + k, weights, taps)
   }
 
@@ -322,14 +320,10 @@ inline fn weights_at(fraction: Fraction) -> [i32; taps] {
   }
 
   // The middle taps' products are only small enough when they're bounded an eighth at a time.
-  prove -(240 << 48) <= earlier[2] * later[2] <= 240 << 48 by { cases fraction / 8192 }
-  prove 0 <= earlier[3] * later[3] <= 288 << 48 by { cases fraction / 8192 }
-  prove -(288 << 48) <= earlier[4] * later[4] <= 0 by { cases fraction / 8192 }
-  prove -(240 << 48) <= earlier[5] * later[5] <= 240 << 48 by { cases fraction / 8192 }
-  prove -(720 << 48) <= earlier[1] * later[1] <= 720 << 48
-  prove -(720 << 48) <= earlier[6] * later[6] <= 720 << 48
-  prove -(720 << 48) <= earlier[0] * later[0] <= 720 << 48
-  prove -(720 << 48) <= earlier[7] * later[7] <= 720 << 48
+  prove -(240 << 48) <= earlier[2] * later[2] <= 240 << 48
+  prove 0 <= earlier[3] * later[3] <= 288 << 48
+  prove -(288 << 48) <= earlier[4] * later[4] <= 0
+  prove -(240 << 48) <= earlier[5] * later[5] <= 240 << 48
   var weights = [i32(0); taps]
   for tap in 0..taps {
     weights[tap] = i32((earlier[tap] * later[tap] / denominators[tap]) >> (48 - weight_bits))

@@ -23,15 +23,7 @@ proof fn terms_are_laid_out(sent: Adjustment, bytes: [u8], start: Int, count: In
 
   claim sent.has_terms(bytes, start, count)
 
-  if count > 0 {
-    bits.has_both(
-      bytes,
-      start,
-      sent.terms_code(count - 1),
-      numbers.code(numbers.zigzag(sent.terms[count - 1])),
-    )
-    terms_are_laid_out(sent, bytes, start, count - 1)
-  }
+  if count > 0 { terms_are_laid_out(sent, bytes, start, count - 1) }
 }
 
 proof fn code_is_laid_out(sent: Adjustment, bytes: [u8], start: Int) {
@@ -40,13 +32,10 @@ proof fn code_is_laid_out(sent: Adjustment, bytes: [u8], start: Int) {
   claim sent.is_laid_out(bytes, start)
 
   unfold sent.code()
-  if sent.is_none() {
-    bits.field_is_number(bytes, start, 0, 1)
-  } else {
+  if sent.is_none() {} else {
     coarseness = field(u64(sent.coarseness), 5)
     bits.has_both(bytes, start, field(1, 1) + coarseness, sent.terms_code(term_count))
     bits.has_both(bytes, start, field(1, 1), coarseness)
-    bits.field_is_number(bytes, start, 1, 1)
     bits.field_is_number(bytes, start + 1, u64(sent.coarseness), 5)
     terms_are_laid_out(sent, bytes, start + 6, term_count)
   }
@@ -57,9 +46,6 @@ proof fn blend_is_local(points: [i32], others: [i32], i: Int, a: i32, b: i32) {
   require points[i] == others[i], points[i + 1] == others[i + 1], points[i + 2] == others[i + 2]
 
   claim blended(points, i, a, b) == blended(others, i, a, b)
-
-  unfold blended(points, i, a, b)
-  unfold blended(others, i, a, b)
 }
 
 pub proof fn like_ones_apply_alike(

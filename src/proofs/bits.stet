@@ -22,19 +22,6 @@ proof fn storing_adds_field(
   claim after[filled + (total >> 3)] == joined >> (total & 56)
 
   low_bits.stored_word_matches(joined, after, filled)
-  prove every i in 0..8 * filled { bit_at(after, i) == bit_at(before, i) }
-  prove every i in 0..pending { has_bit(joined, i) == has_bit(word, i) }
-  prove every i in 0..width { has_bit(joined, pending + i) == has_bit(value, i) }
-  prove every i in 0..pending {
-    bit_at(after, 8 * filled + i) == bit_at(before, 8 * filled + i)
-  }
-
-  prove every i in 0..width {
-    bit_at(after, 8 * filled + pending + i) == Int(has_bit(value, i))
-  }
-
-  prove joined >> total == 0
-  prove after[filled + (total >> 3)] == joined >> (total & 56) by { cases total >> 3 }
 }
 
 pub proof fn fields_join(first: u64, first_width: Int, second: u64, second_width: Int) {
@@ -48,15 +35,11 @@ pub proof fn fields_join(first: u64, first_width: Int, second: u64, second_width
     == field(first, first_width) + field(second, second_width)
 
   prove every i in 0..first_width { has_bit(both, i) == has_bit(first, i) }
-  prove every i in 0..second_width { has_bit(both, first_width + i) == has_bit(second, i) }
 }
 
 pub proof fn has_both(bytes: [u8], position: Int, first: [Int], second: [Int]) {
   claim has(bytes, position, first + second)
     == (has(bytes, position, first) and has(bytes, position + first.size, second))
-
-  prove every i in 0..first.size { (first + second)[i] == first[i] }
-  prove every i in 0..second.size { (first + second)[first.size + i] == second[i] }
 }
 
 pub proof fn field_is_number(bytes: [u8], position: Int, value: u64, width: Int) {
@@ -66,11 +49,6 @@ pub proof fn field_is_number(bytes: [u8], position: Int, value: u64, width: Int)
   claim number_at(bytes, position, width) == value
 
   if width > 0 {
-    prove every i in 0..width - 1 { has_bit(value >> 1, i) == has_bit(value, i + 1) }
-    prove every i in 0..width - 1 {
-      bit_at(bytes, position + 1 + i) == field(value, width)[i + 1]
-    }
-
     field_is_number(bytes, position + 1, value >> 1, width - 1)
     prove bit_at(bytes, position) == field(value, width)[0]
   }

@@ -206,8 +206,6 @@ proof fn zeros_add_nothing(errors: [u32], batch: Batch, g: Int, f: fn(u32) -> In
   group_is_padded(errors, batch, g)
   halves_add_up(all, f, rows.width)
   sum_bounds(all[group.size..], f, 0, 0)
-  prove all == group + all[group.size..]
-  sum_join(group, all[group.size..], f)
 }
 
 spec fn Batch.is_within(self, errors: [u32], g: Int) -> Bool {
@@ -233,12 +231,6 @@ proof fn capped_pairs_add_up(errors: [u32], batch: Batch, g: Int) {
   spec sum = pair_sum(batch.of(errors), g, (_, a, b) => capped_pair(a, b), rows.width)
 
   claim sum == capped_sum(batch.group(errors[..batch.count], g)) and 0 <= sum <= 1 << 31
-
-  prove every n in 0..rows.width + 1 {
-    so_far = pair_sum(batch.of(errors), g, (_, a, b) => capped_pair(a, b), n)
-    so_far == halves_sum(whole(batch.of(errors), g), error => min(Int(error), large_sum), n)
-      and 0 <= so_far <= n * 2 * large_sum
-  }
 
   zeros_add_nothing(errors, batch, g, error => min(Int(error), large_sum))
 }
@@ -291,18 +283,7 @@ proof fn high_pairs_add_up(errors: [u32], batch: Batch, lows: Groups<Low>, g: In
   (all, group, low) =
     (whole(batch.of(errors), g), batch.group(errors[..batch.count], g), Int(lows[g]))
   highs_so_far(batch.of(errors), lows, g, low, rows.width)
-  group_is_padded(errors, batch, g)
   zeros_add_nothing(errors, batch, g, error => high_of(error, low))
-  prove every i in 0..group_size {
-    if all[i] >> low >= escape { sum >= spike }
-  } by {
-    prove i < rows.width or all[rows.width + (i - rows.width)] == all[i]
-  }
-
-  prove every i in 0..group.size { all[i] == group[i] }
-  prove if not has_escape(group, low) {
-    every i in 0..group_size { all[i] >> low < escape }
-  }
 }
 
 proof fn levels_are_suited(errors: [u32], batch: Batch, progress: Progress) {
@@ -312,17 +293,6 @@ proof fn levels_are_suited(errors: [u32], batch: Batch, progress: Progress) {
 
   claim every g in 0..batch.groups() {
     progress.levels[g] == suited(errors, batch.start, batch.number * batch_groups + g)
-  } by {
-    at = batch.number * batch_groups + g
-    prove at - at % batch_groups == batch.number * batch_groups
-    prove batch.sizes[g] == group_at(errors, at).size
-      and progress.totals[g] == capped_sum(group_at(errors, at))
-    if g > 0 {
-      prove batch.sizes[g - 1] == group_at(errors, at - 1).size
-        and progress.totals[g - 1] == capped_sum(group_at(errors, at - 1))
-    }
-
-    unfold suited(errors, batch.start, at)
   }
 }
 
@@ -336,9 +306,6 @@ proof fn only_silence_has_level_0(errors: [u32], start: Level, g: Int) {
   require 0 <= g < groups_in(errors.size)
 
   claim (suited(errors, start, g) == 0) == (capped_sum(group_at(errors, g)) == 0)
-
-  capped_sum_tells(group_at(errors, g))
-  unfold suited(errors, start, g)
 }
 
 proof fn usual_codes_add_up(group: [u32], level: Level) {
@@ -346,12 +313,6 @@ proof fn usual_codes_add_up(group: [u32], level: Level) {
 
   claim group.sum(error => code_size(error, level - 1))
     == group.size * level + group.sum(error => high_of(error, level - 1))
-}
-
-proof fn batch_is_measured(trial: Trial, batch: Batch) {
-  require batch.is_valid(), trial.is_at(:split, batch)
-
-  claim trial.progress.has_measured(batch, trial.errors[..batch.count])
 }
 
 proof fn lane_is_counted(progress: Progress, batch: Batch, errors: [u32], g: Int) {
@@ -387,9 +348,7 @@ proof fn lane_is_counted(progress: Progress, batch: Batch, errors: [u32], g: Int
   if level == 0 { prove progress.highs[g] == 0 }
   prove progress.is_unusual(g) == is_unusual(group, level)
   if level > 0 and not is_unusual(group, level) { usual_codes_add_up(group, level) }
-  prove 0 <= group.size * level <= 1_024
   change_size_is_right(i32(level - last))
-  unfold group_counts(errors, batch.start, at)
 }
 
 proof fn change_size_is_right(change: i32) {
@@ -422,19 +381,11 @@ proof fn counts_bound_size(errors: [u32], start: Level, groups: Int) {
       and every g in -1..groups { settled(errors, start, g) == suited(errors, start, g) }
   }
 
-  prove suited(errors, start, -1) == start by { unfold suited(errors, start, -1) }
   if groups > 0 {
     g = groups - 1
     counts_bound_size(errors, start, g)
     (level, last) = (settled(errors, start, g), settled(errors, start, g - 1))
-    prove rice.level_after(levels_for(errors, start), start, groups) == level
-    prove rice.level_after(levels_for(errors, start), start, g) == last
-    prove size
-      == rice.size(errors, levels_for(errors, start), start, g)
-        + group_bits(group_at(errors, g), level, last)
-    change_size_is_right(i32(level - last))
     if level > 0 { codes_are_wider_than_errors(group_at(errors, g), level) }
-    unfold group_counts(errors, start, g)
   }
 }
 
@@ -455,7 +406,6 @@ proof fn counts_bound_bits(errors: [u32], start: Level, groups: Int) {
     counts_bound_bits(errors, start, groups - 1)
   } else {
     counts_bound_size(errors, start, groups)
-    unfold bits_for(errors, start)
   }
 }
 
@@ -463,9 +413,6 @@ proof fn counts_bound_bits(errors: [u32], start: Level, groups: Int) {
 pub proof fn levels_fit(errors: [u32], start: Level) {
   claim every g in 0..groups_in(errors.size) {
     rice.fits(group_at(errors, g), rice.level_after(levels_for(errors, start), start, g + 1))
-  } by {
-    only_silence_has_level_0(errors, start, g)
-    capped_sum_tells(group_at(errors, g))
   }
 }
 
@@ -474,5 +421,4 @@ pub proof fn bits_are_written(errors: [u32], start: Level) {
     == bits_for(errors, start)
 
   rice.size_is_written(errors, levels_for(errors, start), start, groups_in(errors.size))
-  unfold bits_for(errors, start)
 }

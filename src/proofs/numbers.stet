@@ -9,9 +9,6 @@ pub proof fn unary_is_found(bytes: [u8], position: Int, zeros: Int) {
   require 0 <= zeros < 64, has(bytes, position, unary(zeros))
 
   claim is_unary(bytes, position, position + zeros + 1)
-
-  prove every i in 0..zeros + 1 { has_bit(u64(1) << zeros, i) == (i == zeros) }
-  prove every i in 0..zeros + 1 { bit_at(bytes, position + i) == unary(zeros)[i] }
 }
 
 pub proof fn word_has_unary(word: u64, bytes: [u8], position: Int, end: Int) {
@@ -19,11 +16,6 @@ pub proof fn word_has_unary(word: u64, bytes: [u8], position: Int, end: Int) {
   require is_unary(bytes, position, end), end <= position + bits.widest
 
   claim word.trailing_zeros() == end - position - 1
-
-  found = word.trailing_zeros()
-  prove Int(has_bit(word, end - position - 1)) == bit_at(bytes, end - 1)
-  prove found <= end - position - 1 and has_bit(word, found)
-  prove Int(has_bit(word, found)) == bit_at(bytes, position + found)
 }
 
 // Whatever number is at `position`, a word from there shows it.
@@ -42,9 +34,7 @@ pub proof fn word_has_number(word: u64, bytes: [u8], position: Int) {
   } by {
     written = (Int(n) + 1).bit_width() - 1
     rest = u64(Int(n) + 1 - (1 << written))
-    unfold code(n)
     bits.has_both(bytes, position, unary(written), field(rest, written))
-    unary_is_found(bytes, position, written)
     word_has_unary(word, bytes, position, position + written + 1)
     bits.field_is_number(bytes, position + written + 1, rest, written)
     if 2 * width + 1 <= bits.widest {

@@ -79,9 +79,7 @@ spec fn ones_between(byte: u8, from: Int, to: Int) -> Int {
 proof fn only_one_between(byte: u8, from: Int, to: Int) {
   require 0 <= from < to <= 8, ones_between(byte, from, to) == 1 << (to - from - 1)
 
-  claim has_bit(byte, to - 1) and every b in from..to - 1 { not has_bit(byte, b) } by {
-    cases from, to
-  }
+  claim has_bit(byte, to - 1) and every b in from..to - 1 { not has_bit(byte, b) }
 }
 
 proof fn table_has_ends(byte: u8, j: Int) {
@@ -120,14 +118,11 @@ proof fn byte_is_scanned(
   here = base + 8 * k
   prove every at in here..here + 8 {
     Int(has_bit(byte, at - here)) == if at < highs { 0 } else { bit_at(bytes, at) }
-  } by {
-    cases at - here
   }
 
-  prove every j in 0..8 { end_in(byte, j + 1) <= 8 } by { table_has_ends(byte, j) }
+  prove every j in 0..8 { end_in(byte, j + 1) <= 8 }
   prove every i in total + 1..total + 9 { after[i] == 8 * k + end_in(byte, i - total) } by {
     lanes_add_up(ends_in[byte], k)
-    cases i - total
   }
 
   prove every i in total..total + count {
@@ -136,25 +131,13 @@ proof fn byte_is_scanned(
   } by {
     (from, to) = (end_in(byte, i - total), end_in(byte, i - total + 1))
     table_has_ends(byte, i - total)
-    prove 0 <= from < to <= 8
     only_one_between(byte, from, to)
-    prove bit_at(bytes, here + to - 1) == 1 and here + to - 1 >= highs
-    prove every at in max(here + from, highs)..here + to - 1 { bit_at(bytes, at) == 0 } by {
-      prove not has_bit(byte, at - here)
-    }
 
-    if i > total {
-      table_has_ends(byte, i - total - 1)
-      only_one_between(byte, end_in(byte, i - total - 1), from)
-      prove here + from - 1 >= highs
-    }
+    if i > total { prove here + from - 1 >= highs }
   }
 
   table_has_ends(byte, max(count - 1, 0))
   prove every b in end_in(byte, count)..8 { not has_bit(byte, b) }
-  prove every at in max(here + end_in(byte, count), highs)..here + 8 { bit_at(bytes, at) == 0 } by {
-    prove not has_bit(byte, at - here)
-  }
 }
 
 proof fn lanes_add_up(word: u64, k: Int) {
@@ -180,14 +163,12 @@ proof fn lane_has_low(bytes: [u8], start: Size, low: LowBits, half: Int, k: Int)
   claim low_in(bytes.load_le32(at), bytes.load_le32(at + 4), u32(offset % 32), low)
     == low_at(bytes, start, low, half * rows.width + k)
 
-  prove 0 <= offset < 448 and 0 <= at <= bytes.size - 8
   word = bytes.load_le64(at)
   prove bytes.load_le32(at) == u32.wrap(word) and bytes.load_le32(at + 4) == u32.wrap(word >> 32)
   prove low_in(u32.wrap(word), u32.wrap(word >> 32), u32(offset % 32), low)
     == (word >> (offset % 32)) & low_bits.low_mask(low)
   low_bits.load_matches(bytes, at)
   low_bits.field_is_number(word, bytes, 8 * at, offset % 32, low)
-  prove 8 * at + offset % 32 == start + (half * rows.width + k) * low
 }
 
 // Whether each error is made of its low bits and a high part that's no escape.
@@ -219,14 +200,7 @@ proof fn ends_are_sent(bytes: [u8], place: Place, group: [u32], sent: [u32], cou
   if count > 0 {
     i = count - 1
     ends_are_sent(bytes, place, group, sent, i)
-    from = high_at(place.start, sent, low, i)
-    prove numbers.is_unary(bytes, from, high_at(place.start, sent, low, i + 1))
-    prove numbers.is_unary(bytes, from, highs - highs % 8 + place.ends[i + 1])
-    prove highs - highs % 8 + place.ends[i + 1] == high_at(place.start, sent, low, i + 1)
-    prove place.ends[i + 1] -% place.ends[i] -% 1 == sent[i] >> low
-    prove low_at(bytes, place.start, low, i) == u32(u64(sent[i]) & ((u64(1) << low) - 1))
     prove ((sent[i] >> low) <<% low) | u32(u64(sent[i]) & ((u64(1) << low) - 1)) == sent[i]
-    prove group[i] == sent[i]
   }
 }
 
@@ -241,7 +215,6 @@ proof fn located_group_is_read(
 
   claim is_read(bytes, position, last, group, place.end, place.level)
 
-  unfold is_located(bytes, place, position, group.size, last)
   groups_are_laid_out(bytes, position, group.size, last)
   prove every sent: SentGroup {
     if sent.is_at(bytes, position, group.size, last) {
@@ -250,7 +223,6 @@ proof fn located_group_is_read(
         and place.end == position + group_code(sent.errors, sent.level, last).size
     }
   } by {
-    prove place.level == sent.level
     if sent.level > 0 { ends_are_sent(bytes, place, group, sent.errors, group.size) }
   }
 }

@@ -49,15 +49,7 @@ proof fn has_each_part(
     has(bytes, start + parts(kind, group, low, i).size, part_of(kind, group[i], low))
   }
 
-  if count > 0 {
-    bits.has_both(
-      bytes,
-      start,
-      parts(kind, group, low, count - 1),
-      part_of(kind, group[count - 1], low),
-    )
-    has_each_part(bytes, start, kind, group, low, count - 1)
-  }
+  if count > 0 { has_each_part(bytes, start, kind, group, low, count - 1) }
 }
 
 proof fn lows_are_even(group: [u32], low: LowBits, count: Int) {
@@ -72,9 +64,6 @@ proof fn errors_are_laid_out(bytes: [u8], start: Int, group: [u32], low: LowBits
   claim is_laid_out(bytes, start, group, low)
 
   count = group.size
-  (lows, highs) = (parts(:low_part, group, low, count), parts(:high_part, group, low, count))
-  bits.has_both(bytes, start, lows + highs, parts(:escape_part, group, low, count))
-  bits.has_both(bytes, start, lows, highs)
   lows_are_even(group, low, count)
   has_each_part(bytes, start, :low_part, group, low, count)
   has_each_part(bytes, start + count * low, :high_part, group, low, count)
@@ -82,7 +71,6 @@ proof fn errors_are_laid_out(bytes: [u8], start: Int, group: [u32], low: LowBits
   prove every i in 0..count {
     number_at(bytes, start + i * low, low) == u64(group[i]) & ((u64(1) << low) - 1)
   } by {
-    lows_are_even(group, low, i)
     bits.field_is_number(bytes, start + i * low, u64(group[i]) & ((u64(1) << low) - 1), low)
   }
 
@@ -92,7 +80,6 @@ proof fn errors_are_laid_out(bytes: [u8], start: Int, group: [u32], low: LowBits
       and high_at(start, group, low, i + 1) <= 8 * bytes.size
       and numbers.is_unary(bytes, high_at(start, group, low, i), high_at(start, group, low, i + 1))
   } by {
-    prove has(bytes, high_at(start, group, low, i), part_of(:high_part, group[i], low))
     numbers.unary_is_found(bytes, high_at(start, group, low, i), min(Int(group[i] >> low), escape))
   }
 }
@@ -113,9 +100,7 @@ proof fn groups_are_laid_out(bytes: [u8], position: Int, count: Int, last: Level
     }
   } by {
     change = numbers.code(numbers.zigzag(i32(sent.level - last)))
-    unfold group_code(sent.errors, sent.level, last)
     if sent.level > 0 {
-      bits.has_both(bytes, position, change, errors_code(sent.errors, sent.level - 1))
       errors_are_laid_out(bytes, position + change.size, sent.errors, sent.level - 1)
     }
   }
@@ -123,9 +108,7 @@ proof fn groups_are_laid_out(bytes: [u8], position: Int, count: Int, last: Level
 
 proof fn parts_rejoin(error: u32, low: LowBits) {
   claim Int(error >> low) < 1 << (32 - low)
-  claim u32(u64(error) & ((u64(1) << low) - 1)) | u32(Int(error >> low) << low) == error by {
-    cases low
-  }
+  claim u32(u64(error) & ((u64(1) << low) - 1)) | u32(Int(error >> low) << low) == error
 }
 
 // Whether a reader has ended as it should, whatever group was written at `position`.
@@ -181,14 +164,6 @@ proof fn has_each_group(bytes: [u8], position: Int, sent: Sent, start: Level, g:
     ),
   )
 
-  (last, level) =
-    (level_after(sent.levels, start, count - 1), level_after(sent.levels, start, count))
-  bits.has_both(
-    bytes,
-    position,
-    code(sent.errors, sent.levels, start, count - 1),
-    group_code(group_at(sent.errors, count - 1), level, last),
-  )
   if g < count - 1 { has_each_group(bytes, position, sent, start, g, count - 1) }
 }
 
@@ -225,19 +200,4 @@ proof fn run_goes_on(
   claim run.has_read(g + 1, after, end, level)
 
   next_group_is_there(run, g, before, position, last)
-  prove every sent: Sent {
-    if run.has(sent) {
-      end == run.position + code(sent.errors, sent.levels, run.level, g + 1).size
-        and level == level_after(sent.levels, run.level, g + 1)
-        and every i in 0..min((g + 1) * group_size, run.count) { after[i] == sent.errors[i] }
-    }
-  } by {
-    prove sent.group(run.level, g).is_at(run.bytes, position, group.size, last)
-    prove group == group_at(sent.errors, g)
-    prove every i in g * group_size..min((g + 1) * group_size, run.count) {
-      after[i] == sent.errors[i]
-    } by {
-      prove group[i - g * group_size] == group_at(sent.errors, g)[i - g * group_size]
-    }
-  }
 }

@@ -28,7 +28,6 @@ proof fn lows_join(group: [u32], low: LowBits, first: Int, count: Int) {
 
   if count > 0 {
     lows_join(group, low, first, count - 1)
-    prove ((count - 1) * low) & 63 == (count - 1) * low
     bits.fields_join(
       joined(group, low, first, count - 1).lows,
       (count - 1) * low,
@@ -50,12 +49,6 @@ proof fn eight_lows_join(group: [u32], low: LowBits, first: Int) {
 
   lows_join(group, low, first, 4)
   lows_join(group, low, first + 4, 4)
-  bits.fields_join(
-    joined(group, low, first, 4).lows,
-    4 * low,
-    joined(group, low, first + 4, 4).lows,
-    4 * low,
-  )
 }
 
 proof fn small_highs_are_short(group: [u32], low: LowBits, first: Int, count: Int) {
@@ -82,7 +75,6 @@ proof fn highs_join(group: [u32], low: LowBits, first: Int, count: Int) {
   if count > 0 {
     before = joined(group, low, first, count - 1)
     high = Int(group[first + count - 1] >> low)
-    prove u64(group[first + count - 1]) >> low == high
     prove before.any_high < escape and high < escape
     small_highs_are_short(group, low, first, count - 1)
     prove lane.size == before.size + high + 1
@@ -120,10 +112,7 @@ proof fn parts_add_up(group: [u32], low: LowBits, count: Int) {
       + parts(:escape_part, group, low, count).size
     == group[..count].sum(error => code_size(error, low))
 
-  if count > 0 {
-    parts_add_up(group, low, count - 1)
-    prove error_code(group[count - 1], low).size == code_size(group[count - 1], low)
-  }
+  if count > 0 { parts_add_up(group, low, count - 1) }
 }
 
 pub proof fn size_is_written(errors: [u32], levels: [i32], start: Level, count: Int) {
