@@ -38,26 +38,42 @@ core needs room for another block.
 
 ## How sure it is
 
-**Checked on every run.** `pack` decodes each block and compares it with the input before writing
-it. `unpack` compares each block with the checksum of the original before writing it. It's proved
-that neither can return a block that fails its check, but not that coding always passes it.
-
-**Proved.**
-- Within a group of 32 errors, a smaller one never counts as more bits than a larger one. That the
-  count matches the bits written is only tested.
-- A library never holds more than eight shapes.
+**Proved, of a block.**
+- Whatever block `pack` makes, `unpack` gives back exactly its contents. That rests on a check on
+  every run: `pack` decodes each block and compares it with the input. If that ever fails, it warns
+  and stores the block as it was.
+- No bytes can make unpacking a block panic or hang, even if their checksums are good. It never
+  gives contents that don't match the block's checksum of the original.
 - A block grows by at most 25 bytes, and a block's header that asks for more than 6 MiB is refused.
 
+**Proved, of one channel's cycle.**
+- If both ends agree before it, the unpacker gets its exact samples, and they agree after it, down
+  to every point of every library shape. A library never holds more than eight shapes. This takes in
+  that headers and Rice codes read back, by the quick paths too, and that the errors and their
+  differences are undone.
+- The search writes one source's coding, and no other source's takes fewer bits: the previous cycle,
+  either neighbor or any shape in the library. That holds for the sources that it stops working on
+  early, and the bits that it counts are the bits that it writes. A source's coding is the one that
+  the packer proposes for it, which needn't be the best that the format allows.
+- Within a group of 32 errors, a smaller one is never written in more bits than a larger one.
+- The interpolation's weights are in range and its sums never wrap, so it gives one formula's
+  integers on every machine. Only a result beyond 32 bits is wrapped, as the format says.
+
 **Only tested.**
-- The coding chosen for a cycle takes no more bits than the packer's coding from the previous cycle,
-  from either neighbor or from any shape in the library.
-- `unpack` gives back any block that passed `pack`'s check. They share the decoder, but `pack`
-  compares the bytes where `unpack` compares the checksum.
-- The decoder agrees with a plain, slow one, on sound bits and on damaged ones.
+- That a whole block passes `pack`'s check, and so is packed and not just stored. The proofs stop
+  short of taking frames apart and joining them, a block's first bits, and the cycles' lengths and
+  order.
+- That packing never panics or hangs. `pack`'s check is proved not to, but the tracker, the search
+  and the writer still have checks at run time, and a failure of one would end the run.
+- That the adjustment, differences and levels proposed for a source are good ones, and are the same
+  as it would get if it were tried alone. They're worked out in floats.
+- That the formulas are the format's: the decoder agrees with a plain, slow one, on sound bits and
+  on damaged ones, and opens a file from the first release.
 - Round trips through dips, spikes, outages and arbitrary bytes; that both ends hold the same
-  libraries after every cycle; the tracking and interpolation; that blocks are split and joined in
-  order, however the threads take turns; that damaged, shortened or reordered files are refused
-  without a crash; that a kill or a power cut leaves the old output or the new one; and the speed.
+  libraries after every cycle of generated recordings; the tracking; that blocks are split and
+  joined in order, however the threads take turns; that damaged, shortened or reordered files are
+  refused without a crash; that a kill or a power cut leaves the old output or the new one; the
+  speed; and that memory stays flat, for packing and for both ways of unpacking.
 
 All of the test recordings are synthetic.
 
@@ -69,6 +85,10 @@ are `archive`, `block`, `coder`, `plan` and `rice`. Predictions come from `model
 which tries every source with the help of `fit` and `levels`. The hot loops work on `rows` of 16
 numbers, and `crew` gives blocks to other threads. `src/plain.tests` has the plain decoder, which is
 the easiest way to read the format.
+
+`stet doc FILE --code` prints a module without its proofs, and the longer lemmas are in
+`src/proofs/`. The main claims are on `block.pack`, `block.unpack`, `coder.stay_in_step`,
+`Search.code` and `rice.smaller_errors_are_no_longer`.
 
 The ordinary tests leave out `slow/long.sh`, which is a run of many hours' data, and `slow/time.sh`,
 which takes the times above.
