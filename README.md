@@ -65,8 +65,8 @@ core needs room for another block.
   order.
 - That packing never panics or hangs. `pack`'s check is proved not to, but the tracker, the search
   and the writer still have checks at run time, and a failure of one would end the run.
-- That the adjustment, differences and levels proposed for a source are good ones, and are the same
-  as it would get if it were tried alone. They're worked out in floats.
+- That the adjustment, differences and levels proposed for a source are good ones, and that it would
+  get the same adjustment and differences if it were tried alone. They're worked out in floats.
 - That the formulas are the format's: the decoder agrees with a plain, slow one, on sound bits and
   on damaged ones, and opens a file from the first release.
 - Round trips through dips, spikes, outages and arbitrary bytes; that both ends hold the same
