@@ -33,7 +33,8 @@
 - When a damaged file is unpacked to standard output, every block before the damage is written, and
   the exit code is still 1.
 - A file that's still growing is packed up to the size that it had at the start.
-- The output can never be the file that's named as the input, even with `--force`.
+- The output can never be the same file as the input, even with `--force`, and even if either is a
+  standard stream that's redirected to it.
 - Without `--force`, the output's name is checked before the work and again after it. A file that
   appears after that, while the output is being synced to disk, is replaced.
 - The same recording may pack to different bytes on another kind of machine, since the packer's

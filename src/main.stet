@@ -83,33 +83,33 @@ fn Input.read(edit self, edit bytes: List<u8>, kept: Size, count: Size) {
   }
 }
 
-fn check_output(input: Path?, output: Path?, force: Bool) {
-  path = output else return
-  if io.stat(path)?.kind != :file { return }
-  if input is some(source) and io.is_same_file(source, path) { fail Refusal.same_file }
-  if not force { fail Refusal.exists }
+// A standard stream may have been redirected to a file, so it's compared too.
+fn check_apart(input: Path?, output: Path?) {
+  target = io.stat(output else "/dev/stdout") else return
+  source = io.stat(input else "/dev/stdin") else return
+  if target.kind == :file and source.is_same_file(target) { fail Refusal.same_file }
+}
+
+fn check_output(output: Path?, force: Bool) {
+  if not force and output is some(path) and io.stat(path)?.kind == :file { fail Refusal.exists }
 }
 
 // A file is saved all or nothing.
-fn save<E>(
-  input: Path?,
-  output: Path?,
-  force: Bool,
-  fill: fn(fn([u8]) fails io.Error) fails E | io.Error,
-) {
-  check_output(input, output, force)
+fn save<E>(output: Path?, force: Bool, fill: fn(fn([u8]) fails io.Error) fails E | io.Error) {
+  check_output(output, force)
   io.save_or_print(output, write => {
     fill(write)
 
     // Packing a live recording takes days, and another file may have taken the name by now.
-    check_output(input, output, force)
+    check_output(output, force)
   })
 }
 
 fn pack(path: Path?, output: Path?, force: Bool, frames: Frames) {
+  check_apart(path, output)
   crew.with_threads(() => {
     var input = Input.open(path)
-    save(path, output, force, write => {
+    save(output, force, write => {
       archive.pack(
         Layout { bits: frames.bits, order: frames.order },
         frames.header,
@@ -123,10 +123,11 @@ fn pack(path: Path?, output: Path?, force: Bool, frames: Frames) {
 }
 
 fn unpack(path: Path?, output: Path?, force: Bool) {
+  check_apart(path, output)
   if path is some(from) and output is some(to) and unpack_file(from, to, force) { return }
   crew.with_threads(() => {
     var input = Input.open(path)
-    save(path, output, force, write => {
+    save(output, force, write => {
       _ = archive.unpack(
         cores.count(),
         (edit bytes, kept, count) => input.read(edit bytes, kept, count),
@@ -141,7 +142,7 @@ fn unpack_file(from: Path, to: Path, force: Bool) -> Bool {
   if io.stat(from)?.kind != :file or (io.stat(to)?.kind else :file) != :file { return false }
   file = io.open(from)
   size = file.size()
-  check_output(from, to, force)
+  check_output(to, force)
 
   var has_begun = false
   file_changes.save_by_writer(to, out => {
@@ -152,7 +153,7 @@ fn unpack_file(from: Path, to: Path, force: Bool) -> Bool {
       bytes => out.add(bytes),
     )
 
-    check_output(from, to, force)
+    check_output(to, force)
   }) catch io.Error(error) {
     // It may be one that can only be written in place, such as /dev/stdout.
     if has_begun { fail error }
@@ -162,6 +163,7 @@ fn unpack_file(from: Path, to: Path, force: Bool) -> Bool {
 }
 
 fn check(path: Path?) {
+  check_apart(path, none)
   summary = crew.with_threads(() => {
     var input = Input.open(path)
     archive.unpack(
@@ -176,7 +178,7 @@ fn check(path: Path?) {
 
 fn write_demo(output: Path?, force: Bool, options: DemoOptions) {
   recorder = Demo { layout: Layout { bits: options.bits } }
-  save(none, output, force, write => {
+  save(output, force, write => {
     for second in 0..Int(options.seconds) {
       write(recorder.frames(second * recorder.rate, recorder.rate))
     }
