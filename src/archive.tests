@@ -144,6 +144,51 @@ test "the blocks before a damaged one are written" {
   expect unpacked(file[..block_start(2)]) == (copy recording[..960], :cut_short(block_start(2)))
 }
 
+data Unreadable {}
+
+// What's written if the input can't be read after its first `readable` bytes.
+fn written_before_failure(packs: Bool, input: [u8], readable: Size) -> List<u8> {
+  crew.with_threads(() => {
+    var done: Size = 0, out = List<u8>(), has_failed = false
+    {
+      if packs {
+        pack(
+          Layout {},
+          0,
+          3,
+          40,
+          (edit bytes, kept, count) => {
+            if done + count > readable { fail Unreadable {} }
+            read_from(input, edit done, edit bytes, kept, count)
+          },
+          bytes => out.extend(bytes),
+        )
+      } else {
+        _ = unpack(
+          3,
+          (edit bytes, kept, count) => {
+            if done + count > readable { fail Unreadable {} }
+            read_from(input, edit done, edit bytes, kept, count)
+          },
+          bytes => out.extend(bytes),
+        )
+      }
+    } catch Unreadable(_) {
+      has_failed = true
+    }
+
+    expect has_failed
+    out
+  })
+}
+
+test "wherever a read fails, the blocks before it are written" {
+  (whole_blocks, more) = (each(0..3), each(0, 1, 30))
+  (packed_size, size) = (block_start(whole_blocks), 480 * whole_blocks)
+  expect written_before_failure(true, recording, size + more) == file[..packed_size]
+  expect written_before_failure(false, file, packed_size + more) == recording[..size]
+}
+
 test "blocks that are lost, repeated or swapped are refused" {
   (a, b, c, last) = (block_start(0), block_start(1), block_start(2), block_start(3))
   expect unpacked(file[..b] + file[c..]).1 == :bad_block(b)

@@ -106,6 +106,35 @@ test "a file that appears during a long run isn't replaced" with scenarios {
   })
 }
 
+// A header gets blocks of its own, so this file has three, of 12, 5 and all the other bytes.
+test "whenever the input stalls or trickles, every block that has arrived is written"
+    with scenarios {
+  (whole_blocks, trickles) = (each(1..=3), each(false, true))
+  with_tool(() => {
+    input = concat(["a header of 17 b.", recording])
+    expect run_command("pack --header 17 - three", input: input) == CommandResult {}
+    file = contents("three")
+    sizes = [(41, 12), (71, 17), (file.size - block.header_size, input.size)]
+    (packed_size, size) = sizes[whole_blocks - 1]
+    expect written_while_open("unpack - -", file[..packed_size + 3], trickles) == input[..size]
+    expect written_while_open("pack --header 17 - -", input[..30], trickles) == file[..71]
+  })
+}
+
+// What a command has written when it's killed, a second after its input. If that `trickles`, a zero
+// follows it every 50 ms.
+fn written_while_open(command: Str, input: [u8], trickles: Bool) -> List<u8> {
+  process = start_command(command)
+  process.type_bytes(input)
+  for _ in 0..20 {
+    _ = tasks.sleep(50ms)
+    if trickles { process.type_bytes([0]) }
+  }
+
+  process.signal(:kill)
+  process.stdout_bytes()
+}
+
 table Concurrent | arguments: Str {
   pack           | "pack -f other out"
   unpack         | "unpack -f packed out"
