@@ -29,7 +29,8 @@
   says so on standard error and goes on, and its exit code is still 0.
 - A partial frame at the end of a recording is kept.
 - A named output appears only once it's complete. To keep what's been packed of a live recording if
-  the run is killed, pack to standard output.
+  the run is killed, pack to standard output. Every block that has arrived is written there once the
+  input has kept the run waiting for 0.1 s, or can't be read. The block that's still filling is lost.
 - When a damaged file is unpacked to standard output, every block before the damage is written, and
   the exit code is still 1.
 - A file that's still growing is packed up to the size that it had at the start.

@@ -3,7 +3,8 @@
 //
 // Both directions stream, with `width` blocks being worked on at once. `pack` and `unpack` have to
 // be called inside `crew.with_threads`. Their `read` is given a list, how many of its bytes to
-// keep, and how many to put after those. It puts fewer only at the end of the input.
+// keep, how many to put after those, and how long it may wait for them. It returns false if that
+// time runs out, and otherwise puts fewer only at the end of the input.
 import parallel
 import ./block
 import ./coder { Tally }
@@ -37,7 +38,7 @@ pub fn pack<E>(
   preamble: Size,
   width: Width,
   block_frames: BlockFrames,
-  read: fn(edit List<u8>, Size, Size) fails E,
+  read: fn(edit List<u8>, Size, Size, Duration) -> Bool fails E,
   write: fn([u8]) fails E,
 ) {
   write(magic)
@@ -49,7 +50,13 @@ pub fn pack<E>(
     wanted = if offset < preamble { min(preamble - offset, block_size) } else { block_size }
     line.make_room((_, packed) => write(bytes_of(packed)))
     var frames = line.spare()
-    read(edit frames, 0, wanted)
+    read_more(
+      edit frames,
+      0,
+      wanted,
+      read,
+      () => line.finish((_, packed) => write(bytes_of(packed))),
+    )
     has_ended = frames.size < wanted
 
     // A recorder that's stopped may leave part of a frame, as may a preamble. That gets a block of
@@ -65,6 +72,28 @@ pub fn pack<E>(
 
   line.finish((_, packed) => write(bytes_of(packed)))
   write(block.last(offset))
+}
+
+// Input that takes longer than this to arrive is live.
+const patience = 100ms
+
+// Calls `catch_up` before a long wait or a failure, so that the blocks that are under way never
+// depend on more input arriving.
+fn read_more<E>(
+  edit bytes: List<u8>,
+  kept: Size,
+  count: Size,
+  read: fn(edit List<u8>, Size, Size, Duration) -> Bool fails E,
+  catch_up: fn() fails E,
+) {
+  is_done = read(edit bytes, kept, count, patience) catch e {
+    catch_up()
+    fail e
+  }
+
+  if is_done { return }
+  catch_up()
+  _ = read(edit bytes, bytes.size, kept + count - bytes.size, forever)
 }
 
 fn bytes_of(packed: block.Unpacked?) -> [u8] { packed?.contents else panic("packing can't fail") }
@@ -87,31 +116,43 @@ pub fn Summary.report(self) -> Text {
 // If the file is damaged, everything up to the first bad block is written before this fails.
 pub fn unpack<E>(
   width: Width,
-  read: fn(edit List<u8>, Size, Size) fails E,
+  read: fn(edit List<u8>, Size, Size, Duration) -> Bool fails E,
   write: fn([u8]) fails E,
 ) -> Summary {
   var start = List<u8>()
-  read(edit start, 0, start_size)
+  _ = read(edit start, 0, start_size, forever)
   var scan = Scan(start), line = Line(:unpack, width), tally = Tally {}
   while not scan.has_ended {
     line.make_room((position, unpacked) => write_block(position, unpacked, edit tally, write))
     var bytes = line.spare()
     position = scan.position
-    read(edit bytes, 0, block.header_size)
+    read_more(
+      edit bytes,
+      0,
+      block.header_size,
+      read,
+      () => write_rest(edit line, edit tally, write),
+    )
     scan.take_block(copy bytes, size => {
-      read(edit bytes, block.header_size, size - block.header_size)
+      read_more(
+        edit bytes,
+        block.header_size,
+        size - block.header_size,
+        read,
+        () => write_rest(edit line, edit tally, write),
+      )
       bytes.size
     }) catch Damage(damage) {
-      line.finish((earlier, unpacked) => write_block(earlier, unpacked, edit tally, write))
+      write_rest(edit line, edit tally, write)
       fail damage
     }
 
     line.start(position, bytes)
   }
 
-  line.finish((position, unpacked) => write_block(position, unpacked, edit tally, write))
+  write_rest(edit line, edit tally, write)
   var extra = List<u8>()
-  read(edit extra, 0, 1)
+  _ = read(edit extra, 0, 1, forever)
   if not extra.is_empty() { fail Damage.extra_bytes }
   Summary { recording_size: scan.recording_size, packed_size: scan.position, tally }
 }
@@ -184,6 +225,10 @@ fn write_block<E>(
   tally.add(sound.tally)
 }
 
+fn write_rest<E>(edit line: Line, edit tally: Tally, write: fn([u8]) fails E) {
+  line.finish((position, unpacked) => write_block(position, unpacked, edit tally, write))
+}
+
 const start_size = magic.size + 1
 
 // How far a packed file has been read, and how much of the recording its blocks so far hold.
@@ -197,7 +242,7 @@ fn Scan.new(start: [u8]) -> Scan {
 
 // Moves past the block with this header. `fetch` is given its whole size, and returns how much of
 // that it could read.
-fn Scan.take_block<E>(edit self, header_bytes: [u8], fetch: fn(Size) -> Size fails E) {
+fn Scan.take_block<E>(edit self, header_bytes: [u8], fetch: fn(Size) -> Size fails E | Damage) {
   if header_bytes.size < block.header_size { fail Damage.cut_short(@position) }
   header = block.read_header(header_bytes) else fail Damage.bad_block(@position)
 

@@ -2,11 +2,21 @@ import crc
 import system { FakeLog }
 import ./demo { Demo }
 
-fn read_from(input: [u8], edit done: Size, edit bytes: List<u8>, kept: Size, count: Size) {
+// Time runs out halfway through some reads.
+fn read_from(
+  input: [u8],
+  edit done: Size,
+  edit bytes: List<u8>,
+  kept: Size,
+  count: Size,
+  limit: Duration,
+) -> Bool {
+  is_late = limit < forever and done % 7 < 2
   bytes.truncate(kept)
-  end = min(done + count, input.size)
+  end = min(done + if is_late { count / 2 } else { count }, input.size)
   bytes.extend(input[done..end])
   done = end
+  not is_late
 }
 
 fn packed(
@@ -22,7 +32,14 @@ fn packed(
       preamble,
       2,
       block_frames,
-      (edit bytes, kept, count) => read_from(input, edit done, edit bytes, kept, count),
+      (edit bytes, kept, count, limit) => read_from(
+        input,
+        edit done,
+        edit bytes,
+        kept,
+        count,
+        limit,
+      ),
       bytes => out.extend(bytes),
     )
 
@@ -51,7 +68,14 @@ fn streamed(input: [u8]) -> (List<u8>, Damage?) {
     var done: Size = 0, out = List<u8>(), found: Damage? = none
     _ = unpack(
       3,
-      (edit bytes, kept, count) => read_from(input, edit done, edit bytes, kept, count),
+      (edit bytes, kept, count, limit) => read_from(
+        input,
+        edit done,
+        edit bytes,
+        kept,
+        count,
+        limit,
+      ),
       bytes => out.extend(bytes),
     ) catch damage {
       found = damage
@@ -157,18 +181,18 @@ fn written_before_failure(packs: Bool, input: [u8], readable: Size) -> List<u8> 
           0,
           3,
           40,
-          (edit bytes, kept, count) => {
+          (edit bytes, kept, count, limit) => {
             if done + count > readable { fail Unreadable {} }
-            read_from(input, edit done, edit bytes, kept, count)
+            read_from(input, edit done, edit bytes, kept, count, limit)
           },
           bytes => out.extend(bytes),
         )
       } else {
         _ = unpack(
           3,
-          (edit bytes, kept, count) => {
+          (edit bytes, kept, count, limit) => {
             if done + count > readable { fail Unreadable {} }
-            read_from(input, edit done, edit bytes, kept, count)
+            read_from(input, edit done, edit bytes, kept, count, limit)
           },
           bytes => out.extend(bytes),
         )

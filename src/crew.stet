@@ -72,6 +72,7 @@ pub type Line {
   started: Size = 0,
   working: Size = 0,
   written: Size = 0,
+  has_failed: Bool = false,
   early: List<Outcome> = [],
   spare_inputs: List<List<u8>> = [],
   spare_outputs: List<List<u8>> = [],
@@ -103,16 +104,20 @@ pub fn Line.make_room<E>(edit self, write: fn(Size, block.Unpacked?) fails E) {
   while @working >= @most_working or @started - @written >= @most_unwritten { @step(write) }
 }
 
-// Passes all the rest to `write`.
+// Passes all the rest to `write`, unless that has already failed.
 pub fn Line.finish<E>(edit self, write: fn(Size, block.Unpacked?) fails E) {
-  while @written < @started { @step(write) }
+  while not @has_failed and @written < @started { @step(write) }
 }
 
 // Writes the next block if it's ready, and otherwise waits for any to finish.
 fn Line.step<E>(edit self, write: fn(Size, block.Unpacked?) fails E) {
   if @early.find_where(outcome => outcome.number == @written) is some(at) {
     Outcome { position, output, .. } = @early.swap_remove(at)
-    write(position, output)
+    write(position, output) catch e {
+      @has_failed = true
+      fail e
+    }
+
     @written += 1
     if take output is some(block.Unpacked { contents, .. }) { @spare_outputs.push(contents) }
     return

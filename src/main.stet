@@ -3,6 +3,7 @@ import cli
 import cores
 import file_changes
 import io
+import tasks
 import ./archive
 import ./block
 import ./crew
@@ -62,8 +63,9 @@ fn Input.open(path: Path?) -> Input {
 // The system's own files, such as those in /sys, all claim to be a page long.
 const largest_page = 65_536
 
-// Puts `count` bytes after the list's first `kept`, or fewer at the end of the input.
-fn Input.read(edit self, edit bytes: List<u8>, kept: Size, count: Size) {
+// Puts `count` bytes after the list's first `kept`, or fewer at the end of the input. Returns
+// false, with those that have arrived, if it would have to wait longer than `limit` for the rest.
+fn Input.read(edit self, edit bytes: List<u8>, kept: Size, count: Size, limit: Duration) -> Bool {
   if @file is some(file) {
     size = min(count, @size - @position)
     bytes.truncate(kept + size)
@@ -71,16 +73,23 @@ fn Input.read(edit self, edit bytes: List<u8>, kept: Size, count: Size) {
     bytes.grow_to(kept + size, 0)
     if file.read_at(@position, edit bytes[kept..]) < size { fail file.error(:busy) }
     @position += size
-    return
+    return true
   }
 
   bytes.truncate(kept)
   end = kept + count
-  while bytes.size < end and @reader.fill(1) > 0 {
-    size = min(@reader.buffered().size, end - bytes.size)
-    bytes.extend(@reader.buffered()[..size])
-    @reader.skip(size)
+  tasks.limit_waits(limit, () => {
+    while bytes.size < end and @reader.fill(1) > 0 {
+      size = min(@reader.buffered().size, end - bytes.size)
+      bytes.extend(@reader.buffered()[..size])
+      @reader.skip(size)
+    }
+  }) catch error {
+    if limit < forever and error.reason is :busy | :canceled { return false }
+    fail error
   }
+
+  true
 }
 
 // A standard stream may have been redirected to a file, so it's compared too.
@@ -115,7 +124,7 @@ fn pack(path: Path?, output: Path?, force: Bool, frames: Frames) {
         frames.header,
         cores.count(),
         block.most_frames,
-        (edit bytes, kept, count) => input.read(edit bytes, kept, count),
+        (edit bytes, kept, count, limit) => input.read(edit bytes, kept, count, limit),
         write,
       )
     })
@@ -130,7 +139,7 @@ fn unpack(path: Path?, output: Path?, force: Bool) {
     save(output, force, write => {
       _ = archive.unpack(
         cores.count(),
-        (edit bytes, kept, count) => input.read(edit bytes, kept, count),
+        (edit bytes, kept, count, limit) => input.read(edit bytes, kept, count, limit),
         write,
       )
     })
@@ -168,7 +177,7 @@ fn check(path: Path?) {
     var input = Input.open(path)
     archive.unpack(
       cores.count(),
-      (edit bytes, kept, count) => input.read(edit bytes, kept, count),
+      (edit bytes, kept, count, limit) => input.read(edit bytes, kept, count, limit),
       _ => {},
     )
   })
