@@ -146,3 +146,15 @@ test "two commands at once act as if one ran after the other" with scenarios {
   (first, second) = (each(Concurrent.all), each(Concurrent.all))
   with_tool(() => check_concurrent(first.arguments, second.arguments))
 }
+
+// That's too large to be one of the system's own files, so it's read straight into a block.
+const large = List.filled(largest_page + 1, u8(0))
+
+test "an input that's replaced as it's opened is packed whole, as it was or as it is"
+    with scenarios {
+  with_tool(() => {
+    write_file("in", large)
+    expect run_command("pack - longer", input: concat(["new", large])) == CommandResult {}
+    check_concurrent("pack in out", "unpack -f longer in")
+  })
+}
