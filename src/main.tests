@@ -1,4 +1,5 @@
 // These tests run the real main on a simulated machine.
+import random
 import tasks
 import server/scenarios {
   CommandResult, check_all_or_nothing, check_concurrent, read_file_bytes, run_command,
@@ -147,14 +148,14 @@ test "two commands at once act as if one ran after the other" with scenarios {
   with_tool(() => check_concurrent(first.arguments, second.arguments))
 }
 
-// That's too large to be one of the system's own files, so it's read straight into a block.
-const large = List.filled(largest_page + 1, u8(0))
-
-test "an input that's replaced as it's opened is packed whole, as it was or as it is"
-    with scenarios {
+// Both sizes are too large for the system's own files, so they're read straight into a block.
+test "an input that's replaced during a run is read whole, as it was or as it is" with scenarios {
+  command = each("pack in out", "unpack in out", "check in")
+  (before, after) = each((100, 200), (200, 100))
+  var rng = random.new(1)
+  (first, second) = (rng.bytes(largest_page + before), rng.bytes(largest_page + after))
   with_tool(() => {
-    write_file("in", large)
-    expect run_command("pack - longer", input: concat(["new", large])) == CommandResult {}
-    check_concurrent("pack in out", "unpack -f longer in")
+    expect run_command("pack -f - in", input: first) == CommandResult {}
+    check_concurrent(command, "pack -f - in", second_input: second)
   })
 }
