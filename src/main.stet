@@ -51,13 +51,19 @@ table Refusal | message: LogLine {
 
 // A regular file is read straight into a block's memory, up to the size that it had at the start.
 // Anything else goes through the reader's buffer.
-unique type Input { reader: io.Reader, file: io.File?, size: Size, position: Size = 0 }
+unique type Input { reader: io.Reader, file: io.File? = none, size: Size = 0, position: Size = 0 }
 
+// The name is only opened once, since it may soon lead to another file.
 fn Input.open(path: Path?) -> Input {
-  reader = io.reader_or_stdin(path)
+  name = path else return Input { reader: io.stdin() }
+  file = io.open(name)
+  reader = file.reader()
   size = reader.size() else 0
-  file: io.File? = if path is some(name) and size > largest_page { io.open(name) } else { none }
-  Input { reader, file, size }
+  if size > largest_page {
+    Input { reader, file, size }
+  } else {
+    Input { reader: file.into_reader() }
+  }
 }
 
 // The system's own files, such as those in /sys, all claim to be a page long.
