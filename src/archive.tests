@@ -1,4 +1,5 @@
 import crc
+import random
 import system { FakeLog }
 import ./demo { Demo }
 
@@ -219,6 +220,32 @@ test "blocks that are lost, repeated or swapped are refused" {
   expect unpacked(file[..c] + file[last..]).1 == :bad_block(c)
   expect unpacked(file[..b] + file[a..]).1 == :bad_block(b)
   expect unpacked(file[..a] + file[b..c] + file[a..b] + file[c..]).1 == :bad_block(a)
+}
+
+// The report's line on the samples that were coded.
+fn cost_of(input: [u8]) -> Text {
+  summary = crew.with_threads(() => {
+    var done: Size = 0
+    unpack(
+      3,
+      (edit bytes, kept, count, limit) => read_from(
+        input,
+        edit done,
+        edit bytes,
+        kept,
+        count,
+        limit,
+      ),
+      _ => {},
+    )
+  })
+
+  copy summary.report().lines()[1]
+}
+
+test "stored blocks don't add to what the coded samples are said to take" {
+  var rng = random.new(1)
+  expect cost_of(packed(rng.bytes(4_800) + recording, 40)) == cost_of(file)
 }
 
 test "other files are refused" {
