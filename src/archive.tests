@@ -243,9 +243,15 @@ fn cost_of(input: [u8]) -> Text {
   copy summary.report().lines()[1]
 }
 
-test "stored blocks don't add to what the coded samples are said to take" {
+test "coded samples are said to take their own blocks' bits, whatever is stored around them" (
+  before: u8,
+  after: u8,
+) {
   var rng = random.new(1)
-  expect cost_of(packed(rng.bytes(4_800) + recording, 40)) == cost_of(file)
+  (header, ending) = (rng.bytes(8 * Int(before)), rng.bytes(Int(after)))
+  whole = packed(concat([header, recording[..960], ending]), 40, preamble: header.size)
+  bits = F64(8 * (block_start(2) - block_start(0))) / 480.0
+  expect cost_of(whole) == "480 samples coded, at {bits.to_fixed(2)} bits each"
 }
 
 test "other files are refused" {
