@@ -27,6 +27,7 @@
   replaced, but once two shapes have matched fewer than four cycles, the older of those goes first.
 - If a block doesn't decode to what was packed, which would be a bug, it's stored as it was. `pack`
   says so on standard error and goes on, and its exit code is still 0.
+- `check` gives the bits a sample of the blocks that were coded, and leaves out any that were stored.
 - A partial frame at the end of a recording is kept.
 - A named output appears only once it's complete. To keep what's been packed of a live recording if
   the run is killed, pack to standard output. Every block that has arrived is written there once the

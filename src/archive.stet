@@ -98,14 +98,15 @@ fn read_more<E>(
 
 fn bytes_of(packed: block.Unpacked?) -> [u8] { packed?.contents else panic("packing can't fail") }
 
-pub data Summary { recording_size: Size = 0, packed_size: Size = 0, tally: Tally = Tally {} }
+// `coded_size` is how much of the packed file is blocks that are coded, and not just stored.
+pub data Summary { recording_size: Size, packed_size: Size, coded_size: Size, tally: Tally }
 
 pub fn Summary.report(self) -> Text {
   var report =
     "intact: {@recording_size.with_commas()} bytes packed into {@packed_size.with_commas()}\n"
   if @tally.samples == 0 { return report }
 
-  bits = F64(8 * @packed_size) / F64(@tally.samples)
+  bits = F64(8 * @coded_size) / F64(@tally.samples)
   report.add("{@tally.samples.with_commas()} samples coded, at {bits.to_fixed(2)} bits each\n")
   report.add("cycles from the previous cycle: {@tally.previous.with_commas()}\n")
   report.add("cycles from a library shape: {@tally.shape.with_commas()}\n")
@@ -154,7 +155,12 @@ pub fn unpack<E>(
   var extra = List<u8>()
   _ = read(edit extra, 0, 1, forever)
   if not extra.is_empty() { fail Damage.extra_bytes }
-  Summary { recording_size: scan.recording_size, packed_size: scan.position, tally }
+  Summary {
+    recording_size: scan.recording_size,
+    packed_size: scan.position,
+    coded_size: scan.coded_size,
+    tally,
+  }
 }
 
 // Does what `unpack` does, between files that never keep it waiting. `read_at` is given a position
@@ -232,7 +238,12 @@ fn write_rest<E>(edit line: Line, edit tally: Tally, write: fn([u8]) fails E) {
 const start_size = magic.size + 1
 
 // How far a packed file has been read, and how much of the recording its blocks so far hold.
-type Scan { position: Size, recording_size: Size = 0, has_ended: Bool = false }
+type Scan {
+  position: Size,
+  recording_size: Size = 0,
+  coded_size: Size = 0,
+  has_ended: Bool = false,
+}
 
 fn Scan.new(start: [u8]) -> Scan {
   some([found]) = start.strip_prefix(magic) else fail Damage.not_packed
@@ -253,5 +264,6 @@ fn Scan.take_block<E>(edit self, header_bytes: [u8], fetch: fn(Size) -> Size fai
   if fetch(size) < size { fail Damage.cut_short(@position) }
   @position += size
   @recording_size += header.size
+  if header.is_coded() { @coded_size += size }
   @has_ended = header.is_last()
 }

@@ -24,6 +24,8 @@ type Kind = stored | coded | last
 
 pub data Header { kind: Kind, offset: u64, size: Size, body_size: Size }
 
+pub fn Header.is_coded(self) -> Bool { @kind is :coded }
+
 pub fn Header.is_last(self) -> Bool { @kind is :last }
 
 // Returns none unless the bytes start with a header that the packer could have written.
