@@ -1,3 +1,4 @@
+import random
 import ./demo { Demo }
 import ./plain
 
@@ -72,4 +73,39 @@ test "a long run is followed even if a glimpse of it falls in an outage" {
 
   off = misses(demo, 0, track(demo.layout, frames))
   expect off[1..40].all(miss => miss < 0.01) and off[170..200].all(miss => miss < 0.01)
+}
+
+// A voltage's peak, and how far it lags, in cycles.
+data Voltage { peak: F64, lag: F64 }
+
+// How many samples the worst cycle's length is off by. The supply's length is `first` samples at
+// the start, and its frequency changes steadily to that of `last`.
+fn worst_miss(voltages: [Voltage], first: F64, last: F64, count: Size) -> F64 {
+  sweep = (1.0 / last - 1.0 / first) / F64(count)
+  var rng = random.new(1), frames = List.filled(12 * count, u8(0))
+  for channel, voltage in voltages {
+    samples = List.filled_by(count, i => {
+      cycles = F64(i) / first + sweep * F64(i * i) / 2.0 - voltage.lag
+      value = voltage.peak * (tau * cycles).sin() + rng.normal()
+      i32(value.round().to_int() else panic("it's within full scale"))
+    })
+
+    Layout {}.store(edit frames, channel, 0, samples)
+  }
+
+  lengths = track(Layout {}, frames).lengths.map(length => F64(length) / F64(ticks_per_sample))
+  var start = 0.0, worst = 0.0
+  for i, length in lengths {
+    actual = 1.0 / (1.0 / first + sweep * (start + length / 2.0))
+
+    // No window fits around the ends.
+    if 2 <= i < lengths.size - 3 { worst = max(worst, (length - actual).abs()) }
+    start += length
+  }
+
+  worst
+}
+
+test "three voltages that are wired to one phase are followed" {
+  expect worst_miss([Voltage { peak: 20_000.0, lag: 0.0 }; 3], 64.3, 64.3, 2_000) < 0.01
 }
