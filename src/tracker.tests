@@ -106,6 +106,13 @@ fn worst_miss(voltages: [Voltage], first: F64, last: F64, count: Size) -> F64 {
   worst
 }
 
-test "three voltages that are wired to one phase are followed" {
-  expect worst_miss([Voltage { peak: 20_000.0, lag: 0.0 }; 3], 64.3, 64.3, 2_000) < 0.01
+// Two of them may be dead, weaker or as strong as the first, and lag it by any sixth of a cycle.
+test "the cycles are followed however the voltages are wired" {
+  voltages = [
+    Voltage { peak: 20_000.0, lag: 0.0 },
+    Voltage { peak: each(0.0, 10_000.0, 20_000.0), lag: F64(each(0..6)) / 6.0 },
+    Voltage { peak: each(0.0, 10_000.0, 20_000.0), lag: F64(each(0..6)) / 6.0 },
+  ]
+
+  expect worst_miss(voltages, 64.3, 64.3, 800) < 0.01
 }
