@@ -127,39 +127,42 @@ fn window_for(rough: F64, spacing: Size) -> Window {
   window
 }
 
-// What each slot adds to two mixes of the phases: A against the other two, and B against C.
-// Together they turn with the supply, and stay steady when a phase dips or is lost.
-fn Phases.mixes(self) -> [[F32; channel_count]; 2] {
-  var mixes = [[F32(0); channel_count]; 2]
-  for phase, share in [1.0, -0.5, -0.5] { mixes[0][@slot(phase)] = F32(share) }
-  for phase, sign in [0.0, 1.0, -1.0] { mixes[1][@slot(phase)] = F32(sign * (0.75).sqrt()) }
-  mixes
-}
+// Four sums for each phase, and four that aren't used.
+type Sums = [F32; rows.width]
 
-// Multiplies `spacing` frames of each mix by each part of the window.
-simd fn Phases.measure(self, start: Size, spacing: Size, window: Window) -> [F32; 8] {
-  mixes = @mixes()
-  var sums = [[F32(0); rows.width]; 8]
+// Multiplies `spacing` frames of each phase by each part of the window.
+simd fn Phases.measure(self, start: Size, spacing: Size, window: Window) -> Sums {
+  slots = [@slot(0), @slot(1), @slot(2)]
+  var sums = [[F32(0); rows.width]; rows.width]
   @layout.each_tile(@frames[start * @layout.frame_size()..], spacing, (at, tile) => {
-    for mix in 0..2 {
-      var mixed = [F32(0); rows.width]
-      for slot in 0..channel_count {
-        mixed = rows.of(k => F32(tile[slot][k]).mul_add(mixes[mix][slot], mixed[k]))
-      }
-
+    for phase in 0..phase_count {
+      samples = rows.of(k => F32(tile[slots[phase]][k]))
       for part in 0..4 {
-        weights = rows.load(window[part], at)
-        sums[4 * mix + part] = rows.of(k => mixed[k].mul_add(weights[k], sums[4 * mix + part][k]))
+        (weights, r) = (rows.load(window[part], at), 4 * phase + part)
+        sums[r] = rows.of(k => samples[k].mul_add(weights[k], sums[r][k]))
       }
     }
   })
 
-  rows.totals_of_8(r => sums[r], (a, b) => a + b)
+  rows.totals_of_16(r => sums[r], (a, b) => a + b)
 }
 
-// A window rises over the earlier stretch, and falls over the later.
-fn both_halves(earlier: [F32; 8], later: [F32; 8], part: Size) -> F64 {
-  F64(earlier[part]) + F64(later[part + 1])
+// A phase's fundamental. A window rises over the earlier stretch, and falls over the later.
+fn fundamental(earlier: Sums, later: Sums, phase: Int) -> Phasor {
+  Phasor {
+    real: F64(earlier[4 * phase]) + F64(later[4 * phase + 1]),
+    imaginary: F64(earlier[4 * phase + 2]) + F64(later[4 * phase + 3]),
+  }
+}
+
+// Adds up the phases, as if each lagged the one before by `lag` radians. If they do, the sum stays
+// steady when one dips or is lost.
+fn lined_up(measured: [[Phasor; phase_count]], lag: F64) -> List<Phasor> {
+  (cosine, sine) = (lag.cos(), lag.sin())
+  measured.map(([a, b, c]) => Phasor {
+    real: a.real + cosine * (b.real + c.real) - sine * (b.imaginary - c.imaginary),
+    imaginary: a.imaginary + cosine * (b.imaginary + c.imaginary) + sine * (b.real - c.real),
+  })
 }
 
 fn follow(phases: Phases, rough: F64) -> Track {
@@ -167,21 +170,27 @@ fn follow(phases: Phases, rough: F64) -> Track {
   spacing = rough.round().to_int() else panic("a rough length is in range")
   window = window_for(rough, spacing)
 
-  // The forward sum lines the phases up if B lags A, and the reversed one if it leads.
-  var forward = List<Phasor>(), reversed = List<Phasor>(), earlier = [F32(0); 8]
+  var measured = List<[Phasor; phase_count]>(), earlier: Sums = [0.0; rows.width]
   for start in 0..=frame_count - spacing by spacing {
     later = phases.measure(start, spacing, window)
-    (a_real, a_imaginary) = (both_halves(earlier, later, 0), both_halves(earlier, later, 2))
-    (b_real, b_imaginary) = (both_halves(earlier, later, 4), both_halves(earlier, later, 6))
+    if start > 0 {
+      measured.push([
+        fundamental(earlier, later, 0),
+        fundamental(earlier, later, 1),
+        fundamental(earlier, later, 2),
+      ])
+    }
+
     earlier = later
-    if start == 0 { continue }
-    forward.push(Phasor { real: a_real - b_imaginary, imaginary: a_imaginary + b_real })
-    reversed.push(Phasor { real: a_real + b_imaginary, imaginary: a_imaginary - b_real })
   }
 
-  is_reversed = reversed.sum(phasor => phasor.strength()) > forward.sum(phasor => phasor.strength())
-  passed = cycles_passed(if is_reversed { reversed } else { forward }, F64(spacing) / rough)
-  Track { lengths: cut(passed, spacing, frame_count), is_reversed }
+  // B may lag A, lead it or be in step with it. Any three phases are a sum of those three kinds of
+  // supply, so at least one is strong.
+  sums = [tau / 3.0, -tau / 3.0, 0.0].map(lag => lined_up(measured, lag))
+  strengths = sums.map(phasors => phasors.sum(phasor => phasor.strength()))
+  strongest = strengths.find_max_by(strength => strength) else panic("there are three")
+  passed = cycles_passed(sums[strongest], F64(spacing) / rough)
+  Track { lengths: cut(passed, spacing, frame_count), is_reversed: strengths[1] > strengths[0] }
 }
 
 // How many cycles have passed at the first frame, and at each measurement. `advance` is how many
