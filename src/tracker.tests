@@ -116,3 +116,9 @@ test "the cycles are followed however the voltages are wired" {
 
   expect worst_miss(voltages, 64.3, 64.3, 800) < 0.01
 }
+
+const three_phases = [0.0, 1.0, 2.0].map(thirds => Voltage { peak: 20_000.0, lag: thirds / 3.0 })
+
+test "a sweep from 55 to 65 Hz is followed" {
+  expect worst_miss(three_phases, 12_800.0 / 55.0, 12_800.0 / 65.0, 12_800) < 0.05
+}
