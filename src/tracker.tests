@@ -119,6 +119,13 @@ test "the cycles are followed however the voltages are wired" {
 
 const three_phases = [0.0, 1.0, 2.0].map(thirds => Voltage { peak: 20_000.0, lag: thirds / 3.0 })
 
-test "a sweep from 55 to 65 Hz is followed" {
-  expect worst_miss(three_phases, 12_800.0 / 55.0, 12_800.0 / 65.0, 12_800) < 0.05
+test "a sweep between any two mains frequencies is followed" {
+  (rate, first, last) = (each(3_200, 12_800), each(45, 50, 55, 60, 65), each(45, 50, 55, 60, 65))
+  expect worst_miss(three_phases, F64(rate) / F64(first), F64(rate) / F64(last), 2 * rate) < 0.05
+}
+
+test "noise isn't taken for cycles" (seed: u32) {
+  var rng = random.new(seed)
+  expect Phases { layout: Layout {}, frames: rng.bytes(12 * 2_000), first: 0 }.rough_length()
+    is none
 }
