@@ -22,6 +22,9 @@
 ## Other rules
 - Cycles from 12 to just under 32,768 samples long are followed. Others are still exact, but pack
   less well.
+- The cycles are those of the voltages, however they're wired, or of the currents if the voltages
+  have no tone at all. Within a block, the frequency may sweep or step anywhere from 45 to 65 Hz. A
+  jump such as 50 to 400 Hz, or dead voltages that pick up some other tone, is exact but packs poorly.
 - A block has up to 262,144 frames, and starts with empty libraries.
 - A library shape is the running mean of the cycles that it has matched. The one unused longest is
   replaced, but once two shapes have matched fewer than four cycles, the older of those goes first.

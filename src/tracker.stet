@@ -97,12 +97,18 @@ fn Phases.rough_length(self) -> F64? {
   })
 
   if rises.size < 2 { return none }
-  gaps = List.filled_by(rises.size - 1, i => rises[i + 1] - rises[i]).sorted()
-  median = gaps[gaps.size / 2]
-  usual = gaps.filter(gap => (gap - median).abs() <= 1 + median / 50)
-  if 2 * usual.size < gaps.size or not cycle.shortest <= median <= cycle.longest { return none }
+  gaps = List.filled_by(rises.size - 1, i => rises[i + 1] - rises[i])
+  median = gaps.sorted()[gaps.size / 2]
+  usual = gaps.filter(gap => agrees(gap, median))
+
+  // While the frequency sweeps, each gap only agrees with those beside it.
+  steady = List.filled_by(gaps.size - 1, i => agrees(gaps[i + 1], gaps[i])).count(does => does)
+  if 2 * max(usual.size, steady) < gaps.size { return none }
+  if not cycle.shortest <= median <= cycle.longest { return none }
   F64(usual.sum()) / F64(usual.size)
 }
+
+fn agrees(gap: Int, other: Int) -> Bool { (gap - other).abs() <= 1 + other / 50 }
 
 data Phasor { real: F64, imaginary: F64 }
 
