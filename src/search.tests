@@ -50,6 +50,19 @@ fn plain_size(model: Model, job: Job, source: Source) -> Int {
   out.position()
 }
 
+// How many bits the cycle takes from a source just as it is, with no adjustment or differences.
+fn bare_size(model: Model, job: Job, source: Source) -> Int {
+  var replayed = List.filled(rows.room_for(job.count), i32(0))
+  model.replay(job.channel, source, job.cycle, job.count, edit replayed)
+  rounding = Rounding(model.extra_bits)
+  errors =
+    List.filled_by(job.count, i => zigzag(job.samples[i] -% rounding.nearest(replayed[i + 1])))
+  var level: Level = job.level, out = Writer.new()
+  Header { source, adjustment: Adjustment {}, differences: 0 }.write(edit out)
+  rice.write(edit out, errors, plain.settled(errors, job.level).0, edit level)
+  out.position()
+}
+
 // Also checks the choice against what every source really writes.
 fn Bench.code_samples(edit self, channel: Channel, samples: [i32], start: Level = 3) -> Choice {
   with_room = padded(samples, 77)
@@ -61,7 +74,10 @@ fn Bench.code_samples(edit self, channel: Channel, samples: [i32], start: Level 
 
   var sources: List<Source> = [:previous, :neighbor(1), :neighbor(2)]
   for rank in 0..@model.shape_count(channel) { sources.push(:shape(rank)) }
-  for source in sources { expect choice.size <= plain_size(@model, job, source) }
+  for source in sources {
+    expect choice.size <= plain_size(@model, job, source)
+    expect source == choice.header.source or choice.size <= bare_size(@model, job, source)
+  }
 
   predicted = @search.prediction(choice.candidate)
   @model.learn(channel, choice.header.source, @cycle, job.count, with_room, predicted)
