@@ -2,6 +2,7 @@
 //
 // Each step is done for all the sources before the next starts. A step ends in a long wait for a
 // sum, and this way the processor has the next source to get on with.
+import ./adjustment { Adjustment }
 import ./bits { Writer }
 import ./cycle { Cycle }
 import ./fit { Fitter }
@@ -95,6 +96,11 @@ pub spec fn Search.proposal(self, source: Source) -> Header {
   })
 }
 
+// A source just as it is.
+spec fn bare(source: Source) -> Header {
+  Header { source, adjustment: Adjustment {}, differences: 0 }
+}
+
 // Writes the cycle's shortest coding, and returns which that was.
 pub fn Search.code(
   edit self,
@@ -114,6 +120,11 @@ pub fn Search.code(
   // No source takes fewer bits.
   claim every source: Source {
     if model.has(job.channel, source) { result.size <= job.code(model, @proposal(source)).size }
+  }
+
+  // Nor does any as it is, however good or bad the proposals are.
+  claim every source: Source {
+    if model.has(job.channel, source) { result.size <= job.code(model, bare(source)).size }
   }
 
   claim @has_predicted(model, job, result.candidate) and result.header == @header(result.candidate)

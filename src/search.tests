@@ -1,6 +1,5 @@
 import math { tau }
 import random
-import ./adjustment { Adjustment }
 import ./cycle { ticks_per_sample }
 import ./layout
 import ./plain
