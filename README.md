@@ -24,7 +24,7 @@ A file named `-` is standard input or output. An existing file is only replaced 
 exit code is 1 for a damaged packed file, 2 for a wrong command line or a refusal to replace a file,
 and 3 if a file can't be read or written.
 
-The 16-bit demo packs to 3.3 bits a sample, of which its noise needs 2.8. That's under half of what
+The 16-bit demo packs to 3.2 bits a sample, of which its noise needs 2.8. That's under half of what
 xz leaves.
 
 These times are for an hour of the demo, from file to file, on four cores with AVX-512. With only
@@ -33,8 +33,8 @@ core needs room for another block.
 
 | Samples | Recording | `pack` | `unpack` |
 |-|-|-|-|
-| 16 bits | 553 MB | 1.0 s, in 24 MB | 0.2 s, in 27 MB |
-| 24 bits | 829 MB | 1.1 s, in 37 MB | 0.3 s, in 41 MB |
+| 16 bits | 553 MB | 1.1 s, in 26 MB | 0.2 s, in 27 MB |
+| 24 bits | 829 MB | 1.4 s, in 38 MB | 0.3 s, in 41 MB |
 
 ## How sure it is
 
@@ -53,8 +53,9 @@ core needs room for another block.
   differences are undone.
 - The search writes one source's coding, and no other source's takes fewer bits: the previous cycle,
   either neighbor or any shape in the library. That holds for the sources that it stops working on
-  early, and the bits that it counts are the bits that it writes. A source's coding is the one that
-  the packer proposes for it, which needn't be the best that the format allows.
+  early, and the bits that it counts are the bits that it writes. Each source is tried just as it
+  is, and with the adjustment and differences that the packer proposes for it. Neither need be the
+  best that the format allows.
 - Within a group of 32 errors, a smaller one is never written in more bits than a larger one.
 - The interpolation's weights are in range and its sums never wrap, so it gives one formula's
   integers on every machine. Only a result beyond 32 bits is wrapped, as the format says.

@@ -1,5 +1,8 @@
 // Codes a channel's cycle from every source, and finds the one that takes the fewest bits.
 //
+// Each source makes two candidates: one with the adjustment and differences that are proposed for
+// it, and then one that's bare, since a proposal can cost more than it saves.
+//
 // Each step is done for all the sources before the next starts. A step ends in a long wait for a
 // sum, and this way the processor has the next source to get on with.
 import ./adjustment { Adjustment }
@@ -24,25 +27,39 @@ pub data Job { channel: Channel, cycle: Cycle, samples: [i32], count: Size, leve
 pub data Choice { header: Header, size: Int, candidate: Size }
 
 const most_sources = 3 + library.capacity
+const most_candidates = 2 * most_sources
 
 inline fn source_of(candidate: Size) -> Source {
-  match candidate {
+  number = candidate / 2
+  match number {
     0 => :previous
-    1 | 2 => :neighbor(candidate)
-    else => :shape(candidate - 3)
+    1 | 2 => :neighbor(number)
+    else => :shape(number - 3)
   }
 }
+
+// The first of a source's candidates.
+spec fn candidate_for(source: Source) -> Size {
+  match source {
+    :previous => 0
+    :neighbor(on) => 2 * on
+    :shape(rank) => 2 * (3 + rank)
+  }
+}
+
+inline fn is_bare(candidate: Size) -> Bool { candidate % 2 == 1 }
 
 // Scratch space. Nothing in it carries over from one job to the next.
 pub type Search {
   fitter: Fitter = Fitter.new(),
   points: List<i32> = [],
-  // These have an item for each source.
-  predictions: List<List<i32>> = List.filled(most_sources, []),
-  trials: List<Trial> = List.filled(most_sources, Trial.new()),
+  // These have an item for each candidate.
+  predictions: List<List<i32>> = List.filled(most_candidates, []),
+  trials: List<Trial> = List.filled(most_candidates, Trial.new()),
+  // This has a lane for each source, as the fitter does.
   differences: [Times; rows.width] = [0; rows.width],
 }
-  claim @predictions.size == most_sources and @trials.size == most_sources
+  claim @predictions.size == most_candidates and @trials.size == most_candidates
 
 type Times = i32 where 0 <= it <= 2
 
@@ -89,11 +106,7 @@ pub spec fn Job.code(self, model: Model, header: Header) -> [Int] {
 pub spec fn Search.proposal(self, source: Source) -> Header {
   claim result.source == source
 
-  @header(match source {
-    :previous => 0
-    :neighbor(on) => on
-    :shape(rank) => 3 + rank
-  })
+  @header(candidate_for(source))
 }
 
 // A source just as it is.
@@ -111,9 +124,10 @@ pub fn Search.code(
 ) -> Choice {
   proved require level == job.level
 
-  // It writes the coding that was proposed for one of the sources.
+  // It writes one of the sources, as was proposed or bare.
   claim model.has(job.channel, result.header.source)
-    and result.header == @proposal(result.header.source)
+    and (result.header == @proposal(result.header.source)
+      or result.header == bare(result.header.source))
   claim out.written() == (old out).written() + job.code(model, result.header)
   claim result.size == job.code(model, result.header).size
 
@@ -125,6 +139,8 @@ pub fn Search.code(
   // Nor does any as it is, however good or bad the proposals are.
   claim every source: Source {
     if model.has(job.channel, source) { result.size <= job.code(model, bare(source)).size }
+  } by {
+    prove @header(candidate_for(source) + 1) == bare(source)
   }
 
   claim @has_predicted(model, job, result.candidate) and result.header == @header(result.candidate)
@@ -147,7 +163,7 @@ pub fn Search.code(
 }
 
 pub spec fn Search.has_predicted(self, model: Model, job: Job, candidate: Int) -> Bool {
-  0 <= candidate < most_sources
+  0 <= candidate < most_candidates
     and job.count <= @predictions[candidate].size
     and @predictions[candidate][..job.count] == job.prediction(model, @header(candidate))
 }
@@ -159,17 +175,17 @@ spec fn Search.has_errors(self, model: Model, job: Job, candidate: Int) -> Bool 
 }
 
 fn Search.choose(edit self, model: Model, job: Job) -> Choice {
-  spec source_count = 3 + model.shape_count(job.channel)
+  spec candidate_count = 2 * (3 + model.shape_count(job.channel))
 
-  claim result.candidate < source_count and result.header == @header(result.candidate)
+  claim result.candidate < candidate_count and result.header == @header(result.candidate)
   claim @has_errors(model, job, result.candidate)
     and @trials[result.candidate].is_settled(job.count, job.level)
   claim result.size == job.code(model, result.header).size
-  claim every candidate in 0..source_count {
+  claim every candidate in 0..candidate_count {
     result.size <= job.code(model, @header(candidate)).size
   }
 
-  count = 3 + model.shape_count(job.channel)
+  count = 2 * (3 + model.shape_count(job.channel))
   @make_room(job.count)
   @predict(model, job, count)
   @find_errors(job, count, Rounding(model.extra_bits))
@@ -187,15 +203,15 @@ fn Search.choose(edit self, model: Model, job: Job) -> Choice {
 }
 
 spec fn Search.size(self, job: Job, candidate: Int) -> Int {
-  require 0 <= candidate < most_sources, job.count <= @trials[candidate].errors.size
+  require 0 <= candidate < most_candidates, job.count <= @trials[candidate].errors.size
 
   @header(candidate).size() + levels.bits_for(@trials[candidate].errors[..job.count], job.level)
 }
 
 // Settles as few trials as it takes to be sure which is the shortest.
-inline fn Search.fewest_bits(edit self, job: Job, source_count: Size) -> Size {
-  proved require 0 < source_count <= most_sources, @fitter.has_sizes()
-  proved require every candidate in 0..source_count {
+inline fn Search.fewest_bits(edit self, job: Job, candidate_count: Size) -> Size {
+  proved require 0 < candidate_count <= most_candidates, @fitter.has_sizes()
+  proved require every candidate in 0..candidate_count {
     @trials[candidate].is_estimated(job.count, job.level)
   }
 
@@ -203,32 +219,32 @@ inline fn Search.fewest_bits(edit self, job: Job, source_count: Size) -> Size {
     and @differences == old @differences
     and @predictions == old @predictions
   claim levels.have_same_errors(@trials, old @trials)
-  claim every candidate in 0..source_count { job.count <= @trials[candidate].errors.size }
-  claim result < source_count and @trials[result].is_settled(job.count, job.level)
-  claim every candidate in 0..source_count { @size(job, result) <= @size(job, candidate) }
+  claim every candidate in 0..candidate_count { job.count <= @trials[candidate].errors.size }
+  claim result < candidate_count and @trials[result].is_settled(job.count, job.level)
+  claim every candidate in 0..candidate_count { @size(job, result) <= @size(job, candidate) }
 
-  var sizes = [0; most_sources]
-  for candidate in 0..source_count {
+  var sizes = [0; most_candidates]
+  for candidate in 0..candidate_count {
     invariant every done in 0..candidate {
       sizes[done] == @header(done).size() + @trials[done].bits
     }
 
     sizes[candidate] = plan.header_size(
       source_of(candidate),
-      @fitter.sizes[candidate],
-      @differences[candidate],
+      if is_bare(candidate) { Adjustment {}.size() } else { @fitter.sizes[candidate / 2] },
+      @times(candidate),
     ) + @trials[candidate].bits
   }
 
-  // No source takes fewer bits than its size here says. So once the least of those is exact, no
-  // other source can do better.
+  // No candidate takes fewer bits than its size here says. So once the least of those is exact, no
+  // other can do better.
   loop {
-    invariant every candidate in 0..source_count {
+    invariant every candidate in 0..candidate_count {
       @trials[candidate].is_estimated(job.count, job.level)
         and sizes[candidate] == (old self).header(candidate).size() + @trials[candidate].bits
     }
 
-    best = least(sizes[..source_count])
+    best = least(sizes[..candidate_count])
     if @trials[best].is_exact { return best }
     sizes[best] -= @trials[best].bits
     @trials[best].settle(job.count, job.level)
@@ -257,12 +273,12 @@ inline fn least(sizes: [Int]) -> Size {
   best
 }
 
-// Replays each source, and adjusts it to fit.
-simd fn Search.predict(edit self, model: Model, job: Job, source_count: Size) {
-  proved require source_count <= most_sources
+// Replays each source, and adjusts its first candidate to fit.
+simd fn Search.predict(edit self, model: Model, job: Job, candidate_count: Size) {
+  proved require candidate_count <= most_candidates
 
   claim @fitter.has_sizes()
-  claim every candidate in 0..source_count { @has_predicted(model, job, candidate) }
+  claim every candidate in 0..candidate_count { @has_predicted(model, job, candidate) }
 
   (count, extra_bits) = (job.count, model.extra_bits)
   edit points = @points[..]
@@ -271,43 +287,66 @@ simd fn Search.predict(edit self, model: Model, job: Job, source_count: Size) {
     rows.store(edit points, at, rows.of(k => row[k] <<% extra_bits))
   }
 
-  for candidate in 0..source_count {
+  for candidate in 0..candidate_count {
     invariant every done in 0..candidate { is_replayed(@predictions[done], model, job, done) }
 
-    model.replay(job.channel, source_of(candidate), job.cycle, count, edit @predictions[candidate])
+    if is_bare(candidate) {
+      @predictions[candidate][..count + 2].copy_from(@predictions[candidate - 1][..count + 2])
+    } else {
+      model.replay(
+        job.channel,
+        source_of(candidate),
+        job.cycle,
+        count,
+        edit @predictions[candidate],
+      )
+    }
   }
 
   @fitter.start(@points, count)
-  for candidate in 0..source_count { @fitter.add(candidate, @predictions[candidate], @points) }
+  for lane in 0..candidate_count / 2 { @fitter.add(lane, @predictions[2 * lane], @points) }
   @fitter.fit(1 << extra_bits)
-  for candidate in 0..source_count {
-    invariant every later in candidate..source_count {
+  for candidate in 0..candidate_count {
+    invariant every later in candidate..candidate_count {
       is_replayed(@predictions[later], model, job, later)
     }
 
     invariant every done in 0..candidate { @has_predicted(model, job, done) }
 
-    @fitter.adjustment(candidate).apply(edit @predictions[candidate], count)
+    @adjustment(candidate).apply(edit @predictions[candidate], count)
   }
 }
 
 spec fn is_replayed(points: [i32], model: Model, job: Job, candidate: Int) -> Bool {
-  0 <= candidate < most_sources
+  0 <= candidate < most_candidates
     and job.count + 2 <= points.size
     and points[..job.count + 2]
       == model.replayed(job.channel, source_of(candidate), job.cycle, job.count)
 }
 
 inline fn Search.header(self, candidate: Size) -> Header {
-  require candidate < most_sources
+  require candidate < most_candidates
 
   claim never panics
 
   Header {
     source: source_of(candidate),
-    adjustment: @fitter.adjustment(candidate),
-    differences: @differences[candidate],
+    adjustment: @adjustment(candidate),
+    differences: @times(candidate),
   }
+}
+
+inline fn Search.adjustment(self, candidate: Size) -> Adjustment {
+  require candidate < most_candidates
+
+  if is_bare(candidate) { Adjustment {} } else { @fitter.adjustment(candidate / 2) }
+}
+
+// How many times its errors are differenced.
+inline fn Search.times(self, candidate: Size) -> Differences {
+  require candidate < most_candidates
+
+  if is_bare(candidate) { 0 } else { @differences[candidate / 2] }
 }
 
 inline fn errors_at(
@@ -320,21 +359,25 @@ inline fn errors_at(
   rows.of(k => actual[k] -% rounding.nearest(points[k]))
 }
 
-// Works out each source's errors, differenced as many times as makes them smallest.
-simd fn Search.find_errors(edit self, job: Job, source_count: Size, rounding: Rounding) {
-  proved require source_count <= most_sources
+// Works out each candidate's errors. A proposal's are differenced as many times as makes them
+// smallest.
+simd fn Search.find_errors(edit self, job: Job, candidate_count: Size, rounding: Rounding) {
+  proved require candidate_count <= most_candidates
 
   claim identical(@fitter, old @fitter) and @predictions == old @predictions
-  claim every candidate in 0..source_count { @has_differenced(job, rounding.extra_bits, candidate) }
+  claim every candidate in 0..candidate_count {
+    @has_differenced(job, rounding.extra_bits, candidate)
+  }
 
-  @differences = best_differences(job, @predictions[..source_count], rounding)
-  for candidate in 0..source_count {
-    invariant @trials.size == most_sources
+  @differences = best_differences(job, @predictions[..candidate_count], rounding)
+  for candidate in 0..candidate_count {
+    invariant @trials.size == most_candidates
     invariant every done in 0..candidate { @has_differenced(job, rounding.extra_bits, done) }
 
     predicted = @predictions[candidate][..]
+    times = @times(candidate)
     edit errors = @trials[candidate].errors[..]
-    match @differences[candidate] {
+    match times {
       0 => find_errors_with(0, job.samples, job.count, predicted, rounding, edit errors)
       1 => find_errors_with(1, job.samples, job.count, predicted, rounding, edit errors)
       else => find_errors_with(2, job.samples, job.count, predicted, rounding, edit errors)
@@ -348,14 +391,14 @@ spec fn Search.has_differenced(
   extra_bits: model.ExtraBits,
   candidate: Int,
 ) -> Bool {
-  0 <= candidate < min(min(@predictions.size, @trials.size), most_sources)
+  0 <= candidate < min(min(@predictions.size, @trials.size), most_candidates)
     and job.count <= @predictions[candidate].size
     and levels.is_padded(@trials[candidate].errors, job.count)
     and @trials[candidate].errors[..job.count] == plan.errors_for(
       job.samples[..job.count],
       @predictions[candidate][..job.count],
       extra_bits,
-      @differences[candidate],
+      @times(candidate),
     )
 }
 
@@ -365,8 +408,8 @@ inline fn best_differences(
   rounding: Rounding,
 ) -> [Times; rows.width] {
   var gains = [[[F32(0); rows.width]; 12]; 2]
-  for candidate, predicted in predictions {
-    (gains[0][candidate], gains[1][candidate]) = sample_gains(job, predicted, rounding)
+  for lane in 0..predictions.size / 2 {
+    (gains[0][lane], gains[1][lane]) = sample_gains(job, predictions[2 * lane], rounding)
   }
 
   once = rows.totals_of_16(r => gains[0][min(r, 11)], (a, b) => a + b)

@@ -69,13 +69,14 @@ fn Bench.code_samples(edit self, channel: Channel, samples: [i32], start: Level 
   var out = Writer.new(), level: Level = start
   choice = @search.code(@model, job, edit out, edit level)
   expect out.position() == choice.size
-  expect plain_size(@model, job, choice.header.source) == choice.size
+  chosen = choice.header.source
+  expect min(plain_size(@model, job, chosen), bare_size(@model, job, chosen)) == choice.size
 
   var sources: List<Source> = [:previous, :neighbor(1), :neighbor(2)]
   for rank in 0..@model.shape_count(channel) { sources.push(:shape(rank)) }
   for source in sources {
     expect choice.size <= plain_size(@model, job, source)
-    expect source == choice.header.source or choice.size <= bare_size(@model, job, source)
+    expect choice.size <= bare_size(@model, job, source)
   }
 
   predicted = @search.prediction(choice.candidate)
@@ -210,7 +211,7 @@ fn errors_of(samples: [i32], predicted: [i32], extra: model.ExtraBits) -> (Diffe
   var search = Search.new()
   search.make_room(job.count)
   search.predictions[0][..job.count].copy_from(predicted)
-  search.find_errors(job, 1, Rounding(extra))
+  search.find_errors(job, 2, Rounding(extra))
   (search.differences[0], copy search.trials[0].errors[..job.count])
 }
 
