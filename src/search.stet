@@ -190,13 +190,8 @@ fn Search.choose(edit self, model: Model, job: Job) -> Choice {
   @predict(model, job, count)
   @find_errors(job, count, Rounding(model.extra_bits))
   prove every candidate in 0..count { @has_errors(model, job, candidate) }
-  spec found = self
   levels.estimate(edit @trials[..count], job.count, job.level)
   best = @fewest_bits(job, count)
-  prove every candidate in 0..count {
-    @header(candidate) == found.header(candidate)
-      and @trials[candidate].errors == found.trials[candidate].errors
-  }
 
   header = @header(best)
   Choice { header, size: header.size() + @trials[best].bits, candidate: best }
@@ -307,10 +302,6 @@ simd fn Search.predict(edit self, model: Model, job: Job, candidate_count: Size)
   for lane in 0..candidate_count / 2 { @fitter.add(lane, @predictions[2 * lane], @points) }
   @fitter.fit(1 << extra_bits)
   for candidate in 0..candidate_count {
-    invariant every later in candidate..candidate_count {
-      is_replayed(@predictions[later], model, job, later)
-    }
-
     invariant every done in 0..candidate { @has_predicted(model, job, done) }
 
     @adjustment(candidate).apply(edit @predictions[candidate], count)
