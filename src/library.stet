@@ -30,7 +30,7 @@ fn Entry.is_on_trial(self) -> Bool { @matches < trial_cycles }
 
 // The most recently matched shape is first.
 pub type Library { entries: List<Entry> = [] }
-  claim @entries.size <= capacity
+  claim @entries.size <= capacity <= 8
 
 // A cycle that has just been coded. `before` has the points just ahead of it, and the lists have
 // room after its points.
