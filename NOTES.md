@@ -8,6 +8,20 @@
   other two currents for a current.
 - **Should unpacking go on past a damaged block?** It stops there. Blocks don't depend on each other,
   so the format would allow it.
+- **How hard should "the fewest bits" look?** Each source is tried as it is, and with one fitted
+  adjustment. Also trying each with its errors differenced once and twice would save about 1% more on
+  the demo, for twice as many trials.
+- **Should Ctrl-C or a failure finish a live recording's named output?** Today the name never
+  appears. A signal leaves the hidden temporary file, and a failed read or a full disk removes it. It
+  could be ended properly at the last frame instead, but would then pass for a whole recording.
+- **May the program edit the output's folder?** Its limits only allow the files that are named. So two
+  runs without `--force` that end together on one name can both exit with 0, and only one's output is
+  kept. A rename that never replaces would stop that, and needs the wider limit.
+- **Should a packed file have a checksum of the whole recording?** Each block has its own, and its
+  position. So the first blocks of one file and the later blocks of another pass as intact. Catching
+  that takes a new version of the format.
+- **Should a neighbor be usable when the phases are in step?** The format always shifts a neighbor
+  by a third of a cycle, so a bench that's fed from one phase gains nothing from them.
 
 ## Rules that must always hold
 1. I get back every sample that I packed, exactly, through dips, spikes and complete outages.
@@ -23,8 +37,8 @@
 - Cycles from 12 to just under 32,768 samples long are followed. Others are still exact, but pack
   less well.
 - The cycles are those of the voltages, however they're wired, or of the currents if the voltages
-  have no tone at all. Within a block, the frequency may sweep or step anywhere from 45 to 65 Hz. A
-  jump such as 50 to 400 Hz, or dead voltages that pick up some other tone, is exact but packs poorly.
+  have no tone at all. Within a block, the frequency may sweep anywhere from 45 to 65 Hz. A jump such
+  as 50 to 400 Hz, or dead voltages that pick up some other tone, is exact but packs poorly.
 - A block has up to 262,144 frames, and starts with empty libraries.
 - A library shape is the running mean of the cycles that it has matched. The one unused longest is
   replaced, but once two shapes have matched fewer than four cycles, the older of those goes first.
@@ -34,9 +48,10 @@
 - A partial frame at the end of a recording is kept.
 - A named output appears only once it's complete. To keep what's been packed of a live recording if
   the run is killed, pack to standard output. Every block that has arrived is written there once the
-  input has kept the run waiting for 0.1 s, or can't be read. The block that's still filling is lost.
+  input has kept the run waiting for 0.1 s, or can't be read. A block that's still filling is lost.
 - When a damaged file is unpacked to standard output, every block before the damage is written, and
   the exit code is still 1.
+- If the reader of standard output closes it, the run ends quietly with 141, as `cat` would.
 - A file that's still growing is packed up to the size that it had at the start.
 - The output can never be the same file as the input, even with `--force`, and even if either is a
   standard stream that's redirected to it.

@@ -73,7 +73,8 @@ core needs room for another block.
 - Round trips through dips, spikes, outages and arbitrary bytes; that both ends hold the same
   libraries after every cycle of generated recordings; the tracking; that blocks are split and
   joined in order, however the threads take turns; that damaged, shortened or reordered files are
-  refused without a crash; that a kill or a power cut leaves the old output or the new one; the
+  refused without a crash; that a kill or a power cut leaves the old output or the new one; that the
+  input is never written to; that finished blocks are written when the input stalls or fails; the
   speed; and that memory stays flat, for packing and for both ways of unpacking.
 
 All of the test recordings are synthetic.
