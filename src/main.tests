@@ -65,6 +65,25 @@ test "a damaged file is refused, and leaves the output as it was" with scenarios
   })
 }
 
+test "Monday's first block and the rest of Friday's file are refused" with scenarios {
+  with_tool(() => {
+    for day in ["Monday", "Friday"] {
+      write_file(day, "{day} 0900 {day} 1000 ")
+      expect run_command("pack --header 12 {day} {day}.mwp") == CommandResult {}
+    }
+
+    write_file("mixed", contents("Monday.mwp")[..41] + contents("Friday.mwp")[41..])
+    message = "mwp: can't unpack the input: the block at byte 41 is damaged\n"
+    for command in ["check mixed", "unpack mixed out"] {
+      expect run_command(command) == CommandResult { exit_code: 1, stderr: message }
+    }
+
+    expect read_file_bytes("out") is none
+    expect run_command("unpack mixed -")
+      == CommandResult { exit_code: 1, stdout: "Monday 0900 ", stderr: message }
+  })
+}
+
 test "a file is only replaced by force, and never by its own packing" with scenarios {
   with_tool(() => {
     exists = "mwp: the output already exists. Use --force to replace it\n"
