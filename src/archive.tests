@@ -222,6 +222,69 @@ test "blocks that are lost, repeated or swapped are refused" {
   expect unpacked(file[..a] + file[b..c] + file[a..b] + file[c..]).1 == :bad_block(a)
 }
 
+// What a block of 40 frames may hold. There are few choices, so that recordings often share some.
+type Stretch = mains | later_mains | noise | other_noise | part_frame
+
+// Noise ends with its own CRC-32C, as a recorder's header might. So any has the same CRC-32C.
+fn Stretch.bytes(self) -> List<u8> {
+  var rng = random.new(Int(self))
+  noise = rng.bytes(476)
+  match self {
+    :mains => copy recording[..480]
+    :later_mains => copy recording[480..960]
+    :noise | :other_noise => concat([noise, crc.crc32c(0, noise).le_bytes()])
+    :part_frame => copy noise[..5]
+  }
+}
+
+type Stretches = List<Stretch> where it.size <= 4
+
+// A packed file's start, and then each of its blocks.
+fn parts_of(whole: [u8]) -> List<List<u8>> {
+  var parts = [copy whole[..4]] + List<List<u8>>(), start: Size = 4
+  while start < whole.size {
+    end = start + block.header_size + whole.load_le32(start + 13)
+    parts.push(copy whole[start..end])
+    start = end
+  }
+
+  parts
+}
+
+// Whatever is written is the start of one recording, and is all of it unless the file is refused.
+fn expect_one_of(recordings: [List<u8>], mixed: [u8]) {
+  (out, damage) = unpacked(mixed)
+  expect recordings.any(original => original.starts_with(out))
+  expect damage is not none or recordings.has(out)
+}
+
+test "no choice of blocks from two files gives a recording that was never made" (
+  first: Stretches,
+  second: Stretches,
+) {
+  recordings = [first, second].map(stretches => stretches.flat_map(stretch => stretch.bytes()))
+  files = recordings.map(original => parts_of(packed(original, 40)))
+  count = max(files[0].size, files[1].size)
+  for choice in 0..1 << count {
+    var mixed = List<u8>()
+    for at in 0..count {
+      if files[(choice >> at) % 2].get(at) is some(part) { mixed.extend(part) }
+    }
+
+    expect_one_of(recordings, mixed)
+  }
+}
+
+// The files differ at both ends, and are the same in between.
+test "nor does joining two files at any byte" {
+  (a, b) = each((Stretch.mains, Stretch.later_mains), (Stretch.noise, Stretch.other_noise))
+  recordings = [a, b].map(end => concat([end.bytes(), recording[..480], end.bytes()]))
+  (first, second) = (packed(recordings[0], 40), packed(recordings[1], 40))
+  for at in 0..min(first.size, second.size) {
+    expect_one_of(recordings, first[..at] + second[at..])
+  }
+}
+
 // The report's line on the samples that were coded.
 fn cost_of(input: [u8]) -> Text {
   summary = crew.with_threads(() => {
