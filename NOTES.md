@@ -17,9 +17,6 @@
 - **May the program edit the output's folder?** Its limits only allow the files that are named. So two
   runs without `--force` that end together on one name can both exit with 0, and only one's output is
   kept. A rename that never replaces would stop that, and needs the wider limit.
-- **Should a packed file have a checksum of the whole recording?** Each block has its own, and its
-  position. So the first blocks of one file and the later blocks of another pass as intact. Catching
-  that takes a new version of the format.
 - **Should a neighbor be usable when the phases are in step?** The format always shifts a neighbor
   by a third of a cycle, so a bench that's fed from one phase gains nothing from them.
 
@@ -29,7 +26,8 @@
    takes the fewest bits.
 3. Packing and unpacking keep the same library: they replace the same shape at the same cycle.
 4. A smaller error never gets a longer code than a larger one beside it.
-5. A damaged or incomplete packed file is refused. It never passes for a good recording.
+5. A packed file that's damaged, incomplete or mixed is refused. It never passes for a good
+   recording.
 6. A run that fails never costs me a file that I already had.
 7. Unpacking is much faster than recording, and days of data need no more memory than minutes do.
 
@@ -45,6 +43,9 @@
 - If a block doesn't decode to what was packed, which would be a bug, it's stored as it was. `pack`
   says so on standard error and goes on, and its exit code is still 0.
 - `check` gives the bits a sample of the blocks that were coded, and leaves out any that were stored.
+- Each block can be unpacked without unpacking any other.
+- Two files that begin with the same blocks can be joined there, since that gives one of them. A
+  mixed file is said to be damaged at the first block that doesn't follow from those before it.
 - A partial frame at the end of a recording is kept.
 - A named output appears only once it's complete. To keep what's been packed of a live recording if
   the run is killed, pack to standard output. Every block that has arrived is written there once the
@@ -57,5 +58,5 @@
   standard stream that's redirected to it.
 - Without `--force`, the output's name is checked before the work and again after it. A file that
   appears after that, while the output is being synced to disk, is replaced.
-- The same recording may pack to different bytes on another kind of machine, since the packer's
-  search uses floats. Unpacking uses only integers.
+- On one machine, the same recording and options give the same packed bytes. Another kind of machine
+  may give others, since the packer's search uses floats. Unpacking uses only integers.

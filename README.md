@@ -24,6 +24,12 @@ A file named `-` is standard input or output. An existing file is only replaced 
 exit code is 1 for a damaged packed file, 2 for a wrong command line or a refusal to replace a file,
 and 3 if a file can't be read or written.
 
+A file that's made from parts of different packed files is refused as damaged, unless it gives
+exactly one of their recordings. What `unpack FILE -` writes before that is the beginning of one
+recording. This guards against mishaps, and not forgery. **Files in version 1 of the format, whose
+fourth byte is 1, still open, but lack this protection.** To give it to one, unpack it and pack it
+again.
+
 The 16-bit demo packs to 3.2 bits a sample, of which its noise needs 2.8. That's under half of what
 xz leaves.
 
@@ -41,7 +47,7 @@ core needs room for another block.
 **Proved, of a block.**
 - Whatever block `pack` makes, `unpack` gives back exactly its contents. That rests on a check on
   every run: `pack` decodes each block and compares it with the input. If that ever fails, it warns
-  and stores the block as it was.
+  and stores the block as it was. Linking the block to those before it doesn't change its contents.
 - No bytes can make unpacking a block panic or hang, even if their checksums are good. It never
   gives contents that don't match the block's checksum of the original.
 - A block grows by at most 25 bytes, and a block's header that asks for more than 6 MiB is refused.
@@ -72,8 +78,8 @@ core needs room for another block.
   on damaged ones, and opens a file from the first release.
 - Round trips through dips, spikes, outages and arbitrary bytes; that both ends hold the same
   libraries after every cycle of generated recordings; the tracking; that blocks are split and
-  joined in order, however the threads take turns; that damaged, shortened or reordered files are
-  refused without a crash; that a kill or a power cut leaves the old output or the new one; that the
+  joined in order, however the threads take turns; that damaged, shortened, reordered or mixed files
+  are refused without a crash; that a kill or a power cut leaves the old output or the new one; that the
   input is never written to; that finished blocks are written when the input stalls or fails; the
   speed; and that memory stays flat, for packing and for both ways of unpacking.
 

@@ -1,10 +1,15 @@
 // A packed file: the letters MWP, a version byte, the blocks in order, and a last block that's
 // empty.
 //
+// A block's link is a CRC-64 of the file so far, up to the block's own end and without the links
+// (see `block.link_after`). So a block only fits after the very blocks that it was packed after. In
+// version 1, which is still read, the link is just where the contents start in the recording.
+//
 // Both directions stream, with `width` blocks being worked on at once. `pack` and `unpack` have to
 // be called inside `crew.with_threads`. Their `read` is given a list, how many of its bytes to
 // keep, how many to put after those, and how long it may wait for them. It returns false if that
 // time runs out, and otherwise puts fewer only at the end of the input.
+import crc
 import parallel
 import ./block
 import ./coder { Tally }
@@ -12,7 +17,7 @@ import ./crew { Line, Width }
 import ./layout { Layout }
 
 const magic = "MWP"
-const version = 1
+const version = 2
 
 // A position is that of a block in the packed file.
 pub type Damage = not_packed | unknown_version(u8) | cut_short(Size) | bad_block(Size) | extra_bytes
@@ -22,7 +27,7 @@ Damage is Shown {
     match self {
       :not_packed => "it isn't a packed recording"
       :unknown_version(found) =>
-        "it's in version {found} of the format, and only {version} is known"
+        "it's in version {found} of the format, and only 1 to {version} are known"
       :cut_short(position) => "it's cut short, in the block at byte {position}"
       :bad_block(position) => "the block at byte {position} is damaged"
       :extra_bytes => "there's more data after the end of the recording"
@@ -41,21 +46,22 @@ pub fn pack<E>(
   read: fn(edit List<u8>, Size, Size, Duration) -> Bool fails E,
   write: fn([u8]) fails E,
 ) {
-  write(magic)
-  write([version])
+  start = concat([magic, [version]])
+  write(start)
 
   block_size = block_frames * layout.frame_size()
   var line = Line(:pack(layout), width), offset: Size = 0, has_ended = false
+  var link = crc.crc64(0, start)
   while not has_ended {
     wanted = if offset < preamble { min(preamble - offset, block_size) } else { block_size }
-    line.make_room((_, packed) => write(bytes_of(packed)))
+    line.make_room((_, edit packed) => write_linked(edit packed, edit link, write))
     var frames = line.spare()
     read_more(
       edit frames,
       0,
       wanted,
       read,
-      () => line.finish((_, packed) => write(bytes_of(packed))),
+      () => line.finish((_, edit packed) => write_linked(edit packed, edit link, write)),
     )
     has_ended = frames.size < wanted
 
@@ -70,8 +76,17 @@ pub fn pack<E>(
     }
   }
 
-  line.finish((_, packed) => write(bytes_of(packed)))
-  write(block.last(offset))
+  line.finish((_, edit packed) => write_linked(edit packed, edit link, write))
+  var last = some(block.Unpacked { contents: block.last() })
+  write_linked(edit last, edit link, write)
+}
+
+// Blocks are packed in any order, so each is only linked when its turn comes to be written.
+fn write_linked<E>(edit packed: block.Unpacked?, edit link: u64, write: fn([u8]) fails E) {
+  edit bytes = (packed else panic("packing can't fail")).contents
+  link = block.link_after(link, bytes)
+  block.set_link(edit bytes, link)
+  write(bytes)
 }
 
 // Input that takes longer than this to arrive is live.
@@ -95,8 +110,6 @@ fn read_more<E>(
   catch_up()
   _ = read(edit bytes, bytes.size, kept + count - bytes.size, forever)
 }
-
-fn bytes_of(packed: block.Unpacked?) -> [u8] { packed?.contents else panic("packing can't fail") }
 
 // `coded_size` is how much of the packed file is blocks that are coded, and not just stored.
 pub data Summary { recording_size: Size, packed_size: Size, coded_size: Size, tally: Tally }
@@ -124,7 +137,7 @@ pub fn unpack<E>(
   _ = read(edit start, 0, start_size, forever)
   var scan = Scan(start), line = Line(:unpack, width), tally = Tally {}
   while not scan.has_ended {
-    line.make_room((position, unpacked) => write_block(position, unpacked, edit tally, write))
+    line.make_room((position, edit unpacked) => write_block(position, unpacked, edit tally, write))
     var bytes = line.spare()
     position = scan.position
     read_more(
@@ -134,15 +147,14 @@ pub fn unpack<E>(
       read,
       () => write_rest(edit line, edit tally, write),
     )
-    scan.take_block(copy bytes, size => {
+    scan.take_block(edit bytes, (edit whole, size) => {
       read_more(
-        edit bytes,
+        edit whole,
         block.header_size,
         size - block.header_size,
         read,
         () => write_rest(edit line, edit tally, write),
       )
-      bytes.size
     }) catch Damage(damage) {
       write_rest(edit line, edit tally, write)
       fail damage
@@ -179,12 +191,8 @@ pub fn unpack_file<E>(
       if scan.has_ended {
         none
       } else {
-        var position = scan.position, bytes = List<u8>()
-        scan.take_block(read_at(position, block.header_size), size => {
-          bytes = read_at(position, size)
-          bytes.size
-        })
-
+        var position = scan.position, bytes = read_at(position, block.header_size)
+        scan.take_block(edit bytes, (edit whole, size) => { whole = read_at(position, size) })
         some(Piece { position, bytes: Frozen.of(bytes) })
       }
     },
@@ -232,13 +240,15 @@ fn write_block<E>(
 }
 
 fn write_rest<E>(edit line: Line, edit tally: Tally, write: fn([u8]) fails E) {
-  line.finish((position, unpacked) => write_block(position, unpacked, edit tally, write))
+  line.finish((position, edit unpacked) => write_block(position, unpacked, edit tally, write))
 }
 
 const start_size = magic.size + 1
 
 // How far a packed file has been read, and how much of the recording its blocks so far hold.
 type Scan {
+  version: u8,
+  link: u64,
   position: Size,
   recording_size: Size = 0,
   coded_size: Size = 0,
@@ -247,21 +257,27 @@ type Scan {
 
 fn Scan.new(start: [u8]) -> Scan {
   some([found]) = start.strip_prefix(magic) else fail Damage.not_packed
-  if found != version { fail Damage.unknown_version(found) }
-  Scan { position: start.size }
+  if not (1 <= found <= version) { fail Damage.unknown_version(found) }
+  Scan { version: found, link: crc.crc64(0, start), position: start.size }
 }
 
-// Moves past the block with this header. `fetch` is given its whole size, and returns how much of
-// that it could read.
-fn Scan.take_block<E>(edit self, header_bytes: [u8], fetch: fn(Size) -> Size fails E | Damage) {
-  if header_bytes.size < block.header_size { fail Damage.cut_short(@position) }
-  header = block.read_header(header_bytes) else fail Damage.bad_block(@position)
-
-  // This catches a sound block in the wrong place.
-  if header.offset != u64(@recording_size) { fail Damage.bad_block(@position) }
-
+// Moves past the block whose header is in `bytes`. `fetch` is given those and the block's whole
+// size, and leaves as much of the block in them as it can read.
+fn Scan.take_block<E>(
+  edit self,
+  edit bytes: List<u8>,
+  fetch: fn(edit List<u8>, Size) fails E | Damage,
+) {
+  if bytes.size < block.header_size { fail Damage.cut_short(@position) }
+  header = block.read_header(bytes) else fail Damage.bad_block(@position)
   size = block.header_size + header.body_size
-  if fetch(size) < size { fail Damage.cut_short(@position) }
+  fetch(edit bytes, size)
+  if bytes.size < size { fail Damage.cut_short(@position) }
+
+  // This catches a sound block in the wrong place, or from another file.
+  @link = if @version == 1 { u64(@recording_size) } else { block.link_after(@link, bytes) }
+  if header.link != @link { fail Damage.bad_block(@position) }
+
   @position += size
   @recording_size += header.size
   if header.is_coded() { @coded_size += size }

@@ -88,14 +88,21 @@ fn streamed(input: [u8]) -> (List<u8>, Damage?) {
 
 const recording = Demo { rate: 800 }.frames(0, 100)
 
-const file = concat([
-  "MWP",
-  [1],
-  block_at(0, 480),
-  block_at(480, 960),
-  block_at(960, 1_200),
-  block.last(1_200),
-])
+const file = file_of(2, [block_at(0, 480), block_at(480, 960), block_at(960, 1_200), block.last()])
+
+// Links the blocks plainly, as that version of the format says.
+fn file_of(format: u8, blocks: [List<u8>]) -> List<u8> {
+  var whole = concat(["MWP", [format]]), covered = copy whole, offset: u64 = 0
+  for unlinked in blocks {
+    var bytes = copy unlinked
+    covered.extend(concat([bytes[..1], bytes[9..21], bytes[25..]]))
+    block.set_link(edit bytes, if format == 1 { offset } else { crc.crc64(0, covered) })
+    whole.extend(bytes)
+    offset += bytes.load_le32(9)
+  }
+
+  whole
+}
 
 fn block_at(start: Size, end: Size) -> List<u8> {
   with Log = FakeLog.new() { block.pack(Layout {}, start, recording[start..end]) }
@@ -215,11 +222,12 @@ test "wherever a read fails, the blocks before it are written" {
 }
 
 test "blocks that are lost, repeated or swapped are refused" {
+  whole = file_of(each(1, 2), parts_of(file)[1..])
   (a, b, c, last) = (block_start(0), block_start(1), block_start(2), block_start(3))
-  expect unpacked(file[..b] + file[c..]).1 == :bad_block(b)
-  expect unpacked(file[..c] + file[last..]).1 == :bad_block(c)
-  expect unpacked(file[..b] + file[a..]).1 == :bad_block(b)
-  expect unpacked(file[..a] + file[b..c] + file[a..b] + file[c..]).1 == :bad_block(a)
+  expect unpacked(whole[..b] + whole[c..]).1 == :bad_block(b)
+  expect unpacked(whole[..c] + whole[last..]).1 == :bad_block(c)
+  expect unpacked(whole[..b] + whole[a..]).1 == :bad_block(b)
+  expect unpacked(whole[..a] + whole[b..c] + whole[a..b] + whole[c..]).1 == :bad_block(a)
 }
 
 // What a block of 40 frames may hold. There are few choices, so that recordings often share some.
@@ -285,6 +293,17 @@ test "nor does joining two files at any byte" {
   }
 }
 
+test "nor does joining an old file and a new one" {
+  recordings = [copy recording[..960], copy recording[240..]]
+  files = [0, 1].map(at => parts_of(packed(recordings[at], 40)))
+  older = parts_of(file_of(1, files[0][1..]))
+  expect unpacked(older.join([])) == (recordings[0], none)
+  for choice in 1..15 {
+    mixed = List.filled_by(4, at => if (choice >> at) % 2 == 0 { older[at] } else { files[1][at] })
+    expect_one_of(recordings, mixed.join([]))
+  }
+}
+
 // The report's line on the samples that were coded.
 fn cost_of(input: [u8]) -> Text {
   summary = crew.with_threads(() => {
@@ -319,7 +338,10 @@ test "coded samples are said to take their own blocks' bits, whatever is stored 
 
 test "other files are refused" {
   expect unpacked(recording).1 == :not_packed
-  expect unpacked(concat(["MWP", [2]])).1 == :unknown_version(2)
+  for format in [u8(0), 3] {
+    expect unpacked(file_of(format, [])).1 == :unknown_version(format)
+  }
+
   expect unpacked(file + file).1 == :extra_bytes
 }
 

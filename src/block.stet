@@ -2,7 +2,7 @@
 // little-endian:
 //
 //   1 byte    its kind: 0 if it's stored as it was, 1 if it's coded, and 2 for the file's last
-//   8 bytes   where its contents start in the recording
+//   8 bytes   its link, which ties it to the blocks before it, as archive.stet says
 //   4 bytes   the size of its contents
 //   4 bytes   the size of its body, which is never larger
 //   4 bytes   the CRC-32C of its contents
@@ -22,7 +22,7 @@ pub const most_contents = most_frames * Layout { bits: 32 }.frame_size()
 
 type Kind = stored | coded | last
 
-pub data Header { kind: Kind, offset: u64, size: Size, body_size: Size }
+pub data Header { kind: Kind, link: u64, size: Size, body_size: Size }
 
 pub fn Header.is_coded(self) -> Bool { @kind is :coded }
 
@@ -43,11 +43,11 @@ pub fn read_header(bytes: [u8]) -> Header? {
   }
 
   if not is_possible or size > most_contents { return none }
-  Header { kind, offset: bytes.load_le64(1), size, body_size }
+  Header { kind, link: bytes.load_le64(1), size, body_size }
 }
 
-// Fills in the header that `bytes` has room for, in front of its body.
-fn seal(edit bytes: [u8], kind: Kind, offset: Size, contents: [u8]) {
+// Fills in the header that `bytes` has room for, in front of its body. The link is set later.
+fn seal(edit bytes: [u8], kind: Kind, contents: [u8]) {
   require bytes.size >= header_size
 
   claim bytes[header_size..] == (old bytes)[header_size..]
@@ -57,7 +57,7 @@ fn seal(edit bytes: [u8], kind: Kind, offset: Size, contents: [u8]) {
   claim bytes.load_le32(checked_header_size) == own_checksum(bytes)
 
   bytes[0] = u8(Int(kind))
-  bytes.store_le64(1, u64(offset))
+  bytes.store_le64(1, 0)
   bytes.store_le32(9, u32(contents.size))
   bytes.store_le32(13, u32(bytes.size - header_size))
   bytes.store_le32(17, crc.crc32c(0, contents))
@@ -70,16 +70,39 @@ fn own_checksum(bytes: [u8]) -> u32 {
   crc.crc32c(crc.crc32c(0, bytes[..checked_header_size]), bytes[header_size..])
 }
 
-// Ends the file of a recording of this size, so that one that's cut short between blocks is
-// noticed.
-pub fn last(recording_size: Size) -> List<u8> {
+// Carries a CRC-64 on over a block, leaving out its link and the checksum that covers the link.
+pub fn link_after(previous: u64, bytes: [u8]) -> u64 {
+  require bytes.size >= header_size
+
+  fields = crc.crc64(crc.crc64(previous, bytes[..1]), bytes[9..checked_header_size])
+  crc.crc64(fields, bytes[header_size..])
+}
+
+pub fn set_link(edit bytes: [u8], link: u64) {
+  require bytes.size >= header_size
+
+  // The block still unpacks to the same contents.
+  claim every room: List<u8> {
+    if unpack(old bytes, room) is some(before) {
+      unpack(bytes, room) is some(after) and after.contents == before.contents
+    }
+  }
+
+  claim bytes.load_le64(1) == link
+
+  bytes.store_le64(1, link)
+  bytes.store_le32(checked_header_size, own_checksum(bytes))
+}
+
+// Ends a file, so that one that's cut short between blocks is noticed.
+pub fn last() -> List<u8> {
   var bytes = List.filled(header_size, u8(0))
-  seal(edit bytes, :last, recording_size, [])
+  seal(edit bytes, :last, [])
   bytes
 }
 
 // Codes the contents if they're whole frames and that makes them smaller, and otherwise stores
-// them. The block takes the memory of `spare`.
+// them. `offset` is only for a warning. The block takes the memory of `spare`.
 pub fn pack(layout: Layout, offset: Size, contents: [u8], take spare: List<u8> = []) -> List<u8> {
   require contents.size <= most_contents
 
@@ -127,7 +150,7 @@ fn finish(take proposed: List<u8>, offset: Size, contents: [u8]) -> List<u8> {
     bytes.extend(contents)
   }
 
-  seal(edit bytes, if is_coded { :coded } else { :stored }, offset, contents)
+  seal(edit bytes, if is_coded { :coded } else { :stored }, contents)
   bytes
 }
 

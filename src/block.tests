@@ -3,7 +3,8 @@ import system { FakeLog }
 import ./demo { Demo }
 
 test "a stored block, worked by hand" {
-  bytes = pack(Layout {}, 0x102, "123456789")
+  var bytes = pack(Layout {}, 0, "123456789")
+  set_link(edit bytes, 0x102)
   expect bytes[..21] == [0, 2, 1, 0, 0, 0, 0, 0, 0, 9, 0, 0, 0, 9, 0, 0, 0, 0x83, 0x92, 0x06, 0xe3]
   expect bytes[25..] == "123456789".bytes
 }
@@ -32,7 +33,7 @@ test "a change to any byte is noticed" {
 test "a body that decodes to other contents is refused, though its own checksum is right" {
   frames = Demo { rate: 1_600 }.frames(0, 70)
   var other = coder.encode(Layout {}, Demo { rate: 1_600 }.frames(1, 70), List.filled(25, 0))
-  seal(edit other, :coded, 0, frames)
+  seal(edit other, :coded, frames)
   expect unpack(other) is none and not coder.decodes_to(other[header_size..], frames)
 }
 

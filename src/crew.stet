@@ -100,26 +100,29 @@ pub fn Line.start(edit self, position: Size, take input: List<u8>) {
 }
 
 // Passes finished blocks to `write`, with their positions, until there's room to start another.
-pub fn Line.make_room<E>(edit self, write: fn(Size, block.Unpacked?) fails E) {
+pub fn Line.make_room<E>(edit self, write: fn(Size, edit block.Unpacked?) fails E) {
   while @working >= @most_working or @started - @written >= @most_unwritten { @step(write) }
 }
 
 // Passes all the rest to `write`, unless that has already failed.
-pub fn Line.finish<E>(edit self, write: fn(Size, block.Unpacked?) fails E) {
+pub fn Line.finish<E>(edit self, write: fn(Size, edit block.Unpacked?) fails E) {
   while not @has_failed and @written < @started { @step(write) }
 }
 
 // Writes the next block if it's ready, and otherwise waits for any to finish.
-fn Line.step<E>(edit self, write: fn(Size, block.Unpacked?) fails E) {
+fn Line.step<E>(edit self, write: fn(Size, edit block.Unpacked?) fails E) {
   if @early.find_where(outcome => outcome.number == @written) is some(at) {
-    Outcome { position, output, .. } = @early.swap_remove(at)
-    write(position, output) catch e {
+    var outcome = @early.swap_remove(at)
+    write(outcome.position, edit outcome.output) catch e {
       @has_failed = true
       fail e
     }
 
     @written += 1
-    if take output is some(block.Unpacked { contents, .. }) { @spare_outputs.push(contents) }
+    if take outcome.output is some(block.Unpacked { contents, .. }) {
+      @spare_outputs.push(contents)
+    }
+
     return
   }
 

@@ -1,4 +1,5 @@
 // These tests run the real main on a simulated machine.
+import codec
 import random
 import tasks
 import server/scenarios {
@@ -81,6 +82,32 @@ test "Monday's first block and the rest of Friday's file are refused" with scena
     expect read_file_bytes("out") is none
     expect run_command("unpack mixed -")
       == CommandResult { exit_code: 1, stdout: "Monday 0900 ", stderr: message }
+  })
+}
+
+// Version 1 of the format, in two blocks and the last.
+const old_file = concat([
+  "MWP",
+  codec.from_hex("010000000000000000000c0000000c000000230a3c5220645506") else panic("it's hex"),
+  "bench 00009\n",
+  codec.from_hex("000c00000000000000370000003700000051397601067e7277") else panic("it's hex"),
+  old_run,
+  codec.from_hex("02430000000000000000000000000000000000000071764960") else panic("it's hex"),
+])
+
+const old_run = "run 00074.............................................\n"
+
+test "a file that's already packed opens as before, whole or cut short" with scenarios {
+  with_tool(() => {
+    write_file("old", old_file)
+    write_file("stopped", old_file[..121])
+    text = "bench 00009\n{old_run}"
+    expect run_command("check old")
+      == CommandResult { stdout: "intact: 67 bytes packed into 146\n" }
+    expect run_command("unpack old -") == CommandResult { stdout: text }
+    message = "mwp: can't unpack the input: it's cut short, in the block at byte 121\n"
+    expect run_command("unpack stopped -")
+      == CommandResult { exit_code: 1, stdout: text, stderr: message }
   })
 }
 
