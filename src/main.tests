@@ -153,6 +153,19 @@ test "a file that appears during a long run isn't replaced" with scenarios {
   })
 }
 
+test "a full disk keeps the block of a live recording that was written" with scenarios {
+  with_tool(() => {
+    process = start_command("pack --header 12 - day")
+    process.type_bytes("Monday 0900 ")
+    _ = tasks.sleep(1s)
+    scenarios.set_disk_fault(:full)
+    process.type_bytes("Monday 1000 ")
+    process.close_input()
+    expect process.wait_for_exit(1s) == 3
+    expect run_command("unpack day -").stdout == "Monday 0900 "
+  })
+}
+
 // A header gets blocks of its own, so this file has three, of 12, 5 and all the other bytes.
 test "whenever the input stalls or trickles, every block that has arrived is written"
     with scenarios {
