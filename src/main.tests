@@ -1,10 +1,12 @@
 // These tests run the real main on a simulated machine.
 import codec
+import file_details
 import random
 import tasks
+import unix
 import server/scenarios {
-  CommandResult, check_all_or_nothing, check_concurrent, read_file_bytes, run_command,
-  start_command, write_file,
+  CommandResult, HostProcess, check_all_or_nothing, check_concurrent, main_host, read_file_bytes,
+  run_command, start_command, write_file,
 }
 
 const recording = Demo { rate: 800 }.frames(0, 64)
@@ -137,8 +139,8 @@ test "a missing file and a wrong option have their own exit codes" with scenario
 
 test "after a kill, a power loss or a disk fault, the output is the old one or the new one"
     with scenarios {
-  command = each("pack -f in other", "unpack -f packed other")
-  with_tool(() => check_all_or_nothing(command))
+  command = each("pack -f in other", "pack -f - other", "unpack -f packed other")
+  with_tool(() => check_all_or_nothing(command, input: recording))
 }
 
 test "a file that appears during a long run isn't replaced" with scenarios {
@@ -153,16 +155,96 @@ test "a file that appears during a long run isn't replaced" with scenarios {
   })
 }
 
-test "a full disk keeps the block of a live recording that was written" with scenarios {
+// With `--header 12`, its first 12 bytes are a block, and the rest is one that's still filling.
+const live_text = "Monday 0900 Monday 1000 and a bit\n"
+
+// Leaves a run waiting for more, after this input.
+fn start_live(arguments: Str, input: Str) -> HostProcess {
+  process = start_command("pack --header 12 {arguments}")
+  process.type_text(input)
+  _ = tasks.sleep(1s)
+  process
+}
+
+fn expect_cut_short(path: Str, kept: Str) {
+  for command in ["check {path}", "unpack {path} restored", "unpack {path} -"] {
+    result = run_command(command)
+    expect result.exit_code == 1 and result.stderr.contains("cut short")
+    expect result.stdout == if command.ends_with("-") { kept } else { "" }
+  }
+
+  expect read_file_bytes("restored") is none
+}
+
+test "a live recording grows under its own name, which a kill leaves" with scenarios {
+  (arguments, size) = (each("- day", "--force - day"), each(0, 11, 12, 30))
   with_tool(() => {
-    process = start_command("pack --header 12 - day")
-    process.type_bytes("Monday 0900 ")
-    _ = tasks.sleep(1s)
-    scenarios.set_disk_fault(:full)
-    process.type_bytes("Monday 1000 ")
+    process = start_live(arguments, live_text[..size])
+    printed = start_live("- -", live_text[..size]).stdout_bytes()
+    expect contents("day") == printed
+    process.signal(:kill)
+    expect_cut_short("day", if size < 12 { "" } else { live_text[..12] })
+  })
+}
+
+test "wherever the disk fills, a live recording keeps all that was written" with scenarios {
+  room = each(0..138)
+  with_tool(() => {
+    expect run_command("pack --header 12 - whole", input: live_text) == CommandResult {}
+    main_host().edit_disk((edit disk) => { disk.free_bytes = room })
+    expect run_command("pack --header 12 - day", input: live_text)
+      == CommandResult { exit_code: 3, stderr: "mwp: \"day\": the disk is full\n" }
+    main_host().edit_disk((edit disk) => { disk.free_bytes = 1_000_000 })
+    expect contents("whole").size == 138 and contents("day") == contents("whole")[..room]
+    kept = if room < 41 { 0 } else if room < 78 { 12 } else if room < 113 { 24 } else { 34 }
+    expect_cut_short("day", live_text[..kept])
+  })
+}
+
+test "a live recording is on the disk once its input has ended" with scenarios {
+  with_tool(() => {
+    expect run_command("pack --header 12 - day", input: live_text) == CommandResult {}
+    scenarios.power_loss()
+    expect run_command("unpack day -") == CommandResult { stdout: live_text }
+
+    friday = "Friday 0900 Friday 1000 \n"
+    expect run_command("pack - day", input: friday).exit_code == 2
+    expect run_command("unpack day -") == CommandResult { stdout: live_text }
+    expect run_command("pack --force - day", input: friday) == CommandResult {}
+    expect run_command("unpack day -") == CommandResult { stdout: friday }
+  })
+}
+
+test "no other run takes a live recording's name" with scenarios {
+  command = each("pack - day", "pack in day", "unpack packed day", "demo day")
+  with_tool(() => {
+    process = start_live("- day", "")
+    expect run_command(command).exit_code == 2
+    process.type_text(live_text)
     process.close_input()
-    expect process.wait_for_exit(1s) == 3
-    expect run_command("unpack day -").stdout == "Monday 0900 "
+    expect process.wait_for_exit(1s) == 0
+    expect run_command("unpack day -") == CommandResult { stdout: live_text }
+  })
+}
+
+test "of two live runs that start together on one name, just one gets it" with scenarios {
+  (command, is_link) = (each("pack - day", "pack --force - day"), each(false, true))
+  with_tool(() => {
+    if is_link {
+      main_host().run_function(() => file_details.make_symlink("target", "day"))
+    }
+
+    check_concurrent("pack - day", command, first_input: "first", second_input: "second")
+  })
+}
+
+test "a live recording only replaces a file once it's complete" with scenarios {
+  signal = each(unix.SignalKind.int, :term, :hup, :kill)
+  with_tool(() => {
+    process = start_live("--force - other", live_text)
+    process.signal(signal)
+    expect process.wait_for_exit(1s) == signal.exit_code() and process.stderr() == ""
+    expect contents("other") == "a\nb\n".bytes
   })
 }
 
