@@ -28,7 +28,8 @@
 4. A smaller error never gets a longer code than a larger one beside it.
 5. A packed file that's damaged, incomplete or mixed is refused. It never passes for a good
    recording.
-6. A run that fails never costs me a file that I already had.
+6. A run that fails never costs me a file that I already had. Stopping a live recording under a new
+   name never costs me a block that was written.
 7. Unpacking is much faster than recording, and days of data need no more memory than minutes do.
 
 ## Other rules
@@ -47,16 +48,24 @@
 - Two files that begin with the same blocks can be joined there, since that gives one of them. A
   mixed file is said to be damaged at the first block that doesn't follow from those before it.
 - A partial frame at the end of a recording is kept.
-- A named output appears only once it's complete. To keep what's been packed of a live recording if
-  the run is killed, pack to standard output. Every block that has arrived is written there once the
-  input has kept the run waiting for 0.1 s, or can't be read. A block that's still filling is lost.
+- A named output appears only once it's complete, unless it's a live recording under a free name.
+  A link to a missing file is a free name.
+- Every block of a live recording that has arrived is written once the input has kept the run
+  waiting for 0.1 s, or can't be read. A kill or a failure loses the block that's still filling.
+- A live recording's name is synced at the start, but its blocks only at the end. So a power cut may
+  lose the latest ones.
+- A live recording's file stays even if nothing could be read, as from a folder, or nothing could be
+  written. So an empty file is refused as either not packed or cut short.
+- If a live recording's file is removed, or replaced by a run with `--force`, its own run only finds
+  out at the end, and exits with 3.
 - When a damaged file is unpacked to standard output, every block before the damage is written, and
   the exit code is still 1.
 - If the reader of standard output closes it, the run ends quietly with 141, as `cat` would.
 - A file that's still growing is packed up to the size that it had at the start.
 - The output can never be the same file as the input, even with `--force`, and even if either is a
   standard stream that's redirected to it.
-- Without `--force`, the output's name is checked before the work and again after it. A file that
-  appears after that, while the output is being synced to disk, is replaced.
+- Without `--force`, the name of an output that only appears once it's complete is checked before
+  the work and again after it. A file that appears after that, while the output is being synced to
+  disk, is replaced.
 - On one machine, the same recording and options give the same packed bytes. Another kind of machine
   may give others, since the packer's search uses floats. Unpacking uses only integers.

@@ -20,12 +20,19 @@ const magic = "MWP"
 const version = 2
 
 // A position is that of a block in the packed file.
-pub type Damage = not_packed | unknown_version(u8) | cut_short(Size) | bad_block(Size) | extra_bytes
+pub type Damage =
+  | not_packed
+  | no_start
+  | unknown_version(u8)
+  | cut_short(Size)
+  | bad_block(Size)
+  | extra_bytes
 
 Damage is Shown {
   fn text(self) -> LogLine {
     match self {
       :not_packed => "it isn't a packed recording"
+      :no_start => "it isn't a packed recording, or it's cut short before its first block"
       :unknown_version(found) =>
         "it's in version {found} of the format, and only 1 to {version} are known"
       :cut_short(position) => "it's cut short, in the block at byte {position}"
@@ -256,6 +263,8 @@ type Scan {
 }
 
 fn Scan.new(start: [u8]) -> Scan {
+  // That's all there is of a live recording that began on a full disk.
+  if magic.starts_with(start) { fail Damage.no_start }
   some([found]) = start.strip_prefix(magic) else fail Damage.not_packed
   if not (1 <= found <= version) { fail Damage.unknown_version(found) }
   Scan { version: found, link: crc.crc64(0, start), position: start.size }

@@ -153,7 +153,7 @@ test "the frames after a preamble are coded as if it weren't there" {
 }
 
 test "a file that's cut short anywhere is refused" {
-  for size in 0..4 { expect unpacked(file[..size]) == ([], :not_packed) }
+  for size in 0..4 { expect unpacked(file[..size]) == ([], :no_start) }
   for size in 4..file.size {
     (out, damage) = unpacked(file[..size])
     expect damage is some(:cut_short(_)) and recording.starts_with(out)

@@ -50,19 +50,32 @@ table Refusal | message: LogLine {
 }
 
 // A regular file is read straight into a block's memory, up to the size that it had at the start.
-// Anything else goes through the reader's buffer.
-unique type Input { reader: io.Reader, file: io.File? = none, size: Size = 0, position: Size = 0 }
+// Anything else goes through the reader's buffer, and is live.
+unique type Input {
+  reader: io.Reader,
+  is_live: Bool = false,
+  file: io.File? = none,
+  size: Size = 0,
+  position: Size = 0,
+}
 
 // The name is only opened once, since it may soon lead to another file.
 fn Input.open(path: Path?) -> Input {
-  name = path else return Input { reader: io.stdin() }
+  name = path else {
+    // The reader has no size for a file that's partly read already, or open for writing too.
+    reader = io.stdin()
+    is_live = reader.size() is none and io.stat("/dev/stdin")?.kind != :file
+    return Input { reader, is_live }
+  }
+
   file = io.open(name)
   reader = file.reader()
   size = reader.size() else 0
   if size > largest_page {
     Input { reader, file, size }
   } else {
-    Input { reader: file.into_reader() }
+    is_live = file.stat().kind != :file
+    Input { reader: file.into_reader(), is_live }
   }
 }
 
@@ -115,26 +128,49 @@ fn save<E>(output: Path?, force: Bool, fill: fn(fn([u8]) fails io.Error) fails E
   io.save_or_print(output, write => {
     fill(write)
 
-    // Packing a live recording takes days, and another file may have taken the name by now.
+    // Unpacking a live stream can take days, and another file may have taken the name by now.
     check_output(output, force)
   })
+}
+
+// Creates a file under a name that's free. Returns none if it isn't, or another run gets it first.
+fn take_name(path: Path) -> io.File? {
+  if io.stat(path) is not none { return none }
+  io.create_new(path, replacing: none) catch io.Error { reason: :exists, .. } {
+    // A link to a missing file is free too, but opening it doesn't keep other runs out.
+    if io.stat_no_follow(path)?.kind != :link { return none }
+    file = io.open_to_write(path, durable: false)
+    file.lock(wait: 0s) catch io.Error { reason: :busy, .. } { return none }
+    if file.size() > 0 { return none }
+    file
+  }
 }
 
 fn pack(path: Path?, output: Path?, force: Bool, frames: Frames) {
   check_apart(path, output)
   crew.with_threads(() => {
     var input = Input.open(path)
-    save(output, force, write => {
-      archive.pack(
-        Layout { bits: frames.bits, order: frames.order },
-        frames.header,
-        cores.count(),
-        block.most_frames,
-        (edit bytes, kept, count, limit) => input.read(edit bytes, kept, count, limit),
-        write,
-      )
-    })
+
+    // A live recording can't be made again, so its file stays whatever stops the run.
+    if input.is_live and output is some(name) and take_name(name) is some(file) {
+      io.sync_parent(name)
+      pack_input(edit input, frames, bytes => file.add(bytes))
+      file.sync()
+    } else {
+      save(output, force, write => pack_input(edit input, frames, write))
+    }
   })
+}
+
+fn pack_input(edit input: Input, frames: Frames, write: fn([u8]) fails io.Error) {
+  archive.pack(
+    Layout { bits: frames.bits, order: frames.order },
+    frames.header,
+    cores.count(),
+    block.most_frames,
+    (edit bytes, kept, count, limit) => input.read(edit bytes, kept, count, limit),
+    write,
+  )
 }
 
 fn unpack(path: Path?, output: Path?, force: Bool) {

@@ -145,8 +145,8 @@ test "after a kill, a power loss or a disk fault, the output is the old one or t
 
 test "a file that appears during a long run isn't replaced" with scenarios {
   with_tool(() => {
-    process = start_command("pack - out")
-    process.type_bytes(recording)
+    process = start_command("unpack - out")
+    process.type_bytes(contents("packed"))
     _ = tasks.sleep(1h)
     write_file("out", "newer")
     process.close_input()
@@ -234,7 +234,16 @@ test "of two live runs that start together on one name, just one gets it" with s
       main_host().run_function(() => file_details.make_symlink("target", "day"))
     }
 
-    check_concurrent("pack - day", command, first_input: "first", second_input: "second")
+    check_concurrent(command, "pack - day", first_input: "first", second_input: "second")
+  })
+}
+
+test "a live run fails if its file has been replaced by force" with scenarios {
+  with_tool(() => {
+    process = start_live("- day", live_text)
+    expect run_command("pack --force in day") == CommandResult {}
+    process.close_input()
+    expect process.wait_for_exit(1s) == 3 and contents("day") == contents("packed")
   })
 }
 
