@@ -257,6 +257,15 @@ test "a live recording only replaces a file once it's complete" with scenarios {
   })
 }
 
+test "Ctrl-C keeps all of a live recording" with scenarios {
+  with_tool(() => {
+    process = start_live("- day", live_text)
+    process.signal(:int)
+    expect process.wait_for_exit(1s) == 130
+    expect_cut_short("day", live_text)
+  })
+}
+
 // A header gets blocks of its own, so this file has three, of 12, 5 and all the other bytes.
 test "whenever the input stalls or trickles, every block that has arrived is written"
     with scenarios {
