@@ -257,12 +257,61 @@ test "a live recording only replaces a file once it's complete" with scenarios {
   })
 }
 
-test "Ctrl-C keeps all of a live recording" with scenarios {
+fn kept_message(size: Size) -> Text { "mwp: stopped, and kept {size} bytes of the recording\n" }
+
+// Ctrl-C also ends the recorder that feeds the pipe, so the input may end as the signal comes.
+test "a signal keeps every byte that was read, and doesn't complete the file" with scenarios {
+  (signal, arguments) = (each(unix.SignalKind.int, :term, :hup), each("- day", "-f - day", "- -"))
+  (size, input_ends) = (each(0, 5, 12, 24, 34), each(false, true))
+  with_tool(() => {
+    process = start_live(arguments, live_text[..size])
+    process.signal(signal)
+    if input_ends { process.close_input() }
+    expect process.wait_for_exit(1s) == signal.exit_code()
+    expect process.stderr() == kept_message(size)
+    if arguments == "- -" { write_file("day", process.stdout_bytes()) }
+    scenarios.power_loss()
+    expect_cut_short("day", live_text[..size])
+  })
+}
+
+test "a signal keeps a recording that's still arriving, however the threads take turns"
+    with scenarios {
+  pause = each(0ms, 1ms, 60ms)
+  with_tool(() => simulate(only: [], () => {
+    process = start_live("- day", "")
+    for byte in live_text.bytes {
+      process.type_bytes([byte])
+      _ = tasks.sleep(pause)
+    }
+
+    process.signal(:term)
+    expect process.wait_for_exit(1m) == 143
+    kept = run_command("unpack day -").stdout
+    expect process.stderr() == kept_message(kept.size) and live_text.starts_with(kept)
+    expect pause == 0ms or kept == live_text
+  }))
+}
+
+test "bytes that can't be written at a signal aren't said to be kept" with scenarios {
   with_tool(() => {
     process = start_live("- day", live_text)
+    scenarios.set_disk_fault(:full)
     process.signal(:int)
-    expect process.wait_for_exit(1s) == 130
-    expect_cut_short("day", live_text)
+    expect process.wait_for_exit(1s) == 3
+    expect process.stderr() == "mwp: \"day\": the disk is full\n"
+    expect_cut_short("day", live_text[..12])
+  })
+}
+
+test "a live run ends quietly if its reader has gone" with scenarios {
+  is_stopped = each(false, true)
+  with_tool(() => {
+    process = start_live("- -", live_text)
+    process.close_output()
+    if is_stopped { process.signal(:int) } else { process.close_input() }
+    expect process.wait_for_exit(1s) == if is_stopped { 130 } else { 141 }
+    expect process.stderr() == ""
   })
 }
 
