@@ -11,9 +11,6 @@
 - **How hard should "the fewest bits" look?** Each source is tried as it is, and with one fitted
   adjustment. Also trying each with its errors differenced once and twice would save about 1% more on
   the demo, for twice as many trials.
-- **Should Ctrl-C or a failure finish a live recording's named output?** Today the name never
-  appears. A signal leaves the hidden temporary file, and a failed read or a full disk removes it. It
-  could be ended properly at the last frame instead, but would then pass for a whole recording.
 - **May the program edit the output's folder?** Its limits only allow the files that are named. So two
   runs without `--force` that end together on one name can both exit with 0, and only one's output is
   kept. A rename that never replaces would stop that, and needs the wider limit.
@@ -52,8 +49,13 @@
   A link to a missing file is a free name.
 - Every block of a live recording that has arrived is written once the input has kept the run
   waiting for 0.1 s, or can't be read. A kill or a failure loses the block that's still filling.
-- A live recording's name is synced at the start, but its blocks only at the end. So a power cut may
-  lose the latest ones.
+- A live recording's name is synced at the start, and its blocks at the end of the input or at a
+  signal. So a power cut may lose the latest ones. If the name is a link, only the link's folder is
+  synced, and not its target's.
+- At a signal, `pack` waits as long as its output needs, but a second Ctrl-C ends it at once. A named
+  pipe or a device is treated as standard output is. If the rest can't be written, the exit code is 3.
+- An input that ends just as a signal comes counts as stopped, since Ctrl-C ends the recorder too.
+- A signal that was ignored at the start, as under `nohup`, stays ignored.
 - A live recording's file stays even if nothing could be read, as from a folder, or nothing could be
   written. So an empty file is refused as either not packed or cut short.
 - If a live recording's file is removed, or replaced by a run with `--force`, its own run only finds

@@ -8,7 +8,7 @@
 // Both directions stream, with `width` blocks being worked on at once. `pack` and `unpack` have to
 // be called inside `crew.with_threads`. Their `read` is given a list, how many of its bytes to
 // keep, how many to put after those, and how long it may wait for them. It returns false if that
-// time runs out, and otherwise puts fewer only at the end of the input.
+// time runs out or the run is being stopped, and otherwise puts fewer only at the end of the input.
 import crc
 import parallel
 import ./block
@@ -45,6 +45,9 @@ Damage is Shown {
 pub type BlockFrames = Int where 1 <= it <= block.most_frames
 
 // The recording's first `preamble` bytes aren't samples, so the frames are counted from there.
+//
+// Returns how many bytes it packed. If it's stopped, that's all that were read, and the file gets
+// no last block.
 pub fn pack<E>(
   layout: Layout,
   preamble: Size,
@@ -52,18 +55,18 @@ pub fn pack<E>(
   block_frames: BlockFrames,
   read: fn(edit List<u8>, Size, Size, Duration) -> Bool fails E,
   write: fn([u8]) fails E,
-) {
+) -> Size {
   start = concat([magic, [version]])
   write(start)
 
   block_size = block_frames * layout.frame_size()
-  var line = Line(:pack(layout), width), offset: Size = 0, has_ended = false
+  var line = Line(:pack(layout), width), offset: Size = 0, has_ended = false, is_stopped = false
   var link = crc.crc64(0, start)
-  while not has_ended {
+  while not has_ended and not is_stopped {
     wanted = if offset < preamble { min(preamble - offset, block_size) } else { block_size }
     line.make_room((_, edit packed) => write_linked(edit packed, edit link, write))
     var frames = line.spare()
-    read_more(
+    is_stopped = not read_more(
       edit frames,
       0,
       wanted,
@@ -84,8 +87,12 @@ pub fn pack<E>(
   }
 
   line.finish((_, edit packed) => write_linked(edit packed, edit link, write))
-  var last = some(block.Unpacked { contents: block.last() })
-  write_linked(edit last, edit link, write)
+  if not is_stopped {
+    var last = some(block.Unpacked { contents: block.last() })
+    write_linked(edit last, edit link, write)
+  }
+
+  offset
 }
 
 // Blocks are packed in any order, so each is only linked when its turn comes to be written.
@@ -100,22 +107,22 @@ fn write_linked<E>(edit packed: block.Unpacked?, edit link: u64, write: fn([u8])
 const patience = 100ms
 
 // Calls `catch_up` before a long wait or a failure, so that the blocks that are under way never
-// depend on more input arriving.
+// depend on more input arriving. Returns false if the run is being stopped.
 fn read_more<E>(
   edit bytes: List<u8>,
   kept: Size,
   count: Size,
   read: fn(edit List<u8>, Size, Size, Duration) -> Bool fails E,
   catch_up: fn() fails E,
-) {
+) -> Bool {
   is_done = read(edit bytes, kept, count, patience) catch e {
     catch_up()
     fail e
   }
 
-  if is_done { return }
+  if is_done { return true }
   catch_up()
-  _ = read(edit bytes, bytes.size, kept + count - bytes.size, forever)
+  read(edit bytes, bytes.size, kept + count - bytes.size, forever)
 }
 
 // `coded_size` is how much of the packed file is blocks that are coded, and not just stored.
@@ -147,7 +154,7 @@ pub fn unpack<E>(
     line.make_room((position, edit unpacked) => write_block(position, unpacked, edit tally, write))
     var bytes = line.spare()
     position = scan.position
-    read_more(
+    _ = read_more(
       edit bytes,
       0,
       block.header_size,
@@ -155,7 +162,7 @@ pub fn unpack<E>(
       () => write_rest(edit line, edit tally, write),
     )
     scan.take_block(edit bytes, (edit whole, size) => {
-      read_more(
+      _ = read_more(
         edit whole,
         block.header_size,
         size - block.header_size,

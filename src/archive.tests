@@ -28,7 +28,7 @@ fn packed(
 ) -> List<u8> {
   crew.with_threads(() => {
     var done: Size = 0, out = List<u8>()
-    pack(
+    _ = pack(
       layout,
       preamble,
       2,
@@ -184,7 +184,7 @@ fn written_before_failure(packs: Bool, input: [u8], readable: Size) -> List<u8> 
     var done: Size = 0, out = List<u8>(), has_failed = false
     {
       if packs {
-        pack(
+        _ = pack(
           Layout {},
           0,
           3,
@@ -219,6 +219,30 @@ test "wherever a read fails, the blocks before it are written" {
   (packed_size, size) = (block_start(whole_blocks), 480 * whole_blocks)
   expect written_before_failure(true, recording, size + more) == file[..packed_size]
   expect written_before_failure(false, file, packed_size + more) == recording[..size]
+}
+
+test "wherever packing is stopped, the file has every byte that was read, and no last block" {
+  (size, preamble) = (each(0, 1, 12, 479, 480, 481, 700, 960, 1_200), each(0, 17))
+  (kept, stopped) = crew.with_threads(() => {
+    var done: Size = 0, out = List<u8>()
+    count_packed = pack(
+      Layout {},
+      preamble,
+      3,
+      40,
+      (edit bytes, kept, count, limit) => {
+        read_from(recording[..size], edit done, edit bytes, kept, count, limit)
+          and bytes.size == kept + count
+      },
+      bytes => out.extend(bytes),
+    )
+
+    (count_packed, out)
+  })
+
+  whole = packed(recording[..size], 40, preamble: preamble)
+  expect kept == size and stopped == whole[..whole.size - block.header_size]
+  expect unpacked(stopped) == (copy recording[..size], :cut_short(stopped.size))
 }
 
 test "blocks that are lost, repeated or swapped are refused" {

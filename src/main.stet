@@ -3,6 +3,7 @@ import cli
 import cores
 import file_changes
 import io
+import sockets
 import tasks
 import ./archive
 import ./block
@@ -49,41 +50,43 @@ table Refusal | message: LogLine {
   exists      | "the output already exists. Use --force to replace it"
 }
 
+// A named input, or else standard input. The name is only opened once, since it may soon lead to
+// another file.
+unique type Source { file: io.File? }
+
+fn Source.open(path: Path?) -> Source {
+  Source { file: if path is some(name) { io.open(name) } else { none } }
+}
+
+fn Source.is_live(self) -> Bool {
+  if @file is some(file) { return file.stat().kind != :file }
+
+  // Stdin calls a file a stream if it's partly read already, or open for writing too.
+  Stdin.stat_file() is :stream and io.stat("/dev/stdin")?.kind != :file
+}
+
 // A regular file is read straight into a block's memory, up to the size that it had at the start.
-// Anything else goes through the reader's buffer, and is live.
+// Anything else goes through the reader's buffer.
 unique type Input {
   reader: io.Reader,
-  is_live: Bool = false,
-  file: io.File? = none,
+  file: read io.File? = none,
   size: Size = 0,
   position: Size = 0,
 }
 
-// The name is only opened once, since it may soon lead to another file.
-fn Input.open(path: Path?) -> Input {
-  name = path else {
-    // The reader has no size for a file that's partly read already, or open for writing too.
-    reader = io.stdin()
-    is_live = reader.size() is none and io.stat("/dev/stdin")?.kind != :file
-    return Input { reader, is_live }
-  }
-
-  file = io.open(name)
+fn Input.new(source: Source) -> Input {
+  some(file) = source.file else return Input { reader: io.stdin() }
   reader = file.reader()
   size = reader.size() else 0
-  if size > largest_page {
-    Input { reader, file, size }
-  } else {
-    is_live = file.stat().kind != :file
-    Input { reader: file.into_reader(), is_live }
-  }
+  if size > largest_page { Input { reader, file, size } } else { Input { reader } }
 }
 
 // The system's own files, such as those in /sys, all claim to be a page long.
 const largest_page = 65_536
 
 // Puts `count` bytes after the list's first `kept`, or fewer at the end of the input. Returns
-// false, with those that have arrived, if it would have to wait longer than `limit` for the rest.
+// false, with those that have arrived, if it would have to wait longer than `limit` for the rest,
+// or if a signal has come.
 fn Input.read(edit self, edit bytes: List<u8>, kept: Size, count: Size, limit: Duration) -> Bool {
   if @file is some(file) {
     size = min(count, @size - @position)
@@ -104,12 +107,16 @@ fn Input.read(edit self, edit bytes: List<u8>, kept: Size, count: Size, limit: D
       @reader.skip(size)
     }
   }) catch error {
-    if limit < forever and error.reason is :busy | :canceled { return false }
+    if (limit < forever and error.reason is :busy | :canceled) or is_stopping() { return false }
     fail error
   }
 
-  true
+  // Ctrl-C ends the recorder too, so an input that ends with a signal hasn't really finished.
+  bytes.size == end or not is_stopping()
 }
+
+// A signal is only noticed at a wait.
+fn is_stopping() -> Bool { tasks.sleep(0s) is not :woke }
 
 // A standard stream may have been redirected to a file, so it's compared too.
 fn check_apart(input: Path?, output: Path?) {
@@ -133,9 +140,8 @@ fn save<E>(output: Path?, force: Bool, fill: fn(fn([u8]) fails io.Error) fails E
   })
 }
 
-// Creates a file under a name that's free. Returns none if it isn't, or another run gets it first.
+// Creates a file under a name that was free. Returns none if another run gets it first.
 fn take_name(path: Path) -> io.File? {
-  if io.stat(path) is not none { return none }
   io.create_new(path, replacing: none) catch io.Error { reason: :exists, .. } {
     // A link to a missing file is free too, but opening it doesn't keep other runs out.
     if io.stat_no_follow(path)?.kind != :link { return none }
@@ -146,23 +152,74 @@ fn take_name(path: Path) -> io.File? {
   }
 }
 
-fn pack(path: Path?, output: Path?, force: Bool, frames: Frames) {
-  check_apart(path, output)
-  crew.with_threads(() => {
-    var input = Input.open(path)
+// An output that keeps each block as soon as it's written.
+unique type Growing = standard_output | stream(io.File) | new_file(Path, io.File)
 
-    // A live recording can't be made again, so its file stays whatever stops the run.
-    if input.is_live and output is some(name) and take_name(name) is some(file) {
-      io.sync_parent(name)
-      pack_input(edit input, frames, bytes => file.add(bytes))
-      file.sync()
-    } else {
-      save(output, force, write => pack_input(edit input, frames, write))
-    }
-  })
+// Returns none for a file that's already there, which only a complete one may replace.
+fn Growing.open(output: Path?, force: Bool) -> Growing? {
+  check_output(output, force)
+  path = output else return :standard_output
+  if ["/dev/stdout", "/dev/fd/1"].has("{path}") { return :standard_output }
+  match io.stat(path)?.kind {
+    none => :new_file(path, try take_name(path))
+    some(:file) => none
+    else => :stream(file_changes.create(path))
+  }
 }
 
-fn pack_input(edit input: Input, frames: Frames, write: fn([u8]) fails io.Error) {
+fn Growing.add(self, bytes: [u8]) {
+  match self {
+    :standard_output => io.write_stdout(bytes)
+    :stream(file) | :new_file(_, file) => file.add(bytes)
+  }
+}
+
+// A signal only cancels the reading.
+fn Growing.record(self, source: Source, frames: Frames) -> Size {
+  if self is :new_file(path, _) { tasks.uncanceled(forever, () => io.sync_parent(path)) }
+  size = crew.with_threads(() => {
+    pack_source(source, frames, bytes => tasks.uncanceled(forever, () => @add(bytes)))
+  })
+
+  if self is :new_file(_, file) { tasks.uncanceled(forever, () => file.sync()) }
+  size
+}
+
+fn pack(path: Path?, output: Path?, force: Bool, frames: Frames) {
+  check_apart(path, output)
+  source = Source.open(path)
+  if source.is_live() and Growing.open(output, force) is some(growing) {
+    return pack_live(source, growing, frames)
+  }
+
+  crew.with_threads(() => save(output, force, write => { _ = pack_source(source, frames, write) }))
+}
+
+// Packs until the input ends or one of these signals comes. A slow output is given all the time
+// that it needs, since a live recording can't be made again.
+fn pack_live(source: Source, output: Growing, frames: Frames) {
+  // Whatever happens, no file is removed, replaced or cut back.
+  claim never uses files except [files.read, io.File.add, io.File.sync, io.sync_parent]
+
+  // If a failure got out of `until_signal`, the signal would take the place of its exit code.
+  var kept: Size = 0, failure: io.Error? = none
+  (_, received) = sockets.until_signal([:int, :term, :hup], forever, () => {
+    { kept = output.record(source, frames) } catch error { failure = error }
+  })
+
+  if failure is some(error) {
+    if output is not :standard_output or error.reason != :closed { fail error }
+
+    // The reader has gone, as with `| head`.
+    Signals.exit_with_signal(received else :pipe)
+  } else if received is some(signal) {
+    io.print_error("mwp: stopped, and kept {kept.with_commas()} bytes of the recording")
+    Signals.exit_with_signal(signal)
+  }
+}
+
+fn pack_source(source: Source, frames: Frames, write: fn([u8]) fails io.Error) -> Size {
+  var input = Input(source)
   archive.pack(
     Layout { bits: frames.bits, order: frames.order },
     frames.header,
@@ -177,7 +234,8 @@ fn unpack(path: Path?, output: Path?, force: Bool) {
   check_apart(path, output)
   if path is some(from) and output is some(to) and unpack_file(from, to, force) { return }
   crew.with_threads(() => {
-    var input = Input.open(path)
+    source = Source.open(path)
+    var input = Input(source)
     save(output, force, write => {
       _ = archive.unpack(
         cores.count(),
@@ -216,7 +274,8 @@ fn unpack_file(from: Path, to: Path, force: Bool) -> Bool {
 fn check(path: Path?) {
   check_apart(path, none)
   summary = crew.with_threads(() => {
-    var input = Input.open(path)
+    source = Source.open(path)
+    var input = Input(source)
     archive.unpack(
       cores.count(),
       (edit bytes, kept, count, limit) => input.read(edit bytes, kept, count, limit),

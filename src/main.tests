@@ -2,6 +2,7 @@
 import codec
 import file_details
 import random
+import sim
 import tasks
 import unix
 import server/scenarios {
@@ -278,8 +279,12 @@ test "a signal keeps every byte that was read, and doesn't complete the file" wi
 test "a signal keeps a recording that's still arriving, however the threads take turns"
     with scenarios {
   pause = each(0ms, 1ms, 60ms)
+
+  // So any pause is long enough for the last byte to be read.
+  sim.set_max_delay(0s)
   with_tool(() => simulate(only: [], () => {
     process = start_live("- day", "")
+    scenarios.wait_for(1m, () => read_file_bytes("day")?.size == 4)
     for byte in live_text.bytes {
       process.type_bytes([byte])
       _ = tasks.sleep(pause)

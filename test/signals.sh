@@ -62,6 +62,22 @@ for _ in 1 2 3 4 5 6 7 8 9 10; do
   ends_with 130
 done
 
+# Stopped in full flow, it has kept exactly the bytes that it took from the pipe.
+for _ in $(seq 20); do cat recording; done > long
+for pause in 0 0.01 0.05 0.1; do
+  (cat long > recorder &)
+  exec 3< recorder 4> recorder
+  start - day <&3 &
+  run=$!
+  until [ -s day ]; do sleep 0.01; done
+  sleep "$pause"
+  kill -HUP "$run"
+  ends_with 129
+  exec 4>&-
+  cat kept - <&3 | cmp - long
+  exec 3<&-
+done
+
 # An input that never keeps it waiting doesn't put off the signal.
 for cores in 1 4; do
   STET_CORES=$cores start /dev/zero day &
