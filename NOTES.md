@@ -1,21 +1,7 @@
 # Notes
 
 ## Open questions about the spec
-- **What does a recording look like?** The spec doesn't say. It's taken to be frames of six signed
-  little-endian samples, of 16, 24 or 32 bits: three voltages and three currents. Floats, text or
-  COMTRADE's numbered records would come back exactly, but would pack poorly.
-- **Which phases are neighbors?** They're taken to be the other two voltages for a voltage, and the
-  other two currents for a current.
-- **Should unpacking go on past a damaged block?** It stops there. Blocks don't depend on each other,
-  so the format would allow it.
-- **How hard should "the fewest bits" look?** Each source is tried as it is, and with one fitted
-  adjustment. Also trying each with its errors differenced once and twice would save about 1% more on
-  the demo, for twice as many trials.
-- **May the program edit the output's folder?** Its limits only allow the files that are named. So two
-  runs without `--force` that end together on one name can both exit with 0, and only one's output is
-  kept. A rename that never replaces would stop that, and needs the wider limit.
-- **Should a neighbor be usable when the phases are in step?** The format always shifts a neighbor
-  by a third of a cycle, so a bench that's fed from one phase gains nothing from them.
+None.
 
 ## Rules that must always hold
 1. I get back every sample that I packed, exactly, through dips, spikes and complete outages.
@@ -30,6 +16,13 @@
 7. Unpacking is much faster than recording, and days of data need no more memory than minutes do.
 
 ## Other rules
+- A recording is frames of six signed little-endian samples, of 16, 24 or 32 bits: three voltages and
+  three currents. Floats, text or COMTRADE's numbered records come back exactly, but pack poorly.
+- A voltage's neighbors are the other two voltages, and a current's are the other two currents. A
+  neighbor is always shifted by a third of a cycle, so phases that are in step gain nothing from one.
+- Each source is tried twice: as it is, and with one fitted adjustment.
+- `unpack` stops at a damaged block.
+- The program may not edit the output's folder, but only the files that are named.
 - Cycles from 12 to just under 32,768 samples long are followed. Others are still exact, but pack
   less well.
 - The cycles are those of the voltages, however they're wired, or of the currents if the voltages

@@ -30,6 +30,30 @@ recording. This guards against mishaps, and not forgery. **Files in version 1 of
 fourth byte is 1, still open, but lack this protection.** To give it to one, unpack it and pack it
 again.
 
+## Live recordings
+
+An input is live unless it's a regular file, whether named or redirected.
+
+    recorder | tmp/mwp pack - day.mwp
+
+A name that's free is taken at the start, and the file grows block by block. It stays whatever stops
+the run: after a kill, a failed read or a full disk, it holds every block that was written. At Ctrl-C,
+SIGTERM or SIGHUP, `pack` also writes the block that's still filling, to that file or to standard
+output. It says how many bytes of the recording it kept, and ends by that signal.
+
+Only the end of the input makes the file complete. Any other is refused as cut short, with exit code
+1, but `mwp unpack day.mwp - > day.raw` writes its whole blocks first.
+
+**A live recording is safer under a new name.** With `--force`, an existing file is replaced only by
+a complete one, so a run that's stopped leaves the old file and not the new recording.
+
+A regular file's packing, and the output of `unpack` and `demo`, appear only once complete. `mwp` may
+not edit the output's folder, so it can't keep their names for them. **If two such runs end together
+on one name, both can exit with 0, even without `--force`, and only one's output is kept.** One that's
+just ending can likewise replace a live recording that's just starting.
+
+## Size and speed
+
 The 16-bit demo packs to 3.2 bits a sample, of which its noise needs 2.8. That's under half of what
 xz leaves.
 
@@ -66,6 +90,9 @@ core needs room for another block.
 - The interpolation's weights are in range and its sums never wrap, so it gives one formula's
   integers on every machine. Only a result beyond 32 bits is wrapped, as the format says.
 
+**Proved, of a live recording.**
+- Once its file is open, `pack` only adds to it and syncs it. It never removes or replaces a file.
+
 **Only tested.**
 - That a whole block passes `pack`'s check, and so is packed and not just stored. The proofs stop
   short of taking frames apart and joining them, a block's first bits, and the cycles' lengths and
@@ -79,9 +106,12 @@ core needs room for another block.
 - Round trips through dips, spikes, outages and arbitrary bytes; that both ends hold the same
   libraries after every cycle of generated recordings; the tracking; that blocks are split and
   joined in order, however the threads take turns; that damaged, shortened, reordered or mixed files
-  are refused without a crash; that a kill or a power cut leaves the old output or the new one; that the
-  input is never written to; that finished blocks are written when the input stalls or fails; the
-  speed; and that memory stays flat, for packing and for both ways of unpacking.
+  are refused without a crash; that the input is never written to; the speed; and that memory stays
+  flat, for packing and for both ways of unpacking.
+- That a kill or a power cut leaves the old output or the new one, unless it's a live recording under
+  a new name. That such a recording gets its name to itself, that its finished blocks are written
+  when the input stalls or fails, and that a signal keeps every byte that was read and leaves the
+  file incomplete.
 
 All of the test recordings are synthetic.
 
