@@ -1,7 +1,11 @@
 # Notes
 
 ## Open questions about the spec
-None.
+- Should blocks be shorter at low rates? `cut` reads the first block of frames and the one or two
+  that hold its two seconds, and a block has 262,144 frames. That's under 1% of a day's file only if
+  the day has well over 300 blocks, which takes about 1,000 frames a second, and if those three
+  aren't far larger than the rest, as they could be in a day that's nearly all silence. I kept the
+  blocks as they are, since `pack` has to keep its rules and its sizes.
 
 ## Rules that must always hold
 1. I get back every sample that I packed, exactly, through dips, spikes and complete outages.
@@ -9,11 +13,15 @@ None.
    takes the fewest bits.
 3. Packing and unpacking keep the same library: they replace the same shape at the same cycle.
 4. A smaller error never gets a longer code than a larger one beside it.
-5. A packed file that's damaged, incomplete or mixed is refused. It never passes for a good
-   recording.
+5. A packed file that's damaged, incomplete or mixed is refused by `unpack` and `check`. It never
+   passes for a good recording. `cut` vouches only for its stretch.
 6. A run that fails never costs me a file that I already had. Stopping a live recording under a new
    name never costs me a block that was written.
 7. Unpacking is much faster than recording, and days of data need no more memory than minutes do.
+8. A cut that succeeds gives exactly the frames that I asked for, never shifted, padded or shortened,
+   whatever has happened to the file. It never joins frames from two recordings.
+9. When I cut, damage costs me only the blocks that it touches, unless it's in the file's first 64
+   bytes.
 
 ## Other rules
 - A recording is frames of six signed little-endian samples, of 16, 24 or 32 bits: three voltages and
@@ -64,3 +72,19 @@ None.
   disk, is replaced.
 - On one machine, the same recording and options give the same packed bytes. Another kind of machine
   may give others, since the packer's search uses floats. Unpacking uses only integers.
+- `check` gives a file's options on its last line, as they'd be typed. Older files have no such line.
+- A time with colons has hours, minutes and seconds, so `1:30` is malformed. So are `.5s`, `1.s` and
+  any sign. A position may have any number of digits.
+- Two positions are compared as frames, so two times in the wrong order that mean the same frame give
+  an empty output.
+- A PACKED that's missing is a file that can't be read, so `cut` exits with 3.
+- A block that was packed with other options than the file's start gives is never sound, so it can't
+  be the first sound block of frames. Nor can a block of a packed file that was itself packed.
+- Blocks that are repeated or out of order don't stop a cut. Nor does damage to the header bytes or
+  to a final partial frame.
+- A recording counts as complete if its last block, which is empty, is sound. If that's damaged, a
+  cut with no `--to`, or one that goes beyond the end, exits with 1 after the frames that there are.
+- An empty stretch succeeds at frame 0, and anywhere up to the end of the furthest sound block.
+- Where a stretch meets a recording that's the same through the first block of frames, `cut` can't
+  tell which side is mine. It stops there, says so, and gives that frame as the next that can be cut.
+- A file that's still growing is cut as it was when the cut began.
