@@ -1,9 +1,9 @@
-// A packed file: the letters MWP, a version byte, the blocks in order, and a last block that's
-// empty.
+// A packed file: the letters MWP, a version byte, the settings, the blocks in order, and a last
+// block that's empty. Versions 1 and 2, which are still read, have no settings.
 //
 // A block's link is a CRC-64 of the file so far, up to the block's own end and without the links
 // (see `block.link_after`). So a block only fits after the very blocks that it was packed after. In
-// version 1, which is still read, the link is just where the contents start in the recording.
+// version 1, the link is just where the contents start in the recording.
 //
 // Both directions stream, with `width` blocks being worked on at once. `pack` and `unpack` have to
 // be called inside `crew.with_threads`. Their `read` is given a list, how many of its bytes to
@@ -14,16 +14,17 @@ import parallel
 import ./block
 import ./coder { Tally }
 import ./crew { Line, Width }
-import ./layout { Layout }
+import ./settings { Settings }
 
 const magic = "MWP"
-const version = 2
+const version = 3
 
 // A position is that of a block in the packed file.
 pub type Damage =
   | not_packed
   | no_start
   | unknown_version(u8)
+  | bad_start
   | cut_short(Size)
   | bad_block(Size)
   | extra_bytes
@@ -35,6 +36,7 @@ Damage is Shown {
       :no_start => "it isn't a packed recording, or it's cut short before its first block"
       :unknown_version(found) =>
         "it's in version {found} of the format, and only 1 to {version} are known"
+      :bad_start => "its start is damaged"
       :cut_short(position) => "it's cut short, in the block at byte {position}"
       :bad_block(position) => "the block at byte {position} is damaged"
       :extra_bytes => "there's more data after the end of the recording"
@@ -44,21 +46,19 @@ Damage is Shown {
 
 pub type BlockFrames = Int where 1 <= it <= block.most_frames
 
-// The recording's first `preamble` bytes aren't samples, so the frames are counted from there.
-//
 // Returns how many bytes it packed. If it's stopped, that's all that were read, and the file gets
 // no last block.
 pub fn pack<E>(
-  layout: Layout,
-  preamble: Size,
+  given: Settings,
   width: Width,
   block_frames: BlockFrames,
   read: fn(edit List<u8>, Size, Size, Duration) -> Bool fails E,
   write: fn([u8]) fails E,
 ) -> Size {
-  start = concat([magic, [version]])
+  start = concat([magic, [version], given.bytes()])
   write(start)
 
+  Settings { layout, preamble, .. } = given
   block_size = block_frames * layout.frame_size()
   var line = Line(:pack(layout), width), offset: Size = 0, has_ended = false, is_stopped = false
   var link = crc.crc64(0, start)
@@ -126,18 +126,26 @@ fn read_more<E>(
 }
 
 // `coded_size` is how much of the packed file is blocks that are coded, and not just stored.
-pub data Summary { recording_size: Size, packed_size: Size, coded_size: Size, tally: Tally }
+pub data Summary {
+  settings: Settings?,
+  recording_size: Size,
+  packed_size: Size,
+  coded_size: Size,
+  tally: Tally,
+}
 
 pub fn Summary.report(self) -> Text {
   var report =
     "intact: {@recording_size.with_commas()} bytes packed into {@packed_size.with_commas()}\n"
-  if @tally.samples == 0 { return report }
+  if @tally.samples > 0 {
+    bits = F64(8 * @coded_size) / F64(@tally.samples)
+    report.add("{@tally.samples.with_commas()} samples coded, at {bits.to_fixed(2)} bits each\n")
+    report.add("cycles from the previous cycle: {@tally.previous.with_commas()}\n")
+    report.add("cycles from a library shape: {@tally.shape.with_commas()}\n")
+    report.add("cycles from a neighboring phase: {@tally.neighbor.with_commas()}\n")
+  }
 
-  bits = F64(8 * @coded_size) / F64(@tally.samples)
-  report.add("{@tally.samples.with_commas()} samples coded, at {bits.to_fixed(2)} bits each\n")
-  report.add("cycles from the previous cycle: {@tally.previous.with_commas()}\n")
-  report.add("cycles from a library shape: {@tally.shape.with_commas()}\n")
-  report.add("cycles from a neighboring phase: {@tally.neighbor.with_commas()}\n")
+  if @settings is some(given) { report.add(given.report()) }
   report
 }
 
@@ -147,8 +155,12 @@ pub fn unpack<E>(
   read: fn(edit List<u8>, Size, Size, Duration) -> Bool fails E,
   write: fn([u8]) fails E,
 ) -> Summary {
-  var start = List<u8>()
-  _ = read(edit start, 0, start_size, forever)
+  start = read_start((_, count) => {
+    var bytes = List<u8>()
+    _ = read(edit bytes, 0, count, forever)
+    bytes
+  })
+
   var scan = Scan(start), line = Line(:unpack, width), tally = Tally {}
   while not scan.has_ended {
     line.make_room((position, edit unpacked) => write_block(position, unpacked, edit tally, write))
@@ -182,6 +194,7 @@ pub fn unpack<E>(
   _ = read(edit extra, 0, 1, forever)
   if not extra.is_empty() { fail Damage.extra_bytes }
   Summary {
+    settings: start.settings,
     recording_size: scan.recording_size,
     packed_size: scan.position,
     coded_size: scan.coded_size,
@@ -199,7 +212,7 @@ pub fn unpack_file<E>(
   read_at: nonblocking fn(Size, Size) -> List<u8> fails E,
   write: nonblocking fn([u8]) fails E,
 ) {
-  var scan = Scan(read_at(0, start_size)), slots = List<List<(Size, block.Unpacked?)>>()
+  var scan = Scan(read_start(read_at)), slots = List<List<(Size, block.Unpacked?)>>()
   _ = parallel.run_ahead(
     next: (_, _) => {
       if scan.has_ended {
@@ -257,7 +270,24 @@ fn write_rest<E>(edit line: Line, edit tally: Tally, write: fn([u8]) fails E) {
   line.finish((position, edit unpacked) => write_block(position, unpacked, edit tally, write))
 }
 
-const start_size = magic.size + 1
+// What comes before a file's first block.
+data Start { version: u8, settings: Settings?, bytes: List<u8> }
+
+// It reads in order, so `read_at` may be a stream's.
+fn read_start<E>(read_at: fn(Size, Size) -> List<u8> fails E) -> Start {
+  bytes = read_at(0, magic.size + 1)
+
+  // That's all there is of a live recording that began on a full disk.
+  if magic.starts_with(bytes) { fail Damage.no_start }
+  some([found]) = bytes.strip_prefix(magic) else fail Damage.not_packed
+  if not (1 <= found <= version) { fail Damage.unknown_version(found) }
+  if found < 3 { return Start { version: found, settings: none, bytes } }
+
+  rest = read_at(bytes.size, settings.size)
+  if rest.size < settings.size { fail Damage.no_start }
+  given = settings.parse(rest) else fail Damage.bad_start
+  Start { version: found, settings: given, bytes: bytes + rest }
+}
 
 // How far a packed file has been read, and how much of the recording its blocks so far hold.
 type Scan {
@@ -269,12 +299,8 @@ type Scan {
   has_ended: Bool = false,
 }
 
-fn Scan.new(start: [u8]) -> Scan {
-  // That's all there is of a live recording that began on a full disk.
-  if magic.starts_with(start) { fail Damage.no_start }
-  some([found]) = start.strip_prefix(magic) else fail Damage.not_packed
-  if not (1 <= found <= version) { fail Damage.unknown_version(found) }
-  Scan { version: found, link: crc.crc64(0, start), position: start.size }
+fn Scan.new(start: Start) -> Scan {
+  Scan { version: start.version, link: crc.crc64(0, start.bytes), position: start.bytes.size }
 }
 
 // Moves past the block whose header is in `bytes`. `fetch` is given those and the block's whole

@@ -1,7 +1,9 @@
+import arrays
 import crc
 import random
 import system { FakeLog }
 import ./demo { Demo }
+import ./layout { Layout }
 
 // Time runs out halfway through some reads.
 fn read_from(
@@ -29,8 +31,7 @@ fn packed(
   crew.with_threads(() => {
     var done: Size = 0, out = List<u8>()
     _ = pack(
-      layout,
-      preamble,
+      Settings { layout, preamble },
       2,
       block_frames,
       (edit bytes, kept, count, limit) => read_from(
@@ -88,12 +89,15 @@ fn streamed(input: [u8]) -> (List<u8>, Damage?) {
 
 const recording = Demo { rate: 800 }.frames(0, 100)
 
-const file = file_of(2, [block_at(0, 480), block_at(480, 960), block_at(960, 1_200), block.last()])
+const blocks = [block_at(0, 480), block_at(480, 960), block_at(960, 1_200), block.last()]
+const file = file_of(3, blocks)
 
 // Links the blocks plainly, as that version of the format says.
-fn file_of(format: u8, blocks: [List<u8>]) -> List<u8> {
-  var whole = concat(["MWP", [format]]), covered = copy whole, offset: u64 = 0
-  for unlinked in blocks {
+fn file_of(format: u8, unlinked_blocks: [List<u8>]) -> List<u8> {
+  var whole = concat(["MWP", [format]])
+  if format == 3 { whole.extend(Settings {}.bytes()) }
+  var covered = copy whole, offset: u64 = 0
+  for unlinked in unlinked_blocks {
     var bytes = copy unlinked
     covered.extend(concat([bytes[..1], bytes[9..21], bytes[25..]]))
     block.set_link(edit bytes, if format == 1 { offset } else { crc.crc64(0, covered) })
@@ -123,11 +127,9 @@ test "small blocks keep their order too" {
   })
 }
 
-// Where the block with this index starts in `file`.
-fn block_start(index: Size) -> Size {
-  var start: Size = 4
-  for _ in 0..index { start += block.header_size + file.load_le32(start + 13) }
-  start
+// Where the block with this index starts.
+fn block_start(index: Size, whole: [u8] = file) -> Size {
+  parts_of(whole)[..index + 1].sum(part => part.size)
 }
 
 test "any bytes come back, however they're split into blocks" (
@@ -153,16 +155,18 @@ test "the frames after a preamble are coded as if it weren't there" {
 }
 
 test "a file that's cut short anywhere is refused" {
-  for size in 0..4 { expect unpacked(file[..size]) == ([], :no_start) }
-  for size in 4..file.size {
+  for size in 0..22 { expect unpacked(file[..size]) == ([], :no_start) }
+  for size in 22..file.size {
     (out, damage) = unpacked(file[..size])
     expect damage is some(:cut_short(_)) and recording.starts_with(out)
   }
 }
 
 test "a change to any byte is refused, and nothing wrong is written first" {
-  for at in 0..file.size {
-    var damaged = copy file
+  whole = file_of(each(2, 3), blocks)
+  expect unpacked(whole) == (recording, none)
+  for at in 0..whole.size {
+    var damaged = copy whole
     damaged[at] ^= u8(1) << (at % 8)
     (out, damage) = unpacked(damaged)
     expect damage is not none and recording.starts_with(out)
@@ -185,8 +189,7 @@ fn written_before_failure(packs: Bool, input: [u8], readable: Size) -> List<u8> 
     {
       if packs {
         _ = pack(
-          Layout {},
-          0,
+          Settings {},
           3,
           40,
           (edit bytes, kept, count, limit) => {
@@ -226,8 +229,7 @@ test "wherever packing is stopped, the file has every byte that was read, and no
   (kept, stopped) = crew.with_threads(() => {
     var done: Size = 0, out = List<u8>()
     count_packed = pack(
-      Layout {},
-      preamble,
+      Settings { preamble },
       3,
       40,
       (edit bytes, kept, count, limit) => {
@@ -246,8 +248,8 @@ test "wherever packing is stopped, the file has every byte that was read, and no
 }
 
 test "blocks that are lost, repeated or swapped are refused" {
-  whole = file_of(each(1, 2), parts_of(file)[1..])
-  (a, b, c, last) = (block_start(0), block_start(1), block_start(2), block_start(3))
+  whole = file_of(each(1, 2, 3), blocks)
+  [a, b, c, last] = arrays.map([0, 1, 2, 3], index => block_start(index, whole))
   expect unpacked(whole[..b] + whole[c..]).1 == :bad_block(b)
   expect unpacked(whole[..c] + whole[last..]).1 == :bad_block(c)
   expect unpacked(whole[..b] + whole[a..]).1 == :bad_block(b)
@@ -273,7 +275,8 @@ type Stretches = List<Stretch> where it.size <= 4
 
 // A packed file's start, and then each of its blocks.
 fn parts_of(whole: [u8]) -> List<List<u8>> {
-  var parts = [copy whole[..4]] + List<List<u8>>(), start: Size = 4
+  var start: Size = if whole[3] == 3 { 22 } else { 4 }
+  var parts: List<List<u8>> = [copy whole[..start]]
   while start < whole.size {
     end = start + block.header_size + whole.load_le32(start + 13)
     parts.push(copy whole[start..end])
@@ -320,7 +323,7 @@ test "nor does joining two files at any byte" {
 test "nor does joining an old file and a new one" {
   recordings = [copy recording[..960], copy recording[240..]]
   files = [0, 1].map(at => parts_of(packed(recordings[at], 40)))
-  older = parts_of(file_of(1, files[0][1..]))
+  older = parts_of(file_of(each(1, 2), files[0][1..]))
   expect unpacked(older.join([])) == (recordings[0], none)
   for choice in 1..15 {
     mixed = List.filled_by(4, at => if (choice >> at) % 2 == 0 { older[at] } else { files[1][at] })
@@ -362,7 +365,7 @@ test "coded samples are said to take their own blocks' bits, whatever is stored 
 
 test "other files are refused" {
   expect unpacked(recording).1 == :not_packed
-  for format in [u8(0), 3] {
+  for format in [u8(0), 4] {
     expect unpacked(file_of(format, [])).1 == :unknown_version(format)
   }
 

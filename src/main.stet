@@ -10,6 +10,7 @@ import ./block
 import ./crew
 import ./demo { Demo }
 import ./layout { Bits, Layout, Order }
+import ./settings { Rate, Settings }
 
 // Packs recordings of three-phase voltage and current without losing a sample. A recording is
 // frames of six signed little-endian samples. A file named - is standard input or output.
@@ -30,6 +31,7 @@ data Frames {
   order: Order = :grouped,  // grouped is Va Vb Vc Ia Ib Ic, and paired is Va Ia Vb Ib Vc Ic
   // how many bytes come before the first frame, as in a WAV file. They're kept too
   header: Size = 0,
+  rate: Rate?,  // the frames in a second, from 1 to 100000000
 }
 
 data DemoOptions {
@@ -40,7 +42,7 @@ data DemoOptions {
 Options is cli.Cli { force as "-f --force", command as "COMMAND" }
 
 Frames is cli.Cli {
-  bits as "--bits N", order as "--order", header as "--header BYTES"
+  bits as "--bits N", order as "--order", header as "--header BYTES", rate as "--rate N"
 }
 
 DemoOptions is cli.Cli { bits as "--bits N", seconds as "--seconds N" }
@@ -221,8 +223,11 @@ fn pack_live(source: Source, output: Growing, frames: Frames) {
 fn pack_source(source: Source, frames: Frames, write: fn([u8]) fails io.Error) -> Size {
   var input = Input(source)
   archive.pack(
-    Layout { bits: frames.bits, order: frames.order },
-    frames.header,
+    Settings {
+      layout: Layout { bits: frames.bits, order: frames.order },
+      preamble: frames.header,
+      rate: frames.rate,
+    },
     cores.count(),
     block.most_frames,
     (edit bytes, kept, count, limit) => input.read(edit bytes, kept, count, limit),

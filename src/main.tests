@@ -52,15 +52,28 @@ test "check reports on a file, and unpack can print one" with scenarios {
   with_tool(() => {
     expect run_command("check packed").stdout.contains("\n384 samples coded, at ")
     expect run_command("pack other text") == CommandResult {}
-    expect run_command("check text") == CommandResult { stdout: "intact: 4 bytes packed into 58\n" }
+    given = "packed with --bits 16 --order grouped --header 0 and no --rate\n"
+    expect run_command("check text")
+      == CommandResult { stdout: "intact: 4 bytes packed into 76\n{given}" }
     expect run_command("unpack text -") == CommandResult { stdout: "a\nb\n" }
+  })
+}
+
+test "a file keeps the options that it was packed with" with scenarios {
+  given = "--bits 24 --order paired --header 8 --rate {each(1, 100, 100_000_000)}"
+  with_tool(() => {
+    expect run_command("pack {given} in kept") == CommandResult {}
+    expect run_command("check kept").stdout.ends_with("\npacked with {given}\n")
+    for rate in ["0", "100000001", "-1", "1.5", "fast"] {
+      expect run_command("pack --rate {rate} in out").exit_code == 2
+    }
   })
 }
 
 test "a damaged file is refused, and leaves the output as it was" with scenarios {
   with_tool(() => {
     write_file("short", contents("packed")[..100])
-    message = "mwp: can't unpack the input: it's cut short, in the block at byte 4\n"
+    message = "mwp: can't unpack the input: it's cut short, in the block at byte 22\n"
     for command in ["check short", "unpack short out", "unpack --force short other"] {
       expect run_command(command) == CommandResult { exit_code: 1, stderr: message }
     }
@@ -76,8 +89,8 @@ test "Monday's first block and the rest of Friday's file are refused" with scena
       expect run_command("pack --header 12 {day} {day}.mwp") == CommandResult {}
     }
 
-    write_file("mixed", contents("Monday.mwp")[..41] + contents("Friday.mwp")[41..])
-    message = "mwp: can't unpack the input: the block at byte 41 is damaged\n"
+    write_file("mixed", contents("Monday.mwp")[..59] + contents("Friday.mwp")[59..])
+    message = "mwp: can't unpack the input: the block at byte 59 is damaged\n"
     for command in ["check mixed", "unpack mixed out"] {
       expect run_command(command) == CommandResult { exit_code: 1, stderr: message }
     }
@@ -111,6 +124,18 @@ test "a file that's already packed opens as before, whole or cut short" with sce
     message = "mwp: can't unpack the input: it's cut short, in the block at byte 121\n"
     expect run_command("unpack stopped -")
       == CommandResult { exit_code: 1, stdout: text, stderr: message }
+  })
+}
+
+// Version 2, as its last release packed it.
+const version2: [u8] = embed "../test/version2.mwp"
+
+test "so does one in version 2" with scenarios {
+  with_tool(() => {
+    write_file("old", version2)
+    expect run_command("check old")
+      == CommandResult { stdout: "intact: 22 bytes packed into 101\n" }
+    expect run_command("unpack old -") == CommandResult { stdout: "bench 00009\nrun 00074\n" }
   })
 }
 
@@ -189,15 +214,15 @@ test "a live recording grows under its own name, which a kill leaves" with scena
 }
 
 test "wherever the disk fills, a live recording keeps all that was written" with scenarios {
-  room = each(0..138)
+  room = each(0..156)
   with_tool(() => {
     expect run_command("pack --header 12 - whole", input: live_text) == CommandResult {}
     main_host().edit_disk((edit disk) => { disk.free_bytes = room })
     expect run_command("pack --header 12 - day", input: live_text)
       == CommandResult { exit_code: 3, stderr: "mwp: \"day\": the disk is full\n" }
     main_host().edit_disk((edit disk) => { disk.free_bytes = 1_000_000 })
-    expect contents("whole").size == 138 and contents("day") == contents("whole")[..room]
-    kept = if room < 41 { 0 } else if room < 78 { 12 } else if room < 113 { 24 } else { 34 }
+    expect contents("whole").size == 156 and contents("day") == contents("whole")[..room]
+    kept = if room < 59 { 0 } else if room < 96 { 12 } else if room < 131 { 24 } else { 34 }
     expect_cut_short("day", live_text[..kept])
   })
 }
@@ -284,7 +309,7 @@ test "a signal keeps a recording that's still arriving, however the threads take
   sim.set_max_delay(0s)
   with_tool(() => simulate(only: [], () => {
     process = start_live("- day", "")
-    scenarios.wait_for(1m, () => read_file_bytes("day")?.size == 4)
+    scenarios.wait_for(1m, () => read_file_bytes("day")?.size == 22)
     for byte in live_text.bytes {
       process.type_bytes([byte])
       _ = tasks.sleep(pause)
@@ -328,10 +353,10 @@ test "whenever the input stalls or trickles, every block that has arrived is wri
     input = concat(["a header of 17 b.", recording])
     expect run_command("pack --header 17 - three", input: input) == CommandResult {}
     file = contents("three")
-    sizes = [(41, 12), (71, 17), (file.size - block.header_size, input.size)]
+    sizes = [(59, 12), (89, 17), (file.size - block.header_size, input.size)]
     (packed_size, size) = sizes[whole_blocks - 1]
     expect written_while_open("unpack - -", file[..packed_size + 3], trickles) == input[..size]
-    expect written_while_open("pack --header 17 - -", input[..30], trickles) == file[..71]
+    expect written_while_open("pack --header 17 - -", input[..30], trickles) == file[..89]
   })
 }
 
