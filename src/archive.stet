@@ -1,9 +1,10 @@
 // A packed file: the letters MWP, a version byte, the settings, the blocks in order, and a last
-// block that's empty. Versions 1 and 2, which are still read, have no settings.
+// block that's empty. Each block has a label in front of it. Versions 1 and 2, which are still
+// read, have no settings or labels.
 //
-// A block's link is a CRC-64 of the file so far, up to the block's own end and without the links
-// (see `block.link_after`). So a block only fits after the very blocks that it was packed after. In
-// version 1, the link is just where the contents start in the recording.
+// A block's link is a CRC-64 of the file so far, up to the block's own end and without the labels
+// and links (see `block.link_after`). So a block only fits after the very blocks that it was packed
+// after. In version 1, the link is just where the contents start in the recording.
 //
 // Both directions stream, with `width` blocks being worked on at once. `pack` and `unpack` have to
 // be called inside `crew.with_threads`. Their `read` is given a list, how many of its bytes to
@@ -14,6 +15,7 @@ import parallel
 import ./block
 import ./coder { Tally }
 import ./crew { Line, Width }
+import ./label { Labeler }
 import ./settings { Settings }
 
 const magic = "MWP"
@@ -61,17 +63,19 @@ pub fn pack<E>(
   Settings { layout, preamble, .. } = given
   block_size = block_frames * layout.frame_size()
   var line = Line(:pack(layout), width), offset: Size = 0, has_ended = false, is_stopped = false
-  var link = crc.crc64(0, start)
+  var link = crc.crc64(0, start), labeler = Labeler(given, link)
   while not has_ended and not is_stopped {
     wanted = if offset < preamble { min(preamble - offset, block_size) } else { block_size }
-    line.make_room((_, edit packed) => write_linked(edit packed, edit link, write))
+    line.make_room((_, edit packed) => write_linked(edit packed, edit link, edit labeler, write))
     var frames = line.spare()
     is_stopped = not read_more(
       edit frames,
       0,
       wanted,
       read,
-      () => line.finish((_, edit packed) => write_linked(edit packed, edit link, write)),
+      () => line.finish(
+        (_, edit packed) => write_linked(edit packed, edit link, edit labeler, write)
+      ),
     )
     has_ended = frames.size < wanted
 
@@ -86,20 +90,26 @@ pub fn pack<E>(
     }
   }
 
-  line.finish((_, edit packed) => write_linked(edit packed, edit link, write))
+  line.finish((_, edit packed) => write_linked(edit packed, edit link, edit labeler, write))
   if not is_stopped {
     var last = some(block.Unpacked { contents: block.last() })
-    write_linked(edit last, edit link, write)
+    write_linked(edit last, edit link, edit labeler, write)
   }
 
   offset
 }
 
-// Blocks are packed in any order, so each is only linked when its turn comes to be written.
-fn write_linked<E>(edit packed: block.Unpacked?, edit link: u64, write: fn([u8]) fails E) {
+// Blocks are packed in any order, so each is only linked and labeled when its turn comes.
+fn write_linked<E>(
+  edit packed: block.Unpacked?,
+  edit link: u64,
+  edit labeler: Labeler,
+  write: fn([u8]) fails E,
+) {
   edit bytes = (packed else panic("packing can't fail")).contents
   link = block.link_after(link, bytes)
   block.set_link(edit bytes, link)
+  write(labeler.label(bytes))
   write(bytes)
 }
 
@@ -169,11 +179,11 @@ pub fn unpack<E>(
     _ = read_more(
       edit bytes,
       0,
-      block.header_size,
+      scan.head_size(),
       read,
       () => write_rest(edit line, edit tally, write),
     )
-    scan.take_block(edit bytes, (edit whole, size) => {
+    scan.take_block(edit bytes, (edit whole, _, size) => {
       _ = read_more(
         edit whole,
         block.header_size,
@@ -218,8 +228,8 @@ pub fn unpack_file<E>(
       if scan.has_ended {
         none
       } else {
-        var position = scan.position, bytes = read_at(position, block.header_size)
-        scan.take_block(edit bytes, (edit whole, size) => { whole = read_at(position, size) })
+        var position = scan.position, bytes = read_at(position, scan.head_size())
+        scan.take_block(edit bytes, (edit whole, at, size) => { whole = read_at(at, size) })
         some(Piece { position, bytes: Frozen.of(bytes) })
       }
     },
@@ -293,6 +303,7 @@ fn read_start<E>(read_at: fn(Size, Size) -> List<u8> fails E) -> Start {
 type Scan {
   version: u8,
   link: u64,
+  labeler: Labeler?,
   position: Size,
   recording_size: Size = 0,
   coded_size: Size = 0,
@@ -300,28 +311,40 @@ type Scan {
 }
 
 fn Scan.new(start: Start) -> Scan {
-  Scan { version: start.version, link: crc.crc64(0, start.bytes), position: start.bytes.size }
+  link = crc.crc64(0, start.bytes)
+  labeler = start.settings.map(given => Labeler(given, link))
+  Scan { version: start.version, link, labeler, position: start.bytes.size }
 }
 
-// Moves past the block whose header is in `bytes`. `fetch` is given those and the block's whole
-// size, and leaves as much of the block in them as it can read.
+// How many bytes come before a block's body.
+fn Scan.head_size(self) -> Size {
+  block.header_size + if @labeler is none { 0 } else { label.size }
+}
+
+// Moves past the block whose label and header are in `bytes`. `fetch` is given the header, and the
+// block's position and size without the label. It leaves as much of that as it can read.
 fn Scan.take_block<E>(
   edit self,
   edit bytes: List<u8>,
-  fetch: fn(edit List<u8>, Size) fails E | Damage,
+  fetch: fn(edit List<u8>, Size, Size) fails E | Damage,
 ) {
-  if bytes.size < block.header_size { fail Damage.cut_short(@position) }
+  if bytes.size < @head_size() { fail Damage.cut_short(@position) }
+  labeled = copy bytes[..@head_size() - block.header_size]
+  bytes.remove_range(0, labeled.size)
   header = block.read_header(bytes) else fail Damage.bad_block(@position)
   size = block.header_size + header.body_size
-  fetch(edit bytes, size)
+  fetch(edit bytes, @position + labeled.size, size)
   if bytes.size < size { fail Damage.cut_short(@position) }
 
   // This catches a sound block in the wrong place, or from another file.
   @link = if @version == 1 { u64(@recording_size) } else { block.link_after(@link, bytes) }
   if header.link != @link { fail Damage.bad_block(@position) }
+  if edit @labeler is some(labeler) and labeler.label(bytes) != labeled {
+    fail Damage.bad_block(@position)
+  }
 
-  @position += size
+  @position += labeled.size + size
   @recording_size += header.size
-  if header.is_coded() { @coded_size += size }
+  if header.is_coded() { @coded_size += labeled.size + size }
   @has_ended = header.is_last()
 }

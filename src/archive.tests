@@ -87,20 +87,37 @@ fn streamed(input: [u8]) -> (List<u8>, Damage?) {
   })
 }
 
+const head_size = label.size + block.header_size
+
 const recording = Demo { rate: 800 }.frames(0, 100)
 
 const blocks = [block_at(0, 480), block_at(480, 960), block_at(960, 1_200), block.last()]
 const file = file_of(3, blocks)
 
-// Links the blocks plainly, as that version of the format says.
+// Links and labels blocks of frames plainly, as that version of the format says.
 fn file_of(format: u8, unlinked_blocks: [List<u8>]) -> List<u8> {
   var whole = concat(["MWP", [format]])
   if format == 3 { whole.extend(Settings {}.bytes()) }
-  var covered = copy whole, offset: u64 = 0
+  var covered = copy whole, offset: u64 = 0, first_link: u64? = none
   for unlinked in unlinked_blocks {
     var bytes = copy unlinked
+    previous = crc.crc64(0, covered)
     covered.extend(concat([bytes[..1], bytes[9..21], bytes[25..]]))
     block.set_link(edit bytes, if format == 1 { offset } else { crc.crc64(0, covered) })
+    first_link = first_link else crc.crc64(0, covered)
+    if format == 3 {
+      fields = concat([
+        [0xb7, 'M', 'W', 0x9c],
+        (offset / 12).le_bytes(),
+        (bytes.load_le32(9) / 12).le_bytes(),
+        (first_link else 0).le_bytes(),
+        previous.le_bytes(),
+      ])
+
+      whole.extend(fields)
+      whole.put_le32(crc.crc32c(0, concat([whole[4..18], fields, bytes[..25]])))
+    }
+
     whole.extend(bytes)
     offset += bytes.load_le32(9)
   }
@@ -151,7 +168,7 @@ test "the frames after a preamble are coded as if it weren't there" {
   preamble = List.filled(each(1, 44, 1_000), u8('h'))
   whole = packed(preamble + recording, 40, preamble: preamble.size)
   expect unpacked(whole) == (preamble + recording, none)
-  expect whole.contains(file[block_start(0) + block.header_size..block_start(1)])
+  expect whole.contains(file[block_start(0) + head_size..block_start(1)])
 }
 
 test "a file that's cut short anywhere is refused" {
@@ -175,7 +192,7 @@ test "a change to any byte is refused, and nothing wrong is written first" {
 
 test "the blocks before a damaged one are written" {
   var damaged = copy file
-  damaged[block_start(2) + 30] ^= 1
+  damaged[block_start(2) + head_size + 5] ^= 1
   expect unpacked(damaged) == (copy recording[..960], :bad_block(block_start(2)))
   expect unpacked(file[..block_start(2)]) == (copy recording[..960], :cut_short(block_start(2)))
 }
@@ -218,7 +235,7 @@ fn written_before_failure(packs: Bool, input: [u8], readable: Size) -> List<u8> 
 }
 
 test "wherever a read fails, the blocks before it are written" {
-  (whole_blocks, more) = (each(0..3), each(0, 1, 30))
+  (whole_blocks, more) = (each(0..3), each(0, 1, 30, 66))
   (packed_size, size) = (block_start(whole_blocks), 480 * whole_blocks)
   expect written_before_failure(true, recording, size + more) == file[..packed_size]
   expect written_before_failure(false, file, packed_size + more) == recording[..size]
@@ -243,7 +260,7 @@ test "wherever packing is stopped, the file has every byte that was read, and no
   })
 
   whole = packed(recording[..size], 40, preamble: preamble)
-  expect kept == size and stopped == whole[..whole.size - block.header_size]
+  expect kept == size and stopped == whole[..whole.size - head_size]
   expect unpacked(stopped) == (copy recording[..size], :cut_short(stopped.size))
 }
 
@@ -278,7 +295,8 @@ fn parts_of(whole: [u8]) -> List<List<u8>> {
   var start: Size = if whole[3] == 3 { 22 } else { 4 }
   var parts: List<List<u8>> = [copy whole[..start]]
   while start < whole.size {
-    end = start + block.header_size + whole.load_le32(start + 13)
+    header = start + if whole[3] == 3 { label.size } else { 0 }
+    end = header + block.header_size + whole.load_le32(header + 13)
     parts.push(copy whole[start..end])
     start = end
   }
@@ -323,7 +341,7 @@ test "nor does joining two files at any byte" {
 test "nor does joining an old file and a new one" {
   recordings = [copy recording[..960], copy recording[240..]]
   files = [0, 1].map(at => parts_of(packed(recordings[at], 40)))
-  older = parts_of(file_of(each(1, 2), files[0][1..]))
+  older = parts_of(file_of(each(1, 2), files[0][1..].map(part => copy part[label.size..])))
   expect unpacked(older.join([])) == (recordings[0], none)
   for choice in 1..15 {
     mixed = List.filled_by(4, at => if (choice >> at) % 2 == 0 { older[at] } else { files[1][at] })

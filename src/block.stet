@@ -15,6 +15,9 @@ import ./layout { Layout }
 pub const header_size = 25
 const checked_header_size = header_size - 4
 
+// How the label in front of a block begins (see label.stet).
+pub const marker: [u8; 4] = [0xb7, 'M', 'W', 0x9c]
+
 // That's 20 seconds at 12,800 frames a second. A block starts with empty libraries, so a shorter
 // one would pack less well.
 pub const most_frames = 1 << 18

@@ -5,10 +5,13 @@ import random
 import sim
 import tasks
 import unix
+import ./label
 import server/scenarios {
   CommandResult, HostProcess, check_all_or_nothing, check_concurrent, main_host, read_file_bytes,
   run_command, start_command, write_file,
 }
+
+const head_size = label.size + block.header_size
 
 const recording = Demo { rate: 800 }.frames(0, 64)
 
@@ -43,7 +46,7 @@ test "a header is kept, and isn't taken for samples" with scenarios {
   with_tool(() => {
     input = concat(["RIFF.", recording])
     expect run_command("pack --header 5 - wav", input: input) == CommandResult {}
-    expect contents("wav").size == contents("packed").size + 5 + block.header_size
+    expect contents("wav").size == contents("packed").size + 5 + head_size
     expect run_command("unpack wav out") == CommandResult {} and contents("out") == input
   })
 }
@@ -54,7 +57,7 @@ test "check reports on a file, and unpack can print one" with scenarios {
     expect run_command("pack other text") == CommandResult {}
     given = "packed with --bits 16 --order grouped --header 0 and no --rate\n"
     expect run_command("check text")
-      == CommandResult { stdout: "intact: 4 bytes packed into 76\n{given}" }
+      == CommandResult { stdout: "intact: 4 bytes packed into 148\n{given}" }
     expect run_command("unpack text -") == CommandResult { stdout: "a\nb\n" }
   })
 }
@@ -89,8 +92,8 @@ test "Monday's first block and the rest of Friday's file are refused" with scena
       expect run_command("pack --header 12 {day} {day}.mwp") == CommandResult {}
     }
 
-    write_file("mixed", contents("Monday.mwp")[..59] + contents("Friday.mwp")[59..])
-    message = "mwp: can't unpack the input: the block at byte 59 is damaged\n"
+    write_file("mixed", contents("Monday.mwp")[..95] + contents("Friday.mwp")[95..])
+    message = "mwp: can't unpack the input: the block at byte 95 is damaged\n"
     for command in ["check mixed", "unpack mixed out"] {
       expect run_command(command) == CommandResult { exit_code: 1, stderr: message }
     }
@@ -214,15 +217,15 @@ test "a live recording grows under its own name, which a kill leaves" with scena
 }
 
 test "wherever the disk fills, a live recording keeps all that was written" with scenarios {
-  room = each(0..156)
+  room = each(0..300)
   with_tool(() => {
     expect run_command("pack --header 12 - whole", input: live_text) == CommandResult {}
     main_host().edit_disk((edit disk) => { disk.free_bytes = room })
     expect run_command("pack --header 12 - day", input: live_text)
       == CommandResult { exit_code: 3, stderr: "mwp: \"day\": the disk is full\n" }
     main_host().edit_disk((edit disk) => { disk.free_bytes = 1_000_000 })
-    expect contents("whole").size == 156 and contents("day") == contents("whole")[..room]
-    kept = if room < 59 { 0 } else if room < 96 { 12 } else if room < 131 { 24 } else { 34 }
+    expect contents("whole").size == 300 and contents("day") == contents("whole")[..room]
+    kept = if room < 95 { 0 } else if room < 168 { 12 } else if room < 239 { 24 } else { 34 }
     expect_cut_short("day", live_text[..kept])
   })
 }
@@ -353,10 +356,10 @@ test "whenever the input stalls or trickles, every block that has arrived is wri
     input = concat(["a header of 17 b.", recording])
     expect run_command("pack --header 17 - three", input: input) == CommandResult {}
     file = contents("three")
-    sizes = [(59, 12), (89, 17), (file.size - block.header_size, input.size)]
+    sizes = [(95, 12), (161, 17), (file.size - head_size, input.size)]
     (packed_size, size) = sizes[whole_blocks - 1]
     expect written_while_open("unpack - -", file[..packed_size + 3], trickles) == input[..size]
-    expect written_while_open("pack --header 17 - -", input[..30], trickles) == file[..89]
+    expect written_while_open("pack --header 17 - -", input[..30], trickles) == file[..161]
   })
 }
 

@@ -29,6 +29,8 @@ pub fn Settings.bytes(self) -> [u8; size] {
   bytes
 }
 
+pub fn Settings.checksum(self) -> u32 { @bytes().load_le32(checked_size) }
+
 // Returns none if they're damaged.
 pub fn parse(bytes: [u8]) -> Settings? {
   require bytes.size == size

@@ -8,7 +8,9 @@ round_trip() {
     "$PROGRAM" pack --force --bits "$bits" "$1" packed 2> warnings
     [ ! -s warnings ] || { cat warnings; exit 1; }
     "$PROGRAM" unpack packed - | cmp - "$1"
-    [ "$(wc -c < packed)" -le $(($(wc -c < "$1") + 200)) ]
+
+    # That's the file's start, and the labels and headers of five blocks.
+    [ "$(wc -c < packed)" -le $(($(wc -c < "$1") + 22 + 5 * 61)) ]
   done
 }
 
