@@ -19,7 +19,7 @@ pub data Label { first: Size, count: u32, recording: u64, previous: u64 }
 
 // `header` is the first bytes of the block.
 pub fn Label.bytes(self, given: Settings, header: [u8]) -> [u8; size] {
-  require header.size == block.header_size
+  claim parse(result, given, header) == self
 
   var bytes = [u8(0); size]
   bytes[..4].copy_from(block.marker)
@@ -29,6 +29,20 @@ pub fn Label.bytes(self, given: Settings, header: [u8]) -> [u8; size] {
   bytes.store_le64(24, @previous)
   bytes.store_le32(checked_size, checksum(given, bytes[..checked_size], header))
   bytes
+}
+
+// Returns none unless it's intact, and was made for this header and these settings.
+pub fn parse(bytes: [u8], given: Settings, header: [u8]) -> Label? {
+  require bytes.size == size
+
+  if not bytes.starts_with(block.marker) { return none }
+  if bytes.load_le32(checked_size) != checksum(given, bytes[..checked_size], header) { return none }
+  Label {
+    first: try Size.of(bytes.load_le64(4)),
+    count: bytes.load_le32(12),
+    recording: bytes.load_le64(16),
+    previous: bytes.load_le64(24),
+  }
 }
 
 fn checksum(given: Settings, fields: [u8], header: [u8]) -> u32 {
