@@ -281,10 +281,10 @@ fn write_rest<E>(edit line: Line, edit tally: Tally, write: fn([u8]) fails E) {
 }
 
 // What comes before a file's first block.
-data Start { version: u8, settings: Settings?, bytes: List<u8> }
+pub data Start { version: u8, settings: Settings?, bytes: List<u8> }
 
 // It reads in order, so `read_at` may be a stream's.
-fn read_start<E>(read_at: fn(Size, Size) -> List<u8> fails E) -> Start {
+pub fn read_start<E>(read_at: fn(Size, Size) -> List<u8> fails E) -> Start {
   bytes = read_at(0, magic.size + 1)
 
   // That's all there is of a live recording that began on a full disk.

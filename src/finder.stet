@@ -1,9 +1,16 @@
 // Finds blocks by their labels, in a packed file that may be damaged anywhere after its start.
-//
-// `read_at` is given a position and a count, and only returns fewer bytes at the end of the file.
+import io
 import ./block { Header }
 import ./label { Label }
 import ./settings { Settings }
+
+// The packed file, as it was when it was opened.
+pub port Packed {
+  size() -> Size
+
+  // Only returns fewer bytes at the end of the file.
+  read(at: Size, count: Size) -> List<u8> fails io.Error
+}
 
 const head_size = label.size + block.header_size
 const largest_chunk = 65_536
@@ -17,8 +24,7 @@ pub fn Found.end(self) -> Int { @label.first + @label.count }
 // Where the next block is, if no bytes were lost or inserted.
 pub fn Found.next_position(self) -> Size { @position + head_size + @header.body_size }
 
-// `size` is that of the file.
-pub data Finder { given: Settings, size: Size }
+pub data Finder { given: Settings }
 
 fn Finder.parse(self, position: Size, bytes: [u8]) -> Found? {
   if bytes.size < head_size { return none }
@@ -32,11 +38,11 @@ fn Finder.parse(self, position: Size, bytes: [u8]) -> Found? {
 }
 
 // Returns the first block that starts from `from` on. It reads little if that's near.
-fn Finder.scan<E>(self, from: Size, read_at: fn(Size, Size) -> List<u8> fails E) -> Found? {
+fn Finder.scan(self, from: Size) -> Found? {
   var start = from, count: Size = 1
-  while start < @size {
+  while start < Packed.size() {
     // That's the whole head of any block that starts in the next `count` bytes.
-    bytes = read_at(start, count + head_size - 1)
+    bytes = Packed.read(start, count + head_size - 1)
     var at: Size = 0
     while bytes[at..].find_bytes(block.marker) is some(skipped) {
       at += skipped
@@ -53,27 +59,22 @@ fn Finder.scan<E>(self, from: Size, read_at: fn(Size, Size) -> List<u8> fails E)
 
 // A body is only skipped if the block that was packed next comes straight after it. Otherwise it
 // may have lost bytes, and other blocks may start within the size that its header gives.
-fn Finder.after<E>(self, found: Found, read_at: fn(Size, Size) -> List<u8> fails E) -> Found? {
+fn Finder.after(self, found: Found) -> Found? {
   position = found.next_position()
-  next = @parse(position, read_at(position, head_size))
-  if next?.label.previous == found.header.link { next } else { @scan(found.position + 1, read_at) }
+  next = @parse(position, Packed.read(position, head_size))
+  if next?.label.previous == found.header.link { next } else { @scan(found.position + 1) }
 }
 
 // Offers each block that starts from `from` on, in the file's order, until one is accepted.
-pub fn Finder.first_where<E>(
-  self,
-  from: Size,
-  read_at: fn(Size, Size) -> List<u8> fails E,
-  accepts: fn(Found) -> Bool fails E,
-) -> Found? {
-  var next = @scan(from, read_at)
-  while next is some(found) and not accepts(found) { next = @after(found, read_at) }
+pub fn Finder.first_where(self, from: Size, accepts: fn(Found) -> Bool fails io.Error) -> Found? {
+  var next = @scan(from)
+  while next is some(found) and not accepts(found) { next = @after(found) }
   next
 }
 
 // Returns none unless the block is sound.
-pub fn Found.contents<E>(self, read_at: fn(Size, Size) -> List<u8> fails E) -> List<u8>? {
-  bytes = read_at(@position + label.size, block.header_size + @header.body_size)
+pub fn Found.contents(self) -> List<u8>? {
+  bytes = Packed.read(@position + label.size, block.header_size + @header.body_size)
   if block.read_header(bytes) != @header { return none }
 
   // Two bodies can have the same CRC-32C, as they do if each ends with its own.
@@ -83,3 +84,5 @@ pub fn Found.contents<E>(self, read_at: fn(Size, Size) -> List<u8> fails E) -> L
 
   (try block.unpack(bytes)).contents
 }
+
+pub fn Found.is_sound(self) -> Bool { @contents() is not none }

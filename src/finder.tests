@@ -1,26 +1,15 @@
 import crc
-import random
-import ./parts { packed_parts, read_from }
-
-fn noise(seed: Int, size: Size) -> List<u8> {
-  var rng = random.new(seed)
-  rng.bytes(size)
-}
+import ./parts { FakeFile, noise, packed_parts }
 
 // The first frame of each sound block.
 fn sound_in(file: [u8], given: Settings = Settings {}) -> List<Size> {
   var firsts = List<Size>()
-  _ = Finder { given, size: file.size }.first_where(
-    0,
-    (at, count) => read_from(file, at, count),
-    found => {
-      if found.contents((at, count) => read_from(file, at, count)) is not none {
-        firsts.push(found.label.first)
-      }
-
+  with Packed = FakeFile { bytes: file } {
+    _ = Finder { given }.first_where(0, found => {
+      if found.is_sound() { firsts.push(found.label.first) }
       false
-    },
-  )
+    })
+  }
 
   firsts
 }

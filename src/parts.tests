@@ -1,6 +1,8 @@
 // Packed files in parts, for tests that damage them.
+import random
 import ./archive { BlockFrames }
 import ./crew
+import ./finder { Packed }
 import ./settings { Settings }
 
 // The file's start, and then each block with its label.
@@ -17,7 +19,7 @@ pub fn packed_parts(
       block_frames,
       (edit bytes, kept, count, _) => {
         bytes.truncate(kept)
-        bytes.extend(read_from(input, done, count))
+        bytes.extend(input[done..].first_items(count))
         done += bytes.size - kept
         true
       },
@@ -30,6 +32,17 @@ pub fn packed_parts(
   [writes[0]] + writes[1..].chunks(2).map(pair => pair.join([]))
 }
 
-pub fn read_from(file: [u8], at: Size, count: Size) -> List<u8> {
-  copy file[min(at, file.size)..].first_items(count)
+pub fn noise(seed: Int, size: Size) -> List<u8> {
+  var rng = random.new(seed)
+  rng.bytes(size)
+}
+
+pub data FakeFile { bytes: [u8] }
+
+pub FakeFile is Packed {
+  fn size(self) -> Size { @bytes.size }
+
+  fn read(self, at: Size, count: Size) -> List<u8> {
+    copy @bytes[min(at, @bytes.size)..].first_items(count)
+  }
 }
