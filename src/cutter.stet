@@ -1,6 +1,7 @@
 // Cuts a stretch of frames out of a packed file, which may be damaged or unfinished elsewhere.
 import big { Nat }
 import io
+import system
 import ./archive { Damage }
 import ./finder { Finder, Found, Packed }
 import ./position { Position, Stretch }
@@ -25,15 +26,18 @@ pub type Cause = damaged | cut_short | other_recording
 pub data Loss { frame: Nat, cause: Cause, next: Int? }
 
 // The numbers have no commas, so that they can be given as positions.
-pub fn Loss.message(self) -> Text {
-  lost = match @cause {
-    :damaged => "frame {@frame} is in a damaged or missing block"
-    :cut_short => "it's cut short at frame {@frame}"
-    :other_recording => "frame {@frame} is from another recording than the frame before it"
-  }
+Loss is Shown {
+  fn text(self) -> LogLine {
+    frame = system.unquoted_line(@frame.decimal())
+    lost: LogLine = match @cause {
+      :damaged => "frame {frame} is in a damaged or missing block"
+      :cut_short => "it's cut short at frame {frame}"
+      :other_recording => "frame {frame} is from another recording than the frame before it"
+    }
 
-  next = @next else return "{lost}, and there's none after it that can be cut"
-  "{lost}, and the next frame that can be cut is {next}"
+    next = @next else return "{lost}, and there's none after it that can be cut"
+    "{lost}, and the next frame that can be cut is {next}"
+  }
 }
 
 // The blocks of a file that are from the same recording as `first`. `start` is where blocks begin.

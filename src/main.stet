@@ -8,8 +8,11 @@ import tasks
 import ./archive
 import ./block
 import ./crew
+import ./cutter
 import ./demo { Demo }
+import ./finder { Packed }
 import ./layout { Bits, Layout, Order }
+import ./position { Position }
 import ./settings { Rate, Settings }
 
 // Packs recordings of three-phase voltage and current without losing a sample. A recording is
@@ -23,6 +26,8 @@ type Command =
   | pack(recording: cli.FileOrDash, packed: cli.FileOrDash, Frames)  // pack a recording
   | unpack(packed: cli.FileOrDash, recording: cli.FileOrDash)  // restore a recording exactly
   | check(packed: cli.FileOrDash)  // test a packed file, and say how it was coded
+  // write a stretch of frames, even from a damaged or unfinished file
+  | cut(packed: cli.FileOrDash, recording: cli.FileOrDash, CutOptions)
   // make up a recording, with 12,800 frames a second
   | demo(recording: cli.FileOrDash, DemoOptions)
 
@@ -32,6 +37,12 @@ data Frames {
   // how many bytes come before the first frame, as in a WAV file. They're kept too
   header: Size = 0,
   rate: Rate?,  // the frames in a second, from 1 to 100000000
+}
+
+data CutOptions {
+  // the first frame, counted from 0, or a time such as 90s, 1.5s or 26:03:10. By default, the start
+  from: Position?,
+  to: Position?,  // where to stop, which isn't included. By default, the end
 }
 
 data DemoOptions {
@@ -45,11 +56,14 @@ Frames is cli.Cli {
   bits as "--bits N", order as "--order", header as "--header BYTES", rate as "--rate N"
 }
 
+CutOptions is cli.Cli { from as "--from A", to as "--to B" }
+
 DemoOptions is cli.Cli { bits as "--bits N", seconds as "--seconds N" }
 
 table Refusal | message: LogLine {
   same_file   | "the output is the same file as the input"
   exists      | "the output already exists. Use --force to replace it"
+  not_regular | "cut needs a named regular file to cut from"
 }
 
 // A named input, or else standard input. The name is only opened once, since it may soon lead to
@@ -291,6 +305,30 @@ fn check(path: Path?) {
   io.write_stdout(summary.report())
 }
 
+// A live recording may grow meanwhile, so it's only read up to the size that it had at the start.
+unique type Opened { file: io.File, size: Size }
+
+Opened is Packed {
+  fn size(self) -> Size { @size }
+
+  fn read(self, at: Size, count: Size) -> List<u8> {
+    if at >= @size { return [] }
+    @file.read_exact(at, min(count, @size - at)) else fail @file.error(:busy)
+  }
+}
+
+fn cut(path: Path?, output: Path?, force: Bool, options: CutOptions) {
+  // Opening a named pipe would wait for its writer.
+  name = path else fail Refusal.not_regular
+  if io.stat(name) is some(stat) and stat.kind != :file { fail Refusal.not_regular }
+  check_apart(name, output)
+  file = io.open(name)
+  size = file.size()
+  with Packed = Opened { file, size } {
+    save(output, force, write => cutter.cut(options.from, options.to, write))
+  }
+}
+
 fn write_demo(output: Path?, force: Bool, options: DemoOptions) {
   recorder = Demo { layout: Layout { bits: options.bits } }
   save(output, force, write => {
@@ -305,6 +343,7 @@ fn run(options: Options) {
     :pack(input, output, frames) => pack(input.path(), output.path(), options.force, frames)
     :unpack(input, output) => unpack(input.path(), output.path(), options.force)
     :check(input) => check(input.path())
+    :cut(input, output, ends) => cut(input.path(), output.path(), options.force, ends)
     :demo(output, demo_options) => write_demo(output.path(), options.force, demo_options)
   }
 }
@@ -315,6 +354,9 @@ fn main() -> u8 {
     return match e {
       archive.Damage(damage) => io.report(1, "mwp: can't unpack the input: {damage}")
       Refusal(refusal) => io.report(2, "mwp: {refusal.message}")
+      cutter.Loss(loss) => io.report(1, "mwp: can't cut the input: {loss}")
+      cutter.Refusal(refusal) => io.report(2, "mwp: can't cut the input: {refusal}")
+      position.Problem(problem) => io.report(2, "mwp: {problem.message}")
       io.Error(error) => io.report(3, "mwp: {error}")
     }
   }

@@ -145,7 +145,7 @@ test "so does one in version 2" with scenarios {
 test "a file is only replaced by force, and never by its own packing" with scenarios {
   with_tool(() => {
     exists = "mwp: the output already exists. Use --force to replace it\n"
-    for command in ["pack packed in", "unpack packed in", "demo in"] {
+    for command in ["pack packed in", "unpack packed in", "cut packed in", "demo in"] {
       expect run_command(command) == CommandResult { exit_code: 2, stderr: exists }
     }
 
@@ -168,7 +168,8 @@ test "a missing file and a wrong option have their own exit codes" with scenario
 
 test "after a kill, a power loss or a disk fault, the output is the old one or the new one"
     with scenarios {
-  command = each("pack -f in other", "pack -f - other", "unpack -f packed other")
+  command =
+    each("pack -f in other", "pack -f - other", "unpack -f packed other", "cut -f packed other")
   with_tool(() => check_all_or_nothing(command, input: recording))
 }
 
@@ -245,7 +246,7 @@ test "a live recording is on the disk once its input has ended" with scenarios {
 }
 
 test "no other run takes a live recording's name" with scenarios {
-  command = each("pack - day", "pack in day", "unpack packed day", "demo day")
+  command = each("pack - day", "pack in day", "unpack packed day", "cut packed day", "demo day")
   with_tool(() => {
     process = start_live("- day", "")
     expect run_command(command).exit_code == 2
@@ -382,6 +383,7 @@ table Concurrent | arguments: Str {
   unpack         | "unpack -f packed out"
   repack         | "pack -f other packed"
   check          | "check packed"
+  cut            | "cut -f --from 3 packed out"
 }
 
 test "two commands at once act as if one ran after the other" with scenarios {
@@ -391,12 +393,110 @@ test "two commands at once act as if one ran after the other" with scenarios {
 
 // Both sizes are too large for the system's own files, so they're read straight into a block.
 test "an input that's replaced during a run is read whole, as it was or as it is" with scenarios {
-  command = each("pack in out", "unpack in out", "check in")
+  command = each("pack in out", "unpack in out", "check in", "cut in out")
   (before, after) = each((100, 200), (200, 100))
   var rng = random.new(1)
   (first, second) = (rng.bytes(largest_page + before), rng.bytes(largest_page + after))
   with_tool(() => {
     expect run_command("pack -f - in", input: first) == CommandResult {}
     check_concurrent(command, "pack -f - in", second_input: second)
+  })
+}
+
+// Each of these lines is a 24-bit frame.
+fn lines(from: Int, to: Int) -> Text {
+  List.filled_by(to - from, at => "frame {from + at} of ten...\n").join("")
+}
+
+fn with_ten_frames(scene: fn()) {
+  with_tool(() => {
+    write_file("day.raw", "BENCH 7\n{lines(0, 10)}fra")
+    expect run_command("pack --bits 24 --header 8 --rate 100 day.raw day") == CommandResult {}
+    scene()
+  })
+}
+
+test "a stretch is cut by frames or by time" with scenarios {
+  with_ten_frames(() => {
+    for (stretch, from, to) in [
+      ("--from 2 --to 5", 2, 5),
+      ("--from 0.012s --to 0:00:00.07", 2, 7),
+      ("--from 8", 8, 10),
+      ("--to 0.1s", 0, 10),
+      ("--from 10", 10, 10),
+      ("--from 4 --to 0.04s", 4, 4),
+    ] {
+      expect run_command("cut {stretch} day -") == CommandResult { stdout: lines(from, to) }
+      expect run_command("cut --force {stretch} day other") == CommandResult {}
+      expect contents("other") == lines(from, to).bytes
+    }
+  })
+}
+
+test "a cut that's refused writes nothing, and says why" with scenarios {
+  with_ten_frames(() => {
+    expect run_command("pack - plain", input: "frame 00000\nframe 00001\n") == CommandResult {}
+    write_file("old1", old_file)
+    write_file("old2", version2)
+    for (arguments, reason) in [
+      ("--from 1.5 day", "--from must be a frame number"),
+      ("--to 0:60:00 day", "--to must be a frame number"),
+      ("--from 5 --to 4 day", "--from is after --to"),
+      ("--to 1s plain", "--rate"),
+      ("--from 8 --to 0.101s day", "has 10 frames"),
+      ("--from 11 day", "has 10 frames"),
+      ("--from 11 --to 11 day", "has 10 frames"),
+      ("--to {"9".repeat(40)} day", "has 10 frames"),
+      ("--to 1 old1", "pack it again"),
+      ("--to 1 old2", "pack it again"),
+      ("-", "named regular file"),
+      (".", "named regular file"),
+    ] {
+      for output in ["-", "out"] {
+        result = run_command("cut {arguments} {output}")
+        expect result.exit_code == 2 and result.stdout == "" and result.stderr.contains(reason)
+      }
+    }
+
+    expect run_command("cut missing out").exit_code == 3 and read_file_bytes("out") is none
+    expect run_command("cut --force day ./day").exit_code == 2
+  })
+}
+
+test "a stretch that's damaged leaves a named output as it was" with scenarios {
+  with_ten_frames(() => {
+    var damaged = contents("day")
+    damaged[160] ^= 1
+    write_file("day", damaged)
+    message = "mwp: can't cut the input: frame 3 is in a damaged or missing block, "
+      + "and there's none after it that can be cut\n"
+    for output in ["-", "out", "--force other"] {
+      expect run_command("cut --from 3 day {output}")
+        == CommandResult { exit_code: 1, stderr: message }
+    }
+
+    expect read_file_bytes("out") is none and contents("other") == "a\nb\n".bytes
+    expect run_command("cut --from 11 day -").exit_code == 2
+  })
+}
+
+test "a live recording is cut as far as its whole blocks go" with scenarios {
+  short_at = "mwp: can't cut the input: it's cut short at frame"
+  nothing = "and there's none after it that can be cut\n"
+  with_tool(() => {
+    process = start_live("- day", live_text)
+    for from in ["0", "9".repeat(30)] {
+      expect run_command("cut --from {from} day -")
+        == CommandResult { exit_code: 1, stderr: "{short_at} {from}, {nothing}" }
+    }
+
+    process.signal(:int)
+    expect process.wait_for_exit(1s) == 130
+    frame = "Monday 1000 "
+    expect run_command("cut --to 1 day -") == CommandResult { stdout: frame }
+    for stretch in ["--to 2", "--from 0"] {
+      expect run_command("cut {stretch} day -")
+        == CommandResult { exit_code: 1, stdout: frame, stderr: "{short_at} 1, {nothing}" }
+    }
   })
 }
