@@ -1,7 +1,8 @@
 // A block of a packed file, which can be checked and unpacked without any other. Its numbers are
 // little-endian:
 //
-//   1 byte    its kind: 0 if it's stored as it was, 1 if it's coded, and 2 for the file's last
+//   1 byte    its kind: 0 if it's stored as it was, 1 if it's coded, 2 for the file's last, and 3
+//             if it's masked, which is stored with 1 added to each byte
 //   8 bytes   its link, which ties it to the blocks before it, as archive.stet says
 //   4 bytes   the size of its contents
 //   4 bytes   the size of its body, which is never larger
@@ -23,7 +24,7 @@ pub const marker: [u8; 4] = [0xb7, 'M', 'W', 0x9c]
 pub const most_frames = 1 << 18
 pub const most_contents = most_frames * Layout { bits: 32 }.frame_size()
 
-type Kind = stored | coded | last
+type Kind = stored | coded | last | masked
 
 pub data Header { kind: Kind, link: u64, size: Size, body_size: Size }
 
@@ -40,7 +41,7 @@ pub fn read_header(bytes: [u8]) -> Header? {
   kind = try Kind.all.get(bytes[0])
   (size, body_size) = (bytes.load_le32(9), bytes.load_le32(13))
   is_possible = match kind {
-    :stored => body_size == size
+    :stored | :masked => body_size == size
     :coded => body_size < size
     :last => body_size == 0 and size == 0
   }
@@ -148,13 +149,25 @@ fn finish(take proposed: List<u8>, offset: Size, contents: [u8]) -> List<u8> {
     is_coded = false
   }
 
+  var kind: Kind = :coded
   if not is_coded {
     bytes.truncate(header_size)
     bytes.extend(contents)
+
+    // The contents may be a packed file, whose blocks a search for labels mustn't find.
+    kind = if contents.contains(marker) { :masked } else { :stored }
+    if kind is :masked { add_to_each(edit bytes[header_size..], 1) }
   }
 
-  seal(edit bytes, if is_coded { :coded } else { :stored }, contents)
+  seal(edit bytes, kind, contents)
   bytes
+}
+
+// Flipping bits wouldn't do for a mask, as a file that's packed once more would flip them back.
+fn add_to_each(edit bytes: [u8], amount: u8) {
+  claim every at in 0..bytes.size { bytes[at] == (old bytes)[at] +% amount }
+
+  for edit byte in bytes { byte = byte +% amount }
 }
 
 pub data Unpacked { contents: List<u8>, tally: Tally = Tally {} }
@@ -181,6 +194,7 @@ pub fn unpack(bytes: [u8], take spare: List<u8> = []) -> Unpacked? {
     tally = coder.decode(body, header.size, edit contents) catch _ { return none }
   } else {
     contents.extend(body)
+    if header.kind is :masked { add_to_each(edit contents, 255) }
   }
 
   if crc.crc32c(0, contents) != bytes.load_le32(17) { return none }

@@ -15,6 +15,13 @@ test "a waveform is coded, and noise is stored" {
   expect read_header(pack(Layout {}, 0, rng.bytes(1_200)))?.kind == :stored
 }
 
+test "stored contents that have the marker in them are masked" {
+  contents = concat([[0, 255], marker])
+  bytes = pack(Layout {}, 0, contents)
+  expect bytes[0] == 3 and bytes[25..] == [1, 0, 0xb8, 'N', 'X', 0x9d]
+  expect unpack(bytes)?.contents == contents
+}
+
 test "any bytes unpack as they were" (layout: Layout, offset: Size, contents: List<u8>) {
   expect unpack(pack(layout, offset, contents))?.contents == contents
   expect Log.line never called

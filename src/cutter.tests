@@ -214,3 +214,14 @@ test "nor is the end of a shorter one taken for a stopped recording's" {
     expect cut_from(file, 0, to) == (frames, lost(6, :cut_short, none))
   }
 }
+
+// Such bytes look like noise, so they're stored, labels and all.
+test "the blocks of a packed file that was packed again aren't taken for the outer file's" {
+  var input = noise(1, 24)
+  for _ in 0..each(1, 2, 3) { input = packed_parts(input, 100).join([]) }
+  input.extend(noise(2, 2_400 - input.size))
+  var parts = packed_parts(input, 100)
+  parts[1][0] ^= 1
+  expect cut_from(parts.join([]), 0, 1) == ([], lost(0, :damaged, 100))
+  expect cut_from(parts.join([]), 100, none) == (copy input[1_200..], :done)
+}
