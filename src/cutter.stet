@@ -145,7 +145,7 @@ pub fn cut<E>(from: Position?, to: Position?, write: fn([u8]) fails E) {
   recording = Recording.open()
   stretch = Stretch(from, to, recording.finder.given.rate)
   (first, end) = (index_of(stretch.from), stretch.to.map(frame => index_of(frame)))
-  near = recording.start
+  near = recording.first.map(found => recording.finder.approach(found, first)) else recording.start
   is_reached = recording.find(near, found => found.end() >= (end else first)) is not none
   if not is_reached and recording.frame_count() is some(count) { fail Refusal.beyond_end(count) }
 

@@ -88,6 +88,31 @@ test "any change to the start is damage, even one that makes the file look older
   }
 }
 
+type CountedFile { bytes: List<u8>, bytes_read: Size = 0 }
+
+CountedFile is Packed {
+  fn size(self) -> Size { @bytes.size }
+
+  fn read(edit self, at: Size, count: Size) -> List<u8> {
+    @bytes_read += count
+    copy @bytes[min(at, @bytes.size)..].first_items(count)
+  }
+}
+
+// A day has about as many blocks, and even its silent ones are 30 times as large.
+test "a short stretch of a long file is cut by reading under 1% of it" {
+  input = noise(1, 12 * 20 * 4_000)
+  file = packed_parts(input, 20).join([])
+  for from in [0, 19, 29_999, 40_001, 79_998] {
+    var counted = CountedFile { bytes: file }, out = List<u8>()
+    with Packed = edit counted {
+      cut(at_frame(from), at_frame(from + 2), bytes => out.extend(bytes))
+    }
+
+    expect out == input[12 * from..12 * (from + 2)] and 100 * counted.bytes_read < file.size
+  }
+}
+
 // Positions are taken modulo the file's size. A `copied` or `foreign` stretch is inserted, from the
 // sound file or from another recording's.
 type Mishap =

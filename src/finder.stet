@@ -37,10 +37,11 @@ fn Finder.parse(self, position: Size, bytes: [u8]) -> Found? {
   Found { position, label: its_label, header }
 }
 
-// Returns the first block that starts from `from` on. It reads little if that's near.
-fn Finder.scan(self, from: Size) -> Found? {
+// Returns the first block that starts from `from` on, and gives up once it has passed `until`. It
+// reads little if there's one near.
+fn Finder.scan(self, from: Size, until: Size) -> Found? {
   var start = from, count: Size = 1
-  while start < Packed.size() {
+  while start < until {
     // That's the whole head of any block that starts in the next `count` bytes.
     bytes = Packed.read(start, count + head_size - 1)
     var at: Size = 0
@@ -62,14 +63,41 @@ fn Finder.scan(self, from: Size) -> Found? {
 fn Finder.after(self, found: Found) -> Found? {
   position = found.next_position()
   next = @parse(position, Packed.read(position, head_size))
-  if next?.label.previous == found.header.link { next } else { @scan(found.position + 1) }
+  if next?.label.previous == found.header.link { return next }
+  @scan(found.position + 1, Packed.size())
 }
 
 // Offers each block that starts from `from` on, in the file's order, until one is accepted.
 pub fn Finder.first_where(self, from: Size, accepts: fn(Found) -> Bool fails io.Error) -> Found? {
-  var next = @scan(from)
+  var next = @scan(from, Packed.size())
   while next is some(found) and not accepts(found) { next = @after(found) }
   next
+}
+
+// Returns a position to look for a frame from: that of `first`, or of a later block of its
+// recording. It's only a guess, since blocks may be out of order.
+pub fn Finder.approach(self, first: Found, frame: Int) -> Size {
+  var low = first, high = Packed.size()
+  while low.next_position() < high and low.is_far_from(frame) {
+    middle = (low.next_position() + high) / 2
+    found = @scan(middle, high)
+    if found is some(later)
+        and later.label.recording == first.label.recording
+        and later.label.first <= frame {
+      low = later
+    } else {
+      high = middle
+    }
+  }
+
+  low.position
+}
+
+// Halving the distance may read a whole block, where stepping over one only reads its head. But
+// each step may cost a disk a seek.
+fn Found.is_far_from(self, frame: Int) -> Bool {
+  most_steps = min(@header.body_size / head_size, 512)
+  @label.count > 0 and (frame - @label.first) / @label.count > most_steps
 }
 
 // Returns none unless the block is sound.
