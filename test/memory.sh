@@ -28,12 +28,13 @@ for length in short:5 long:35; do
   [ "$(cksum < restored)" = "$sum" ]
   [ "$(measured unpack-pipe unpack packed - | { sleep 1; cksum; })" = "$sum" ]
   measured check check packed > /dev/null
+  [ "$(measured cut cut packed - | cksum)" = "$sum" ]
   rm piped packed restored
 done
 
 # These are in KB. How the threads take turns can make a difference of two or three blocks, of 3 MB
 # each. Keeping even the packed blocks would take 38 MB more.
-for way in pack-pipe pack-file unpack-file unpack-pipe check; do
+for way in pack-pipe pack-file unpack-file unpack-pipe check cut; do
   short=$(cat "$way.short") long=$(cat "$way.long")
   echo "$way: $short KB, and then $long KB"
   [ "$long" -le $((short + 10000)) ]

@@ -24,6 +24,7 @@ for input in file hard soft '- < file' '/dev/stdin < file'; do
   for output in file hard soft '- >> file' '- 1<> hard' '/dev/stdout >> file'; do
     expect 2 recording "pack $input $output"
     expect 2 packed "unpack $input $output"
+    expect 2 packed "cut $input $output"
   done
 
   expect 2 packed "check $input >> file"
