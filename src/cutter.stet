@@ -113,6 +113,19 @@ fn continues(found: Found, frame: Int, to: Int?) -> Bool {
   found.label.first <= frame < found.end()
 }
 
+// Writes a block's frames from `from` up to `until`.
+fn write_part<E>(
+  found: Found,
+  contents: [u8],
+  from: Int,
+  until: Int,
+  frame_size: Size,
+  write: fn([u8]) fails E,
+) {
+  first = found.label.first
+  write(contents[(from - first) * frame_size..(until - first) * frame_size])
+}
+
 // Writes from `from` on, in order. Returns the first frame that's lost, if there is one.
 fn Recording.write_frames<E>(
   self,
@@ -121,20 +134,67 @@ fn Recording.write_frames<E>(
   near: Size,
   write: fn([u8]) fails E,
 ) -> Int? {
-  frame_size = @finder.given.layout.frame_size()
+  require from <= (to else from)
+
+  // Each part is within the stretch, and within a block of the recording.
+  claim before write_part(found, _, start, until, _, _) {
+    found.label.first <= start < until <= found.label.first + found.label.count
+      and until <= (to else until)
+      and found.label.recording == @first?.label.recording
+  }
+
+  // Its bytes are that block's, which has just been found sound.
+  claim before write_part(found, contents, _, _, _, _) {
+    last Found.contents(unpacked) returned sound and unpacked == found and sound == contents
+  }
+
+  // It starts where the part before it ended, in the block that was packed after that one's.
+  claim before write_part(found, _, start, _, _, _) {
+    if write_part.calls.size == 0 {
+      start == from
+    } else {
+      last write_part(earlier, _, _, until, _, _) returned _
+        and start == until
+        and found.label.previous == earlier.header.link
+    }
+  }
+
+  // The parts reach the stretch's end, or else the frame that's said to be lost.
+  claim if succeeds and (result else to) is some(end) {
+    if write_part.calls.size == 0 {
+      end == from
+    } else {
+      last write_part(_, _, _, until, _, _) returned _ and end == until
+    }
+  }
+
   var frame = from, before: Found? = none
   while to != frame {
+    invariant frame <= (to else frame)
+    invariant if write_part.calls.size == 0 {
+      frame == from
+    } else {
+      last write_part(earlier, _, _, until, _, _) returned _
+        and frame == until
+        and before == earlier
+    }
+
     var contents: List<u8>? = none
     found = @find(before?.next_position() else near, each => {
-      if follows(each, before) and continues(each, frame, to) { contents = each.contents() }
+      contents = if follows(each, before) and continues(each, frame, to) {
+        each.contents()
+      } else {
+        none
+      }
+
       contents is not none
     }) else return frame
 
     if found.header.is_last() { break }
     frames = contents else panic("the block was accepted for its contents")
-    (first, end) = (found.label.first, min(found.end(), to else found.end()))
-    write(frames[(frame - first) * frame_size..(end - first) * frame_size])
-    (frame, before) = (end, found)
+    until = min(found.end(), to else found.end())
+    write_part(found, frames, frame, until, @finder.given.layout.frame_size(), write)
+    (frame, before) = (until, found)
   }
 
   none

@@ -70,8 +70,12 @@ fn Finder.after(self, found: Found) -> Found? {
 // Offers each block that starts from `from` on, in the file's order, until one is accepted.
 pub fn Finder.first_where(self, from: Size, accepts: fn(Found) -> Bool fails io.Error) -> Found? {
   var next = @scan(from, Packed.size())
-  while next is some(found) and not accepts(found) { next = @after(found) }
-  next
+  while next is some(found) {
+    if accepts(found) { return found }
+    next = @after(found)
+  }
+
+  none
 }
 
 // Returns a position to look for a frame from: that of `first`, or of a later block of its
