@@ -7,18 +7,21 @@ library of eight shapes or a neighboring phase, whichever takes the fewest bits.
     stet build -o tmp/mwp
 
     tmp/mwp demo tmp/lab.raw                  # make up a minute's recording
-    tmp/mwp pack tmp/lab.raw tmp/lab.mwp
+    tmp/mwp pack --rate 12800 tmp/lab.raw tmp/lab.mwp
     tmp/mwp check tmp/lab.mwp                 # test it, and say how it was coded
     tmp/mwp unpack tmp/lab.mwp - | cmp - tmp/lab.raw
+    tmp/mwp cut --from 6.5s --to 8s tmp/lab.mwp tmp/dip.raw
 
-A recording is frames of six signed little-endian samples. You don't give the sample rate or the
-mains frequency. These options of `pack` describe the frames, and a wrong one only costs space.
+A recording is frames of six signed little-endian samples. You don't give the mains frequency.
+These options of `pack` describe the frames. The file keeps them, and `check` prints them. A wrong
+one never spoils the recording, but it costs space, and `cut` counts frames and time by them.
 
 | Option | Meaning |
 |-|-|
 | `--bits N` | A sample has 16 (the default), 24 or 32 bits |
 | `--order paired` | The channels are Va Ia Vb Ib Vc Ic, and not Va Vb Vc Ia Ib Ic |
 | `--header BYTES` | That many bytes come before the first frame, as in a WAV file. They're kept too |
+| `--rate N` | There are N frames a second, from 1 to 100,000,000. Only `cut` needs it, for times |
 
 A file named `-` is standard input or output. An existing file is only replaced with `--force`. The
 exit code is 1 for a damaged packed file, 2 for a wrong command line or a refusal to replace a file,
@@ -29,6 +32,35 @@ exactly one of their recordings. What `unpack FILE -` writes before that is the 
 recording. This guards against mishaps, and not forgery. **Files in version 1 of the format, whose
 fourth byte is 1, still open, but lack this protection.** To give it to one, unpack it and pack it
 again.
+
+## Cutting a stretch
+
+    mwp cut [--from A] [--to B] PACKED RECORDING
+
+That writes the frames from A up to but not including B, without the header bytes or a final partial
+frame. A defaults to the start, and B to the end. A position is a frame number, counted from 0, or a
+time since frame 0: `90s`, `1.5s`, `26:03:10` or `0:00:01.25`. A time means the first frame at or
+after it.
+
+PACKED has to be a named regular file. The exit code is 2, and nothing is written, if it isn't, or
+for a malformed position, A after B, a time in a file with no rate, or a position beyond the end of
+a complete recording. It's also 2 for a file in version 1 or 2 of the format: unpack that, and pack
+it again.
+
+`cut` vouches only for its stretch. Damage to other blocks doesn't stop it, unless it's in the
+file's first 22 bytes. If the stretch has a damaged or missing block, the exit code is 1, and
+standard output gets the frames before it. The message says where to cut to rescue either side:
+
+    mwp: can't cut the input: frame 262144 is in a damaged or missing block, and the next frame
+    that can be cut is 524288
+
+A live recording can be cut as far as its whole blocks go, even while it grows. A stretch that goes
+further, or has no `--to`, is cut short, with exit code 1.
+
+A stretch never joins two recordings. A block counts as damaged if it's from another recording than
+the file's first sound block of frames. **If two recordings are the same through their first block
+of frames, a stretch that's wholly from the other may pass.** That can happen if both have the same
+options and header, and begin with 262,144 frames of silence.
 
 ## Live recordings
 
@@ -47,10 +79,10 @@ Only the end of the input makes the file complete. Any other is refused as cut s
 **A live recording is safer under a new name.** With `--force`, an existing file is replaced only by
 a complete one, so a run that's stopped leaves the old file and not the new recording.
 
-A regular file's packing, and the output of `unpack` and `demo`, appear only once complete. `mwp` may
-not edit the output's folder, so it can't keep their names for them. **If two such runs end together
-on one name, both can exit with 0, even without `--force`, and only one's output is kept.** One that's
-just ending can likewise replace a live recording that's just starting.
+A regular file's packing, and the output of `unpack`, `cut` and `demo`, appear only once complete.
+`mwp` may not edit the output's folder, so it can't keep their names for them. **If two such runs
+end together on one name, both can exit with 0, even without `--force`, and only one's output is
+kept.** One that's just ending can likewise replace a live recording that's just starting.
 
 ## Size and speed
 
@@ -66,6 +98,10 @@ core needs room for another block.
 | 16 bits | 553 MB | 1.1 s, in 26 MB | 0.2 s, in 27 MB |
 | 24 bits | 829 MB | 1.4 s, in 38 MB | 0.3 s, in 41 MB |
 
+Cutting two seconds from a day at 12,800 frames a second reads under 3 MB of its 2.7 GB, and takes
+about 0.01 s. A cut always reads the first block of frames as well as its own, so below about 1,000
+frames a second, it reads more than 1% of a day.
+
 ## How sure it is
 
 **Proved, of a block.**
@@ -74,7 +110,8 @@ core needs room for another block.
   and stores the block as it was. Linking the block to those before it doesn't change its contents.
 - No bytes can make unpacking a block panic or hang, even if their checksums are good. It never
   gives contents that don't match the block's checksum of the original.
-- A block grows by at most 25 bytes, and a block's header that asks for more than 6 MiB is refused.
+- A block grows by at most 25 bytes, besides its label of 36, and a block's header that asks for
+  more than 6 MiB is refused.
 
 **Proved, of one channel's cycle.**
 - If both ends agree before it, the unpacker gets its exact samples, and they agree after it, down
@@ -93,7 +130,18 @@ core needs room for another block.
 **Proved, of a live recording.**
 - Once its file is open, `pack` only adds to it and syncs it. It never removes or replaces a file.
 
+**Proved, of a cut.**
+- A time becomes the first frame at or after it. Reading the time from its text is only tested.
+- The settings and a block's label read back as they were written.
+- Going by the blocks' labels, the parts that it writes start at A, have no gap or overlap, and stop
+  at B, or else at the frame that it says is lost. Each comes from a block that it has just checked,
+  which is labeled with the one recording and with the link of the block before.
+
 **Only tested.**
+- That labels are true, and damaged or foreign blocks fail that check; that the right bytes are
+  taken from a block; that a cut with no `--to` goes to the end; that every sound block is found;
+  the next frame that can be cut; and how much is read. Every stretch of generated, damaged files is
+  compared with a plain model's.
 - That a whole block passes `pack`'s check, and so is packed and not just stored. The proofs stop
   short of taking frames apart and joining them, a block's first bits, and the cycles' lengths and
   order.
@@ -107,7 +155,7 @@ core needs room for another block.
   libraries after every cycle of generated recordings; the tracking; that blocks are split and
   joined in order, however the threads take turns; that damaged, shortened, reordered or mixed files
   are refused without a crash; that the input is never written to; the speed; and that memory stays
-  flat, for packing and for both ways of unpacking.
+  flat, for packing, cutting and both ways of unpacking.
 - That a kill or a power cut leaves the old output or the new one, unless it's a live recording under
   a new name. That such a recording gets its name to itself, that its finished blocks are written
   when the input stalls or fails, and that a signal keeps every byte that was read and leaves the
@@ -118,15 +166,16 @@ All of the test recordings are synthetic.
 ## The source
 
 The format is described at the top of each module that writes part of it. From the outside in, those
-are `archive`, `block`, `coder`, `plan` and `rice`. Predictions come from `model`, which uses `shape`,
-`library` and `adjustment`. Only the packer runs `tracker`, which finds the cycles, and `search`,
-which tries every source with the help of `fit` and `levels`. The hot loops work on `rows` of 16
-numbers, and `crew` gives blocks to other threads. `src/plain.tests` has the plain decoder, which is
-the easiest way to read the format.
+are `archive`, `settings`, `label`, `block`, `coder`, `plan` and `rice`. Predictions come from
+`model`, which uses `shape`, `library` and `adjustment`. Only the packer runs `tracker`, which finds
+the cycles, and `search`, which tries every source with the help of `fit` and `levels`. The hot
+loops work on `rows` of 16 numbers, and `crew` gives blocks to other threads. `src/plain.tests` has
+the plain decoder, which is the easiest way to read the format. `cutter` cuts, with the help of
+`position` and of `finder`, which finds blocks by their labels.
 
 `stet doc FILE --code` prints a module without its proofs, and the longer lemmas are in
 `src/proofs/`. The main claims are on `block.pack`, `block.unpack`, `coder.stay_in_step`,
-`Search.code` and `rice.smaller_errors_are_no_longer`.
+`Search.code`, `Recording.write_frames` and `rice.smaller_errors_are_no_longer`.
 
-The ordinary tests leave out `slow/long.sh`, which is a run of many hours' data, and `slow/time.sh`,
-which takes the times above.
+The ordinary tests leave out `slow/long.sh`, which is a run of many hours' data, `slow/day.sh`,
+which cuts from a whole day, and `slow/time.sh`, which takes the times above.
