@@ -2,10 +2,10 @@
 
 ## Open questions about the spec
 - Should blocks be shorter at low rates? `cut` reads the first block of frames and the one or two
-  that hold its two seconds, and a block has 262,144 frames. That's under 1% of a day's file only if
-  the day has well over 300 blocks, which takes about 1,000 frames a second, and if those three
-  aren't far larger than the rest, as they could be in a day that's nearly all silence. I kept the
-  blocks as they are, since `pack` has to keep its rules and its sizes.
+  that hold its two seconds, and a block has 262,144 frames. That can be over 1% of a day's file
+  below about 1,000 frames a second, or 2,500 if the day is silent. So it can if those three blocks
+  are far larger than the rest. I kept the blocks as they are, since `pack` has to keep its rules
+  and its sizes.
 
 ## Rules that must always hold
 1. I get back every sample that I packed, exactly, through dips, spikes and complete outages.

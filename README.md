@@ -100,7 +100,7 @@ core needs room for another block.
 
 Cutting two seconds from a day at 12,800 frames a second reads under 3 MB of its 2.7 GB, and takes
 about 0.01 s. A cut always reads the first block of frames as well as its own, so below about 1,000
-frames a second, it reads more than 1% of a day.
+frames a second, it can read more than 1% of a day. For a silent day, that's below about 2,500.
 
 ## How sure it is
 

@@ -70,6 +70,12 @@ fn Recording.find(self, near: Size, accepts: fn(Found) -> Bool fails io.Error) -
   @finder.first_where(@start, each => each.label.recording == own and accepts(each))
 }
 
+// Where to look for a frame, and for those after it.
+fn Recording.near(self, frame: Int) -> Size {
+  guess = @finder.approach(@first else return @start, frame)
+  @find(guess, found => found.end() >= frame)?.position else guess
+}
+
 // Returns none unless the recording is complete.
 fn Recording.frame_count(self) -> Int? {
   count = (try @find(@start, found => found.header.is_last())).end()
@@ -205,7 +211,7 @@ pub fn cut<E>(from: Position?, to: Position?, write: fn([u8]) fails E) {
   recording = Recording.open()
   stretch = Stretch(from, to, recording.finder.given.rate)
   (first, end) = (index_of(stretch.from), stretch.to.map(frame => index_of(frame)))
-  near = recording.first.map(found => recording.finder.approach(found, first)) else recording.start
+  near = recording.near(first)
   is_reached = recording.find(near, found => found.end() >= (end else first)) is not none
   if not is_reached and recording.frame_count() is some(count) { fail Refusal.beyond_end(count) }
 

@@ -52,7 +52,7 @@ fn Finder.scan(self, from: Size, until: Size) -> Found? {
     }
 
     start += count
-    count = min(2 * count + head_size, largest_chunk)
+    count = min(count + count / 4 + head_size, largest_chunk)
   }
 
   none
