@@ -1,4 +1,3 @@
-import arrays
 import crc
 import random
 import system { FakeLog }
@@ -266,7 +265,8 @@ test "wherever packing is stopped, the file has every byte that was read, and no
 
 test "blocks that are lost, repeated or swapped are refused" {
   whole = file_of(each(1, 2, 3), blocks)
-  [a, b, c, last] = arrays.map([0, 1, 2, 3], index => block_start(index, whole))
+  (a, b) = (block_start(0, whole), block_start(1, whole))
+  (c, last) = (block_start(2, whole), block_start(3, whole))
   expect unpacked(whole[..b] + whole[c..]).1 == :bad_block(b)
   expect unpacked(whole[..c] + whole[last..]).1 == :bad_block(c)
   expect unpacked(whole[..b] + whole[a..]).1 == :bad_block(b)
