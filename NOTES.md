@@ -1,11 +1,12 @@
 # Notes
 
 ## Open questions about the spec
-- Should blocks be shorter at low rates? `cut` reads the first block of frames and the one or two
-  that hold its two seconds, and a block has 262,144 frames. That can be over 1% of a day's file
-  below about 1,000 frames a second, or 2,500 if the day is silent. So it can if those three blocks
-  are far larger than the rest. I kept the blocks as they are, since `pack` has to keep its rules
-  and its sizes.
+- Should `--remove` work if PACKED is `-`, a pipe or a device? The ticket only rules out `-` as
+  RECORDING. But `pack` can't know that such an output was kept, so removing could cost the only
+  copy, against rules 1 and 10. I refuse it, with exit code 2 and nothing written.
+- Should a recording that's still being written be packed at all under `--remove`? The ticket says
+  to pack as today, so it's packed as far as it went, and stays, with exit code 3. The next night's
+  run then needs `--force`. Refusing at the start would spare that.
 
 ## Rules that must always hold
 1. I get back every sample that I packed, exactly, through dips, spikes and complete outages.
@@ -22,6 +23,9 @@
    whatever has happened to the file. It never joins frames from two recordings.
 9. When I cut, damage costs me only the blocks that it touches, unless it's in the file's first 64
    bytes.
+10. With `--remove`, exit code 0 means that all of the recording is packed and on the disk, and that
+    its name is gone. If it's left in place, the exit code isn't 0.
+11. The packed bytes are the same with and without `--remove`, and no other run removes its input.
 
 ## Other rules
 - A recording is frames of six signed little-endian samples, of 16, 24 or 32 bits: three voltages and
@@ -69,7 +73,7 @@
   standard stream that's redirected to it.
 - Without `--force`, the name of an output that only appears once it's complete is checked before
   the work and again after it. A file that appears after that, while the output is being synced to
-  disk, is replaced.
+  disk, is replaced, except under `--remove`.
 - On one machine, the same recording and options give the same packed bytes. Another kind of machine
   may give others, since the packer's search uses floats. Unpacking uses only integers.
 - `check` gives a file's options on its last line, as they'd be typed. Older files have no such line.
@@ -88,3 +92,11 @@
 - Where a stretch meets a recording that's the same through the first block of frames, `cut` can't
   tell which side is mine. It stops there, says so, and gives that frame as the next that can be cut.
 - A file that's still growing is cut as it was when the cut began.
+- `--remove` refuses a RECORDING that's a named pipe, a device or a name such as /dev/stdin. A folder
+  is a file that can't be read or written, so that exits with 3.
+- Under `--remove`, a change of the recording's mode, owner or links counts as a change, and so does
+  its removal by someone else. A read-only recording is removed like any other.
+- If PACKED was free when `--remove` began, a file that takes the name meanwhile is never replaced.
+  The exit code is then 2, or 3 with `--force`.
+- If the removal can't be synced, the exit code is 3, though the name may be gone.
+- A signal ends `pack --remove` as it ends any packing of a regular file, with no message.
