@@ -2,6 +2,7 @@
 import cli
 import cores
 import file_changes
+import file_details
 import io
 import sockets
 import tasks
@@ -23,7 +24,7 @@ data Options {
 }
 
 type Command =
-  | pack(recording: cli.FileOrDash, packed: cli.FileOrDash, Frames)  // pack a recording
+  | pack(recording: cli.FileOrDash, packed: cli.FileOrDash, PackOptions)  // pack a recording
   | unpack(packed: cli.FileOrDash, recording: cli.FileOrDash)  // restore a recording exactly
   | check(packed: cli.FileOrDash)  // test a packed file, and say how it was coded
   // write a stretch of frames, even from a damaged or unfinished file
@@ -31,12 +32,13 @@ type Command =
   // make up a recording, with 12,800 frames a second
   | demo(recording: cli.FileOrDash, DemoOptions)
 
-data Frames {
+data PackOptions {
   bits: Bits = 16,          // the size of a sample: 16, 24 or 32
   order: Order = :grouped,  // grouped is Va Vb Vc Ia Ib Ic, and paired is Va Ia Vb Ib Vc Ic
   // how many bytes come before the first frame, as in a WAV file. They're kept too
   header: Size = 0,
-  rate: Rate?,  // the frames in a second, from 1 to 100000000
+  rate: Rate?,   // the frames in a second, from 1 to 100000000
+  remove: Bool,  // remove RECORDING once all of it is packed. Both have to be named regular files
 }
 
 data CutOptions {
@@ -52,7 +54,7 @@ data DemoOptions {
 
 Options is cli.Cli { force as "-f --force", command as "COMMAND" }
 
-Frames is cli.Cli {
+PackOptions is cli.Cli {
   bits as "--bits N", order as "--order", header as "--header BYTES", rate as "--rate N"
 }
 
@@ -64,6 +66,19 @@ table Refusal | message: LogLine {
   same_file   | "the output is the same file as the input"
   exists      | "the output already exists. Use --force to replace it"
   not_regular | "cut needs a named regular file to cut from"
+  no_name     | "--remove needs the recording to be a named regular file"
+  not_saved   | "--remove needs a named regular file to pack into, or the recording could be lost"
+}
+
+// Why a recording is still there, though its packed file is complete.
+type Left = not_removed(io.Error)
+
+Left is Shown {
+  fn text(self) -> LogLine {
+    match self {
+      :not_removed(error) => "the recording is packed, but its removal failed: {error}"
+    }
+  }
 }
 
 // A named input, or else standard input. The name is only opened once, since it may soon lead to
@@ -191,36 +206,36 @@ fn Growing.add(self, bytes: [u8]) {
 }
 
 // A signal only cancels the reading.
-fn Growing.record(self, source: Source, frames: Frames) -> Size {
+fn Growing.record(self, source: Source, options: PackOptions) -> Size {
   if self is :new_file(path, _) { tasks.uncanceled(forever, () => io.sync_parent(path)) }
   size = crew.with_threads(() => {
-    pack_source(source, frames, bytes => tasks.uncanceled(forever, () => @add(bytes)))
+    pack_source(source, options, bytes => tasks.uncanceled(forever, () => @add(bytes)))
   })
 
   if self is :new_file(_, file) { tasks.uncanceled(forever, () => file.sync()) }
   size
 }
 
-fn pack(path: Path?, output: Path?, force: Bool, frames: Frames) {
+fn pack(path: Path?, output: Path?, force: Bool, options: PackOptions) {
   check_apart(path, output)
   source = Source.open(path)
   if source.is_live() and Growing.open(output, force) is some(growing) {
-    return pack_live(source, growing, frames)
+    return pack_live(source, growing, options)
   }
 
-  crew.with_threads(() => save(output, force, write => { _ = pack_source(source, frames, write) }))
+  crew.with_threads(() => save(output, force, write => { _ = pack_source(source, options, write) }))
 }
 
 // Packs until the input ends or one of these signals comes. A slow output is given all the time
 // that it needs, since a live recording can't be made again.
-fn pack_live(source: Source, output: Growing, frames: Frames) {
+fn pack_live(source: Source, output: Growing, options: PackOptions) {
   // Whatever happens, no file is removed, replaced or cut back.
   claim never uses files except [files.read, io.File.add, io.File.sync, io.sync_parent]
 
   // If a failure got out of `until_signal`, the signal would take the place of its exit code.
   var kept: Size = 0, failure: io.Error? = none
   (_, received) = sockets.until_signal([:int, :term, :hup], forever, () => {
-    { kept = output.record(source, frames) } catch error { failure = error }
+    { kept = output.record(source, options) } catch error { failure = error }
   })
 
   if failure is some(error) {
@@ -234,13 +249,37 @@ fn pack_live(source: Source, output: Growing, frames: Frames) {
   }
 }
 
-fn pack_source(source: Source, frames: Frames, write: fn([u8]) fails io.Error) -> Size {
+fn pack_and_remove(path: Path?, output: Path?, force: Bool, options: PackOptions) {
+  name = path else fail Refusal.no_name
+  packed = output else fail Refusal.not_saved
+  _ = file_behind(name) else fail Refusal.no_name
+  target = file_behind(packed) else fail Refusal.not_saved
+  check_apart(name, packed)
+  source = Source.open(name)
+  check_output(packed, force)
+  crew.with_threads(() => io.save_with(target, write => {
+    _ = pack_source(source, options, write)
+    check_output(packed, force)
+  }))
+
+  file_changes.remove_file(name) catch error { fail Left.not_removed(error) }
+}
+
+// Follows any links, to a name that may be free. Returns none for a pipe or a device, and for a
+// link such as /dev/stdout, which can't be followed even if its stream is redirected to a file.
+fn file_behind(path: Path) -> Path? {
+  if io.stat(path)?.kind is not none | some(:file | :folder) { return none }
+  target = file_details.resolve_link(path) catch io.Error { reason: :denied, .. } { return none }
+  if io.stat_no_follow(target)?.kind == :link { none } else { target }
+}
+
+fn pack_source(source: Source, options: PackOptions, write: fn([u8]) fails io.Error) -> Size {
   var input = Input(source)
   archive.pack(
     Settings {
-      layout: Layout { bits: frames.bits, order: frames.order },
-      preamble: frames.header,
-      rate: frames.rate,
+      layout: Layout { bits: options.bits, order: options.order },
+      preamble: options.header,
+      rate: options.rate,
     },
     cores.count(),
     block.most_frames,
@@ -340,7 +379,9 @@ fn write_demo(output: Path?, force: Bool, options: DemoOptions) {
 
 fn run(options: Options) {
   match options.command {
-    :pack(input, output, frames) => pack(input.path(), output.path(), options.force, frames)
+    :pack(input, output, given) if given.remove =>
+      pack_and_remove(input.path(), output.path(), options.force, given)
+    :pack(input, output, given) => pack(input.path(), output.path(), options.force, given)
     :unpack(input, output) => unpack(input.path(), output.path(), options.force)
     :check(input) => check(input.path())
     :cut(input, output, ends) => cut(input.path(), output.path(), options.force, ends)
@@ -357,6 +398,7 @@ fn main() -> u8 {
       cutter.Loss(loss) => io.report(1, "mwp: can't cut the input: {loss}")
       cutter.Refusal(refusal) => io.report(2, "mwp: can't cut the input: {refusal}")
       position.Problem(problem) => io.report(2, "mwp: {problem.message}")
+      Left(left) => io.report(3, "mwp: {left}")
       io.Error(error) => io.report(3, "mwp: {error}")
     }
   }

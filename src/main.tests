@@ -500,3 +500,98 @@ test "a live recording is cut as far as its whole blocks go" with scenarios {
     }
   })
 }
+
+test "--remove packs the same bytes as ever, and then removes the recording" with scenarios {
+  given = each("", "--force", "--bits 24 --order paired --header 8 --rate 100")
+  input = each(List<u8>(), copy recording)
+  with_tool(() => {
+    write_file("day.raw", input)
+    expect run_command("pack {given} day.raw plain") == CommandResult {}
+    expect run_command("pack --remove {given} day.raw day") == CommandResult {}
+    scenarios.power_loss()
+    expect read_file_bytes("day.raw") is none and contents("day") == contents("plain")
+    expect run_command("unpack day out") == CommandResult {} and contents("out") == input
+  })
+}
+
+test "Monday and Friday are packed and removed, and only force replaces last week's"
+    with scenarios {
+  monday = "BENCH 7\nframe 00000\nframe 00001\nframe 00002\nframe 00003\nfra"
+  friday = "frame 00000\nframe 00001\n"
+  with_tool(() => {
+    write_file("monday.raw", monday)
+    expect run_command("pack --remove --header 8 --rate 2 monday.raw monday.mwp")
+      == CommandResult {}
+    expect run_command("pack {each("", "--remove --force")} monday.raw monday.mwp")
+      == CommandResult { exit_code: 3, stderr: "mwp: \"monday.raw\": no such file or folder\n" }
+    expect run_command("unpack monday.mwp -") == CommandResult { stdout: monday }
+    expect run_command("cut --from 0.5s --to 3 monday.mwp -")
+      == CommandResult { stdout: "frame 00001\nframe 00002\n" }
+
+    write_file("friday.raw", friday)
+    write_file("friday.mwp", "last week's\n")
+    expect run_command("pack --remove friday.raw friday.mwp").exit_code == 2
+    expect contents("friday.mwp") == "last week's\n".bytes
+    expect run_command("pack --remove --force friday.raw friday.mwp") == CommandResult {}
+    expect read_file_bytes("friday.raw") is none
+    expect run_command("unpack friday.mwp -") == CommandResult { stdout: friday }
+  })
+}
+
+test "a --remove that's refused or fails writes nothing, removes nothing and says why"
+    with scenarios {
+  with_tool(() => {
+    write_file("folder/file", "")
+    main_host().run_function(() => file_details.make_symlink("/here/in", "/dev/stdin"))
+    for (command, code, reason) in [
+      ("pack --remove - out", 2, "--remove"),
+      ("pack --remove /dev/stdin out", 2, "--remove"),
+      ("pack --remove /dev/null out", 2, "--remove"),
+      ("pack --remove in -", 2, "--remove"),
+      ("pack --remove --force in /dev/null", 2, "--remove"),
+      ("pack --remove --force in ./in", 2, "same file"),
+      ("pack --remove folder out", 3, "folder"),
+      ("pack --remove --force in folder", 3, "folder"),
+      ("pack --remove in missing/out", 3, "missing"),
+      ("unpack --remove packed -", 2, "--remove"),
+      ("check --remove packed", 2, "--remove"),
+      ("cut --remove packed out", 2, "--remove"),
+      ("demo --remove out", 2, "--remove"),
+    ] {
+      result = run_command(command, input: "frame 00000\n")
+      expect result.exit_code == code and result.stdout == "" and result.stderr.contains(reason)
+      expect read_file_bytes("out") is none and contents("in") == recording
+    }
+
+    expect run_command("check packed").exit_code == 0
+    expect run_command("pack --help").stdout.contains("--remove")
+  })
+}
+
+test "a recording that can't be removed stays, and so does its packed file" with scenarios {
+  with_tool(() => {
+    write_file("locked/in", recording)
+    main_host().run_function(() => file_details.chmod("locked", 0o555))
+    message =
+      "mwp: the recording is packed, but its removal failed: " + "\"locked/in\": access is denied\n"
+    expect run_command("pack --remove locked/in out")
+      == CommandResult { exit_code: 3, stderr: message }
+    expect contents("locked/in") == recording and contents("out") == contents("packed")
+  })
+}
+
+test "whatever fails during --remove, the recording or its packed file is left whole"
+    with scenarios {
+  (command, output) = each(("pack --remove in out", "out"), ("pack --remove -f in other", "other"))
+  with_tool(() => {
+    packed = contents("packed")
+    code = simulate(() => run_command(command).exit_code)
+    scenarios.power_loss()
+    is_packed = read_file_bytes(output) == packed
+    if read_file_bytes("in") is some(left) {
+      expect left == recording and code != 0
+    } else {
+      expect is_packed
+    }
+  })
+}
