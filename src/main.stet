@@ -6,6 +6,7 @@ import file_details
 import io
 import sockets
 import tasks
+import unix
 import ./archive
 import ./block
 import ./crew
@@ -70,12 +71,14 @@ table Refusal | message: LogLine {
   not_saved   | "--remove needs a named regular file to pack into, or the recording could be lost"
 }
 
-// Why a recording is still there, though its packed file is complete.
-type Left = not_removed(io.Error)
+// Why `--remove` failed, though the packed file is complete.
+type Left = in_use | changed | not_removed(io.Error)
 
 Left is Shown {
   fn text(self) -> LogLine {
     match self {
+      :in_use => "the recording wasn't removed, since it was open for writing and may be unfinished"
+      :changed => "the recording wasn't removed, since it changed while it was being packed"
       :not_removed(error) => "the recording is packed, but its removal failed: {error}"
     }
   }
@@ -252,17 +255,52 @@ fn pack_live(source: Source, output: Growing, options: PackOptions) {
 fn pack_and_remove(path: Path?, output: Path?, force: Bool, options: PackOptions) {
   name = path else fail Refusal.no_name
   packed = output else fail Refusal.not_saved
-  _ = file_behind(name) else fail Refusal.no_name
+  recording = file_behind(name) else fail Refusal.no_name
   target = file_behind(packed) else fail Refusal.not_saved
   check_apart(name, packed)
-  source = Source.open(name)
-  check_output(packed, force)
-  crew.with_threads(() => io.save_with(target, write => {
-    _ = pack_source(source, options, write)
-    check_output(packed, force)
-  }))
+  file = io.open(name)
+  before = file_details.metadata_of(file)
 
-  file_changes.remove_file(name) catch error { fail Left.not_removed(error) }
+  // A recorder that writes through a mapping may finish meanwhile, and leave no other trace.
+  was_in_use = is_in_use(recording)
+  source = Source { file }
+  size = pack_to_file(source, target, force, options)
+
+  // In this order, a recorder that's just finishing can't slip between the two checks.
+  if was_in_use or is_in_use(recording) { fail Left.in_use }
+  if not is_all_packed(before, size, file_details.metadata(name, follow: true)) {
+    fail Left.changed
+  }
+
+  io.remove(name) catch error { fail Left.not_removed(error) }
+}
+
+// Returns how many bytes it packed, once the packed file and its name are on the disk.
+fn pack_to_file(source: Source, target: Path, force: Bool, options: PackOptions) -> Size {
+  check_output(target, force)
+  crew.with_threads(() => {
+    var size: Size = 0
+    io.save_with(target, write => {
+      size = pack_source(source, options, write)
+      check_output(target, force)
+    })
+
+    size
+  })
+}
+
+// The system can't always tell, as on a network disk. Then only a change gives a recorder away.
+fn is_in_use(path: Path) -> Bool { io.is_open_for_writing(path) is some(true) }
+
+// Whether the file that has the name `now` is the one that was opened, untouched since then, and
+// holds just the `size` bytes that were packed.
+fn is_all_packed(before: unix.Metadata, size: Size, now: unix.Metadata?) -> Bool {
+  after = now else return false
+  after.kind == :file
+    and after.size == size
+    and before.size == size
+    and (after.device, after.inode) == (before.device, before.inode)
+    and (after.modified, after.changed) == (before.modified, before.changed)
 }
 
 // Follows any links, to a name that may be free. Returns none for a pipe or a device, and for a

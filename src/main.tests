@@ -1,6 +1,7 @@
 // These tests run the real main on a simulated machine.
 import codec
 import file_details
+import io
 import random
 import sim
 import tasks
@@ -593,5 +594,60 @@ test "whatever fails during --remove, the recording or its packed file is left w
     } else {
       expect is_packed
     }
+  })
+}
+
+type Meddling = grow | shrink | rewrite | rewrite_and_backdate | replace
+
+// Changes a recording as another program might, and returns what it then holds.
+fn Meddling.apply(self, path: Path) -> List<u8> {
+  was = io.stat(path) else panic("the recording is still there")
+  match self {
+    :grow => io.open_to_write(path).write_at(was.size, "one more frame")
+    :shrink => io.open_to_write(path).resize(12)
+    :rewrite | :rewrite_and_backdate => io.open_to_write(path).write_at(0, "RIFF")
+    :replace => io.save(path, List.filled(was.size, u8(7)))
+  }
+
+  if self is :rewrite_and_backdate | :replace {
+    file_details.set_times(path, was.modified, was.modified)
+  }
+
+  io.read(path)
+}
+
+// The larger size is read straight into a block, and only as far as it went at the start.
+test "a recording that changes at any point before its last check isn't lost" with scenarios {
+  (meddling, size) = (each(Meddling.all), each(24, largest_page + 1))
+  with_tool(() => {
+    var is_safe = List<Bool>()
+    for operation in 1..200 {
+      write_file("day.raw", List.filled(size, u8(1)))
+      _ = tasks.sleep(1s)
+      (result, meddled) = sim.pause_at_file_operation(
+        operation,
+        1m,
+        () => run_command("pack --remove --force day.raw day"),
+        _ => if read_file_bytes("day.raw") is not none {
+          some(main_host().run_function(() => meddling.apply("day.raw")))
+        } else {
+          none
+        },
+      )
+
+      some(some(newest)) = meddled else break
+      if result.exit_code == 0 {
+        expect read_file_bytes("day.raw") is none
+        expect run_command("unpack --force day out") == CommandResult {}
+        is_safe.push(contents("out") == newest)
+      } else {
+        expect result.exit_code == 3 and result.stderr != "" and contents("day.raw") == newest
+        is_safe.push(true)
+      }
+    }
+
+    // The last two operations are the removal itself, which the system can't make conditional.
+    expect read_file_bytes("day.raw") is none and is_safe.size > 20
+    expect not is_safe[..is_safe.size - 2].has(false)
   })
 }
