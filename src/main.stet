@@ -276,17 +276,28 @@ fn pack_and_remove(path: Path?, output: Path?, force: Bool, options: PackOptions
 }
 
 // Returns how many bytes it packed, once the packed file and its name are on the disk.
+//
+// Unlike `save`, it keeps other saves off a name that's free. Otherwise one that ended at the same
+// time could replace what's about to be the only copy.
 fn pack_to_file(source: Source, target: Path, force: Bool, options: PackOptions) -> Size {
+  if io.stat(target)?.kind == :folder { fail io.error(target, :is_folder) }
   check_output(target, force)
+  how = file_changes.SaveOptions {
+    mode: 0o666,
+    overwrite: if force and io.exists(target) { :writable } else { :nothing },
+  }
+
   crew.with_threads(() => {
     var size: Size = 0
-    io.save_with(target, write => {
-      size = pack_source(source, options, write)
-      check_output(target, force)
-    })
+    file_details.with_parent(target, (folder, name) => file_changes.save_many(batch => {
+      batch.stage(folder, name, how, write => { size = pack_source(source, options, write) })
+    }))
 
     size
-  })
+  }) catch io.Error(error) {
+    if error.reason is :exists { check_output(target, force) }
+    fail error
+  }
 }
 
 // The system can't always tell, as on a network disk. Then only a change gives a recorder away.

@@ -551,8 +551,9 @@ test "a --remove that's refused or fails writes nothing, removes nothing and say
       ("pack --remove in -", 2, "--remove"),
       ("pack --remove --force in /dev/null", 2, "--remove"),
       ("pack --remove --force in ./in", 2, "same file"),
-      ("pack --remove folder out", 3, "folder"),
-      ("pack --remove --force in folder", 3, "folder"),
+      ("pack --remove folder out", 3, "a folder"),
+      ("pack --remove in folder", 3, "a folder"),
+      ("pack --remove --force in folder", 3, "a folder"),
       ("pack --remove in missing/out", 3, "missing"),
       ("unpack --remove packed -", 2, "--remove"),
       ("check --remove packed", 2, "--remove"),
@@ -591,6 +592,8 @@ test "whatever fails during --remove, the recording or its packed file is left w
     is_packed = read_file_bytes(output) == packed
     if read_file_bytes("in") is some(left) {
       expect left == recording and code != 0
+      expect run_command("pack --remove --force in {output}") == CommandResult {}
+      expect contents(output) == packed
     } else {
       expect is_packed
     }
@@ -649,5 +652,67 @@ test "a recording that changes at any point before its last check isn't lost" wi
     // The last two operations are the removal itself, which the system can't make conditional.
     expect read_file_bytes("day.raw") is none and is_safe.size > 20
     expect not is_safe[..is_safe.size - 2].has(false)
+  })
+}
+
+// Without --force, either run would be refused if it came second. So neither may undo the other.
+test "a run that ends beside --remove never replaces its packed file" with scenarios {
+  rival = each("pack --remove other day", "pack other day", "pack - day", "cut packed day")
+  (force, is_link, goes_first) = (each("", "--force"), each(false, true), each(false, true))
+  ours = "pack --remove {force} in day"
+  (first, second) = if goes_first { (ours, copy rival) } else { (copy rival, ours) }
+  with_tool(() => {
+    for operation in 1..200 {
+      write_file("in", recording)
+      write_file("other", "a\nb\n")
+      main_host().run_function(() => {
+        for name in ["day", "target"] { io.remove("./{name}") }
+        if is_link { file_details.make_symlink("target", "day") }
+      })
+
+      (one, two) = sim.pause_at_file_operation(
+        operation,
+        1m,
+        () => run_command(first, input: "live"),
+        _ => run_command(second, input: "live"),
+      )
+
+      some(later) = two else return
+      expect one.exit_code == 0 or later.exit_code == 0
+      if read_file_bytes("in") is none {
+        expect run_command("unpack --force day out") == CommandResult {}
+        expect contents("out") == recording
+      }
+
+      if read_file_bytes("other") is none and force == "" {
+        expect run_command("unpack day -") == CommandResult { stdout: "a\nb\n" }
+      }
+    }
+
+    panic("no run has so many file operations")
+  })
+}
+
+test "a file that takes the name at any point during --remove isn't replaced" with scenarios {
+  operation = each(1..=40)
+  with_tool(() => {
+    (result, took_name) = sim.pause_at_file_operation(
+      operation,
+      1m,
+      () => run_command("pack --remove in day"),
+      _ => {
+        is_free = read_file_bytes("day") is none
+        if is_free { write_file("day", "newer") }
+        is_free
+      },
+    )
+
+    if operation == 40 { expect took_name is none }
+    if took_name is some(true) {
+      expect result.exit_code == 2 and contents("day") == "newer".bytes
+      expect contents("in") == recording
+    } else {
+      expect result == CommandResult {} and contents("day") == contents("packed")
+    }
   })
 }
