@@ -253,6 +253,16 @@ fn pack_live(source: Source, output: Growing, options: PackOptions) {
 }
 
 fn pack_and_remove(path: Path?, output: Path?, force: Bool, options: PackOptions) {
+  // Nothing goes until the packed file is saved, and the recording has then passed its checks.
+  claim before io.remove(removed, _) {
+    io.open(removed) returned _ and pack_to_file returned _ and after pack_to_file returned _ {
+      last is_in_use returned false and last is_all_packed returned true
+    }
+  }
+
+  claim before is_all_packed(_, size, _) { pack_to_file returned size }
+  claim if succeeds { io.remove returned _ }
+
   name = path else fail Refusal.no_name
   packed = output else fail Refusal.not_saved
   recording = file_behind(name) else fail Refusal.no_name
@@ -280,6 +290,8 @@ fn pack_and_remove(path: Path?, output: Path?, force: Bool, options: PackOptions
 // Unlike `save`, it keeps other saves off a name that's free. Otherwise one that ended at the same
 // time could replace what's about to be the only copy.
 fn pack_to_file(source: Source, target: Path, force: Bool, options: PackOptions) -> Size {
+  claim if succeeds { file_changes.save_many returned _ }
+
   if io.stat(target)?.kind == :folder { fail io.error(target, :is_folder) }
   check_output(target, force)
   how = file_changes.SaveOptions {
@@ -426,7 +438,24 @@ fn write_demo(output: Path?, force: Bool, options: DemoOptions) {
   })
 }
 
+spec fn is_removing(options: Options) -> Bool {
+  options.command is :pack(_, _, given) and given.remove
+}
+
 fn run(options: Options) {
+  // Only `pack --remove` removes a file, and it can't succeed without doing so.
+  claim before io.remove(_, _) { is_removing(options) }
+  claim if succeeds and is_removing(options) { io.remove returned _ }
+
+  // A save may still remove its own draft.
+  claim never uses Fs.remove except [
+    io.remove,
+    io.save_or_print,
+    file_changes.save_by_writer,
+    file_changes.save_many,
+    file_changes.SaveBatch.stage,
+  ]
+
   match options.command {
     :pack(input, output, given) if given.remove =>
       pack_and_remove(input.path(), output.path(), options.force, given)
