@@ -33,6 +33,32 @@ recording. This guards against mishaps, and not forgery. **Files in version 1 of
 fourth byte is 1, still open, but lack this protection.** To give it to one, unpack it and pack it
 again.
 
+## Removing the recording
+
+    mwp pack --remove --rate 12800 monday.raw monday.mwp
+
+That packs the same bytes as ever, waits until they're on the disk, and then removes the recording.
+It prints nothing. Only `pack` has the option, and `--force` still only lets PACKED be replaced. If
+RECORDING is a link, just the link goes, as with `rm`.
+
+| Exit code | Meaning |
+|-|-|
+| 0 | All of the recording is packed, and its name is gone |
+| 2 | It's refused, and nothing is written. Besides the usual reasons, RECORDING or PACKED is `-`, a pipe or a device |
+| 3 | A file can't be read, written or removed, or the recording changed or was open for writing |
+
+Whenever the recording stays, standard error says why. A packed file that was completed stays too.
+**If the recording was still being written, that file may lack its end,** so pack it again with
+`--force` once it's finished.
+
+**Only Linux can tell that an idle recorder has the file open, and only if the file is on a local
+disk and is yours, or you're root.** Otherwise, a recorder is only noticed if it writes during the
+run. Nor is one noticed that opens the file or takes its name in the instant before the removal, or
+that closes it between writes and is silent for the whole run.
+
+While `--remove` packs into a name that was free, another run that saves to that name fails. If the
+other was already saving, it's `--remove` that fails, and its recording stays.
+
 ## Cutting a stretch
 
     mwp cut [--from A] [--to B] PACKED RECORDING
@@ -80,9 +106,9 @@ Only the end of the input makes the file complete. Any other is refused as cut s
 a complete one, so a run that's stopped leaves the old file and not the new recording.
 
 A regular file's packing, and the output of `unpack`, `cut` and `demo`, appear only once complete.
-`mwp` may not edit the output's folder, so it can't keep their names for them. **If two such runs
-end together on one name, both can exit with 0, even without `--force`, and only one's output is
-kept.** One that's just ending can likewise replace a live recording that's just starting.
+Except under `--remove`, their names aren't kept for them. **If two such runs end together on one
+name, both can exit with 0, even without `--force`, and only one's output is kept.** One that's just
+ending can likewise replace a live recording that's just starting.
 
 ## Size and speed
 
@@ -130,6 +156,12 @@ frames a second, it can read more than 1% of a day. For a silent day, that's bel
 **Proved, of a live recording.**
 - Once its file is open, `pack` only adds to it and syncs it. It never removes or replaces a file.
 
+**Proved, of `--remove`.**
+- No run removes a file without it, apart from its own unfinished output. A run with it only
+  succeeds if its removal did.
+- It only removes a name that it opened, after the packed file's save has succeeded, and after the
+  checks for a recorder and for a change have then passed. What those checks notice is only tested.
+
 **Proved, of a cut.**
 - A time becomes the first frame at or after it. Reading the time from its text is only tested.
 - The settings and a block's label read back as they were written.
@@ -160,6 +192,9 @@ frames a second, it can read more than 1% of a day. For a silent day, that's bel
   a new name. That such a recording gets its name to itself, that its finished blocks are written
   when the input stalls or fails, and that a signal keeps every byte that was read and leaves the
   file incomplete.
+- That `--remove` packs the same bytes, and refuses pipes and devices. That a kill, a power cut, a
+  disk fault or a second run on the same name leaves the recording or its whole packed file. That a
+  recording stays if it's open for writing, or grows, shrinks or is rewritten or replaced meanwhile.
 
 All of the test recordings are synthetic.
 
