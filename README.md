@@ -56,8 +56,8 @@ disk and is yours, or you're root.** Otherwise, a recorder is only noticed if it
 run. Nor is one noticed that opens the file or takes its name in the instant before the removal, or
 that closes it between writes and is silent for the whole run.
 
-While `--remove` packs into a name that was free, another run that saves to that name fails. If the
-other was already saving, it's `--remove` that fails, and its recording stays.
+If `--remove` and another run are both writing to a name that was free, one of them fails, and its
+recording stays.
 
 ## Cutting a stretch
 
