@@ -130,71 +130,74 @@ frames a second, it can read more than 1% of a day. For a silent day, that's bel
 
 ## How sure it is
 
+A packed file is a row of blocks, each with up to 262,144 frames. The proofs are about the parts
+below. How a command joins them up, from its options to its messages and exit code, is only tested.
+
 **Proved, of a block.**
-- Whatever block `pack` makes, `unpack` gives back exactly its contents. That rests on a check on
-  every run: `pack` decodes each block and compares it with the input. If that ever fails, it warns
-  and stores the block as it was. Linking the block to those before it doesn't change its contents.
-- No bytes can make unpacking a block panic or hang, even if their checksums are good. It never
-  gives contents that don't match the block's checksum of the original.
-- A block grows by at most 25 bytes, besides its label of 36, and a block's header that asks for
-  more than 6 MiB is refused.
+- Every block that `pack` makes unpacks to exactly what went in. That rests on a check on every run:
+  `pack` decodes each block and compares it with the input. If they ever differ, it warns and stores
+  the block as it was.
+- No bytes can make unpacking a block panic or hang, even if their checksums are good. What comes out
+  always matches the block's checksum of the original.
+- Packing adds at most 25 bytes to a block, besides the 36-byte label that says where it belongs. A
+  block that claims to hold more than 6 MiB is refused.
 
 **Proved, of one channel's cycle.**
-- If both ends agree before it, the unpacker gets its exact samples, and they agree after it, down
-  to every point of every library shape. A library never holds more than eight shapes. This takes in
-  that headers and Rice codes read back, by the quick paths too, and that the errors and their
-  differences are undone.
-- The search writes one source's coding, and no other source's takes fewer bits: the previous cycle,
-  either neighbor or any shape in the library. That holds for the sources that it stops working on
-  early, and the bits that it counts are the bits that it writes. Each source is tried just as it
-  is, and with the adjustment and differences that the packer proposes for it. Neither need be the
-  best that the format allows.
-- Within a group of 32 errors, a smaller one is never written in more bits than a larger one.
-- The interpolation's weights are in range and its sums never wrap, so it gives one formula's
-  integers on every machine. Only a result beyond 32 bits is wrapped, as the format says.
+- If the packer and the unpacker agree before the cycle, the unpacker gets its exact samples, and they
+  agree after it, down to every point of every library shape. A library never holds more than eight
+  shapes.
+- The cycle is predicted from whichever source takes the fewest bits: the previous cycle, either
+  neighboring phase or any shape in the library. Each source is compared in two forms: as it is, and
+  with the corrections that the packer proposes for it, such as a change of gain. Other corrections
+  might take fewer bits still.
+- Prediction errors, or the differences between them, are written in groups of 32. Within a group, a
+  smaller one never takes more bits than a larger one.
+- Interpolation gives the same integers on every machine. Its sums never overflow, and only a result
+  beyond 32 bits is wrapped, as the format says.
 
-**Proved, of a live recording.**
-- Once its file is open, `pack` only adds to it and syncs it. It never removes or replaces a file.
+**Proved, of a live recording under a new name.**
+- Once its file is open, `pack` only adds to it and syncs it, and never removes or replaces a file.
+  This doesn't cover a recording that's to replace an existing file with `--force`.
 
 **Proved, of `--remove`.**
-- No run removes a file without it, apart from its own unfinished output. A run with it only
-  succeeds if its removal did.
-- It only removes a name that it opened, after the packed file's save has succeeded, and after the
-  checks for a recorder and for a change have then passed. What those checks notice is only tested.
+- Without it, no run removes a file, apart from its own unfinished output. With it, a run only
+  succeeds if the removal did.
+- It only removes a name that it opened, and only after it has saved a file and then passed its checks
+  for a recorder and for a change. That the saved file is PACKED and holds the whole recording is only
+  tested, and it isn't read back from the disk first. What the checks notice is only tested too.
 
 **Proved, of a cut.**
 - A time becomes the first frame at or after it. Reading the time from its text is only tested.
-- The settings and a block's label read back as they were written.
-- Going by the blocks' labels, the parts that it writes start at A, have no gap or overlap, and stop
-  at B, or else at the frame that it says is lost. Each comes from a block that it has just checked,
-  which is labeled with the one recording and with the link of the block before.
+- The file's options and each block's label read back as they were written.
+- If the labels are true, the frames that it writes start at A, have no gap or overlap, and stop at B,
+  or else at the frame that it finds is lost. They come from blocks that it has just checked, which
+  are all from one recording and were packed one after another.
 
 **Only tested.**
-- That labels are true, and damaged or foreign blocks fail that check; that the right bytes are
-  taken from a block; that a cut with no `--to` goes to the end; that every sound block is found;
-  the next frame that can be cut; and how much is read. Every stretch of generated, damaged files is
-  compared with a plain model's.
-- That a whole block passes `pack`'s check, and so is packed and not just stored. The proofs stop
-  short of taking frames apart and joining them, a block's first bits, and the cycles' lengths and
-  order.
-- That packing never panics or hangs. `pack`'s check is proved not to, but the tracker, the search
-  and the writer still have checks at run time, and a failure of one would end the run.
-- That the adjustment, differences and levels proposed for a source are good ones, and that it would
-  get the same adjustment and differences if it were tried alone. They're worked out in floats.
-- That the formulas are the format's: the decoder agrees with a plain, slow one, on sound bits and
-  on damaged ones, and opens a file from the first release.
-- Round trips through dips, spikes, outages and arbitrary bytes; that both ends hold the same
-  libraries after every cycle of generated recordings; the tracking; that blocks are split and
-  joined in order, however the threads take turns; that damaged, shortened, reordered or mixed files
-  are refused without a crash; that the input is never written to; the speed; and that memory stays
-  flat, for packing, cutting and both ways of unpacking.
-- That a kill or a power cut leaves the old output or the new one, unless it's a live recording under
-  a new name. That such a recording gets its name to itself, that its finished blocks are written
-  when the input stalls or fails, and that a signal keeps every byte that was read and leaves the
-  file incomplete.
-- That `--remove` packs the same bytes, and refuses pipes and devices. That a kill, a power cut, a
-  disk fault or a second run on the same name leaves the recording or its whole packed file. That a
-  recording stays if it's open for writing, or grows, shrinks or is rewritten or replaced meanwhile.
+- Whole files: that they come back exactly, through dips, spikes, outages and arbitrary bytes. That
+  blocks stay in order, however the threads take turns. That damaged, shortened, reordered or mixed
+  files are refused without a crash.
+- Your other files: that the input is never written to, and that only `--force` replaces a file. That
+  a kill or a power cut leaves the old output or the new one, unless it's a live recording under a new
+  name.
+- Packing: that it never panics or hangs. That whole blocks pass `pack`'s check, and so are packed and
+  not just stored, and that both ends hold the same libraries all through a block.
+- How well it packs: that the cycle length is followed, and that the proposed corrections and code
+  sizes are good ones. That a source's corrections don't depend on the other sources.
+- The format: that the decoder agrees with a plain, slow one, on sound bits and on damaged ones, and
+  opens a file from the first release.
+- The speed, and that memory stays flat for packing, unpacking and cutting.
+- A live recording: that it gets a new name to itself, and that its finished blocks are written when
+  the input stalls or fails. That a signal keeps every byte that was read, and leaves the file
+  incomplete.
+- `--remove`: that it packs the same bytes, and refuses pipes and devices. That a recording stays if
+  it's open for writing, or grows, shrinks or is rewritten or replaced meanwhile. That a kill, a power
+  cut, a disk fault or a second run writing to the same free name leaves the recording or its whole
+  packed file. **With `--force`, another run can still replace a packed file that's the only copy.**
+- A cut: that labels are true, and that damaged or foreign blocks are noticed. That the right bytes
+  are taken from a block, that every sound block is found, and that a cut with no `--to` goes to the
+  end. Which frame it says can be cut next, and how much it reads. Every stretch of generated, damaged
+  files is compared with a plain model's.
 
 All of the test recordings are synthetic.
 
