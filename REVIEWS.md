@@ -84,3 +84,108 @@ The worst is first.
   appended to, shortened, renamed or mapped meanwhile.
 
 I didn't try a network disk, another user's files or a real power cut.
+
+## 2027-01-09, again, at afd2af5
+
+This looked where the review above didn't, and found two bugs. The first loses samples with no
+warning, but only from an unusual kind of input. The second only costs space.
+
+### Bug 1: a live recording that arrives in packets over 4,096 bytes loses samples, with exit code 0
+
+**Input.** Standard input is a socket that keeps packets apart, such as UDP or a Unix packet socket.
+The recorder sends one cycle in each, which at 24 bits is 256 frames, or 4,608 bytes.
+
+    # mwp demo --bits 24 lab.raw; python3 packets.py 4608; mwp unpack lab.mwp - | cmp - lab.raw
+    import socket, subprocess, sys
+    raw, size = open("lab.raw", "rb").read(), int(sys.argv[1])
+    ours, theirs = socket.socketpair(type=socket.SOCK_SEQPACKET)
+    pack = subprocess.Popen("mwp pack --force --bits 24 - lab.mwp".split(), stdin=theirs)
+    for at in range(0, len(raw), size): ours.send(raw[at:at + size])
+    ours.close()
+    print(pack.wait())
+
+**The right answer** is all 13,824,000 bytes, or else a refusal. SPEC.md says that every sample is
+exact, and README.md takes any input that isn't a regular file as a live recording. `cat` gets every
+byte from such a socket.
+
+**What it did.** It dropped the first packet's last 512 bytes, printed nothing and exited with 0.
+`check` says "intact: 13,823,488 bytes". That isn't a whole number of frames lost, so every later
+frame is out of step, and it packed to 23 bits a sample instead of 8.
+
+Packets of 60,000 bytes lost 99,520 in all. Over UDP, packets of 6,144 lost 2,048. Packets of up to
+4,096 bytes lost nothing, and nor did pipes.
+
+### Bug 2: a disturbance in part of a block loses a sound mains cycle for all of it
+
+The review above found a cycle that isn't there. Here, one that is there is missed.
+
+**Input.** One block of 49.7 Hz voltages, with either of these:
+- `bursts N` adds 15 ms of spikes every 300 ms, as in a meter's fast transient test. N is the size of
+  the currents.
+- `gap N` has four seconds of -32768 from second N on, which is how COMTRADE marks missing samples.
+
+The script is:
+
+    # python3 upset.py bursts 0 | mwp pack - - | mwp check -
+    import math, random, struct, sys
+    random.seed(1)
+    kind, number = sys.argv[1], int(sys.argv[2])
+    for i in range(262144):
+        wave = [math.sin(math.tau * (49.7 * i / 12800 - k / 3)) for k in range(3)]
+        pulse = 20000 * (kind == "bursts" and i % 3840 < 192 and i % 3 == 0)
+        amps = number if kind == "bursts" else 6000
+        frame = [10000 * x + pulse for x in wave] + [amps * x for x in wave]
+        frame = [round(x + random.gauss(0, 1.6)) for x in frame]
+        if kind == "gap" and number <= i / 12800 < number + 4: frame = [-32768] * 6
+        sys.stdout.buffer.write(struct.pack("<6h", *frame))
+
+**The right answer** is 1,018 cycles a channel each time. NOTES.md says that "the cycles are those of
+the voltages", and these are clean for at least 80% of the block. None of its exceptions applies.
+
+**What it did.** It used cycles of exactly 256 samples for the whole block, whatever the frequency. It
+did so at 60 Hz too. The samples were still exact.
+
+| Arguments | Cycles a channel | Packed bytes |
+|-|-|-|
+| `bursts 6000` | 1,018 | 646,393 |
+| `bursts 0` | 1,024 | 785,085 (21% more) |
+| `gap 6` | 1,018 | 469,153 |
+| `gap 4` | 1,024 | 671,169 (43% more) |
+
+So did 100 full-scale spikes a second on every channel, and loud noise in place of Vc with no load.
+
+### For the owner to decide
+
+I saw both of these. They follow on from the nine above.
+
+10. **Should README.md warn against packing an old file again in place?** It says to unpack a file in
+    version 1 or 2 and pack it again. The short way is `mwp unpack x.mwp - | mwp pack --force - x.mwp`.
+    If the file is damaged, `unpack` says so, but `pack` still replaces it with the part before the
+    damage, and exits with 0. One wrong byte in the first block left "intact: 0 bytes". In a version 3
+    file, `cut` could have rescued the other 6 MB.
+11. **Should `cut` get past a sector that can't be read?** A failing disk gives read errors as well as
+    wrong bytes. With one injected in the first block, a cut from the third gave nothing, and exited
+    with 3. Every cut reads that block, so the file has to be copied off with another tool first.
+
+### What else I tried
+
+- About 4,400 runs of `pack`, `pack --remove`, `unpack` and `cut` with system calls made to fail by
+  strace. None lost a recording or spoiled an old file. One gave a wrong answer, which I don't count,
+  since I know of no disk that does it: if every `preadv2` fails with EOPNOTSUPP, even with no flags,
+  `pack - out < file` packs nothing and exits with 0.
+- Standard streams that are closed, full, non-blocking, appended to or deleted files, and a redirected
+  file that's slow, or shrinks or grows. Paths with `..`, `/./`, a final slash or 255 bytes.
+- Live input at the recorder's own pace, a frame at a time and in bursts, for up to a minute each.
+  Blocks were written on time, and memory stayed flat.
+- Two signals in quick succession, `timeout`, closing the terminal, stopping and resuming, an input
+  that never waits, and 300 Ctrl-Cs of a whole pipeline under `--force`.
+- From 1 to 64 cores, and AVX2 (under valgrind) against AVX-512 at each sample size. The packed bytes
+  were the same.
+- Strong harmonics, large offsets, phases swapped in mid-block, a counter or a clock pulse in place of
+  a voltage, and 600 to 1,600,000 frames a second. The cycle was followed in each. It was missed in a
+  block that was nearly all outage, with a signal of only 30 counts.
+- Inputs meant to be slow. The worst was cycles of 12 samples, which packed at 40 MB a second.
+- Cuts from a day's file that was split and joined in the wrong order, or copied as text. Each cut
+  took under 2 s.
+
+I didn't try a network disk, another user's files, a block device or a real power cut.
