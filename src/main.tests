@@ -4,6 +4,7 @@ import file_details
 import io
 import random
 import sim
+import system { FakeDisk, FakeStdout, OpenFile, Stat }
 import tasks
 import unix
 import ./label
@@ -377,6 +378,54 @@ fn written_while_open(command: Str, input: [u8], trickles: Bool) -> List<u8> {
 
   process.signal(:kill)
   process.stdout_bytes()
+}
+
+type PacketSize = Int where 1 <= it <= 65_536
+type PacketSizes = List<PacketSize> where it.size <= 6
+
+// Standard input as a packet socket has it: a read gets one packet, and loses what doesn't fit.
+shared type Socket { packets: Deque<List<u8>> = Deque() }
+
+Socket is Stdin {
+  fn read(edit self, max_bytes: Int) -> Stdin.read {
+    packet = @packets.pop_front() else return :closed
+    :ok(copy packet.first_items(max_bytes))
+  }
+
+  fn read_into(edit self, edit into: [u8]) -> Stdin.read_into {
+    packet = @packets.pop_front() else return :closed
+    size = min(packet.size, into.size)
+    into[..size].copy_from(packet[..size])
+    :ok(size)
+  }
+
+  fn open_file(self) -> Stdin.open_file { :stream }
+
+  fn stat_file(self) -> Stdin.stat_file { :stream }
+}
+
+// Sends all of the bytes, in packets that have each of the sizes in turn.
+fn Socket.send(edit self, bytes: [u8], sizes: [PacketSize]) {
+  var at: Size = 0
+  for size in sizes + List.filled(bytes.size / 65_536 + 1, 65_536) {
+    if at < bytes.size { @packets.push_back(copy bytes[at..].first_items(size)) }
+    at += size
+  }
+}
+
+// A header ends a block, so that a packet may belong to two.
+test "every byte is kept, whatever packets it comes in" (sizes: PacketSizes, header: u16)
+    with Stdin = Socket {},
+      Fs, Disk, FileInfo, FileControl = FakeDisk.new(),
+      Signals = sockets.FakeSignals.new(),
+      Stdout, Console = FakeStdout.new() {
+  var rng = random.new(1)
+  sent = rng.bytes(sizes.sum(size => Int(size)))
+  Stdin.send(sent, sizes)
+  pack(none, "day", false, PackOptions { header, rate: none, remove: false })
+  Stdin.send(io.read("day"), sizes)
+  unpack(none, none, false)
+  expect Stdout.out.size == sent.size and Stdout.out == sent
 }
 
 table Concurrent | arguments: Str {
