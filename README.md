@@ -94,6 +94,10 @@ An input is live unless it's a regular file, whether named or redirected.
 
     recorder | tmp/mwp pack - day.mwp
 
+Standard input may be a socket. If that keeps packets apart, as UDP does, they may have any mix of
+sizes up to 65,536 bytes, and an empty one ends the input. **A larger packet loses its end, and
+nothing says so.**
+
 A name that's free is taken at the start, and the file grows block by block. It stays whatever stops
 the run: after a kill, a failed read or a full disk, it holds every block that was written. At Ctrl-C,
 SIGTERM or SIGHUP, `pack` also writes the block that's still filling, to that file or to standard
@@ -189,7 +193,7 @@ below. How a command joins them up, from its options to its messages and exit co
 - The speed, and that memory stays flat for packing, unpacking and cutting.
 - A live recording: that it gets a new name to itself, and that its finished blocks are written when
   the input stalls or fails. That a signal keeps every byte that was read, and leaves the file
-  incomplete.
+  incomplete. That packets are kept whole.
 - `--remove`: that it packs the same bytes, and refuses pipes and devices. That a recording stays if
   it's open for writing, or grows, shrinks or is rewritten or replaced meanwhile. That a kill, a power
   cut, a disk fault or a second run writing to the same free name leaves the recording or its whole

@@ -100,19 +100,34 @@ fn Source.is_live(self) -> Bool {
 }
 
 // A regular file is read straight into a block's memory, up to the size that it had at the start.
-// Anything else goes through the reader's buffer.
+// Anything else comes in chunks, and `taken` says how much of the latest has been passed on.
 unique type Input {
-  reader: io.Reader,
+  reader: io.Reader? = none,
   file: read io.File? = none,
   size: Size = 0,
   position: Size = 0,
+  chunk: List<u8> = [],
+  taken: Size = 0,
 }
 
 fn Input.new(source: Source) -> Input {
-  some(file) = source.file else return Input { reader: io.stdin() }
+  some(file) = source.file else {
+    reader = io.stdin()
+    return if reader.size() is none { Input {} } else { Input { reader } }
+  }
+
   reader = file.reader()
   size = reader.size() else 0
-  if size > largest_page { Input { reader, file, size } } else { Input { reader } }
+  if size > largest_page { Input { file, size } } else { Input { reader } }
+}
+
+// Returns none at the end of the input.
+fn Input.next_chunk(edit self) -> List<u8>? {
+  if edit @reader is some(reader) { return reader.next() }
+
+  // Standard input may be a socket that drops the part of a packet that a read has no room for.
+  // This always has room for 65,536 bytes, and a Reader doesn't.
+  io.read_stdin_chunk()
 }
 
 // The system's own files, such as those in /sys, all claim to be a page long.
@@ -135,10 +150,15 @@ fn Input.read(edit self, edit bytes: List<u8>, kept: Size, count: Size, limit: D
   bytes.truncate(kept)
   end = kept + count
   tasks.limit_waits(limit, () => {
-    while bytes.size < end and @reader.fill(1) > 0 {
-      size = min(@reader.buffered().size, end - bytes.size)
-      bytes.extend(@reader.buffered()[..size])
-      @reader.skip(size)
+    while bytes.size < end {
+      if @taken == @chunk.size {
+        @chunk = @next_chunk() else break
+        @taken = 0
+      }
+
+      size = min(@chunk.size - @taken, end - bytes.size)
+      bytes.extend(@chunk[@taken..@taken + size])
+      @taken += size
     }
   }) catch error {
     if (limit < forever and error.reason is :busy | :canceled) or is_stopping() { return false }
