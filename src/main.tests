@@ -4,7 +4,7 @@ import file_details
 import io
 import random
 import sim
-import system { FakeDisk, FakeStdout, OpenFile, Stat }
+import system { FakeDisk, FakeEnv, FakeLog, FakeStdout, FsError }
 import tasks
 import unix
 import ./label
@@ -384,16 +384,17 @@ type PacketSize = Int where 1 <= it <= 65_536
 type PacketSizes = List<PacketSize> where it.size <= 6
 
 // Standard input as a packet socket has it: a read gets one packet, and loses what doesn't fit.
-shared type Socket { packets: Deque<List<u8>> = Deque() }
+// After the last, it reports any failure just once, and then seems to have ended.
+shared type Socket { packets: Deque<List<u8>> = Deque(), failure: FsError? = none }
 
 Socket is Stdin {
   fn read(edit self, max_bytes: Int) -> Stdin.read {
-    packet = @packets.pop_front() else return :closed
+    packet = @packets.pop_front() else return :failed(@failure.take() else return :closed)
     :ok(copy packet.first_items(max_bytes))
   }
 
   fn read_into(edit self, edit into: [u8]) -> Stdin.read_into {
-    packet = @packets.pop_front() else return :closed
+    packet = @packets.pop_front() else return :failed(@failure.take() else return :closed)
     size = min(packet.size, into.size)
     into[..size].copy_from(packet[..size])
     :ok(size)
@@ -426,6 +427,43 @@ test "every byte is kept, whatever packets it comes in" (sizes: PacketSizes, hea
   Stdin.send(io.read("day"), sizes)
   unpack(none, none, false)
   expect Stdout.out.size == sent.size and Stdout.out == sent
+}
+
+type Destination = new_name | printed | old_file
+
+test "however a live input fails, all that was read is kept, unless it was to replace a file" (
+  sizes: PacketSizes,
+  header: u16,
+  failure: FsError,
+  destination: Destination,
+)
+    with Stdin = Socket {},
+      Fs, Disk, FileInfo, FileControl = FakeDisk.new(),
+      Signals = sockets.FakeSignals.new(),
+      Stdout, Console = FakeStdout.new(),
+      Env = FakeEnv { trusts_arguments: true },
+      Log = FakeLog.new() {
+  var rng = random.new(1)
+  sent = rng.bytes(sizes.sum(size => Int(size)))
+  Stdin.send(sent, sizes)
+  Stdin.failure = failure
+  if destination is :old_file { io.save("day", "old") }
+  output = if destination is :printed { "-" } else { "day" }
+  Env.arguments = ["pack", "--force", "--header", "{header}", "-", output]
+  expect main() == 3
+  Disk.restart(0)
+
+  if destination is :old_file {
+    expect io.list_names(".") == ["day"] and io.read("day") == "old".bytes
+  } else {
+    if destination is :printed { io.save("day", replace(edit Stdout.out, [])) }
+    expect unpack("day", none, false) fails archive.Damage.cut_short(_)
+    expect Stdout.out.size == sent.size and Stdout.out == sent
+  }
+
+  [message] = Log.lines else panic("it says one thing")
+  expect message.contains("{io.Error { path: "standard input", reason: failure }}")
+  expect message.contains("kept {Stdout.out.size.with_commas()} bytes")
 }
 
 table Concurrent | arguments: Str {
