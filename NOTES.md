@@ -7,6 +7,11 @@
 - Should a recording that's still being written be packed at all under `--remove`? The ticket says
   to pack as today, so it's packed as far as it went, and stays, with exit code 3. The next night's
   run then needs `--force`. Refusing at the start would spare that.
+- Should a live recording that was to replace a file be kept somewhere if its input fails? The old
+  file has to stay, and the ticket names no other place. So none of it is kept, and the message says
+  "kept 0 bytes".
+- Should an empty packet end a live input? It reads just as the end does, and UDP has no other. So it
+  does, with exit code 0, and any later packets aren't read.
 
 ## Rules that must always hold
 1. I get back every sample that I packed, exactly, through dips, spikes and complete outages.
@@ -16,8 +21,8 @@
 4. A smaller error never gets a longer code than a larger one beside it.
 5. A packed file that's damaged, incomplete or mixed is refused by `unpack` and `check`. It never
    passes for a good recording. `cut` vouches only for its stretch.
-6. A run that fails never costs me a file that I already had. Stopping a live recording under a new
-   name never costs me a block that was written.
+6. No run that's refused, fails or is stopped costs me a file that I already had. Stopping a live
+   recording under a new name never costs me a block that was written.
 7. Unpacking is much faster than recording, and days of data need no more memory than minutes do.
 8. A cut that succeeds gives exactly the frames that I asked for, never shifted, padded or shortened,
    whatever has happened to the file. It never joins frames from two recordings.
@@ -26,6 +31,7 @@
 10. With `--remove`, exit code 0 means that all of the recording is packed and on the disk, and that
     its name is gone. If it's left in place, the exit code isn't 0.
 11. The packed bytes are the same with and without `--remove`, and no other run removes its input.
+12. A live recording under a new name keeps every byte that arrived, whether its input ends or fails.
 
 ## Other rules
 - A recording is frames of six signed little-endian samples, of 16, 24 or 32 bits: three voltages and
@@ -53,13 +59,15 @@
 - A named output appears only once it's complete, unless it's a live recording under a free name.
   A link to a missing file is a free name.
 - Every block of a live recording that has arrived is written once the input has kept the run
-  waiting for 0.1 s, or can't be read. A kill or a failure loses the block that's still filling.
-- A live recording's name is synced at the start, and its blocks at the end of the input or at a
-  signal. So a power cut may lose the latest ones. If the name is a link, only the link's folder is
+  waiting for 0.1 s. A kill or a failed write loses the block that's still filling.
+- A live recording's name is synced at the start, and its blocks when the input ends or fails, or at
+  a signal. So a power cut may lose the latest ones. If the name is a link, only the link's folder is
   synced, and not its target's.
+- If the rest can't be written after a failed read, only the write's failure is given.
 - At a signal, `pack` waits as long as its output needs, but a second Ctrl-C ends it at once. A named
   pipe or a device is treated as standard output is. If the rest can't be written, the exit code is 3.
-- An input that ends just as a signal comes counts as stopped, since Ctrl-C ends the recorder too.
+- An input that ends or fails just as a signal comes counts as stopped, since Ctrl-C ends the
+  recorder too.
 - A signal that was ignored at the start, as under `nohup`, stays ignored.
 - A live recording's file stays even if nothing could be read, as from a folder, or nothing could be
   written. So an empty file is refused as either not packed or cut short.

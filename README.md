@@ -99,15 +99,16 @@ sizes up to 65,536 bytes, and an empty one ends the input. **A larger packet los
 nothing says so.**
 
 A name that's free is taken at the start, and the file grows block by block. It stays whatever stops
-the run: after a kill, a failed read or a full disk, it holds every block that was written. At Ctrl-C,
-SIGTERM or SIGHUP, `pack` also writes the block that's still filling, to that file or to standard
-output. It says how many bytes of the recording it kept, and ends by that signal.
+the run: after a kill or a full disk, it holds every block that was written. At Ctrl-C, SIGTERM or
+SIGHUP, or if the input fails, `pack` also writes the block that's still filling, to that file or to
+standard output. It says how many bytes of the recording it kept. Then it ends by that signal, or
+gives the failure and exits with 3.
 
 Only the end of the input makes the file complete. Any other is refused as cut short, with exit code
 1, but `mwp unpack day.mwp - > day.raw` writes its whole blocks first.
 
 **A live recording is safer under a new name.** With `--force`, an existing file is replaced only by
-a complete one, so a run that's stopped leaves the old file and not the new recording.
+a complete one, so a run that fails or is stopped leaves the old file and not the new recording.
 
 A regular file's packing, and the output of `unpack`, `cut` and `demo`, appear only once complete.
 Except under `--remove`, their names aren't kept for them. **If two such runs end together on one
@@ -192,7 +193,7 @@ below. How a command joins them up, from its options to its messages and exit co
   opens a file from the first release.
 - The speed, and that memory stays flat for packing, unpacking and cutting.
 - A live recording: that it gets a new name to itself, and that its finished blocks are written when
-  the input stalls or fails. That a signal keeps every byte that was read, and leaves the file
+  the input stalls. That a signal or a failed read keeps every byte that was read, and leaves the file
   incomplete. That packets are kept whole.
 - `--remove`: that it packs the same bytes, and refuses pipes and devices. That a recording stays if
   it's open for writing, or grows, shrinks or is rewritten or replaced meanwhile. That a kill, a power

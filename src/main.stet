@@ -5,6 +5,7 @@ import file_changes
 import file_details
 import io
 import sockets
+import system
 import tasks
 import unix
 import ./archive
@@ -84,6 +85,15 @@ Left is Shown {
   }
 }
 
+// A live input failed, and this many bytes of it are in the output.
+data BrokenOff { error: io.Error, kept: Size }
+
+BrokenOff is Shown {
+  fn text(self) -> LogLine {
+    "{@error}; kept {system.unquoted_line(@kept.with_commas())} bytes of the recording"
+  }
+}
+
 // A named input, or else standard input. The name is only opened once, since it may soon lead to
 // another file.
 unique type Source { file: io.File? }
@@ -149,24 +159,35 @@ fn Input.read(edit self, edit bytes: List<u8>, kept: Size, count: Size, limit: D
 
   bytes.truncate(kept)
   end = kept + count
-  tasks.limit_waits(limit, () => {
-    while bytes.size < end {
-      if @taken == @chunk.size {
-        @chunk = @next_chunk() else break
-        @taken = 0
-      }
-
-      size = min(@chunk.size - @taken, end - bytes.size)
-      bytes.extend(@chunk[@taken..@taken + size])
-      @taken += size
+  is_late = tasks.limit_waits(limit, () => {
+    @add_chunks(edit bytes, end) catch error {
+      // The input itself may fail as busy.
+      if error.reason is :busy | :canceled and tasks.is_canceled() { return true }
+      fail error
     }
+
+    false
   }) catch error {
-    if (limit < forever and error.reason is :busy | :canceled) or is_stopping() { return false }
+    if is_stopping() { return false }
     fail error
   }
 
   // Ctrl-C ends the recorder too, so an input that ends with a signal hasn't really finished.
-  bytes.size == end or not is_stopping()
+  not is_late and (bytes.size == end or not is_stopping())
+}
+
+// Adds to the list until it has `end` bytes, or the input ends.
+fn Input.add_chunks(edit self, edit bytes: List<u8>, end: Size) {
+  while bytes.size < end {
+    if @taken == @chunk.size {
+      @chunk = @next_chunk() else return
+      @taken = 0
+    }
+
+    size = min(@chunk.size - @taken, end - bytes.size)
+    bytes.extend(@chunk[@taken..@taken + size])
+    @taken += size
+  }
 }
 
 // A signal is only noticed at a wait.
@@ -229,36 +250,47 @@ fn Growing.add(self, bytes: [u8]) {
 }
 
 // A signal only cancels the reading.
-fn Growing.record(self, source: Source, options: PackOptions) -> Size {
+fn Growing.record(self, source: Source, options: PackOptions) -> (Size, io.Error?) {
   if self is :new_file(path, _) { tasks.uncanceled(forever, () => io.sync_parent(path)) }
-  size = crew.with_threads(() => {
-    pack_source(source, options, bytes => tasks.uncanceled(forever, () => @add(bytes)))
+  outcome = crew.with_threads(() => {
+    pack_live_source(source, options, bytes => tasks.uncanceled(forever, () => @add(bytes)))
   })
 
   if self is :new_file(_, file) { tasks.uncanceled(forever, () => file.sync()) }
-  size
+  outcome
 }
 
 fn pack(path: Path?, output: Path?, force: Bool, options: PackOptions) {
   check_apart(path, output)
   source = Source.open(path)
-  if source.is_live() and Growing.open(output, force) is some(growing) {
-    return pack_live(source, growing, options)
+  if not source.is_live() {
+    crew.with_threads(() => save(output, force, write => {
+      _ = pack_source(source, options, write)
+    }))
+  } else if Growing.open(output, force) is some(growing) {
+    pack_live(source, growing, options)
+  } else {
+    replace_by_live(source, output, force, options)
   }
-
-  crew.with_threads(() => save(output, force, write => { _ = pack_source(source, options, write) }))
 }
 
-// Packs until the input ends or one of these signals comes. A slow output is given all the time
-// that it needs, since a live recording can't be made again.
+fn replace_by_live(source: Source, output: Path?, force: Bool, options: PackOptions) {
+  crew.with_threads(() => save(output, force, write => {
+    (_, read_failure) = pack_live_source(source, options, write)
+    if read_failure is some(error) { fail BrokenOff { error, kept: 0 } }
+  }))
+}
+
+// Packs until the input ends or fails, or one of these signals comes. A slow output is given all
+// the time that it needs, since a live recording can't be made again.
 fn pack_live(source: Source, output: Growing, options: PackOptions) {
   // Whatever happens, no file is removed, replaced or cut back.
   claim never uses files except [files.read, io.File.add, io.File.sync, io.sync_parent]
 
   // If a failure got out of `until_signal`, the signal would take the place of its exit code.
-  var kept: Size = 0, failure: io.Error? = none
+  var kept: Size = 0, read_failure: io.Error? = none, failure: io.Error? = none
   (_, received) = sockets.until_signal([:int, :term, :hup], forever, () => {
-    { kept = output.record(source, options) } catch error { failure = error }
+    { (kept, read_failure) = output.record(source, options) } catch error { failure = error }
   })
 
   if failure is some(error) {
@@ -266,6 +298,8 @@ fn pack_live(source: Source, output: Growing, options: PackOptions) {
 
     // The reader has gone, as with `| head`.
     Signals.exit_with_signal(received else :pipe)
+  } else if read_failure is some(error) {
+    fail BrokenOff { error, kept }
   } else if received is some(signal) {
     io.print_error("mwp: stopped, and kept {kept.with_commas()} bytes of the recording")
     Signals.exit_with_signal(signal)
@@ -354,19 +388,44 @@ fn file_behind(path: Path) -> Path? {
   if io.stat_no_follow(target)?.kind == :link { none } else { target }
 }
 
+fn PackOptions.settings(self) -> Settings {
+  Settings { layout: Layout { bits: @bits, order: @order }, preamble: @header, rate: @rate }
+}
+
 fn pack_source(source: Source, options: PackOptions, write: fn([u8]) fails io.Error) -> Size {
   var input = Input(source)
   archive.pack(
-    Settings {
-      layout: Layout { bits: options.bits, order: options.order },
-      preamble: options.header,
-      rate: options.rate,
-    },
+    options.settings(),
     cores.count(),
     block.most_frames,
     (edit bytes, kept, count, limit) => input.read(edit bytes, kept, count, limit),
     write,
   )
+}
+
+// A read that fails stops the packing as a signal does, so all that was read is still written.
+// Returns how many bytes that is, and the read's failure.
+fn pack_live_source(
+  source: Source,
+  options: PackOptions,
+  write: fn([u8]) fails io.Error,
+) -> (Size, io.Error?) {
+  var input = Input(source), failure: io.Error? = none
+  size = archive.pack(
+    options.settings(),
+    cores.count(),
+    block.most_frames,
+    (edit bytes, kept, count, limit) => {
+      if failure is not none { return false }
+      input.read(edit bytes, kept, count, limit) catch error {
+        failure = error
+        false
+      }
+    },
+    write,
+  )
+
+  (size, failure)
 }
 
 fn unpack(path: Path?, output: Path?, force: Bool) {
@@ -496,6 +555,7 @@ fn main() -> u8 {
       cutter.Loss(loss) => io.report(1, "mwp: can't cut the input: {loss}")
       cutter.Refusal(refusal) => io.report(2, "mwp: can't cut the input: {refusal}")
       position.Problem(problem) => io.report(2, "mwp: {problem.message}")
+      BrokenOff(broken) => io.report(3, "mwp: {broken}")
       Left(left) => io.report(3, "mwp: {left}")
       io.Error(error) => io.report(3, "mwp: {error}")
     }
