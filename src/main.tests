@@ -521,6 +521,17 @@ test "a stretch is cut by frames or by time" with scenarios {
   })
 }
 
+test "a live input of 4,608 bytes stays in step" with scenarios {
+  frames = List.filled_by(256, at => "frame {at.zero_pad(3)} of 256.\n")
+  with_tool(() => {
+    expect run_command("pack --bits 24 - lab.mwp", input: frames.join("") + "fra")
+      == CommandResult {}
+    expect run_command("cut --from 226 --to 229 lab.mwp -")
+      == CommandResult { stdout: frames[226..229].join("") }
+    expect run_command("cut --from 255 lab.mwp -") == CommandResult { stdout: frames[255] }
+  })
+}
+
 test "a cut that's refused writes nothing, and says why" with scenarios {
   with_ten_frames(() => {
     expect run_command("pack - plain", input: "frame 00000\nframe 00001\n") == CommandResult {}
@@ -623,6 +634,20 @@ test "Monday and Friday are packed and removed, and only force replaces last wee
     expect run_command("pack --remove --force friday.raw friday.mwp") == CommandResult {}
     expect read_file_bytes("friday.raw") is none
     expect run_command("unpack friday.mwp -") == CommandResult { stdout: friday }
+  })
+}
+
+test "Tuesday is only removed once it's packed into a named file" with scenarios {
+  tuesday = "BENCH 7\nframe 00000\nframe 00001\nframe 00002\nfra"
+  with_tool(() => {
+    write_file("tuesday.raw", tuesday)
+    for output in ["-", "--force /dev/null"] {
+      result = run_command("pack --remove tuesday.raw {output}")
+      expect result.exit_code == 2 and result.stdout == "" and result.stderr.contains("--remove")
+    }
+
+    expect run_command("pack --remove --header 8 tuesday.raw tuesday.mwp") == CommandResult {}
+    expect run_command("unpack tuesday.mwp -") == CommandResult { stdout: tuesday }
   })
 }
 
