@@ -46,16 +46,20 @@ for arguments in '- day < recording' '/dev/fd/0 day < recording' 'pipe day' 'rec
   [ -p pipe ]
 done
 
-# A recorder that's idle may write more, so the recording stays, and so does what was packed.
+# A recorder that's idle may write more, so nothing is packed until it has finished.
 ln -s recording soft
 for name in recording soft; do
-  expect 3 "$name day 4>> recording"
+  expect 2 "$name day 4>> recording"
   grep -q 'open for writing' err
-  cmp day whole
+  [ ! -e day ]
 done
+
+"$PROGRAM" pack --remove recording day
+cmp day whole
 
 # The packed file doesn't fit.
 rm day
+cp original recording
 (ulimit -f 2000; code=0; "$PROGRAM" pack --remove recording day 2> err || code=$?; [ "$code" = 3 ])
 cmp recording original
 [ ! -e day ]
