@@ -767,6 +767,55 @@ test "a recording that changes at any point before its last check isn't lost" wi
   })
 }
 
+// Every file in the working folder, even a hidden one, and what it holds.
+fn listing() -> List<(Text, List<u8>)> {
+  names = main_host().run_function(() => io.list_names("."))
+  names.filter_map(name => (copy name, try read_file_bytes(name)))
+}
+
+// The recorder also changes the first byte, so a packed file shows whether it was read before that.
+test "--remove saves nothing of a recording that's unfinished by the time it has been read"
+    with scenarios {
+  (size, force) = (each(24, largest_page + 1), each("", "--force"))
+  (grows, stays_open) = each((true, false), (false, true), (true, true))
+  original = "a".repeat(size)
+  newest = "b{original[1..]}{if grows { "one more frame" } else { "" }}"
+  with_tool(() => {
+    var outcomes = List<(Int, Bool)>()
+    for operation in 1..200 {
+      write_file("day.raw", original)
+      if force == "" { scenarios.remove_file("day") } else { write_file("day", "old") }
+      others = listing().filter(((name, _)) => name != "day.raw")
+      (result, is_early) = sim.pause_at_file_operation(
+        operation,
+        1s,
+        () => run_command("pack --remove {force} day.raw day"),
+        _ => read_file_bytes("day")?.starts_with("MWP") != true and main_host().run_function(() => {
+          file = io.open_to_write("day.raw")
+          file.write_at(0, newest)
+
+          // The run goes on after a second.
+          if stays_open { _ = tasks.sleep(1m) }
+          file.size() == newest.size
+        }),
+      )
+
+      some(true) = is_early else break
+      is_saved = listing().filter(((name, _)) => name != "day.raw") != others
+      outcomes.push((result.exit_code, is_saved))
+      expect result.exit_code == 0 or contents("day.raw") == newest.bytes
+      if is_saved {
+        expect run_command("unpack day -").stdout
+          == if result.exit_code == 0 { newest } else { original }
+      }
+    }
+
+    // A recorder that had finished before the run looked is no obstacle.
+    outcomes.dedup()
+    expect outcomes == [if stays_open { (2, false) } else { (0, true) }, (3, false), (3, true)]
+  })
+}
+
 // Without --force, either run would be refused if it came second. So neither may undo the other.
 test "a run that ends beside --remove never replaces its packed file" with scenarios {
   rival = each("pack --remove other day", "pack other day", "pack - day", "cut packed day")
