@@ -1,12 +1,6 @@
 # Notes
 
 ## Open questions about the spec
-- Should `--remove` work if PACKED is `-`, a pipe or a device? The ticket only rules out `-` as
-  RECORDING. But `pack` can't know that such an output was kept, so removing could cost the only
-  copy, against rules 1 and 10. I refuse it, with exit code 2 and nothing written.
-- Should a recording that's still being written be packed at all under `--remove`? The ticket says
-  to pack as today, so it's packed as far as it went, and stays, with exit code 3. The next night's
-  run then needs `--force`. Refusing at the start would spare that.
 - Should a live recording that was to replace a file be kept somewhere if its input fails? The old
   file has to stay, and the ticket names no other place. So none of it is kept, and the message says
   "kept 0 bytes".
@@ -104,6 +98,8 @@
   is a file that can't be read or written, so that exits with 3.
 - Under `--remove`, a change of the recording's mode, owner or links counts as a change, and so does
   its removal by someone else. A read-only recording is removed like any other.
+- If another file takes the recording's name during `--remove`, that's a change like any other, even
+  if the new one is larger or open for writing. So the packed file stays, as it may be the only copy.
 - If PACKED was free when `--remove` began, a file that takes the name meanwhile is never replaced.
   The exit code is then 2, or 3 with `--force`.
 - If the removal can't be synced, the exit code is 3, though the name may be gone.

@@ -44,12 +44,13 @@ RECORDING is a link, just the link goes, as with `rm`.
 | Exit code | Meaning |
 |-|-|
 | 0 | All of the recording is packed, and its name is gone |
-| 2 | It's refused, and nothing is written. Besides the usual reasons, RECORDING or PACKED is `-`, a pipe or a device |
-| 3 | A file can't be read, written or removed, or the recording changed or was open for writing |
+| 2 | It's refused, and nothing is written. Besides the usual reasons, RECORDING or PACKED is `-`, a pipe or a device, or the recording is open for writing |
+| 3 | A file can't be read, written or removed, or the recording changed or was opened for writing during the run |
 
-Whenever the recording stays, standard error says why. A packed file that was completed stays too.
-**If the recording was still being written, that file may lack its end,** so pack it again with
-`--force` once it's finished.
+Whenever the recording stays, standard error says why. If it has grown or is open for writing once
+it has been read, PACKED is left as it was, so the same command can be run again later. After any
+other change, or one that comes while PACKED is being saved, the packed file stays too. **It may then
+differ from the recording.**
 
 **Only Linux can tell that an idle recorder has the file open, and only if the file is on a local
 disk and is yours, or you're root.** Otherwise, a recorder is only noticed if it writes during the
@@ -196,9 +197,10 @@ below. How a command joins them up, from its options to its messages and exit co
   the input stalls. That a signal or a failed read keeps every byte that was read, and leaves the file
   incomplete. That packets are kept whole.
 - `--remove`: that it packs the same bytes, and refuses pipes and devices. That a recording stays if
-  it's open for writing, or grows, shrinks or is rewritten or replaced meanwhile. That a kill, a power
-  cut, a disk fault or a second run writing to the same free name leaves the recording or its whole
-  packed file. **With `--force`, another run can still replace a packed file that's the only copy.**
+  it's open for writing, or grows, shrinks or is rewritten or replaced meanwhile. That nothing is
+  saved if it has grown or is open for writing once it has been read. That a kill, a power cut, a disk
+  fault or a second run writing to the same free name leaves the recording or its whole packed file.
+  **With `--force`, another run can still replace a packed file that's the only copy.**
 - A cut: that labels are true, and that damaged or foreign blocks are noticed. That the right bytes
   are taken from a block, that every sound block is found, and that a cut with no `--to` goes to the
   end. Which frame it says can be cut next, and how much it reads. Every stretch of generated, damaged

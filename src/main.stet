@@ -70,14 +70,16 @@ table Refusal | message: LogLine {
   not_regular | "cut needs a named regular file to cut from"
   no_name     | "--remove needs the recording to be a named regular file"
   not_saved   | "--remove needs a named regular file to pack into, or the recording could be lost"
+  in_use      | "the recording is open for writing and may be unfinished, so nothing was packed"
 }
 
-// Why `--remove` failed, though the packed file is complete.
-type Left = in_use | changed | not_removed(io.Error)
+// Why `--remove` left the recording. Unless it's `unfinished`, the packed file was saved.
+type Left = unfinished | in_use | changed | not_removed(io.Error)
 
 Left is Shown {
   fn text(self) -> LogLine {
     match self {
+      :unfinished => "the recording wasn't removed or packed, since it grew or was open for writing"
       :in_use => "the recording wasn't removed, since it was open for writing and may be unfinished"
       :changed => "the recording wasn't removed, since it changed while it was being packed"
       :not_removed(error) => "the recording is packed, but its removal failed: {error}"
@@ -314,6 +316,7 @@ fn pack_and_remove(path: Path?, output: Path?, force: Bool, options: PackOptions
     }
   }
 
+  claim before pack_to_file(_, _, _, _, _, _) { is_in_use returned false }
   claim before is_all_packed(_, size, _) { pack_to_file returned size }
   claim if succeeds { io.remove returned _ }
 
@@ -326,12 +329,12 @@ fn pack_and_remove(path: Path?, output: Path?, force: Bool, options: PackOptions
   before = file_details.metadata_of(file)
 
   // A recorder that writes through a mapping may finish meanwhile, and leave no other trace.
-  was_in_use = is_in_use(recording)
+  if is_in_use(recording) { fail Refusal.in_use }
   source = Source { file }
-  size = pack_to_file(source, target, force, options)
+  size = pack_to_file(source, recording, before.size, target, force, options)
 
   // In this order, a recorder that's just finishing can't slip between the two checks.
-  if was_in_use or is_in_use(recording) { fail Left.in_use }
+  if is_in_use(recording) { fail Left.in_use }
   if not is_all_packed(before, size, file_details.metadata(name, follow: true)) {
     fail Left.changed
   }
@@ -343,7 +346,14 @@ fn pack_and_remove(path: Path?, output: Path?, force: Bool, options: PackOptions
 //
 // Unlike `save`, it keeps other saves off a name that's free. Otherwise one that ended at the same
 // time could replace what's about to be the only copy.
-fn pack_to_file(source: Source, target: Path, force: Bool, options: PackOptions) -> Size {
+fn pack_to_file(
+  source: Source,
+  recording: Path,
+  first_size: Size,
+  target: Path,
+  force: Bool,
+  options: PackOptions,
+) -> Size {
   claim if succeeds { file_changes.save_many returned _ }
 
   if io.stat(target)?.kind == :folder { fail io.error(target, :is_folder) }
@@ -356,7 +366,10 @@ fn pack_to_file(source: Source, target: Path, force: Bool, options: PackOptions)
   crew.with_threads(() => {
     var size: Size = 0
     file_details.with_parent(target, (folder, name) => file_changes.save_many(batch => {
-      batch.stage(folder, name, how, write => { size = pack_source(source, options, write) })
+      batch.stage(folder, name, how, write => {
+        size = pack_source(source, options, write)
+        if source.is_unfinished(recording, first_size) { fail Left.unfinished }
+      })
     }))
 
     size
@@ -368,6 +381,16 @@ fn pack_to_file(source: Source, target: Path, force: Bool, options: PackOptions)
 
 // The system can't always tell, as on a network disk. Then only a change gives a recorder away.
 fn is_in_use(path: Path) -> Bool { io.is_open_for_writing(path) is some(true) }
+
+// It asks about the file that was opened. If another has taken its name, the packed file may be all
+// that's left of it.
+fn Source.is_unfinished(self, name: Path, first_size: Size) -> Bool {
+  some(file) = @file else panic("--remove opens its recording by name")
+
+  // In this order, a recorder that's just finishing can't slip between the two checks.
+  is_open = is_in_use(name) and io.stat(name) is some(now) and now.is_same_file(file.stat())
+  is_open or file.size() > first_size
+}
 
 // Whether the file that has the name `now` is the one that was opened, untouched since then, and
 // holds just the `size` bytes that were packed.

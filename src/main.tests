@@ -816,6 +816,35 @@ test "--remove saves nothing of a recording that's unfinished by the time it has
   })
 }
 
+// A recorder that starts a new file under the name has it open, and that may be the larger one.
+test "a recording that's replaced once it has been opened still gets its packed file"
+    with scenarios {
+  with_tool(() => {
+    var outcomes = List<(Int, Bool)>()
+    for operation in 1..200 {
+      write_file("in", recording)
+      scenarios.remove_file("day")
+      (result, is_replaced) = sim.pause_at_file_operation(
+        operation,
+        1s,
+        () => run_command("pack --remove in day"),
+        _ => read_file_bytes("day") is none and main_host().run_function(() => {
+          io.save("in", recording + recording)
+          file = io.open_to_write("in")
+          _ = tasks.sleep(1m)
+          file.size() > recording.size
+        }),
+      )
+
+      some(true) = is_replaced else break
+      outcomes.push((result.exit_code, read_file_bytes("day") == contents("packed")))
+    }
+
+    outcomes.dedup()
+    expect outcomes == [(2, false), (3, true)]
+  })
+}
+
 // Without --force, either run would be refused if it came second. So neither may undo the other.
 test "a run that ends beside --remove never replaces its packed file" with scenarios {
   rival = each("pack --remove other day", "pack other day", "pack - day", "cut packed day")
@@ -855,7 +884,7 @@ test "a run that ends beside --remove never replaces its packed file" with scena
 }
 
 test "a file that takes the name at any point during --remove isn't replaced" with scenarios {
-  operation = each(1..=40)
+  operation = each(1..=50)
   with_tool(() => {
     (result, took_name) = sim.pause_at_file_operation(
       operation,
@@ -868,7 +897,7 @@ test "a file that takes the name at any point during --remove isn't replaced" wi
       },
     )
 
-    if operation == 40 { expect took_name is none }
+    if operation == 50 { expect took_name is none }
     if took_name is some(true) {
       expect result.exit_code == 2 and contents("day") == "newer".bytes
       expect contents("in") == recording
