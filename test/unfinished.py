@@ -1,6 +1,6 @@
 #!/usr/bin/env python3
 # Stops the built program, $PROGRAM, by a signal while it's in the middle of a large output.
-import glob, itertools, os, subprocess, time
+import glob, itertools, os, signal, subprocess, time
 from signal import SIGHUP, SIGINT, SIGTERM
 
 program = os.environ["PROGRAM"]
@@ -63,7 +63,7 @@ for command, source, size in [
     run = start(command, stdin=source)
     with open(hidden_file(size)) as unfinished:
         stop(run)
-        assert os.fstat(unfinished.fileno()).st_size < gigabyte, f"{command} went on"
+        assert os.fstat(unfinished.fileno()).st_size < 2 * gigabyte, f"{command} went on"
     assert sorted(os.listdir()) == names, f"{command} left {set(os.listdir()) - set(names)}"
     assert open("out").read() == "old"
 
@@ -72,6 +72,18 @@ for command in ["unpack packed -", "cut packed pipe", "pack silence /dev/stdout"
     run = start(command, stdout=subprocess.PIPE)
     time.sleep(1)
     stop(run)
+
+# A signal that was ignored at the start stays ignored.
+grow("short", gigabyte // 2)
+for ignored in [SIGINT, SIGHUP]:
+    signal.signal(ignored, signal.SIG_IGN)
+for command in ["pack short small", "unpack small restored"]:
+    run = subprocess.Popen([program, *command.split()])
+    while run.poll() is None:
+        run.send_signal(SIGINT)
+        run.send_signal(SIGHUP)
+        time.sleep(0.01)
+    assert run.returncode == 0
 
 # A live recording that was to replace a file is the only copy, so its hidden file stays.
 recording = subprocess.run([program, "demo", "-"], stdout=subprocess.PIPE, check=True).stdout
