@@ -103,4 +103,7 @@
 - If PACKED was free when `--remove` began, a file that takes the name meanwhile is never replaced.
   The exit code is then 2, or 3 with `--force`.
 - If the removal can't be synced, the exit code is 3, though the name may be gone.
-- A signal ends `pack --remove` as it ends any packing of a regular file, with no message.
+- A signal ends any run but a live recording with no message. If it comes once the output is being
+  given its name, the finished output stays, and under `--remove` the recording may too.
+- What was written to standard output, a pipe or a device before a signal isn't taken back.
+- Only `pack` makes live recordings. A signal removes `unpack`'s output, even if its input is a pipe.

@@ -27,6 +27,11 @@ A file named `-` is standard input or output. An existing file is only replaced 
 exit code is 1 for a damaged packed file, 2 for a wrong command line or a refusal to replace a file,
 and 3 if a file can't be read or written.
 
+At Ctrl-C, SIGTERM or SIGHUP, a command removes its unfinished output, leaves any old file as it was,
+and ends by that signal. Live recordings are the exception, as described below. **A kill, a second
+Ctrl-C or a power cut can leave a hidden file** beside the output, such as
+`.day.raw.af63df4c8601f1a5.saving~`. It stays until you remove it, or that output is written again.
+
 A file that's made from parts of different packed files is refused as damaged, unless it gives
 exactly one of their recordings. What `unpack FILE -` writes before that is the beginning of one
 recording. This guards against mishaps, and not forgery. **Files in version 1 of the format, whose
@@ -109,7 +114,12 @@ Only the end of the input makes the file complete. Any other is refused as cut s
 1, but `mwp unpack day.mwp - > day.raw` writes its whole blocks first.
 
 **A live recording is safer under a new name.** With `--force`, an existing file is replaced only by
-a complete one, so a run that fails or is stopped leaves the old file and not the new recording.
+a complete one, so a run that fails or is stopped leaves the old file. If it fails, the new
+recording is lost. After a signal or a kill, it's in the hidden file beside the old one (or beside
+its target, for a link), without the latest blocks, which hadn't been written yet. **Rescue it
+before you write that name again,** which removes it:
+
+    mwp unpack .day.mwp.*.saving~ - > day.raw
 
 A regular file's packing, and the output of `unpack`, `cut` and `demo`, appear only once complete.
 Except under `--remove`, their names aren't kept for them. **If two such runs end together on one
@@ -185,7 +195,7 @@ below. How a command joins them up, from its options to its messages and exit co
   files are refused without a crash.
 - Your other files: that the input is never written to, and that only `--force` replaces a file. That
   a kill or a power cut leaves the old output or the new one, unless it's a live recording under a new
-  name.
+  name. That Ctrl-C, SIGTERM and SIGHUP end a run promptly, and leave no unfinished file.
 - Packing: that it never panics or hangs. That whole blocks pass `pack`'s check, and so are packed and
   not just stored, and that both ends hold the same libraries all through a block.
 - How well it packs: that the cycle length is followed, and that the proposed corrections and code

@@ -213,7 +213,8 @@ pub fn unpack<E>(
 }
 
 // Does what `unpack` does, between files that never keep it waiting. `read_at` is given a position
-// and a count.
+// and a count. Neither it nor `write` can wait, so `pause` is called often, and at the end. That
+// can, and may fail to stop the work.
 //
 // It needs no crew, and that's why it's quicker: while a crew's threads are alive, the runtime
 // doesn't start the disk on a file until it has all been written.
@@ -221,11 +222,31 @@ pub fn unpack_file<E>(
   width: Width,
   read_at: nonblocking fn(Size, Size) -> List<u8> fails E,
   write: nonblocking fn([u8]) fails E,
+  pause: fn() fails E,
 ) {
-  var scan = Scan(read_start(read_at)), slots = List<List<(Size, block.Unpacked?)>>()
+  var scan = Scan(read_start(read_at))
+  while not scan.has_ended {
+    unpack_some(edit scan, width, read_at, write)
+    pause()
+  }
+
+  if not read_at(scan.position, 1).is_empty() { fail Damage.extra_bytes }
+}
+
+// How long it goes between pauses. The threads fall idle before each.
+const stint = 100ms
+
+fn unpack_some<E>(
+  edit scan: Scan,
+  width: Width,
+  read_at: nonblocking fn(Size, Size) -> List<u8> fails E,
+  write: nonblocking fn([u8]) fails E,
+) {
+  end = Clock.monotonic() + stint
+  var slots = List<List<(Size, block.Unpacked?)>>()
   _ = parallel.run_ahead(
-    next: (_, _) => {
-      if scan.has_ended {
+    next: (taken, _) => {
+      if scan.has_ended or (taken > 0 and Clock.monotonic() >= end) {
         none
       } else {
         var position = scan.position, bytes = read_at(position, scan.head_size())
@@ -243,8 +264,6 @@ pub fn unpack_file<E>(
       tally
     },
   )
-
-  if not read_at(scan.position, 1).is_empty() { fail Damage.extra_bytes }
 }
 
 // A block, and where it starts in the packed file.

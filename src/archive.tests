@@ -56,6 +56,7 @@ fn unpacked(input: [u8]) -> (List<u8>, Damage?) {
     3,
     (at, count) => copy input[at..].first_items(count),
     bytes => out.extend(bytes),
+    () => {},
   ) catch damage {
     found = damage
   }

@@ -1,5 +1,6 @@
 // Finds blocks by their labels, in a packed file that may be damaged anywhere after its start.
 import io
+import tasks
 import ./block { Header }
 import ./label { Label }
 import ./settings { Settings }
@@ -10,6 +11,12 @@ pub port Packed {
 
   // Only returns fewer bytes at the end of the file.
   read(at: Size, count: Size) -> List<u8> fails io.Error
+}
+
+// A search may take minutes, so each of its reads gives a signal the chance to cancel it.
+fn read(at: Size, count: Size) -> List<u8> {
+  if not tasks.yield_now() { fail io.Error { path: "the search", reason: :canceled } }
+  Packed.read(at, count)
 }
 
 const head_size = label.size + block.header_size
@@ -43,7 +50,7 @@ fn Finder.scan(self, from: Size, until: Size) -> Found? {
   var start = from, count: Size = 1
   while start < until {
     // That's the whole head of any block that starts in the next `count` bytes.
-    bytes = Packed.read(start, count + head_size - 1)
+    bytes = read(start, count + head_size - 1)
     var at: Size = 0
     while bytes[at..].find_bytes(block.marker) is some(skipped) {
       at += skipped
@@ -62,7 +69,7 @@ fn Finder.scan(self, from: Size, until: Size) -> Found? {
 // may have lost bytes, and other blocks may start within the size that its header gives.
 fn Finder.after(self, found: Found) -> Found? {
   position = found.next_position()
-  next = @parse(position, Packed.read(position, head_size))
+  next = @parse(position, read(position, head_size))
   if next?.label.previous == found.header.link { return next }
   @scan(found.position + 1, Packed.size())
 }
@@ -106,7 +113,7 @@ fn Found.is_far_from(self, frame: Int) -> Bool {
 
 // Returns none unless the block is sound.
 pub fn Found.contents(self) -> List<u8>? {
-  bytes = Packed.read(@position + label.size, block.header_size + @header.body_size)
+  bytes = read(@position + label.size, block.header_size + @header.body_size)
   if block.read_header(bytes) != @header { return none }
 
   // Two bodies can have the same CRC-32C, as they do if each ends with its own.

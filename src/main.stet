@@ -195,6 +195,49 @@ fn Input.add_chunks(edit self, edit bytes: List<u8>, end: Size) {
 // A signal is only noticed at a wait.
 fn is_stopping() -> Bool { tasks.sleep(0s) is not :woke }
 
+fn check_running() {
+  if is_stopping() { fail io.Error { path: "the run", reason: :canceled } }
+}
+
+const stop_signals: [unix.SignalKind] = [:int, :term, :hup]
+
+data Stopped { signal: unix.SignalKind }
+
+// Runs work that saves `output`. A signal cancels it, so that the save can remove its unfinished
+// file. The work has to call `check_running` often, and before it finishes.
+fn until_stopped<E>(output: Path?, work: fn() fails E) {
+  // A stream has nothing to remove, and a write to one may block. So the signal just ends the run.
+  is_file = output is some(path) and (io.stat(path)?.kind else :file) == :file
+  if not is_file { return work() }
+
+  var failure: E? = none
+  (_, received) = sockets.until_signal(stop_signals, forever, () => {
+    work() catch error { failure = error }
+  })
+
+  // Work that's canceled may fail in any way, such as by finding its input cut short.
+  if received is some(signal) { fail Stopped { signal } }
+  if take failure is some(error) { fail error }
+}
+
+// Does the same for work that never waits for input. That's given a function to call often, which
+// fails once a signal has come.
+//
+// `until_signal` starts a task, and beside one the runtime doesn't start the disk on a file until
+// it has all been written. That makes unpacking about 30% slower.
+fn holding_signals<E>(work: fn(fn() fails Stopped) fails E) {
+  :held(level, _) = Signals.catch(stop_signals, false, forever.ms()) else return work(() => {})
+  var failure: E? = none
+  work(() => {
+    if Signals.received(level, 0) is :ok(signal) { fail Stopped { signal } }
+  }) catch error {
+    failure = error
+  }
+
+  if Signals.release(level, false) is some(signal) { fail Stopped { signal } }
+  if take failure is some(error) { fail error }
+}
+
 // A standard stream may have been redirected to a file, so it's compared too.
 fn check_apart(input: Path?, output: Path?) {
   target = io.stat(output else "/dev/stdout") else return
@@ -210,7 +253,12 @@ fn check_output(output: Path?, force: Bool) {
 fn save<E>(output: Path?, force: Bool, fill: fn(fn([u8]) fails io.Error) fails E | io.Error) {
   check_output(output, force)
   io.save_or_print(output, write => {
-    fill(write)
+    fill(bytes => {
+      check_running()
+      write(bytes)
+    })
+
+    check_running()
 
     // Unpacking a live stream can take days, and another file may have taken the name by now.
     check_output(output, force)
@@ -266,9 +314,9 @@ fn pack(path: Path?, output: Path?, force: Bool, options: PackOptions) {
   check_apart(path, output)
   source = Source.open(path)
   if not source.is_live() {
-    crew.with_threads(() => save(output, force, write => {
+    until_stopped(output, () => crew.with_threads(() => save(output, force, write => {
       _ = pack_source(source, options, write)
-    }))
+    })))
   } else if Growing.open(output, force) is some(growing) {
     pack_live(source, growing, options)
   } else {
@@ -276,6 +324,7 @@ fn pack(path: Path?, output: Path?, force: Bool, options: PackOptions) {
   }
 }
 
+// A signal isn't caught, so it leaves the unfinished file, which is the recording's only copy.
 fn replace_by_live(source: Source, output: Path?, force: Bool, options: PackOptions) {
   crew.with_threads(() => save(output, force, write => {
     (_, read_failure) = pack_live_source(source, options, write)
@@ -291,7 +340,7 @@ fn pack_live(source: Source, output: Growing, options: PackOptions) {
 
   // If a failure got out of `until_signal`, the signal would take the place of its exit code.
   var kept: Size = 0, read_failure: io.Error? = none, failure: io.Error? = none
-  (_, received) = sockets.until_signal([:int, :term, :hup], forever, () => {
+  (_, received) = sockets.until_signal(stop_signals, forever, () => {
     { (kept, read_failure) = output.record(source, options) } catch error { failure = error }
   })
 
@@ -367,7 +416,11 @@ fn pack_to_file(
     var size: Size = 0
     file_details.with_parent(target, (folder, name) => file_changes.save_many(batch => {
       batch.stage(folder, name, how, write => {
-        size = pack_source(source, options, write)
+        size = pack_source(source, options, bytes => {
+          check_running()
+          write(bytes)
+        })
+
         if source.is_unfinished(recording, first_size) { fail Left.unfinished }
       })
     }))
@@ -388,7 +441,9 @@ fn Source.is_unfinished(self, name: Path, first_size: Size) -> Bool {
   some(file) = @file else panic("--remove opens its recording by name")
 
   // In this order, a recorder that's just finishing can't slip between the two checks.
-  is_open = is_in_use(name) and io.stat(name) is some(now) and now.is_same_file(file.stat())
+  is_open = io.is_open_for_writing(name) is some(true)
+    and io.stat(name) is some(now)
+    and now.is_same_file(file.stat())
   is_open or file.size() > first_size
 }
 
@@ -454,7 +509,7 @@ fn pack_live_source(
 fn unpack(path: Path?, output: Path?, force: Bool) {
   check_apart(path, output)
   if path is some(from) and output is some(to) and unpack_file(from, to, force) { return }
-  crew.with_threads(() => {
+  until_stopped(output, () => crew.with_threads(() => {
     source = Source.open(path)
     var input = Input(source)
     save(output, force, write => {
@@ -464,7 +519,7 @@ fn unpack(path: Path?, output: Path?, force: Bool) {
         write,
       )
     })
-  })
+  }))
 }
 
 // Returns false, having done nothing, unless both are regular files.
@@ -475,16 +530,20 @@ fn unpack_file(from: Path, to: Path, force: Bool) -> Bool {
   check_output(to, force)
 
   var has_begun = false
-  file_changes.save_by_writer(to, out => {
+  holding_signals(check_signals => file_changes.save_by_writer(to, out => {
     has_begun = true
     archive.unpack_file(
       cores.count(),
       (at, count) => file.read_exact(at, min(count, size - at)) else fail file.error(:busy),
       bytes => out.add(bytes),
+      check_signals,
     )
 
+    // The save would wait for the disk too, but only after the last check for a signal.
+    out.sync()
     check_output(to, force)
-  }) catch io.Error(error) {
+    check_signals()
+  })) catch io.Error(error) {
     // It may be one that can only be written in place, such as /dev/stdout.
     if has_begun { fail error }
   }
@@ -559,15 +618,24 @@ fn run(options: Options) {
   ]
 
   match options.command {
-    :pack(input, output, given) if given.remove =>
-      pack_and_remove(input.path(), output.path(), options.force, given)
+    :pack(input, output, given) if given.remove => until_stopped(
+      output.path(),
+      () => pack_and_remove(input.path(), output.path(), options.force, given),
+    )
     :pack(input, output, given) => pack(input.path(), output.path(), options.force, given)
     :unpack(input, output) => unpack(input.path(), output.path(), options.force)
     :check(input) => check(input.path())
-    :cut(input, output, ends) => cut(input.path(), output.path(), options.force, ends)
-    :demo(output, demo_options) => write_demo(output.path(), options.force, demo_options)
+    :cut(input, output, ends) =>
+      until_stopped(output.path(), () => cut(input.path(), output.path(), options.force, ends))
+    :demo(output, demo_options) =>
+      until_stopped(output.path(), () => write_demo(output.path(), options.force, demo_options))
   }
 }
+
+// No save is left to be killed by a signal, except a live recording's.
+claim before io.save_or_print(_, _) inside until_stopped, replace_by_live { true }
+claim before file_changes.save_many(_) inside until_stopped { true }
+claim before file_changes.save_by_writer(_, _, _) inside holding_signals { true }
 
 fn main() -> u8 {
   options = cli.read<Options>("mwp") catch e { return cli.report(e) }
@@ -579,6 +647,10 @@ fn main() -> u8 {
       cutter.Refusal(refusal) => io.report(2, "mwp: can't cut the input: {refusal}")
       position.Problem(problem) => io.report(2, "mwp: {problem.message}")
       BrokenOff(broken) => io.report(3, "mwp: {broken}")
+      Stopped(stopped) => {
+        Signals.exit_with_signal(stopped.signal)
+        u8(stopped.signal.exit_code())
+      }
       Left(left) => io.report(3, "mwp: {left}")
       io.Error(error) => io.report(3, "mwp: {error}")
     }
