@@ -1,4 +1,5 @@
 import random
+import ./block
 import ./demo { Demo }
 import ./plain
 
@@ -131,4 +132,61 @@ test "noise isn't taken for cycles" (seed: u32) {
   var rng = random.new(seed)
   expect Phases { layout: Layout {}, frames: rng.bytes(12 * 2_000), first: 0 }.rough_length()
     is none
+}
+
+// A block of 49.7 Hz at 12,800 frames a second, with a little noise. `disturb` is given a sample's
+// frame, channel and value.
+fn disturbed_block(
+  volts: F64,
+  amps: F64,
+  disturb: fn(Size, layout.Channel, F64) -> F64,
+) -> List<u8> {
+  var rng = random.new(1), frames = List.filled(12 * block.most_frames, u8(0))
+  for channel in 0..layout.channel_count {
+    samples = List.filled_by(block.most_frames, i => {
+      wave = (tau * (49.7 * F64(i) / 12_800.0 - F64(channel) / 3.0)).sin()
+      value = wave * (if channel < phase_count { volts } else { amps }) + 1.6 * rng.normal()
+      i32(disturb(i, channel, value).round().to_int() else panic("it's within full scale"))
+    })
+
+    Layout {}.store(edit frames, channel, 0, samples)
+  }
+
+  frames
+}
+
+// Both have 1,017.9 cycles, and the first takes at most 1% more room.
+fn expect_packs_like(frames: [u8], other: [u8]) {
+  for recording in [frames, other] {
+    expect 1_018 <= track(Layout {}, recording).lengths.size <= 1_019
+  }
+
+  expect 100 * block.pack(Layout {}, 0, frames).size <= 101 * block.pack(Layout {}, 0, other).size
+}
+
+test "bursts of spikes don't lose the cycle, even with no load" {
+  blocks = [0.0, 6_000.0].map(amps => disturbed_block(10_000.0, amps, (i, channel, value) => {
+    value + if channel < phase_count and i % 3_840 < 192 and i % 3 == 0 { 20_000.0 } else { 0.0 }
+  }))
+
+  expect_packs_like(blocks[0], blocks[1])
+}
+
+test "nor do four seconds of missing samples" {
+  blocks = [4, 6].map(second => disturbed_block(10_000.0, 6_000.0, (i, _, value) => {
+    if second <= i / 12_800 < second + 4 { -32_768.0 } else { value }
+  }))
+
+  expect_packs_like(blocks[0], blocks[1])
+}
+
+test "two spikes on dead voltages aren't taken for a cycle" {
+  blocks = [each(10_100, 30_000), 10_000].map(
+    later => disturbed_block(0.0, 10_000.0, (i, channel, value) => {
+      is_spike = channel == 0 and (i / 2 == 5_000 or i / 2 == later / 2)
+      if not is_spike { value } else if i % 2 == 0 { -20_000.0 } else { 20_000.0 }
+    })
+  )
+
+  expect_packs_like(blocks[0], blocks[1])
 }
