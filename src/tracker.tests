@@ -190,3 +190,70 @@ test "two spikes on dead voltages aren't taken for a cycle" {
 
   expect_packs_like(blocks[0], blocks[1])
 }
+
+type Upset = stuck_low | stuck_high | dead | noise | spikes | whistle
+
+fn Upset.apply(self, frame: Size, value: F64, edit rng: random.Rng) -> F64 {
+  match self {
+    :stuck_low => -32_768.0
+    :stuck_high => 32_767.0
+    :dead => 0.0
+    :noise => 60_000.0 * (rng.float() - 0.5)
+    :spikes => if frame % 29 == 7 { 32_767.0 } else { value }
+    :whistle => 30_000.0 * (tau * F64(frame) / 14.0).sin()
+  }
+}
+
+// With voltages, the currents are dead, or are clean but have another cycle. Without, they're a
+// sine or a rectifier's pulses.
+type Bench = no_load | other_load | current_only | pulses_only
+
+type Samples = Int where 40 <= it <= 300
+type Peak = Int where 300 <= it <= 30_000
+type Run = Int where 1 <= it <= 30
+
+// One run of cycles in every four is upset, and `place` says which.
+test "if three quarters of the cycles are clean, they're followed" (
+  upset: Upset,
+  bench: Bench,
+  samples: Samples,
+  peak: Peak,
+  run: Run,
+  place: u8,
+) {
+  (length, cycle_count) = (F64(samples) + 0.37, 4 * run * (30 / run))
+  count = samples * cycle_count
+  is_upset = List.filled_by(cycle_count + 1, at => (at / run) % 4 == Int(place) % 4)
+  var rng = random.new(1), frames = List.filled(12 * count, u8(0))
+  for channel in 0..layout.channel_count {
+    Layout {}.store(edit frames, channel, 0, List.filled_by(count, i => {
+      (angle, lag) = (tau * F64(i) / length, tau * F64(channel) / 3.0)
+      wave = match (bench, channel < phase_count) {
+        (:no_load | :other_load, true) | (:current_only, false) => (angle - lag).sin()
+        (:other_load, false) => (1.2 * angle - lag).sin()
+        (:pulses_only, false) => (angle - lag).sin().powi(15)
+        else => 0.0
+      }
+
+      var value = F64(peak) * wave + rng.normal()
+      is_spared = bench is :other_load and channel >= phase_count
+      if is_upset[100 * i / (100 * samples + 37)] and not is_spared {
+        value = upset.apply(i, value, edit rng)
+      }
+
+      i32(value.round().to_int() else panic("it's within full scale"))
+    }))
+  }
+
+  // Any cycle that lies among clean ones has about the true length, apart from those at the ends.
+  var start = 0, followed = 0
+  for found in track(Layout {}, frames).lengths {
+    first = 100 * (start / ticks_per_sample) / (100 * samples + 37)
+    start += found
+    if first < 2 or first + 4 > cycle_count or is_upset[first..first + 2].has(true) { continue }
+    expect (F64(found) / F64(ticks_per_sample) - length).abs() < 1.0 + length / 100.0
+    followed += 1
+  }
+
+  expect followed >= cycle_count / 2 - 6
+}
