@@ -26,6 +26,7 @@
     its name is gone. If it's left in place, the exit code isn't 0.
 11. The packed bytes are the same with and without `--remove`, and no other run removes its input.
 12. A live recording under a new name keeps every byte that arrived, whether its input ends or fails.
+13. The format stays, and ordinary recordings pack as small and as fast as before.
 
 ## Other rules
 - A recording is frames of six signed little-endian samples, of 16, 24 or 32 bits: three voltages and
@@ -37,9 +38,12 @@
 - The program may not edit the output's folder, but only the files that are named.
 - Cycles from 12 to just under 32,768 samples long are followed. Others are still exact, but pack
   less well.
-- The cycles are those of the voltages, however they're wired, or of the currents if the voltages
-  have no tone at all. Within a block, the frequency may sweep anywhere from 45 to 65 Hz. A jump such
-  as 50 to 400 Hz, or dead voltages that pick up some other tone, is exact but packs poorly.
+- The voltages may be wired in any way, and one clean phase is enough. Voltages that rest at one level
+  for a third of the time, as a stepped wave does, are only followed if the currents can't be.
+- If neither the voltages nor the currents are three quarters clean, the voltages are followed unless
+  the currents have twice as many clean cycles. Under 1% of a block is too few.
+- Within a block, the frequency may sweep anywhere from 45 to 65 Hz. A jump such as 50 to 400 Hz, or
+  dead voltages that pick up some other tone, is exact but packs poorly.
 - A block has up to 262,144 frames, and starts with empty libraries.
 - A library shape is the running mean of the cycles that it has matched. The one unused longest is
   replaced, but once two shapes have matched fewer than four cycles, the older of those goes first.

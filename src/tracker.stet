@@ -3,31 +3,35 @@
 // Only the packer runs this, and it writes the lengths to the file. So floats are safe here, and a
 // wrong answer can only make the file larger.
 //
-// Zero crossings give a rough length. Then the phase of the fundamental is measured about once a
-// cycle, and each cycle starts where that phase comes round again. Following the phase, and not the
-// frequency, keeps old library shapes lined up however long they've waited.
+// `tone` gives a rough length. Then the phase of the fundamental is measured about once a cycle,
+// and each cycle starts where that phase comes round again. Following the phase, and not the
+// frequency, keeps old library shapes lined up however long they've waited. Measurements that are
+// disturbed are left out.
 import math { tau }
 import ./cycle { Length, ticks_per_sample }
-import ./layout { Channel, Columns, Layout, channel_count, phase_count }
+import ./layout { Channel, Layout, phase_count }
 import ./rows
+import ./tone { Survey, Tone }
 
 // For samples that have no cycles to find.
 const default_length = 256 * ticks_per_sample
 
-// A fundamental below this share of its strongest is an outage, and isn't followed.
-const weakest = 0.02
+// A fundamental below this share of the tone's swing is an outage, and isn't followed.
+const weakest = 0.03
 
 // The cycles follow each other from the first frame, and the last one reaches the end or beyond.
 // `is_reversed` says that the phases come in the order A, C, B.
 pub data Track { lengths: List<Length>, is_reversed: Bool = false }
 
-// Follows the voltages, or the currents if there's no voltage.
+// Follows the voltages or the currents, whichever have the tone.
 pub fn track(layout: Layout, frames: [u8]) -> Track {
   frame_count = frames.size / layout.frame_size()
-  for first in [0, phase_count] {
-    phases = Phases { layout, frames, first }
-    if (phases.quick_length() else phases.rough_length()) is some(length) {
-      return follow(phases, length)
+  if frame_count > 0 {
+    survey = Survey(layout, frames)
+    if tone.find(survey) is some(found) {
+      first = found.channel - found.channel % phase_count
+      centers = [0, 1, 2].map(phase => F32(survey.median(first + phase)))
+      return follow(Phases { layout, frames, first, centers }, found)
     }
   }
 
@@ -35,97 +39,33 @@ pub fn track(layout: Layout, frames: [u8]) -> Track {
   Track { lengths: List.filled(count, default_length) }
 }
 
-// The three voltages or the three currents, which start at the channel `first`.
-data Phases { layout: Layout, frames: [u8], first: Int } where 0 <= first <= phase_count
+// The three voltages or the three currents, which start at the channel `first`. Each is measured
+// from its center, so that an offset doesn't swamp the precision.
+data Phases { layout: Layout, frames: [u8], first: Int, centers: List<F32> }
+  where 0 <= first <= phase_count
 
 fn Phases.frame_count(self) -> Size { @frames.size / @layout.frame_size() }
 
 fn Phases.slot(self, phase: Int) -> Channel { @layout.slot(@first + phase) }
-
-fn Phases.part(self, start: Size, count: Size) -> Phases {
-  size = @layout.frame_size()
-  Phases { ..self, frames: @frames[start * size..(start + count) * size] }
-}
-
-// Passes on the frames a few at a time, with the number of the first and how many there are.
-fn Phases.each_run(self, use: fn(Size, Size, Columns)) {
-  var columns = Columns.new()
-  for start in 0..@frame_count() by 512 {
-    count = min(@frame_count() - start, 512)
-    columns.split(@layout, @frames[start * @layout.frame_size()..], count, 0)
-    use(start, count, columns)
-  }
-}
-
-const glimpse_frames = 4_096
-
-// If two short stretches agree on a length, the rest needn't be searched.
-fn Phases.quick_length(self) -> F64? {
-  if @frame_count() < 4 * glimpse_frames { return none }
-  early = try @part(@frame_count() / 4, glimpse_frames).rough_length()
-  late = try @part(3 * @frame_count() / 4, glimpse_frames).rough_length()
-  if (early - late).abs() < early / 200.0 { (early + late) / 2.0 } else { none }
-}
-
-// The usual number of samples between the strongest phase's rises, if most of the gaps agree.
-fn Phases.rough_length(self) -> F64? {
-  var sums = [0.0; phase_count], squares = [0.0; phase_count]
-  @each_run((_, count, columns) => {
-    for phase in 0..phase_count {
-      values = columns.column(@slot(phase))[..count].map(sample => F64(sample))
-      sums[phase] += math.sum(values)
-      squares[phase] += math.dot(values, values)
-    }
-  })
-
-  frames = F64(max(@frame_count(), 1))
-  powers =
-    List.filled_by(phase_count, phase => squares[phase] / frames - (sums[phase] / frames).powi(2))
-  strongest = try powers.find_max_by(power => power)
-  (mean, threshold) = (sums[strongest] / frames, max(powers[strongest], 0.0).sqrt() / 2.0)
-
-  var rises = List<Int>(), was_low = false
-  @each_run((start, count, columns) => {
-    for i, sample in columns.column(@slot(strongest))[..count] {
-      if F64(sample) - mean < -threshold {
-        was_low = true
-      } else if was_low and F64(sample) - mean > threshold {
-        rises.push(start + i)
-        was_low = false
-      }
-    }
-  })
-
-  if rises.size < 2 { return none }
-  gaps = List.filled_by(rises.size - 1, i => rises[i + 1] - rises[i])
-  median = gaps.sorted()[gaps.size / 2]
-  usual = gaps.filter(gap => agrees(gap, median))
-
-  // While the frequency sweeps, each gap only agrees with those beside it.
-  steady = List.filled_by(gaps.size - 1, i => agrees(gaps[i + 1], gaps[i])).count(does => does)
-  if 2 * max(usual.size, steady) < gaps.size { return none }
-  if not cycle.shortest <= median <= cycle.longest { return none }
-  F64(usual.sum()) / F64(usual.size)
-}
-
-fn agrees(gap: Int, other: Int) -> Bool { (gap - other).abs() <= 1 + other / 50 }
 
 data Phasor { real: F64, imaginary: F64 }
 
 fn Phasor.strength(self) -> F64 { (@real * @real + @imaginary * @imaginary).sqrt() }
 
 // A Hann window of two cycles is blind to the harmonics, and to an offset. These are its two halves
-// times a cosine, and then times a sine. Each is followed by zeros, for rows to run into.
-type Window = [List<F32>; 4]
+// times a cosine, then times a sine, and then alone. Each is followed by zeros, for rows to run
+// into.
+type Window = [List<F32>; 6]
 
 fn window_for(rough: F64, spacing: Size) -> Window {
-  var window: Window = [[], [], [], []]
+  var window: Window = [[], [], [], [], [], []]
   for half in 0..2 {
     for i in 0..spacing {
       angle = tau * F64(i + (half - 1) * spacing) / rough
       weight = 1.0 + (angle / 2.0).cos()
       window[half].push(F32(weight * angle.cos()))
       window[2 + half].push(F32(-weight * angle.sin()))
+      window[4 + half].push(F32(weight))
     }
   }
 
@@ -133,32 +73,95 @@ fn window_for(rough: F64, spacing: Size) -> Window {
   window
 }
 
-// Four sums for each phase, and four that aren't used.
-type Sums = [F32; rows.width]
+// `waves` has four sums for each phase: its samples times the window's first four parts. `squares`
+// has two, of their squares times the last two parts. The rest aren't used.
+data Sums { waves: [F32; rows.width], squares: [F32; 8] }
 
 // Multiplies `spacing` frames of each phase by each part of the window.
 simd fn Phases.measure(self, start: Size, spacing: Size, window: Window) -> Sums {
   slots = [@slot(0), @slot(1), @slot(2)]
-  var sums = [[F32(0); rows.width]; rows.width]
+  var waves = [[F32(0); rows.width]; rows.width], squares = [[F32(0); rows.width]; 8]
   @layout.each_tile(@frames[start * @layout.frame_size()..], spacing, (at, tile) => {
     for phase in 0..phase_count {
-      samples = rows.of(k => F32(tile[slots[phase]][k]))
+      center = @centers[phase]
+      samples = rows.of(k => F32(tile[slots[phase]][k]) - center)
       for part in 0..4 {
         (weights, r) = (rows.load(window[part], at), 4 * phase + part)
-        sums[r] = rows.of(k => samples[k].mul_add(weights[k], sums[r][k]))
+        waves[r] = rows.of(k => samples[k].mul_add(weights[k], waves[r][k]))
+      }
+
+      for half in 0..2 {
+        (weights, r) = (rows.load(window[4 + half], at), 2 * phase + half)
+        squares[r] = rows.of(k => (samples[k] * samples[k]).mul_add(weights[k], squares[r][k]))
       }
     }
   })
 
-  rows.totals_of_16(r => sums[r], (a, b) => a + b)
+  Sums {
+    waves: rows.totals_of_16(r => waves[r], (a, b) => a + b),
+    squares: rows.totals_of_8(r => squares[r], (a, b) => a + b),
+  }
 }
 
-// A phase's fundamental. A window rises over the earlier stretch, and falls over the later.
-fn fundamental(earlier: Sums, later: Sums, phase: Int) -> Phasor {
-  Phasor {
-    real: F64(earlier[4 * phase]) + F64(later[4 * phase + 1]),
-    imaginary: F64(earlier[4 * phase + 2]) + F64(later[4 * phase + 3]),
+// One phase in one window. `power` is its mean square.
+data Reading { fundamental: Phasor, power: F64 }
+
+// A window rises over the earlier stretch, and falls over the later.
+fn Reading.new(earlier: Sums, later: Sums, phase: Int, rough: F64) -> Reading {
+  at = 4 * phase
+  Reading {
+    fundamental: Phasor {
+      real: (F64(earlier.waves[at]) + F64(later.waves[at + 1])) / rough,
+      imaginary: (F64(earlier.waves[at + 2]) + F64(later.waves[at + 3])) / rough,
+    },
+    power: (F64(earlier.squares[2 * phase]) + F64(later.squares[2 * phase + 1])) / (2.0 * rough),
   }
+}
+
+fn Reading.pure_power(self) -> F64 { @fundamental.strength().powi(2) / 2.0 }
+
+// False in an outage, or if noise or another tone could account for the fundamental.
+fn Reading.is_sound(self, found: Tone) -> Bool {
+  @fundamental.strength() > weakest * found.swing
+    and @pure_power() > min(0.03 + 10.0 / found.length, 0.5) * @power
+}
+
+// How much a window has besides its fundamentals, or none if no phase is sound.
+fn impurity(readings: [Reading], found: Tone) -> F64? {
+  if not readings.any(reading => reading.is_sound(found)) { return none }
+  pure = readings.sum(reading => reading.pure_power())
+  (readings.sum(reading => reading.power) - pure).abs() / pure
+}
+
+// How many windows a brief disturbance may spoil.
+const brief = 6
+
+// A disturbed window has purer ones on both sides. A load that switches on may be less pure too,
+// but stays so. One side will do if the other can't be seen, as at the edge of a long disturbance.
+fn is_disturbed(impurities: [F64?], at: Size) -> Bool {
+  own = impurities[at] else return true
+  sides = [impurities[..at].last_items(brief), impurities[at + 1..].first_items(brief)]
+  is_block_end = sides.any(side => side.size < brief)
+  is_edge = sides.any(side => side.any(other => other is none))
+
+  // In a sweep, the windows get steadily less pure toward the block's ends.
+  margin = if is_block_end and not is_edge { 0.05 } else { 0.002 }
+  purer = sides.count(side => side.any(other => other is some(less) and own > 1.25 * less + margin))
+  purer == 2 or (purer == 1 and (is_edge or is_block_end))
+}
+
+// The fundamentals, with zeros for those that can't be trusted.
+fn trusted(measured: [[Reading; phase_count]], found: Tone) -> List<[Phasor; phase_count]> {
+  impurities = measured.map(readings => impurity(readings, found))
+  List.filled_by(measured.size, at => {
+    var phasors = [Phasor { real: 0.0, imaginary: 0.0 }; phase_count]
+    if is_disturbed(impurities, at) { return phasors }
+    for phase, reading in measured[at] {
+      if reading.is_sound(found) { phasors[phase] = reading.fundamental }
+    }
+
+    phasors
+  })
 }
 
 // Adds up the phases, as if each lagged the one before by `lag` radians. If they do, the sum stays
@@ -171,53 +174,63 @@ fn lined_up(measured: [[Phasor; phase_count]], lag: F64) -> List<Phasor> {
   })
 }
 
-fn follow(phases: Phases, rough: F64) -> Track {
-  frame_count = phases.frame_count()
+fn follow(phases: Phases, found: Tone) -> Track {
+  (frame_count, rough) = (phases.frame_count(), found.length)
   spacing = rough.round().to_int() else panic("a rough length is in range")
   window = window_for(rough, spacing)
 
-  var measured = List<[Phasor; phase_count]>(), earlier: Sums = [0.0; rows.width]
+  var measured = List<[Reading; phase_count]>(), earlier: Sums? = none
   for start in 0..=frame_count - spacing by spacing {
     later = phases.measure(start, spacing, window)
-    if start > 0 {
+    if earlier is some(sums) {
       measured.push([
-        fundamental(earlier, later, 0),
-        fundamental(earlier, later, 1),
-        fundamental(earlier, later, 2),
+        Reading(sums, later, 0, rough),
+        Reading(sums, later, 1, rough),
+        Reading(sums, later, 2, rough),
       ])
     }
 
     earlier = later
   }
 
+  fundamentals = trusted(measured, found)
+
   // B may lag A, lead it or be in step with it. Any three phases are a sum of those three kinds of
-  // supply, so at least one is strong.
-  sums = [tau / 3.0, -tau / 3.0, 0.0].map(lag => lined_up(measured, lag))
-  strengths = sums.map(phasors => phasors.sum(phasor => phasor.strength()))
+  // supply, so at least one is strong. A loud window counts for no more than a quiet one.
+  sums = [tau / 3.0, -tau / 3.0, 0.0].map(lag => lined_up(fundamentals, lag))
+  var strengths = [0.0; 3]
+  for i in 0..measured.size {
+    total = sums.sum(phasors => phasors[i].strength())
+    if total == 0.0 { continue }
+    for kind in 0..3 { strengths[kind] += sums[kind][i].strength() / total }
+  }
+
   strongest = strengths.find_max_by(strength => strength) else panic("there are three")
   passed = cycles_passed(sums[strongest], F64(spacing) / rough)
   Track { lengths: cut(passed, spacing, frame_count), is_reversed: strengths[1] > strengths[0] }
 }
 
 // How many cycles have passed at the first frame, and at each measurement. `advance` is how many
-// are expected between two, and is all that there is to go on during an outage.
+// are expected between two. Where a phasor is zero, the cycles are spread evenly between those on
+// either side.
 fn cycles_passed(phasors: [Phasor], advance: F64) -> List<F64> {
-  var strongest = 0.0
-  for phasor in phasors { strongest = max(strongest, phasor.strength()) }
-
-  var passed: List<F64> = [0.0], origin: F64? = none
+  var passed: List<F64> = [0.0], origin: F64? = none, latest_step = advance
   for i, phasor in phasors {
-    var cycles = passed[i] + advance
-    if phasor.strength() > weakest * strongest {
-      ahead = phasor.imaginary.atan2(phasor.real) / tau - cycles
-      start = origin else ahead
-      origin = start
-      cycles += (ahead - start) - (ahead - start).round()
-    }
+    if phasor.strength() == 0.0 { continue }
+    (before, steps) = (passed[passed.size - 1], i + 2 - passed.size)
 
-    passed.push(cycles)
+    // In a sweep, a few steps of `advance` could be out by a whole cycle.
+    expected = F64(steps) * if 1 < steps <= brief { latest_step } else { advance }
+    ahead = phasor.imaginary.atan2(phasor.real) / tau - before - expected
+    start = origin else ahead
+    origin = start
+    step = (expected + (ahead - start) - (ahead - start).round()) / F64(steps)
+    for count in 1..=steps { passed.push(before + F64(count) * step) }
+    if steps == 1 { latest_step = step }
   }
 
+  // `cut` carries the last step on, which will do for a few cycles but not for an outage.
+  if phasors.size - passed.size >= brief { passed.push(passed[passed.size - 1] + advance) }
   if passed.size < 3 { return [0.0, advance] }
 
   // No window fits around the first frame, so the first step is taken to be like the second.

@@ -70,7 +70,6 @@ test "a long run is followed even if a glimpse of it falls in an outage" {
   var frames = demo.frames(0, 17_000)
   has_outage = each(false, true)
   if has_outage { frames[12 * 4_000..12 * 8_500].fill(0) }
-  expect (Phases { layout: demo.layout, frames, first: 0 }.quick_length() is none) == has_outage
 
   off = misses(demo, 0, track(demo.layout, frames))
   expect off[1..40].all(miss => miss < 0.01) and off[170..200].all(miss => miss < 0.01)
@@ -130,8 +129,7 @@ test "a sweep between any two mains frequencies is followed" {
 
 test "noise isn't taken for cycles" (seed: u32) {
   var rng = random.new(seed)
-  expect Phases { layout: Layout {}, frames: rng.bytes(12 * 2_000), first: 0 }.rough_length()
-    is none
+  expect tone.find(Survey(Layout {}, rng.bytes(12 * 2_000))) is none
 }
 
 // A block of 49.7 Hz at 12,800 frames a second, with a little noise. `disturb` is given a sample's
