@@ -62,8 +62,9 @@
   a signal. So a power cut may lose the latest ones. If the name is a link, only the link's folder is
   synced, and not its target's.
 - If the rest can't be written after a failed read, only the write's failure is given.
-- At a signal, `pack` waits as long as its output needs, but a second Ctrl-C ends it at once. A named
-  pipe or a device is treated as standard output is. If the rest can't be written, the exit code is 3.
+- At a signal, a live recording waits as long as its output needs, but a second Ctrl-C ends it at
+  once. A named pipe or a device is treated as standard output is. If the rest can't be written, the
+  exit code is 3.
 - An input that ends or fails just as a signal comes counts as stopped, since Ctrl-C ends the
   recorder too.
 - A signal that was ignored at the start, as under `nohup`, stays ignored.

@@ -131,10 +131,10 @@ ending can likewise replace a live recording that's just starting.
 The 16-bit demo packs to 3.2 bits a sample, of which its noise needs 2.8. That's under half of what
 xz leaves.
 
-A disturbance only costs the cycles that it touches, within a limit. If three quarters of the voltage
-cycles in a block of 262,144 frames are clean, they're followed, and failing that, likewise the
-currents'. With fewer, the cycle may be lost for that whole block, which is still exact but larger.
-So it may if cycles of under 40 samples are disturbed every few cycles.
+If three quarters of the voltage cycles in a block of 262,144 frames are clean, they're followed, and
+failing that, likewise the currents'. With fewer, the cycle may be lost for that whole block, which
+is still exact but larger. That can also happen if cycles of under 40 samples are disturbed every few
+cycles.
 
 These times are for an hour of the demo, from file to file, on four cores with AVX-512. With only
 AVX2, packing takes about twice as long. A longer recording needs no more memory, but each further
@@ -229,10 +229,10 @@ All of the test recordings are synthetic.
 The format is described at the top of each module that writes part of it. From the outside in, those
 are `archive`, `settings`, `label`, `block`, `coder`, `plan` and `rice`. Predictions come from
 `model`, which uses `shape`, `library` and `adjustment`. Only the packer runs `tone` and `tracker`,
-which find the cycles, and `search`, which tries every source with the help of `fit` and `levels`. The hot
-loops work on `rows` of 16 numbers, and `crew` gives blocks to other threads. `src/plain.tests` has
-the plain decoder, which is the easiest way to read the format. `cutter` cuts, with the help of
-`position` and of `finder`, which finds blocks by their labels.
+which find the cycles, and `search`, which tries every source with the help of `fit` and `levels`.
+The hot loops work on `rows` of 16 numbers, and `crew` gives blocks to other threads.
+`src/plain.tests` has the plain decoder, which is the easiest way to read the format. `cutter` cuts,
+with the help of `position` and of `finder`, which finds blocks by their labels.
 
 `stet doc FILE --code` prints a module without its proofs, and the longer lemmas are in
 `src/proofs/`. The main claims are on `block.pack`, `block.unpack`, `coder.stay_in_step`,
