@@ -143,7 +143,7 @@ core needs room for another block.
 | Samples | Recording | `pack` | `unpack` |
 |-|-|-|-|
 | 16 bits | 553 MB | 1.1 s, in 26 MB | 0.2 s, in 27 MB |
-| 24 bits | 829 MB | 1.4 s, in 38 MB | 0.3 s, in 41 MB |
+| 24 bits | 829 MB | 1.4 s, in 41 MB | 0.3 s, in 47 MB |
 
 Cutting two seconds from a day at 12,800 frames a second reads under 3 MB of its 2.7 GB, and takes
 about 0.01 s. A cut always reads the first block of frames as well as its own, so below about 1,000
