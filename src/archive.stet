@@ -60,12 +60,12 @@ pub fn pack<E>(
   start = concat([magic, [version], given.bytes()])
   write(start)
 
-  Settings { layout, preamble, .. } = given
+  Settings { layout, header_bytes, .. } = given
   block_size = block_frames * layout.frame_size()
   var line = Line(:pack(layout), width), offset: Size = 0, has_ended = false, is_stopped = false
   var link = crc.crc64(0, start), labeler = Labeler(given, link)
   while not has_ended and not is_stopped {
-    wanted = if offset < preamble { min(preamble - offset, block_size) } else { block_size }
+    wanted = if offset < header_bytes { min(header_bytes - offset, block_size) } else { block_size }
     line.make_room((_, edit packed) => write_linked(edit packed, edit link, edit labeler, write))
     var frames = line.spare()
     is_stopped = not read_more(
@@ -79,8 +79,8 @@ pub fn pack<E>(
     )
     has_ended = frames.size < wanted
 
-    // A recorder that's stopped may leave part of a frame, as may a preamble. That gets a block of
-    // its own.
+    // A recorder that's stopped may leave part of a frame, as may the header bytes. That gets a
+    // block of its own.
     partial = frames.split_off(frames.size - frames.size % layout.frame_size())
     for bytes in take [frames, partial] {
       if bytes.is_empty() { continue }

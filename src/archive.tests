@@ -25,12 +25,12 @@ fn packed(
   input: [u8],
   block_frames: BlockFrames,
   layout: Layout = Layout {},
-  preamble: Size = 0,
+  header_bytes: Size = 0,
 ) -> List<u8> {
   crew.with_threads(() => {
     var done: Size = 0, out = List<u8>()
     _ = pack(
-      Settings { layout, preamble },
+      Settings { layout, header_bytes },
       2,
       block_frames,
       (edit bytes, kept, count, limit) => read_from(
@@ -153,9 +153,9 @@ test "any bytes come back, however they're split into blocks" (
   bytes: List<u8>,
   block_frames: BlockFrames,
   layout: Layout,
-  preamble: Size,
+  header_bytes: Size,
 ) {
-  expect unpacked(packed(bytes, block_frames, layout, preamble)) == (bytes, none)
+  expect unpacked(packed(bytes, block_frames, layout, header_bytes)) == (bytes, none)
   expect Log.line never called
 }
 
@@ -164,10 +164,10 @@ test "a recording may end at a block's edge, or in the middle of a frame" {
   expect unpacked(packed(bytes, 40)) == (copy bytes, none)
 }
 
-test "the frames after a preamble are coded as if it weren't there" {
-  preamble = List.filled(each(1, 44, 1_000), u8('h'))
-  whole = packed(preamble + recording, 40, preamble: preamble.size)
-  expect unpacked(whole) == (preamble + recording, none)
+test "the frames after the header bytes are coded as if those weren't there" {
+  header = List.filled(each(1, 44, 1_000), u8('h'))
+  whole = packed(header + recording, 40, header_bytes: header.size)
+  expect unpacked(whole) == (header + recording, none)
   expect whole.contains(file[block_start(0) + head_size..block_start(1)])
 }
 
@@ -242,11 +242,11 @@ test "wherever a read fails, the blocks before it are written" {
 }
 
 test "wherever packing is stopped, the file has every byte that was read, and no last block" {
-  (size, preamble) = (each(0, 1, 12, 479, 480, 481, 700, 960, 1_200), each(0, 17))
+  (size, header_bytes) = (each(0, 1, 12, 479, 480, 481, 700, 960, 1_200), each(0, 17))
   (kept, stopped) = crew.with_threads(() => {
     var done: Size = 0, out = List<u8>()
     count_packed = pack(
-      Settings { preamble },
+      Settings { header_bytes },
       3,
       40,
       (edit bytes, kept, count, limit) => {
@@ -259,7 +259,7 @@ test "wherever packing is stopped, the file has every byte that was read, and no
     (count_packed, out)
   })
 
-  whole = packed(recording[..size], 40, preamble: preamble)
+  whole = packed(recording[..size], 40, header_bytes: header_bytes)
   expect kept == size and stopped == whole[..whole.size - head_size]
   expect unpacked(stopped) == (copy recording[..size], :cut_short(stopped.size))
 }
@@ -377,7 +377,7 @@ test "coded samples are said to take their own blocks' bits, whatever is stored 
 ) {
   var rng = random.new(1)
   (header, ending) = (rng.bytes(8 * Int(before)), rng.bytes(Int(after)))
-  whole = packed(concat([header, recording[..960], ending]), 40, preamble: header.size)
+  whole = packed(concat([header, recording[..960], ending]), 40, header_bytes: header.size)
   bits = F64(8 * (block_start(2) - block_start(0))) / 480.0
   expect cost_of(whole) == "480 samples coded, at {bits.to_fixed(2)} bits each"
 }

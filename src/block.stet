@@ -26,14 +26,14 @@ pub const most_contents = most_frames * Layout { bits: 32 }.frame_size()
 
 type Kind = stored | coded | last | masked
 
-pub data Header { kind: Kind, link: u64, size: Size, body_size: Size }
+pub data BlockHeader { kind: Kind, link: u64, size: Size, body_size: Size }
 
-pub fn Header.is_coded(self) -> Bool { @kind is :coded }
+pub fn BlockHeader.is_coded(self) -> Bool { @kind is :coded }
 
-pub fn Header.is_last(self) -> Bool { @kind is :last }
+pub fn BlockHeader.is_last(self) -> Bool { @kind is :last }
 
 // Returns none unless the bytes start with a header that the packer could have written.
-pub fn read_header(bytes: [u8]) -> Header? {
+pub fn read_header(bytes: [u8]) -> BlockHeader? {
   // However a file is damaged, it can't ask for more memory than a full block needs.
   claim if result is some(header) { header.body_size <= header.size <= 6 * 1024 * 1024 }
 
@@ -47,7 +47,7 @@ pub fn read_header(bytes: [u8]) -> Header? {
   }
 
   if not is_possible or size > most_contents { return none }
-  Header { kind, link: bytes.load_le64(1), size, body_size }
+  BlockHeader { kind, link: bytes.load_le64(1), size, body_size }
 }
 
 // Fills in the header that `bytes` has room for, in front of its body. The link is set later.

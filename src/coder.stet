@@ -17,7 +17,7 @@ import ./layout { Bits, Channel, Columns, Layout, UnusedBits, channel_count }
 import ./levels
 import ./model { ExtraBits, Model, Source }
 import ./numbers
-import ./plan { Header }
+import ./plan { CycleHeader }
 import ./rice { Level }
 import ./rows
 import ./search { Job, Search }
@@ -101,7 +101,7 @@ type Scratch {
   errors: List<u32> = [],
   predicted: List<i32> = [],
   search: Search = Search.new(),
-  found: rice.Found = rice.new_found(),
+  places: rice.Places = rice.new_places(),
 }
 
 fn State.encode_cycle(
@@ -123,14 +123,14 @@ fn State.encode_cycle(
 }
 
 // One channel's cycle, and how it was coded.
-spec data Coded { header: Header, samples: List<i32> }
+spec data Coded { header: CycleHeader, samples: List<i32> }
 
 spec fn State.prediction(
   self,
   channel: Channel,
   cycle: Cycle,
   count: Size,
-  header: Header,
+  header: CycleHeader,
 ) -> [i32] {
   header.adjustment.applied(@model.replayed(channel, header.source, cycle, count), count)
 }
@@ -178,7 +178,7 @@ inline fn State.encode_channel(
   count: Size,
   samples: [i32],
   edit search: Search,
-) -> Header {
+) -> CycleHeader {
   require count <= samples.size
 
   claim (old self).model.has(channel, result.source)
@@ -296,7 +296,7 @@ inline fn State.decode_channel(
   }
 
   header = plan.read_header(edit input, @model.shape_count(channel))
-  rice.read(edit input, count, edit scratch.errors, edit @levels[channel], edit scratch.found)
+  rice.read(edit input, count, edit scratch.errors, edit @levels[channel], edit scratch.places)
   @model.replay(channel, header.source, cycle, count, edit scratch.predicted)
   header.adjustment.apply(edit scratch.predicted, count)
   prove every coded: Coded {

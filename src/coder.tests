@@ -205,7 +205,7 @@ test "bits that are missing or left over are refused" {
 // would never choose: any lengths, sources, adjustments and errors.
 test "any well-formed cycles decode as they do in the plain decoder" (
   format: Format,
-  steps: List<(u8, plan.Header, u32)>,
+  steps: List<(u8, plan.CycleHeader, u32)>,
   has_longest: Bool,
 ) {
   var out = Writer.new(), state = State.new(format), rng = random.new(1)
@@ -232,7 +232,7 @@ test "any well-formed cycles decode as they do in the plain decoder" (
     levels =
       errors.chunks(32).map(group => i32(max((group.sum(error => Int(error)) / 64).bit_width(), 1)))
     for edit level in state.levels {
-      plan.Header { ..header, source }.write(edit out)
+      plan.CycleHeader { ..header, source }.write(edit out)
       rice.write(edit out, errors, levels, edit level)
     }
   }

@@ -32,12 +32,12 @@ fn cut_from(file: [u8], from: Int, to: Int?) -> (List<u8>, Outcome) {
 test "any stretch of any recording is cut exactly" (
   bytes: List<u8>,
   layout: Layout,
-  preamble: u8,
+  header_bytes: u8,
   seed: u8,
 ) {
   input = noise(seed, 2 * Int(seed)) + bytes
-  file = packed_parts(input, 1 + seed % 5, Settings { layout, preamble }).join([])
-  (frames, size) = (input[min(Int(preamble), input.size)..], layout.frame_size())
+  file = packed_parts(input, 1 + seed % 5, Settings { layout, header_bytes }).join([])
+  (frames, size) = (input[min(Int(header_bytes), input.size)..], layout.frame_size())
   count = frames.size / size
   from = Sim.below(count + 1)
   to = from + Sim.below(count - from + 1)
@@ -145,12 +145,12 @@ fn Mishap.apply(self, bytes: [u8], own: [u8], other: [u8]) -> List<u8> {
   concat([bytes[..start], added, bytes[min(start + removed, bytes.size)..]])
 }
 
-// It has a preamble's block, six blocks of two frames, a partial frame's and the last.
+// It has a block of header bytes, six blocks of two frames, a partial frame's and the last.
 data Sample { frames: List<u8>, parts: List<List<u8>> }
 
 fn sample_of(frames: [u8]) -> Sample {
   input = concat(["RIFF.", frames, "end"])
-  Sample { frames: copy frames, parts: packed_parts(input, 2, Settings { preamble: 5 }) }
+  Sample { frames: copy frames, parts: packed_parts(input, 2, Settings { header_bytes: 5 }) }
 }
 
 fn Sample.first_block_in(self, file: [u8]) -> Int? {

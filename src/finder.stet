@@ -1,7 +1,7 @@
 // Finds blocks by their labels, in a packed file that may be damaged anywhere after its start.
 import io
 import tasks
-import ./block { Header }
+import ./block { BlockHeader }
 import ./label { Label }
 import ./settings { Settings }
 
@@ -23,7 +23,7 @@ const head_size = label.size + block.header_size
 const largest_chunk = 65_536
 
 // A block whose label and header are intact. Its body may not be.
-pub data Found { position: Size, label: Label, header: Header }
+pub data Found { position: Size, label: Label, header: BlockHeader }
 
 // The frame after the block's own.
 pub fn Found.end(self) -> Int { @label.first + @label.count }

@@ -47,7 +47,7 @@ test "a block is found after a gap of any size, even one that's full of markers"
 
 test "a block that was packed with other options isn't found" {
   file = packed_parts(noise(1, 12), 10).join([])
-  expect sound_in(file, each(Settings { rate: 1 }, Settings { preamble: 1 })) == []
+  expect sound_in(file, each(Settings { rate: 1 }, Settings { header_bytes: 1 })) == []
 }
 
 test "another body with the same CRC-32C isn't sound" {

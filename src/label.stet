@@ -3,7 +3,7 @@
 //
 //   4 bytes   `block.marker`, to find it by
 //   8 bytes   how many frames come before the block
-//   4 bytes   how many it holds. That's 0 for the preamble, a partial frame and the last block
+//   4 bytes   how many it holds. That's 0 for the header bytes, a partial frame and the last block
 //   8 bytes   which recording it's from: the link of the first block of frames, or 0 before that
 //   8 bytes   the link before its own. The last block's passes over a partial frame, so that a cut
 //             doesn't depend on one
@@ -60,13 +60,13 @@ pub fn Labeler.new(given: Settings, link: u64) -> Labeler {
 // Returns the label for the next block, which has been linked.
 pub fn Labeler.label(edit self, bytes: [u8]) -> [u8; size] {
   header = block.read_header(bytes) else panic("the block was just packed, or just read")
-  is_preamble = @offset < @given.preamble
-  count = if is_preamble { 0 } else { header.size / @given.layout.frame_size() }
+  is_header_bytes = @offset < @given.header_bytes
+  count = if is_header_bytes { 0 } else { header.size / @given.layout.frame_size() }
   if @next.first == 0 and count > 0 { @next.recording = header.link }
   label = Label { ..@next, count: u32(count) }
 
   @offset += header.size
   @next.first += count
-  if is_preamble or count > 0 { @next.previous = header.link }
+  if is_header_bytes or count > 0 { @next.previous = header.link }
   label.bytes(@given, bytes[..block.header_size])
 }

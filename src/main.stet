@@ -467,7 +467,7 @@ fn file_behind(path: Path) -> Path? {
 }
 
 fn PackOptions.settings(self) -> Settings {
-  Settings { layout: Layout { bits: @bits, order: @order }, preamble: @header, rate: @rate }
+  Settings { layout: Layout { bits: @bits, order: @order }, header_bytes: @header, rate: @rate }
 }
 
 fn pack_source(source: Source, options: PackOptions, write: fn([u8]) fails io.Error) -> Size {

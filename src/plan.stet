@@ -16,7 +16,7 @@ import ./rows
 // Differences shrink errors that change smoothly, as they do when a load switches in mid-cycle.
 pub type Differences = Int where 0 <= it <= 2
 
-pub data Header { source: Source, adjustment: Adjustment, differences: Differences }
+pub data CycleHeader { source: Source, adjustment: Adjustment, differences: Differences }
 
 // How far off each point is, once that's been differenced `times` times. There's no error before
 // the first.
@@ -72,7 +72,7 @@ pub inline fn differenced(
 
 // Turns the errors of a prediction back into `count` samples. All the arithmetic wraps, so that
 // works whatever the samples are.
-pub simd fn Header.restore(
+pub simd fn CycleHeader.restore(
   self,
   predicted: [i32],
   count: Size,
@@ -210,15 +210,17 @@ pub inline fn header_size(source: Source, adjustment_size: Int, differences: Dif
   numbers.size(source_number(source)) + adjustment_size + numbers.size(u32(differences))
 }
 
-pub inline fn Header.size(self) -> Int { header_size(@source, @adjustment.size(), @differences) }
+pub inline fn CycleHeader.size(self) -> Int {
+  header_size(@source, @adjustment.size(), @differences)
+}
 
-pub spec fn Header.code(self) -> [Int] {
+pub spec fn CycleHeader.code(self) -> [Int] {
   claim result.size == @size()
 
   numbers.code(source_number(@source)) + @adjustment.code() + numbers.code(u32(@differences))
 }
 
-pub fn Header.write(self, edit out: Writer) {
+pub fn CycleHeader.write(self, edit out: Writer) {
   claim out.written() == (old out).written() + @code()
 
   numbers.write(edit out, source_number(@source))
@@ -226,20 +228,20 @@ pub fn Header.write(self, edit out: Writer) {
   numbers.write(edit out, u32(@differences))
 }
 
-pub spec fn Header.is_like(self, other: Header) -> Bool {
+pub spec fn CycleHeader.is_like(self, other: CycleHeader) -> Bool {
   @source == other.source
     and @adjustment.is_like(other.adjustment)
     and @differences == other.differences
 }
 
-spec fn Header.is_laid_out(self, bytes: [u8], start: Int) -> Bool {
+spec fn CycleHeader.is_laid_out(self, bytes: [u8], start: Int) -> Bool {
   after_source = start + numbers.size(source_number(@source))
   has(bytes, start, numbers.code(source_number(@source)))
     and has(bytes, after_source, @adjustment.code())
     and has(bytes, after_source + @adjustment.size(), numbers.code(u32(@differences)))
 }
 
-pub fn read_header(edit input: Reader, shape_count: Size) -> Header {
+pub fn read_header(edit input: Reader, shape_count: Size) -> CycleHeader {
   // A file can't name a shape that the library doesn't have.
   claim if succeeds and result.source is :shape(rank) { rank < shape_count }
   claim never panics
@@ -247,7 +249,7 @@ pub fn read_header(edit input: Reader, shape_count: Size) -> Header {
 
   // It reads back what `write` wrote.
   claim input.bytes == old input.bytes
-  claim every sent: Header {
+  claim every sent: CycleHeader {
     if has(input.bytes, old input.position, sent.code())
         and not (sent.source is :shape(rank) and rank >= shape_count) {
       succeeds and result.is_like(sent) and input.position == old input.position + sent.size()
@@ -255,7 +257,7 @@ pub fn read_header(edit input: Reader, shape_count: Size) -> Header {
   }
 
   spec (bytes, start) = (input.bytes, input.position)
-  prove every sent: Header {
+  prove every sent: CycleHeader {
     if has(bytes, start, sent.code()) { sent.is_laid_out(bytes, start) }
   }
 
@@ -263,5 +265,5 @@ pub fn read_header(edit input: Reader, shape_count: Size) -> Header {
   if source is :shape(rank) and rank >= shape_count { fail Malformed {} }
   fitted = adjustment.read(edit input)
   differences = Differences.of(numbers.read(edit input)) else fail Malformed {}
-  Header { source, adjustment: fitted, differences }
+  CycleHeader { source, adjustment: fitted, differences }
 }

@@ -1,4 +1,4 @@
-test "a header reads back, unless its shape is missing" (header: Header, shape_count: u8) {
+test "a header reads back, unless its shape is missing" (header: CycleHeader, shape_count: u8) {
   var out = Writer.new()
   header.write(edit out)
   bytes = out.finish()

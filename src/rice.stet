@@ -290,7 +290,7 @@ pub simd fn read(
   count: Size,
   edit errors: [u32],
   edit level: Level,
-  edit found: Found,
+  edit places: Places,
 ) {
   require errors.size >= count + group_size
 
@@ -319,19 +319,19 @@ pub simd fn read(
     decreases count - done
 
     wanted = min(count - done, groups_at_once * group_size)
-    located = locate(input, wanted, level, edit found)
+    located = locate(input, wanted, level, edit places)
     var unpacked: Size = 0
     while unpacked < located {
       size = min(count - done, group_size)
       spec before = errors
       spec (position, last) =
-        (position_before(found, input.position, unpacked), level_before(found, level, unpacked))
-      is_usual = unpack(input.bytes, found[unpacked], size, edit errors[done..done + group_size])
+        (position_before(places, input.position, unpacked), level_before(places, level, unpacked))
+      is_usual = unpack(input.bytes, places[unpacked], size, edit errors[done..done + group_size])
       if not is_usual { break }
       proof {
         located_group_is_read(
           input.bytes,
-          found[unpacked],
+          places[unpacked],
           position,
           last,
           errors[done..done + size],
@@ -343,8 +343,8 @@ pub simd fn read(
           errors,
           position,
           last,
-          found[unpacked].end,
-          found[unpacked].level,
+          places[unpacked].end,
+          places[unpacked].level,
         )
       }
 
@@ -353,7 +353,7 @@ pub simd fn read(
     }
 
     if unpacked > 0 {
-      (input.position, level) = (found[unpacked - 1].end, found[unpacked - 1].level)
+      (input.position, level) = (places[unpacked - 1].end, places[unpacked - 1].level)
     }
 
     if unpacked * group_size < wanted {
@@ -386,8 +386,8 @@ pub fn reads_back(before: [u8], errors: [u32], levels: [i32], start: Level, afte
   proof { bits.has_both(bytes, 0, first, sent.code(start)) }
 
   var input = Reader { bytes, position: 8 * before.size }, level: Level = start
-  var back = List.filled(rows.room_for(errors.size), u32(0)), found = new_found()
-  read(edit input, errors.size, edit back, edit level, edit found)
+  var back = List.filled(rows.room_for(errors.size), u32(0)), places = new_places()
+  read(edit input, errors.size, edit back, edit level, edit places)
   back[..errors.size] == errors and level == written and input.position == end
 }
 
@@ -402,10 +402,10 @@ data Place { level: Level = 0, start: Size = 0, end: Size = 0, ends: [u8; 112] =
 
 const groups_at_once = 9
 
-// Scratch space for `read`.
-pub type Found = [Place; groups_at_once]
+// Scratch space for `read`, which notes there where several groups lie.
+pub type Places = [Place; groups_at_once]
 
-pub fn new_found() -> Found { [Place {}; groups_at_once] }
+pub fn new_places() -> Places { [Place {}; groups_at_once] }
 
 // For each byte, the positions just after its set bits, one in each byte of a word.
 const ends_in: List<u64> = List.filled_by(256, byte => {
@@ -419,18 +419,20 @@ const ends_in: List<u64> = List.filled_by(256, byte => {
 
 // Finds the groups of the next `count` errors, and returns how many there are before one that's
 // plainly not usual. It doesn't notice an escape, and what it finds after one means nothing.
-inline fn locate(input: Reader, count: Size, last: Level, edit found: Found) -> Size {
+inline fn locate(input: Reader, count: Size, last: Level, edit places: Places) -> Size {
   require count <= groups_at_once * group_size
 
   claim result <= groups_in(count)
-  claim every g in 0..result { is_found(input.bytes, found, input.position, count, last, g) }
+  claim every g in 0..result {
+    is_found(input.bytes, places, input.position, count, last, g)
+  }
 
   var position: Size = input.position, level: Level = last
   for group in 0..count.ceil_div(group_size) {
-    invariant position == position_before(found, input.position, group)
-      and level == level_before(found, last, group)
+    invariant position == position_before(places, input.position, group)
+      and level == level_before(places, last, group)
 
-    edit place = found[group]
+    edit place = places[group]
     if not place.locate(input.bytes, position, min(count - group * group_size, group_size), level) {
       return group
     }

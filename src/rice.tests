@@ -12,8 +12,8 @@ fn written(errors: [u32], start: Level) -> List<u8> {
 
 fn read_back(bytes: [u8], count: Size, start: Level) -> (List<u32>, Int) {
   var input = Reader { bytes }, level: Level = start
-  var errors = List.filled(rows.room_for(count), u32(7)), found = new_found()
-  read(edit input, count, edit errors, edit level, edit found)
+  var errors = List.filled(rows.room_for(count), u32(7)), places = new_places()
+  read(edit input, count, edit errors, edit level, edit places)
   (copy errors[..count], input.position)
 }
 

@@ -14,7 +14,7 @@ import ./levels { Trial }
 import ./library
 import ./model { Model, Rounding, Source }
 import ./numbers { zigzag }
-import ./plan { Differences, Header }
+import ./plan { Differences, CycleHeader }
 import ./rice { Level, group_size }
 import ./rows
 
@@ -24,7 +24,7 @@ pub data Job { channel: Channel, cycle: Cycle, samples: [i32], count: Size, leve
   where count <= samples.size
 
 // `size` is how many bits the header and the errors take. The search that made it has the rest.
-pub data Choice { header: Header, size: Int, candidate: Size }
+pub data Choice { header: CycleHeader, size: Int, candidate: Size }
 
 const most_sources = 3 + library.capacity
 const most_candidates = 2 * most_sources
@@ -76,11 +76,11 @@ fn Search.make_room(edit self, count: Size) {
 pub inline fn Search.prediction(self, candidate: Size) -> [i32] { @predictions[candidate] }
 
 // A cycle's coding follows from its header. These say how, for one source alone.
-pub spec fn Job.prediction(self, model: Model, header: Header) -> [i32] {
+pub spec fn Job.prediction(self, model: Model, header: CycleHeader) -> [i32] {
   header.adjustment.applied(model.replayed(@channel, header.source, @cycle, @count), @count)
 }
 
-pub spec fn Job.errors(self, model: Model, header: Header) -> [u32] {
+pub spec fn Job.errors(self, model: Model, header: CycleHeader) -> [u32] {
   plan.errors_for(
     @samples[..@count],
     @prediction(model, header),
@@ -89,7 +89,7 @@ pub spec fn Job.errors(self, model: Model, header: Header) -> [u32] {
   )
 }
 
-pub spec fn Job.code(self, model: Model, header: Header) -> [Int] {
+pub spec fn Job.code(self, model: Model, header: CycleHeader) -> [Int] {
   opaque
 
   claim result.size == header.size() + levels.bits_for(@errors(model, header), @level) by {
@@ -103,15 +103,15 @@ pub spec fn Job.code(self, model: Model, header: Header) -> [Int] {
 
 // The header that the last search proposed for a source. Its adjustment and its differences are
 // worked out in floats, and nothing is proved of how good they are.
-pub spec fn Search.proposal(self, source: Source) -> Header {
+pub spec fn Search.proposal(self, source: Source) -> CycleHeader {
   claim result.source == source
 
   @header(candidate_for(source))
 }
 
 // A source just as it is.
-spec fn bare(source: Source) -> Header {
-  Header { source, adjustment: Adjustment {}, differences: 0 }
+spec fn bare(source: Source) -> CycleHeader {
+  CycleHeader { source, adjustment: Adjustment {}, differences: 0 }
 }
 
 // Writes the cycle's shortest coding, and returns which that was.
@@ -315,12 +315,12 @@ spec fn is_replayed(points: [i32], model: Model, job: Job, candidate: Int) -> Bo
       == model.replayed(job.channel, source_of(candidate), job.cycle, job.count)
 }
 
-inline fn Search.header(self, candidate: Size) -> Header {
+inline fn Search.header(self, candidate: Size) -> CycleHeader {
   require candidate < most_candidates
 
   claim never panics
 
-  Header {
+  CycleHeader {
     source: source_of(candidate),
     adjustment: @adjustment(candidate),
     differences: @times(candidate),

@@ -44,7 +44,7 @@ fn plain_size(model: Model, job: Job, source: Source) -> Int {
 
   errors = signed.map(error => zigzag(error))
   var level: Level = job.level, out = Writer.new()
-  Header { source, adjustment: fitter.adjustment(0), differences }.write(edit out)
+  CycleHeader { source, adjustment: fitter.adjustment(0), differences }.write(edit out)
   rice.write(edit out, errors, plain.settled(errors, job.level).0, edit level)
   out.position()
 }
@@ -57,7 +57,7 @@ fn bare_size(model: Model, job: Job, source: Source) -> Int {
   errors =
     List.filled_by(job.count, i => zigzag(job.samples[i] -% rounding.nearest(replayed[i + 1])))
   var level: Level = job.level, out = Writer.new()
-  Header { source, adjustment: Adjustment {}, differences: 0 }.write(edit out)
+  CycleHeader { source, adjustment: Adjustment {}, differences: 0 }.write(edit out)
   rice.write(edit out, errors, plain.settled(errors, job.level).0, edit level)
   out.position()
 }
@@ -223,7 +223,7 @@ test "any samples are restored from any prediction" (
   predicted = pairs.map(pair => pair.1)
   (differences, errors) = errors_of(samples, predicted, extra)
   var codes = padded(errors, 7), restored = padded(predicted, 0)
-  header = Header { source: :previous, adjustment: Adjustment {}, differences }
+  header = CycleHeader { source: :previous, adjustment: Adjustment {}, differences }
   header.restore(padded(predicted, 7), pairs.size, extra, edit codes, edit restored)
   expect restored[..pairs.size] == samples
 }

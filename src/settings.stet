@@ -14,8 +14,9 @@ const checked_size = size - 4
 
 pub type Rate = Int where 1 <= it <= 100_000_000
 
-// The recording's first `preamble` bytes aren't samples, so the frames are counted from there.
-pub data Settings { layout: Layout = Layout {}, preamble: Size = 0, rate: Rate? = none }
+// `header_bytes` is from `--header`. That many come first in the recording and aren't samples, so
+// the frames are counted from there.
+pub data Settings { layout: Layout = Layout {}, header_bytes: Size = 0, rate: Rate? = none }
 
 pub fn Settings.bytes(self) -> [u8; size] {
   claim parse(result) == self
@@ -23,7 +24,7 @@ pub fn Settings.bytes(self) -> [u8; size] {
   var bytes = [u8(0); size]
   bytes[0] = u8(@layout.bits)
   bytes[1] = u8(Int(@layout.order))
-  bytes.store_le64(2, u64(@preamble))
+  bytes.store_le64(2, u64(@header_bytes))
   bytes.store_le32(10, u32(@rate else 0))
   bytes.store_le32(checked_size, crc.crc32c(0, bytes[..checked_size]))
   bytes
@@ -39,12 +40,12 @@ pub fn parse(bytes: [u8]) -> Settings? {
   rate = bytes.load_le32(10)
   Settings {
     layout: Layout { bits: try Bits.of(bytes[0]), order: try Order.all.get(bytes[1]) },
-    preamble: try Size.of(bytes.load_le64(2)),
+    header_bytes: try Size.of(bytes.load_le64(2)),
     rate: if rate == 0 { none } else { try Rate.of(rate) },
   }
 }
 
 pub fn Settings.report(self) -> Text {
   rate = if @rate is some(given) { "--rate {given}" } else { "and no --rate" }
-  "packed with --bits {@layout.bits} --order {@layout.order.name} --header {@preamble} {rate}\n"
+  "packed with --bits {@layout.bits} --order {@layout.order.name} --header {@header_bytes} {rate}\n"
 }

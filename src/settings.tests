@@ -1,4 +1,8 @@
-const example = Settings { layout: Layout { bits: 24, order: :paired }, preamble: 44, rate: 12_800 }
+const example = Settings {
+  layout: Layout { bits: 24, order: :paired },
+  header_bytes: 44,
+  rate: 12_800,
+}
 
 test "settings, worked by hand" {
   expect example.bytes()[..14] == [24, 1, 44, 0, 0, 0, 0, 0, 0, 0, 0x00, 0x32, 0, 0]

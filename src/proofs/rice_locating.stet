@@ -1,12 +1,12 @@
 // Why the quick way of reading a group finds what was written.
 part of rice
 
-spec fn position_before(found: Found, start: Int, g: Int) -> Int {
-  if 0 < g <= groups_at_once { found[g - 1].end } else { start }
+spec fn position_before(places: Places, start: Int, g: Int) -> Int {
+  if 0 < g <= groups_at_once { places[g - 1].end } else { start }
 }
 
-spec fn level_before(found: Found, last: Level, g: Int) -> Level {
-  if 0 < g <= groups_at_once { found[g - 1].level } else { last }
+spec fn level_before(places: Places, last: Level, g: Int) -> Level {
+  if 0 < g <= groups_at_once { places[g - 1].level } else { last }
 }
 
 // Whether any change of level that's written at `position` leads to `level`, and ends at `end`.
@@ -48,14 +48,14 @@ spec fn is_located(bytes: [u8], place: Place, position: Int, size: Int, last: Le
     }
 }
 
-spec fn is_found(bytes: [u8], found: Found, start: Int, count: Int, last: Level, g: Int) -> Bool {
+spec fn is_found(bytes: [u8], places: Places, start: Int, count: Int, last: Level, g: Int) -> Bool {
   0 <= g < groups_at_once
     and is_located(
       bytes,
-      found[g],
-      position_before(found, start, g),
+      places[g],
+      position_before(places, start, g),
       min(count - g * group_size, group_size),
-      level_before(found, last, g),
+      level_before(places, last, g),
     )
 }
 
