@@ -26,19 +26,34 @@ pub data Job { channel: Channel, cycle: Cycle, samples: [i32], count: Size, leve
 // `size` is how many bits the header and the errors take. The search that made it has the rest.
 pub data Choice { header: CycleHeader, size: Int, candidate: Size }
 
-const most_sources = 3 + library.capacity
-const most_candidates = 2 * most_sources
+// Each source has a lane: first the previous cycle, then the two neighbors, and then the library's
+// shapes. The candidates are numbered in the same order, with each lane's proposal before its bare
+// one.
+const first_shape_lane = 3
+const candidates_per_lane = 2
+const most_sources = first_shape_lane + library.capacity
+const most_candidates = candidates_per_lane * most_sources
+
+inline fn proposed_in(lane: Size) -> Size { candidates_per_lane * lane }
+
+inline fn lane_of(candidate: Size) -> Size { candidate / candidates_per_lane }
+
+inline fn is_bare(candidate: Size) -> Bool { candidate % candidates_per_lane == 1 }
+
+inline fn count_candidates(model: Model, channel: Channel) -> Size {
+  candidates_per_lane * (first_shape_lane + model.shape_count(channel))
+}
 
 inline fn source_of(candidate: Size) -> Source {
-  number = candidate / 2
-  match number {
+  lane = lane_of(candidate)
+  match lane {
     0 => :previous
-    1 | 2 => :neighbor(number)
-    else => :shape(number - 3)
+    1 | 2 => :neighbor(lane)
+    else => :shape(lane - first_shape_lane)
   }
 }
 
-// The first of a source's candidates.
+// The first of a source's candidates. It checks the numbering above, so it doesn't use it.
 spec fn candidate_for(source: Source) -> Size {
   match source {
     :previous => 0
@@ -46,8 +61,6 @@ spec fn candidate_for(source: Source) -> Size {
     :shape(rank) => 2 * (3 + rank)
   }
 }
-
-inline fn is_bare(candidate: Size) -> Bool { candidate % 2 == 1 }
 
 // Scratch space. Nothing in it carries over from one job to the next.
 pub type Search {
@@ -175,7 +188,7 @@ spec fn Search.has_errors(self, model: Model, job: Job, candidate: Int) -> Bool 
 }
 
 fn Search.choose(edit self, model: Model, job: Job) -> Choice {
-  spec candidate_count = 2 * (3 + model.shape_count(job.channel))
+  spec candidate_count = count_candidates(model, job.channel)
 
   claim result.candidate < candidate_count and result.header == @header(result.candidate)
   claim @has_errors(model, job, result.candidate)
@@ -185,7 +198,7 @@ fn Search.choose(edit self, model: Model, job: Job) -> Choice {
     result.size <= job.code(model, @header(candidate)).size
   }
 
-  count = 2 * (3 + model.shape_count(job.channel))
+  count = count_candidates(model, job.channel)
   @make_room(job.count)
   @predict(model, job, count)
   @find_errors(job, count, Rounding(model.extra_bits))
@@ -226,7 +239,7 @@ inline fn Search.fewest_bits(edit self, job: Job, candidate_count: Size) -> Size
 
     sizes[candidate] = plan.header_size(
       source_of(candidate),
-      if is_bare(candidate) { Adjustment {}.size() } else { @fitter.sizes[candidate / 2] },
+      if is_bare(candidate) { Adjustment {}.size() } else { @fitter.sizes[lane_of(candidate)] },
       @times(candidate),
     ) + @trials[candidate].bits
   }
@@ -299,7 +312,10 @@ simd fn Search.predict(edit self, model: Model, job: Job, candidate_count: Size)
   }
 
   @fitter.start(@points, count)
-  for lane in 0..candidate_count / 2 { @fitter.add(lane, @predictions[2 * lane], @points) }
+  for lane in 0..candidate_count / candidates_per_lane {
+    @fitter.add(lane, @predictions[proposed_in(lane)], @points)
+  }
+
   @fitter.fit(1 << extra_bits)
   for candidate in 0..candidate_count {
     invariant every done in 0..candidate { @has_predicted(model, job, done) }
@@ -330,14 +346,14 @@ inline fn Search.header(self, candidate: Size) -> CycleHeader {
 inline fn Search.adjustment(self, candidate: Size) -> Adjustment {
   require candidate < most_candidates
 
-  if is_bare(candidate) { Adjustment {} } else { @fitter.adjustment(candidate / 2) }
+  if is_bare(candidate) { Adjustment {} } else { @fitter.adjustment(lane_of(candidate)) }
 }
 
 // How many times its errors are differenced.
 inline fn Search.times(self, candidate: Size) -> Differences {
   require candidate < most_candidates
 
-  if is_bare(candidate) { 0 } else { @differences[candidate / 2] }
+  if is_bare(candidate) { 0 } else { @differences[lane_of(candidate)] }
 }
 
 inline fn errors_at(
@@ -398,13 +414,14 @@ inline fn best_differences(
   predictions: [List<i32>],
   rounding: Rounding,
 ) -> [Times; rows.width] {
-  var gains = [[[F32(0); rows.width]; 12]; 2]
-  for lane in 0..predictions.size / 2 {
-    (gains[0][lane], gains[1][lane]) = sample_gains(job, predictions[2 * lane], rounding)
+  // There's a row for each source, and one of zeros for all the lanes that are left over.
+  var gains = [[[F32(0); rows.width]; most_sources + 1]; 2]
+  for lane in 0..predictions.size / candidates_per_lane {
+    (gains[0][lane], gains[1][lane]) = sample_gains(job, predictions[proposed_in(lane)], rounding)
   }
 
-  once = rows.totals_of_16(r => gains[0][min(r, 11)], (a, b) => a + b)
-  twice = rows.totals_of_16(r => gains[1][min(r, 11)], (a, b) => a + b)
+  once = rows.totals_of_16(r => gains[0][min(r, most_sources)], (a, b) => a + b)
+  twice = rows.totals_of_16(r => gains[1][min(r, most_sources)], (a, b) => a + b)
   rows.of<Times>(k => if twice[k] > max(once[k], 0.0) { i32(2) } else { i32(once[k] > 0.0) })
 }
 

@@ -211,7 +211,7 @@ fn errors_of(samples: [i32], predicted: [i32], extra: model.ExtraBits) -> (Diffe
   var search = Search.new()
   search.make_room(job.count)
   search.predictions[0][..job.count].copy_from(predicted)
-  search.find_errors(job, 2, Rounding(extra))
+  search.find_errors(job, candidates_per_lane, Rounding(extra))
   (search.differences[0], copy search.trials[0].errors[..job.count])
 }
 
