@@ -159,66 +159,99 @@ simd fn Survey.sides(self, channel: Channel, band: Band, start: Size) -> (Marks,
   (lows, highs)
 }
 
-// From one edge to the next in the same direction, so each overlaps the next by about half.
-data Gap { start: Int, length: Int, is_cycle: Bool }
-
-fn Gap.new(start: Int, middle: Int, end: Int) -> Gap {
-  length = end - start
-  is_spike = 32 * min(middle - start, end - middle) < length
-  Gap { start, length, is_cycle: cycle.shortest <= length <= cycle.longest and not is_spike }
+// Returns none if the channel's swings across the band have no usual length, or are just noise.
+fn Survey.tone(self, channel: Channel, band: Band) -> Tone? {
+  gaps = gaps_between(try @edges(channel, band))
+  usual = try usual_length(gaps)
+  if is_noise(gaps, usual) { return none }
+  Tone {
+    channel,
+    length: mean_length(gaps, usual),
+    share: F64(clean_frames(gaps, usual)) / F64(@frame_count()),
+    swing: F64(Int(band.high) - band.low),
+  }
 }
 
+// From one edge to the next in the same direction, so each overlaps the next by about half. It's
+// steady if it could be a cycle, and is like the one that follows on from it, or at the end, the
+// one before. While the frequency sweeps, that's all that a gap agrees with.
+data Gap { start: Int, length: Int, is_steady: Bool }
+
+fn gaps_between(edges: [Int]) -> List<Gap> {
+  count = max(edges.size - 2, 0)
+  List.filled_by(count, at => {
+    beside = if at + 2 < count { at + 2 } else if at >= 2 { at - 2 } else { at }
+    (length, other) = (edges[at + 2] - edges[at], edges[beside + 2] - edges[beside])
+    is_steady = could_be_cycle(edges[at], edges[at + 1], edges[at + 2]) and agrees(other, length)
+    Gap { start: edges[at], length, is_steady }
+  })
+}
+
+// Even a rectifier's pulse stays on its side of the band for more than one part in this many of a
+// cycle. Anything briefer is a spike, and two spikes mustn't pass for a cycle.
+const spike_parts = 32
+
+fn could_be_cycle(start: Int, middle: Int, end: Int) -> Bool {
+  length = end - start
+  is_spike = spike_parts * min(middle - start, end - middle) < length
+  cycle.shortest <= length <= cycle.longest and not is_spike
+}
+
+// That's within 2%, and a sample more since edges are rounded to whole ones.
 fn agrees(length: Int, other: Int) -> Bool { (length - other).abs() <= 1 + other / 50 }
+
+fn usual_length(gaps: [Gap]) -> Int? {
+  median_by_time(gaps.filter_map(gap => if gap.is_steady { some(gap.length) } else { none }))
+}
+
+// The usual length is a whole number of samples, and this has the fraction too.
+fn mean_length(gaps: [Gap], usual: Int) -> F64 {
+  alike = gaps.filter(gap => agrees(gap.length, usual))
+  F64(alike.sum(gap => gap.length)) / F64(alike.size)
+}
+
+// A sweep from 45 to 65 Hz changes a cycle's length by less than half. So a gap that's over one and
+// a half times the usual is an outage, and one under two thirds of it isn't from the same tone.
+fn Gap.is_outage(self, usual: Int) -> Bool { 2 * @length > 3 * usual }
+
+fn Gap.is_clean(self, usual: Int) -> Bool {
+  is_swept = @is_steady and 3 * @length >= 2 * usual
+  not @is_outage(usual) and (is_swept or agrees(@length, usual))
+}
+
+// In noise, some gaps are clean by chance. A tone has to be clean for at least this share of the
+// time that it isn't in an outage.
+const least_clean = 0.25
+
+// The shorter gaps are, the more of them `agrees` lets through by its sample of slack. So a tone
+// also needs this many more clean samples in each cycle. Both numbers are rules of thumb.
+const chance_samples = 4.0
+
+fn is_noise(gaps: [Gap], usual: Int) -> Bool {
+  busy_time = gaps.sum(gap => if gap.is_outage(usual) { 0 } else { gap.length })
+  clean_time = gaps.sum(gap => if gap.is_clean(usual) { gap.length } else { 0 })
+  F64(clean_time) < (least_clean + chance_samples / F64(usual)) * F64(busy_time)
+}
+
+// How many frames are in runs of clean cycles. A run goes on for up to half a cycle beyond its
+// edges.
+fn clean_frames(gaps: [Gap], usual: Int) -> Int {
+  var covered = 0, covered_to = 0
+  for at, gap in gaps {
+    if not gap.is_clean(usual) or not is_confirmed(gaps, at) { continue }
+    end = gap.start + gap.length + usual / 2
+    covered += max(end - max(gap.start - usual / 2, covered_to), 0)
+    covered_to = max(covered_to, end)
+  }
+
+  covered
+}
 
 // Whether the gap is like either of those that it overlaps. One that isn't may be chance.
 fn is_confirmed(gaps: [Gap], at: Size) -> Bool {
   gaps.size == 1 or [at - 1, at + 1].any(other => {
     gaps.get(other) is some(gap) and agrees(gap.length, gaps[at].length)
   })
-}
-
-fn Survey.tone(self, channel: Channel, band: Band) -> Tone? {
-  edges = try @edges(channel, band)
-  gaps = List.filled_by(max(edges.size - 2, 0), i => Gap(edges[i], edges[i + 1], edges[i + 2]))
-
-  // While the frequency sweeps, each gap only agrees with those beside it.
-  is_steady = List.filled_by(gaps.size, i => {
-    next = gaps.get(i + 2) else gaps.get(i - 2) else gaps[i]
-    gaps[i].is_cycle and agrees(next.length, gaps[i].length)
-  })
-
-  var steady = List<Int>()
-  for i, gap in gaps {
-    if is_steady[i] { steady.push(gap.length) }
-  }
-
-  usual = try median_by_time(steady)
-
-  // Gaps that are much longer than usual are outages, which count neither for nor against it.
-  var clean_time = 0, busy_time = 0, covered = 0, covered_to = 0
-  for i, gap in gaps {
-    if 2 * gap.length > 3 * usual { continue }
-    busy_time += gap.length
-    is_swept = is_steady[i] and 3 * gap.length >= 2 * usual
-    if not is_swept and not agrees(gap.length, usual) { continue }
-    clean_time += gap.length
-    if not is_confirmed(gaps, i) { continue }
-
-    // A run of clean cycles goes on for up to half of one beyond its edges.
-    end = gap.start + gap.length + usual / 2
-    covered += max(end - max(gap.start - usual / 2, covered_to), 0)
-    covered_to = max(covered_to, end)
-  }
-
-  // In noise, the shorter gaps are, the more of them agree by chance.
-  if F64(clean_time) < (0.25 + 4.0 / F64(usual)) * F64(busy_time) { return none }
-  alike = gaps.filter(gap => agrees(gap.length, usual))
-  Tone {
-    channel,
-    length: F64(alike.sum(gap => gap.length)) / F64(alike.size),
-    share: F64(covered) / F64(@frame_count()),
-    swing: F64(Int(band.high) - band.low),
-  }
 }
 
 // Half of the time is spent in lengths up to this one.
