@@ -52,78 +52,113 @@ data Phasor { real: F64, imaginary: F64 }
 
 fn Phasor.strength(self) -> F64 { (@real * @real + @imaginary * @imaginary).sqrt() }
 
-// A Hann window of two cycles is blind to the harmonics, and to an offset. These are its two halves
-// times a cosine, then times a sine, and then alone. Each is followed by zeros, for rows to run
-// into.
-type Window = [List<F32>; 6]
+// A Hann window of two cycles is blind to the harmonics, and to an offset. It rises over one
+// stretch of frames and falls over the next, so each stretch is measured by both halves.
+data Window { rising: HalfWindow, falling: HalfWindow }
 
-fn window_for(rough: F64, spacing: Size) -> Window {
-  var window: Window = [[], [], [], [], [], []]
-  for half in 0..2 {
-    for i in 0..spacing {
-      angle = tau * F64(i + (half - 1) * spacing) / rough
-      weight = 1.0 + (angle / 2.0).cos()
-      window[half].push(F32(weight * angle.cos()))
-      window[2 + half].push(F32(-weight * angle.sin()))
-      window[4 + half].push(F32(weight))
-    }
-  }
+// The weights times a cosine, times a sine, and alone. Each list is followed by zeros, for rows to
+// run into.
+data HalfWindow { cosines: List<F32> = [], sines: List<F32> = [], weights: List<F32> = [] }
 
-  for edit part in window { part.grow_by(rows.width, 0.0) }
-  window
+fn Window.new(rough: F64, spacing: Size) -> Window {
+  Window { rising: HalfWindow(rough, -spacing, 0), falling: HalfWindow(rough, 0, spacing) }
 }
 
-// `waves` has four sums for each phase: its samples times the window's first four parts. `squares`
-// has two, of their squares times the last two parts. The rest aren't used.
-data Sums { waves: [F32; rows.width], squares: [F32; 8] }
+// `from` and `to` are in samples from the window's middle.
+fn HalfWindow.new(rough: F64, from: Int, to: Int) -> HalfWindow {
+  var half = HalfWindow {}
+  for i in from..to {
+    angle = tau * F64(i) / rough
+    weight = 1.0 + (angle / 2.0).cos()
+    half.cosines.push(F32(weight * angle.cos()))
+    half.sines.push(F32(-weight * angle.sin()))
+    half.weights.push(F32(weight))
+  }
 
-// Multiplies `spacing` frames of each phase by each part of the window.
-simd fn Phases.measure(self, start: Size, spacing: Size, window: Window) -> Sums {
+  half.cosines.grow_by(rows.width, 0.0)
+  half.sines.grow_by(rows.width, 0.0)
+  half.weights.grow_by(rows.width, 0.0)
+  half
+}
+
+// Sums of the samples times a half's cosines and its sines, and of their squares times its weights.
+data Sums<T> { real: T, imaginary: T, squares: T }
+
+type Row = [F32; rows.width]
+
+// Takes in a row of samples, which starts `at` samples into the half.
+inline fn add_row(edit sums: Sums<Row>, samples: Row, half: HalfWindow, at: Size) {
+  (cosines, sines) = (rows.load(half.cosines, at), rows.load(half.sines, at))
+  weights = rows.load(half.weights, at)
+  sums.real = rows.of(k => samples[k].mul_add(cosines[k], sums.real[k]))
+  sums.imaginary = rows.of(k => samples[k].mul_add(sines[k], sums.imaginary[k]))
+  sums.squares = rows.of(k => (samples[k] * samples[k]).mul_add(weights[k], sums.squares[k]))
+}
+
+// The sums of a stretch have a lane for each phase in each half. That leaves two lanes unused, but
+// eight rows are quick to total.
+type Stretch = Sums<[F32; 8]>
+
+inline fn rising_lane(phase: Int) -> Int { phase }
+
+inline fn falling_lane(phase: Int) -> Int { phase_count + phase }
+
+// Multiplies `spacing` frames of each phase by each half of the window.
+simd fn Phases.measure(self, start: Size, spacing: Size, window: Window) -> Stretch {
   slots = [@slot(0), @slot(1), @slot(2)]
-  var waves = [[F32(0); rows.width]; rows.width], squares = [[F32(0); rows.width]; 8]
+  zeros = [F32(0); rows.width]
+  var sums = [Sums { real: zeros, imaginary: zeros, squares: zeros }; 8]
   @layout.each_tile(@frames[start * @layout.frame_size()..], spacing, (at, tile) => {
     for phase in 0..phase_count {
       center = @centers[phase]
       samples = rows.of(k => F32(tile[slots[phase]][k]) - center)
-      for part in 0..4 {
-        (weights, r) = (rows.load(window[part], at), 4 * phase + part)
-        waves[r] = rows.of(k => samples[k].mul_add(weights[k], waves[r][k]))
-      }
-
-      for half in 0..2 {
-        (weights, r) = (rows.load(window[4 + half], at), 2 * phase + half)
-        squares[r] = rows.of(k => (samples[k] * samples[k]).mul_add(weights[k], squares[r][k]))
-      }
+      add_row(edit sums[rising_lane(phase)], samples, window.rising, at)
+      add_row(edit sums[falling_lane(phase)], samples, window.falling, at)
     }
   })
 
   Sums {
-    waves: rows.totals_of_16(r => waves[r], (a, b) => a + b),
-    squares: rows.totals_of_8(r => squares[r], (a, b) => a + b),
+    real: rows.totals_of_8(lane => sums[lane].real, (a, b) => a + b),
+    imaginary: rows.totals_of_8(lane => sums[lane].imaginary, (a, b) => a + b),
+    squares: rows.totals_of_8(lane => sums[lane].squares, (a, b) => a + b),
   }
 }
 
 // One phase in one window. `power` is its mean square.
 data Reading { fundamental: Phasor, power: F64 }
 
-// A window rises over the earlier stretch, and falls over the later.
-fn Reading.new(earlier: Sums, later: Sums, phase: Int, rough: F64) -> Reading {
-  at = 4 * phase
+// A window rises over the earlier stretch, and falls over the later. Its weights add up to twice
+// `rough`, and a sine times itself averages a half.
+fn Reading.new(earlier: Stretch, later: Stretch, phase: Int, rough: F64) -> Reading {
+  (rising, falling) = (rising_lane(phase), falling_lane(phase))
   Reading {
     fundamental: Phasor {
-      real: (F64(earlier.waves[at]) + F64(later.waves[at + 1])) / rough,
-      imaginary: (F64(earlier.waves[at + 2]) + F64(later.waves[at + 3])) / rough,
+      real: (F64(earlier.real[rising]) + F64(later.real[falling])) / rough,
+      imaginary: (F64(earlier.imaginary[rising]) + F64(later.imaginary[falling])) / rough,
     },
-    power: (F64(earlier.squares[2 * phase]) + F64(later.squares[2 * phase + 1])) / (2.0 * rough),
+    power: (F64(earlier.squares[rising]) + F64(later.squares[falling])) / (2.0 * rough),
   }
 }
 
 fn Reading.pure_power(self) -> F64 { @fundamental.strength().powi(2) / 2.0 }
 
+// The share of a window's power that its fundamental needs, if the cycles are `length` samples
+// long.
+fn least_purity(length: F64) -> F64 {
+  // Another tone leaks less than this into the fundamental, and a rectifier's pulses have more.
+  leak = 0.03
+
+  // White noise puts 1.5 / `length` of its power there on average, and seldom seven times that.
+  noise = 10.0 / length
+
+  // Without a limit, the shortest cycles would have to be almost perfect sines.
+  min(leak + noise, 0.5)
+}
+
 // False in an outage, or if noise or another tone could account for the fundamental.
 fn Reading.is_sound(self, found: Tone) -> Bool {
   @fundamental.strength() > weakest * found.swing
-    and @pure_power() > min(0.03 + 10.0 / found.length, 0.5) * @power
+    and @pure_power() > least_purity(found.length) * @power
 }
 
 // How much a window has besides its fundamentals, or none if no phase is sound.
@@ -136,6 +171,15 @@ fn impurity(readings: [Reading], found: Tone) -> F64? {
 // How many windows a brief disturbance may spoil.
 const brief = 6
 
+// A steady load's impurity wavers from window to window, so another only counts as purer if this
+// one has a quarter more. A clean sine has next to none, where a ratio means nothing, so it takes a
+// margin as well. These are rules of thumb.
+const wavering = 1.25
+const usual_margin = 0.002
+
+// In a sweep, the windows get steadily less pure toward the block's ends, so it takes more there.
+const end_margin = 0.05
+
 // A disturbed window has purer ones on both sides. A load that switches on may be less pure too,
 // but stays so. One side will do if the other can't be seen, as at the edge of a long disturbance.
 fn is_disturbed(impurities: [F64?], at: Size) -> Bool {
@@ -143,10 +187,11 @@ fn is_disturbed(impurities: [F64?], at: Size) -> Bool {
   sides = [impurities[..at].last_items(brief), impurities[at + 1..].first_items(brief)]
   is_block_end = sides.any(side => side.size < brief)
   is_edge = sides.any(side => side.any(other => other is none))
+  margin = if is_block_end and not is_edge { end_margin } else { usual_margin }
+  purer = sides.count(side => {
+    side.any(other => other is some(less) and own > wavering * less + margin)
+  })
 
-  // In a sweep, the windows get steadily less pure toward the block's ends.
-  margin = if is_block_end and not is_edge { 0.05 } else { 0.002 }
-  purer = sides.count(side => side.any(other => other is some(less) and own > 1.25 * less + margin))
   purer == 2 or (purer == 1 and (is_edge or is_block_end))
 }
 
@@ -177,16 +222,16 @@ fn lined_up(measured: [[Phasor; phase_count]], lag: F64) -> List<Phasor> {
 fn follow(phases: Phases, found: Tone) -> Track {
   (frame_count, rough) = (phases.frame_count(), found.length)
   spacing = rough.round().to_int() else panic("a rough length is in range")
-  window = window_for(rough, spacing)
+  window = Window(rough, spacing)
 
-  var measured = List<[Reading; phase_count]>(), earlier: Sums? = none
+  var measured = List<[Reading; phase_count]>(), earlier: Stretch? = none
   for start in 0..=frame_count - spacing by spacing {
     later = phases.measure(start, spacing, window)
-    if earlier is some(sums) {
+    if earlier is some(stretch) {
       measured.push([
-        Reading(sums, later, 0, rough),
-        Reading(sums, later, 1, rough),
-        Reading(sums, later, 2, rough),
+        Reading(stretch, later, 0, rough),
+        Reading(stretch, later, 1, rough),
+        Reading(stretch, later, 2, rough),
       ])
     }
 
