@@ -14,7 +14,7 @@ import crc
 import parallel
 import ./block
 import ./coder { Tally }
-import ./crew { Line, Width }
+import ./crew { Finished, Line, Width }
 import ./label { Labeler }
 import ./settings { Settings }
 
@@ -63,19 +63,17 @@ pub fn pack<E>(
   Settings { layout, header_bytes, .. } = given
   block_size = block_frames * layout.frame_size()
   var line = Line(:pack(layout), width), offset: Size = 0, has_ended = false, is_stopped = false
-  var link = crc.crc64(0, start), labeler = Labeler(given, link)
+  var chain = Chain(given, start)
   while not has_ended and not is_stopped {
     wanted = if offset < header_bytes { min(header_bytes - offset, block_size) } else { block_size }
-    line.make_room((_, edit packed) => write_linked(edit packed, edit link, edit labeler, write))
+    line.make_room((edit packed) => chain.add(edit packed.bytes, write))
     var frames = line.spare()
     is_stopped = not read_more(
       edit frames,
       0,
       wanted,
       read,
-      () => line.finish(
-        (_, edit packed) => write_linked(edit packed, edit link, edit labeler, write)
-      ),
+      () => line.finish((edit packed) => chain.add(edit packed.bytes, write)),
     )
     has_ended = frames.size < wanted
 
@@ -90,27 +88,28 @@ pub fn pack<E>(
     }
   }
 
-  line.finish((_, edit packed) => write_linked(edit packed, edit link, edit labeler, write))
+  line.finish((edit packed) => chain.add(edit packed.bytes, write))
   if not is_stopped {
-    var last = some(block.Unpacked { contents: block.last() })
-    write_linked(edit last, edit link, edit labeler, write)
+    var last = block.last()
+    chain.add(edit last, write)
   }
 
   offset
 }
 
 // Blocks are packed in any order, so each is only linked and labeled when its turn comes.
-fn write_linked<E>(
-  edit packed: block.Unpacked?,
-  edit link: u64,
-  edit labeler: Labeler,
-  write: fn([u8]) fails E,
-) {
-  edit bytes = (packed else panic("packing can't fail")).contents
-  link = block.link_after(link, bytes)
-  block.set_link(edit bytes, link)
-  write(labeler.label(bytes))
-  write(bytes)
+type Chain { link: u64, labeler: Labeler }
+
+fn Chain.new(given: Settings, start: [u8]) -> Chain {
+  link = crc.crc64(0, start)
+  Chain { link, labeler: Labeler(given, link) }
+}
+
+fn Chain.add<E>(edit self, edit packed: [u8], write: fn([u8]) fails E) {
+  @link = block.link_after(@link, packed)
+  block.set_link(edit packed, @link)
+  write(@labeler.label(packed))
+  write(packed)
 }
 
 // Input that takes longer than this to arrive is live.
@@ -173,7 +172,7 @@ pub fn unpack<E>(
 
   var scan = Scan(start), line = Line(:unpack, width), tally = Tally {}
   while not scan.has_ended {
-    line.make_room((position, edit unpacked) => write_block(position, unpacked, edit tally, write))
+    line.make_room((edit unpacked) => write_block(unpacked, edit tally, write))
     var bytes = line.spare()
     position = scan.position
     _ = read_more(
@@ -243,7 +242,7 @@ fn unpack_some<E>(
   write: nonblocking fn([u8]) fails E,
 ) {
   end = Clock.monotonic() + stint
-  var slots = List<List<(Size, block.Unpacked?)>>()
+  var slots = List<List<Finished>>()
   _ = parallel.run_ahead(
     next: (taken, _) => {
       if scan.has_ended or (taken > 0 and Clock.monotonic() >= end) {
@@ -259,8 +258,8 @@ fn unpack_some<E>(
     edit slots,
     parallel.Limits { items: width + 2 },
     total: Tally {},
-    add: (take tally, (position, unpacked)) => {
-      write_block(position, unpacked, edit tally, write)
+    add: (take tally, unpacked) => {
+      write_block(unpacked, edit tally, write)
       tally
     },
   )
@@ -270,7 +269,7 @@ fn unpack_some<E>(
 data Piece { position: Size, bytes: Frozen<List<u8>> }
 
 Piece is parallel.Step {
-  fn reads(self, _stage: Size, _slot: Size, _earlier: [(Size, block.Unpacked?)?]) -> Size? { none }
+  fn reads(self, _stage: Size, _slot: Size, _earlier: [Finished?]) -> Size? { none }
 
   fn writes(self, _slot: Size) -> Bool { false }
 
@@ -278,25 +277,20 @@ Piece is parallel.Step {
     take self,
     _stage: Size,
     take _work: ()?,
-    take _inputs: List<(Size, block.Unpacked?)?>,
-  ) -> ((Size, block.Unpacked?), ()?) {
-    ((@position, block.unpack(@bytes)), none)
+    take _inputs: List<Finished?>,
+  ) -> (Finished, ()?) {
+    (crew.unpack_block(@position, @bytes), none)
   }
 }
 
-fn write_block<E>(
-  position: Size,
-  unpacked: block.Unpacked?,
-  edit tally: Tally,
-  write: fn([u8]) fails E,
-) {
-  sound = unpacked else fail Damage.bad_block(position)
-  write(sound.contents)
-  tally.add(sound.tally)
+fn write_block<E>(unpacked: Finished, edit tally: Tally, write: fn([u8]) fails E) {
+  if unpacked.is_damaged { fail Damage.bad_block(unpacked.position) }
+  write(unpacked.bytes)
+  tally.add(unpacked.tally)
 }
 
 fn write_rest<E>(edit line: Line, edit tally: Tally, write: fn([u8]) fails E) {
-  line.finish((position, edit unpacked) => write_block(position, unpacked, edit tally, write))
+  line.finish((edit unpacked) => write_block(unpacked, edit tally, write))
 }
 
 // What comes before a file's first block.

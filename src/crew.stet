@@ -10,21 +10,35 @@ import ./layout { Layout }
 
 pub type Work = pack(Layout) | unpack
 
-// `position` is where the block starts: in the recording for packing, and in the packed file for
-// unpacking.
+// A block that's been packed or unpacked. `position` is where it started: in the recording for
+// packing, and in the packed file for unpacking. Only unpacking counts cycles or finds damage.
+pub data Finished {
+  position: Size,
+  bytes: List<u8>,
+  tally: Tally = Tally {},
+  is_damaged: Bool = false,
+}
+
+// The result takes the memory of `spare`.
+pub fn unpack_block(position: Size, input: [u8], take spare: List<u8> = []) -> Finished {
+  match take block.unpack(input, spare) {
+    some(block.Unpacked { contents, tally }) => Finished { position, bytes: contents, tally }
+    none => Finished { position, bytes: [], is_damaged: true }
+  }
+}
+
 data Job { number: Size, work: Work, position: Size, input: List<u8>, spare: List<u8> }
 
-// `output` is none if the block is damaged.
-data Outcome { number: Size, position: Size, output: block.Unpacked? }
+data Outcome { number: Size, output: Finished }
 
 fn Job.run(take self) -> (Outcome, List<u8>) {
   Job { number, work, position, input, spare } = take self
-  output: block.Unpacked? = match work {
-    :pack(layout) => block.Unpacked { contents: block.pack(layout, position, input, spare) }
-    :unpack => block.unpack(input, spare)
+  output = match work {
+    :pack(layout) => Finished { position, bytes: block.pack(layout, position, input, spare) }
+    :unpack => unpack_block(position, input, spare)
   }
 
-  (Outcome { number, position, output }, input)
+  (Outcome { number, output }, input)
 }
 
 // What passes between the threads.
@@ -99,30 +113,27 @@ pub fn Line.start(edit self, position: Size, take input: List<u8>) {
   if not Threads.start(()) { run_next_job() }
 }
 
-// Passes finished blocks to `write`, with their positions, until there's room to start another.
-pub fn Line.make_room<E>(edit self, write: fn(Size, edit block.Unpacked?) fails E) {
+// Passes finished blocks to `write`, until there's room to start another.
+pub fn Line.make_room<E>(edit self, write: fn(edit Finished) fails E) {
   while @working >= @most_working or @started - @written >= @most_unwritten { @step(write) }
 }
 
 // Passes all the rest to `write`, unless that has already failed.
-pub fn Line.finish<E>(edit self, write: fn(Size, edit block.Unpacked?) fails E) {
+pub fn Line.finish<E>(edit self, write: fn(edit Finished) fails E) {
   while not @has_failed and @written < @started { @step(write) }
 }
 
 // Writes the next block if it's ready, and otherwise waits for any to finish.
-fn Line.step<E>(edit self, write: fn(Size, edit block.Unpacked?) fails E) {
+fn Line.step<E>(edit self, write: fn(edit Finished) fails E) {
   if @early.find_where(outcome => outcome.number == @written) is some(at) {
     var outcome = @early.swap_remove(at)
-    write(outcome.position, edit outcome.output) catch e {
+    write(edit outcome.output) catch e {
       @has_failed = true
       fail e
     }
 
     @written += 1
-    if take outcome.output is some(block.Unpacked { contents, .. }) {
-      @spare_outputs.push(contents)
-    }
-
+    @spare_outputs.push(take outcome.output.bytes)
     return
   }
 
