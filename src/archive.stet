@@ -7,10 +7,9 @@
 // after. In version 1, the link is just where the contents start in the recording.
 //
 // Both directions stream, with `width` blocks being worked on at once. `pack` and `unpack` have to
-// be called inside `crew.with_threads`. Their `read` is given a list, how many of its bytes to
-// keep, how many to put after those, and how long it may wait for them. It returns false if that
-// time runs out or the run is being stopped, and otherwise puts fewer only at the end of the input.
+// be called inside `crew.with_threads`.
 import crc
+import io
 import parallel
 import ./block
 import ./coder { Tally }
@@ -46,6 +45,20 @@ Damage is Shown {
   }
 }
 
+// How a read ended. Unless it's `full`, the list has whatever had arrived by then.
+pub type Arrival =
+  | full     // all that was asked for is there
+  | ended    // the input has no more
+  | late     // the wait ran out, and more may come
+  | stopped  // the run has to stop, though the input may have more
+
+// An input that's read in order.
+pub trait Feed {
+  // Keeps the list's first `kept` bytes, and reads after those until it has `size`.
+  fill(edit self, edit bytes: List<u8>, kept: Size, size: Size, wait: Duration) -> Arrival
+    fails io.Error
+}
+
 pub type BlockFrames = Int where 1 <= it <= block.most_frames
 
 // Returns how many bytes it packed. If it's stopped, that's all that were read, and the file gets
@@ -54,7 +67,7 @@ pub fn pack<E>(
   given: Settings,
   width: Width,
   block_frames: BlockFrames,
-  read: fn(edit List<u8>, Size, Size, Duration) -> Bool fails E,
+  edit feed: any Feed,
   write: fn([u8]) fails E,
 ) -> Size {
   start = concat([magic, [version], given.bytes()])
@@ -62,20 +75,15 @@ pub fn pack<E>(
 
   Settings { layout, header_bytes, .. } = given
   block_size = block_frames * layout.frame_size()
-  var line = Line(:pack(layout), width), offset: Size = 0, has_ended = false, is_stopped = false
-  var chain = Chain(given, start)
-  while not has_ended and not is_stopped {
+  var line = Line(:pack(layout), width), offset: Size = 0
+  var chain = Chain(given, start), arrival: Arrival = :full
+  while arrival is :full {
     wanted = if offset < header_bytes { min(header_bytes - offset, block_size) } else { block_size }
     line.make_room((edit packed) => chain.add(edit packed.bytes, write))
     var frames = line.spare()
-    is_stopped = not read_more(
-      edit frames,
-      0,
-      wanted,
-      read,
-      () => line.finish((edit packed) => chain.add(edit packed.bytes, write)),
-    )
-    has_ended = frames.size < wanted
+    arrival = read_more(edit feed, edit frames, 0, wanted, () => {
+      line.finish((edit packed) => chain.add(edit packed.bytes, write))
+    })
 
     // A recorder that's stopped may leave part of a frame, as may the header bytes. That gets a
     // block of its own.
@@ -89,7 +97,7 @@ pub fn pack<E>(
   }
 
   line.finish((edit packed) => chain.add(edit packed.bytes, write))
-  if not is_stopped {
+  if arrival is :ended {
     var last = block.last()
     chain.add(edit last, write)
   }
@@ -115,23 +123,30 @@ fn Chain.add<E>(edit self, edit packed: [u8], write: fn([u8]) fails E) {
 // Input that takes longer than this to arrive is live.
 const patience = 100ms
 
-// Calls `catch_up` before a long wait or a failure, so that the blocks that are under way never
-// depend on more input arriving. Returns false if the run is being stopped.
+// Fills the list, however long that takes. It calls `catch_up` before a long wait or a failure, so
+// that the blocks that are under way never depend on more input arriving.
 fn read_more<E>(
+  edit feed: any Feed,
   edit bytes: List<u8>,
   kept: Size,
-  count: Size,
-  read: fn(edit List<u8>, Size, Size, Duration) -> Bool fails E,
+  size: Size,
   catch_up: fn() fails E,
-) -> Bool {
-  is_done = read(edit bytes, kept, count, patience) catch e {
+) -> Arrival {
+  arrival = feed.fill(edit bytes, kept, size, wait: patience) catch e {
     catch_up()
     fail e
   }
 
-  if is_done { return true }
+  if arrival is not :late { return arrival }
   catch_up()
-  read(edit bytes, bytes.size, kept + count - bytes.size, forever)
+  feed.fill(edit bytes, kept: bytes.size, size: size, wait: forever)
+}
+
+// Returns the next `count` bytes, or fewer if the input ends or the run is stopped.
+fn next_bytes(edit feed: any Feed, count: Size) -> List<u8> {
+  var bytes = List<u8>()
+  _ = feed.fill(edit bytes, kept: 0, size: count, wait: forever)
+  bytes
 }
 
 // `coded_size` is how much of the packed file is blocks that are coded, and not just stored.
@@ -159,37 +174,21 @@ pub fn Summary.report(self) -> Text {
 }
 
 // If the file is damaged, everything up to the first bad block is written before this fails.
-pub fn unpack<E>(
-  width: Width,
-  read: fn(edit List<u8>, Size, Size, Duration) -> Bool fails E,
-  write: fn([u8]) fails E,
-) -> Summary {
-  start = read_start((_, count) => {
-    var bytes = List<u8>()
-    _ = read(edit bytes, 0, count, forever)
-    bytes
-  })
-
+pub fn unpack<E>(width: Width, edit feed: any Feed, write: fn([u8]) fails E) -> Summary {
+  start = read_start((_, count) => next_bytes(edit feed, count))
   var scan = Scan(start), line = Line(:unpack, width), tally = Tally {}
   while not scan.has_ended {
     line.make_room((edit unpacked) => write_block(unpacked, edit tally, write))
     var bytes = line.spare()
     position = scan.position
-    _ = read_more(
-      edit bytes,
-      0,
-      scan.head_size(),
-      read,
-      () => write_rest(edit line, edit tally, write),
-    )
+    _ = read_more(edit feed, edit bytes, 0, scan.head_size(), () => {
+      write_rest(edit line, edit tally, write)
+    })
+
     scan.take_block(edit bytes, (edit whole, _, size) => {
-      _ = read_more(
-        edit whole,
-        block.header_size,
-        size - block.header_size,
-        read,
-        () => write_rest(edit line, edit tally, write),
-      )
+      _ = read_more(edit feed, edit whole, block.header_size, size, () => {
+        write_rest(edit line, edit tally, write)
+      })
     }) catch Damage(damage) {
       write_rest(edit line, edit tally, write)
       fail damage
@@ -199,9 +198,7 @@ pub fn unpack<E>(
   }
 
   write_rest(edit line, edit tally, write)
-  var extra = List<u8>()
-  _ = read(edit extra, 0, 1, forever)
-  if not extra.is_empty() { fail Damage.extra_bytes }
+  if not next_bytes(edit feed, 1).is_empty() { fail Damage.extra_bytes }
   Summary {
     settings: start.settings,
     recording_size: scan.recording_size,

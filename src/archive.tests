@@ -3,49 +3,10 @@ import random
 import system { FakeLog }
 import ./demo { Demo }
 import ./layout { Layout }
+import ./parts { FakeFeed, packed_parts }
 
-// Time runs out halfway through some reads.
-fn read_from(
-  input: [u8],
-  edit done: Size,
-  edit bytes: List<u8>,
-  kept: Size,
-  count: Size,
-  limit: Duration,
-) -> Bool {
-  is_late = limit < forever and done % 7 < 2
-  bytes.truncate(kept)
-  end = min(done + if is_late { count / 2 } else { count }, input.size)
-  bytes.extend(input[done..end])
-  done = end
-  not is_late
-}
-
-fn packed(
-  input: [u8],
-  block_frames: BlockFrames,
-  layout: Layout = Layout {},
-  header_bytes: Size = 0,
-) -> List<u8> {
-  crew.with_threads(() => {
-    var done: Size = 0, out = List<u8>()
-    _ = pack(
-      Settings { layout, header_bytes },
-      2,
-      block_frames,
-      (edit bytes, kept, count, limit) => read_from(
-        input,
-        edit done,
-        edit bytes,
-        kept,
-        count,
-        limit,
-      ),
-      bytes => out.extend(bytes),
-    )
-
-    out
-  })
+fn packed(input: [u8], block_frames: BlockFrames, given: Settings = Settings {}) -> List<u8> {
+  packed_parts(input, block_frames, given).join([])
 }
 
 // What was written, and why it stopped if the file was damaged. Both ways of unpacking have to
@@ -67,21 +28,8 @@ fn unpacked(input: [u8]) -> (List<u8>, Damage?) {
 
 fn streamed(input: [u8]) -> (List<u8>, Damage?) {
   crew.with_threads(() => {
-    var done: Size = 0, out = List<u8>(), found: Damage? = none
-    _ = unpack(
-      3,
-      (edit bytes, kept, count, limit) => read_from(
-        input,
-        edit done,
-        edit bytes,
-        kept,
-        count,
-        limit,
-      ),
-      bytes => out.extend(bytes),
-    ) catch damage {
-      found = damage
-    }
+    var feed = FakeFeed { bytes: input }, out = List<u8>(), found: Damage? = none
+    _ = unpack(3, edit feed, bytes => out.extend(bytes)) catch Damage(damage) { found = damage }
 
     (out, found)
   })
@@ -155,7 +103,7 @@ test "any bytes come back, however they're split into blocks" (
   layout: Layout,
   header_bytes: Size,
 ) {
-  expect unpacked(packed(bytes, block_frames, layout, header_bytes)) == (bytes, none)
+  expect unpacked(packed(bytes, block_frames, Settings { layout, header_bytes })) == (bytes, none)
   expect Log.line never called
 }
 
@@ -166,7 +114,7 @@ test "a recording may end at a block's edge, or in the middle of a frame" {
 
 test "the frames after the header bytes are coded as if those weren't there" {
   header = List.filled(each(1, 44, 1_000), u8('h'))
-  whole = packed(header + recording, 40, header_bytes: header.size)
+  whole = packed(header + recording, 40, Settings { header_bytes: header.size })
   expect unpacked(whole) == (header + recording, none)
   expect whole.contains(file[block_start(0) + head_size..block_start(1)])
 }
@@ -197,35 +145,17 @@ test "the blocks before a damaged one are written" {
   expect unpacked(file[..block_start(2)]) == (copy recording[..960], :cut_short(block_start(2)))
 }
 
-data Unreadable {}
-
-// What's written if the input can't be read after its first `readable` bytes.
-fn written_before_failure(packs: Bool, input: [u8], readable: Size) -> List<u8> {
+// What's written if the input can't be read after these bytes.
+fn written_before_failure(packs: Bool, readable: [u8]) -> List<u8> {
   crew.with_threads(() => {
-    var done: Size = 0, out = List<u8>(), has_failed = false
+    var feed = FakeFeed { bytes: readable, finish: :breaks }, out = List<u8>(), has_failed = false
     {
       if packs {
-        _ = pack(
-          Settings {},
-          3,
-          40,
-          (edit bytes, kept, count, limit) => {
-            if done + count > readable { fail Unreadable {} }
-            read_from(input, edit done, edit bytes, kept, count, limit)
-          },
-          bytes => out.extend(bytes),
-        )
+        _ = pack(Settings {}, 3, 40, edit feed, bytes => out.extend(bytes))
       } else {
-        _ = unpack(
-          3,
-          (edit bytes, kept, count, limit) => {
-            if done + count > readable { fail Unreadable {} }
-            read_from(input, edit done, edit bytes, kept, count, limit)
-          },
-          bytes => out.extend(bytes),
-        )
+        _ = unpack(3, edit feed, bytes => out.extend(bytes))
       }
-    } catch Unreadable(_) {
+    } catch io.Error(_) {
       has_failed = true
     }
 
@@ -237,29 +167,19 @@ fn written_before_failure(packs: Bool, input: [u8], readable: Size) -> List<u8> 
 test "wherever a read fails, the blocks before it are written" {
   (whole_blocks, more) = (each(0..3), each(0, 1, 30, 66))
   (packed_size, size) = (block_start(whole_blocks), 480 * whole_blocks)
-  expect written_before_failure(true, recording, size + more) == file[..packed_size]
-  expect written_before_failure(false, file, packed_size + more) == recording[..size]
+  expect written_before_failure(true, recording[..size + more]) == file[..packed_size]
+  expect written_before_failure(false, file[..packed_size + more]) == recording[..size]
 }
 
 test "wherever packing is stopped, the file has every byte that was read, and no last block" {
   (size, header_bytes) = (each(0, 1, 12, 479, 480, 481, 700, 960, 1_200), each(0, 17))
   (kept, stopped) = crew.with_threads(() => {
-    var done: Size = 0, out = List<u8>()
-    count_packed = pack(
-      Settings { header_bytes },
-      3,
-      40,
-      (edit bytes, kept, count, limit) => {
-        read_from(recording[..size], edit done, edit bytes, kept, count, limit)
-          and bytes.size == kept + count
-      },
-      bytes => out.extend(bytes),
-    )
-
+    var feed = FakeFeed { bytes: recording[..size], finish: :is_stopped }, out = List<u8>()
+    count_packed = pack(Settings { header_bytes }, 3, 40, edit feed, bytes => out.extend(bytes))
     (count_packed, out)
   })
 
-  whole = packed(recording[..size], 40, header_bytes: header_bytes)
+  whole = packed(recording[..size], 40, Settings { header_bytes })
   expect kept == size and stopped == whole[..whole.size - head_size]
   expect unpacked(stopped) == (copy recording[..size], :cut_short(stopped.size))
 }
@@ -353,19 +273,8 @@ test "nor does joining an old file and a new one" {
 // The report's line on the samples that were coded.
 fn cost_of(input: [u8]) -> Text {
   summary = crew.with_threads(() => {
-    var done: Size = 0
-    unpack(
-      3,
-      (edit bytes, kept, count, limit) => read_from(
-        input,
-        edit done,
-        edit bytes,
-        kept,
-        count,
-        limit,
-      ),
-      _ => {},
-    )
+    var feed = FakeFeed { bytes: input }
+    unpack(3, edit feed, _ => {})
   })
 
   copy summary.report().lines()[1]
@@ -377,7 +286,8 @@ test "coded samples are said to take their own blocks' bits, whatever is stored 
 ) {
   var rng = random.new(1)
   (header, ending) = (rng.bytes(8 * Int(before)), rng.bytes(Int(after)))
-  whole = packed(concat([header, recording[..960], ending]), 40, header_bytes: header.size)
+  whole =
+    packed(concat([header, recording[..960], ending]), 40, Settings { header_bytes: header.size })
   bits = F64(8 * (block_start(2) - block_start(0))) / 480.0
   expect cost_of(whole) == "480 samples coded, at {bits.to_fixed(2)} bits each"
 }

@@ -8,7 +8,7 @@ import sockets
 import system
 import tasks
 import unix
-import ./archive
+import ./archive { Arrival, Feed }
 import ./block
 import ./crew
 import ./cutter
@@ -17,6 +17,8 @@ import ./finder { Packed }
 import ./layout { Bits, Layout, Order }
 import ./position { Position }
 import ./settings { Rate, Settings }
+
+part command/input
 
 // Packs recordings of three-phase voltage and current without losing a sample. A recording is
 // frames of six signed little-endian samples. A file named - is standard input or output.
@@ -93,102 +95,6 @@ data BrokenOff { error: io.Error, kept: Size }
 BrokenOff is Shown {
   fn text(self) -> LogLine {
     "{@error}; kept {system.unquoted_line(@kept.with_commas())} bytes of the recording"
-  }
-}
-
-// A named input, or else standard input. The name is only opened once, since it may soon lead to
-// another file.
-unique type Source { file: io.File? }
-
-fn Source.open(path: Path?) -> Source {
-  Source { file: if path is some(name) { io.open(name) } else { none } }
-}
-
-fn Source.is_live(self) -> Bool {
-  if @file is some(file) { return file.stat().kind != :file }
-
-  // Stdin calls a file a stream if it's partly read already, or open for writing too.
-  Stdin.stat_file() is :stream and io.stat("/dev/stdin")?.kind != :file
-}
-
-// A regular file is read straight into a block's memory, up to the size that it had at the start.
-// Anything else comes in chunks, and `taken` says how much of the latest has been passed on.
-unique type Input {
-  reader: io.Reader? = none,
-  file: read io.File? = none,
-  size: Size = 0,
-  position: Size = 0,
-  chunk: List<u8> = [],
-  taken: Size = 0,
-}
-
-fn Input.new(source: Source) -> Input {
-  some(file) = source.file else {
-    reader = io.stdin()
-    return if reader.size() is none { Input {} } else { Input { reader } }
-  }
-
-  reader = file.reader()
-  size = reader.size() else 0
-  if size > largest_page { Input { file, size } } else { Input { reader } }
-}
-
-// Returns none at the end of the input.
-fn Input.next_chunk(edit self) -> List<u8>? {
-  if edit @reader is some(reader) { return reader.next() }
-
-  // Standard input may be a socket that drops the part of a packet that a read has no room for.
-  // This always has room for 65,536 bytes, and a Reader doesn't.
-  io.read_stdin_chunk()
-}
-
-// The system's own files, such as those in /sys, all claim to be a page long.
-const largest_page = 65_536
-
-// Puts `count` bytes after the list's first `kept`, or fewer at the end of the input. Returns
-// false, with those that have arrived, if it would have to wait longer than `limit` for the rest,
-// or if a signal has come.
-fn Input.read(edit self, edit bytes: List<u8>, kept: Size, count: Size, limit: Duration) -> Bool {
-  if @file is some(file) {
-    size = min(count, @size - @position)
-    bytes.truncate(kept + size)
-    bytes.reserve(kept + size - bytes.size)
-    bytes.grow_to(kept + size, 0)
-    if file.read_at(@position, edit bytes[kept..]) < size { fail file.error(:busy) }
-    @position += size
-    return true
-  }
-
-  bytes.truncate(kept)
-  end = kept + count
-  is_late = tasks.limit_waits(limit, () => {
-    @add_chunks(edit bytes, end) catch error {
-      // The input itself may fail as busy.
-      if error.reason is :busy | :canceled and tasks.is_canceled() { return true }
-      fail error
-    }
-
-    false
-  }) catch error {
-    if is_stopping() { return false }
-    fail error
-  }
-
-  // Ctrl-C ends the recorder too, so an input that ends with a signal hasn't really finished.
-  not is_late and (bytes.size == end or not is_stopping())
-}
-
-// Adds to the list until it has `end` bytes, or the input ends.
-fn Input.add_chunks(edit self, edit bytes: List<u8>, end: Size) {
-  while bytes.size < end {
-    if @taken == @chunk.size {
-      @chunk = @next_chunk() else return
-      @taken = 0
-    }
-
-    size = min(@chunk.size - @taken, end - bytes.size)
-    bytes.extend(@chunk[@taken..@taken + size])
-    @taken += size
   }
 }
 
@@ -300,10 +206,12 @@ fn Growing.add(self, bytes: [u8]) {
 }
 
 // A signal only cancels the reading.
-fn Growing.record(self, source: Source, options: PackOptions) -> (Size, io.Error?) {
+fn Growing.record(self, input: Input, options: PackOptions) -> (Size, io.Error?) {
   if self is :new_file(path, _) { tasks.uncanceled(forever, () => io.sync_parent(path)) }
   outcome = crew.with_threads(() => {
-    pack_live_source(source, options, bytes => tasks.uncanceled(forever, () => @add(bytes)))
+    var live = LiveFeed { feed: input.feed() }
+    kept = pack_feed(edit live, options, bytes => tasks.uncanceled(forever, () => @add(bytes)))
+    (kept, live.failure)
   })
 
   if self is :new_file(_, file) { tasks.uncanceled(forever, () => file.sync()) }
@@ -312,36 +220,38 @@ fn Growing.record(self, source: Source, options: PackOptions) -> (Size, io.Error
 
 fn pack(path: Path?, output: Path?, force: Bool, options: PackOptions) {
   check_apart(path, output)
-  source = Source.open(path)
-  if not source.is_live() {
+  input = Input.open(path)
+  if not input.is_live() {
     until_stopped(output, () => crew.with_threads(() => save(output, force, write => {
-      _ = pack_source(source, options, write)
+      var feed = input.feed()
+      _ = pack_feed(edit feed, options, write)
     })))
   } else if Growing.open(output, force) is some(growing) {
-    pack_live(source, growing, options)
+    pack_live(input, growing, options)
   } else {
-    replace_by_live(source, output, force, options)
+    replace_by_live(input, output, force, options)
   }
 }
 
 // A signal isn't caught, so it leaves the unfinished file, which is the recording's only copy.
-fn replace_by_live(source: Source, output: Path?, force: Bool, options: PackOptions) {
+fn replace_by_live(input: Input, output: Path?, force: Bool, options: PackOptions) {
   crew.with_threads(() => save(output, force, write => {
-    (_, read_failure) = pack_live_source(source, options, write)
-    if read_failure is some(error) { fail BrokenOff { error, kept: 0 } }
+    var live = LiveFeed { feed: input.feed() }
+    _ = pack_feed(edit live, options, write)
+    if live.failure is some(error) { fail BrokenOff { error, kept: 0 } }
   }))
 }
 
 // Packs until the input ends or fails, or one of these signals comes. A slow output is given all
 // the time that it needs, since a live recording can't be made again.
-fn pack_live(source: Source, output: Growing, options: PackOptions) {
+fn pack_live(input: Input, output: Growing, options: PackOptions) {
   // Whatever happens, no file is removed, replaced or cut back.
   claim never uses files except [files.read, io.File.add, io.File.sync, io.sync_parent]
 
   // If a failure got out of `until_signal`, the signal would take the place of its exit code.
   var kept: Size = 0, read_failure: io.Error? = none, failure: io.Error? = none
   (_, received) = sockets.until_signal(stop_signals, forever, () => {
-    { (kept, read_failure) = output.record(source, options) } catch error { failure = error }
+    { (kept, read_failure) = output.record(input, options) } catch error { failure = error }
   })
 
   if failure is some(error) {
@@ -379,8 +289,7 @@ fn pack_and_remove(path: Path?, output: Path?, force: Bool, options: PackOptions
 
   // A recorder that writes through a mapping may finish meanwhile, and leave no other trace.
   if is_in_use(recording) { fail Refusal.in_use }
-  source = Source { file }
-  size = pack_to_file(source, recording, before.size, target, force, options)
+  size = pack_to_file(file, recording, before.size, target, force, options)
 
   // In this order, a recorder that's just finishing can't slip between the two checks.
   if is_in_use(recording) { fail Left.in_use }
@@ -396,7 +305,7 @@ fn pack_and_remove(path: Path?, output: Path?, force: Bool, options: PackOptions
 // Unlike `save`, it keeps other saves off a name that's free. Otherwise one that ended at the same
 // time could replace what's about to be the only copy.
 fn pack_to_file(
-  source: Source,
+  file: io.File,
   recording: Path,
   first_size: Size,
   target: Path,
@@ -416,12 +325,13 @@ fn pack_to_file(
     var size: Size = 0
     file_details.with_parent(target, (folder, name) => file_changes.save_many(batch => {
       batch.stage(folder, name, how, write => {
-        size = pack_source(source, options, bytes => {
+        var feed = InputFeed.of_file(file)
+        size = pack_feed(edit feed, options, bytes => {
           check_running()
           write(bytes)
         })
 
-        if source.is_unfinished(recording, first_size) { fail Left.unfinished }
+        if is_unfinished(file, recording, first_size) { fail Left.unfinished }
       })
     }))
 
@@ -437,9 +347,7 @@ fn is_in_use(path: Path) -> Bool { io.is_open_for_writing(path) is some(true) }
 
 // It asks about the file that was opened. If another has taken its name, the packed file may be all
 // that's left of it.
-fn Source.is_unfinished(self, name: Path, first_size: Size) -> Bool {
-  some(file) = @file else panic("--remove opens its recording by name")
-
+fn is_unfinished(file: io.File, name: Path, first_size: Size) -> Bool {
   // In this order, a recorder that's just finishing can't slip between the two checks.
   is_open = io.is_open_for_writing(name) is some(true)
     and io.stat(name) is some(now)
@@ -470,55 +378,30 @@ fn PackOptions.settings(self) -> Settings {
   Settings { layout: Layout { bits: @bits, order: @order }, header_bytes: @header, rate: @rate }
 }
 
-fn pack_source(source: Source, options: PackOptions, write: fn([u8]) fails io.Error) -> Size {
-  var input = Input(source)
-  archive.pack(
-    options.settings(),
-    cores.count(),
-    block.most_frames,
-    (edit bytes, kept, count, limit) => input.read(edit bytes, kept, count, limit),
-    write,
-  )
+// Returns how many bytes it packed.
+fn pack_feed(edit feed: any Feed, options: PackOptions, write: fn([u8]) fails io.Error) -> Size {
+  archive.pack(options.settings(), cores.count(), block.most_frames, edit feed, write)
 }
 
 // A read that fails stops the packing as a signal does, so all that was read is still written.
-// Returns how many bytes that is, and the read's failure.
-fn pack_live_source(
-  source: Source,
-  options: PackOptions,
-  write: fn([u8]) fails io.Error,
-) -> (Size, io.Error?) {
-  var input = Input(source), failure: io.Error? = none
-  size = archive.pack(
-    options.settings(),
-    cores.count(),
-    block.most_frames,
-    (edit bytes, kept, count, limit) => {
-      if failure is not none { return false }
-      input.read(edit bytes, kept, count, limit) catch error {
-        failure = error
-        false
-      }
-    },
-    write,
-  )
+unique type LiveFeed { feed: InputFeed, failure: io.Error? = none }
 
-  (size, failure)
+LiveFeed is Feed {
+  fn fill(edit self, edit bytes: List<u8>, kept: Size, size: Size, wait: Duration) -> Arrival {
+    @feed.fill(edit bytes, kept, size, wait) catch error {
+      @failure = error
+      :stopped
+    }
+  }
 }
 
 fn unpack(path: Path?, output: Path?, force: Bool) {
   check_apart(path, output)
   if path is some(from) and output is some(to) and unpack_file(from, to, force) { return }
   until_stopped(output, () => crew.with_threads(() => {
-    source = Source.open(path)
-    var input = Input(source)
-    save(output, force, write => {
-      _ = archive.unpack(
-        cores.count(),
-        (edit bytes, kept, count, limit) => input.read(edit bytes, kept, count, limit),
-        write,
-      )
-    })
+    input = Input.open(path)
+    var feed = input.feed()
+    save(output, force, write => { _ = archive.unpack(cores.count(), edit feed, write) })
   }))
 }
 
@@ -554,13 +437,9 @@ fn unpack_file(from: Path, to: Path, force: Bool) -> Bool {
 fn check(path: Path?) {
   check_apart(path, none)
   summary = crew.with_threads(() => {
-    source = Source.open(path)
-    var input = Input(source)
-    archive.unpack(
-      cores.count(),
-      (edit bytes, kept, count, limit) => input.read(edit bytes, kept, count, limit),
-      _ => {},
-    )
+    input = Input.open(path)
+    var feed = input.feed()
+    archive.unpack(cores.count(), edit feed, _ => {})
   })
 
   io.write_stdout(summary.report())

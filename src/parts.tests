@@ -1,9 +1,32 @@
 // Packed files in parts, for tests that damage them.
+import io
 import random
-import ./archive { BlockFrames }
+import ./archive { Arrival, BlockFrames, Feed }
 import ./crew
 import ./finder { Packed }
 import ./settings { Settings }
+
+// How a fake input finishes, once all of its bytes have been read.
+pub type Finish = ends | is_stopped | breaks
+
+// Time runs out halfway through some reads.
+pub data FakeFeed { bytes: [u8], finish: Finish = :ends, done: Size = 0 }
+
+pub FakeFeed is Feed {
+  fn fill(edit self, edit bytes: List<u8>, kept: Size, size: Size, wait: Duration) -> Arrival {
+    is_late = wait < forever and @done % 7 < 2
+    bytes.truncate(kept)
+    bytes.extend(@bytes[@done..].first_items(if is_late { (size - kept) / 2 } else { size - kept }))
+    @done += bytes.size - kept
+    if is_late { return :late }
+    if bytes.size == size { return :full }
+    match @finish {
+      :ends => :ended
+      :is_stopped => :stopped
+      :breaks => fail io.error("input", :denied)
+    }
+  }
+}
 
 // The file's start, and then each block with its label.
 pub fn packed_parts(
@@ -12,20 +35,8 @@ pub fn packed_parts(
   given: Settings = Settings {},
 ) -> List<List<u8>> {
   writes = crew.with_threads(() => {
-    var done: Size = 0, out = List<List<u8>>()
-    _ = archive.pack(
-      given,
-      1,
-      block_frames,
-      (edit bytes, kept, count, _) => {
-        bytes.truncate(kept)
-        bytes.extend(input[done..].first_items(count))
-        done += bytes.size - kept
-        true
-      },
-      bytes => out.push(copy bytes),
-    )
-
+    var feed = FakeFeed { bytes: input }, out = List<List<u8>>()
+    _ = archive.pack(given, 2, block_frames, edit feed, bytes => out.push(copy bytes))
     out
   })
 
