@@ -18,7 +18,7 @@ import ./layout { Bits, Layout, Order }
 import ./position { Position }
 import ./settings { Rate, Settings }
 
-part command/input
+part command/input, command/signals
 
 // Packs recordings of three-phase voltage and current without losing a sample. A recording is
 // frames of six signed little-endian samples. A file named - is standard input or output.
@@ -98,52 +98,6 @@ BrokenOff is Shown {
   }
 }
 
-// A signal is only noticed at a wait.
-fn is_stopping() -> Bool { tasks.sleep(0s) is not :woke }
-
-fn check_running() {
-  if is_stopping() { fail io.Error { path: "the run", reason: :canceled } }
-}
-
-const stop_signals: [unix.SignalKind] = [:int, :term, :hup]
-
-data Stopped { signal: unix.SignalKind }
-
-// Runs work that saves `output`. A signal cancels it, so that the save can remove its unfinished
-// file. The work has to call `check_running` often, and before it finishes.
-fn until_stopped<E>(output: Path?, work: fn() fails E) {
-  // A stream has nothing to remove, and a write to one may block. So the signal just ends the run.
-  is_file = output is some(path) and (io.stat(path)?.kind else :file) == :file
-  if not is_file { return work() }
-
-  var failure: E? = none
-  (_, received) = sockets.until_signal(stop_signals, forever, () => {
-    work() catch error { failure = error }
-  })
-
-  // Work that's canceled may fail in any way, such as by finding its input cut short.
-  if received is some(signal) { fail Stopped { signal } }
-  if take failure is some(error) { fail error }
-}
-
-// Does the same for work that never waits for input. That's given a function to call often, which
-// fails once a signal has come.
-//
-// `until_signal` starts a task, and beside one the runtime doesn't start the disk on a file until
-// it has all been written. That makes unpacking about 30% slower.
-fn holding_signals<E>(work: fn(fn() fails Stopped) fails E) {
-  :held(level, _) = Signals.catch(stop_signals, false, forever.ms()) else return work(() => {})
-  var failure: E? = none
-  work(() => {
-    if Signals.received(level, 0) is :ok(signal) { fail Stopped { signal } }
-  }) catch error {
-    failure = error
-  }
-
-  if Signals.release(level, false) is some(signal) { fail Stopped { signal } }
-  if take failure is some(error) { fail error }
-}
-
 // A standard stream may have been redirected to a file, so it's compared too.
 fn check_apart(input: Path?, output: Path?) {
   target = io.stat(output else "/dev/stdout") else return
@@ -219,6 +173,10 @@ fn Growing.record(self, input: Input, options: PackOptions) -> (Size, io.Error?)
 }
 
 fn pack(path: Path?, output: Path?, force: Bool, options: PackOptions) {
+  if options.remove {
+    return until_stopped(output, () => pack_and_remove(path, output, force, options))
+  }
+
   check_apart(path, output)
   input = Input.open(path)
   if not input.is_live() {
@@ -248,20 +206,16 @@ fn pack_live(input: Input, output: Growing, options: PackOptions) {
   // Whatever happens, no file is removed, replaced or cut back.
   claim never uses files except [files.read, io.File.add, io.File.sync, io.sync_parent]
 
-  // If a failure got out of `until_signal`, the signal would take the place of its exit code.
-  var kept: Size = 0, read_failure: io.Error? = none, failure: io.Error? = none
-  (_, received) = sockets.until_signal(stop_signals, forever, () => {
-    { (kept, read_failure) = output.record(input, options) } catch error { failure = error }
-  })
-
-  if failure is some(error) {
+  var kept: Size = 0, read_failure: io.Error? = none
+  ending = cancel_at_signal(() => { (kept, read_failure) = output.record(input, options) })
+  if ending.failure is some(error) {
     if output is not :standard_output or error.reason != :closed { fail error }
 
     // The reader has gone, as with `| head`.
-    Signals.exit_with_signal(received else :pipe)
+    Signals.exit_with_signal(ending.signal else :pipe)
   } else if read_failure is some(error) {
     fail BrokenOff { error, kept }
-  } else if received is some(signal) {
+  } else if ending.signal is some(signal) {
     io.print_error("mwp: stopped, and kept {kept.with_commas()} bytes of the recording")
     Signals.exit_with_signal(signal)
   }
@@ -458,24 +412,26 @@ Opened is Packed {
 }
 
 fn cut(path: Path?, output: Path?, force: Bool, options: CutOptions) {
-  // Opening a named pipe would wait for its writer.
-  name = path else fail Refusal.not_regular
-  if io.stat(name) is some(stat) and stat.kind != :file { fail Refusal.not_regular }
-  check_apart(name, output)
-  file = io.open(name)
-  size = file.size()
-  with Packed = Opened { file, size } {
-    save(output, force, write => cutter.cut(options.from, options.to, write))
-  }
+  until_stopped(output, () => {
+    // Opening a named pipe would wait for its writer.
+    name = path else fail Refusal.not_regular
+    if io.stat(name) is some(stat) and stat.kind != :file { fail Refusal.not_regular }
+    check_apart(name, output)
+    file = io.open(name)
+    size = file.size()
+    with Packed = Opened { file, size } {
+      save(output, force, write => cutter.cut(options.from, options.to, write))
+    }
+  })
 }
 
 fn write_demo(output: Path?, force: Bool, options: DemoOptions) {
   recorder = Demo { layout: Layout { bits: options.bits } }
-  save(output, force, write => {
+  until_stopped(output, () => save(output, force, write => {
     for second in 0..Int(options.seconds) {
       write(recorder.frames(second * recorder.rate, recorder.rate))
     }
-  })
+  }))
 }
 
 spec fn is_removing(options: Options) -> Bool {
@@ -497,17 +453,11 @@ fn run(options: Options) {
   ]
 
   match options.command {
-    :pack(input, output, given) if given.remove => until_stopped(
-      output.path(),
-      () => pack_and_remove(input.path(), output.path(), options.force, given),
-    )
     :pack(input, output, given) => pack(input.path(), output.path(), options.force, given)
     :unpack(input, output) => unpack(input.path(), output.path(), options.force)
     :check(input) => check(input.path())
-    :cut(input, output, ends) =>
-      until_stopped(output.path(), () => cut(input.path(), output.path(), options.force, ends))
-    :demo(output, demo_options) =>
-      until_stopped(output.path(), () => write_demo(output.path(), options.force, demo_options))
+    :cut(input, output, ends) => cut(input.path(), output.path(), options.force, ends)
+    :demo(output, given) => write_demo(output.path(), options.force, given)
   }
 }
 
