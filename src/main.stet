@@ -18,7 +18,7 @@ import ./layout { Bits, Layout, Order }
 import ./position { Position }
 import ./settings { Rate, Settings }
 
-part command/input, command/signals
+part command/input, command/output, command/signals
 
 // Packs recordings of three-phase voltage and current without losing a sample. A recording is
 // frames of six signed little-endian samples. A file named - is standard input or output.
@@ -95,67 +95,6 @@ data BrokenOff { error: io.Error, kept: Size }
 BrokenOff is Shown {
   fn text(self) -> LogLine {
     "{@error}; kept {system.unquoted_line(@kept.with_commas())} bytes of the recording"
-  }
-}
-
-// A standard stream may have been redirected to a file, so it's compared too.
-fn check_apart(input: Path?, output: Path?) {
-  target = io.stat(output else "/dev/stdout") else return
-  source = io.stat(input else "/dev/stdin") else return
-  if target.kind == :file and source.is_same_file(target) { fail Refusal.same_file }
-}
-
-fn check_output(output: Path?, force: Bool) {
-  if not force and output is some(path) and io.stat(path)?.kind == :file { fail Refusal.exists }
-}
-
-// A file is saved all or nothing.
-fn save<E>(output: Path?, force: Bool, fill: fn(fn([u8]) fails io.Error) fails E | io.Error) {
-  check_output(output, force)
-  io.save_or_print(output, write => {
-    fill(bytes => {
-      check_running()
-      write(bytes)
-    })
-
-    check_running()
-
-    // Unpacking a live stream can take days, and another file may have taken the name by now.
-    check_output(output, force)
-  })
-}
-
-// Creates a file under a name that was free. Returns none if another run gets it first.
-fn take_name(path: Path) -> io.File? {
-  io.create_new(path, replacing: none) catch io.Error { reason: :exists, .. } {
-    // A link to a missing file is free too, but opening it doesn't keep other runs out.
-    if io.stat_no_follow(path)?.kind != :link { return none }
-    file = io.open_to_write(path, durable: false)
-    file.lock(wait: 0s) catch io.Error { reason: :busy, .. } { return none }
-    if file.size() > 0 { return none }
-    file
-  }
-}
-
-// An output that keeps each block as soon as it's written.
-unique type Growing = standard_output | stream(io.File) | new_file(Path, io.File)
-
-// Returns none for a file that's already there, which only a complete one may replace.
-fn Growing.open(output: Path?, force: Bool) -> Growing? {
-  check_output(output, force)
-  path = output else return :standard_output
-  if ["/dev/stdout", "/dev/fd/1"].has("{path}") { return :standard_output }
-  match io.stat(path)?.kind {
-    none => :new_file(path, try take_name(path))
-    some(:file) => none
-    else => :stream(file_changes.create(path))
-  }
-}
-
-fn Growing.add(self, bytes: [u8]) {
-  match self {
-    :standard_output => io.write_stdout(bytes)
-    :stream(file) | :new_file(_, file) => file.add(bytes)
   }
 }
 
@@ -255,9 +194,6 @@ fn pack_and_remove(path: Path?, output: Path?, force: Bool, options: PackOptions
 }
 
 // Returns how many bytes it packed, once the packed file and its name are on the disk.
-//
-// Unlike `save`, it keeps other saves off a name that's free. Otherwise one that ended at the same
-// time could replace what's about to be the only copy.
 fn pack_to_file(
   file: io.File,
   recording: Path,
@@ -268,32 +204,16 @@ fn pack_to_file(
 ) -> Size {
   claim if succeeds { file_changes.save_many returned _ }
 
-  if io.stat(target)?.kind == :folder { fail io.error(target, :is_folder) }
-  check_output(target, force)
-  how = file_changes.SaveOptions {
-    mode: 0o666,
-    overwrite: if force and io.exists(target) { :writable } else { :nothing },
-  }
-
   crew.with_threads(() => {
     var size: Size = 0
-    file_details.with_parent(target, (folder, name) => file_changes.save_many(batch => {
-      batch.stage(folder, name, how, write => {
-        var feed = InputFeed.of_file(file)
-        size = pack_feed(edit feed, options, bytes => {
-          check_running()
-          write(bytes)
-        })
-
-        if is_unfinished(file, recording, first_size) { fail Left.unfinished }
-      })
-    }))
+    save_exclusively(target, force, write => {
+      var feed = InputFeed.of_file(file)
+      size = pack_feed(edit feed, options, write)
+      if is_unfinished(file, recording, first_size) { fail Left.unfinished }
+    })
 
     size
-  }) catch io.Error(error) {
-    if error.reason is :exists { check_output(target, force) }
-    fail error
-  }
+  })
 }
 
 // The system can't always tell, as on a network disk. Then only a change gives a recorder away.
@@ -351,41 +271,39 @@ LiveFeed is Feed {
 
 fn unpack(path: Path?, output: Path?, force: Bool) {
   check_apart(path, output)
-  if path is some(from) and output is some(to) and unpack_file(from, to, force) { return }
+  if (path, output) is (some(from), some(to))
+      and io.stat(from)?.kind == :file
+      and is_file_or_free(to) {
+    // /dev/stdout, or a link to it, may lead to a file but has to be written as a stream.
+    unpack_file(from, to, force) catch io.Error { reason: :invalid | :denied, .. } {
+      unpack_stream(path, output, force)
+    }
+  } else {
+    unpack_stream(path, output, force)
+  }
+}
+
+fn unpack_file(from: Path, to: Path, force: Bool) {
+  file = io.open(from)
+  size = file.size()
+  save_quickly(
+    to,
+    force,
+    (edit out, check_signals) => archive.unpack_file(
+      cores.count(),
+      (at, count) => file.read_exact(at, min(count, size - at)) else fail file.error(:busy),
+      bytes => out.add(bytes),
+      check_signals,
+    ),
+  )
+}
+
+fn unpack_stream(path: Path?, output: Path?, force: Bool) {
   until_stopped(output, () => crew.with_threads(() => {
     input = Input.open(path)
     var feed = input.feed()
     save(output, force, write => { _ = archive.unpack(cores.count(), edit feed, write) })
   }))
-}
-
-// Returns false, having done nothing, unless both are regular files.
-fn unpack_file(from: Path, to: Path, force: Bool) -> Bool {
-  if io.stat(from)?.kind != :file or (io.stat(to)?.kind else :file) != :file { return false }
-  file = io.open(from)
-  size = file.size()
-  check_output(to, force)
-
-  var has_begun = false
-  holding_signals(check_signals => file_changes.save_by_writer(to, out => {
-    has_begun = true
-    archive.unpack_file(
-      cores.count(),
-      (at, count) => file.read_exact(at, min(count, size - at)) else fail file.error(:busy),
-      bytes => out.add(bytes),
-      check_signals,
-    )
-
-    // The save would wait for the disk too, but only after the last check for a signal.
-    out.sync()
-    check_output(to, force)
-    check_signals()
-  })) catch io.Error(error) {
-    // It may be one that can only be written in place, such as /dev/stdout.
-    if has_begun { fail error }
-  }
-
-  has_begun
 }
 
 fn check(path: Path?) {

@@ -29,10 +29,14 @@ mkfifo pipe
 cmp pipe recording &
 "$PROGRAM" unpack packed pipe
 wait $!
-printf 'kept' > log
-"$PROGRAM" unpack --force packed /dev/stdout >> log
-{ printf 'kept'; cat recording; } | cmp - log
-rm restored link target pipe log
+ln -s /dev/stdout printer
+for output in /dev/stdout printer; do
+  printf 'kept' > log
+  "$PROGRAM" unpack --force packed "$output" >> log
+  { printf 'kept'; cat recording; } | cmp - log
+done
+
+rm restored link target pipe printer log
 
 # A file that has lost its end is refused, but its two whole blocks still reach standard output.
 head -c $(($(size packed) - 100)) packed > short

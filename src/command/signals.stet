@@ -39,7 +39,7 @@ fn cancel_at_signal<E>(work: fn() fails E) -> Ending<E> {
 // file. The work has to call `check_running` often, and before it finishes.
 fn until_stopped<E>(output: Path?, work: fn() fails E) {
   // A stream has nothing to remove, and a write to one may block. So the signal just ends the run.
-  is_file = output is some(path) and (io.stat(path)?.kind else :file) == :file
+  is_file = output is some(path) and is_file_or_free(path)
   if is_file { cancel_at_signal(work).pass_on() } else { work() }
 }
 
