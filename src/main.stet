@@ -18,7 +18,7 @@ import ./layout { Bits, Layout, Order }
 import ./position { Position }
 import ./settings { Rate, Settings }
 
-part command/input, command/output, command/signals
+part command/input, command/live, command/output, command/signals
 
 // Packs recordings of three-phase voltage and current without losing a sample. A recording is
 // frames of six signed little-endian samples. A file named - is standard input or output.
@@ -89,28 +89,6 @@ Left is Shown {
   }
 }
 
-// A live input failed, and this many bytes of it are in the output.
-data BrokenOff { error: io.Error, kept: Size }
-
-BrokenOff is Shown {
-  fn text(self) -> LogLine {
-    "{@error}; kept {system.unquoted_line(@kept.with_commas())} bytes of the recording"
-  }
-}
-
-// A signal only cancels the reading.
-fn Growing.record(self, input: Input, options: PackOptions) -> (Size, io.Error?) {
-  if self is :new_file(path, _) { tasks.uncanceled(forever, () => io.sync_parent(path)) }
-  outcome = crew.with_threads(() => {
-    var live = LiveFeed { feed: input.feed() }
-    kept = pack_feed(edit live, options, bytes => tasks.uncanceled(forever, () => @add(bytes)))
-    (kept, live.failure)
-  })
-
-  if self is :new_file(_, file) { tasks.uncanceled(forever, () => file.sync()) }
-  outcome
-}
-
 fn pack(path: Path?, output: Path?, force: Bool, options: PackOptions) {
   if options.remove {
     return until_stopped(output, () => pack_and_remove(path, output, force, options))
@@ -118,46 +96,11 @@ fn pack(path: Path?, output: Path?, force: Bool, options: PackOptions) {
 
   check_apart(path, output)
   input = Input.open(path)
-  if not input.is_live() {
-    until_stopped(output, () => crew.with_threads(() => save(output, force, write => {
-      var feed = input.feed()
-      _ = pack_feed(edit feed, options, write)
-    })))
-  } else if Growing.open(output, force) is some(growing) {
-    pack_live(input, growing, options)
-  } else {
-    replace_by_live(input, output, force, options)
-  }
-}
-
-// A signal isn't caught, so it leaves the unfinished file, which is the recording's only copy.
-fn replace_by_live(input: Input, output: Path?, force: Bool, options: PackOptions) {
-  crew.with_threads(() => save(output, force, write => {
-    var live = LiveFeed { feed: input.feed() }
-    _ = pack_feed(edit live, options, write)
-    if live.failure is some(error) { fail BrokenOff { error, kept: 0 } }
-  }))
-}
-
-// Packs until the input ends or fails, or one of these signals comes. A slow output is given all
-// the time that it needs, since a live recording can't be made again.
-fn pack_live(input: Input, output: Growing, options: PackOptions) {
-  // Whatever happens, no file is removed, replaced or cut back.
-  claim never uses files except [files.read, io.File.add, io.File.sync, io.sync_parent]
-
-  var kept: Size = 0, read_failure: io.Error? = none
-  ending = cancel_at_signal(() => { (kept, read_failure) = output.record(input, options) })
-  if ending.failure is some(error) {
-    if output is not :standard_output or error.reason != :closed { fail error }
-
-    // The reader has gone, as with `| head`.
-    Signals.exit_with_signal(ending.signal else :pipe)
-  } else if read_failure is some(error) {
-    fail BrokenOff { error, kept }
-  } else if ending.signal is some(signal) {
-    io.print_error("mwp: stopped, and kept {kept.with_commas()} bytes of the recording")
-    Signals.exit_with_signal(signal)
-  }
+  if input.is_live() { return pack_live(input, output, force, options) }
+  until_stopped(output, () => crew.with_threads(() => save(output, force, write => {
+    var feed = input.feed()
+    _ = pack_feed(edit feed, options, write)
+  })))
 }
 
 fn pack_and_remove(path: Path?, output: Path?, force: Bool, options: PackOptions) {
@@ -255,18 +198,6 @@ fn PackOptions.settings(self) -> Settings {
 // Returns how many bytes it packed.
 fn pack_feed(edit feed: any Feed, options: PackOptions, write: fn([u8]) fails io.Error) -> Size {
   archive.pack(options.settings(), cores.count(), block.most_frames, edit feed, write)
-}
-
-// A read that fails stops the packing as a signal does, so all that was read is still written.
-unique type LiveFeed { feed: InputFeed, failure: io.Error? = none }
-
-LiveFeed is Feed {
-  fn fill(edit self, edit bytes: List<u8>, kept: Size, size: Size, wait: Duration) -> Arrival {
-    @feed.fill(edit bytes, kept, size, wait) catch error {
-      @failure = error
-      :stopped
-    }
-  }
 }
 
 fn unpack(path: Path?, output: Path?, force: Bool) {
