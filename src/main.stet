@@ -1,4 +1,5 @@
-// mwp, the mains waveform packer. This is the only module that touches files.
+// mwp, the mains waveform packer. This is the only module that touches files. It has the command
+// line and the commands, and its parts in command/ read, write and catch signals for them.
 import cli
 import cores
 import file_changes
@@ -18,7 +19,7 @@ import ./layout { Bits, Layout, Order }
 import ./position { Position }
 import ./settings { Rate, Settings }
 
-part command/input, command/live, command/output, command/signals
+part command/input, command/live, command/output, command/remove, command/signals
 
 // Packs recordings of three-phase voltage and current without losing a sample. A recording is
 // frames of six signed little-endian samples. A file named - is standard input or output.
@@ -75,20 +76,6 @@ table Refusal | message: LogLine {
   in_use      | "the recording is open for writing and may be unfinished, so nothing was packed"
 }
 
-// Why `--remove` left the recording. Unless it's `unfinished`, the packed file was saved.
-type Left = unfinished | in_use | changed | not_removed(io.Error)
-
-Left is Shown {
-  fn text(self) -> LogLine {
-    match self {
-      :unfinished => "the recording wasn't removed or packed, since it grew or was open for writing"
-      :in_use => "the recording wasn't removed, since it was open for writing and may be unfinished"
-      :changed => "the recording wasn't removed, since it changed while it was being packed"
-      :not_removed(error) => "the recording is packed, but its removal failed: {error}"
-    }
-  }
-}
-
 fn pack(path: Path?, output: Path?, force: Bool, options: PackOptions) {
   if options.remove {
     return until_stopped(output, () => pack_and_remove(path, output, force, options))
@@ -101,94 +88,6 @@ fn pack(path: Path?, output: Path?, force: Bool, options: PackOptions) {
     var feed = input.feed()
     _ = pack_feed(edit feed, options, write)
   })))
-}
-
-fn pack_and_remove(path: Path?, output: Path?, force: Bool, options: PackOptions) {
-  // Nothing goes until the packed file is saved, and the recording has then passed its checks.
-  claim before io.remove(removed, _) {
-    io.open(removed) returned _ and pack_to_file returned _ and after pack_to_file returned _ {
-      last is_in_use returned false and last is_all_packed returned true
-    }
-  }
-
-  claim before pack_to_file(_, _, _, _, _, _) { is_in_use returned false }
-  claim before is_all_packed(_, size, _) { pack_to_file returned size }
-  claim if succeeds { io.remove returned _ }
-
-  name = path else fail Refusal.no_name
-  packed = output else fail Refusal.not_saved
-  recording = file_behind(name) else fail Refusal.no_name
-  target = file_behind(packed) else fail Refusal.not_saved
-  check_apart(name, packed)
-  file = io.open(name)
-  before = file_details.metadata_of(file)
-
-  // A recorder that writes through a mapping may finish meanwhile, and leave no other trace.
-  if is_in_use(recording) { fail Refusal.in_use }
-  size = pack_to_file(file, recording, before.size, target, force, options)
-
-  // In this order, a recorder that's just finishing can't slip between the two checks.
-  if is_in_use(recording) { fail Left.in_use }
-  if not is_all_packed(before, size, file_details.metadata(name, follow: true)) {
-    fail Left.changed
-  }
-
-  io.remove(name) catch error { fail Left.not_removed(error) }
-}
-
-// Returns how many bytes it packed, once the packed file and its name are on the disk.
-fn pack_to_file(
-  file: io.File,
-  recording: Path,
-  first_size: Size,
-  target: Path,
-  force: Bool,
-  options: PackOptions,
-) -> Size {
-  claim if succeeds { file_changes.save_many returned _ }
-
-  crew.with_threads(() => {
-    var size: Size = 0
-    save_exclusively(target, force, write => {
-      var feed = InputFeed.of_file(file)
-      size = pack_feed(edit feed, options, write)
-      if is_unfinished(file, recording, first_size) { fail Left.unfinished }
-    })
-
-    size
-  })
-}
-
-// The system can't always tell, as on a network disk. Then only a change gives a recorder away.
-fn is_in_use(path: Path) -> Bool { io.is_open_for_writing(path) is some(true) }
-
-// It asks about the file that was opened. If another has taken its name, the packed file may be all
-// that's left of it.
-fn is_unfinished(file: io.File, name: Path, first_size: Size) -> Bool {
-  // In this order, a recorder that's just finishing can't slip between the two checks.
-  is_open = io.is_open_for_writing(name) is some(true)
-    and io.stat(name) is some(now)
-    and now.is_same_file(file.stat())
-  is_open or file.size() > first_size
-}
-
-// Whether the file that has the name `now` is the one that was opened, untouched since then, and
-// holds just the `size` bytes that were packed.
-fn is_all_packed(before: unix.Metadata, size: Size, now: unix.Metadata?) -> Bool {
-  after = now else return false
-  after.kind == :file
-    and after.size == size
-    and before.size == size
-    and (after.device, after.inode) == (before.device, before.inode)
-    and (after.modified, after.changed) == (before.modified, before.changed)
-}
-
-// Follows any links, to a name that may be free. Returns none for a pipe or a device, and for a
-// link such as /dev/stdout, which can't be followed even if its stream is redirected to a file.
-fn file_behind(path: Path) -> Path? {
-  if io.stat(path)?.kind is not none | some(:file | :folder) { return none }
-  target = file_details.resolve_link(path) catch io.Error { reason: :denied, .. } { return none }
-  if io.stat_no_follow(target)?.kind == :link { none } else { target }
 }
 
 fn PackOptions.settings(self) -> Settings {
