@@ -1,5 +1,5 @@
-// mwp, the mains waveform packer. This is the only module that touches files. It has the command
-// line and the commands, and its parts in command/ read, write and catch signals for them.
+// mwp, the mains waveform packer. This is the only module that touches files. This file has the
+// command line and the ordinary commands. Its parts in command/ have the rest.
 import cli
 import cores
 import file_changes
@@ -19,7 +19,7 @@ import ./layout { Bits, Layout, Order }
 import ./position { Position }
 import ./settings { Rate, Settings }
 
-part command/input, command/live, command/output, command/remove, command/signals
+part command/cut, command/input, command/live, command/output, command/remove, command/signals
 
 // Packs recordings of three-phase voltage and current without losing a sample. A recording is
 // frames of six signed little-endian samples. A file named - is standard input or output.
@@ -145,32 +145,6 @@ fn check(path: Path?) {
   })
 
   io.write_stdout(summary.report())
-}
-
-// A live recording may grow meanwhile, so it's only read up to the size that it had at the start.
-unique type Opened { file: io.File, size: Size }
-
-Opened is Packed {
-  fn size(self) -> Size { @size }
-
-  fn read(self, at: Size, count: Size) -> List<u8> {
-    if at >= @size { return [] }
-    @file.read_exact(at, min(count, @size - at)) else fail @file.error(:busy)
-  }
-}
-
-fn cut(path: Path?, output: Path?, force: Bool, options: CutOptions) {
-  until_stopped(output, () => {
-    // Opening a named pipe would wait for its writer.
-    name = path else fail Refusal.not_regular
-    if io.stat(name) is some(stat) and stat.kind != :file { fail Refusal.not_regular }
-    check_apart(name, output)
-    file = io.open(name)
-    size = file.size()
-    with Packed = Opened { file, size } {
-      save(output, force, write => cutter.cut(options.from, options.to, write))
-    }
-  })
 }
 
 fn write_demo(output: Path?, force: Bool, options: DemoOptions) {
