@@ -6,8 +6,7 @@ import sim
 import tasks
 import ./label
 import server/scenarios {
-  CommandResult, HostProcess, check_all_or_nothing, check_concurrent, main_host, read_file_bytes,
-  run_command, start_command, write_file,
+  CommandResult, HostProcess, main_host, read_file_bytes, run_command, start_command, write_file,
 }
 
 const head_size = label.size + block.header_size
@@ -28,6 +27,40 @@ fn contents(path: Str) -> List<u8> { read_file_bytes(path) else panic("{path} is
 fn listing() -> List<(Text, List<u8>)> {
   names = main_host().run_function(() => io.list_names("."))
   names.filter_map(name => (copy name, try read_file_bytes(name)))
+}
+
+// A run that was paused, and what was found or done meanwhile. It has no exit code if it was still
+// going a second after the pause could have ended.
+data Paused<T> { exit_code: Int?, stdout: Text, stderr: Text, meanwhile: T }
+
+// Runs a command again and again, after `prepare`. It's paused before its first file operation,
+// then before its second, and so on, while `meanwhile` runs, or for `pause` if that's sooner. This
+// stops when a run has no more operations, or `meanwhile` returns none to say that it's too late.
+fn pause_at_each_operation<T>(
+  command: Str,
+  input: [u8],
+  pause: Duration,
+  prepare: fn(),
+  meanwhile: concurrent fn(HostProcess) -> T?,
+  check: fn(Paused<T>),
+) {
+  for operation in 1..200 {
+    prepare()
+    process = start_command(command, piped_input: input)
+    (exit_code, some(some(done))) = sim.pause_at_file_operation(
+      operation,
+      pause,
+      () => process.wait_for_exit(pause + 1s),
+      _ => meanwhile(process),
+    ) else {
+      expect operation > 1
+      return
+    }
+
+    check(Paused { exit_code, stdout: process.stdout(), stderr: process.stderr(), meanwhile: done })
+  }
+
+  panic("no run has so many file operations")
 }
 
 test "a recording is packed and restored" with scenarios {

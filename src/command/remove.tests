@@ -137,35 +137,40 @@ test "a recording that changes at any point before its last check isn't lost" wi
   (meddling, size) = (each(Meddling.all), each(24, largest_page + 1))
   with_tool(() => {
     var is_safe = List<Bool>()
-    for operation in 1..200 {
-      write_file("day.raw", List.filled(size, u8(1)))
-      _ = tasks.sleep(1s)
-      (result, meddled) = sim.pause_at_file_operation(
-        operation,
-        1m,
-        () => run_command("pack --remove --force day.raw day"),
-        _ => if read_file_bytes("day.raw") is not none {
-          some(main_host().run_function(() => meddling.apply("day.raw")))
+    pause_at_each_operation(
+      "pack --remove --force day.raw day",
+      input: [],
+      pause: 1m,
+      prepare: () => {
+        write_file("day.raw", List.filled(size, u8(1)))
+        _ = tasks.sleep(1s)
+      },
+      meanwhile: _ => {
+        if read_file_bytes("day.raw") is none { return none }
+        some(main_host().run_function(() => meddling.apply("day.raw")))
+      },
+      check: (Paused { exit_code, stderr, meanwhile: newest, .. }) => {
+        if exit_code == 0 {
+          expect read_file_bytes("day.raw") is none
+          expect run_command("unpack --force day out") == CommandResult {}
+          is_safe.push(contents("out") == newest)
         } else {
-          none
-        },
-      )
-
-      some(some(newest)) = meddled else break
-      if result.exit_code == 0 {
-        expect read_file_bytes("day.raw") is none
-        expect run_command("unpack --force day out") == CommandResult {}
-        is_safe.push(contents("out") == newest)
-      } else {
-        expect result.exit_code == 3 and result.stderr != "" and contents("day.raw") == newest
-        is_safe.push(true)
-      }
-    }
+          expect exit_code == 3 and stderr != "" and contents("day.raw") == newest
+          is_safe.push(true)
+        }
+      },
+    )
 
     // The last two operations are the removal itself, which the system can't make conditional.
     expect read_file_bytes("day.raw") is none and is_safe.size > 20
     expect not is_safe[..is_safe.size - 2].has(false)
   })
+}
+
+// Keeps a file open for writing, until a run that was paused for a second has ended.
+fn hold_open(file: io.File) {
+  _ = tasks.sleep(1m)
+  expect file.size() > 0
 }
 
 // The recorder also changes the first byte, so a packed file shows whether it was read before that.
@@ -176,34 +181,37 @@ test "--remove saves nothing of a recording that's unfinished by the time it has
   original = "a".repeat(size)
   newest = "b{original[1..]}{if grows { "one more frame" } else { "" }}"
   with_tool(() => {
-    var outcomes = List<(Int, Bool)>()
-    for operation in 1..200 {
-      write_file("day.raw", original)
-      if force == "" { scenarios.remove_file("day") } else { write_file("day", "old") }
-      others = listing().filter(((name, _)) => name != "day.raw")
-      (result, is_early) = sim.pause_at_file_operation(
-        operation,
-        1s,
-        () => run_command("pack --remove {force} day.raw day"),
-        _ => read_file_bytes("day")?.starts_with("MWP") != true and main_host().run_function(() => {
+    var outcomes = List<(Int?, Bool)>()
+    if force != "" { write_file("day", "old") }
+    others = listing()
+    pause_at_each_operation(
+      "pack --remove {force} day.raw day",
+      input: [],
+      pause: 1s,
+      prepare: () => {
+        write_file("day.raw", original)
+        if force == "" { scenarios.remove_file("day") } else { write_file("day", "old") }
+      },
+      meanwhile: _ => {
+        if read_file_bytes("day")?.starts_with("MWP") == true { return none }
+        main_host().run_function(() => {
           file = io.open_to_write("day.raw")
           file.write_at(0, newest)
+          if stays_open { hold_open(file) }
+        })
 
-          // The run goes on after a second.
-          if stays_open { _ = tasks.sleep(1m) }
-          file.size() == newest.size
-        }),
-      )
-
-      some(true) = is_early else break
-      is_saved = listing().filter(((name, _)) => name != "day.raw") != others
-      outcomes.push((result.exit_code, is_saved))
-      expect result.exit_code == 0 or contents("day.raw") == newest.bytes
-      if is_saved {
-        expect run_command("unpack day -").stdout
-          == if result.exit_code == 0 { newest } else { original }
-      }
-    }
+        some(())
+      },
+      check: run => {
+        is_saved = listing().filter(((name, _)) => name != "day.raw") != others
+        outcomes.push((run.exit_code, is_saved))
+        expect run.exit_code == 0 or contents("day.raw") == newest.bytes
+        if is_saved {
+          expect run_command("unpack day -").stdout
+            == if run.exit_code == 0 { newest } else { original }
+        }
+      },
+    )
 
     // A recorder that had finished before the run looked is no obstacle.
     outcomes.dedup()
@@ -215,25 +223,26 @@ test "--remove saves nothing of a recording that's unfinished by the time it has
 test "a recording that's replaced once it has been opened still gets its packed file"
     with scenarios {
   with_tool(() => {
-    var outcomes = List<(Int, Bool)>()
-    for operation in 1..200 {
-      write_file("in", recording)
-      scenarios.remove_file("day")
-      (result, is_replaced) = sim.pause_at_file_operation(
-        operation,
-        1s,
-        () => run_command("pack --remove in day"),
-        _ => read_file_bytes("day") is none and main_host().run_function(() => {
+    var outcomes = List<(Int?, Bool)>()
+    pause_at_each_operation(
+      "pack --remove in day",
+      input: [],
+      pause: 1s,
+      prepare: () => {
+        write_file("in", recording)
+        scenarios.remove_file("day")
+      },
+      meanwhile: _ => {
+        if read_file_bytes("day") is not none { return none }
+        main_host().run_function(() => {
           io.save("in", recording + recording)
-          file = io.open_to_write("in")
-          _ = tasks.sleep(1m)
-          file.size() > recording.size
-        }),
-      )
+          hold_open(io.open_to_write("in"))
+        })
 
-      some(true) = is_replaced else break
-      outcomes.push((result.exit_code, read_file_bytes("day") == contents("packed")))
-    }
+        some(())
+      },
+      check: run => outcomes.push((run.exit_code, read_file_bytes("day") == contents("packed"))),
+    )
 
     outcomes.dedup()
     expect outcomes == [(2, false), (3, true)]
@@ -246,58 +255,61 @@ test "a run that ends beside --remove never replaces its packed file" with scena
   (force, is_link, goes_first) = (each("", "--force"), each(false, true), each(false, true))
   ours = "pack --remove {force} in day"
   (first, second) = if goes_first { (ours, copy rival) } else { (copy rival, ours) }
-  with_tool(() => {
-    for operation in 1..200 {
-      write_file("in", recording)
-      write_file("other", "a\nb\n")
-      main_host().run_function(() => {
-        for name in ["day", "target"] { io.remove("./{name}") }
-        if is_link { file_details.make_symlink("target", "day") }
-      })
+  with_tool(
+    () => pause_at_each_operation(
+      first,
+      input: "live",
+      pause: 1m,
+      prepare: () => {
+        write_file("in", recording)
+        write_file("other", "a\nb\n")
+        main_host().run_function(() => {
+          for name in ["day", "target"] { io.remove("./{name}") }
+          if is_link { file_details.make_symlink("target", "day") }
+        })
+      },
+      meanwhile: _ => some(run_command(second, input: "live")),
+      check: (Paused { exit_code, meanwhile: later, .. }) => {
+        expect exit_code is not none and (exit_code == 0 or later.exit_code == 0)
+        if read_file_bytes("in") is none {
+          expect run_command("unpack --force day out") == CommandResult {}
+          expect contents("out") == recording
+        }
 
-      (one, two) = sim.pause_at_file_operation(
-        operation,
-        1m,
-        () => run_command(first, input: "live"),
-        _ => run_command(second, input: "live"),
-      )
-
-      some(later) = two else return
-      expect one.exit_code == 0 or later.exit_code == 0
-      if read_file_bytes("in") is none {
-        expect run_command("unpack --force day out") == CommandResult {}
-        expect contents("out") == recording
-      }
-
-      if read_file_bytes("other") is none and force == "" {
-        expect run_command("unpack day -") == CommandResult { stdout: "a\nb\n" }
-      }
-    }
-
-    panic("no run has so many file operations")
-  })
+        if read_file_bytes("other") is none and force == "" {
+          expect run_command("unpack day -") == CommandResult { stdout: "a\nb\n" }
+        }
+      },
+    )
+  )
 }
 
 test "a file that takes the name at any point during --remove isn't replaced" with scenarios {
-  operation = each(1..=50)
   with_tool(() => {
-    (result, took_name) = sim.pause_at_file_operation(
-      operation,
-      1m,
-      () => run_command("pack --remove in day"),
-      _ => {
+    pause_at_each_operation(
+      "pack --remove in day",
+      input: [],
+      pause: 1m,
+      prepare: () => {
+        write_file("in", recording)
+        scenarios.remove_file("day")
+      },
+      meanwhile: _ => {
         is_free = read_file_bytes("day") is none
         if is_free { write_file("day", "newer") }
-        is_free
+        some(is_free)
+      },
+      check: (Paused { exit_code, stdout, stderr, meanwhile: took_name }) => {
+        if took_name {
+          expect exit_code == 2 and contents("day") == "newer".bytes and contents("in") == recording
+        } else {
+          expect exit_code == 0 and stdout == "" and stderr == ""
+          expect contents("day") == contents("packed")
+        }
       },
     )
 
-    if operation == 50 { expect took_name is none }
-    if took_name is some(true) {
-      expect result.exit_code == 2 and contents("day") == "newer".bytes
-      expect contents("in") == recording
-    } else {
-      expect result == CommandResult {} and contents("day") == contents("packed")
-    }
+    // The last run wasn't paused.
+    expect read_file_bytes("in") is none and contents("day") == contents("packed")
   })
 }
