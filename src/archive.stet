@@ -328,7 +328,7 @@ fn Scan.new(start: Start) -> Scan {
 
 // How many bytes come before a block's body.
 fn Scan.head_size(self) -> Size {
-  block.header_size + if @labeler is none { 0 } else { label.size }
+  if @labeler is none { block.header_size } else { label.head_size }
 }
 
 // Moves past the block whose label and header are in `bytes`. `fetch` is given the header, and the

@@ -2,8 +2,9 @@ import crc
 import random
 import system { FakeLog }
 import ./demo { Demo }
+import ./label { head_size }
 import ./layout { Layout }
-import ./parts { FakeFeed, packed_parts }
+import ./parts { FakeFeed, packed_parts, start_size }
 
 fn packed(input: [u8], block_frames: BlockFrames, given: Settings = Settings {}) -> List<u8> {
   packed_parts(input, block_frames, given).join([])
@@ -34,8 +35,6 @@ fn streamed(input: [u8]) -> (List<u8>, Damage?) {
     (out, found)
   })
 }
-
-const head_size = label.size + block.header_size
 
 const recording = Demo { rate: 800 }.frames(0, 100)
 
@@ -120,8 +119,8 @@ test "the frames after the header bytes are coded as if those weren't there" {
 }
 
 test "a file that's cut short anywhere is refused" {
-  for size in 0..22 { expect unpacked(file[..size]) == ([], :no_start) }
-  for size in 22..file.size {
+  for size in 0..start_size { expect unpacked(file[..size]) == ([], :no_start) }
+  for size in start_size..file.size {
     (out, damage) = unpacked(file[..size])
     expect damage is some(:cut_short(_)) and recording.starts_with(out)
   }
@@ -213,7 +212,7 @@ type Stretches = List<Stretch> where it.size <= 4
 
 // A packed file's start, and then each of its blocks.
 fn parts_of(whole: [u8]) -> List<List<u8>> {
-  var start: Size = if whole[3] == 3 { 22 } else { 4 }
+  var start: Size = if whole[3] == 3 { start_size } else { 4 }
   var parts: List<List<u8>> = [copy whole[..start]]
   while start < whole.size {
     header = start + if whole[3] == 3 { label.size } else { 0 }
@@ -250,7 +249,7 @@ test "no choice of blocks from two files gives a recording that was never made" 
 }
 
 // The files differ at both ends, and are the same in between.
-test "nor does joining two files at any byte" {
+test "joining two files at any byte gives no recording that was never made" {
   (a, b) = each((Stretch.mains, Stretch.later_mains), (Stretch.noise, Stretch.other_noise))
   recordings = [a, b].map(end => concat([end.bytes(), recording[..480], end.bytes()]))
   (first, second) = (packed(recordings[0], 40), packed(recordings[1], 40))
@@ -259,7 +258,7 @@ test "nor does joining two files at any byte" {
   }
 }
 
-test "nor does joining an old file and a new one" {
+test "joining an old file and a new one gives no recording that was never made" {
   recordings = [copy recording[..960], copy recording[240..]]
   files = [0, 1].map(at => parts_of(packed(recordings[at], 40)))
   older = parts_of(file_of(each(1, 2), files[0][1..].map(part => copy part[label.size..])))

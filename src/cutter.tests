@@ -1,7 +1,8 @@
 import sim
 import ./demo { Demo }
+import ./label { head_size }
 import ./layout { Layout }
-import ./parts { FakeFile, noise, packed_parts }
+import ./parts { FakeFile, noise, packed_parts, start_size }
 import ./settings { Settings }
 
 type Outcome = done | refused(Refusal) | lost(Loss) | unreadable(Damage)
@@ -72,7 +73,7 @@ test "a file that's cut short anywhere gives its whole blocks, and no more" {
 test "a loss gives the first lost frame, and the next that can be cut" {
   input = noise(1, 8 * 12)
   var parts = packed_parts(input, 2)
-  parts[2][70] ^= 1
+  parts[2][head_size + 9] ^= 1
   expect cut_from(parts.join([]), 1, 7) == (copy input[12..24], lost(2, :damaged, 4))
   expect cut_from(parts.join([]), 3, 4) == ([], lost(3, :damaged, 4))
   parts[4][5] ^= 1
@@ -81,7 +82,7 @@ test "a loss gives the first lost frame, and the next that can be cut" {
 
 test "any change to the start is damage, even one that makes the file look older" {
   file = packed_parts(noise(1, 24), 2).join([])
-  for bit in 0..8 * 22 {
+  for bit in 0..8 * start_size {
     var damaged = copy file
     damaged[bit / 8] ^= u8(1) << (bit % 8)
     expect cut_from(damaged, 0, 1) is ([], :unreadable(_))
@@ -157,7 +158,7 @@ fn Sample.first_block_in(self, file: [u8]) -> Int? {
   @parts[2..8].filter_map(part => file.find_bytes(part)).min()
 }
 
-// The ticket's rules, said plainly: a block is lost unless all of its bytes are still together.
+// A plain model of a cut: a block is lost unless all of its bytes are still together.
 fn Sample.expected(self, file: [u8], from: Int, to: Int?) -> (List<u8>, Outcome) {
   is_complete = file.contains(@parts[9])
   kept = List.filled_by(12, frame => frame).filter(frame => file.contains(@parts[2 + frame / 2]))

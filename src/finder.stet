@@ -2,7 +2,7 @@
 import io
 import tasks
 import ./block { BlockHeader }
-import ./label { Label }
+import ./label { Label, head_size }
 import ./settings { Settings }
 
 // The packed file, as it was when it was opened.
@@ -19,7 +19,6 @@ fn read(at: Size, count: Size) -> List<u8> {
   Packed.read(at, count)
 }
 
-const head_size = label.size + block.header_size
 const largest_chunk = 65_536
 
 // A block whose label and header are intact. Its body may not be.

@@ -1,5 +1,5 @@
 import crc
-import ./parts { FakeFile, noise, packed_parts }
+import ./parts { FakeFile, noise, packed_parts, start_size }
 
 // The first frame of each sound block.
 fn sound_in(file: [u8], given: Settings = Settings {}) -> List<Size> {
@@ -56,7 +56,7 @@ test "another body with the same CRC-32C isn't sound" {
     packed_parts(concat([bytes, crc.crc32c(0, bytes).le_bytes()]), 10).join([])
   })
 
-  mixed = files[0][..22 + head_size] + files[1][22 + head_size..]
-  expect block.unpack(mixed[22 + label.size..mixed.size - head_size]) is not none
+  mixed = files[0][..start_size + head_size] + files[1][start_size + head_size..]
+  expect block.unpack(mixed[start_size + label.size..mixed.size - head_size]) is not none
   expect sound_in(mixed) == [10]
 }

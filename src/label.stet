@@ -15,6 +15,9 @@ import ./settings { Settings }
 pub const size = 36
 const checked_size = size - 4
 
+// A block's head is all that comes before its body: its label, and then its header.
+pub const head_size = size + block.header_size
+
 pub data Label { first: Size, count: u32, recording: u64, previous: u64 }
 
 // `header` is the first bytes of the block.

@@ -4,12 +4,11 @@ import codec
 import io
 import sim
 import tasks
-import ./label
+import ./label { head_size }
+import ./parts { start_size, stored_size }
 import server/scenarios {
   CommandResult, HostProcess, main_host, read_file_bytes, run_command, start_command, write_file,
 }
-
-const head_size = label.size + block.header_size
 
 const recording = Demo { rate: 800 }.frames(0, 64)
 
@@ -95,7 +94,7 @@ test "check reports on a file, and unpack can print one" with scenarios {
     expect run_command("pack other text") == CommandResult {}
     given = "packed with --bits 16 --order grouped --header 0 and no --rate\n"
     expect run_command("check text")
-      == CommandResult { stdout: "intact: 4 bytes packed into 148\n{given}" }
+      == CommandResult { stdout: "intact: 4 bytes packed into {stored_size([4, 0])}\n{given}" }
     expect run_command("unpack text -") == CommandResult { stdout: "a\nb\n" }
   })
 }
@@ -113,8 +112,8 @@ test "a file keeps the options that it was packed with" with scenarios {
 
 test "a damaged file is refused, and leaves the output as it was" with scenarios {
   with_tool(() => {
-    write_file("short", contents("packed")[..100])
-    message = "mwp: can't unpack the input: it's cut short, in the block at byte 22\n"
+    write_file("short", contents("packed")[..stored_size([17])])
+    message = "mwp: can't unpack the input: it's cut short, in the block at byte {start_size}\n"
     for command in ["check short", "unpack short out", "unpack --force short other"] {
       expect run_command(command) == CommandResult { exit_code: 1, stderr: message }
     }
@@ -123,22 +122,23 @@ test "a damaged file is refused, and leaves the output as it was" with scenarios
   })
 }
 
-test "Monday's first block and the rest of Friday's file are refused" with scenarios {
+test "one file's first block and the rest of another are refused" with scenarios {
   with_tool(() => {
-    for day in ["Monday", "Friday"] {
-      write_file(day, "{day} 0900 {day} 1000 ")
-      expect run_command("pack --header 12 {day} {day}.mwp") == CommandResult {}
+    for name in ["former", "latter"] {
+      write_file(name, "{name} 0900 {name} 1000 ")
+      expect run_command("pack --header 12 {name} {name}.mwp") == CommandResult {}
     }
 
-    write_file("mixed", contents("Monday.mwp")[..95] + contents("Friday.mwp")[95..])
-    message = "mwp: can't unpack the input: the block at byte 95 is damaged\n"
+    join = stored_size([12])
+    write_file("mixed", contents("former.mwp")[..join] + contents("latter.mwp")[join..])
+    message = "mwp: can't unpack the input: the block at byte {join} is damaged\n"
     for command in ["check mixed", "unpack mixed out"] {
       expect run_command(command) == CommandResult { exit_code: 1, stderr: message }
     }
 
     expect read_file_bytes("out") is none
     expect run_command("unpack mixed -")
-      == CommandResult { exit_code: 1, stdout: "Monday 0900 ", stderr: message }
+      == CommandResult { exit_code: 1, stdout: "former 0900 ", stderr: message }
   })
 }
 
@@ -154,15 +154,16 @@ const old_file = concat([
 
 const old_run = "run 00074.............................................\n"
 
-test "a file that's already packed opens as before, whole or cut short" with scenarios {
+test "a file in version 1 still opens, whole or cut short" with scenarios {
   with_tool(() => {
     write_file("old", old_file)
-    write_file("stopped", old_file[..121])
+    last_block = old_file.size - block.header_size
+    write_file("stopped", old_file[..last_block])
     text = "bench 00009\n{old_run}"
     expect run_command("check old")
       == CommandResult { stdout: "intact: 67 bytes packed into 146\n" }
     expect run_command("unpack old -") == CommandResult { stdout: text }
-    message = "mwp: can't unpack the input: it's cut short, in the block at byte 121\n"
+    message = "mwp: can't unpack the input: it's cut short, in the block at byte {last_block}\n"
     expect run_command("unpack stopped -")
       == CommandResult { exit_code: 1, stdout: text, stderr: message }
   })
@@ -171,7 +172,7 @@ test "a file that's already packed opens as before, whole or cut short" with sce
 // Version 2, as its last release packed it.
 const version2: [u8] = embed "../test/version2.mwp"
 
-test "so does one in version 2" with scenarios {
+test "a file in version 2 still opens" with scenarios {
   with_tool(() => {
     write_file("old", version2)
     expect run_command("check old")

@@ -4,7 +4,14 @@ import random
 import ./archive { Arrival, BlockFrames, Feed }
 import ./crew
 import ./finder { Packed }
+import ./label { head_size }
 import ./settings { Settings }
+
+// The letters MWP, the version and the settings.
+pub const start_size = 22
+
+// Where a packed file's next block starts, after ones that store this many bytes each.
+pub fn stored_size(blocks: [Size]) -> Size { start_size + blocks.sum(size => head_size + size) }
 
 // How a fake input finishes, once all of its bytes have been read.
 pub type Finish = ends | is_stopped | breaks

@@ -1,4 +1,5 @@
 import server/scenarios { CommandResult, read_file_bytes, run_command, write_file }
+import ../parts { stored_size }
 
 // Each of these lines is a 24-bit frame.
 fn lines(from: Int, to: Int) -> Text {
@@ -74,7 +75,9 @@ test "a cut that's refused writes nothing, and says why" with scenarios {
 test "a stretch that's damaged leaves a named output as it was" with scenarios {
   with_ten_frames(() => {
     var damaged = contents("day")
-    damaged[160] ^= 1
+
+    // That's 8 bytes into the frames, whose block follows that of the header bytes.
+    damaged[stored_size([8, 8])] ^= 1
     write_file("day", damaged)
     message = "mwp: can't cut the input: frame 3 is in a damaged or missing block, "
       + "and there's none after it that can be cut\n"

@@ -1,4 +1,6 @@
 import sim
+import ../label { head_size }
+import ../parts { start_size, stored_size }
 import server/scenarios {
   CommandResult, HostProcess, check_concurrent, main_host, read_file_bytes, run_command,
   start_command, write_file,
@@ -37,16 +39,19 @@ test "a live recording grows under its own name, which a kill leaves" with scena
 }
 
 test "wherever the disk fills, a live recording keeps all that was written" with scenarios {
-  room = each(0..300)
+  // The header bytes, a frame, a partial frame and the last block.
+  blocks: [Size] = [12, 12, 10, 0]
+  room = each(0..stored_size(blocks))
   with_tool(() => {
     expect run_command("pack --header 12 - whole", input: live_text) == CommandResult {}
     main_host().edit_disk((edit disk) => { disk.free_bytes = room })
     expect run_command("pack --header 12 - day", input: live_text)
       == CommandResult { exit_code: 3, stderr: "mwp: \"day\": the disk is full\n" }
     main_host().edit_disk((edit disk) => { disk.free_bytes = 1_000_000 })
-    expect contents("whole").size == 300 and contents("day") == contents("whole")[..room]
-    kept = if room < 95 { 0 } else if room < 168 { 12 } else if room < 239 { 24 } else { 34 }
-    expect_cut_short("day", live_text[..kept])
+    expect contents("whole").size == stored_size(blocks)
+    expect contents("day") == contents("whole")[..room]
+    written = [1, 2, 3].count(count => stored_size(blocks[..count]) <= room)
+    expect_cut_short("day", live_text[..blocks[..written].sum()])
   })
 }
 
@@ -56,11 +61,11 @@ test "a live recording is on the disk once its input has ended" with scenarios {
     scenarios.power_loss()
     expect run_command("unpack day -") == CommandResult { stdout: live_text }
 
-    friday = "Friday 0900 Friday 1000 \n"
-    expect run_command("pack - day", input: friday).exit_code == 2
+    later = "Friday 0900 Friday 1000 \n"
+    expect run_command("pack - day", input: later).exit_code == 2
     expect run_command("unpack day -") == CommandResult { stdout: live_text }
-    expect run_command("pack --force - day", input: friday) == CommandResult {}
-    expect run_command("unpack day -") == CommandResult { stdout: friday }
+    expect run_command("pack --force - day", input: later) == CommandResult {}
+    expect run_command("unpack day -") == CommandResult { stdout: later }
   })
 }
 
@@ -132,7 +137,7 @@ test "a signal keeps a recording that's still arriving, however the threads take
   sim.set_max_delay(0s)
   with_tool(() => simulate(only: [], () => {
     process = start_live("- day", "")
-    scenarios.wait_for(1m, () => read_file_bytes("day")?.size == 22)
+    scenarios.wait_for(1m, () => read_file_bytes("day")?.size == start_size)
     for byte in live_text.bytes {
       process.type_bytes([byte])
       _ = tasks.sleep(pause)
@@ -176,10 +181,11 @@ test "whenever the input stalls or trickles, every block that has arrived is wri
     input = concat(["a header of 17 b.", recording])
     expect run_command("pack --header 17 - three", input: input) == CommandResult {}
     file = contents("three")
-    sizes = [(95, 12), (161, 17), (file.size - head_size, input.size)]
+    (first_end, header_end) = (stored_size([12]), stored_size([12, 5]))
+    sizes = [(first_end, 12), (header_end, 17), (file.size - head_size, input.size)]
     (packed_size, size) = sizes[whole_blocks - 1]
     expect written_while_open("unpack - -", file[..packed_size + 3], trickles) == input[..size]
-    expect written_while_open("pack --header 17 - -", input[..30], trickles) == file[..161]
+    expect written_while_open("pack --header 17 - -", input[..30], trickles) == file[..header_end]
   })
 }
 

@@ -14,41 +14,44 @@ test "--remove packs the same bytes as ever, and then removes the recording" wit
   })
 }
 
-test "Monday and Friday are packed and removed, and only force replaces last week's"
+test "a recording that's been removed can be unpacked and cut, but not packed again"
     with scenarios {
-  monday = "BENCH 7\nframe 00000\nframe 00001\nframe 00002\nframe 00003\nfra"
-  friday = "frame 00000\nframe 00001\n"
+  text = "BENCH 7\nframe 00000\nframe 00001\nframe 00002\nframe 00003\nfra"
   with_tool(() => {
-    write_file("monday.raw", monday)
-    expect run_command("pack --remove --header 8 --rate 2 monday.raw monday.mwp")
-      == CommandResult {}
-    expect run_command("pack {each("", "--remove --force")} monday.raw monday.mwp")
-      == CommandResult { exit_code: 3, stderr: "mwp: \"monday.raw\": no such file or folder\n" }
-    expect run_command("unpack monday.mwp -") == CommandResult { stdout: monday }
-    expect run_command("cut --from 0.5s --to 3 monday.mwp -")
+    write_file("day.raw", text)
+    expect run_command("pack --remove --header 8 --rate 2 day.raw day") == CommandResult {}
+    expect run_command("pack {each("", "--remove --force")} day.raw day")
+      == CommandResult { exit_code: 3, stderr: "mwp: \"day.raw\": no such file or folder\n" }
+    expect run_command("unpack day -") == CommandResult { stdout: text }
+    expect run_command("cut --from 0.5s --to 3 day -")
       == CommandResult { stdout: "frame 00001\nframe 00002\n" }
-
-    write_file("friday.raw", friday)
-    write_file("friday.mwp", "last week's\n")
-    expect run_command("pack --remove friday.raw friday.mwp").exit_code == 2
-    expect contents("friday.mwp") == "last week's\n".bytes
-    expect run_command("pack --remove --force friday.raw friday.mwp") == CommandResult {}
-    expect read_file_bytes("friday.raw") is none
-    expect run_command("unpack friday.mwp -") == CommandResult { stdout: friday }
   })
 }
 
-test "Tuesday is only removed once it's packed into a named file" with scenarios {
-  tuesday = "BENCH 7\nframe 00000\nframe 00001\nframe 00002\nfra"
+test "--remove only replaces a packed file by force" with scenarios {
+  text = "frame 00000\nframe 00001\n"
   with_tool(() => {
-    write_file("tuesday.raw", tuesday)
+    write_file("day.raw", text)
+    write_file("day", "last week's\n")
+    expect run_command("pack --remove day.raw day").exit_code == 2
+    expect contents("day") == "last week's\n".bytes
+    expect run_command("pack --remove --force day.raw day") == CommandResult {}
+    expect read_file_bytes("day.raw") is none
+    expect run_command("unpack day -") == CommandResult { stdout: text }
+  })
+}
+
+test "a recording is only removed once it's packed into a named file" with scenarios {
+  text = "BENCH 7\nframe 00000\nframe 00001\nframe 00002\nfra"
+  with_tool(() => {
+    write_file("day.raw", text)
     for output in ["-", "--force /dev/null"] {
-      result = run_command("pack --remove tuesday.raw {output}")
+      result = run_command("pack --remove day.raw {output}")
       expect result.exit_code == 2 and result.stdout == "" and result.stderr.contains("--remove")
     }
 
-    expect run_command("pack --remove --header 8 tuesday.raw tuesday.mwp") == CommandResult {}
-    expect run_command("unpack tuesday.mwp -") == CommandResult { stdout: tuesday }
+    expect run_command("pack --remove --header 8 day.raw day") == CommandResult {}
+    expect run_command("unpack day -") == CommandResult { stdout: text }
   })
 }
 
