@@ -18,7 +18,7 @@ fn misses(demo: Demo, first: Size, found: Track) -> List<F64> {
   })
 }
 
-fn silence(edit frames: [u8], channel: layout.Channel) {
+fn silence(edit frames: [u8], channel: Channel) {
   Layout {}.store(edit frames, channel, 0, List.filled(frames.size / 12, i32(0)))
 }
 
@@ -65,7 +65,7 @@ test "the cycles cover any frames, with none to spare" (pattern: List<u8>, repea
   expect start.ceil_div(ticks_per_sample) >= frames.size / 12
 }
 
-test "a long run is followed even if a glimpse of it falls in an outage" {
+test "a long run is followed at both ends, even if there's an outage between" {
   demo = Demo { rate: 4_000 }
   var frames = demo.frames(0, 17_000)
   has_outage = each(false, true)
@@ -75,6 +75,24 @@ test "a long run is followed even if a glimpse of it falls in an outage" {
   expect off[1..40].all(miss => miss < 0.01) and off[170..200].all(miss => miss < 0.01)
 }
 
+// Makes 16-bit frames for what the demo can't. `sample` is given a frame's number, a channel and a
+// source of noise.
+fn frames_of(count: Size, sample: fn(Size, Channel, edit random.Rng) -> F64) -> List<u8> {
+  var rng = random.new(1), frames = List.filled(12 * count, u8(0))
+  for channel in 0..layout.channel_count {
+    samples = List.filled_by(count, i => {
+      i32(sample(i, channel, edit rng).round().to_int() else panic("it's within full scale"))
+    })
+
+    Layout {}.store(edit frames, channel, 0, samples)
+  }
+
+  frames
+}
+
+// A sine after this many cycles, on a supply whose phases each lag by a third of one.
+fn phase_wave(cycles: F64, channel: Channel) -> F64 { (tau * (cycles - F64(channel) / 3.0)).sin() }
+
 // A voltage's peak, and how far it lags, in cycles.
 data Voltage { peak: F64, lag: F64 }
 
@@ -82,16 +100,11 @@ data Voltage { peak: F64, lag: F64 }
 // the start, and its frequency changes steadily to that of `last`.
 fn worst_miss(voltages: [Voltage], first: F64, last: F64, count: Size) -> F64 {
   sweep = (1.0 / last - 1.0 / first) / F64(count)
-  var rng = random.new(1), frames = List.filled(12 * count, u8(0))
-  for channel, voltage in voltages {
-    samples = List.filled_by(count, i => {
-      cycles = F64(i) / first + sweep * F64(i * i) / 2.0 - voltage.lag
-      value = voltage.peak * (tau * cycles).sin() + rng.normal()
-      i32(value.round().to_int() else panic("it's within full scale"))
-    })
-
-    Layout {}.store(edit frames, channel, 0, samples)
-  }
+  frames = frames_of(count, (i, channel, edit rng) => {
+    voltage = voltages.get(channel) else return 0.0
+    cycles = F64(i) / first + sweep * F64(i * i) / 2.0 - voltage.lag
+    voltage.peak * (tau * cycles).sin() + rng.normal()
+  })
 
   lengths = track(Layout {}, frames).lengths.map(length => F64(length) / F64(ticks_per_sample))
   var start = 0.0, worst = 0.0
@@ -134,23 +147,11 @@ test "noise isn't taken for cycles" (seed: u32) {
 
 // A block of 49.7 Hz at 12,800 frames a second, with a little noise. `disturb` is given a sample's
 // frame, channel and value.
-fn disturbed_block(
-  volts: F64,
-  amps: F64,
-  disturb: fn(Size, layout.Channel, F64) -> F64,
-) -> List<u8> {
-  var rng = random.new(1), frames = List.filled(12 * block.most_frames, u8(0))
-  for channel in 0..layout.channel_count {
-    samples = List.filled_by(block.most_frames, i => {
-      wave = (tau * (49.7 * F64(i) / 12_800.0 - F64(channel) / 3.0)).sin()
-      value = wave * (if channel < phase_count { volts } else { amps }) + 1.6 * rng.normal()
-      i32(disturb(i, channel, value).round().to_int() else panic("it's within full scale"))
-    })
-
-    Layout {}.store(edit frames, channel, 0, samples)
-  }
-
-  frames
+fn disturbed_block(volts: F64, amps: F64, disturb: fn(Size, Channel, F64) -> F64) -> List<u8> {
+  frames_of(block.most_frames, (i, channel, edit rng) => {
+    peak = if channel < phase_count { volts } else { amps }
+    disturb(i, channel, peak * phase_wave(49.7 * F64(i) / 12_800.0, channel) + 1.6 * rng.normal())
+  })
 }
 
 // Both have 1,017.9 cycles, and the first takes at most 1% more room.
@@ -170,7 +171,7 @@ test "bursts of spikes don't lose the cycle, even with no load" {
   expect_packs_like(blocks[0], blocks[1])
 }
 
-test "nor do four seconds of missing samples" {
+test "four seconds of missing samples don't lose the cycle" {
   blocks = [4, 6].map(second => disturbed_block(10_000.0, 6_000.0, (i, _, value) => {
     if second <= i / 12_800 < second + 4 { -32_768.0 } else { value }
   }))
@@ -206,6 +207,15 @@ fn Upset.apply(self, frame: Size, value: F64, edit rng: random.Rng) -> F64 {
 // sine or a rectifier's pulses.
 type Bench = no_load | other_load | current_only | pulses_only
 
+fn Bench.wave(self, cycles: F64, channel: Channel) -> F64 {
+  match (self, channel < phase_count) {
+    (:no_load | :other_load, true) | (:current_only, false) => phase_wave(cycles, channel)
+    (:other_load, false) => phase_wave(1.2 * cycles, channel)
+    (:pulses_only, false) => phase_wave(cycles, channel).powi(15)
+    else => 0.0
+  }
+}
+
 type Samples = Int where 40 <= it <= 300
 type Peak = Int where 300 <= it <= 30_000
 type Run = Int where 1 <= it <= 30
@@ -220,28 +230,13 @@ test "if three quarters of the cycles are clean, they're followed" (
   place: u8,
 ) {
   (length, cycle_count) = (F64(samples) + 0.37, 4 * run * (30 / run))
-  count = samples * cycle_count
   is_upset = List.filled_by(cycle_count + 1, at => (at / run) % 4 == Int(place) % 4)
-  var rng = random.new(1), frames = List.filled(12 * count, u8(0))
-  for channel in 0..layout.channel_count {
-    Layout {}.store(edit frames, channel, 0, List.filled_by(count, i => {
-      (angle, lag) = (tau * F64(i) / length, tau * F64(channel) / 3.0)
-      wave = match (bench, channel < phase_count) {
-        (:no_load | :other_load, true) | (:current_only, false) => (angle - lag).sin()
-        (:other_load, false) => (1.2 * angle - lag).sin()
-        (:pulses_only, false) => (angle - lag).sin().powi(15)
-        else => 0.0
-      }
-
-      var value = F64(peak) * wave + rng.normal()
-      is_spared = bench is :other_load and channel >= phase_count
-      if is_upset[100 * i / (100 * samples + 37)] and not is_spared {
-        value = upset.apply(i, value, edit rng)
-      }
-
-      i32(value.round().to_int() else panic("it's within full scale"))
-    }))
-  }
+  frames = frames_of(samples * cycle_count, (i, channel, edit rng) => {
+    value = F64(peak) * bench.wave(F64(i) / length, channel) + rng.normal()
+    is_spared = bench is :other_load and channel >= phase_count
+    if is_spared or not is_upset[100 * i / (100 * samples + 37)] { return value }
+    upset.apply(i, value, edit rng)
+  })
 
   // Any cycle that lies among clean ones has about the true length, apart from those at the ends.
   var start = 0, followed = 0
