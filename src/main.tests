@@ -189,3 +189,39 @@ test "a missing file and a wrong option have their own exit codes" with scenario
     expect run_command("--help").stdout.contains("usage")
   })
 }
+
+test "a recording that's shorter than a frame is packed, and guarded like any other"
+    with scenarios {
+  given = "--bits 24 --order paired --header 8 --rate 100"
+  with_tool(() => {
+    write_file("short.raw", "BENCH 7\nfra")
+    expect run_command("pack {given} short.raw short.mwp") == CommandResult {}
+    expect run_command("check short.mwp")
+      == CommandResult { stdout: "intact: 11 bytes packed into 216\npacked with {given}\n" }
+    for (command, reason) in [
+      ("pack --force short.mwp ./short.mwp", "same"),
+      ("cut --from 1:30 short.mwp -", "--from"),
+      ("cut --from 0.011s --to 1 short.mwp -", "after"),
+    ] {
+      result = run_command(command)
+      expect result.exit_code == 2 and result.stdout == "" and result.stderr.contains(reason)
+    }
+  })
+}
+
+test "a file that isn't packed, is from a later release or goes on too long is refused"
+    with scenarios {
+  with_tool(() => {
+    write_file("short.raw", "BENCH 7\nfra")
+    write_file("later.mwp", concat(["MWP", [4], " from a later release\n"]))
+    write_file("extra.mwp", concat([old_file, "\n"]))
+    for (command, printed, reason) in [
+      ("unpack short.raw -", "", "packed"),
+      ("check later.mwp", "", "version"),
+      ("unpack extra.mwp -", "bench 00009\n{old_run}", "after"),
+    ] {
+      result = run_command(command)
+      expect result.exit_code == 1 and result.stdout == printed and result.stderr.contains(reason)
+    }
+  })
+}
