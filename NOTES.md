@@ -95,7 +95,7 @@ There are none.
   any sign. A position may have any number of digits.
 - Two positions are compared as frames, so two times in the wrong order that mean the same frame give
   an empty output.
-- A PACKED that's missing is a file that can't be read, so `cut` exits with 3.
+- A packed file that's missing is a file that can't be read, so `cut` exits with 3.
 - A block that was packed with other options than the file's start gives is never sound, so it can't
   be the first sound block of frames. Nor can a block of a packed file that was itself packed.
 - Blocks that are repeated or out of order don't stop a cut. Nor does damage to the header bytes or
@@ -107,12 +107,12 @@ There are none.
   tell which side is mine. It stops there, says so, and gives that frame as the next that can be cut.
 
 ### `--remove`
-- It refuses a RECORDING such as /dev/stdin, even if that's redirected from a file. A folder is a file
+- It refuses a recording such as /dev/stdin, even if that's redirected from a file. A folder is a file
   that can't be read or written, so that exits with 3.
 - A change of the recording's mode, owner or links counts as a change, and so does its removal by
   someone else. A read-only recording is removed like any other.
 - If another file takes the recording's name, that's a change like any other, even if the new one is
   larger or open for writing. So the packed file stays, as it may be the only copy.
-- If PACKED was free when the run began, a file that takes the name meanwhile is never replaced. The
-  exit code is then 2, or 3 with `--force`.
+- If the output's name was free when the run began, a file that takes it meanwhile is never replaced.
+  The exit code is then 2, or 3 with `--force`.
 - If the removal can't be synced, the exit code is 3, though the name may be gone.
