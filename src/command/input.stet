@@ -47,10 +47,9 @@ InputFeed is Feed {
     match edit self {
       :direct(large) => large.fill(edit bytes, kept, size)
       :buffered(reader, leftover) =>
-        wait_for_input(wait, () => { leftover.fill(edit bytes, kept, size, () => reader.next()) })
-      :packets(leftover) => wait_for_input(wait, () => {
-        leftover.fill(edit bytes, kept, size, () => io.read_stdin_chunk())
-      })
+        wait_for_input(wait, () => leftover.fill(edit bytes, kept, size, () => reader.next()))
+      :packets(leftover) =>
+        wait_for_input(wait, () => leftover.fill(edit bytes, kept, size, io.read_stdin_chunk))
     }
   }
 }
